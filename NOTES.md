@@ -1,0 +1,48 @@
+# Notes
+
+## Open questions
+The brief is silent on these. Each has the answer that the app gives today.
+
+- **Are ballots secret?** No. The history says who got their choice, which would give them away, so a group sees its members' ballots from the start.
+- **What is "getting your choice"?** The option that you voted for won, whoever's ballot was drawn. A round that you didn't vote in doesn't count for you or against you.
+- **Who is the host?** Each group has its own. Whoever starts a group is its first host, and can make others hosts.
+- **May a round be called off?** Yes, by a host, until it's drawn. It leaves nothing in the history.
+- **What stops someone from voting with two accounts?** Only the hosts, who hold the invitation link and see who has joined.
+
+## Rules that always hold
+### The draw
+- Every ballot in the hat has the same chance of being drawn.
+- An option without ballots never wins, and an empty hat can't be drawn from.
+- A round is drawn exactly once, even if two hosts press together.
+- A drawn result is never changed, deleted or redrawn, by anyone.
+- Only a host draws, and the result keeps the ballots just as they were in the hat.
+
+### Ballots
+- A member has at most one ballot in a round, and it's for one of that round's options.
+- Only members have ballots in the hat.
+- Nobody casts or moves someone else's ballot, or takes it out while they're in the group, short of calling off the whole round.
+
+### Groups
+- Only a host opens, rewords or calls off a round, renames the group, replaces its link, gives a role or removes someone.
+- A group that has members always has a host.
+
+### Who may see and do what
+| Who | Sees | Does |
+|-|-|-|
+| A visitor | The sign-in screen | Creates an account, or signs in |
+| Anyone signed in | Their own groups, and the name and size of a group whose link they hold | Starts a group, or joins one by its link |
+| A member | The group's members, options, ballots, odds, results and history | Suggests options, withdraws their own, casts, moves or takes back their ballot, and leaves |
+| A host | The same, and the invitation link | The same, and runs the rounds and the group |
+| The site's staff and admins | Each account's name and email address, and nothing of a group that they aren't in | Invite and disable accounts |
+
+## Other rules that a user would notice
+- A group has one round open at a time.
+- Two options in a round can't have the same name, ignoring case and spacing. The history matches options across rounds in the same way.
+- A round has at most 30 options.
+- An option can't be renamed. It can be withdrawn by a host or by whoever suggested it, but only while it has no ballots.
+- A new round can start with the last round's options, with or without the winner. Ballots are never carried over.
+- A host needn't wait for everyone. If the number of ballots changes while they're confirming the draw, they're told, and can press again.
+- Someone who leaves or is removed loses their ballot in the open round and their view of the group. Their drawn rounds stay in its history.
+- Removing someone replaces the invitation link, so that they can't come back by it.
+- The last member may leave, which closes the group for good.
+- Past luck never changes the odds of a later round.
