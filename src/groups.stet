@@ -1,0 +1,31 @@
+// Starting a group, and the list of someone's groups.
+import server/backend { Tx, User }
+import server/private_rows { Private }
+import ./access
+import ./access { Viewer }
+import ./state { Group, State }
+
+pub type GroupName = state.GroupName
+
+pub data GroupSummary { key id: Text, name: GroupName, member_count: Int, is_host: Bool }
+
+export query mine(user: User, db: State) -> List<GroupSummary> {
+  access.own_group_ids(db, user).map(id => summarize(db, access.viewer(db, user, id)))
+}
+
+fn summarize(db: State, viewer: Viewer) -> GroupSummary {
+  GroupSummary {
+    id: viewer.group_id,
+    name: access.group_name(db, viewer),
+    member_count: db.member_count(viewer.group_id),
+    is_host: viewer.is_host,
+  }
+}
+
+// Returns the new group's id.
+export mutation start(user: User, edit db: State, edit tx: Tx, name: GroupName) -> Text {
+  id = tx.new_id()
+  db.groups.insert(id, Private(id, Group { name, invitation_code: tx.new_id() }))
+  db.memberships.insert((id, user.id), :host)
+  id
+}
