@@ -1,0 +1,128 @@
+// A round, and the drawing of one. These are plain values, which know nothing of the store or of
+// who is asking.
+import calls
+import unicode
+
+pub const max_options = 30
+
+pub type Question = Text
+  where not it.is_blank() and it.char_count() <= 100, "Ask a question of up to 100 characters."
+
+pub type OptionName = Text
+  where not it.is_blank() and it.char_count() <= 60, "Name the option, in up to 60 characters."
+
+pub type Note = Text where it.char_count() <= 140, "Keep the note to 140 characters."
+
+pub data Suggestion { suggested_by: Text, note: Note }
+
+pub data Round {
+  id: Text,
+  question: Question,
+
+  // By name. A ballot names its option, so it can't come to stand for something else.
+  options: Map<Text, Suggestion> = Map(),
+
+  // The option that each voter chose. It's keyed by voter, so nobody can have two ballots.
+  ballots: Map<Text, Text> = Map(),
+} where ballots.all((_, choice) => options.has(choice))
+
+// A round that has been drawn. The result is a ballot, so an option without any can't be saved as
+// the winner.
+pub data Draw { round: Round, drawn_voter: Text, drawn_by: Text, drawn_at: Moment }
+  where round.ballots.has(drawn_voter)
+
+pub fn Round.ballots_for(self, option: Str) -> Int {
+  @ballots.values().count(choice => choice == option)
+}
+
+// ## Options
+
+// allow(slow-guard): a round has few ballots to check.
+pub fn Round.suggest(edit self, name: Str, suggestion: Suggestion) {
+  claim identical(@ballots, old @ballots)
+
+  key = unicode.name_key(name)
+  if @options.keys().first_where(other => unicode.name_key(other) == key) is some(twin) {
+    fail calls.invalid("“{twin}” has already been suggested.", field: "name")
+  }
+
+  if @options.size >= max_options {
+    fail calls.invalid("A round has room for {max_options} options. Withdraw one first.")
+  }
+
+  @options[name] = suggestion
+}
+
+// allow(slow-guard): a round has few ballots to check.
+pub fn Round.withdraw(edit self, option: Str) {
+  claim identical(@ballots, old @ballots)
+
+  if @ballots.any((_, choice) => choice == option) {
+    fail calls.invalid("Someone has voted for “{option}”, so it has to stay.")
+  }
+
+  @options.retain((name, _) => name != option)
+}
+
+// ## Ballots
+
+// Casts the voter's ballot, or moves it if they have one.
+// allow(slow-guard): a round has few ballots to check.
+pub fn Round.cast(edit self, voter: Str, option: Str) {
+  claim succeeds == (old @options).has(option)
+  claim if succeeds { @ballots.get(voter) == option }
+  claim every other: Text {
+    other == voter or @ballots.get(other) == (old @ballots).get(other)
+  }
+
+  if not @options.has(option) {
+    fail calls.invalid("That option has been withdrawn. Choose another.")
+  }
+
+  @ballots[voter] = option
+}
+
+// allow(slow-guard): a round has few ballots to check.
+pub fn Round.take_back(edit self, voter: Str) {
+  claim not @ballots.has(voter)
+  claim every other: Text {
+    other == voter or @ballots.get(other) == (old @ballots).get(other)
+  }
+
+  @ballots.retain((other, _) => other != voter)
+}
+
+// ## The draw
+// The ballots are numbered from 0, and a ticket is one of those numbers, picked at random.
+
+pub fn Round.draw(self, ticket: Int, host: Str, now: Moment) -> Draw {
+  require 0 <= ticket < @ballots.size
+  claim identical(result.round, self)
+
+  // An option without ballots never wins.
+  claim @ballots_for(result.winner()) > 0
+
+  Draw { round: self, drawn_voter: @ballots.keys()[ticket], drawn_by: host, drawn_at: now }
+}
+
+pub fn Draw.winner(self) -> Text {
+  @round.ballots.get(@drawn_voter) else panic("a Draw's type says that the ballot is there")
+}
+
+// Each ballot is drawn by exactly one ticket, whoever draws and whenever they do.
+pub proof fn every_ballot_has_one_ticket(round: Round, voter: Text, host: Text, now: Moment) {
+  require round.ballots.has(voter)
+  claim any own_ticket in 0..round.ballots.size {
+    every ticket in 0..round.ballots.size {
+      (round.draw(ticket, host, now).drawn_voter == voter) == (ticket == own_ticket)
+    }
+  }
+}
+
+// A minority is never shut out or shortchanged: an option wins on as many tickets as it has
+// ballots.
+pub proof fn odds_match_ballots(round: Round, option: Text, host: Text, now: Moment) {
+  claim range_list(0, round.ballots.size).count(ticket => {
+    0 <= ticket < round.ballots.size and round.draw(ticket, host, now).winner() == option
+  }) == round.ballots_for(option)
+}
