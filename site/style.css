@@ -24,3 +24,12 @@ fieldset[name=code] { display: contents }
 /* A form of one labeled field, with its button beside it. */
 .inline-form { display: flex; flex-flow: row wrap; align-items: end; gap: 0.75rem }
 .inline-form > div { flex: 1 1 14rem }
+
+/* A small line above a heading. */
+.eyebrow {
+  color: var(--primary-text);
+  font-size: 0.8rem;
+  font-weight: 600;
+  letter-spacing: 0.08em;
+  text-transform: uppercase;
+}

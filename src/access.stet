@@ -23,13 +23,51 @@ pub fn viewer(db: State, user: User, group_id: Str) -> Viewer {
   Viewer { id: user.id, group_id, is_host: role is :host, reader: private_rows.read_as(group_id) }
 }
 
+// What only a host may do. `words` ends the sentence that anyone else is refused with.
+pub table HostAction | words: Str {
+  invite             | "invite people"
+}
+
+pub fn Viewer.permit(self, action: HostAction) {
+  if not @is_host { fail calls.forbidden("Only a host can {action.words}.") }
+}
+
+// ## Groups
+
 pub fn own_group_ids(db: State, user: User) -> List<Text> {
   db.memberships.all_with_key(it => it.person, user.id).keys().map(((group_id, _)) => group_id)
 }
 
 pub fn group_name(db: State, member: Viewer) -> state.GroupName { group(db, member).name }
 
+// This includes the invitation code. Each account has a ballot, so only hosts may hand that out.
+pub fn whole_group(db: State, member: Viewer, action: HostAction) -> Group {
+  member.permit(action)
+  group(db, member)
+}
+
 fn group(db: State, member: Viewer) -> Group {
   stored = db.groups.get(member.group_id) else panic("a group is never deleted")
   stored.read(member.reader) else panic("a group owns its row")
+}
+
+// Fails unless `code` is the group's current one. A group that everyone has left takes nobody.
+pub fn invited_group_name(db: State, group_id: Str, code: Str) -> Text {
+  claim if succeeds {
+    db.groups.get(group_id) is some(row)
+      and row.read(private_rows.read_as(group_id))?.invitation_code == code
+  }
+
+  if db.groups.get(group_id) is some(stored)
+      and stored.read(private_rows.read_as(group_id)) is some(found)
+      and found.invitation_code == code
+      and db.host_count(group_id) > 0 {
+    return found.name
+  }
+
+  fail calls.not_found("This invitation link doesn't work. Ask a host for a new one.")
+}
+
+pub fn member_ids(db: State, member: Viewer) -> List<Text> {
+  db.memberships.all().under(member.group_id).keys().map(((_, person_id)) => person_id)
 }

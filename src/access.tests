@@ -12,6 +12,10 @@ test "each route keeps users apart" with scenarios {
   access_test.run(play, set_up_users, [
     :shared("/_calls/account/join"),
     :shared("/_calls/reset/*"),
+
+    // An invitation works for whoever holds it. invitations.tests tries wrong and replaced codes.
+    :shared_input("/_calls/invitations/preview /_calls/invitations/accept", "group_id"),
+    :shared_input("/_calls/invitations/preview /_calls/invitations/accept", "code"),
   ])
 }
 

@@ -1,6 +1,5 @@
 // Starting a group, and the list of someone's groups.
 import server/backend { Tx, User }
-import server/private_rows { Private }
 import ./access
 import ./access { Viewer }
 import ./state { Group, State }
@@ -11,6 +10,10 @@ pub data GroupSummary { key id: Text, name: GroupName, member_count: Int, is_hos
 
 export query mine(user: User, db: State) -> List<GroupSummary> {
   access.own_group_ids(db, user).map(id => summarize(db, access.viewer(db, user, id)))
+}
+
+export query one(user: User, db: State, group_id: Text) -> GroupSummary {
+  summarize(db, access.viewer(db, user, group_id))
 }
 
 fn summarize(db: State, viewer: Viewer) -> GroupSummary {
@@ -25,7 +28,7 @@ fn summarize(db: State, viewer: Viewer) -> GroupSummary {
 // Returns the new group's id.
 export mutation start(user: User, edit db: State, edit tx: Tx, name: GroupName) -> Text {
   id = tx.new_id()
-  db.groups.insert(id, Private(id, Group { name, invitation_code: tx.new_id() }))
+  db.put_group(id, Group { name, invitation_code: tx.new_id() })
   db.memberships.insert((id, user.id), :host)
   id
 }

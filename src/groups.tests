@@ -1,7 +1,28 @@
 import test_tabs { css, open_tab }
-import server/scenarios { anonymous }
+import server/scenarios { TestClient, anonymous }
 import ./account { join_by_form, joined }
 import ./main { play }
+import ./invitations
+
+// The group that most scenes use. Ann is its host.
+pub data Club { id: Text, ann: TestClient, bo: TestClient, cy: TestClient }
+
+pub fn new_club() -> Club {
+  ann = joined("Ann")
+  id = ann.send(Server.groups.start("Friday Games"))
+  (bo, cy) = (new_member(ann, id, "Bo"), new_member(ann, id, "Cy"))
+  Club { id, ann, bo, cy }
+}
+
+pub fn new_member(host: TestClient, group_id: Str, name: Str) -> TestClient {
+  newcomer = joined(name)
+  newcomer.send(Server.invitations.accept(group_id, invitation_code(host, group_id)))
+  newcomer
+}
+
+pub fn invitation_code(host: TestClient, group_id: Str) -> Text {
+  host.send(Server.invitations.current_code(group_id)) else panic("they aren't a host")
+}
 
 test "a newcomer starts a group, and is its host" with scenarios, test_tabs {
   play(() => {

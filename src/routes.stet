@@ -4,6 +4,8 @@ import server/http
 import ./account
 import ./account_mail
 import ./groups
+import ./invitations
+import ./memberships
 import ./people
 import ./reset
 import ./state { database }
@@ -19,6 +21,8 @@ pub fn config() -> http.Config {
 pub fn add(edit router: backend.Router) {
   account.add_routes(edit router)
   groups.add_routes(edit router)
+  invitations.add_routes(edit router)
+  memberships.add_routes(edit router)
   people.add_routes(edit router)
   reset.add_routes(edit router)
   backend.add_sign_out(edit router, database)

@@ -106,3 +106,7 @@ pub fn State.member_count(self, group_id: Str) -> Int { @memberships.count_under
 pub fn State.host_count(self, group_id: Str) -> Int {
   @memberships.count_by(it => it.hosted_group, group_id)
 }
+
+pub fn State.put_group(edit self, id: Str, take group: Group) {
+  @groups.put(id, Private(id, group))
+}

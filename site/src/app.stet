@@ -5,6 +5,8 @@ import site
 import ./layout { Layout }
 import ./account_screen
 import ./groups_screen
+import ./join_screen
+import ./members_screen
 import ./people_screen
 import ./reset_screens
 import ./sign_in { SignInForm }

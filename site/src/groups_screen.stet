@@ -38,11 +38,11 @@ view GroupsScreen() at "/" in AccountLayout {
 }
 
 view GroupCard(group: GroupSummary) {
-  <div class="card group-card">
+  <a class="card group-card" href="/groups/{group.id}/members" aria-label={group.name}>
     <h2>{group.name}</h2>
     <small class="muted">
       {group.member_count.with_noun("member", "members")}
       if group.is_host { " · You're a host" }
     </small>
-  </div>
+  </a>
 }

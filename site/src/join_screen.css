@@ -1,0 +1,1 @@
+.invitation { align-items: center; justify-items: center; padding-block: 3rem; text-align: center }

@@ -1,0 +1,39 @@
+// A group's invitation link, which its hosts hand out, and joining by it.
+import server/backend { Tx, User }
+import ./access
+import ./state { Group, State }
+
+// What someone who holds a link may know before they join.
+pub data Invitation { group_name: Text, member_count: Int, is_member: Bool }
+
+// Returns none to a member who isn't a host.
+export query current_code(user: User, db: State, group_id: Text) -> Text? {
+  viewer = access.viewer(db, user, group_id)
+  if not viewer.is_host { return none }
+  access.whole_group(db, viewer, :invite).invitation_code
+}
+
+export mutation replace_code(user: User, edit db: State, edit tx: Tx, group_id: Text) {
+  renew(edit db, edit tx, access.viewer(db, user, group_id))
+}
+
+// Gives the group a new code, which ends every link that has the old one.
+pub fn renew(edit db: State, edit tx: Tx, host: access.Viewer) {
+  group = access.whole_group(db, host, :invite)
+  db.put_group(host.group_id, Group { ..group, invitation_code: tx.new_id() })
+}
+
+export query preview(user: User, db: State, group_id: Text, code: Text) -> Invitation {
+  Invitation {
+    group_name: access.invited_group_name(db, group_id, code),
+    member_count: db.member_count(group_id),
+    is_member: db.is_member(group_id, user.id),
+  }
+}
+
+export mutation accept(user: User, edit db: State, group_id: Text, code: Text) {
+  _ = access.invited_group_name(db, group_id, code)
+
+  // A host who opens their own link has to stay a host.
+  if not db.is_member(group_id, user.id) { db.memberships.insert((group_id, user.id), :member) }
+}
