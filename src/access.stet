@@ -3,6 +3,7 @@
 import calls
 import server/backend { User }
 import server/private_rows { Reader }
+import ./round { Round }
 import ./state { Group, State }
 
 // A member who is looking at one of their groups. Only this module can make one.
@@ -26,6 +27,9 @@ pub fn viewer(db: State, user: User, group_id: Str) -> Viewer {
 // What only a host may do. `words` ends the sentence that anyone else is refused with.
 pub table HostAction | words: Str {
   invite             | "invite people"
+  open_round         | "open a round"
+  reword_round       | "change the question"
+  call_off_round     | "call off a round"
 }
 
 pub fn Viewer.permit(self, action: HostAction) {
@@ -70,4 +74,17 @@ pub fn invited_group_name(db: State, group_id: Str, code: Str) -> Text {
 
 pub fn member_ids(db: State, member: Viewer) -> List<Text> {
   db.memberships.all().under(member.group_id).keys().map(((_, person_id)) => person_id)
+}
+
+// ## Rounds
+
+pub fn open_round(db: State, member: Viewer) -> Round? {
+  stored = try db.open_rounds.get(member.group_id)
+  stored.read(member.reader)
+}
+
+// A screen may be out of date, so each change names its round, and can't land in a later one.
+pub fn round_to_change(db: State, member: Viewer, round_id: Str) -> Round {
+  if open_round(db, member) is some(round) and round.id == round_id { return round }
+  fail calls.not_found("That round has been called off.")
 }

@@ -1,9 +1,12 @@
+import calls { Edit }
 import server/access_test { Customer }
-import server/scenarios { anonymous }
+import server/scenarios { TestClient, anonymous }
 import server/two_worlds
 import ./account { joined, signed_in }
 import ./main { play }
 import ./people { invited }
+import ./groups
+import ./rounds
 
 // This fails if a user can see or change what's another's, or use what's only for staff. It finds
 // each export by itself. If the app is meant to share something, list that here.
@@ -48,6 +51,7 @@ fn set_up_users(name: Str) -> Customer {
   expect signed_out.post("/_calls/sign_out", "").status() == 204
   ((clerk, _), (leaver, leaver_id)) =
     (invited("clerk-{name}", :staff), invited("left-{name}", :staff))
+  run_a_group(user, name)
   Customer {
     people: [user],
     staff: [copy admin, copy clerk],  // They may see every user's data.
@@ -55,4 +59,12 @@ fn set_up_users(name: Str) -> Customer {
     refused: [(signed_out, "/_calls/account/my_name"), (clerk, only_for_admins)],
     leavers: [(leaver, admin.new_call(Server.people.set_disabled(leaver_id, true)))],
   }
+}
+
+// Makes the calls that the test can't work out by itself, and leaves records for it to try.
+fn run_a_group(host: TestClient, name: Str) {
+  id = host.send(Server.groups.start("{name}'s group"))
+  host.send(Server.rounds.open(id, "What next?"))
+  round_id = host.send(Server.rounds.current(id))?.id else panic("no round is open")
+  _ = host.send(Server.rounds.reword(id, round_id, Edit.of("What next?", "{name}'s question")))
 }

@@ -1,5 +1,6 @@
 // Starting a group, and the list of someone's groups.
 import server/backend { Tx, User }
+import server/private_rows { Private }
 import ./access
 import ./access { Viewer }
 import ./state { Group, State }
@@ -28,7 +29,7 @@ fn summarize(db: State, viewer: Viewer) -> GroupSummary {
 // Returns the new group's id.
 export mutation start(user: User, edit db: State, edit tx: Tx, name: GroupName) -> Text {
   id = tx.new_id()
-  db.put_group(id, Group { name, invitation_code: tx.new_id() })
+  db.groups.insert(id, Private(id, Group { name, invitation_code: tx.new_id() }))
   db.memberships.insert((id, user.id), :host)
   id
 }

@@ -17,8 +17,13 @@ import ./people
 import ./routes
 import ./state { database }
 
-// A group's private rows are only opened for one of its members, or to check an invitation.
-claim never uses private_rows.read_as except [access.viewer, access.invited_group_name]
+// A group's private rows are only opened for one of its members, to check an invitation, or
+// by the rules.
+claim never uses private_rows.read_as except [
+  access.viewer,
+  access.invited_group_name,
+  state.State.rules,
+]
 
 fn main() {
   system.private_file_modes()  // so that this machine's other users can't read what it saves

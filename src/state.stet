@@ -6,6 +6,8 @@ import server/saved_state
 import server/store
 import ./group_rules
 import ./roles { Role }
+import ./round { Round }
+import ./round_rules
 
 // A form shows the message that follows each `where`.
 pub type UserName = Text
@@ -39,6 +41,9 @@ pub type State {
   // By group and person.
   pub memberships: store.Table<(Text, Text), GroupRole, store.InMemory, MembershipIndexes> =
     store.Table(),
+
+  // By group, which therefore has at most one.
+  pub open_rounds: store.Table<Text, Private<Round>> = store.Table(),
 }
 
 pub State is store.Tables
@@ -65,7 +70,7 @@ pub State is saved_state.Stored {
   // also has `stet prove` show that no mutation can break that rule.
   fn rules(before: State, after: State, edit tx: saved_state.Tx) {
     // A new table won't compile until it's listed here.
-    State { names, groups: _, memberships: _ } = after
+    State { names, groups: _, memberships: _, open_rounds: _ } = after
 
     only_own_name = names.all_changes(before.names, (member_id, _, _) => member_id == tx.user_id)
     tx.guard_rule(
@@ -90,6 +95,12 @@ pub State is saved_state.Stored {
       group_rules.groups_keep_a_host(before, after),
     )
     proved require kept_a_host
+
+    kept_rounds = tx.keeps_rule(
+      "only a member changes a round, and only a host opens, rewords or ends one",
+      round_rules.only_hosts_run_rounds(before, after, tx.user_id),
+    )
+    proved require kept_rounds
   }
 }
 
@@ -109,4 +120,8 @@ pub fn State.host_count(self, group_id: Str) -> Int {
 
 pub fn State.put_group(edit self, id: Str, take group: Group) {
   @groups.put(id, Private(id, group))
+}
+
+pub fn State.put_round(edit self, group_id: Str, take round: Round) {
+  @open_rounds.put(group_id, Private(group_id, round))
 }

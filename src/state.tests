@@ -1,5 +1,8 @@
 // These tests, and those of the rules' own files, break each rule on purpose. The mutations never
 // do, so nothing else would notice if a rule were weakened or removed.
+import ./round { round_with }
+
+pub fn sample_round() -> Round { round_with([("ann", "Catan"), ("bo", "Azul")]) }
 
 // Ann hosts the group "games", whose other members are Bo and Cy.
 pub fn sample_state() -> State {
@@ -8,6 +11,7 @@ pub fn sample_state() -> State {
   sample.memberships.insert(("games", "ann"), :host)
   sample.memberships.insert(("games", "bo"), :member)
   sample.memberships.insert(("games", "cy"), :member)
+  sample.put_round("games", sample_round())
   sample
 }
 

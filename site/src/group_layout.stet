@@ -19,6 +19,10 @@ pub view GroupLayout(group_id: Text, children: view()) at "/groups/{group_id}" i
     <header>
       <a class="brand" href="/" title="All your groups"><Logo/><span>{@group.name}</span></a>
       <nav>
+        <a href="/groups/{group_id}" aria-current={if @section == "" { "page" }}>
+          <Icon name={icons.vote}/>
+          "The hat"
+        </a>
         <a href="/groups/{group_id}/members" aria-current={if @section == "members" { "page" }}>
           <Icon name={icons.users}/>
           "Members"

@@ -1,4 +1,5 @@
 // The first screen: someone's groups, and a form to start another.
+import router
 import ../../src/groups { GroupSummary }
 import ./layout { AccountLayout, Field }
 
@@ -21,8 +22,8 @@ view GroupsScreen() at "/" in AccountLayout {
     <form
       class="inline-form"
       on.submit={
-        _ = await Server.groups.start(form)
-        form.reset()
+        id = await Server.groups.start(form)
+        router.push("/groups/{id}")
       }
     >
       <Field
@@ -38,7 +39,7 @@ view GroupsScreen() at "/" in AccountLayout {
 }
 
 view GroupCard(group: GroupSummary) {
-  <a class="card group-card" href="/groups/{group.id}/members" aria-label={group.name}>
+  <a class="card group-card" href="/groups/{group.id}" aria-label={group.name}>
     <h2>{group.name}</h2>
     <small class="muted">
       {group.member_count.with_noun("member", "members")}

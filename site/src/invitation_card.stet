@@ -6,8 +6,11 @@ import widgets/toasts
 import ../../src/invitations
 
 pub view InvitationCard(group_id: Text, code: Text) {
-  var origin = window.location.origin
+  var origin = ""
   live link = "{@origin}/join/{group_id}/{code}"
+
+  // The server draws this view too, and it has no browser to ask.
+  task find_origin { @origin = window.location.origin }
 
   fn copy_link() {
     if await Clipboard.write(@link) {

@@ -21,7 +21,7 @@ view JoinScreen(group_id: Text, code: Text) at "/join/{group_id}/{code}" in Acco
       class="primary"
       on.click={
         await Server.invitations.accept(group_id, code)
-        router.replace("/groups/{group_id}/members")
+        router.replace("/groups/{group_id}")
       }
     >
       if @invitation.is_member { "Open the group" } else { "Join the group" }

@@ -1,0 +1,41 @@
+// The forms with which a host opens a round and rewords it.
+import editing { Draft }
+import widgets/dialog
+import ../../src/rounds
+import ../../src/tally { Tally }
+import ./layout { Field }
+
+pub view NewRoundForm(group_id: Text) {
+  <form class="card" on.submit={await Server.rounds.open(group_id, form)}>
+    <h2>"Open a round"</h2>
+    <Field
+      label="Question"
+      name="question"
+      placeholder="What shall we play on Friday?"
+      required
+      autocomplete="off"
+    />
+    <footer><button class="primary">"Open the round"</button></footer>
+  </form>
+}
+
+pub view RewordDialog(group_id: Text, round: Tally, on.close) {
+  var draft = Draft.of(round.question)
+
+  <dialog.Dialog aria-label="Reword the question" on.close={on.close()}>
+    <form
+      edits={edit @draft}
+      key={round.id}
+      on.submit={
+        await Server.rounds.reword(group_id, round.id, form)
+        on.close()
+      }
+    >
+      <Field label="Question" value={edit @draft} required autofocus/>
+      <footer>
+        <button type="button" on.click={on.close()}>"Cancel"</button>
+        <button class="primary">"Save"</button>
+      </footer>
+    </form>
+  </dialog.Dialog>
+}

@@ -1,0 +1,20 @@
+// The rules about rounds, which `State.rules` holds every change to. Each compares the State before
+// a change with the State after it. `actor` is whoever made the change.
+import server/private_rows
+import server/private_rows { Private }
+import ./state { State }
+
+// Looks inside a group's row. The claim in main.stet keeps this from anything but the rules.
+fn inside<T: Copy + Owned>(stored: Private<T>?, group_id: Str) -> T? {
+  (try stored).read(private_rows.read_as(group_id))
+}
+
+pub fn only_hosts_run_rounds(before: State, after: State, actor: Str) -> Bool {
+  after.open_rounds.all_changes(before.open_rounds, (group_id, old_row, new_row) => {
+    if new_row is some(row) and row.owner != group_id { return false }
+    if before.is_host(group_id, actor) { return true }
+    was = inside(old_row, group_id) else return false
+    now = inside(new_row, group_id) else return false
+    before.is_member(group_id, actor) and now.id == was.id and now.question == was.question
+  })
+}

@@ -1,0 +1,45 @@
+// A group's open round, and what hosts do to it short of drawing it.
+import calls
+import calls { Edit }
+import server/backend { Tx, User }
+import ./access
+import ./round { Question, Round }
+import ./state { State }
+import ./tally { Tally }
+
+export query current(user: User, db: State, group_id: Text) -> Tally? {
+  viewer = access.viewer(db, user, group_id)
+  Tally(db, viewer, try access.open_round(db, viewer))
+}
+
+export mutation open(user: User, edit db: State, edit tx: Tx, group_id: Text, question: Question) {
+  host = access.viewer(db, user, group_id)
+  host.permit(:open_round)
+  if db.open_rounds.has(group_id) {
+    fail calls.invalid("A round is already open. Draw it, or call it off, before you open another.")
+  }
+
+  db.put_round(group_id, Round { id: tx.new_id(), question })
+}
+
+export mutation reword(
+  user: User,
+  edit db: State,
+  group_id: Text,
+  round_id: Text,
+  question: Edit<Question>,
+) -> Question {
+  host = access.viewer(db, user, group_id)
+  host.permit(:reword_round)
+  var round = access.round_to_change(db, host, round_id)
+  round.question = question.over(round.question)
+  db.put_round(group_id, round)
+  round.question
+}
+
+export mutation call_off(user: User, edit db: State, group_id: Text, round_id: Text) {
+  host = access.viewer(db, user, group_id)
+  host.permit(:call_off_round)
+  _ = access.round_to_change(db, host, round_id)
+  db.open_rounds.remove(group_id)
+}

@@ -1,0 +1,65 @@
+import test_tabs { css }
+import server/scenarios { becomes_true }
+import ./groups { Club, new_club }
+import ./main { play }
+
+pub fn current_round(club: Club) -> Tally {
+  club.ann.send(Server.rounds.current(club.id)) else panic("no round is open")
+}
+
+// Returns the round's id.
+pub fn new_round(club: Club) -> Text {
+  club.ann.send(Server.rounds.open(club.id, "What shall we play?"))
+  current_round(club).id
+}
+
+test "a host opens, rewords and calls off a round, while a member watches"
+    with scenarios, test_tabs {
+  play(() => {
+    Club { id, ann, bo, .. } = new_club()
+    (host, member) = (ann.open_tab("/groups/{id}"), bo.open_tab("/groups/{id}"))
+    expect not member.is_visible("Open the round")
+    host.type("Question", "Which film?")
+    host.click("Open the round")
+    expect becomes_true(2s, () => member.texts(css("h1")) == ["Which film?"])
+    expect not member.is_visible("Manage this round")
+
+    host.click("Manage this round")
+    host.click("Reword the question")
+    host.type("Question", "Which game?")
+    host.click("Save")
+    expect becomes_true(2s, () => member.texts(css("h1")) == ["Which game?"])
+
+    host.click("Manage this round")
+    host.click("Call off the round")
+    host.click("Call it off")
+    expect becomes_true(2s, () => member.texts(css("h1")) == ["The hat is empty"])
+  })
+}
+
+test "a member can't open, reword or call off a round" with scenarios {
+  play(() => {
+    club = new_club()
+    expect club.bo.send(Server.rounds.open(club.id, "Pub?")) fails e
+      and e.message == "Only a host can open a round."
+    round_id = new_round(club)
+    rewording = Server.rounds.reword(club.id, round_id, Edit.of("What shall we play?", "Pub?"))
+    expect club.bo.send(rewording) fails e and e.message == "Only a host can change the question."
+    expect club.bo.send(Server.rounds.call_off(club.id, round_id)) fails e
+      and e.message == "Only a host can call off a round."
+  })
+}
+
+test "a screen that's out of date can't replace or call off a later round" with scenarios {
+  play(() => {
+    club = new_club()
+    first = new_round(club)
+    club.ann.send(Server.rounds.call_off(club.id, first))
+    second = new_round(club)
+    expect club.ann.send(Server.rounds.open(club.id, "Pub?")) fails e
+      and e.message.starts_with("A round is already open.")
+    expect club.ann.send(Server.rounds.call_off(club.id, first)) fails e
+      and e.message == "That round has been called off."
+    expect current_round(club).id == second
+  })
+}
