@@ -33,3 +33,5 @@ fieldset[name=code] { display: contents }
   letter-spacing: 0.08em;
   text-transform: uppercase;
 }
+
+.options { display: grid; gap: 0.75rem; margin: 0; padding: 0; list-style: none }

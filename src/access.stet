@@ -3,7 +3,7 @@
 import calls
 import server/backend { User }
 import server/private_rows { Reader }
-import ./round { Round }
+import ./round { Round, Suggestion }
 import ./state { Group, State }
 
 // A member who is looking at one of their groups. Only this module can make one.
@@ -34,6 +34,10 @@ pub table HostAction | words: Str {
 
 pub fn Viewer.permit(self, action: HostAction) {
   if not @is_host { fail calls.forbidden("Only a host can {action.words}.") }
+}
+
+pub fn Viewer.may_withdraw(self, suggestion: Suggestion) -> Bool {
+  @is_host or suggestion.suggested_by == @id
 }
 
 // ## Groups

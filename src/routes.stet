@@ -6,6 +6,7 @@ import ./account_mail
 import ./groups
 import ./invitations
 import ./memberships
+import ./options
 import ./people
 import ./reset
 import ./rounds
@@ -24,6 +25,7 @@ pub fn add(edit router: backend.Router) {
   groups.add_routes(edit router)
   invitations.add_routes(edit router)
   memberships.add_routes(edit router)
+  options.add_routes(edit router)
   people.add_routes(edit router)
   reset.add_routes(edit router)
   rounds.add_routes(edit router)

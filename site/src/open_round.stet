@@ -3,9 +3,12 @@ import icons { Icon }
 import widgets/dialog
 import widgets/menus
 import ../../src/groups { GroupSummary }
+import ../../src/options
 import ../../src/rounds
-import ../../src/tally { Tally }
+import ../../src/tally { Contender, Tally }
+import ./option_card { OptionCard }
 import ./round_forms { RewordDialog }
+import ./suggest_form { SuggestForm }
 
 pub view OpenRound(group: GroupSummary, round: Tally) {
   <header>
@@ -15,6 +18,32 @@ pub view OpenRound(group: GroupSummary, round: Tally) {
     </hgroup>
     if group.is_host { <HostMenu group_id={group.id} round={round}/> }
   </header>
+  <div class="stack">
+    if round.options.is_empty() {
+      <p class="empty">"There's nothing to vote for yet. Suggest the first option."</p>
+    } else {
+      <ul class="options">
+        for option in round.options {
+          <OptionCard option={option}>
+            <OptionButtons group_id={group.id} round_id={round.id} option={option}/>
+          </OptionCard>
+        }
+      </ul>
+    }
+    <SuggestForm group_id={group.id} round_id={round.id}/>
+  </div>
+}
+
+view OptionButtons(group_id: Text, round_id: Text, option: Contender) {
+  if option.may_withdraw {
+    <button
+      class="ghost small"
+      aria-label="Withdraw {option.name}"
+      on.click={await Server.options.withdraw(group_id, round_id, option.name)}
+    >
+      "Withdraw"
+    </button>
+  }
 }
 
 view HostMenu(group_id: Text, round: Tally) {

@@ -1,0 +1,32 @@
+// Suggesting options in the open round, and withdrawing them.
+import calls
+import unicode
+import server/backend { User }
+import ./access
+import ./round { Note, OptionName, Suggestion }
+import ./state { State }
+
+export mutation suggest(
+  user: User,
+  edit db: State,
+  group_id: Text,
+  round_id: Text,
+  name: OptionName,
+  note: Note = "",
+) {
+  var round = access.round_to_change(db, access.viewer(db, user, group_id), round_id)
+  round.suggest(unicode.trim(name), Suggestion { suggested_by: user.id, note })
+  db.put_round(group_id, round)
+}
+
+export mutation withdraw(user: User, edit db: State, group_id: Text, round_id: Text, name: Text) {
+  viewer = access.viewer(db, user, group_id)
+  var round = access.round_to_change(db, viewer, round_id)
+  suggestion = round.options.get(name) else return
+  if not viewer.may_withdraw(suggestion) {
+    fail calls.forbidden("Only a host, or whoever suggested an option, can withdraw it.")
+  }
+
+  round.withdraw(name)
+  db.put_round(group_id, round)
+}

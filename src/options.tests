@@ -1,0 +1,49 @@
+import test_tabs { css }
+import server/scenarios { becomes_true }
+import ./groups { Club, new_club }
+import ./main { play }
+import ./rounds { current_round, new_round }
+
+// Opens a round in which Ann has suggested Catan, Azul and Risk, and returns its id.
+pub fn round_of_games(club: Club) -> Text {
+  round_id = new_round(club)
+  for name in ["Catan", "Azul", "Risk"] {
+    club.ann.send(Server.options.suggest(club.id, round_id, name))
+  }
+
+  round_id
+}
+
+test "a member suggests an option, everyone sees it, and they withdraw it"
+    with scenarios, test_tabs {
+  play(() => {
+    club = new_club()
+    _ = round_of_games(club)
+    (bo, cy) = (club.bo.open_tab("/groups/{club.id}"), club.cy.open_tab("/groups/{club.id}"))
+    bo.type("Suggest an option", "azul")
+    bo.click("Suggest")
+    expect bo.is_visible("“Azul” has already been suggested.")
+
+    bo.type("Suggest an option", " Go ")
+    bo.type("Note (optional)", "Two players")
+    bo.click("Suggest")
+    expect bo.value("Suggest an option") == ""
+    expect becomes_true(2s, () => cy.texts(css(".option h3")) == ["Catan", "Azul", "Risk", "Go"])
+    expect cy.is_visible("Two players · Suggested by Bo") and not cy.is_visible("Withdraw Go")
+
+    bo.click("Withdraw Go")
+    expect bo.texts(css(".option h3")) == ["Catan", "Azul", "Risk"]
+  })
+}
+
+test "only a host can withdraw someone else's option" with scenarios {
+  play(() => {
+    club = new_club()
+    round_id = new_round(club)
+    club.bo.send(Server.options.suggest(club.id, round_id, "Go"))
+    withdrawal = Server.options.withdraw(club.id, round_id, "Go")
+    expect club.cy.send(withdrawal) fails e and e.kind is :forbidden
+    club.ann.send(withdrawal)
+    expect current_round(club).options.is_empty()
+  })
+}
