@@ -35,3 +35,34 @@ fieldset[name=code] { display: contents }
 }
 
 .options { display: grid; gap: 0.75rem; margin: 0; padding: 0; list-style: none }
+
+/* Each option's ballots are slips of one color of paper, which looks the same in the dark. */
+:root { --ink: #2a1d3a }
+.color-0 { --paper: #f4c24d }
+.color-1 { --paper: #6fd0c1 }
+.color-2 { --paper: #f59c82 }
+.color-3 { --paper: #93bdf5 }
+.color-4 { --paper: #f2a3cb }
+.color-5 { --paper: #b3d672 }
+.color-6 { --paper: #c6adf2 }
+.color-7 { --paper: #d8c3a0 }
+
+/* A round's options, with the hat beside them. On a phone the hat comes first. */
+.round { display: grid; grid-template-columns: minmax(0, 1fr) 21rem; align-items: start; gap: 1.5rem }
+
+.stage {
+  position: sticky;
+  top: 5rem;
+  display: grid;
+  justify-items: center;
+  gap: 0.6rem;
+  background: color-mix(in srgb, var(--primary) 7%, var(--card));
+  text-align: center;
+}
+
+.stage h2 { font-size: 1.4rem }
+
+@media (max-width: 56rem) {
+  .round { grid-template-columns: minmax(0, 1fr) }
+  .stage { position: static; order: -1 }
+}

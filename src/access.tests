@@ -8,6 +8,7 @@ import ./people { invited }
 import ./groups
 import ./rounds
 import ./options
+import ./ballots
 
 // This fails if a user can see or change what's another's, or use what's only for staff. It finds
 // each export by itself. If the app is meant to share something, list that here.
@@ -69,4 +70,5 @@ fn run_a_group(host: TestClient, name: Str) {
   round_id = host.send(Server.rounds.current(id))?.id else panic("no round is open")
   _ = host.send(Server.rounds.reword(id, round_id, Edit.of("What next?", "{name}'s question")))
   host.send(Server.options.suggest(id, round_id, "{name}'s option"))
+  host.send(Server.ballots.cast(id, round_id, "{name}'s option"))
 }

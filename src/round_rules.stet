@@ -18,3 +18,26 @@ pub fn only_hosts_run_rounds(before: State, after: State, actor: Str) -> Bool {
     before.is_member(group_id, actor) and now.id == was.id and now.question == was.question
   })
 }
+
+// A ballot that's in the hat is as it was, unless its voter, a member, made the change.
+pub fn only_own_ballots_are_cast(before: State, after: State, actor: Str) -> Bool {
+  after.open_rounds.all_changes(before.open_rounds, (group_id, old_row, new_row) => {
+    now = inside(new_row, group_id) else return true
+    was = inside(old_row, group_id) else return now.ballots.size == 0
+    now.ballots.all((voter, choice) => {
+      (now.id == was.id and was.ballots.get(voter) == choice)
+        or (voter == actor and after.is_member(group_id, voter))
+    })
+  })
+}
+
+// While a round is open, a ballot is only taken out by its voter, or as they leave the group.
+pub fn only_own_ballots_are_taken_out(before: State, after: State, actor: Str) -> Bool {
+  after.open_rounds.all_changes(before.open_rounds, (group_id, old_row, new_row) => {
+    now = inside(new_row, group_id) else return true
+    was = inside(old_row, group_id) else return true
+    was.ballots.all((voter, _) => {
+      now.ballots.has(voter) or voter == actor or not after.is_member(group_id, voter)
+    })
+  })
+}

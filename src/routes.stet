@@ -3,6 +3,7 @@ import server/backend
 import server/http
 import ./account
 import ./account_mail
+import ./ballots
 import ./groups
 import ./invitations
 import ./memberships
@@ -22,6 +23,7 @@ pub fn config() -> http.Config {
 // A file's add_routes serves its queries and mutations.
 pub fn add(edit router: backend.Router) {
   account.add_routes(edit router)
+  ballots.add_routes(edit router)
   groups.add_routes(edit router)
   invitations.add_routes(edit router)
   memberships.add_routes(edit router)

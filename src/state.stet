@@ -101,6 +101,18 @@ pub State is saved_state.Stored {
       round_rules.only_hosts_run_rounds(before, after, tx.user_id),
     )
     proved require kept_rounds
+
+    kept_casting = tx.keeps_rule(
+      "only a member casts a ballot, and only their own",
+      round_rules.only_own_ballots_are_cast(before, after, tx.user_id),
+    )
+    proved require kept_casting
+
+    kept_ballots = tx.keeps_rule(
+      "nobody takes out another member's ballot",
+      round_rules.only_own_ballots_are_taken_out(before, after, tx.user_id),
+    )
+    proved require kept_ballots
   }
 }
 

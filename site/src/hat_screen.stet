@@ -1,5 +1,6 @@
 // A group's main screen, which shows its open round.
 import ../../src/groups
+import ../../src/memberships
 import ../../src/rounds
 import ./group_layout { GroupLayout }
 import ./open_round { OpenRound }
@@ -7,10 +8,11 @@ import ./round_forms { NewRoundForm }
 
 view HatScreen(group_id: Text) at "/groups/{group_id}" in GroupLayout {
   live group = await Server.groups.one(group_id)
+  live members = await Server.memberships.list(group_id)
   live current = await Server.rounds.current(group_id)
 
   if @current is some(round) {
-    <OpenRound key={round.id} group={@group} round={round}/>
+    <OpenRound key={round.id} group={@group} round={round} members={@members}/>
   } else {
     <hgroup>
       <h1>"The hat is empty"</h1>

@@ -2,15 +2,18 @@
 import icons { Icon }
 import widgets/dialog
 import widgets/menus
+import ../../src/ballots
 import ../../src/groups { GroupSummary }
+import ../../src/memberships { Member }
 import ../../src/options
 import ../../src/rounds
 import ../../src/tally { Contender, Tally }
+import ./hat_panel { HatPanel }
 import ./option_card { OptionCard }
 import ./round_forms { RewordDialog }
 import ./suggest_form { SuggestForm }
 
-pub view OpenRound(group: GroupSummary, round: Tally) {
+pub view OpenRound(group: GroupSummary, round: Tally, members: List<Member>) {
   <header>
     <hgroup>
       <p class="eyebrow">"Voting is open"</p>
@@ -18,20 +21,32 @@ pub view OpenRound(group: GroupSummary, round: Tally) {
     </hgroup>
     if group.is_host { <HostMenu group_id={group.id} round={round}/> }
   </header>
-  <div class="stack">
-    if round.options.is_empty() {
-      <p class="empty">"There's nothing to vote for yet. Suggest the first option."</p>
-    } else {
-      <ul class="options">
-        for option in round.options {
-          <OptionCard option={option}>
-            <OptionButtons group_id={group.id} round_id={round.id} option={option}/>
-          </OptionCard>
-        }
-      </ul>
-    }
-    <SuggestForm group_id={group.id} round_id={round.id}/>
+  <div class="round">
+    <div class="stack">
+      <OptionList group_id={group.id} round={round}/>
+      <SuggestForm group_id={group.id} round_id={round.id}/>
+    </div>
+    <HatPanel round={round} members={members}/>
   </div>
+}
+
+view OptionList(group_id: Text, round: Tally) {
+  if round.options.is_empty() {
+    <p class="empty">"There's nothing to vote for yet. Suggest the first option."</p>
+  } else {
+    <ul class="options">
+      for position, option in round.options {
+        <OptionCard
+          option={option}
+          position={position}
+          total={round.ballot_count}
+          is_marked={option.is_my_choice}
+        >
+          <OptionButtons group_id={group_id} round_id={round.id} option={option}/>
+        </OptionCard>
+      }
+    </ul>
+  }
 }
 
 view OptionButtons(group_id: Text, round_id: Text, option: Contender) {
@@ -44,6 +59,24 @@ view OptionButtons(group_id: Text, round_id: Text, option: Contender) {
       "Withdraw"
     </button>
   }
+  if option.is_my_choice {
+    <button
+      class="ghost small"
+      aria-label="Take back your ballot"
+      on.click={await Server.ballots.take_back(group_id, round_id)}
+    >
+      "Take back"
+    </button>
+  }
+
+  // This button stays once it's pressed, so that it keeps the focus.
+  <button
+    class.primary={option.is_my_choice}
+    aria-label="{if option.is_my_choice { "Voted" } else { "Vote" }} for {option.name}"
+    on.click={await Server.ballots.cast(group_id, round_id, option.name)}
+  >
+    if option.is_my_choice { <Icon name={icons.check}/> "Voted" } else { "Vote" }
+  </button>
 }
 
 view HostMenu(group_id: Text, round: Tally) {

@@ -1,0 +1,87 @@
+import tasks
+import test_tabs { css }
+import server/scenarios { becomes_true }
+import ./account { joined }
+import ./groups { Club, new_club }
+import ./main { play }
+import ./options { round_of_games }
+import ./rounds { current_round }
+
+// Opens a round in which Ann and Cy have voted for Catan and Bo for Azul, and returns its id.
+pub fn split_vote(club: Club) -> Text {
+  round_id = round_of_games(club)
+  club.ann.send(Server.ballots.cast(club.id, round_id, "Catan"))
+  club.bo.send(Server.ballots.cast(club.id, round_id, "Azul"))
+  club.cy.send(Server.ballots.cast(club.id, round_id, "Catan"))
+  round_id
+}
+
+test "a member sees the odds change as the others vote" with scenarios, test_tabs {
+  play(() => {
+    club = new_club()
+    round_id = round_of_games(club)
+    tab = club.bo.open_tab("/groups/{club.id}")
+    expect tab.texts(css(".chance strong")) == ["0%", "0%", "0%"]
+    expect tab.is_visible("Still to vote: Ann, you, and Cy.")
+
+    tab.click("Vote for Azul")
+    expect tab.texts(css(".chance strong")) == ["0%", "100%", "0%"]
+    expect tab.is_visible("1 ballot in the hat") and tab.is_visible("Still to vote: Ann and Cy.")
+
+    club.ann.send(Server.ballots.cast(club.id, round_id, "Catan"))
+    club.cy.send(Server.ballots.cast(club.id, round_id, "Catan"))
+    expect becomes_true(2s, () => tab.is_visible("Everyone has voted."))
+    expect tab.texts(css(".chance")) == ["67% 2 in 3", "33% 1 in 3", "0% no ballots"]
+    expect tab.texts(css(".voter")) == ["Ann", "Cy", "Bo"]
+    expect tab.texts(css(".marked h3")) == ["Azul"]
+  })
+}
+
+test "a member moves their one ballot, and then takes it back" with scenarios, test_tabs {
+  play(() => {
+    club = new_club()
+    _ = split_vote(club)
+    tab = club.bo.open_tab("/groups/{club.id}")
+    tab.click("Vote for Risk")
+    expect tab.texts(css(".chance")) == ["67% 2 in 3", "0% no ballots", "33% 1 in 3"]
+    tab.click("Take back your ballot")
+    expect tab.texts(css(".chance")) == ["100% 2 in 2", "0% no ballots", "0% no ballots"]
+  })
+}
+
+test "everyone votes for everything at once, and each ends up with one ballot" with scenarios {
+  play(() => {
+    club = new_club()
+    round_id = round_of_games(club)
+    (voters, names) = ([copy club.ann, copy club.bo, copy club.cy], ["Catan", "Azul", "Risk"])
+    _ = simulate(only: [], () => tasks.map_index(9, i => {
+      voters[i / 3].send(Server.ballots.cast(club.id, round_id, names[i % 3]))
+    }))
+
+    in_hat = current_round(club).options.flat_map(option => option.voters.map(voter => voter.name))
+    expect in_hat.sorted() == ["Ann", "Bo", "Cy"]
+  })
+}
+
+test "of a vote and a withdrawal that race, exactly one succeeds" with scenarios {
+  play(() => {
+    club = new_club()
+    round_id = round_of_games(club)
+    replies = simulate(only: [], () => tasks.map_index(2, i => match i {
+      0 => club.bo.post_call(Server.ballots.cast(club.id, round_id, "Risk"))
+      else => club.ann.post_call(Server.options.withdraw(club.id, round_id, "Risk"))
+    }))
+
+    expect replies.count(reply => reply.status() == 200) == 1
+    round = current_round(club)
+    expect (round.options.size, round.ballot_count) is (3, 1) | (2, 0)
+  })
+}
+
+test "someone who isn't in the group can't vote" with scenarios {
+  play(() => {
+    club = new_club()
+    expect joined("Mal").send(Server.ballots.cast(club.id, round_of_games(club), "Risk")) fails e
+      and e.message.starts_with("You aren't in this group.")
+  })
+}
