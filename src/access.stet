@@ -3,7 +3,7 @@
 import calls
 import server/backend { User }
 import server/private_rows { Reader }
-import ./round { Round, Suggestion }
+import ./round { Draw, Round, Suggestion }
 import ./state { Group, State }
 
 // A member who is looking at one of their groups. Only this module can make one.
@@ -30,6 +30,7 @@ pub table HostAction | words: Str {
   open_round         | "open a round"
   reword_round       | "change the question"
   call_off_round     | "call off a round"
+  draw               | "draw"
 }
 
 pub fn Viewer.permit(self, action: HostAction) {
@@ -90,5 +91,14 @@ pub fn open_round(db: State, member: Viewer) -> Round? {
 // A screen may be out of date, so each change names its round, and can't land in a later one.
 pub fn round_to_change(db: State, member: Viewer, round_id: Str) -> Round {
   if open_round(db, member) is some(round) and round.id == round_id { return round }
+  if db.draws.has((member.group_id, round_id)) {
+    fail calls.invalid("That round has already been drawn, and its result stands.")
+  }
+
   fail calls.not_found("That round has been called off.")
+}
+
+pub fn latest_draw(db: State, member: Viewer) -> Draw? {
+  newest = db.draws.all().under(member.group_id).reversed().limit(1).values()
+  (try newest.first()).read(member.reader)
 }

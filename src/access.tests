@@ -1,4 +1,4 @@
-import calls { Edit }
+import calls { Edit, Seen }
 import server/access_test { Customer }
 import server/scenarios { TestClient, anonymous }
 import server/two_worlds
@@ -9,6 +9,7 @@ import ./groups
 import ./rounds
 import ./options
 import ./ballots
+import ./draws
 
 // This fails if a user can see or change what's another's, or use what's only for staff. It finds
 // each export by itself. If the app is meant to share something, list that here.
@@ -66,9 +67,17 @@ fn set_up_users(name: Str) -> Customer {
 // Makes the calls that the test can't work out by itself, and leaves records for it to try.
 fn run_a_group(host: TestClient, name: Str) {
   id = host.send(Server.groups.start("{name}'s group"))
+  round_id = open_and_vote(host, name, id)
+  host.send(Server.draws.draw(id, Seen.of(draws.HatCount { round_id, ballots: 1 })))
+  _ = open_and_vote(host, name, id)
+}
+
+// Returns the round's id.
+fn open_and_vote(host: TestClient, name: Str, id: Str) -> Text {
   host.send(Server.rounds.open(id, "What next?"))
   round_id = host.send(Server.rounds.current(id))?.id else panic("no round is open")
   _ = host.send(Server.rounds.reword(id, round_id, Edit.of("What next?", "{name}'s question")))
   host.send(Server.options.suggest(id, round_id, "{name}'s option"))
   host.send(Server.ballots.cast(id, round_id, "{name}'s option"))
+  round_id
 }

@@ -41,3 +41,17 @@ pub fn only_own_ballots_are_taken_out(before: State, after: State, actor: Str) -
     })
   })
 }
+
+// A result is saved under its round's id, where another rule keeps it from being replaced. Together
+// they let a round be drawn only once.
+pub fn draws_close_the_open_round(before: State, after: State, actor: Str) -> Bool {
+  after.draws.all_changes(before.draws, (key, _, new_row) => {
+    (group_id, round_id) = key
+    drawn = inside(new_row, group_id) else return false
+    before.is_host(group_id, actor)
+      and drawn.drawn_by == actor
+      and drawn.round.id == round_id
+      and inside(before.open_rounds.get(group_id), group_id) == drawn.round
+      and not after.open_rounds.has(group_id)
+  })
+}

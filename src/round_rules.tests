@@ -1,5 +1,6 @@
+import server/private_rows { Private }
 import ./round { Round }
-import ./state { is_allowed, sample_round }
+import ./state { State, is_allowed, sample_round, sample_state }
 
 fn may_change_round(user_id: Str, change: fn(edit Round)) -> Bool {
   var round = sample_round()
@@ -32,4 +33,38 @@ test "not even a host carries ballots into another round" {
 test "nobody takes out another member's ballot" {
   expect may_change_round("bo", round => round.take_back("bo"))
   expect not may_change_round(each("ann", "cy"), round => round.take_back("bo"))
+}
+
+// Saves a result under `round_id`, with none of the mutation's checks.
+fn force_draw(edit db: State, round_id: Str, round: Round, host: Str) {
+  db.draws.put(("games", round_id), Private("games", round.draw(0, host, Moment.epoch())))
+  db.open_rounds.remove("games")
+}
+
+test "a host draws the open round as it stands, which closes it" {
+  round = sample_round()
+  expect is_allowed("ann", db => force_draw(edit db, round.id, round, "ann"))
+  expect not is_allowed(each("ann", "bo"), db => force_draw(edit db, round.id, round, "bo"))
+  expect not is_allowed("ann", db => force_draw(edit db, "another", round, "ann"))
+
+  var rigged = sample_round()
+  rigged.take_back("bo")
+  expect not is_allowed("ann", db => force_draw(edit db, round.id, rigged, "ann"))
+  expect not is_allowed("ann", db => {
+    force_draw(edit db, round.id, round, "ann")
+    db.put_round("games", round)
+  })
+}
+
+test "a drawn result is never changed or deleted, even if its round were open again" {
+  round = sample_round()
+  var reopened = sample_state()
+  force_draw(edit reopened, round.id, round, "an earlier host")
+  reopened.put_round("games", round)
+  expect not is_allowed(
+    "ann",
+    start: copy reopened,
+    db => force_draw(edit db, round.id, round, "ann"),
+  )
+  expect not is_allowed("ann", start: reopened, db => db.draws.remove(("games", round.id)))
 }

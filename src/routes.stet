@@ -4,6 +4,7 @@ import server/http
 import ./account
 import ./account_mail
 import ./ballots
+import ./draws
 import ./groups
 import ./invitations
 import ./memberships
@@ -24,6 +25,7 @@ pub fn config() -> http.Config {
 pub fn add(edit router: backend.Router) {
   account.add_routes(edit router)
   ballots.add_routes(edit router)
+  draws.add_routes(edit router)
   groups.add_routes(edit router)
   invitations.add_routes(edit router)
   memberships.add_routes(edit router)

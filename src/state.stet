@@ -6,7 +6,7 @@ import server/saved_state
 import server/store
 import ./group_rules
 import ./roles { Role }
-import ./round { Round }
+import ./round { Draw, Round }
 import ./round_rules
 
 // A form shows the message that follows each `where`.
@@ -44,6 +44,9 @@ pub type State {
 
   // By group, which therefore has at most one.
   pub open_rounds: store.Table<Text, Private<Round>> = store.Table(),
+
+  // By group and round, so a round has at most one. Ids sort by age, so the oldest comes first.
+  pub draws: store.Table<(Text, Text), Private<Draw>> = store.Table(),
 }
 
 pub State is store.Tables
@@ -70,7 +73,7 @@ pub State is saved_state.Stored {
   // also has `stet prove` show that no mutation can break that rule.
   fn rules(before: State, after: State, edit tx: saved_state.Tx) {
     // A new table won't compile until it's listed here.
-    State { names, groups: _, memberships: _, open_rounds: _ } = after
+    State { names, groups: _, memberships: _, open_rounds: _, draws } = after
 
     only_own_name = names.all_changes(before.names, (member_id, _, _) => member_id == tx.user_id)
     tx.guard_rule(
@@ -113,6 +116,18 @@ pub State is saved_state.Stored {
       round_rules.only_own_ballots_are_taken_out(before, after, tx.user_id),
     )
     proved require kept_ballots
+
+    kept_draws = tx.keeps_rule(
+      "a host draws the open round as it stands, which closes it",
+      round_rules.draws_close_the_open_round(before, after, tx.user_id),
+    )
+    proved require kept_draws
+
+    kept_results = tx.keeps_rule(
+      "a drawn result is never changed or deleted",
+      draws.all_old_rows(before.draws, _ => false),
+    )
+    proved require kept_results
   }
 }
 

@@ -15,9 +15,14 @@ pub fn sample_state() -> State {
   sample
 }
 
-// Returns whether the rules let `user_id` make this edit to the sample.
-pub fn is_allowed(user_id: Str, role: Int = 0, make_edit: fn(edit State)) -> Bool {
-  before = sample_state()
+// Returns whether the rules let `user_id` make this edit to `start`, or else to the sample.
+pub fn is_allowed(
+  user_id: Str,
+  role: Int = 0,
+  take start: State? = none,
+  make_edit: fn(edit State),
+) -> Bool {
+  before = start else sample_state()
   var after = copy before, tx = saved_state.fake_tx(user_id, Moment.epoch(), role)
   make_edit(edit after)
   saved_state.run_rules(before, after, edit tx)

@@ -1,0 +1,71 @@
+// Drawing a round, and the results of those that have been drawn.
+import calls
+import calls { Seen }
+import server/backend { After, Tx, User }
+import server/private_rows { Private }
+import ./access
+import ./access { Viewer }
+import ./account
+import ./round { Draw }
+import ./state { State }
+import ./tally { Tally, Voter }
+
+// The hat as a host saw it when they chose to draw.
+pub data HatCount { round_id: Text, ballots: Int }
+
+// A transaction can't make a random number, so the ticket is picked first, from as many as the host
+// saw ballots. `save` refuses it unless the hat holds just that many, so none is left out.
+export mutation draw(_user: User, group_id: Text, seen: Seen<HatCount>) -> After<Drawing, ()> {
+  claim Random.below.calls.size == 1
+  claim before Random.below(tickets) { tickets == seen.value.ballots }
+  claim after Random.below(_) returned ticket {
+    succeeds and identical(result, After<Drawing, ()>(Drawing { group_id, seen, ticket }))
+  }
+
+  After(Drawing { group_id, seen, ticket: Random.below(seen.value.ballots) })
+}
+
+data Drawing { group_id: Text, seen: Seen<HatCount>, ticket: Int }
+
+Drawing is backend.Change {
+  fn save(self, user: User, edit db: State, edit tx: Tx) {
+    host = access.viewer(db, user, @group_id)
+    host.permit(:draw)
+    round = access.round_to_change(db, host, @seen.value.round_id)
+    if round.ballots.size == 0 {
+      fail calls.invalid("The hat is empty. Someone has to vote first.")
+    }
+
+    @seen.check_unchanged(
+      HatCount { round_id: round.id, ballots: round.ballots.size },
+      message: "The number of ballots has just changed, so nothing was drawn. Press again to draw.",
+    )
+
+    drawn = round.draw(@ticket, host.id, tx.now)
+    db.draws.insert((@group_id, round.id), Private(@group_id, drawn))
+    db.open_rounds.remove(@group_id)
+  }
+}
+
+pub data Outcome {
+  round: Tally,
+  winner: Text,
+  drawn_voter: Voter,
+  drawn_by: Text,
+  drawn_at: Moment,
+}
+
+export query latest(user: User, db: State, group_id: Text) -> Outcome? {
+  viewer = access.viewer(db, user, group_id)
+  describe(db, viewer, try access.latest_draw(db, viewer))
+}
+
+fn describe(db: State, viewer: Viewer, drawn: Draw) -> Outcome {
+  Outcome {
+    round: Tally(db, viewer, drawn.round),
+    winner: drawn.winner(),
+    drawn_voter: Voter { id: drawn.drawn_voter, name: account.name_of(db, drawn.drawn_voter) },
+    drawn_by: account.name_of(db, drawn.drawn_by),
+    drawn_at: drawn.drawn_at,
+  }
+}
