@@ -1,5 +1,6 @@
 import calls { Edit, ExportCall }
-import server/scenarios { kill, start }
+import test_tabs { css }
+import server/scenarios { becomes_true, kill, start, wait }
 import ./ballots { split_vote }
 import ./groups { Club, new_club }
 import ./main { play }
@@ -90,5 +91,83 @@ test "a draw that's sent again after a crash or a failed disk is made once" with
     same_call.send(drawing(club, round_id, 3))
     expect first_seen is none or first_seen == latest_outcome(club)
     expect club.bo.send(Server.rounds.current(club.id)) is none
+  })
+}
+
+// ## Through the page
+
+test "a host draws, and a member who is watching sees the hat shaken and then the result"
+    with scenarios, test_tabs {
+  play(() => {
+    club = new_club()
+    _ = split_vote(club)
+    (ann, bo) = (club.ann.open_tab("/groups/{club.id}"), club.bo.open_tab("/groups/{club.id}"))
+    expect bo.count(css(".slip.color-0")) == 2 and bo.count(css(".slip.color-1")) == 1
+    expect bo.is_visible("Ann will draw one at random.") and not bo.is_visible("Draw a ballot")
+    ann.click("Draw a ballot")
+    ann.click("Draw")
+    expect becomes_true(1s, () => bo.is_visible("Ann is drawing…"))
+    expect not bo.is_visible("Winner")
+
+    wait(3s)
+    Outcome { winner, drawn_voter, .. } = latest_outcome(club)
+    expect bo.texts(css(".drawn-slip > *")) == [winner, "{drawn_voter.name}'s ballot"]
+    expect bo.texts(css(".marked h3")) == [winner] and bo.count(css(".slip")) == 2
+    expect bo.has_text(css(".stage"), "It had {if winner == "Azul" { 1 } else { 2 }} of 3 ballots.")
+    expect bo.has_text(css(".stage"), "Drawn by Ann on Mar 1, 2027")
+    expect bo.is_visible("You got your choice!") == (winner == "Azul")
+    expect ann.is_visible("You got your choice!") == (winner == "Catan")
+
+    bo.reload()
+    expect bo.texts(css(".drawn-slip h2")) == [winner]
+  })
+}
+
+test "a ballot that arrives while the host is confirming is pointed out, and then counted"
+    with scenarios, test_tabs {
+  play(() => {
+    club = new_club()
+    round_id = round_of_games(club)
+    tab = club.ann.open_tab("/groups/{club.id}")
+    expect tab.is_disabled("Draw a ballot")
+    tab.click("Vote for Catan")
+    tab.click("Draw a ballot")
+    expect tab.has_text(css("dialog"), "Still to vote: Bo and Cy.")
+
+    club.bo.send(Server.ballots.cast(club.id, round_id, "Azul"))
+    wait(2s)
+    tab.click("Draw")
+    expect tab.is_visible("Draw from 2 ballots?") and tab.has_text(css("dialog"), "changed")
+    tab.click("Draw")
+    expect latest_outcome(club).round.ballot_count == 2
+  })
+}
+
+test "a host sees the one result, whatever the network does" with scenarios, test_tabs {
+  play(() => {
+    club = new_club()
+    _ = split_vote(club)
+    tab = club.ann.open_tab("/groups/{club.id}")
+    tab.click("Draw a ballot")
+    tab.set_network(each(:lost_request(1), :lost_reply(1), :repeat(5s)))
+    tab.click("Draw")
+    wait(45s)
+    expect tab.texts(css(".drawn-slip h2")) == [latest_outcome(club).winner]
+    expect not tab.has_text(css("body"), "already been drawn")
+  })
+}
+
+test "a member whose vote arrives after the draw is told that it didn't count"
+    with scenarios, test_tabs {
+  play(() => {
+    club = new_club()
+    round_id = split_vote(club)
+    tab = club.bo.open_tab("/groups/{club.id}")
+    tab.set_network(:late_request(2s))
+    tab.click("Vote for Risk")
+    club.ann.send(drawing(club, round_id, 3))
+    expect becomes_true(6s, () => tab.has_text(css("body"), "already been drawn"))
+    expect becomes_true(6s, () => tab.is_visible("Winner"))
+    expect tab.texts(css(".chance strong")) == ["67%", "33%", "0%"]
   })
 }

@@ -1,15 +1,38 @@
-// How full the hat is, and who has yet to vote.
+// How full the hat is, who has yet to vote, and the host's button to draw.
+import icons { Icon }
 import locale
+import ../../src/groups { GroupSummary }
 import ../../src/memberships { Member }
 import ../../src/tally { Tally }
+import ./draw_dialog { DrawDialog }
+import ./hat { Hat }
 
-pub view HatPanel(round: Tally, members: List<Member>) {
-  live waiting = members.filter(member => not has_voted(round, member))
+pub view HatPanel(group: GroupSummary, round: Tally, members: List<Member>) {
+  var is_confirming = false
+  live waiting = describe_waiting(members.filter(member => not has_voted(round, member)))
+  live hosts = members.filter(member => member.is_host).map(member => member.name)
 
   <aside class="card stage">
-    <h2 role="status">"{round.ballot_count.with_noun("ballot", "ballots")} in the hat"</h2>
-    <p class="muted">{describe_waiting(@waiting)}</p>
+    <Hat round={round}/>
+    <h2 aria-live="polite">"{round.ballot_count.with_noun("ballot", "ballots")} in the hat"</h2>
+    <p class="muted">{@waiting}</p>
+    if group.is_host {
+      <button class="primary" disabled={round.ballot_count == 0} on.click={@is_confirming = true}>
+        <Icon name={icons.sparkles}/>
+        "Draw a ballot"
+      </button>
+    } else {
+      <small class="muted">"{locale.list(@hosts, :disjunction)} will draw one at random."</small>
+    }
   </aside>
+  if @is_confirming {
+    <DrawDialog
+      group_id={group.id}
+      round={round}
+      waiting={@waiting}
+      on.close={@is_confirming = false}
+    />
+  }
 }
 
 fn has_voted(round: Tally, member: Member) -> Bool {

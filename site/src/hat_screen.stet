@@ -1,25 +1,39 @@
-// A group's main screen, which shows its open round.
+// A group's main screen, which shows its open round, or else its latest result.
+import ../../src/draws
 import ../../src/groups
 import ../../src/memberships
 import ../../src/rounds
+import ./drawn_round { DrawnRound }
 import ./group_layout { GroupLayout }
 import ./open_round { OpenRound }
-import ./round_forms { NewRoundForm }
+import ./round_forms { NewRoundForm, NextRoundButton }
 
 view HatScreen(group_id: Text) at "/groups/{group_id}" in GroupLayout {
   live group = await Server.groups.one(group_id)
   live members = await Server.memberships.list(group_id)
   live current = await Server.rounds.current(group_id)
+  live latest = await Server.draws.latest(group_id)
+  var watched_id = ""  // the last round that this screen showed while it was open
+
+  task note_watched_round {
+    restart on @current
+
+    if @current is some(round) { @watched_id = round.id }
+  }
 
   if @current is some(round) {
     <OpenRound key={round.id} group={@group} round={round} members={@members}/>
+  } else if @latest is some(outcome) {
+    <DrawnRound key={outcome.round.id} outcome={outcome} is_fresh={outcome.round.id == @watched_id}>
+      if @group.is_host { <NextRoundButton group_id={group_id}/> }
+    </DrawnRound>
   } else {
     <hgroup>
       <h1>"The hat is empty"</h1>
       <p>"In each round, everyone suggests options and casts one ballot. Then a host draws."</p>
     </hgroup>
     if @group.is_host {
-      <NewRoundForm group_id={group_id}/>
+      <div class="card"><NewRoundForm group_id={group_id}/></div>
     } else {
       <p class="empty">"When a host opens a round, it will appear here."</p>
     }

@@ -26,7 +26,7 @@ pub view OpenRound(group: GroupSummary, round: Tally, members: List<Member>) {
       <OptionList group_id={group.id} round={round}/>
       <SuggestForm group_id={group.id} round_id={round.id}/>
     </div>
-    <HatPanel round={round} members={members}/>
+    <HatPanel group={group} round={round} members={members}/>
   </div>
 }
 

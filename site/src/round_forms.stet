@@ -6,7 +6,7 @@ import ../../src/tally { Tally }
 import ./layout { Field }
 
 pub view NewRoundForm(group_id: Text) {
-  <form class="card" on.submit={await Server.rounds.open(group_id, form)}>
+  <form on.submit={await Server.rounds.open(group_id, form)}>
     <h2>"Open a round"</h2>
     <Field
       label="Question"
@@ -17,6 +17,17 @@ pub view NewRoundForm(group_id: Text) {
     />
     <footer><button class="primary">"Open the round"</button></footer>
   </form>
+}
+
+pub view NextRoundButton(group_id: Text) {
+  var is_opening = false
+
+  <button class="primary" on.click={@is_opening = true}>"Next round"</button>
+  if @is_opening {
+    <dialog.Dialog aria-label="Open a round" on.close={@is_opening = false}>
+      <NewRoundForm group_id={group_id}/>
+    </dialog.Dialog>
+  }
 }
 
 pub view RewordDialog(group_id: Text, round: Tally, on.close) {
