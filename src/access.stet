@@ -27,6 +27,9 @@ pub fn viewer(db: State, user: User, group_id: Str) -> Viewer {
 // What only a host may do. `words` ends the sentence that anyone else is refused with.
 pub table HostAction | words: Str {
   invite             | "invite people"
+  give_roles         | "choose the hosts"
+  remove_members     | "remove someone"
+  rename_group       | "rename the group"
   open_round         | "open a round"
   reword_round       | "change the question"
   call_off_round     | "call off a round"

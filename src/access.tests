@@ -4,8 +4,9 @@ import server/scenarios { TestClient, anonymous }
 import server/two_worlds
 import ./account { joined, signed_in }
 import ./main { play }
+import ./memberships { own_id }
 import ./people { invited }
-import ./groups
+import ./groups { new_member }
 import ./rounds
 import ./options
 import ./ballots
@@ -15,17 +16,34 @@ import ./draws
 // each export by itself. If the app is meant to share something, list that here.
 test "each route keeps users apart" with scenarios {
   set_time_limit(5m)
-  access_test.run(play, set_up_users, [
+  access_test.run(play, set_up_users, meant_to_be_shared())
+}
+
+// This leaves the site's staff to the test above, since they'd disable the host partway through.
+test "each route keeps out other groups and former members, and keeps a host's work for hosts"
+    with scenarios {
+  set_time_limit(5m)
+  var exceptions = meant_to_be_shared()
+  exceptions.push(:untested("/_calls/people/*"))
+
+  // The test also tries the codes of groups that the leaver wasn't removed from, which rightly
+  // still work. memberships.tests checks that their own group's doesn't.
+  exceptions.push(:outlives_removal("/_calls/invitations/preview"))
+  access_test.run(play, set_up_group, exceptions)
+}
+
+fn meant_to_be_shared() -> List<access_test.Exception> {
+  [
     :shared("/_calls/account/join"),
     :shared("/_calls/reset/*"),
 
     // An invitation works for whoever holds it. invitations.tests tries wrong and replaced codes.
     :shared_input("/_calls/invitations/preview /_calls/invitations/accept", "group_id"),
     :shared_input("/_calls/invitations/preview /_calls/invitations/accept", "code"),
-  ])
+  ]
 }
 
-// The test above lets a `:shared` route send anything. This one plays a scene twice, changing only
+// The tests above let a `:shared` route send anything. This one plays a scene twice, changing only
 // a secret, and fails if any route then sends an outsider something different. Copy it for each
 // thing that your app hides, such as a private title or a bid.
 test "only staff can tell what a member's email address is" with scenarios {
@@ -47,6 +65,12 @@ const only_for_admins = """
   /_calls/people/set_disabled
   """
 
+const only_for_hosts = """
+  /_calls/rounds/open /_calls/rounds/reword /_calls/rounds/call_off /_calls/draws/draw
+  /_calls/groups/rename /_calls/invitations/replace_code /_calls/memberships/set_role
+  /_calls/memberships/remove
+  """
+
 // This is called for each of two users, on one server. If the test can't make an export work, it
 // prints a line to add here, and a release waits for that.
 fn set_up_users(name: Str) -> Customer {
@@ -54,22 +78,37 @@ fn set_up_users(name: Str) -> Customer {
   expect signed_out.post("/_calls/sign_out", "").status() == 204
   ((clerk, _), (leaver, leaver_id)) =
     (invited("clerk-{name}", :staff), invited("left-{name}", :staff))
-  run_a_group(user, name)
+  _ = run_a_group(user, name)
   Customer {
     people: [user],
-    staff: [copy admin, copy clerk],  // They may see every user's data.
+    staff: [copy admin, copy clerk],  // They may see every user's account.
     staff_only: ["/_calls/people/*"],
     refused: [(signed_out, "/_calls/account/my_name"), (clerk, only_for_admins)],
     leavers: [(leaver, admin.new_call(Server.people.set_disabled(leaver_id, true)))],
   }
 }
 
+fn set_up_group(name: Str) -> Customer {
+  host = joined(name)
+  id = run_a_group(host, name)
+  (member, cohost) = (new_member(host, id, "pal-{name}"), new_member(host, id, "ex-{name}"))
+  cohost_id = own_id(cohost, id)
+  host.send(Server.memberships.set_role(id, cohost_id, :host))
+  Customer {
+    people: [copy host, copy member],
+    refused: [(member, only_for_hosts)],
+    leavers: [(cohost, host.new_call(Server.memberships.remove(id, cohost_id)))],
+  }
+}
+
 // Makes the calls that the test can't work out by itself, and leaves records for it to try.
-fn run_a_group(host: TestClient, name: Str) {
+// Returns the group's id.
+fn run_a_group(host: TestClient, name: Str) -> Text {
   id = host.send(Server.groups.start("{name}'s group"))
   round_id = open_and_vote(host, name, id)
   host.send(Server.draws.draw(id, Seen.of(draws.HatCount { round_id, ballots: 1 })))
   _ = open_and_vote(host, name, id)
+  id
 }
 
 // Returns the round's id.

@@ -1,9 +1,11 @@
 import calls { Edit, ExportCall }
+import tasks
 import test_tabs { css }
 import server/scenarios { becomes_true, kill, start, wait }
 import ./ballots { split_vote }
 import ./groups { Club, new_club }
 import ./main { play }
+import ./memberships { club_with_two_hosts }
 import ./options { round_of_games }
 import ./rounds { current_round }
 
@@ -29,6 +31,19 @@ test "over 300 rounds, each of three ballots is drawn about a third of the time"
 
     // The standard deviation is about 8, and this allows five of those.
     expect times_drawn.size == 3 and times_drawn.all((_, times) => 60 <= times <= 140)
+  })
+}
+
+test "of two hosts who press together, one draws and the other is told so" with scenarios {
+  play(() => {
+    club = club_with_two_hosts()
+    (round_id, hosts) = (split_vote(club), [copy club.ann, copy club.bo])
+    replies = simulate(
+      only: [],
+      () => tasks.map_index(2, i => hosts[i].post_call(drawing(club, round_id, 3))),
+    )
+    expect replies.count(reply => reply.status() == 200) == 1
+    expect replies.count(reply => reply.contains("already been drawn")) == 1
   })
 }
 
@@ -169,5 +184,25 @@ test "a member whose vote arrives after the draw is told that it didn't count"
     expect becomes_true(6s, () => tab.has_text(css("body"), "already been drawn"))
     expect becomes_true(6s, () => tab.is_visible("Winner"))
     expect tab.texts(css(".chance strong")) == ["67%", "33%", "0%"]
+  })
+}
+
+test "two hosts who press together see the same result" with scenarios, test_tabs {
+  play(() => {
+    club = club_with_two_hosts()
+    _ = split_vote(club)
+    (ann, bo) = (club.ann.open_tab("/groups/{club.id}"), club.bo.open_tab("/groups/{club.id}"))
+    ann.click("Draw a ballot")
+    bo.click("Draw a ballot")
+    bo.set_network(:late_request(2s))
+    bo.click("Draw")
+    ann.click("Draw")
+    outcome = latest_outcome(club)
+    expect becomes_true(6s, () => bo.has_text(css("body"), "already been drawn"))
+
+    wait(10s)
+    expect latest_outcome(club) == outcome
+    expect ann.is_visible("{outcome.drawn_voter.name}'s ballot")
+    expect bo.is_visible("{outcome.drawn_voter.name}'s ballot")
   })
 }

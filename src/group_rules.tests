@@ -12,12 +12,12 @@ test "only a host changes a group, and nobody deletes one" {
 
 test "only a host gives a role or removes someone" {
   expect is_allowed("ann", db => db.memberships.put(("games", "bo"), :host))
-  expect is_allowed(each("ann", "bo"), db => db.memberships.remove(("games", "bo")))
+  expect is_allowed(each("ann", "cy"), db => db.memberships.remove(("games", "cy")))
   expect is_allowed("di", db => db.memberships.put(("games", "di"), :member))
   expect not is_allowed("bo", db => db.memberships.put(("games", "bo"), :host))
   expect not is_allowed("di", db => db.memberships.put(("games", "di"), :host))
   expect not is_allowed("bo", db => db.memberships.put(("games", "di"), :member))
-  expect not is_allowed("cy", db => db.memberships.remove(("games", "bo")))
+  expect not is_allowed("bo", db => db.memberships.remove(("games", "cy")))
 }
 
 test "a group that has members has a host" {

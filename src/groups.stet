@@ -1,4 +1,5 @@
-// Starting a group, and the list of someone's groups.
+// Starting a group, renaming it, and the list of someone's groups.
+import calls { Edit }
 import server/backend { Tx, User }
 import server/private_rows { Private }
 import ./access
@@ -32,4 +33,16 @@ export mutation start(user: User, edit db: State, edit tx: Tx, name: GroupName) 
   db.groups.insert(id, Private(id, Group { name, invitation_code: tx.new_id() }))
   db.memberships.insert((id, user.id), :host)
   id
+}
+
+export mutation rename(
+  user: User,
+  edit db: State,
+  group_id: Text,
+  name: Edit<GroupName>,
+) -> GroupName {
+  var group = access.whole_group(db, access.viewer(db, user, group_id), :rename_group)
+  group.name = name.over(group.name)
+  db.put_group(group_id, group)
+  group.name
 }

@@ -48,3 +48,13 @@ test "each person's list has only their own groups" with scenarios {
     expect anonymous().send(Server.groups.mine()) fails e and e.kind is :signed_out
   })
 }
+
+test "a host renames a group" with scenarios, test_tabs {
+  play(() => {
+    club = new_club()
+    tab = club.ann.open_tab("/groups/{club.id}/members")
+    tab.type("Group name", "Saturday Games")
+    tab.click("Rename")
+    expect tab.texts(css(".brand")) == ["Saturday Games"]
+  })
+}

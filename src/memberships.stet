@@ -1,8 +1,13 @@
-// Who is in a group.
-import server/backend { User }
+// Who is in a group, in what role, and how they leave it.
+import calls
+import server/backend { Tx, User }
 import ./access
+import ./access { Viewer }
 import ./account
+import ./invitations
 import ./state { State }
+
+pub type GroupRole = state.GroupRole
 
 pub data Member { key id: Text, name: Text, is_host: Bool, is_me: Bool }
 
@@ -14,4 +19,49 @@ export query list(user: User, db: State, group_id: Text) -> List<Member> {
     is_host: db.is_host(group_id, id),
     is_me: id == viewer.id,
   })
+}
+
+export mutation set_role(
+  user: User,
+  edit db: State,
+  group_id: Text,
+  person_id: Text,
+  role: GroupRole,
+) {
+  access.viewer(db, user, group_id).permit(:give_roles)
+  if not db.is_member(group_id, person_id) { fail calls.not_found("They aren't in the group.") }
+  db.memberships.put((group_id, person_id), role)
+  check_has_host(db, group_id)
+}
+
+export mutation remove(user: User, edit db: State, edit tx: Tx, group_id: Text, person_id: Text) {
+  host = access.viewer(db, user, group_id)
+  host.permit(:remove_members)
+
+  // Otherwise they could come straight back. That goes for someone who has only just left, too.
+  invitations.renew(edit db, edit tx, host)
+  take_out(edit db, host, person_id)
+}
+
+export mutation leave(user: User, edit db: State, group_id: Text) {
+  viewer = access.viewer(db, user, group_id)
+  take_out(edit db, viewer, user.id)
+}
+
+// Ends someone's membership, and takes their ballot out of the open round.
+fn take_out(edit db: State, viewer: Viewer, person_id: Str) {
+  claim not db.is_member(viewer.group_id, person_id)
+
+  db.memberships.remove((viewer.group_id, person_id))
+  check_has_host(db, viewer.group_id)
+  var round = access.open_round(db, viewer) else return
+  round.take_back(person_id)
+  db.put_round(viewer.group_id, round)
+}
+
+// Call this after the change, which is undone if it fails.
+fn check_has_host(db: State, group_id: Str) {
+  if db.host_count(group_id) == 0 and db.member_count(group_id) > 0 {
+    fail calls.invalid("The group needs a host. Make someone else a host first.")
+  }
 }

@@ -84,7 +84,10 @@ pub fn Round.cast(edit self, voter: Str, option: Str) {
 
 // allow(slow-guard): a round has few ballots to check.
 pub fn Round.take_back(edit self, voter: Str) {
-  claim not @ballots.has(voter)
+  claim every other: Text {
+    @ballots.has(other) == (other != voter and (old @ballots).has(other))
+  }
+
   claim every other: Text {
     other == voter or @ballots.get(other) == (old @ballots).get(other)
   }

@@ -42,6 +42,14 @@ pub fn only_own_ballots_are_taken_out(before: State, after: State, actor: Str) -
   })
 }
 
+pub fn ballots_leave_with_their_voters(before: State, after: State) -> Bool {
+  after.memberships.all_changes(before.memberships, (key, _, new_role) => {
+    (group_id, person_id) = key
+    round = inside(after.open_rounds.get(group_id), group_id) else return true
+    new_role is not none or not round.ballots.has(person_id)
+  })
+}
+
 // A result is saved under its round's id, where another rule keeps it from being replaced. Together
 // they let a round be drawn only once.
 pub fn draws_close_the_open_round(before: State, after: State, actor: Str) -> Bool {

@@ -35,6 +35,11 @@ test "nobody takes out another member's ballot" {
   expect not may_change_round(each("ann", "cy"), round => round.take_back("bo"))
 }
 
+test "someone who has left has no ballot in the hat" {
+  expect is_allowed("ann", db => db.memberships.remove(("games", "cy")))
+  expect not is_allowed(each("ann", "bo"), db => db.memberships.remove(("games", "bo")))
+}
+
 // Saves a result under `round_id`, with none of the mutation's checks.
 fn force_draw(edit db: State, round_id: Str, round: Round, host: Str) {
   db.draws.put(("games", round_id), Private("games", round.draw(0, host, Moment.epoch())))
@@ -48,7 +53,7 @@ test "a host draws the open round as it stands, which closes it" {
   expect not is_allowed("ann", db => force_draw(edit db, "another", round, "ann"))
 
   var rigged = sample_round()
-  rigged.take_back("bo")
+  rigged.cast("bo", "Catan")
   expect not is_allowed("ann", db => force_draw(edit db, round.id, rigged, "ann"))
   expect not is_allowed("ann", db => {
     force_draw(edit db, round.id, round, "ann")

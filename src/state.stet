@@ -117,6 +117,12 @@ pub State is saved_state.Stored {
     )
     proved require kept_ballots
 
+    kept_leavers = tx.keeps_rule(
+      "someone who has left has no ballot in the hat",
+      round_rules.ballots_leave_with_their_voters(before, after),
+    )
+    proved require kept_leavers
+
     kept_draws = tx.keeps_rule(
       "a host draws the open round as it stands, which closes it",
       round_rules.draws_close_the_open_round(before, after, tx.user_id),

@@ -2,7 +2,7 @@
 // do, so nothing else would notice if a rule were weakened or removed.
 import ./round { round_with }
 
-pub fn sample_round() -> Round { round_with([("ann", "Catan"), ("bo", "Azul")]) }
+pub fn sample_round() -> Round { round_with([("bo", "Azul")]) }
 
 // Ann hosts the group "games", whose other members are Bo and Cy.
 pub fn sample_state() -> State {

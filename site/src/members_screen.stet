@@ -1,12 +1,15 @@
 // Who is in a group, and what its hosts can do about that.
-import avatar { Avatar }
 import unicode
+import ../../src/groups
 import ../../src/invitations
-import ../../src/memberships { Member }
+import ../../src/memberships
 import ./group_layout { GroupLayout }
+import ./group_settings { GroupSettings }
 import ./invitation_card { InvitationCard }
+import ./member_row { MemberRow }
 
 view MembersScreen(group_id: Text) at "/groups/{group_id}/members" in GroupLayout {
+  live group = await Server.groups.one(group_id)
   live members = await Server.memberships.list(group_id)
   live code = await Server.invitations.current_code(group_id)
 
@@ -15,22 +18,12 @@ view MembersScreen(group_id: Text) at "/groups/{group_id}/members" in GroupLayou
   <div class="columns">
     <ul class="list wide">
       for member in @members.sorted_by(it => unicode.lower(it.name)) {
-        <MemberRow member={member}/>
+        <MemberRow group={@group} member={member}/>
       }
     </ul>
     <div class="stack">
       if @code is some(code) { <InvitationCard group_id={group_id} code={code}/> }
+      <GroupSettings group={@group}/>
     </div>
   </div>
-}
-
-view MemberRow(member: Member) {
-  <li>
-    <Avatar name={member.name}/>
-    <p class="member">
-      {member.name}
-      if member.is_me { <span class="muted">" (you)"</span> }
-      if member.is_host { " " <span class="badge primary">"Host"</span> }
-    </p>
-  </li>
 }

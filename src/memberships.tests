@@ -1,0 +1,97 @@
+import calls { Edit }
+import tasks
+import test_tabs { css }
+import server/scenarios { TestClient, becomes_true }
+import ./ballots { split_vote }
+import ./groups { Club, invitation_code, new_club }
+import ./main { play }
+import ./rounds { current_round }
+
+pub fn own_id(member: TestClient, group_id: Str) -> Text {
+  everyone = member.send(Server.memberships.list(group_id))
+  everyone.first_where(it => it.is_me)?.id else panic("they aren't listed")
+}
+
+// Ann and Bo are its hosts.
+pub fn club_with_two_hosts() -> Club {
+  club = new_club()
+  club.ann.send(Server.memberships.set_role(club.id, own_id(club.bo, club.id), :host))
+  club
+}
+
+test "the only host has to hand over before leaving, and their ballot leaves too"
+    with scenarios, test_tabs {
+  play(() => {
+    club = new_club()
+    _ = split_vote(club)
+    tab = club.ann.open_tab("/groups/{club.id}/members")
+    tab.click("Leave the group")
+    tab.click("Leave")
+    expect tab.has_text(css("body"), "Make someone else a host first.")
+    expect current_round(club).ballot_count == 3
+
+    tab.click("Manage Bo")
+    tab.click("Make a host")
+    tab.click("Leave the group")
+    tab.click("Leave")
+    expect tab.address() == "/" and not tab.is_visible("Friday Games")
+    expect club.bo.send(Server.rounds.current(club.id))?.ballot_count == 2
+  })
+}
+
+test "someone who is removed loses their ballot, their view and their link"
+    with scenarios, test_tabs {
+  play(() => {
+    club = new_club()
+    (round_id, old_code) = (split_vote(club), invitation_code(club.ann, club.id))
+    (ann, bo) =
+      (club.ann.open_tab("/groups/{club.id}/members"), club.bo.open_tab("/groups/{club.id}"))
+    ann.click("Manage Bo")
+    ann.click("Remove from the group")
+    ann.click("Remove")
+    expect becomes_true(2s, () => bo.has_text(css("body"), "You aren't in this group."))
+    expect not bo.is_visible("Catan")
+    expect current_round(club).options.map(option => Int(option.voters.size)) == [2, 0, 0]
+    expect club.bo.send(Server.ballots.cast(club.id, round_id, "Azul")) fails e
+      and e.kind is :not_found
+    expect club.bo.send(Server.invitations.preview(club.id, old_code)) fails e
+      and e.kind is :not_found
+    expect club.bo.send(Server.invitations.accept(club.id, old_code)) fails e
+      and e.kind is :not_found
+  })
+}
+
+test "of two hosts who leave at once, one has to stay" with scenarios {
+  play(() => {
+    club = club_with_two_hosts()
+    hosts = [copy club.ann, copy club.bo]
+    _ = simulate(
+      only: [],
+      () => tasks.map_index(2, i => hosts[i].post_call(Server.memberships.leave(club.id))),
+    )
+    expect club.cy.send(Server.memberships.list(club.id)).count(member => member.is_host) == 1
+  })
+}
+
+test "a group that everyone has left can't be joined" with scenarios {
+  play(() => {
+    Club { id, ann, bo, cy } = new_club()
+    code = invitation_code(ann, id)
+    for member in [copy cy, copy bo, copy ann] { member.send(Server.memberships.leave(id)) }
+    expect bo.send(Server.invitations.accept(id, code)) fails e and e.kind is :not_found
+  })
+}
+
+test "a member can't give a role, remove someone or rename the group" with scenarios, test_tabs {
+  play(() => {
+    Club { id, bo, cy, .. } = new_club()
+    tab = bo.open_tab("/groups/{id}/members")
+    expect not tab.is_visible("Manage Cy") and not tab.is_visible("Rename")
+    expect bo.send(Server.memberships.set_role(id, own_id(bo, id), :host)) fails e
+      and e.message == "Only a host can choose the hosts."
+    expect bo.send(Server.memberships.remove(id, own_id(cy, id))) fails e
+      and e.message == "Only a host can remove someone."
+    expect bo.send(Server.groups.rename(id, Edit.of("Friday Games", "Bo's Club"))) fails e
+      and e.message == "Only a host can rename the group."
+  })
+}
