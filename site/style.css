@@ -11,6 +11,7 @@
 
 /* People name their own groups and options, so any word may be too long for its line. */
 h1, h2, h3, p { overflow-wrap: anywhere }
+h2, h3 { font-family: var(--font-heading); font-size: 1.35rem }
 h1 { font-size: clamp(1.6rem, 4vw, 2.25rem) }
 
 .sign-in { width: 100%; max-width: 24rem; margin-inline: auto }
@@ -23,7 +24,8 @@ fieldset[name=code] { display: contents }
 
 /* A form of one labeled field, with its button beside it. */
 .inline-form { display: flex; flex-flow: row wrap; align-items: end; gap: 0.75rem }
-.inline-form > div { flex: 1 1 14rem }
+.inline-form > div { flex: 1 1 12rem }
+.inline-form > button { align-self: end }
 
 /* A small line above a heading. */
 .eyebrow {
@@ -60,7 +62,7 @@ fieldset[name=code] { display: contents }
   text-align: center;
 }
 
-.stage h2 { font-size: 1.4rem }
+.stage > * { margin: 0 }
 
 @media (max-width: 56rem) {
   .round { grid-template-columns: minmax(0, 1fr) }

@@ -11,6 +11,8 @@
 }
 
 .drawn-slip h2 { color: inherit; font-size: 2rem; line-height: 1.15 }
+.drawn-slip p { margin: 0.3rem 0 0 }
+strong { display: block; color: var(--primary-text) }
 
 @media (prefers-reduced-motion: no-preference) {
   .drawn-slip { animation: rise 0.7s cubic-bezier(0.2, 0.9, 0.3, 1.2) }

@@ -1,3 +1,2 @@
 .brand { min-width: 0; max-width: min(20rem, 60vw) }
 .brand span { overflow: hidden; text-overflow: ellipsis; white-space: nowrap }
-main { max-width: 68rem }

@@ -16,7 +16,7 @@ view MembersScreen(group_id: Text) at "/groups/{group_id}/members" in GroupLayou
   <title>"Members"</title>
   <h1>{@members.size.with_noun("member", "members")}</h1>
   <div class="columns">
-    <ul class="list wide">
+    <ul class="list">
       for member in @members.sorted_by(it => unicode.lower(it.name)) {
         <MemberRow group={@group} member={member}/>
       }

@@ -10,13 +10,14 @@
 
 .marked { border-color: var(--primary); box-shadow: 0 0 0 1px var(--primary) }
 
+.option > * { margin: 0 }
+
 .chance { display: grid; text-align: center; white-space: nowrap }
 .chance strong { font: 700 1.7rem/1.1 var(--font-heading) }
 .chance small { color: var(--muted-foreground) }
 
 .about { display: grid; gap: 0.15rem }
-.about h3 { font-size: 1.25rem }
-.about p { font-size: 0.85rem }
+.about p { margin: 0; font-size: 0.85rem }
 
 .voters { display: flex; flex-wrap: wrap; gap: 0.35rem; margin: 0.35rem 0 0; padding: 0; list-style: none }
 
