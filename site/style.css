@@ -68,3 +68,9 @@ fieldset[name=code] { display: contents }
   .round { grid-template-columns: minmax(0, 1fr) }
   .stage { position: static; order: -1 }
 }
+
+/* The history's gauges and chart. */
+:root {
+  --expected: light-dark(#c27c00, #f4c24d);
+  --usual-luck: color-mix(in srgb, var(--primary-text) 16%, transparent);
+}

@@ -105,3 +105,8 @@ pub fn latest_draw(db: State, member: Viewer) -> Draw? {
   newest = db.draws.all().under(member.group_id).reversed().limit(1).values()
   (try newest.first()).read(member.reader)
 }
+
+// The oldest comes first.
+pub fn draws(db: State, member: Viewer) -> List<Draw> {
+  db.draws.all().under(member.group_id).values().filter_map(stored => stored.read(member.reader))
+}

@@ -6,6 +6,7 @@ import ./account_mail
 import ./ballots
 import ./draws
 import ./groups
+import ./history
 import ./invitations
 import ./memberships
 import ./options
@@ -27,6 +28,7 @@ pub fn add(edit router: backend.Router) {
   ballots.add_routes(edit router)
   draws.add_routes(edit router)
   groups.add_routes(edit router)
+  history.add_routes(edit router)
   invitations.add_routes(edit router)
   memberships.add_routes(edit router)
   options.add_routes(edit router)

@@ -6,6 +6,7 @@ import ./layout { Layout }
 import ./account_screen
 import ./groups_screen
 import ./hat_screen
+import ./history_screen
 import ./join_screen
 import ./members_screen
 import ./people_screen

@@ -23,6 +23,10 @@ pub view GroupLayout(group_id: Text, children: view()) at "/groups/{group_id}" i
           <Icon name={icons.vote}/>
           "The hat"
         </a>
+        <a href="/groups/{group_id}/history" aria-current={if @section == "history" { "page" }}>
+          <Icon name={icons.scale}/>
+          "History"
+        </a>
         <a href="/groups/{group_id}/members" aria-current={if @section == "members" { "page" }}>
           <Icon name={icons.users}/>
           "Members"

@@ -1,0 +1,49 @@
+// Compares how often each member got their choice with how often the odds said they should have.
+import widgets/tabs
+import ../../src/history
+import ./group_layout { GroupLayout }
+import ./standings_table { StandingsTable }
+
+table Section | title: Str {
+  members     | "By member"
+  options     | "By option"
+}
+
+view HistoryScreen(
+  group_id: Text,
+  edit by: Section = :members,
+) at "/groups/{group_id}/history" in GroupLayout {
+  live voters = await Server.history.voters(group_id)
+  live options = await Server.history.options(group_id)
+
+  <title>"History"</title>
+  <hgroup>
+    <h1>"Has the hat been fair?"</h1>
+    <p>
+      "Each round adds its odds to what's expected, so three rounds at 1 in 3 should bring one win."
+    </p>
+  </hgroup>
+  if @voters.is_empty() {
+    <p class="empty">"Nothing has been drawn yet. The history begins with the first result."</p>
+  } else {
+    <tabs.Tabs
+      id="history"
+      aria-label="History"
+      items={Section.all}
+      selected={@by}
+      on.select={@by = value}
+    >
+      view label(section) { {section.title} }
+    </tabs.Tabs>
+    <tabs.Panel id="history" class="stack">
+      match @by {
+        :members => <StandingsTable
+          standings={@voters}
+          subject="Member"
+          wins_label="Got their choice"
+        />
+        :options => <StandingsTable standings={@options} subject="Option" wins_label="Won"/>
+      }
+    </tabs.Panel>
+  }
+}

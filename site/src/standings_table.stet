@@ -1,0 +1,81 @@
+// A table of voters or of options, which sets each one's wins beside what the odds said.
+import fields
+import locale
+import extra/data_table
+import ../../share/fairness { Score }
+import ../../src/history { Standing }
+
+data Line { id: Text, name: Text, score: Score, difference: F64 }
+
+Line is fields.Fields
+
+pub view StandingsTable(standings: List<Standing>, subject: Str, wins_label: Str) {
+  live lines = standings.map(to_line)
+  live scale = @lines.map(line => max(line.score.wins, line.score.most_usual)).max() else 0
+  live columns = [
+    data_table.column("name", subject),
+    data_table.column("score.rounds", "Rounds", numeric: true),
+    data_table.column("score.wins", wins_label, numeric: true),
+    data_table.column("score.expected", "The odds said", numeric: true),
+    data_table.column("gauge", "Compared", sortable: false, has_data: false),
+    data_table.column("difference", "Luck", numeric: true),
+  ]
+  live table = data_table.table(@lines, line => line.id, @columns, default_sort: "-score.wins")
+
+  <data_table.Table table={@table} label="Wins and odds">
+    view cell(line, field) {
+      match field {
+        "score.expected" => "{locale.number(line.score.expected, decimals: 1)}"
+        "gauge" => <Gauge score={line.score} scale={max(@scale, 1)}/>
+        "difference" => <LuckFigure score={line.score}/>
+        else => "{@table.cell_text(line, field)}"
+      }
+    }
+  </data_table.Table>
+  if @table.page_count > 1 { <data_table.Footer table={@table}/> }
+  <p class="row legend muted">
+    <span><i class="wins"></i>{wins_label}</span>
+    <span><i class="expected"></i>"The odds said"</span>
+    <span><i class="usual"></i>"Where luck lands at least nine times in ten"</span>
+  </p>
+}
+
+fn to_line(standing: Standing) -> Line {
+  score = fairness.final_score(standing.chances)
+  Line { id: standing.id, name: standing.name, score, difference: score.difference() }
+}
+
+// `scale` is the number of wins that fills it.
+view Gauge(score: Score, scale: Int) {
+  live unit = 100.0 / F64(scale)
+
+  <div
+    class="gauge"
+    role="img"
+    aria-label="From {score.fewest_usual} to {score.most_usual} would be usual"
+  >
+    <i
+      class="usual"
+      style.inset-inline-start="{F64(score.fewest_usual) * @unit}%"
+      style.width="{F64(score.most_usual - score.fewest_usual) * @unit}%"
+    ></i>
+    <i class="wins" style.width="{F64(score.wins) * @unit}%"></i>
+    <i class="expected" style.inset-inline-start="{score.expected * @unit}%"></i>
+  </div>
+}
+
+view LuckFigure(score: Score) {
+  <span>
+    match score.luck() {
+      :lucky => <span class="badge success">"Lucky"</span>
+      :unlucky => <span class="badge warning">"Unlucky"</span>
+      :ordinary => {}
+    }
+    " {signed(score.difference())}"
+  </span>
+}
+
+fn signed(number: F64) -> Text {
+  size = locale.number(number.abs(), decimals: 1)
+  if number.abs() < 0.05 { size } else if number > 0.0 { "+{size}" } else { "−{size}" }
+}

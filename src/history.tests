@@ -1,0 +1,63 @@
+import test_tabs { BrowserTab, css }
+import server/scenarios
+import ./ballots { split_vote }
+import ./draws { drawing, latest_outcome }
+import ./groups { Club, new_club }
+import ./main { play }
+import ./options { round_of_games }
+import ./memberships
+
+// Plays a round that Ann and Cy are sure to win, without Bo, and then one in which they have two
+// ballots to his one. Returns whether Bo won that.
+fn play_two_rounds(club: Club) -> Bool {
+  first = round_of_games(club)
+  club.ann.send(Server.ballots.cast(club.id, first, "Risk"))
+  club.cy.send(Server.ballots.cast(club.id, first, "Risk"))
+  club.ann.send(drawing(club, first, 2))
+  club.ann.send(drawing(club, split_vote(club), 3))
+  latest_outcome(club).winner == "Azul"
+}
+
+// The table's rows in alphabetical order, without their gauges.
+fn figures(tab: BrowserTab) -> List<Text> {
+  cells = tab.texts(css("tbody td, tbody th")).filter(cell => not cell.is_blank())
+  List.filled_by(cells.size / 5, row => cells[5 * row..5 * row + 5].join(" | ")).sorted()
+}
+
+test "the history sets each member's and each option's wins beside the odds"
+    with scenarios, test_tabs {
+  play(() => {
+    club = new_club()
+    has_bo_won = play_two_rounds(club)
+    club.cy.send(Server.memberships.leave(club.id))
+    tab = club.bo.open_tab("/groups/{club.id}/history")
+    (majority, minority) = if has_bo_won {
+      ("2 | 1 | 1.7 | −0.7", "1 | 1 | 0.3 | +0.7")
+    } else {
+      ("2 | 2 | 1.7 | +0.3", "1 | 0 | 0.3 | −0.3")
+    }
+
+    expect figures(tab) == ["Ann | {majority}", "Bo (you) | {minority}", "Cy (left) | {majority}"]
+
+    tab.click("By option")
+    (azul, catan) = if has_bo_won {
+      ("2 | 1 | 0.3 | +0.7", "2 | 0 | 0.7 | −0.7")
+    } else {
+      ("2 | 0 | 0.3 | −0.3", "2 | 1 | 0.7 | +0.3")
+    }
+
+    expect figures(tab) == ["Azul | {azul}", "Catan | {catan}", "Risk | 2 | 1 | 1.0 | 0.0"]
+  })
+}
+
+test "a new group's history is empty, though its host has another group with draws"
+    with scenarios, test_tabs {
+  play(() => {
+    club = new_club()
+    _ = play_two_rounds(club)
+    walks = club.ann.send(Server.groups.start("Sunday Walks"))
+    expect club.ann.open_tab("/groups/{walks}/history")
+      .has_text(css("main"), "Nothing has been drawn")
+    expect club.ann.send(Server.draws.latest(walks)) is none
+  })
+}
