@@ -101,6 +101,14 @@ pub fn round_to_change(db: State, member: Viewer, round_id: Str) -> Round {
   fail calls.not_found("That round has been called off.")
 }
 
+// ## Draws
+
+pub fn draw(db: State, member: Viewer, round_id: Str) -> Draw {
+  stored = db.draws.get((member.group_id, round_id))
+    else fail calls.not_found("That round hasn't been drawn.")
+  stored.read(member.reader) else panic("a group owns its draws")
+}
+
 pub fn latest_draw(db: State, member: Viewer) -> Draw? {
   newest = db.draws.all().under(member.group_id).reversed().limit(1).values()
   (try newest.first()).read(member.reader)

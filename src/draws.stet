@@ -60,6 +60,11 @@ export query latest(user: User, db: State, group_id: Text) -> Outcome? {
   describe(db, viewer, try access.latest_draw(db, viewer))
 }
 
+export query one(user: User, db: State, group_id: Text, round_id: Text) -> Outcome {
+  viewer = access.viewer(db, user, group_id)
+  describe(db, viewer, access.draw(db, viewer, round_id))
+}
+
 fn describe(db: State, viewer: Viewer, drawn: Draw) -> Outcome {
   Outcome {
     round: Tally(db, viewer, drawn.round),

@@ -1,4 +1,5 @@
 // What a group's draws add up to.
+import fields
 import server/backend { User }
 import ../share/fairness { Chance }
 import ./access
@@ -28,4 +29,29 @@ export query voters(user: User, db: State, group_id: Text) -> List<Standing> {
 export query options(user: User, db: State, group_id: Text) -> List<Standing> {
   draws = access.draws(db, access.viewer(db, user, group_id))
   standings.by_option(draws).map((name, chances) => Standing { id: name, name, chances })
+}
+
+pub data PastRound {
+  id: Text,
+  question: Text,
+  winner: Text,
+  odds: Chance,
+  drawn_voter: Text,
+  my_choice: Text?,
+  drawn_at: Moment,
+}
+
+pub PastRound is fields.Fields
+
+export query rounds(user: User, db: State, group_id: Text) -> List<PastRound> {
+  viewer = access.viewer(db, user, group_id)
+  access.draws(db, viewer).map(drawn => PastRound {
+    id: drawn.round.id,
+    question: drawn.round.question,
+    winner: drawn.winner(),
+    odds: standings.chance_of(drawn, drawn.winner()),
+    drawn_voter: account.name_of(db, drawn.drawn_voter),
+    my_choice: drawn.round.ballots.get(viewer.id),
+    drawn_at: drawn.drawn_at,
+  })
 }

@@ -1,5 +1,5 @@
 import test_tabs { BrowserTab, css }
-import server/scenarios
+import server/scenarios { wait }
 import ./ballots { split_vote }
 import ./draws { drawing, latest_outcome }
 import ./groups { Club, new_club }
@@ -14,6 +14,7 @@ fn play_two_rounds(club: Club) -> Bool {
   club.ann.send(Server.ballots.cast(club.id, first, "Risk"))
   club.cy.send(Server.ballots.cast(club.id, first, "Risk"))
   club.ann.send(drawing(club, first, 2))
+  wait(24h)
   club.ann.send(drawing(club, split_vote(club), 3))
   latest_outcome(club).winner == "Azul"
 }
@@ -59,5 +60,35 @@ test "a new group's history is empty, though its host has another group with dra
     expect club.ann.open_tab("/groups/{walks}/history")
       .has_text(css("main"), "Nothing has been drawn")
     expect club.ann.send(Server.draws.latest(walks)) is none
+  })
+}
+
+test "past rounds are listed newest first, and each opens as it was drawn"
+    with scenarios, test_tabs {
+  play(() => {
+    club = new_club()
+    (winner, odds, vote) = if play_two_rounds(club) {
+      ("Azul", "1 in 3", "✓ Azul")
+    } else {
+      ("Catan", "2 in 3", "Azul")
+    }
+
+    first = copy club.bo.send(Server.history.rounds(club.id))[0]
+    tab = club.bo.open_tab("/groups/{club.id}/history")
+    tab.click("Past rounds")
+    cells = tab.texts(css("tbody td, tbody th"))
+    voter = latest_outcome(club).drawn_voter.name
+    expect cells[..6].join(" | ")
+      == "{winner} | What shall we play? | {odds} | {voter} | {vote} | Mar 2, 2027"
+    expect cells[6..].join(" | ")
+      == "Risk | What shall we play? | 2 in 2 | {first.drawn_voter} | Didn't vote | Mar 1, 2027"
+
+    tab.click("Risk")
+    expect tab.texts(css(".drawn-slip > *")) == ["Risk", "{first.drawn_voter}'s ballot"]
+    expect tab.texts(css(".voter")) == ["Ann", "Cy"]
+
+    _ = round_of_games(club)
+    tab.click("The hat")
+    expect tab.is_visible("Last time, the hat chose {winner}.")
   })
 }

@@ -23,6 +23,13 @@ view HatScreen(group_id: Text) at "/groups/{group_id}" in GroupLayout {
 
   if @current is some(round) {
     <OpenRound key={round.id} group={@group} round={round} members={@members}/>
+    if @latest is some(last) {
+      <p class="muted">
+        "Last time, the hat chose "
+        <a href="/groups/{group_id}/history/{last.round.id}">{last.winner}</a>
+        "."
+      </p>
+    }
   } else if @latest is some(outcome) {
     <DrawnRound key={outcome.round.id} outcome={outcome} is_fresh={outcome.round.id == @watched_id}>
       if @group.is_host { <NextRoundButton group_id={group_id}/> }

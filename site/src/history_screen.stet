@@ -2,11 +2,13 @@
 import widgets/tabs
 import ../../src/history
 import ./group_layout { GroupLayout }
+import ./past_rounds { PastRounds }
 import ./standings_table { StandingsTable }
 
 table Section | title: Str {
   members     | "By member"
   options     | "By option"
+  rounds      | "Past rounds"
 }
 
 view HistoryScreen(
@@ -15,6 +17,7 @@ view HistoryScreen(
 ) at "/groups/{group_id}/history" in GroupLayout {
   live voters = await Server.history.voters(group_id)
   live options = await Server.history.options(group_id)
+  live rounds = await Server.history.rounds(group_id)
 
   <title>"History"</title>
   <hgroup>
@@ -43,6 +46,7 @@ view HistoryScreen(
           wins_label="Got their choice"
         />
         :options => <StandingsTable standings={@options} subject="Option" wins_label="Won"/>
+        :rounds => <PastRounds group_id={group_id} rounds={@rounds}/>
       }
     </tabs.Panel>
   }
