@@ -92,3 +92,34 @@ test "past rounds are listed newest first, and each opens as it was drawn"
     expect tab.is_visible("Last time, the hat chose {winner}.")
   })
 }
+
+test "the chart and the gauges draw the same figures" with scenarios, test_tabs {
+  play(() => {
+    club = new_club()
+    bos_wins = if play_two_rounds(club) { 1 } else { 0 }
+    tab = club.bo.open_tab("/groups/{club.id}/history")
+    expect tab.texts(css(".summary"))
+      == ["Won {bos_wins} of 1 round, where the odds said 0.3. That's within ordinary luck."]
+
+    // The chart is three wins high, and counts down from its top.
+    tab.type("Whose rounds", "Ann")
+    expect tab.texts(css(".y-axis span")) == ["3", "2", "1", "0"]
+    expect tab.attribute(css("polyline.expected"), "points") == "0,3.00 1,2.00 2,1.33"
+    expect tab.attribute(css("polyline.wins"), "points") == "0,3.00 1,2.00 2,{1 + bos_wins}.00"
+    expect tab.attribute(css("polygon"), "points") == "0,3.00 1,2.00 2,1.00 2,2.00 1,2.00 0,3.00"
+
+    // A gauge is two wins wide. Sorting by name puts Ann's first.
+    tab.click("Member")
+    expect percentages(tab, css("tbody tr:first-child .wins")) == ["{100 - 50 * bos_wins}"]
+    expect percentages(tab, css("tbody tr:first-child .expected")) == ["83"]
+    expect percentages(tab, css("tbody tr:first-child .usual")) == ["50", "50"]
+  })
+}
+
+// The whole percentages in an element's style.
+fn percentages(tab: BrowserTab, target: Str) -> List<Text> {
+  style = tab.attribute(target, "style") else panic("it has no style")
+  style.split(';')
+    .list()
+    .filter_map(rule => rule.cut(':').1.map(value => Text(value.trim().cut('%').0.cut('.').0)))
+}

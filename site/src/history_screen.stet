@@ -2,6 +2,7 @@
 import widgets/tabs
 import ../../src/history
 import ./group_layout { GroupLayout }
+import ./luck_chart { LuckChart }
 import ./past_rounds { PastRounds }
 import ./standings_table { StandingsTable }
 
@@ -48,6 +49,7 @@ view HistoryScreen(
         :options => <StandingsTable standings={@options} subject="Option" wins_label="Won"/>
         :rounds => <PastRounds group_id={group_id} rounds={@rounds}/>
       }
+      if @by is :members { <LuckChart voters={@voters}/> }
     </tabs.Panel>
   }
 }
