@@ -110,16 +110,9 @@ test "the chart and the gauges draw the same figures" with scenarios, test_tabs 
 
     // A gauge is two wins wide. Sorting by name puts Ann's first.
     tab.click("Member")
-    expect percentages(tab, css("tbody tr:first-child .wins")) == ["{100 - 50 * bos_wins}"]
-    expect percentages(tab, css("tbody tr:first-child .expected")) == ["83"]
-    expect percentages(tab, css("tbody tr:first-child .usual")) == ["50", "50"]
+    expect tab.attribute(css("tr:first-child .wins"), "width") == "{100 - 50 * bos_wins}.0%"
+    expect tab.attribute(css("tr:first-child .expected"), "x") == "83.3%"
+    expect tab.attribute(css("tr:first-child .usual"), "x") == "50.0%"
+    expect tab.attribute(css("tr:first-child .usual"), "width") == "50.0%"
   })
-}
-
-// The whole percentages in an element's style.
-fn percentages(tab: BrowserTab, target: Str) -> List<Text> {
-  style = tab.attribute(target, "style") else panic("it has no style")
-  style.split(';')
-    .list()
-    .filter_map(rule => rule.cut(':').1.map(value => Text(value.trim().cut('%').0.cut('.').0)))
 }

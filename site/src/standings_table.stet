@@ -47,21 +47,24 @@ fn to_line(standing: Standing) -> Line {
 
 // `scale` is the number of wins that fills it.
 view Gauge(score: Score, scale: Int) {
-  live unit = 100.0 / F64(scale)
+  fn length(wins: F64) -> Text { "{(100.0 * wins / F64(scale)).to_fixed(1)}%" }
 
-  <div
+  <svg
     class="gauge"
     role="img"
     aria-label="From {score.fewest_usual} to {score.most_usual} would be usual"
   >
-    <i
+    <rect
       class="usual"
-      style.inset-inline-start="{F64(score.fewest_usual) * @unit}%"
-      style.width="{F64(score.most_usual - score.fewest_usual) * @unit}%"
-    ></i>
-    <i class="wins" style.width="{F64(score.wins) * @unit}%"></i>
-    <i class="expected" style.inset-inline-start="{score.expected * @unit}%"></i>
-  </div>
+      x={length(F64(score.fewest_usual))}
+      width={length(F64(score.most_usual - score.fewest_usual))}
+      y="3"
+      height="18"
+      rx="4"
+    />
+    <rect class="wins" width={length(F64(score.wins))} y="8" height="8" rx="2"/>
+    <rect class="expected" x={length(score.expected)} width="3" height="24" rx="1.5"/>
+  </svg>
 }
 
 view LuckFigure(score: Score) {
