@@ -3,7 +3,7 @@ import calls
 import calls { Edit }
 import server/backend { Tx, User }
 import ./access
-import ./round { Question, Round }
+import ./round { Draw, Question, Round, Suggestion }
 import ./state { State }
 import ./tally { Tally }
 
@@ -12,14 +12,37 @@ export query current(user: User, db: State, group_id: Text) -> Tally? {
   Tally(db, viewer, try access.open_round(db, viewer))
 }
 
-export mutation open(user: User, edit db: State, edit tx: Tx, group_id: Text, question: Question) {
+// Which of the last drawn round's options a new round starts with.
+pub type CarryOver = all_but_the_winner | every_option | no_options
+
+export mutation open(
+  user: User,
+  edit db: State,
+  edit tx: Tx,
+  group_id: Text,
+  question: Question,
+  carry_over: CarryOver = :no_options,
+) {
   host = access.viewer(db, user, group_id)
   host.permit(:open_round)
   if db.open_rounds.has(group_id) {
     fail calls.invalid("A round is already open. Draw it, or call it off, before you open another.")
   }
 
-  db.put_round(group_id, Round { id: tx.new_id(), question })
+  options = options_to_carry(access.latest_draw(db, host), carry_over)
+  db.put_round(group_id, Round { id: tx.new_id(), question, options })
+}
+
+fn options_to_carry(latest: Draw?, carry_over: CarryOver) -> Map<Text, Suggestion> {
+  drawn = latest else return Map()
+  var options = drawn.round.options
+  options.retain((name, _) => match carry_over {
+    :all_but_the_winner => name != drawn.winner()
+    :every_option => true
+    :no_options => false
+  })
+
+  options
 }
 
 export mutation reword(

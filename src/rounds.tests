@@ -1,7 +1,10 @@
 import test_tabs { css }
 import server/scenarios { becomes_true }
+import ./draws { drawing }
 import ./groups { Club, new_club }
 import ./main { play }
+import ./options { round_of_games }
+import ./ballots
 
 pub fn current_round(club: Club) -> Tally {
   club.ann.send(Server.rounds.current(club.id)) else panic("no round is open")
@@ -61,5 +64,28 @@ test "a screen that's out of date can't replace or call off a later round" with 
     expect club.ann.send(Server.rounds.call_off(club.id, first)) fails e
       and e.message == "That round has been called off."
     expect current_round(club).id == second
+  })
+}
+
+test "the next round can start with the last one's question and options, but never its ballots"
+    with scenarios, test_tabs {
+  (carry_over, expected) = each(
+    ("all_but_the_winner", "Catan Risk"),
+    ("every_option", "Catan Azul Risk"),
+    ("no_options", ""),
+  )
+  play(() => {
+    club = new_club()
+    round_id = round_of_games(club)
+    club.bo.send(Server.ballots.cast(club.id, round_id, "Azul"))
+    club.ann.send(drawing(club, round_id, 1))
+
+    tab = club.ann.open_tab("/groups/{club.id}")
+    tab.click("Next round")
+    tab.type("Start with", carry_over)
+    tab.click("Open the round")
+    expect tab.texts(css("h1")) == ["What shall we play?"]
+      and tab.is_visible("0 ballots in the hat")
+    expect tab.texts(css(".option h3")).join(" ") == expected
   })
 }

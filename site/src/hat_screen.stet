@@ -32,7 +32,7 @@ view HatScreen(group_id: Text) at "/groups/{group_id}" in GroupLayout {
     }
   } else if @latest is some(outcome) {
     <DrawnRound key={outcome.round.id} outcome={outcome} is_fresh={outcome.round.id == @watched_id}>
-      if @group.is_host { <NextRoundButton group_id={group_id}/> }
+      if @group.is_host { <NextRoundButton group_id={group_id} last={outcome}/> }
     </DrawnRound>
   } else {
     <hgroup>

@@ -1,31 +1,46 @@
 // The forms with which a host opens a round and rewords it.
 import editing { Draft }
 import widgets/dialog
+import ../../src/draws { Outcome }
 import ../../src/rounds
 import ../../src/tally { Tally }
 import ./layout { Field }
 
-pub view NewRoundForm(group_id: Text) {
+// `last` is the group's latest result, if it has one.
+pub view NewRoundForm(group_id: Text, last: Outcome? = none) {
   <form on.submit={await Server.rounds.open(group_id, form)}>
     <h2>"Open a round"</h2>
     <Field
       label="Question"
       name="question"
+      value={last?.round.question else ""}
       placeholder="What shall we play on Friday?"
       required
       autocomplete="off"
     />
+    if last is some(outcome) {
+      <label>
+        "Start with"
+        <select name="carry_over" value="all_but_the_winner">
+          <option value="all_but_the_winner">
+            "Last round's options, except {outcome.winner}"
+          </option>
+          <option value="every_option">"All of last round's options"</option>
+          <option value="no_options">"No options"</option>
+        </select>
+      </label>
+    }
     <footer><button class="primary">"Open the round"</button></footer>
   </form>
 }
 
-pub view NextRoundButton(group_id: Text) {
+pub view NextRoundButton(group_id: Text, last: Outcome) {
   var is_opening = false
 
   <button class="primary" on.click={@is_opening = true}>"Next round"</button>
   if @is_opening {
     <dialog.Dialog aria-label="Open a round" on.close={@is_opening = false}>
-      <NewRoundForm group_id={group_id}/>
+      <NewRoundForm group_id={group_id} last={last}/>
     </dialog.Dialog>
   }
 }
