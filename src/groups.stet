@@ -10,8 +10,28 @@ pub type GroupName = state.GroupName
 
 pub data GroupSummary { key id: Text, name: GroupName, member_count: Int, is_host: Bool }
 
-export query mine(user: User, db: State) -> List<GroupSummary> {
-  access.own_group_ids(db, user).map(id => summarize(db, access.viewer(db, user, id)))
+// Where a group's choosing has got to.
+pub type Activity =
+  | unstarted
+  | voting(question: Text, has_voted: Bool)
+  | decided(winner: Text, drawn_at: Moment)
+
+pub data ListedGroup { group: GroupSummary, activity: Activity }
+
+export query mine(user: User, db: State) -> List<ListedGroup> {
+  access.own_group_ids(db, user).map(id => {
+    viewer = access.viewer(db, user, id)
+    ListedGroup { group: summarize(db, viewer), activity: activity(db, viewer) }
+  })
+}
+
+fn activity(db: State, viewer: Viewer) -> Activity {
+  if access.open_round(db, viewer) is some(round) {
+    return :voting(round.question, round.ballots.has(viewer.id))
+  }
+
+  drawn = access.latest_draw(db, viewer) else return :unstarted
+  :decided(drawn.winner(), drawn.drawn_at)
 }
 
 export query one(user: User, db: State, group_id: Text) -> GroupSummary {

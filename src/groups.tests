@@ -1,8 +1,11 @@
 import test_tabs { css, open_tab }
-import server/scenarios { TestClient, anonymous }
+import server/scenarios { TestClient, anonymous, becomes_true }
 import ./account { join_by_form, joined }
-import ./main { play }
+import ./draws { drawing }
 import ./invitations
+import ./main { play }
+import ./options { round_of_games }
+import ./ballots
 
 // The group that most scenes use. Ann is its host.
 pub data Club { id: Text, ann: TestClient, bo: TestClient, cy: TestClient }
@@ -44,7 +47,7 @@ test "each person's list has only their own groups" with scenarios {
     (ann, bo) = (joined("ann"), joined("bo"))
     _ = ann.send(Server.groups.start("Friday Games"))
     _ = bo.send(Server.groups.start("Sunday Walks"))
-    expect ann.send(Server.groups.mine()).map(group => Text(group.name)) == ["Friday Games"]
+    expect ann.send(Server.groups.mine()).map(it => Text(it.group.name)) == ["Friday Games"]
     expect anonymous().send(Server.groups.mine()) fails e and e.kind is :signed_out
   })
 }
@@ -56,5 +59,21 @@ test "a host renames a group" with scenarios, test_tabs {
     tab.type("Group name", "Saturday Games")
     tab.click("Rename")
     expect tab.texts(css(".brand")) == ["Saturday Games"]
+  })
+}
+
+test "a group's card follows its round from opening to the result" with scenarios, test_tabs {
+  play(() => {
+    club = new_club()
+    tab = club.bo.open_tab("/")
+    expect tab.is_visible("No rounds yet.") and tab.is_visible("3 members")
+    round_id = round_of_games(club)
+    club.ann.send(Server.ballots.cast(club.id, round_id, "Azul"))
+    tab.reload()
+    expect tab.is_visible("Needs your ballot") and tab.is_visible("What shall we play?")
+    club.bo.send(Server.ballots.cast(club.id, round_id, "Azul"))
+    expect becomes_true(2s, () => tab.is_visible("You've voted"))
+    club.ann.send(drawing(club, round_id, 2))
+    expect becomes_true(2s, () => tab.has_text(css(".group-card"), "The hat chose Azul"))
   })
 }

@@ -1,6 +1,7 @@
 // The first screen: someone's groups, and a form to start another.
 import router
-import ../../src/groups { GroupSummary }
+import widgets/relative_time { RelativeTime }
+import ../../src/groups { Activity, GroupSummary }
 import ./layout { AccountLayout, Field }
 
 view GroupsScreen() at "/" in AccountLayout {
@@ -14,7 +15,9 @@ view GroupsScreen() at "/" in AccountLayout {
     </p>
   } else {
     <div class="stack">
-      for group in @my_groups { <GroupCard group={group}/> }
+      for listed in @my_groups key listed.group.id {
+        <GroupCard group={listed.group} activity={listed.activity}/>
+      }
     </div>
   }
   <section>
@@ -38,9 +41,30 @@ view GroupsScreen() at "/" in AccountLayout {
   </section>
 }
 
-view GroupCard(group: GroupSummary) {
-  <a class="card group-card" href="/groups/{group.id}" aria-label={group.name}>
-    <h2>{group.name}</h2>
+view GroupCard(group: GroupSummary, activity: Activity) {
+  <a class="card group-card" href="/groups/{group.id}">
+    <div class="row">
+      <h2>{group.name}</h2>
+      if activity is :voting(_, has_voted) {
+        if has_voted {
+          <span class="badge success end">"You've voted"</span>
+        } else {
+          <span class="badge warning end">"Needs your ballot"</span>
+        }
+      }
+    </div>
+    <p>
+      match activity {
+        :unstarted => "No rounds yet."
+        :voting(question, _) => "{question}"
+        :decided(winner, drawn_at) => {
+          "The hat chose "
+          <strong>{winner}</strong>
+          " · "
+          <RelativeTime at={drawn_at} is_past={true}/>
+        }
+      }
+    </p>
     <small class="muted">
       {group.member_count.with_noun("member", "members")}
       if group.is_host { " · You're a host" }
