@@ -10,8 +10,11 @@ test "a visitor opens a host's link, creates an account and joins" with scenario
     (host, path) = (ann.open_tab("/groups/{id}/members"), "/join/{id}/{invitation_code(ann, id)}")
     link = host.value("Invitation link")
     expect link.starts_with("http") and link.ends_with(path)
+    host.click("Copy link")
+    expect host.copied() == link
 
     tab = open_tab(path, browser: "Di's phone")
+    expect tab.has_text(css(".alert"), "You've been invited to a group.")
     join_by_form(tab, "Di")
     expect tab.is_visible("Friday Games") and tab.has_text(css("main"), "It has 3 members.")
     tab.click("Join the group")
