@@ -68,4 +68,7 @@ pub fn Score.luck(self) -> Luck {
   if @wins < @fewest_usual { :unlucky } else if @wins > @most_usual { :lucky } else { :ordinary }
 }
 
-pub fn Score.difference(self) -> F64 { F64(@wins) - @expected }
+pub fn Score.rounded_expected(self) -> F64 { (@expected * 10.0).round() / 10.0 }
+
+// This starts from the rounded figure, so that the numbers on the screen add up.
+pub fn Score.difference(self) -> F64 { F64(@wins) - @rounded_expected() }

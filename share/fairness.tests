@@ -20,3 +20,8 @@ test "from 2 to 8 wins in ten even rounds is ordinary luck" {
   expect ten_coin_tosses(each(2..9)).luck() is :ordinary
   expect ten_coin_tosses(each(9, 10)).luck() is :lucky
 }
+
+test "a win at 1 in 4 is shown as 0.3 expected and 0.7 of luck, which add up" {
+  score = final_score([Chance { ballots: 1, total: 4, has_won: true }])
+  expect score.rounded_expected().to_fixed(2) == "0.30" and score.difference().to_fixed(2) == "0.70"
+}

@@ -38,6 +38,7 @@ test "if every ticket comes up once, everyone wins just as often as the odds say
   draws = List.filled_by(round.ballots.size, ticket => round.draw(ticket, "ann", Moment.epoch()))
   expect by_voter(draws).size == round.ballots.size
   for chances in by_voter(draws).values() + by_option(draws).values() {
-    expect final_score(chances).difference().abs() < 0.000001
+    score = final_score(chances)
+    expect (F64(score.wins) - score.expected).abs() < 0.000001
   }
 }

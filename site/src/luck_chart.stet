@@ -25,7 +25,7 @@ pub view LuckChart(voters: List<Standing>) {
 }
 
 fn summarize(score: Score) -> Text {
-  expected = locale.number(score.expected, decimals: 1)
+  expected = locale.number(score.rounded_expected(), decimals: 1)
   verdict = match score.luck() {
     :lucky => "That's unusually lucky."
     :unlucky => "That's unusually unlucky."

@@ -25,7 +25,7 @@ pub view StandingsTable(standings: List<Standing>, subject: Str, wins_label: Str
   <data_table.Table table={@table} label="Wins and odds">
     view cell(line, field) {
       match field {
-        "score.expected" => "{locale.number(line.score.expected, decimals: 1)}"
+        "score.expected" => "{locale.number(line.score.rounded_expected(), decimals: 1)}"
         "gauge" => <Gauge score={line.score} scale={max(@scale, 1)}/>
         "difference" => <LuckFigure score={line.score}/>
         else => "{@table.cell_text(line, field)}"
