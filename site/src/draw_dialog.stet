@@ -13,8 +13,7 @@ pub view DrawDialog(group_id: Text, round: Tally, waiting: Str, on.close) {
   <dialog.AlertDialog aria-label="Draw a ballot?" on.close={on.close()}>
     <form on.submit={await Server.draws.draw(group_id, @decision.seen)}>
       <h2>"Draw from {round.ballot_count.with_noun("ballot", "ballots")}?"</h2>
-      <p>{waiting}</p>
-      <p class="muted">"The result will stand. Nobody can delete it or draw again."</p>
+      <p>"{waiting} The result will stand. Nobody can delete it or draw again."</p>
       <footer>
         <button type="button" on.click={on.close()}>"Not yet"</button>
         <button class="primary">"Draw"</button>

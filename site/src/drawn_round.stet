@@ -44,7 +44,7 @@ pub view DrawnRound(outcome: Outcome, is_fresh: Bool = false, children: view()) 
       if @is_revealed {
         <Announcement outcome={outcome}/>
       } else {
-        <Hat round={@round} is_shaking={true}/>
+        <Hat options={@round.options} is_shaking={true}/>
         <h2>"{outcome.drawn_by} is drawing…"</h2>
       }
     </aside>
@@ -59,7 +59,7 @@ view Announcement(outcome: Outcome) {
       <h2>{option.name}</h2>
       <p>"{outcome.drawn_voter.name}'s ballot"</p>
     </div>
-    <Hat round={@round} drawn_voter_id={outcome.drawn_voter.id}/>
+    <Hat options={@round.options} drawn_voter_id={outcome.drawn_voter.id}/>
     <p>
       "It had {option.voters.size} of {@round.ballot_count.with_noun("ballot", "ballots")}."
       if option.is_my_choice { " " <strong>"You got your choice!"</strong> }

@@ -1,12 +1,12 @@
 // A drawing of the hat, with a slip of paper for each ballot, in its option's color.
-import ../../src/tally { Tally }
+import ../../src/tally { Contender }
 import ./odds
 
 data Slip { key voter_id: Text, initial: Text, color: Int }
 
 // `drawn_voter_id` is whose slip has been taken out.
-pub view Hat(round: Tally, drawn_voter_id: Text? = none, is_shaking: Bool = false) {
-  live slips = slips_in(round).filter(slip => slip.voter_id != drawn_voter_id)
+pub view Hat(options: List<Contender>, drawn_voter_id: Text? = none, is_shaking: Bool = false) {
+  live slips = slips_in(options).filter(slip => slip.voter_id != drawn_voter_id)
 
   <svg class="hat" class.shaking={is_shaking} viewBox="0 40 300 225" aria-hidden="true">
     <ellipse class="shadow" cx="150" cy="248" rx="92" ry="11"/>
@@ -24,9 +24,9 @@ pub view Hat(round: Tally, drawn_voter_id: Text? = none, is_shaking: Bool = fals
   </svg>
 }
 
-fn slips_in(round: Tally) -> List<Slip> {
+fn slips_in(options: [Contender]) -> List<Slip> {
   var slips = List<Slip>()
-  for position, option in round.options {
+  for position, option in options {
     for voter in option.voters {
       slips.push(Slip {
         voter_id: voter.id,

@@ -13,7 +13,7 @@ pub view HatPanel(group: GroupSummary, round: Tally, members: List<Member>) {
   live hosts = members.filter(member => member.is_host).map(member => member.name)
 
   <aside class="card stage">
-    <Hat round={round}/>
+    <Hat options={round.options}/>
     <h2 aria-live="polite">"{round.ballot_count.with_noun("ballot", "ballots")} in the hat"</h2>
     <p class="muted">{@waiting}</p>
     if group.is_host {

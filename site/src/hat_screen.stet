@@ -1,10 +1,11 @@
 // A group's main screen, which shows its open round, or else its latest result.
 import ../../src/draws
-import ../../src/groups
+import ../../src/groups { GroupSummary }
 import ../../src/memberships
 import ../../src/rounds
 import ./drawn_round { DrawnRound }
 import ./group_layout { GroupLayout }
+import ./hat { Hat }
 import ./open_round { OpenRound }
 import ./round_forms { NewRoundForm, NextRoundButton }
 
@@ -35,15 +36,7 @@ view HatScreen(group_id: Text) at "/groups/{group_id}" in GroupLayout {
       if @group.is_host { <NextRoundButton group_id={group_id} last={outcome}/> }
     </DrawnRound>
   } else {
-    <hgroup>
-      <h1>"The hat is empty"</h1>
-      <p>"In each round, everyone suggests options and casts one ballot. Then a host draws."</p>
-    </hgroup>
-    if @group.is_host {
-      <div class="card"><NewRoundForm group_id={group_id}/></div>
-    } else {
-      <p class="empty">"When a host opens a round, it will appear here."</p>
-    }
+    <FirstRound group={@group}/>
   }
   if @group.member_count == 1 {
     <p class="alert">
@@ -52,4 +45,21 @@ view HatScreen(group_id: Text) at "/groups/{group_id}" in GroupLayout {
       </span>
     </p>
   }
+}
+
+view FirstRound(group: GroupSummary) {
+  <h1>"The hat is empty"</h1>
+  <div class="round">
+    if group.is_host {
+      <div class="card"><NewRoundForm group_id={group.id}/></div>
+    } else {
+      <p class="empty">"When a host opens a round, it will appear here."</p>
+    }
+    <aside class="card stage">
+      <Hat options={[]}/>
+      <p class="muted">
+        "Everyone suggests options and casts one ballot. A host draws one at random, and it decides."
+      </p>
+    </aside>
+  </div>
 }

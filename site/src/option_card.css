@@ -14,10 +14,11 @@
 
 .chance { display: grid; text-align: center; white-space: nowrap }
 .chance strong { font: 700 1.7rem/1.1 var(--font-heading) }
-.chance small { color: var(--muted-foreground) }
+.chance small { color: var(--muted-foreground); font-size: 0.85rem }
 
 .about { display: grid; gap: 0.15rem }
-.about p { margin: 0; font-size: 0.85rem }
+.about :is(h3, p) { margin: 0 }
+.about p { font-size: 0.85rem }
 
 .voters { display: flex; flex-wrap: wrap; gap: 0.35rem; margin: 0.35rem 0 0; padding: 0; list-style: none }
 
@@ -45,5 +46,7 @@
 @media (max-width: 40rem) {
   .option { grid-template-columns: 3.75rem minmax(0, 1fr) auto; column-gap: 0.6rem; padding-inline: 0.7rem }
   .chance strong { font-size: 1.4rem }
+  .chance small { font-size: 0.75rem }
+  .about h3 { font-size: 1.15rem }
   .buttons { flex-direction: column-reverse }
 }

@@ -6,8 +6,8 @@ import ../../src/rounds
 import ../../src/tally { Tally }
 import ./layout { Field }
 
-// `last` is the group's latest result, if it has one.
-pub view NewRoundForm(group_id: Text, last: Outcome? = none) {
+// `last` is the group's latest result, if it has one. `children` are any more buttons.
+pub view NewRoundForm(group_id: Text, last: Outcome? = none, children: view() = view() {}) {
   <form on.submit={await Server.rounds.open(group_id, form)}>
     <h2>"Open a round"</h2>
     <Field
@@ -30,7 +30,7 @@ pub view NewRoundForm(group_id: Text, last: Outcome? = none) {
         </select>
       </label>
     }
-    <footer><button class="primary">"Open the round"</button></footer>
+    <footer>children() <button class="primary">"Open the round"</button></footer>
   </form>
 }
 
@@ -40,7 +40,9 @@ pub view NextRoundButton(group_id: Text, last: Outcome) {
   <button class="primary" on.click={@is_opening = true}>"Next round"</button>
   if @is_opening {
     <dialog.Dialog aria-label="Open a round" on.close={@is_opening = false}>
-      <NewRoundForm group_id={group_id} last={last}/>
+      <NewRoundForm group_id={group_id} last={last}>
+        <button type="button" on.click={@is_opening = false}>"Cancel"</button>
+      </NewRoundForm>
     </dialog.Dialog>
   }
 }
