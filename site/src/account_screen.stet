@@ -1,9 +1,11 @@
 // A user's own account.
+import editing { Draft }
 import ../../src/account
 import ./layout { Field, AccountLayout }
 
 view AccountScreen() at "/account" in AccountLayout {
   live is_staff = await Server.account.is_staff()
+  live name = await Server.account.my_name()
   var is_changed = false
 
   <title>"Your account"</title>
@@ -12,6 +14,7 @@ view AccountScreen() at "/account" in AccountLayout {
     if @is_staff { <a href="/people">"People"</a> }
   </nav>
   <h1>"Your account"</h1>
+  <NameForm name={@name}/>
   <form
     class="card"
     on.submit={
@@ -39,5 +42,20 @@ view AccountScreen() at "/account" in AccountLayout {
     <p role="status">
       if @is_changed { "Your password has been changed." }
     </p>
+  </form>
+}
+
+view NameForm(name: account.UserName) {
+  var draft = Draft.of(name)
+
+  <form
+    class="card"
+    edits={edit @draft}
+    key="own-name"
+    on.submit={await Server.account.rename(form)}
+  >
+    <Field label="Name" value={edit @draft} required autocomplete="name"/>
+    <button>"Change name"</button>
+    <p class="muted" role="status">"Your groups see you as {name}."</p>
   </form>
 }
