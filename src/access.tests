@@ -3,14 +3,14 @@ import server/access_test { Customer }
 import server/scenarios { TestClient, anonymous }
 import server/two_worlds
 import ./account { joined, signed_in }
+import ./ballots
+import ./draws { drawing }
+import ./groups { new_club, new_member }
 import ./main { play }
 import ./memberships { own_id }
+import ./options { round_of_games }
 import ./people { invited }
-import ./groups { new_member }
 import ./rounds
-import ./options
-import ./ballots
-import ./draws
 
 // This fails if a user can see or change what's another's, or use what's only for staff. It finds
 // each export by itself. If the app is meant to share something, list that here.
@@ -43,9 +43,8 @@ fn meant_to_be_shared() -> List<access_test.Exception> {
   ]
 }
 
-// The tests above let a `:shared` route send anything. This one plays a scene twice, changing only
-// a secret, and fails if any route then sends an outsider something different. Copy it for each
-// thing that your app hides, such as a private title or a bid.
+// The tests above let a `:shared` route send anything. The next two play a scene twice, changing
+// only a secret, and fail if any route then sends an outsider something different.
 test "only staff can tell what a member's email address is" with scenarios {
   set_time_limit(5m)
   two_worlds.run(play, worlds => {
@@ -57,6 +56,28 @@ test "only staff can tell what a member's email address is" with scenarios {
       () => admin.post_call(Server.people.invite("Ann", "amy@example.com", :member)),
     )
   })
+}
+
+test "nobody outside a group can tell how a member voted, not even the site's admin"
+    with scenarios {
+  set_time_limit(5m)
+
+  // Accepting an invitation is left out, since whoever does that is no longer outside.
+  two_worlds.run(
+    play,
+    worlds => {
+      club = new_club()
+      round_id = round_of_games(club)
+      _ = worlds.secretly_either(
+        owner: club.bo,
+        outsiders: [joined("Mal"), signed_in("admin")],
+        () => club.bo.post_call(Server.ballots.cast(club.id, round_id, "Azul")),
+        () => club.bo.post_call(Server.ballots.cast(club.id, round_id, "Risk")),
+      )
+      club.ann.send(drawing(club, round_id, 1))
+    },
+    except: ["POST /_calls/invitations/accept"],
+  )
 }
 
 // List what a lower role may use after `except`, so that a route that's added later is refused too.

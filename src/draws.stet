@@ -6,7 +6,7 @@ import server/private_rows { Private }
 import ./access
 import ./access { Viewer }
 import ./account
-import ./round { Draw }
+import ./round { Draw, Round }
 import ./state { State }
 import ./tally { Tally, Voter }
 
@@ -29,6 +29,11 @@ data Drawing { group_id: Text, seen: Seen<HatCount>, ticket: Int }
 
 Drawing is backend.Change {
   fn save(self, user: User, edit db: State, edit tx: Tx) {
+    // The ticket is used as it was picked, on a hat of the size that it was picked for.
+    claim before Round.draw(hat, ticket, _, _) {
+      ticket == @ticket and hat.ballots.size == @seen.value.ballots
+    }
+
     host = access.viewer(db, user, @group_id)
     host.permit(:draw)
     round = access.round_to_change(db, host, @seen.value.round_id)

@@ -1,11 +1,11 @@
 import test_tabs { css, open_tab }
 import server/scenarios { TestClient, anonymous, becomes_true }
 import ./account { join_by_form, joined }
+import ./ballots
 import ./draws { drawing }
 import ./invitations
 import ./main { play }
 import ./options { round_of_games }
-import ./ballots
 
 // The group that most scenes use. Ann is its host.
 pub data Club { id: Text, ann: TestClient, bo: TestClient, cy: TestClient }

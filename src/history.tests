@@ -4,8 +4,8 @@ import ./ballots { split_vote }
 import ./draws { drawing, latest_outcome }
 import ./groups { Club, new_club }
 import ./main { play }
-import ./options { round_of_games }
 import ./memberships
+import ./options { round_of_games }
 
 // Plays a round that Ann and Cy are sure to win, without Bo, and then one in which they have two
 // ballots to his one. Returns whether Bo won that.

@@ -102,7 +102,8 @@ pub fn Round.draw(self, ticket: Int, host: Str, now: Moment) -> Draw {
   require 0 <= ticket < @ballots.size
   claim identical(result.round, self)
 
-  // An option without ballots never wins.
+  // The drawn ballot decides, so an option without ballots never wins.
+  claim @ballots.get(result.drawn_voter) == result.winner()
   claim @ballots_for(result.winner()) > 0
 
   Draw { round: self, drawn_voter: @ballots.keys()[ticket], drawn_by: host, drawn_at: now }

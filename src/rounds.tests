@@ -1,10 +1,10 @@
 import test_tabs { css }
 import server/scenarios { becomes_true }
+import ./ballots
 import ./draws { drawing }
 import ./groups { Club, new_club }
 import ./main { play }
 import ./options { round_of_games }
-import ./ballots
 
 pub fn current_round(club: Club) -> Tally {
   club.ann.send(Server.rounds.current(club.id)) else panic("no round is open")

@@ -7,7 +7,8 @@ import ../../src/tally { Tally }
 import ./layout { Field }
 
 // `last` is the group's latest result, if it has one. `children` are any more buttons.
-pub view NewRoundForm(group_id: Text, last: Outcome? = none, children: view() = view() {}) {
+pub view NewRoundForm(group_id: Text, last: read Outcome? = none, children: view() = view() {}) {
+  // allow(unchecked-edit): the last question is only a suggestion for a new round.
   <form on.submit={await Server.rounds.open(group_id, form)}>
     <h2>"Open a round"</h2>
     <Field
