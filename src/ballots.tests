@@ -49,6 +49,17 @@ test "a member moves their one ballot, and then takes it back" with scenarios, t
   })
 }
 
+test "not even a host can withdraw an option that has a ballot" with scenarios, test_tabs {
+  play(() => {
+    club = new_club()
+    round_id = split_vote(club)
+    tab = club.ann.open_tab("/groups/{club.id}")
+    expect tab.is_visible("Withdraw Risk") and not tab.is_visible("Withdraw Azul")
+    expect club.ann.send(Server.options.withdraw(club.id, round_id, "Azul")) fails e
+      and e.message == "Someone has voted for “Azul”, so it has to stay."
+  })
+}
+
 test "everyone votes for everything at once, and each ends up with one ballot" with scenarios {
   play(() => {
     club = new_club()

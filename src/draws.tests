@@ -206,3 +206,17 @@ test "two hosts who press together see the same result" with scenarios, test_tab
     expect bo.is_visible("{outcome.drawn_voter.name}'s ballot")
   })
 }
+
+test "a result counts the ballots that were cast, and names both the voter and the host"
+    with scenarios, test_tabs {
+  play(() => {
+    club = new_club()
+    round_id = round_of_games(club)
+    club.bo.send(Server.ballots.cast(club.id, round_id, "Azul"))
+    club.ann.send(drawing(club, round_id, 1))
+    tab = club.cy.open_tab("/groups/{club.id}")
+    expect tab.texts(css(".chance")) == ["0% no ballots", "100% 1 in 1", "0% no ballots"]
+    expect tab.is_visible("Bo's ballot") and tab.is_visible("It had 1 of 1 ballot.")
+    expect tab.has_text(css(".stage"), "Drawn by Ann")
+  })
+}

@@ -2,7 +2,8 @@ import test_tabs { BrowserTab, css }
 import server/scenarios { wait }
 import ./ballots { split_vote }
 import ./draws { drawing, latest_outcome }
-import ./groups { Club, new_club }
+import ./groups { Club, invitation_code, new_club }
+import ./invitations
 import ./main { play }
 import ./memberships
 import ./options { round_of_games }
@@ -114,5 +115,42 @@ test "the chart and the gauges draw the same figures" with scenarios, test_tabs 
     expect tab.attribute(css("tr:first-child .expected"), "x") == "83.3%"
     expect tab.attribute(css("tr:first-child .usual"), "x") == "50.0%"
     expect tab.attribute(css("tr:first-child .usual"), "width") == "50.0%"
+  })
+}
+
+// Has the same people start again in new groups, until Bo's lone ballot wins the first three
+// rounds.
+fn club_with_a_streak() -> Club {
+  var club = new_club(), streak = 0
+  while streak < 3 {
+    club.ann.send(drawing(club, split_vote(club), 3))
+    if latest_outcome(club).winner == "Azul" {
+      streak += 1
+      continue
+    }
+
+    streak = 0
+    club.id = club.ann.send(Server.groups.start("Another try"))
+    joining = Server.invitations.accept(club.id, invitation_code(club.ann, club.id))
+    club.bo.send(joining)
+    club.cy.send(joining)
+  }
+
+  club
+}
+
+// That happens one time in 27, which is under 5%.
+test "three wins out of three at 1 in 3 is called lucky, and losing them unlucky"
+    with scenarios, test_tabs {
+  set_time_limit(3m)
+  play(() => {
+    club = club_with_a_streak()
+    tab = club.bo.open_tab("/groups/{club.id}/history")
+    expect figures(tab) == [
+      "Ann | 3 | 0 | 2.0 | Unlucky −2.0",
+      "Bo (you) | 3 | 3 | 1.0 | Lucky +2.0",
+      "Cy | 3 | 0 | 2.0 | Unlucky −2.0",
+    ]
+    expect tab.has_text(css(".summary"), "That's unusually lucky.")
   })
 }
