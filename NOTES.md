@@ -8,6 +8,7 @@ The brief is silent on these. Each has the answer that the app gives today.
 - **Who is the host?** Each group has its own. Whoever starts a group is its first host, and can make others hosts.
 - **May a round be called off?** Yes, by a host, until it's drawn. It leaves nothing in the history.
 - **What stops someone from voting with two accounts?** Only the hosts, who hold the invitation link and see who has joined.
+- **What if a group's only host disappears, or their account is disabled?** Nobody else can draw or take over, so a group should have two hosts.
 
 ## Rules that always hold
 ### The draw
@@ -45,4 +46,6 @@ The brief is silent on these. Each has the answer that the app gives today.
 - Someone who leaves or is removed loses their ballot in the open round and their view of the group. Their drawn rounds stay in its history.
 - Removing someone replaces the invitation link, so that they can't come back by it.
 - The last member may leave, which closes the group for good.
+- The history lists everyone who has voted in a drawn round, under their current name. It calls them lucky or unlucky only if chance would do that well, or that badly, at most one time in twenty.
+- Odds are shown as whole percentages, and as 0% or 100% only when that's exact.
 - Past luck never changes the odds of a later round.
