@@ -5,6 +5,7 @@ import ./access
 import ./access { Viewer }
 import ./account
 import ./invitations
+import ./round_rules
 import ./state { State }
 
 pub type GroupRole = state.GroupRole
@@ -55,7 +56,9 @@ fn take_out(edit db: State, viewer: Viewer, person_id: Str) {
   db.memberships.remove((viewer.group_id, person_id))
   check_has_host(db, viewer.group_id)
   var round = access.open_round(db, viewer) else return
+  spec was = round
   round.take_back(person_id)
+  prove round_rules.keeps_members_ballots(was, round, db, viewer.group_id, viewer.id)
   db.put_round(viewer.group_id, round)
 }
 

@@ -2,6 +2,7 @@
 // a change with the State after it. `actor` is whoever made the change.
 import server/private_rows
 import server/private_rows { Private }
+import ./round { Round }
 import ./state { State }
 
 // Looks inside a group's row. The claim in main.stet keeps this from anything but the rules.
@@ -36,9 +37,13 @@ pub fn only_own_ballots_are_taken_out(before: State, after: State, actor: Str) -
   after.open_rounds.all_changes(before.open_rounds, (group_id, old_row, new_row) => {
     now = inside(new_row, group_id) else return true
     was = inside(old_row, group_id) else return true
-    was.ballots.all((voter, _) => {
-      now.ballots.has(voter) or voter == actor or not after.is_member(group_id, voter)
-    })
+    keeps_members_ballots(was, now, after, group_id, actor)
+  })
+}
+
+pub fn keeps_members_ballots(was: Round, now: Round, db: State, group_id: Str, actor: Str) -> Bool {
+  was.ballots.all((voter, _) => {
+    now.ballots.has(voter) or voter == actor or not db.is_member(group_id, voter)
   })
 }
 
