@@ -22,6 +22,13 @@ view HatScreen(group_id: Text) at "/groups/{group_id}" in GroupLayout {
     if @current is some(round) { @watched_id = round.id }
   }
 
+  if @group.member_count == 1 {
+    <div class="alert primary">
+      <span>
+        "It's just you so far. " <a href="/groups/{group_id}/members">"Invite the others"</a> "."
+      </span>
+    </div>
+  }
   if @current is some(round) {
     <OpenRound key={round.id} group={@group} round={round} members={@members}/>
     if @latest is some(last) {
@@ -37,13 +44,6 @@ view HatScreen(group_id: Text) at "/groups/{group_id}" in GroupLayout {
     </DrawnRound>
   } else {
     <FirstRound group={@group}/>
-  }
-  if @group.member_count == 1 {
-    <p class="alert">
-      <span>
-        "It's just you so far. " <a href="/groups/{group_id}/members">"Invite the others"</a> "."
-      </span>
-    </p>
   }
 }
 
