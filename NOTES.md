@@ -38,7 +38,7 @@ The brief is silent on these. Each has the answer that the app gives today.
 
 ## Other rules that a user would notice
 - A group has one round open at a time.
-- Two options in a round can't have the same name, ignoring case and spacing. The history matches options across rounds in the same way.
+- Two options in a round can't have the same name, ignoring case and any spaces around it. The history matches options across rounds in the same way.
 - A round has at most 30 options.
 - An option can't be renamed. It can be withdrawn by a host or by whoever suggested it, but only while it has no ballots.
 - A new round can start with the last round's options, with or without the winner. Ballots are never carried over.
