@@ -1,6 +1,6 @@
 import tasks
 import test_tabs { css }
-import server/scenarios { becomes_true }
+import server/scenarios { TestClient, becomes_true }
 import ./account { joined }
 import ./groups { Club, new_club }
 import ./main { play }
@@ -13,6 +13,16 @@ pub fn split_vote(club: Club) -> Text {
   club.ann.send(Server.ballots.cast(club.id, round_id, "Catan"))
   club.bo.send(Server.ballots.cast(club.id, round_id, "Azul"))
   club.cy.send(Server.ballots.cast(club.id, round_id, "Catan"))
+  round_id
+}
+
+// The same, but all of `fill_club`'s members have voted, and only Bo and Gus for Azul.
+pub fn crowded_vote(club: Club, everyone: [TestClient]) -> Text {
+  round_id = round_of_games(club)
+  for place, voter in everyone {
+    voter.send(Server.ballots.cast(club.id, round_id, if place is 1 | 6 { "Azul" } else { "Catan" }))
+  }
+
   round_id
 }
 

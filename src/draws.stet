@@ -34,6 +34,24 @@ Drawing is backend.Change {
       ticket == @ticket and hat.ballots.size == @seen.value.ballots
     }
 
+    // What's saved is the hat as it stood, and the ballot that the ticket picks from it.
+    spec hat = (old db).round_in(@group_id)
+    claim if succeeds {
+      hat is some(was)
+        and 0 <= @ticket < was.ballots.size
+        and db.draw_in(@group_id, was.id) is some(saved)
+        and identical(saved, was.draw(@ticket, user.id, old tx.now))
+    }
+
+    // A host who saw the hat as it is can draw, whatever the ticket. So a result that's unwelcome
+    // can't be turned into a refusal, for another try.
+    claim succeeds
+      == ((old db).is_host(@group_id, user.id)
+        and hat is some(was)
+        and was.id == @seen.value.round_id
+        and was.ballots.size == @seen.value.ballots
+        and was.ballots.size > 0)
+
     host = access.viewer(db, user, @group_id)
     host.permit(:draw)
     round = access.round_to_change(db, host, @seen.value.round_id)

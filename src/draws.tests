@@ -2,8 +2,8 @@ import calls { Edit, ExportCall }
 import tasks
 import test_tabs { css }
 import server/scenarios { becomes_true, kill, start, wait }
-import ./ballots { split_vote }
-import ./groups { Club, new_club }
+import ./ballots { crowded_vote, split_vote }
+import ./groups { Club, fill_club, new_club }
 import ./main { play }
 import ./memberships { club_with_two_hosts }
 import ./options { round_of_games }
@@ -31,6 +31,24 @@ test "over 300 rounds, each of three ballots is drawn about a third of the time"
 
     // The standard deviation is about 8, and this allows five of those.
     expect times_drawn.size == 3 and times_drawn.all((_, times) => 60 <= times <= 140)
+  })
+}
+
+test "over 210 rounds, each of seven ballots is drawn about a seventh of the time" with scenarios {
+  set_time_limit(3m)
+  play(() => {
+    club = new_club()
+    everyone = fill_club(club)
+    var times_drawn = Map<Text, Int>()
+    for _ in 0..210 {
+      club.ann.send(drawing(club, crowded_vote(club, everyone), 7))
+      Outcome { winner, drawn_voter, .. } = latest_outcome(club)
+      expect winner == if drawn_voter.name is "Bo" | "Gus" { "Azul" } else { "Catan" }
+      times_drawn.get_or_insert(drawn_voter.name, 0) += 1
+    }
+
+    // The standard deviation is about 5, and this allows five of those.
+    expect times_drawn.size == 7 and times_drawn.all((_, times) => 5 <= times <= 55)
   })
 }
 

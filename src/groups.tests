@@ -23,6 +23,13 @@ pub fn new_member(host: TestClient, group_id: Str, name: Str) -> TestClient {
   newcomer
 }
 
+// Brings the club up to seven, for what a hat of three can't show. Returns everyone, Ann first.
+pub fn fill_club(club: Club) -> List<TestClient> {
+  var everyone: List<TestClient> = [copy club.ann, copy club.bo, copy club.cy]
+  for name in ["Di", "Ed", "Flo", "Gus"] { everyone.push(new_member(club.ann, club.id, name)) }
+  everyone
+}
+
 pub fn invitation_code(host: TestClient, group_id: Str) -> Text {
   host.send(Server.invitations.current_code(group_id)) else panic("they aren't a host")
 }

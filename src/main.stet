@@ -13,7 +13,9 @@ import server/http
 import server/private_rows
 import server/saved_state
 import ./access
+import ./draws
 import ./people
+import ./round
 import ./routes
 import ./state { database }
 
@@ -24,6 +26,9 @@ claim never uses private_rows.read_as except [
   access.invited_group_name,
   state.State.rules,
 ]
+
+// There's one way to a result, so no other route can draw with a ticket of its own choosing.
+claim never uses round.Round.draw except [draws.Drawing.save]
 
 fn main() {
   system.private_file_modes()  // so that this machine's other users can't read what it saves

@@ -1,7 +1,8 @@
-// A round, and the drawing of one. These are plain values, which know nothing of the store or of
+// A round, and the drawing of one. These are plain values, which know nothing of the tables or of
 // who is asking.
 import calls
 import unicode
+import server/store
 
 pub const max_options = 30
 
@@ -27,9 +28,15 @@ pub data Round {
 } where ballots.all((_, choice) => options.has(choice))
 
 // A round that has been drawn. The result is a ballot, so an option without any can't be saved as
-// the winner.
-pub data Draw { round: Round, drawn_voter: Text, drawn_by: Text, drawn_at: Moment }
-  where round.ballots.has(drawn_voter)
+// the winner. Other modules can't make or edit one, so theirs all come from `Round.draw`.
+pub type Draw {
+  pub readonly round: Round,
+  pub readonly drawn_voter: Text,
+  pub readonly drawn_by: Text,
+  pub readonly drawn_at: Moment,
+} where round.ballots.has(drawn_voter)
+
+pub Draw is store.Row
 
 pub fn Round.ballots_for(self, option: Str) -> Int {
   @ballots.values().count(choice => choice == option)

@@ -158,3 +158,14 @@ pub fn State.put_group(edit self, id: Str, take group: Group) {
 pub fn State.put_round(edit self, group_id: Str, take round: Round) {
   @open_rounds.put(group_id, Private(group_id, round))
 }
+
+// ## What's saved, for claims
+// These read the tables themselves, so that a slip in access.stet can't change a claim as well.
+
+pub spec fn State.round_in(self, group_id: Str) -> Round? {
+  (try @open_rounds.row(group_id)).read(private_rows.read_as(group_id))
+}
+
+pub spec fn State.draw_in(self, group_id: Str, round_id: Str) -> Draw? {
+  (try @draws.row((group_id, round_id))).read(private_rows.read_as(group_id))
+}
