@@ -12,7 +12,7 @@ pub check Viewer {
   pub readonly group_id: Text,
   pub readonly is_host: Bool,
   reader: Reader,
-}
+} where reader.owner == group_id
 
 // An outsider gets the same answer whether or not the group exists.
 pub fn viewer(db: State, user: User, group_id: Str) -> Viewer {
@@ -116,5 +116,8 @@ pub fn latest_draw(db: State, member: Viewer) -> Draw? {
 
 // The oldest comes first.
 pub fn draws(db: State, member: Viewer) -> List<Draw> {
-  db.draws.all().under(member.group_id).values().filter_map(stored => stored.read(member.reader))
+  claim db.has_just_these_draws(member.group_id, result)
+
+  rows = db.draws.all().under(member.group_id).values()
+  rows.map(stored => stored.read(member.reader) else panic("a group owns its draws"))
 }

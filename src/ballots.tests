@@ -20,7 +20,9 @@ pub fn split_vote(club: Club) -> Text {
 pub fn crowded_vote(club: Club, everyone: [TestClient]) -> Text {
   round_id = round_of_games(club)
   for place, voter in everyone {
-    voter.send(Server.ballots.cast(club.id, round_id, if place is 1 | 6 { "Azul" } else { "Catan" }))
+    voter.send(
+      Server.ballots.cast(club.id, round_id, if place is 1 | 6 { "Azul" } else { "Catan" })
+    )
   }
 
   round_id

@@ -10,8 +10,18 @@ import ./state { State }
 // A voter or an option, with its chance in each of its rounds, oldest first.
 pub data Standing { key id: Text, name: Text, chances: List<Chance>, is_me: Bool = false }
 
+spec fn lists(rows: [Standing], chances: Map<Text, List<Chance>>) -> Bool {
+  rows.map(row => row.id) == chances.keys() and rows.map(row => row.chances) == chances.values()
+}
+
 // Everyone who has had a ballot in a drawn round, including those who have since left.
 export query voters(user: User, db: State, group_id: Text) -> List<Standing> {
+  claim succeeds == db.is_member(group_id, user.id)
+  claim before standings.by_voter(draws) { db.has_just_these_draws(group_id, draws) }
+  claim if succeeds {
+    any standings.by_voter(_) returned chances { lists(result, chances) }
+  }
+
   viewer = access.viewer(db, user, group_id)
   standings.by_voter(access.draws(db, viewer)).map((id, chances) => {
     suffix = if id == viewer.id {
@@ -27,6 +37,12 @@ export query voters(user: User, db: State, group_id: Text) -> List<Standing> {
 }
 
 export query options(user: User, db: State, group_id: Text) -> List<Standing> {
+  claim succeeds == db.is_member(group_id, user.id)
+  claim before standings.by_option(draws) { db.has_just_these_draws(group_id, draws) }
+  claim if succeeds {
+    any standings.by_option(_) returned chances { lists(result, chances) }
+  }
+
   draws = access.draws(db, access.viewer(db, user, group_id))
   standings.by_option(draws).map((name, chances) => Standing { id: name, name, chances })
 }
@@ -44,6 +60,22 @@ pub data PastRound {
 pub PastRound is fields.Fields
 
 export query rounds(user: User, db: State, group_id: Text) -> List<PastRound> {
+  claim succeeds == db.is_member(group_id, user.id)
+
+  // Every drawn round is listed, with the result that was saved.
+  claim if succeeds {
+    any access.draws(_, _) returned draws {
+      db.has_just_these_draws(group_id, draws)
+        and result.size == draws.size
+        and every i, drawn in draws {
+          result[i].id == drawn.round.id
+            and result[i].winner == drawn.winner()
+            and result[i].odds == standings.chance_of(drawn, drawn.winner())
+            and result[i].my_choice == drawn.round.ballots.get(user.id)
+        }
+    }
+  }
+
   viewer = access.viewer(db, user, group_id)
   access.draws(db, viewer).map(drawn => PastRound {
     id: drawn.round.id,

@@ -1,5 +1,5 @@
 import test_tabs { BrowserTab, css }
-import server/scenarios { wait }
+import server/scenarios { kill, start, wait }
 import ./ballots { split_vote }
 import ./draws { drawing, latest_outcome }
 import ./groups { Club, invitation_code, new_club }
@@ -49,6 +49,54 @@ test "the history sets each member's and each option's wins beside the odds"
     }
 
     expect figures(tab) == ["Azul | {azul}", "Catan | {catan}", "Risk | 2 | 1 | 1.0 | 0.0"]
+  })
+}
+
+// Each result is certain. Bo alone votes in every third round, and Ann and Cy agree in the rest.
+test "three years of weekly rounds are all in the history, in order, across a restart"
+    with scenarios, test_tabs {
+  set_time_limit(3m)
+  play(() => {
+    club = new_club()
+    var played = List<Text>()
+    for week in 0..156 {
+      if week == 78 {
+        kill()
+        start([])
+      }
+
+      round_id = round_of_games(club)
+      if week % 3 == 0 {
+        club.bo.send(Server.ballots.cast(club.id, round_id, "Azul"))
+        club.ann.send(drawing(club, round_id, 1))
+      } else {
+        club.ann.send(Server.ballots.cast(club.id, round_id, "Catan"))
+        club.cy.send(Server.ballots.cast(club.id, round_id, "Catan"))
+        club.ann.send(drawing(club, round_id, 2))
+      }
+
+      expect latest_outcome(club).round.id == round_id
+      played.push(round_id)
+    }
+
+    expect club.bo.send(Server.history.rounds(club.id)).map(round => round.id) == played
+    tab = club.bo.open_tab("/groups/{club.id}/history")
+    expect figures(tab) == [
+      "Ann | 104 | 104 | 104.0 | 0.0",
+      "Bo (you) | 52 | 52 | 52.0 | 0.0",
+      "Cy | 104 | 104 | 104.0 | 0.0",
+    ]
+    expect tab.has_text(css(".summary"), "Won 52 of 52 rounds")
+
+    tab.click("By option")
+    expect figures(tab) == [
+      "Azul | 156 | 52 | 52.0 | 0.0",
+      "Catan | 156 | 104 | 104.0 | 0.0",
+      "Risk | 156 | 0 | 0.0 | 0.0",
+    ]
+
+    tab.click("Past rounds")
+    expect tab.has_text(css("main"), "of 156")
   })
 }
 

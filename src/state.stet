@@ -169,3 +169,12 @@ pub spec fn State.round_in(self, group_id: Str) -> Round? {
 pub spec fn State.draw_in(self, group_id: Str, round_id: Str) -> Draw? {
   (try @draws.row((group_id, round_id))).read(private_rows.read_as(group_id))
 }
+
+// Whether `draws` has each of the group's results, and has no room for anything else.
+pub spec fn State.has_just_these_draws(self, group_id: Str, draws: [Draw]) -> Bool {
+  draws.size == @draws.count_in(:under(group_id)) and every round_id: Text {
+    if @draw_in(group_id, round_id) is some(saved) {
+      any drawn in draws { identical(drawn, saved) }
+    }
+  }
+}
