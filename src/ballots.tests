@@ -2,7 +2,8 @@ import tasks
 import test_tabs { css }
 import server/scenarios { TestClient, becomes_true }
 import ./account { joined }
-import ./groups { Club, new_club }
+import ./draws { drawing }
+import ./groups { Club, fill_club, new_club }
 import ./main { play }
 import ./options { round_of_games }
 import ./rounds { current_round }
@@ -46,6 +47,24 @@ test "a member sees the odds change as the others vote" with scenarios, test_tab
     expect tab.texts(css(".chance")) == ["67% 2 in 3", "33% 1 in 3", "0% no ballots"]
     expect tab.texts(css(".voter")) == ["Ann", "Cy", "Bo"]
     expect tab.texts(css(".marked h3")) == ["Azul"]
+  })
+}
+
+test "every ballot in a crowded hat is shown, before the draw and after" with scenarios, test_tabs {
+  play(() => {
+    club = new_club()
+    round_id = crowded_vote(club, fill_club(club))
+    voters: List<Text> = ["Ann", "Cy", "Di", "Ed", "Flo", "Bo", "Gus"]
+    odds: List<Text> = ["71% 5 in 7", "29% 2 in 7", "0% no ballots"]
+    tab = club.bo.open_tab("/groups/{club.id}")
+    expect tab.texts(css(".voter")) == voters and tab.texts(css(".chance")) == odds
+    expect tab.count(css(".slip.color-0")) == 5 and tab.count(css(".slip.color-1")) == 2
+    expect tab.is_visible("7 ballots in the hat") and tab.is_visible("Everyone has voted.")
+
+    club.ann.send(drawing(club, round_id, 7))
+    tab.visit("/groups/{club.id}/history/{round_id}")
+    expect tab.texts(css(".voter")) == voters and tab.texts(css(".chance")) == odds
+    expect tab.count(css(".slip")) == 6 and tab.count(css(".drawn-slip")) == 1
   })
 }
 

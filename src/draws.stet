@@ -78,12 +78,29 @@ pub data Outcome {
   drawn_at: Moment,
 }
 
+spec fn Outcome.shows(self, drawn: Draw, viewer_id: Str) -> Bool {
+  @round.shows(drawn.round, viewer_id)
+    and @drawn_voter.id == drawn.drawn_voter
+    and drawn.round.ballots.get(drawn.drawn_voter) == @winner
+}
+
 export query latest(user: User, db: State, group_id: Text) -> Outcome? {
+  claim succeeds == db.is_member(group_id, user.id)
+
+  // That the draw it finds is the newest is only tested.
+  claim if succeeds and result is some(outcome) {
+    any access.latest_draw(_, _) returned some(drawn) { outcome.shows(drawn, user.id) }
+  }
+
   viewer = access.viewer(db, user, group_id)
   describe(db, viewer, try access.latest_draw(db, viewer))
 }
 
 export query one(user: User, db: State, group_id: Text, round_id: Text) -> Outcome {
+  spec saved = db.draw_in(group_id, round_id)
+  claim succeeds == (db.is_member(group_id, user.id) and saved is not none)
+  claim if succeeds { saved is some(drawn) and result.shows(drawn, user.id) }
+
   viewer = access.viewer(db, user, group_id)
   describe(db, viewer, access.draw(db, viewer, round_id))
 }

@@ -39,6 +39,8 @@ pub type Draw {
 pub Draw is store.Row
 
 pub fn Round.ballots_for(self, option: Str) -> Int {
+  claim result == @ballots.keys().count(voter => @ballots.get(voter) == option)
+
   @ballots.values().count(choice => choice == option)
 }
 

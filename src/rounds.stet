@@ -8,6 +8,14 @@ import ./state { State }
 import ./tally { Tally }
 
 export query current(user: User, db: State, group_id: Text) -> Tally? {
+  claim succeeds == db.is_member(group_id, user.id)
+  claim if succeeds {
+    match db.round_in(group_id) {
+      some(round) => result is some(tally) and tally.shows(round, user.id)
+      none => result is none
+    }
+  }
+
   viewer = access.viewer(db, user, group_id)
   Tally(db, viewer, try access.open_round(db, viewer))
 }

@@ -18,7 +18,31 @@ pub data Contender {
 // The options stay in the order that they were suggested, so none moves as someone reaches for it.
 pub data Tally { id: Text, question: Question, options: List<Contender>, ballot_count: Int }
 
+// Whether it has each of the round's options, with just the voters whose ballots are for that one.
+pub spec fn Tally.shows(self, round: Round, viewer_id: Str) -> Bool {
+  @id == round.id
+    and @question == round.question
+    and @ballot_count == round.ballots.size
+    and @options.map(option => option.name) == round.options.keys()
+    and every option in @options {
+      option.is_my_choice == (round.ballots.get(viewer_id) == option.name)
+        and are_voters_for(option.voters, round, option.name)
+    }
+}
+
+// The page works out the odds from the size of this list, and `odds_match_ballots` is about the
+// same count.
+spec fn are_voters_for(voters: [Voter], round: Round, option: Str) -> Bool {
+  voters.size == round.ballots_for(option)
+    and (every voter in voters { round.ballots.get(voter.id) == option })
+    and (every id, choice in round.ballots {
+      choice != option or any voter in voters { voter.id == id }
+    })
+}
+
 pub fn Tally.new(db: State, viewer: Viewer, round: Round) -> Tally {
+  claim result.shows(round, viewer.id)
+
   options = round.options.map((name, suggestion) => Contender {
     name,
     note: suggestion.note,
@@ -32,6 +56,8 @@ pub fn Tally.new(db: State, viewer: Viewer, round: Round) -> Tally {
 }
 
 fn voters_for(db: State, round: Round, option: Str) -> List<Voter> {
+  claim are_voters_for(result, round, option)
+
   ids = round.ballots.keys().filter(id => round.ballots.get(id) == option)
   ids.map(id => Voter { id, name: account.name_of(db, id) })
 }
