@@ -1,4 +1,5 @@
 // Compares how often something won with how often the odds said it should have.
+import big { Integer }
 
 // How one round went for a voter or an option: the ballots on its side, out of all those in the
 // hat.
@@ -14,31 +15,43 @@ pub data Score {
   most_usual: Int = 0,
 }
 
-// The share of outcomes, at each end, that counts as unusual.
-const unusual_share = 0.05
+// An outcome is unusual if chance does that well, or that badly, at most one time in this many.
+const rarity = 20
+
+// Rounding moves a likelihood by far less than this, even over 100,000 rounds.
+const rounding_margin = 1e-9
 
 // Returns the score before any of the rounds, and then after each one.
 pub fn running_scores(chances: [Chance]) -> List<Score> {
   claim result.size == chances.size + 1
+  claim result[chances.size].rounds == chances.size
   claim result[chances.size].wins == chances.count(chance => chance.has_won)
 
   var scores: List<Score> = [Score {}], current = Score {}
   var likelihoods: List<F64> = [1.0]  // by number of wins
-  for chance in chances {
+  for position, chance in chances {
+    so_far = chances[..position + 1]
     probability = F64(chance.ballots) / F64(chance.total)
     add_round(edit likelihoods, probability)
     current.rounds += 1
     if chance.has_won { current.wins += 1 }
     current.expected += probability
-    current.fewest_usual = unusual_count(likelihoods)
-    current.most_usual = current.rounds - unusual_count(likelihoods.reversed())
+    current.fewest_usual = unusual_count(likelihoods, wins => is_unusually_few(so_far, wins))
+    current.most_usual = current.rounds - unusual_count(
+      likelihoods.reversed(),
+      losses => is_unusually_few(so_far.map(other_side), losses),
+    )
     scores.push(current)
   }
 
   scores
 }
 
-pub fn final_score(chances: [Chance]) -> Score { running_scores(chances)[chances.size] }
+pub fn final_score(chances: [Chance]) -> Score {
+  claim result.rounds == chances.size and result.wins == chances.count(chance => chance.has_won)
+
+  running_scores(chances)[chances.size]
+}
 
 // A number of wins is reached by losing this round with that many, or winning it with one fewer.
 fn add_round(edit likelihoods: List<F64>, probability: F64) {
@@ -52,14 +65,49 @@ fn add_round(edit likelihoods: List<F64>, probability: F64) {
 }
 
 // How many outcomes at the start of the list are unusual, even when they're taken together.
-fn unusual_count(likelihoods: [F64]) -> Int {
+// Where that's too close for floats to tell, `is_unusual` is asked about the outcome's position.
+fn unusual_count(likelihoods: [F64], is_unusual: fn(Int) -> Bool) -> Int {
   var sum = 0.0
   for position, likelihood in likelihoods {
     sum += likelihood
-    if sum > unusual_share { return position }
+    excess = sum - 1.0 / F64(rarity)
+    is_usual = if excess.abs() < rounding_margin { not is_unusual(position) } else { excess > 0.0 }
+    if is_usual { return position }
   }
 
   panic("the likelihoods add up to 1")
+}
+
+// Counts the ways that the draws could have gone, in whole numbers. That's exact, but it's slow.
+fn is_unusually_few(chances: [Chance], wins: Int) -> Bool {
+  var ways: List<Integer> = [Integer.from_int(1)]  // by number of wins that weren't certain
+  var all_ways = Integer.from_int(1)
+  for chance in chances.filter(it => 0 < it.ballots < it.total) {
+    against = chance.total - chance.ballots
+    ways.push(Integer.from_int(0))
+    for count in reverse 1..ways.size {
+      ways[count] = ways[count].mul_int(against).add(ways[count - 1].mul_int(chance.ballots))
+    }
+
+    ways[0] = ways[0].mul_int(against)
+    all_ways = all_ways.mul_int(chance.total)
+  }
+
+  certain_wins = chances.count(it => it.ballots == it.total)
+  var ways_as_bad = Integer.from_int(0)
+  for count, own_ways in ways {
+    if certain_wins + count <= wins { ways_as_bad = ways_as_bad.add(own_ways) }
+  }
+
+  ways_as_bad.mul_int(rarity).compare(all_ways) <= 0
+}
+
+fn other_side(chance: Chance) -> Chance {
+  Chance {
+    ballots: chance.total - chance.ballots,
+    total: chance.total,
+    has_won: not chance.has_won,
+  }
 }
 
 pub type Luck = unlucky | ordinary | lucky

@@ -25,3 +25,106 @@ test "a win at 1 in 4 is shown as 0.3 expected and 0.7 of luck, which add up" {
   score = final_score([Chance { ballots: 1, total: 4, has_won: true }])
   expect score.rounded_expected().to_fixed(2) == "0.30" and score.difference().to_fixed(2) == "0.70"
 }
+
+// ## The edge of luck
+
+// The verdicts on winning all of these rounds, and on being on the other side in each.
+fn verdicts(odds: [(Int, Int)]) -> (Luck, Luck) {
+  winner = odds.map(((ballots, total)) => Chance { ballots, total, has_won: true })
+  loser = odds.map(((ballots, total)) => Chance { ballots: total - ballots, total, has_won: false })
+  (final_score(winner).luck(), final_score(loser).luck())
+}
+
+test "exactly one time in twenty is unusual, for the winner and the losers alike" {
+  scale = each(1..=10)
+  expect verdicts([(scale, 20 * scale)]) is (:lucky, :unlucky)
+  expect verdicts([(1, 4), (scale, 5 * scale)]) is (:lucky, :unlucky)
+  expect verdicts([(scale, scale), (1, 2), (1, 10), (3, 3)]) is (:lucky, :unlucky)
+}
+
+// 1/2 × 2/3 × … × 19/20 is 1/20. With 100 times the ballots, there are some 10^56 ways to draw.
+test "so is exactly one in twenty that takes many rounds to reach" {
+  scale = each(1, 100)
+  expect verdicts(List.filled_by(19, i => (scale * (i + 1), scale * (i + 2)))) is (:lucky, :unlucky)
+}
+
+test "anything likelier than one in twenty is ordinary, however slightly" {
+  ballots = each(1, 1_000, 1_000_000_000, 100_000_000_000_000_000)
+  expect verdicts([(ballots, 20 * ballots - 1)]) is (:ordinary, :ordinary)
+  expect verdicts([(ballots, 20 * ballots + 1)]) is (:lucky, :unlucky)
+}
+
+// ## Against a slow model
+
+// Tries every run of wins and losses, and counts the tickets that give one whose wins are wanted.
+fn tickets_for(chances: [Chance], is_wanted: fn(Int) -> Bool) -> Int {
+  var count = 0
+  for run in 0..1 << chances.size {
+    var tickets = 1, wins = 0
+    for i, chance in chances {
+      has_won = (run >> i) % 2 == 1
+      tickets *= if has_won { chance.ballots } else { chance.total - chance.ballots }
+      if has_won { wins += 1 }
+    }
+
+    if is_wanted(wins) { count += tickets }
+  }
+
+  count
+}
+
+fn model_luck(chances: [Chance], wins: Int) -> Luck {
+  all = tickets_for(chances, _ => true)
+  if 20 * tickets_for(chances, other => other <= wins) <= all { return :unlucky }
+  if 20 * tickets_for(chances, other => other >= wins) <= all { return :lucky }
+  :ordinary
+}
+
+fn check_against_model(chances: [Chance], score: Score) {
+  wins = chances.count(chance => chance.has_won)
+  expect score.rounds == chances.size and score.wins == wins
+  expect score.luck() == model_luck(chances, wins)
+  var weighted_wins = 0
+  for other in 0..=chances.size {
+    is_usual = score.fewest_usual <= other <= score.most_usual
+    expect is_usual == (model_luck(chances, other) is :ordinary)
+    weighted_wins += other * tickets_for(chances, count => count == other)
+  }
+
+  expect (score.expected - F64(weighted_wins) / F64(tickets_for(chances, _ => true))).abs() < 1e-12
+}
+
+test "every two rounds of up to 20 ballots are scored as the model says" {
+  set_time_limit(2m)
+  var all = List<Chance>()
+  for total in 1..=20 {
+    for ballots in 0..=total { all.push(Chance { ballots, total, has_won: ballots > 0 }) }
+  }
+
+  for first in all {
+    for second in all {
+      check_against_model([first, second], final_score([first, second]))
+    }
+  }
+}
+
+// These sizes of hat often land on exactly one in twenty.
+table HatSize | total: Int {
+  two         | 2
+  three       | 3
+  four        | 4
+  five        | 5
+  ten         | 10
+  twenty      | 20
+}
+
+type ShortHistory = List<(HatSize, u8, u8)> where it.size <= 8
+
+test "a longer history is scored as the model says, after each round" (rounds: ShortHistory) {
+  chances = rounds.map(((hat, share, ticket)) => {
+    ballots = Int(share) % (hat.total + 1)
+    Chance { ballots, total: hat.total, has_won: Int(ticket) % hat.total < ballots }
+  })
+
+  for done, score in running_scores(chances) { check_against_model(chances[..done], score) }
+}
