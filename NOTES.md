@@ -26,6 +26,7 @@ The brief is silent on these. Each has the answer that the app gives today.
 ### Groups
 - Only a host opens, rewords or calls off a round, renames the group, replaces its link, gives a role or removes someone.
 - A group that has members always has a host.
+- People only join a group themselves, by founding it or by giving its current invitation code.
 
 ### Who may see and do what
 | Who | Sees | Does |

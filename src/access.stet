@@ -18,6 +18,11 @@ pub check Viewer {
 pub fn viewer(db: State, user: User, group_id: Str) -> Viewer {
   claim succeeds == db.is_member(group_id, user.id)
   claim if succeeds { result.reader.owner == group_id }
+  claim if succeeds {
+    result.id == user.id
+      and result.group_id == group_id
+      and result.is_host == db.is_host(group_id, user.id)
+  }
 
   role = db.memberships.get((group_id, user.id))
     else fail calls.not_found("You aren't in this group. Ask one of its hosts for a link.")

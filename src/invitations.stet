@@ -1,5 +1,6 @@
 // A group's invitation link, which its hosts hand out, and joining by it.
 import server/backend { Tx, User }
+import server/private_rows { Private }
 import ./access
 import ./state { Group, State }
 
@@ -35,5 +36,7 @@ export mutation accept(user: User, edit db: State, group_id: Text, code: Text) {
   _ = access.invited_group_name(db, group_id, code)
 
   // A host who opens their own link has to stay a host.
-  if not db.is_member(group_id, user.id) { db.memberships.insert((group_id, user.id), :member) }
+  if db.is_member(group_id, user.id) { return }
+  db.memberships.insert((group_id, user.id), :member)
+  db.codes_given.put((group_id, user.id), Private(group_id, code))
 }

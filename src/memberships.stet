@@ -52,12 +52,24 @@ export mutation leave(user: User, edit db: State, group_id: Text) {
 // Ends someone's membership, and takes their ballot out of the open round.
 fn take_out(edit db: State, viewer: Viewer, person_id: Str) {
   claim not db.is_member(viewer.group_id, person_id)
+  claim db.memberships.differs_only_at(old db.memberships, (viewer.group_id, person_id))
+  claim db.open_rounds.differs_only_at(old db.open_rounds, viewer.group_id)
+  claim if succeeds {
+    match (old db).round_in(viewer.group_id) {
+      some(was) => db.round_in(viewer.group_id) is some(now)
+        and round_rules.casts_only_own_ballot(was, now, db, viewer.group_id, viewer.id)
+        and round_rules.keeps_members_ballots(was, now, db, viewer.group_id, viewer.id)
+      none => identical(db.open_rounds, old db.open_rounds)
+    }
+  }
 
   db.memberships.remove((viewer.group_id, person_id))
+  db.codes_given.remove((viewer.group_id, person_id))
   check_has_host(db, viewer.group_id)
   var round = access.open_round(db, viewer) else return
   spec was = round
   round.take_back(person_id)
+  prove round_rules.casts_only_own_ballot(was, round, db, viewer.group_id, viewer.id)
   prove round_rules.keeps_members_ballots(was, round, db, viewer.group_id, viewer.id)
   db.put_round(viewer.group_id, round)
 }

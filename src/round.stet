@@ -93,6 +93,8 @@ pub fn Round.cast(edit self, voter: Str, option: Str) {
 
 // allow(slow-guard): a round has few ballots to check.
 pub fn Round.take_back(edit self, voter: Str) {
+  claim @id == old @id and @question == old @question and identical(@options, old @options)
+  claim every other, choice in @ballots { (old @ballots).get(other) == choice }
   claim every other: Text {
     @ballots.has(other) == (other != voter and (old @ballots).has(other))
   }

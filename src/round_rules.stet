@@ -1,14 +1,8 @@
 // The rules about rounds, which `State.rules` holds every change to. Each compares the State before
 // a change with the State after it. `actor` is whoever made the change.
-import server/private_rows
-import server/private_rows { Private }
+import ./group_rules { inside }
 import ./round { Round }
 import ./state { State }
-
-// Looks inside a group's row. The claim in main.stet keeps this from anything but the rules.
-fn inside<T: Copy + Owned>(stored: Private<T>?, group_id: Str) -> T? {
-  (try stored).read(private_rows.read_as(group_id))
-}
 
 pub fn only_hosts_run_rounds(before: State, after: State, actor: Str) -> Bool {
   after.open_rounds.all_changes(before.open_rounds, (group_id, old_row, new_row) => {
@@ -25,10 +19,14 @@ pub fn only_own_ballots_are_cast(before: State, after: State, actor: Str) -> Boo
   after.open_rounds.all_changes(before.open_rounds, (group_id, old_row, new_row) => {
     now = inside(new_row, group_id) else return true
     was = inside(old_row, group_id) else return now.ballots.size == 0
-    now.ballots.all((voter, choice) => {
-      (now.id == was.id and was.ballots.get(voter) == choice)
-        or (voter == actor and after.is_member(group_id, voter))
-    })
+    casts_only_own_ballot(was, now, after, group_id, actor)
+  })
+}
+
+pub fn casts_only_own_ballot(was: Round, now: Round, db: State, group_id: Str, actor: Str) -> Bool {
+  now.ballots.all((voter, choice) => {
+    (now.id == was.id and was.ballots.get(voter) == choice)
+      or (voter == actor and db.is_member(group_id, voter))
   })
 }
 

@@ -1,4 +1,5 @@
 import server/private_rows { Private }
+import ./group_rules { expel }
 import ./round { Round }
 import ./state { State, is_allowed, sample_round, sample_state }
 
@@ -36,8 +37,9 @@ test "nobody takes out another member's ballot" {
 }
 
 test "someone who has left has no ballot in the hat" {
-  expect is_allowed("ann", db => db.memberships.remove(("games", "cy")))
-  expect not is_allowed(each("ann", "bo"), db => db.memberships.remove(("games", "bo")))
+  expect is_allowed("ann", db => expel(edit db, "cy"))
+  expect not is_allowed("ann", db => expel(edit db, "bo"))
+  expect not is_allowed("bo", db => db.memberships.remove(("games", "bo")))
 }
 
 // Saves a result under `round_id`, with none of the mutation's checks.

@@ -42,6 +42,10 @@ pub type State {
   pub memberships: store.Table<(Text, Text), GroupRole, store.InMemory, MembershipIndexes> =
     store.Table(),
 
+  // The invitation code that each member gave, by group and person. The rules can't see a request,
+  // so they look here. A founder has none, and nor does anyone who joined before these were kept.
+  pub codes_given: store.Table<(Text, Text), Private<Text>> = store.Table(),
+
   // By group, which therefore has at most one.
   pub open_rounds: store.Table<Text, Private<Round>> = store.Table(),
 
@@ -73,7 +77,7 @@ pub State is saved_state.Stored {
   // also has `stet prove` show that no mutation can break that rule.
   fn rules(before: State, after: State, edit tx: saved_state.Tx) {
     // A new table won't compile until it's listed here.
-    State { names, groups: _, memberships: _, open_rounds: _, draws } = after
+    State { names, groups: _, memberships: _, codes_given: _, open_rounds: _, draws } = after
 
     only_own_name = names.all_changes(before.names, (member_id, _, _) => member_id == tx.user_id)
     tx.guard_rule(
@@ -92,6 +96,18 @@ pub State is saved_state.Stored {
       group_rules.only_hosts_manage_members(before, after, tx.user_id),
     )
     proved require kept_roles
+
+    kept_invitations = tx.keeps_rule(
+      "people only join a group themselves, by founding it or by giving its current code",
+      group_rules.joining_takes_the_code(before, after, tx.user_id),
+    )
+    proved require kept_invitations
+
+    // This isn't proved, since a proof doesn't know that a new id differs from the old code.
+    tx.guard_rule(
+      "removing someone replaces the invitation code",
+      group_rules.removal_replaces_the_code(before, after, tx.user_id),
+    )
 
     kept_a_host = tx.keeps_rule(
       "a group that has members has a host",
