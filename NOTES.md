@@ -23,6 +23,9 @@ The brief is silent on these. Each has the answer that the app gives today.
 - Only members have ballots in the hat.
 - Nobody casts or moves someone else's ballot, or takes it out while they're in the group, short of calling off the whole round.
 
+### Options
+- Nobody suggests an option in someone else's name, or rewrites someone else's. Only a host withdraws someone else's.
+
 ### Groups
 - Only a host opens, rewords or calls off a round, renames the group, replaces its link, gives a role or removes someone.
 - A group that has members always has a host.

@@ -57,6 +57,7 @@ fn take_out(edit db: State, viewer: Viewer, person_id: Str) {
   claim if succeeds {
     match (old db).round_in(viewer.group_id) {
       some(was) => db.round_in(viewer.group_id) is some(now)
+        and identical(now.options, was.options)
         and round_rules.casts_only_own_ballot(was, now, db, viewer.group_id, viewer.id)
         and round_rules.keeps_members_ballots(was, now, db, viewer.group_id, viewer.id)
       none => identical(db.open_rounds, old db.open_rounds)

@@ -49,6 +49,15 @@ pub fn Round.ballots_for(self, option: Str) -> Int {
 // allow(slow-guard): a round has few ballots to check.
 pub fn Round.suggest(edit self, name: Str, suggestion: Suggestion) {
   claim identical(@ballots, old @ballots)
+  spec is_new = every other, _ in old @options { unicode.name_key(other) != unicode.name_key(name) }
+  claim succeeds == (is_new and (old @options).size < 30)
+  claim if succeeds {
+    not (old @options).has(name) and @options.get(name) == suggestion
+  }
+
+  claim every other: Text {
+    other == name or @options.get(other) == (old @options).get(other)
+  }
 
   key = unicode.name_key(name)
   if @options.keys().first_where(other => unicode.name_key(other) == key) is some(twin) {
@@ -65,6 +74,11 @@ pub fn Round.suggest(edit self, name: Str, suggestion: Suggestion) {
 // allow(slow-guard): a round has few ballots to check.
 pub fn Round.withdraw(edit self, option: Str) {
   claim identical(@ballots, old @ballots)
+  claim succeeds == (old @ballots_for(option) == 0)
+  claim if succeeds { not @options.has(option) }
+  claim every other: Text {
+    other == option or @options.get(other) == (old @options).get(other)
+  }
 
   if @ballots.any((_, choice) => choice == option) {
     fail calls.invalid("Someone has voted for “{option}”, so it has to stay.")

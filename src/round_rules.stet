@@ -1,7 +1,8 @@
 // The rules about rounds, which `State.rules` holds every change to. Each compares the State before
 // a change with the State after it. `actor` is whoever made the change.
+import unicode
 import ./group_rules { inside }
-import ./round { Round }
+import ./round { Round, max_options }
 import ./state { State }
 
 pub fn only_hosts_run_rounds(before: State, after: State, actor: Str) -> Bool {
@@ -11,6 +12,32 @@ pub fn only_hosts_run_rounds(before: State, after: State, actor: Str) -> Bool {
     was = inside(old_row, group_id) else return false
     now = inside(new_row, group_id) else return false
     before.is_member(group_id, actor) and now.id == was.id and now.question == was.question
+  })
+}
+
+// The options that a round opens with may be anyone's, since they're carried over.
+pub fn only_own_options_change(before: State, after: State, actor: Str) -> Bool {
+  after.open_rounds.all_changes(before.open_rounds, (group_id, old_row, new_row) => {
+    now = inside(new_row, group_id) else return true
+    was = inside(old_row, group_id) else return true
+    adds_only_own = now.options.all((name, suggestion) => {
+      was.options.get(name) == suggestion or suggestion.suggested_by == actor
+    })
+
+    adds_only_own and was.options.all((name, suggestion) => {
+      now.options.get(name) == suggestion
+        or suggestion.suggested_by == actor
+        or (before.is_host(group_id, actor) and not now.options.has(name))
+    })
+  })
+}
+
+pub fn options_are_few_and_distinct(before: State, after: State) -> Bool {
+  after.open_rounds.all_changes(before.open_rounds, (group_id, old_row, new_row) => {
+    names = inside(new_row, group_id)?.options.keys() else return true
+    if inside(old_row, group_id)?.options.keys() == names { return true }  // as after every vote
+    names.size <= max_options
+      and Set.of(names.map(name => unicode.name_key(name))).size == names.size
   })
 }
 

@@ -1,6 +1,6 @@
 import server/private_rows { Private }
 import ./group_rules { expel }
-import ./round { Round }
+import ./round { Round, Suggestion }
 import ./state { State, is_allowed, sample_round, sample_state }
 
 fn may_change_round(user_id: Str, change: fn(edit Round)) -> Bool {
@@ -16,8 +16,42 @@ test "only a member changes a round, and only a host opens, rewords or ends one"
   expect is_allowed("ann", db => db.open_rounds.remove("games"))
   expect not is_allowed("bo", db => db.open_rounds.remove("games"))
   expect not is_allowed("ann", db => db.put_round("walks", Round { id: "new", question: "Pub?" }))
-  expect may_change_round("bo", round => round.withdraw("Risk"))
+  expect may_change_round("bo", round => round.suggest("Go", suggestion_by("bo")))
+  expect not may_change_round("mal", round => round.suggest("Go", suggestion_by("mal")))
   expect not may_change_round("mal", round => round.withdraw("Risk"))
+}
+
+fn suggestion_by(user_id: Str) -> Suggestion { Suggestion { suggested_by: user_id, note: "" } }
+
+// The same as `may_change_round`, once Bo has suggested Go.
+fn may_change_with_go(user_id: Str, change: fn(edit Round)) -> Bool {
+  var round = sample_round(), start = sample_state()
+  round.suggest("Go", Suggestion { suggested_by: "bo", note: "Two players" })
+  start.put_round("games", round)
+  change(edit round)
+  is_allowed(user_id, start: start, db => db.put_round("games", round))
+}
+
+test "an option is only withdrawn by a host or by whoever suggested it" {
+  expect may_change_with_go(each("ann", "bo"), round => round.withdraw("Go"))
+  expect not may_change_with_go("cy", round => round.withdraw("Go"))
+  expect not may_change_with_go("bo", round => round.withdraw("Risk"))
+}
+
+test "not even a host rewrites someone else's option, takes it over or suggests one in their name" {
+  meddler = each("ann", "cy")
+  expect not may_change_with_go(meddler, round => { round.options["Go"] = suggestion_by("bo") })
+  expect not may_change_with_go(meddler, round => { round.options["Go"] = suggestion_by(meddler) })
+  expect not may_change_with_go(meddler, round => round.suggest("Uno", suggestion_by("bo")))
+}
+
+test "a round has at most 30 options, and no two with the same name" {
+  size = each(30, 31)
+  expect (size == 30) == may_change_round("bo", round => {
+    for number in 4..=size { round.options["Game {number}"] = suggestion_by("bo") }
+  })
+
+  expect not may_change_round("bo", round => { round.options[" RISK"] = suggestion_by("bo") })
 }
 
 test "only a member casts a ballot, and only their own" {

@@ -42,6 +42,12 @@ export mutation open(
 }
 
 fn options_to_carry(latest: Draw?, carry_over: CarryOver) -> Map<Text, Suggestion> {
+  claim every name: Text {
+    is_carried = carry_over is :every_option
+      or (carry_over is :all_but_the_winner and latest?.winner() != name)
+    result.get(name) == if is_carried { latest?.round.options.get(name) } else { none }
+  }
+
   drawn = latest else return Map()
   var options = drawn.round.options
   options.retain((name, _) => match carry_over {

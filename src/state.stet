@@ -121,6 +121,18 @@ pub State is saved_state.Stored {
     )
     proved require kept_rounds
 
+    kept_options = tx.keeps_rule(
+      "members change only their own options, though a host may withdraw anyone's",
+      round_rules.only_own_options_change(before, after, tx.user_id),
+    )
+    proved require kept_options
+
+    // This isn't proved, since a new round takes its options on trust from a saved one.
+    tx.guard_rule(
+      "a round has at most 30 options, and no two with the same name",
+      round_rules.options_are_few_and_distinct(before, after),
+    )
+
     kept_casting = tx.keeps_rule(
       "only a member casts a ballot, and only their own",
       round_rules.only_own_ballots_are_cast(before, after, tx.user_id),
