@@ -5,12 +5,21 @@ import ./state { State }
 
 // If they've already voted, this moves their ballot.
 export mutation cast(user: User, edit db: State, group_id: Text, round_id: Text, option: Text) {
+  spec open = (old db).round_open_to(user.id, group_id, round_id)
+  claim succeeds == (open is some(was) and was.options.has(option))
+  claim if succeeds { db.round_in(group_id)?.ballots.get(user.id) == option }
+
   var round = access.round_to_change(db, access.viewer(db, user, group_id), round_id)
   round.cast(user.id, option)
   db.put_round(group_id, round)
 }
 
 export mutation take_back(user: User, edit db: State, group_id: Text, round_id: Text) {
+  claim succeeds == ((old db).round_open_to(user.id, group_id, round_id) is not none)
+  claim if succeeds {
+    db.round_in(group_id) is some(now) and not now.ballots.has(user.id)
+  }
+
   var round = access.round_to_change(db, access.viewer(db, user, group_id), round_id)
   round.take_back(user.id)
   db.put_round(group_id, round)

@@ -9,6 +9,11 @@ pub data Invitation { group_name: Text, member_count: Int, is_member: Bool }
 
 // Returns none to a member who isn't a host.
 export query current_code(user: User, db: State, group_id: Text) -> Text? {
+  claim succeeds == db.is_member(group_id, user.id)
+  claim if succeeds {
+    result == if db.is_host(group_id, user.id) { db.code_of(group_id) } else { none }
+  }
+
   viewer = access.viewer(db, user, group_id)
   if not viewer.is_host { return none }
   access.whole_group(db, viewer, :invite).invitation_code
@@ -33,6 +38,10 @@ export query preview(user: User, db: State, group_id: Text, code: Text) -> Invit
 }
 
 export mutation accept(user: User, edit db: State, group_id: Text, code: Text) {
+  claim succeeds == ((old db).code_of(group_id) == code and (old db).host_count(group_id) > 0)
+  claim if succeeds { db.is_member(group_id, user.id) }
+  claim db.is_host(group_id, user.id) == (old db).is_host(group_id, user.id)
+
   _ = access.invited_group_name(db, group_id, code)
 
   // A host who opens their own link has to stay a host.

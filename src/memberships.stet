@@ -36,6 +36,8 @@ export mutation set_role(
 }
 
 export mutation remove(user: User, edit db: State, edit tx: Tx, group_id: Text, person_id: Text) {
+  claim if succeeds { not db.is_member(group_id, person_id) }
+
   host = access.viewer(db, user, group_id)
   host.permit(:remove_members)
 
@@ -45,6 +47,8 @@ export mutation remove(user: User, edit db: State, edit tx: Tx, group_id: Text, 
 }
 
 export mutation leave(user: User, edit db: State, group_id: Text) {
+  claim if succeeds { not db.is_member(group_id, user.id) }
+
   viewer = access.viewer(db, user, group_id)
   take_out(edit db, viewer, user.id)
 }
@@ -57,6 +61,7 @@ fn take_out(edit db: State, viewer: Viewer, person_id: Str) {
   claim if succeeds {
     match (old db).round_in(viewer.group_id) {
       some(was) => db.round_in(viewer.group_id) is some(now)
+        and not now.ballots.has(person_id)
         and identical(now.options, was.options)
         and round_rules.casts_only_own_ballot(was, now, db, viewer.group_id, viewer.id)
         and round_rules.keeps_members_ballots(was, now, db, viewer.group_id, viewer.id)

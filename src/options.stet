@@ -20,6 +20,10 @@ export mutation suggest(
 }
 
 export mutation withdraw(user: User, edit db: State, group_id: Text, round_id: Text, name: Text) {
+  claim if succeeds {
+    db.round_in(group_id) is some(now) and not now.options.has(name)
+  }
+
   viewer = access.viewer(db, user, group_id)
   var round = access.round_to_change(db, viewer, round_id)
   suggestion = round.options.get(name) else return

@@ -190,8 +190,18 @@ pub fn State.put_round(edit self, group_id: Str, take round: Round) {
 // ## What's saved, for claims
 // These read the tables themselves, so that a slip in access.stet can't change a claim as well.
 
+pub spec fn State.code_of(self, group_id: Str) -> Text? {
+  (try @groups.row(group_id)).read(private_rows.read_as(group_id))?.invitation_code
+}
+
 pub spec fn State.round_in(self, group_id: Str) -> Round? {
   (try @open_rounds.row(group_id)).read(private_rows.read_as(group_id))
+}
+
+// Returns none unless that round is the open one, and the person is in its group.
+pub spec fn State.round_open_to(self, person_id: Str, group_id: Str, round_id: Str) -> Round? {
+  round = try @round_in(group_id)
+  if round.id == round_id and @is_member(group_id, person_id) { round } else { none }
 }
 
 pub spec fn State.draw_in(self, group_id: Str, round_id: Str) -> Draw? {
