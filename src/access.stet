@@ -55,10 +55,17 @@ pub fn own_group_ids(db: State, user: User) -> List<Text> {
   db.memberships.all_with_key(it => it.person, user.id).keys().map(((group_id, _)) => group_id)
 }
 
-pub fn group_name(db: State, member: Viewer) -> state.GroupName { group(db, member).name }
+pub fn group_name(db: State, member: Viewer) -> state.GroupName {
+  claim db.group_at(member.group_id)?.name == result
+
+  group(db, member).name
+}
 
 // This includes the invitation code. Each account has a ballot, so only hosts may hand that out.
 pub fn whole_group(db: State, member: Viewer, action: HostAction) -> Group {
+  claim succeeds == member.is_host
+  claim before group(_, _) { member.is_host }
+
   member.permit(action)
   group(db, member)
 }

@@ -15,6 +15,7 @@ import server/saved_state
 import ./access
 import ./draws
 import ./people
+import ./privacy
 import ./round
 import ./routes
 import ./state { database }
@@ -26,6 +27,10 @@ claim never uses private_rows.read_as except [
   access.invited_group_name,
   state.State.rules,
 ]
+
+// A group's own row has its invitation code. One of these gives just the name, and the other is
+// only for hosts.
+claim never uses access.group except [access.group_name, access.whole_group]
 
 // There's one way to a result, so no other route can draw with a ticket of its own choosing.
 claim never uses round.Round.draw except [draws.Drawing.save]

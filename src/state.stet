@@ -190,9 +190,11 @@ pub fn State.put_round(edit self, group_id: Str, take round: Round) {
 // ## What's saved, for claims
 // These read the tables themselves, so that a slip in access.stet can't change a claim as well.
 
-pub spec fn State.code_of(self, group_id: Str) -> Text? {
-  (try @groups.row(group_id)).read(private_rows.read_as(group_id))?.invitation_code
+pub spec fn State.group_at(self, group_id: Str) -> Group? {
+  (try @groups.row(group_id)).read(private_rows.read_as(group_id))
 }
+
+pub spec fn State.code_of(self, group_id: Str) -> Text? { @group_at(group_id)?.invitation_code }
 
 pub spec fn State.round_in(self, group_id: Str) -> Round? {
   (try @open_rounds.row(group_id)).read(private_rows.read_as(group_id))
