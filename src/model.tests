@@ -1,0 +1,243 @@
+// Plays random steps on the server and on a plain model of one group, written from NOTES.md, and
+// compares what each accepts and what everyone is then shown.
+import calls { Seen }
+import random
+import server/scenarios { TestClient, kill, start }
+import ./ballots
+import ./draws { HatCount }
+import ./groups { fill_club, invitation_code, new_club }
+import ./history
+import ./invitations
+import ./main { play }
+import ./memberships { own_id }
+import ./options
+import ./rounds { CarryOver }
+
+// A person is their place in `Crowd.clients`.
+type Step =
+  | join(has_current_code: Bool)
+  | leave
+  | remove(person: Int)
+  | set_role(person: Int, is_host: Bool)
+  | open(CarryOver)
+  | call_off
+  | suggest(Text)
+  | withdraw(Text)
+  | cast(Text)
+  | take_back
+  | draw
+
+// ## The model
+
+data Hat { suggesters: Map<Text, Int> = Map(), choices: Map<Int, Text> = Map() }
+data Result { hat: Hat, winner: Text }
+
+data Model {
+  members: Map<Int, Bool>,  // whether each is a host
+  hat: Hat? = none,
+  results: List<Result> = [],
+}
+
+// Returns none if the step should be refused. The winner of a draw is left for the server to say.
+fn Model.after(self, actor: Int, step: Step) -> Model? {
+  var next = copy self
+  if step is :join(has_current_code) {
+    if not has_current_code or @members.is_empty() { return none }
+    if not @members.has(actor) { next.members[actor] = false }
+    return next
+  }
+
+  is_host = try @members.get(actor)
+  match step {
+    :leave => next.lose(actor)
+    :remove(person) if is_host => next.lose(person)
+    :set_role(person, role) if is_host and @members.has(person) => next.members[person] = role
+    :open(carry_over) if is_host and @hat is none => next.hat = @new_hat(carry_over)
+    :call_off if is_host and @hat is not none => next.hat = none
+    :draw if is_host and @hat is some(hat) and hat.choices.size > 0 => {
+      next.results.push(Result { hat, winner: "" })
+      next.hat = none
+    }
+    else => next.hat = try (try @hat).after(actor, is_host, step)
+  }
+
+  if next.members.is_empty() or next.members.values().has(true) { next } else { none }
+}
+
+fn Hat.after(self, actor: Int, is_host: Bool, step: Step) -> Hat? {
+  var next = copy self
+  match step {
+    :suggest(name) if not @suggesters.has(name) => next.suggesters[name] = actor
+    :withdraw(name) if not @suggesters.has(name) => {}
+    :withdraw(name)
+        if (is_host or @suggesters.get(name) == actor) and not @choices.values().has(name) => {
+      next.suggesters.retain((other, _) => other != name)
+    }
+    :cast(name) if @suggesters.has(name) => next.choices[actor] = name
+    :take_back => next.choices.retain((voter, _) => voter != actor)
+    else => return none
+  }
+
+  next
+}
+
+fn Model.lose(edit self, person: Int) {
+  @members.retain((member, _) => member != person)
+  if edit @hat is some(hat) { hat.choices.retain((voter, _) => voter != person) }
+}
+
+fn Model.new_hat(self, carry_over: CarryOver) -> Hat {
+  last = @results.last() else return Hat {}
+  if carry_over is :no_options { return Hat {} }
+  var hat = Hat { suggesters: last.hat.suggesters }
+  if carry_over is :all_but_the_winner { hat.suggesters.retain((name, _) => name != last.winner) }
+  hat
+}
+
+// Each round that they voted in, as the ballots on their side, all the ballots, and whether they
+// won.
+fn Model.record_of(self, person: Int) -> List<(Int, Int, Bool)> {
+  @results.filter_map(past => {
+    choice = try past.hat.choices.get(person)
+    allies = past.hat.choices.count((_, other) => other == choice)
+    (Int(allies), Int(past.hat.choices.size), choice == past.winner)
+  })
+}
+
+// ## The server
+
+// `round_id` is the last round that was opened, even if it's over.
+data Crowd {
+  group_id: Text,
+  clients: List<TestClient>,
+  ids: List<Text>,
+  code: Text,
+  replaced_code: Text = "",
+  round_id: Text = "",
+}
+
+fn Crowd.is_accepted(self, actor: Int, step: Step, ballots: Int) -> Bool {
+  Crowd { group_id, round_id, .. } = self
+  call = match step {
+    :join(true) => Server.invitations.accept(group_id, @code)
+    :join(false) => Server.invitations.accept(group_id, @replaced_code)
+    :leave => Server.memberships.leave(group_id)
+    :remove(person) => Server.memberships.remove(group_id, @ids[person])
+    :set_role(person, true) => Server.memberships.set_role(group_id, @ids[person], :host)
+    :set_role(person, false) => Server.memberships.set_role(group_id, @ids[person], :member)
+    :open(carry_over) => Server.rounds.open(group_id, "What next?", carry_over)
+    :call_off => Server.rounds.call_off(group_id, round_id)
+    :suggest(name) => Server.options.suggest(group_id, round_id, name)
+    :withdraw(name) => Server.options.withdraw(group_id, round_id, name)
+    :cast(name) => Server.ballots.cast(group_id, round_id, name)
+    :take_back => Server.ballots.take_back(group_id, round_id)
+    :draw => Server.draws.draw(group_id, Seen.of(HatCount { round_id, ballots }))
+  }
+
+  status = @clients[actor].post_call(call).status()
+  expect status < 500  // which a broken rule would give
+  status == 200
+}
+
+fn Crowd.check_hat(self, model: Model, member: Int) {
+  listed = @clients[member].send(Server.memberships.list(@group_id))
+  expect listed.map(it => (it.id, it.is_host)).sorted()
+    == model.members.map((person, is_host) => (@ids[person], is_host)).sorted()
+
+  shown = @clients[member].send(Server.rounds.current(@group_id))
+  expect (shown is none) == (model.hat is none)
+  (some(tally), some(hat)) = (shown, model.hat) else return
+  expect tally.ballot_count == hat.choices.size
+  expect tally.options.map(option => option.name) == hat.suggesters.keys()
+  for option in tally.options {
+    voters = hat.choices.keys().filter(voter => hat.choices[voter] == option.name)
+    expect option.voters.map(it => it.id).sorted() == voters.map(voter => @ids[voter]).sorted()
+    expect option.is_my_choice == voters.has(member)
+    expect option.may_withdraw
+      == (voters.is_empty() and (model.members[member] or hat.suggesters[option.name] == member))
+  }
+}
+
+fn Crowd.check_history(self, model: Model, member: Int) {
+  listed = @clients[member].send(Server.history.rounds(@group_id))
+  expect listed.map(it => it.winner) == model.results.map(it => it.winner)
+  standings = @clients[member].send(Server.history.voters(@group_id))
+  for person, id in @ids {
+    chances = standings.first_where(it => it.id == id)?.chances else []
+    expect chances.map(it => (it.ballots, it.total, it.has_won)) == model.record_of(person)
+  }
+}
+
+// ## Both together
+
+// Votes are likeliest, and a host often takes the steps that need one, so that hats fill and are
+// drawn.
+fn random_turn(edit rng: random.Rng, host: Int) -> (Int, Step) {
+  (anyone, person) = (rng.below(7), rng.below(7))
+  likely_host = if rng.below(3) > 0 { host } else { anyone }
+  game = Text(["Catan", "Azul", "Risk"][rng.below(3)])
+  match rng.below(40) {
+    0..=4 => (anyone, :join(rng.below(4) > 0))
+    5 => (anyone, :leave)
+    6 => (likely_host, :remove(person))
+    7 | 8 => (likely_host, :set_role(person, rng.below(3) == 0))
+    9..=13 => (likely_host, :open(CarryOver.all[rng.below(3)]))
+    14 => (anyone, :call_off)
+    15..=19 => (anyone, :suggest(game))
+    20 | 21 => (anyone, :withdraw(game))
+    22 => (anyone, :take_back)
+    23 | 24 => (likely_host, :draw)
+    else => (anyone, :cast(game))
+  }
+}
+
+test "the server accepts and shows just what the model does" (seed: u32) with scenarios {
+  set_time_limit(5m)
+  play(() => {
+    club = new_club()
+    clients = fill_club(club)
+    ids = clients.map(client => own_id(client, club.id))
+    var crowd = Crowd { group_id: club.id, clients, ids, code: invitation_code(club.ann, club.id) }
+    var model = Model { members: Map() }, rng = random.new(seed), host = 0
+    for person in 0..7 { model.members[person] = person == host }
+
+    for turn in 0..200 {
+      if turn == 100 {
+        kill()
+        start([])
+      }
+
+      (actor, step) = random_turn(edit rng, host)
+      next = model.after(actor, step)
+      expect crowd.is_accepted(actor, step, model.hat?.choices.size else 1) == (next is not none)
+      if next is some(changed) {
+        model = copy changed
+        host = model.members.keys().first_where(person => model.members[person]) else return
+        crowd.catch_up(edit model, host, step)
+      }
+
+      watcher = model.members.keys()[rng.below(model.members.size)]
+      crowd.check_hat(model, watcher)
+      crowd.check_history(model, watcher)
+    }
+  })
+}
+
+// Asks a host for what the server chose at random in that step.
+fn Crowd.catch_up(edit self, edit model: Model, host: Int, step: Step) {
+  client = copy @clients[host]
+  match step {
+    :remove(_) => @replaced_code = replace(edit @code, invitation_code(client, @group_id))
+    :open(_) =>
+      @round_id = client.send(Server.rounds.current(@group_id))?.id else panic("no round is open")
+    :draw => {
+      outcome = client.send(Server.draws.one(@group_id, @round_id))
+      expect client.send(Server.draws.latest(@group_id)) == outcome
+      edit drawn = model.results[model.results.size - 1]
+      voter = @ids.find(outcome.drawn_voter.id) else panic("a stranger's ballot was drawn")
+      expect drawn.hat.choices.get(voter) == outcome.winner
+      drawn.winner = outcome.winner
+    }
+    else => {}
+  }
+}
