@@ -65,6 +65,25 @@ test "of two hosts who press together, one draws and the other is told so" with 
   })
 }
 
+test "a ballot that's moved during the draw is in the result just if its voter was told so"
+    with scenarios {
+  play(() => {
+    club = new_club()
+    round_id = split_vote(club)
+    replies = simulate(only: [], () => tasks.map_index(2, i => match i {
+      0 => club.ann.post_call(drawing(club, round_id, 3))
+      else => club.bo.post_call(Server.ballots.cast(club.id, round_id, "Risk"))
+    }))
+
+    expect replies[0].status() == 200
+    was_moved = replies[1].status() == 200
+    expect was_moved or replies[1].contains("already been drawn")
+    counts = latest_outcome(club).round.options.map(option => Int(option.voters.size))
+    expect counts == if was_moved { [2, 0, 1] } else { [2, 1, 0] }
+    expect club.bo.send(Server.rounds.current(club.id)) is none
+  })
+}
+
 test "only a host draws, and not from an empty hat" with scenarios {
   play(() => {
     club = new_club()
