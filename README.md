@@ -11,26 +11,54 @@ It needs no settings to try. Create an account, with the code that `stet run` pr
 The site's admins and staff look after accounts, and can't see into a group that they aren't in. Staff can invite and disable members. Admins also give those roles, and can demote or disable each other.
 
 ## What's proved
-About the draw, in src/round.stet and src/draws.stet:
-- A draw takes one random number, from as many as there are ballots, and each ballot is drawn by exactly one of them. That those numbers are equally likely rests on Stet's `Random.below`.
-- An option wins on as many numbers as it has ballots, so one without ballots never wins.
+**The draw** (src/round.stet, src/draws.stet)
+- A draw takes one random number, from as many as there are ballots, and each ballot is drawn by exactly one of them. An option wins on as many numbers as it has ballots, so one without ballots never wins.
+- The result that's saved is the ballot that this number picked.
+- A host who saw how many ballots are in the hat isn't refused, whichever number came up, unless the hat is empty.
 
-About every change that the server can make, in `State.rules`, which also checks each one as it's saved:
+That the numbers are equally likely rests on Stet's `Random.below`. The compiler keeps all other files from making a result or choosing its number, but nothing stops a second way being added to these two.
+
+**Every change that the server can make** (`State.rules`, which also checks each one as it's saved)
 - A round has at most one result, which is never changed or deleted.
 - Only a host draws. The result holds the round just as it stood, and closes it.
-- Only members cast ballots, and only their own. While a round is open, nobody takes out another member's. Someone who leaves takes theirs with them.
+- Only members cast ballots, and only their own. While a round is open, nobody takes out another member's. Someone who leaves takes theirs with them. Ballots are kept by voter, so nobody can have two.
+- Once a round is open, nobody suggests an option in someone else's name or rewrites someone else's, and only a host withdraws someone else's.
 - Only a host opens, rewords or calls off a round, changes the group's name or link, gives a role in it or removes someone else. A group that has members keeps a host.
+- People only join a group themselves, by founding it or by giving its current code.
 
-These take the word of Stet's store that changes are saved whole, and one at a time. Ballots are kept by voter, so nobody can have two in a round.
+These take the word of Stet's store that changes are saved whole, and one at a time. They're about this build's changes, and not about rows that another build saved.
 
-A group's name, options, ballots and results are private rows. Outside the rules, they can only be opened by a function that's proved to refuse anyone but a member, or by one that gives just the name and is proved to need the invitation code.
+**What's accepted** (src/ballots.stet, src/invitations.stet)
+- A member's vote for an option of the open round is accepted, and puts that ballot in the hat. They can take it back for as long as the round is open.
+- The current code lets anyone who is signed in join a group that still has a host.
+
+**What the page is sent** (src/tally.stet, src/rounds.stet, src/draws.stet, src/history.stet, src/standings.stet)
+- A round, open or drawn, comes with all of its options, and each has just the voters whose ballots are for it. A result comes with the ballot and the winner that were saved.
+- The history has every round that the group has drawn. Each member has one entry for each round that they voted in, and each option for each round that offered it, with its true share of the ballots and whether it won. A score counts all of those rounds and wins.
+
+These stop at the server's reply and at that count. They know people by id and not by name, and take Stet's word for when two options' names are the same.
+
+**What's kept private** (src/privacy.stet, src/access.stet, src/main.stet)
+- A group's name, code, options, ballots and results are private rows. Outside the rules, they can only be opened by a function that refuses anyone but a member, or by one that needs the invitation code.
+- Someone who isn't in a group gets the same answer to each query about it, whatever is saved and whether or not the group exists. So does someone who previews an invitation with a wrong code.
+- A member who asks for the code gets it only if they're a host.
+
+The second of these covers the queries that privacy.stet lists, and says nothing of mutations or timing. Every proof trusts Stet's sign-in to say who is calling, and none rules out a panic, which would fail that one request.
+
+## What's checked at run time
+A change that breaks one of these is refused, but it isn't proved that no route could try.
+- Removing someone replaces the invitation code.
+- A round has at most 30 options, and no two with the same name.
+- Each ballot is for one of its round's options, and each text fits its limit.
+- Only staff set someone else's name.
 
 ## What's only tested
-- That a valid vote or draw is accepted and saved, and what each refusal says.
-- Two hosts pressing together, late votes, lost replies, crashes and restarts, and that 300 draws through the server come out about even.
-- That outsiders, former members and admins learn nothing of a group from any call, that only hosts see its link, and that joining takes the current one.
-- The rules about suggesting, withdrawing and carrying over options.
-- The history's figures, and what the page shows.
+- That the other valid requests are accepted, and what each refusal says. src/model.tests plays random steps by seven people on the server and on a plain model.
+- Two hosts pressing together, late votes, lost replies, crashes and restarts, and that draws through the server come out about even, from hats of three and of seven.
+- That mutations and the list of one's own groups tell outsiders, former members and admins nothing of a group.
+- The order of the history, and which result is the latest, whose options a new round may take.
+- The expected wins, and who is called lucky or unlucky. They're compared with a model that counts every outcome, including those at exactly one in twenty.
+- Accounts, the names beside the ballots, and what the page shows. Only its rounding of odds to a percentage is proved.
 
 ## Where things are
 - src/round.stet is a round and its draw. src/state.stet has the tables and names the rules, which are in group_rules.stet and round_rules.stet. src/access.stet says who may see and do what. Most other files in src/ export what the page calls.

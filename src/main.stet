@@ -32,7 +32,7 @@ claim never uses private_rows.read_as except [
 // only for hosts.
 claim never uses access.group except [access.group_name, access.whole_group]
 
-// There's one way to a result, so no other route can draw with a ticket of its own choosing.
+// A route in any other file can't draw, and so can't choose its own ticket.
 claim never uses round.Round.draw except [draws.Drawing.save]
 
 fn main() {

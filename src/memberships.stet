@@ -56,6 +56,8 @@ export mutation leave(user: User, edit db: State, group_id: Text) {
 // Ends someone's membership, and takes their ballot out of the open round.
 fn take_out(edit db: State, viewer: Viewer, person_id: Str) {
   claim not db.is_member(viewer.group_id, person_id)
+
+  // The proofs of `State.rules` go by these claims, so a new rule about rounds may need one more.
   claim db.memberships.differs_only_at(old db.memberships, (viewer.group_id, person_id))
   claim db.open_rounds.differs_only_at(old db.open_rounds, viewer.group_id)
   claim if succeeds {
