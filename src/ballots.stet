@@ -15,9 +15,13 @@ export mutation cast(user: User, edit db: State, group_id: Text, round_id: Text,
 }
 
 export mutation take_back(user: User, edit db: State, group_id: Text, round_id: Text) {
-  claim succeeds == ((old db).round_open_to(user.id, group_id, round_id) is not none)
-  claim if succeeds {
-    db.round_in(group_id) is some(now) and not now.ballots.has(user.id)
+  spec open = (old db).round_open_to(user.id, group_id, round_id)
+  claim succeeds == (open is not none)
+  claim db.open_rounds.differs_only_at(old db.open_rounds, group_id)
+  claim if open is some(was) {
+    db.round_in(group_id) is some(now)
+      and not now.ballots.has(user.id)
+      and identical(now.options, was.options)
   }
 
   var round = access.round_to_change(db, access.viewer(db, user, group_id), round_id)
