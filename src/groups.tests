@@ -5,6 +5,7 @@ import ./ballots
 import ./draws { drawing }
 import ./invitations
 import ./main { play }
+import ./memberships
 import ./options { round_of_games }
 
 // The group that most scenes use. Ann is its host.
@@ -82,5 +83,18 @@ test "a group's card follows its round from opening to the result" with scenario
     expect becomes_true(2s, () => tab.is_visible("You've voted"))
     club.ann.send(drawing(club, round_id, 2))
     expect becomes_true(2s, () => tab.has_text(css(".group-card"), "The hat chose Azul"))
+  })
+}
+
+test "someone is stopped after 100 groups in a day, even if they leave each one" with scenarios {
+  play(() => {
+    mal = joined("Mal")
+    for _ in 0..100 {
+      mal.send(Server.memberships.leave(mal.send(Server.groups.start("Spam"))))
+    }
+
+    expect mal.send(Server.groups.start("Spam")) fails e
+      and e.message.starts_with("You've started 100 groups and rounds today")
+    _ = joined("Ann").send(Server.groups.start("Friday Games"))
   })
 }

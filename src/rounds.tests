@@ -1,9 +1,10 @@
 import test_tabs { css }
-import server/scenarios { becomes_true }
-import ./ballots
+import server/scenarios { becomes_true, kill, start, wait }
+import ./ballots { split_vote }
 import ./draws { drawing }
 import ./groups { Club, new_club }
 import ./main { play }
+import ./memberships { club_with_two_hosts }
 import ./options { round_of_games }
 
 pub fn current_round(club: Club) -> Tally {
@@ -87,5 +88,29 @@ test "the next round can start with the last one's question and options, but nev
     expect tab.texts(css("h1")) == ["What shall we play?"]
       and tab.is_visible("0 ballots in the hat")
     expect tab.texts(css(".option h3")).join(" ") == expected
+  })
+}
+
+test "a host is stopped after 100 rounds in a day, and the group carries on without them"
+    with scenarios {
+  set_time_limit(2m)
+  play(() => {
+    club = club_with_two_hosts()
+    wait(24h)
+    for _ in 0..100 { club.ann.send(drawing(club, split_vote(club), 3)) }
+    kill()
+    start([])
+    expect club.ann.send(Server.rounds.open(club.id, "One more?")) fails e
+      and e.message.starts_with("You've started 100 groups and rounds today")
+
+    // Another host opens one, in which she can still suggest, vote and draw.
+    club.bo.send(Server.rounds.open(club.id, "One more?"))
+    round_id = current_round(club).id
+    club.ann.send(Server.options.suggest(club.id, round_id, "Go"))
+    club.ann.send(Server.ballots.cast(club.id, round_id, "Go"))
+    club.ann.send(drawing(club, round_id, 1))
+
+    wait(24h)
+    _ = new_round(club)
   })
 }
