@@ -1,9 +1,11 @@
 // What the server saves, and the rules that it follows. Rows are held in memory, and each change is
 // synced to a log on disk before the reply is sent.
+import time
 import server/members
 import server/private_rows { Private }
 import server/saved_state
 import server/store
+import ./allowance_rules
 import ./group_rules
 import ./roles { Role }
 import ./round { Draw, Round }
@@ -32,6 +34,9 @@ pub MembershipIndexes is store.Indexes<(Text, Text), GroupRole> {
   }
 }
 
+// How many groups and rounds someone started on one day, in UTC.
+pub data Starts { day: time.Date, count: Int }
+
 // Each private row's owner is its group.
 pub type State {
   // By user id. Show these to others, and not email addresses.
@@ -51,6 +56,9 @@ pub type State {
 
   // By group and round, so a round has at most one. Ids sort by age, so the oldest comes first.
   pub draws: store.Table<(Text, Text), Private<Draw>> = store.Table(),
+
+  // By user id, for the last day on which they started anything.
+  pub starts: store.Table<Text, Starts> = store.Table(),
 }
 
 pub State is store.Tables
@@ -77,7 +85,7 @@ pub State is saved_state.Stored {
   // also has `stet prove` show that no mutation can break that rule.
   fn rules(before: State, after: State, edit tx: saved_state.Tx) {
     // A new table won't compile until it's listed here.
-    State { names, groups: _, memberships: _, codes_given: _, open_rounds: _, draws } = after
+    State { names, groups: _, memberships: _, codes_given: _, open_rounds: _, draws, starts: _ } = after
 
     only_own_name = names.all_changes(before.names, (member_id, _, _) => member_id == tx.user_id)
     tx.guard_rule(
@@ -162,6 +170,18 @@ pub State is saved_state.Stored {
       draws.all_old_rows(before.draws, _ => false),
     )
     proved require kept_results
+
+    kept_allowance = tx.keeps_rule(
+      "nobody adds more than 100 groups and rounds in a day",
+      allowance_rules.growth_is_counted(before, after, tx.user_id, time.date(tx.now)),
+    )
+    proved require kept_allowance
+
+    kept_counts = tx.keeps_rule(
+      "a day's count never falls, and nobody changes someone else's",
+      allowance_rules.only_own_count_rises(before, after, tx.user_id, time.date(tx.now)),
+    )
+    proved require kept_counts
   }
 }
 
@@ -177,6 +197,10 @@ pub fn State.member_count(self, group_id: Str) -> Int { @memberships.count_under
 
 pub fn State.host_count(self, group_id: Str) -> Int {
   @memberships.count_by(it => it.hosted_group, group_id)
+}
+
+pub fn State.starts_on(self, person_id: Str, day: time.Date) -> Int {
+  if @starts.get(person_id) is some(starts) and starts.day == day { starts.count } else { 0 }
 }
 
 pub fn State.put_group(edit self, id: Str, take group: Group) {

@@ -1,0 +1,20 @@
+// The rules about how fast one account may add to what's saved, which `State.rules` holds every
+// change to. `actor` is whoever made the change.
+import time
+import ./state { State }
+
+// A draw turns an open round into a result, so it adds nothing.
+pub fn growth_is_counted(before: State, after: State, actor: Str, today: time.Date) -> Bool {
+  added = groups_and_rounds(after) - groups_and_rounds(before)
+  added <= 0 or before.starts_on(actor, today) + added <= after.starts_on(actor, today) <= 100
+}
+
+fn groups_and_rounds(db: State) -> Int {
+  Int(db.groups.size()) + db.open_rounds.size() + db.draws.size()
+}
+
+pub fn only_own_count_rises(before: State, after: State, actor: Str, today: time.Date) -> Bool {
+  after.starts.all_changes(before.starts, (person_id, _, _) => {
+    person_id == actor and after.starts_on(actor, today) >= before.starts_on(actor, today)
+  })
+}
