@@ -31,6 +31,9 @@ The brief is silent on these. Each has the answer that the app gives today.
 - A group that has members always has a host.
 - People only join a group themselves, by founding it or by giving its current invitation code.
 
+### Room on the server
+- Nobody starts more than 100 groups and rounds, taken together, in a day (UTC).
+
 ### Who may see and do what
 | Who | Sees | Does |
 |-|-|-|
@@ -44,6 +47,7 @@ The brief is silent on these. Each has the answer that the app gives today.
 - A group has one round open at a time.
 - Two options in a round can't have the same name, ignoring case and any spaces around it. The history matches options across rounds in the same way.
 - A round has at most 30 options.
+- A round counts toward the day's 100 of whoever opened it, even if it's called off. Someone who has reached that can still suggest, vote and draw.
 - An option can't be renamed. It can be withdrawn by a host or by whoever suggested it, but only while it has no ballots.
 - A new round can start with the last round's options, with or without the winner. Ballots are never carried over.
 - A host needn't wait for everyone. If the number of ballots changes while they're confirming the draw, they're told, and can press again.

@@ -2,7 +2,7 @@ import ./round { Round }
 import ./state { Group, Starts, is_allowed, sample_state }
 
 // `is_allowed` makes its changes on this day.
-fn today_with(count: Int) -> Starts { Starts { day: time.date(Moment.epoch()), count } }
+pub fn today_with(count: Int) -> Starts { Starts { day: time.date(Moment.epoch()), count } }
 
 // Whether Ann may make a change that takes her count from `was` to `now`. No round is open.
 fn may_count(was: Int, now: Int, change: fn(edit State)) -> Bool {

@@ -4,7 +4,7 @@ import test_tabs { css }
 import server/scenarios { becomes_true, kill, start, wait }
 import ./ballots { crowded_vote, split_vote }
 import ./groups { Club, fill_club, new_club }
-import ./main { play }
+import ./main { next_day, play }
 import ./memberships { club_with_two_hosts }
 import ./options { round_of_games }
 import ./rounds { current_round }
@@ -22,7 +22,8 @@ test "over 300 rounds, each of three ballots is drawn about a third of the time"
   play(() => {
     club = new_club()
     var times_drawn = Map<Text, Int>()
-    for _ in 0..300 {
+    for played in 0..300 {
+      if played % 100 == 0 { next_day() }
       club.ann.send(drawing(club, split_vote(club), 3))
       Outcome { winner, drawn_voter, .. } = latest_outcome(club)
       expect winner == if drawn_voter.name == "Bo" { "Azul" } else { "Catan" }
@@ -40,7 +41,8 @@ test "over 210 rounds, each of seven ballots is drawn about a seventh of the tim
     club = new_club()
     everyone = fill_club(club)
     var times_drawn = Map<Text, Int>()
-    for _ in 0..210 {
+    for played in 0..210 {
+      if played % 100 == 0 { next_day() }
       club.ann.send(drawing(club, crowded_vote(club, everyone), 7))
       Outcome { winner, drawn_voter, .. } = latest_outcome(club)
       expect winner == if drawn_voter.name is "Bo" | "Gus" { "Azul" } else { "Catan" }

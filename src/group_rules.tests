@@ -1,4 +1,5 @@
 import server/private_rows { Private }
+import ./allowance_rules { today_with }
 import ./roles { Role }
 import ./state { Group, is_allowed, sample_state }
 
@@ -18,7 +19,10 @@ test "only a host changes a group, and nobody deletes one" {
   expect is_allowed("ann", db => db.groups.put("games", renamed))
   expect not is_allowed(each("bo", "mal"), Role.admin.rank(), db => db.groups.put("games", renamed))
   expect not is_allowed("ann", db => db.groups.remove("games"))
-  expect not is_allowed("ann", db => db.groups.put("another", renamed))
+  expect not is_allowed("ann", db => {
+    db.groups.put("another", renamed)
+    db.starts.put("ann", today_with(1))
+  })
 }
 
 test "only a host gives a role or removes someone" {
@@ -51,6 +55,7 @@ test "a founder needs no code, but has to make the group" {
   expect is_allowed("di", db => {
     db.put_group("walks", Group { name: "Walks", invitation_code: "walk" })
     db.memberships.put(("walks", "di"), :host)
+    db.starts.put("di", today_with(1))
   })
 }
 

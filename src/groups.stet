@@ -4,6 +4,7 @@ import server/backend { Tx, User }
 import server/private_rows { Private }
 import ./access
 import ./access { Viewer }
+import ./allowance
 import ./state { Group, State }
 
 pub type GroupName = state.GroupName
@@ -49,6 +50,7 @@ fn summarize(db: State, viewer: Viewer) -> GroupSummary {
 
 // Returns the new group's id.
 export mutation start(user: User, edit db: State, edit tx: Tx, name: GroupName) -> Text {
+  allowance.count_start(edit db, tx)
   id = tx.new_id()
   db.groups.insert(id, Private(id, Group { name, invitation_code: tx.new_id() }))
   db.memberships.insert((id, user.id), :host)

@@ -1,10 +1,10 @@
 import test_tabs { BrowserTab, css }
-import server/scenarios { kill, start, wait }
+import server/scenarios { wait }
 import ./ballots { split_vote }
 import ./draws { drawing, latest_outcome }
 import ./groups { Club, invitation_code, new_club }
 import ./invitations
-import ./main { play }
+import ./main { next_day, play }
 import ./memberships
 import ./options { round_of_games }
 
@@ -60,11 +60,7 @@ test "three years of weekly rounds are all in the history, in order, across a re
     club = new_club()
     var played = List<Text>()
     for week in 0..156 {
-      if week == 78 {
-        kill()
-        start([])
-      }
-
+      if week == 78 { next_day() }
       round_id = round_of_games(club)
       if week % 3 == 0 {
         club.bo.send(Server.ballots.cast(club.id, round_id, "Azul"))
@@ -178,6 +174,7 @@ fn club_with_a_streak() -> Club {
     }
 
     streak = 0
+    next_day()
     club.id = club.ann.send(Server.groups.start("Another try"))
     joining = Server.invitations.accept(club.id, invitation_code(club.ann, club.id))
     club.bo.send(joining)

@@ -1,4 +1,5 @@
 import server/private_rows { Private }
+import ./allowance_rules { today_with }
 import ./group_rules { expel }
 import ./round { Round, Suggestion }
 import ./state { State, is_allowed, sample_round, sample_state }
@@ -15,7 +16,11 @@ test "only a member changes a round, and only a host opens, rewords or ends one"
   expect not may_change_round("bo", round => { round.id = "next" })
   expect is_allowed("ann", db => db.open_rounds.remove("games"))
   expect not is_allowed("bo", db => db.open_rounds.remove("games"))
-  expect not is_allowed("ann", db => db.put_round("walks", Round { id: "new", question: "Pub?" }))
+  expect not is_allowed("ann", db => {
+    db.put_round("walks", Round { id: "new", question: "Pub?" })
+    db.starts.put("ann", today_with(1))
+  })
+
   expect may_change_round("bo", round => round.suggest("Go", suggestion_by("bo")))
   expect not may_change_round("mal", round => round.suggest("Go", suggestion_by("mal")))
   expect not may_change_round("mal", round => round.withdraw("Risk"))
@@ -94,6 +99,7 @@ test "a host draws the open round as it stands, which closes it" {
   expect not is_allowed("ann", db => {
     force_draw(edit db, round.id, round, "ann")
     db.put_round("games", round)
+    db.starts.put("ann", today_with(1))
   })
 }
 

@@ -3,6 +3,7 @@ import calls
 import calls { Edit }
 import server/backend { Tx, User }
 import ./access
+import ./allowance
 import ./round { Draw, Question, Round, Suggestion }
 import ./state { State }
 import ./tally { Tally }
@@ -37,6 +38,7 @@ export mutation open(
     fail calls.invalid("A round is already open. Draw it, or call it off, before you open another.")
   }
 
+  allowance.count_start(edit db, tx)
   options = options_to_carry(access.latest_draw(db, host), carry_over)
   db.put_round(group_id, Round { id: tx.new_id(), question, options })
 }

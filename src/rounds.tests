@@ -1,9 +1,9 @@
 import test_tabs { css }
-import server/scenarios { becomes_true, kill, start, wait }
+import server/scenarios { becomes_true, kill, start }
 import ./ballots { split_vote }
 import ./draws { drawing }
 import ./groups { Club, new_club }
-import ./main { play }
+import ./main { next_day, play }
 import ./memberships { club_with_two_hosts }
 import ./options { round_of_games }
 
@@ -96,7 +96,7 @@ test "a host is stopped after 100 rounds in a day, and the group carries on with
   set_time_limit(2m)
   play(() => {
     club = club_with_two_hosts()
-    wait(24h)
+    next_day()
     for _ in 0..100 { club.ann.send(drawing(club, split_vote(club), 3)) }
     kill()
     start([])
@@ -110,7 +110,7 @@ test "a host is stopped after 100 rounds in a day, and the group carries on with
     club.ann.send(Server.ballots.cast(club.id, round_id, "Go"))
     club.ann.send(drawing(club, round_id, 1))
 
-    wait(24h)
+    next_day()
     _ = new_round(club)
   })
 }

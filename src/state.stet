@@ -85,7 +85,8 @@ pub State is saved_state.Stored {
   // also has `stet prove` show that no mutation can break that rule.
   fn rules(before: State, after: State, edit tx: saved_state.Tx) {
     // A new table won't compile until it's listed here.
-    State { names, groups: _, memberships: _, codes_given: _, open_rounds: _, draws, starts: _ } = after
+    State { names, groups: _, memberships: _, codes_given: _, open_rounds: _, draws, starts: _ } =
+      after
 
     only_own_name = names.all_changes(before.names, (member_id, _, _) => member_id == tx.user_id)
     tx.guard_rule(
