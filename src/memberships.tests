@@ -1,7 +1,7 @@
 import calls { Edit }
 import tasks
 import test_tabs { css }
-import server/scenarios { TestClient, becomes_true }
+import server/scenarios { TestClient, becomes_true, wait }
 import ./ballots { split_vote }
 import ./groups { Club, invitation_code, new_club }
 import ./main { play }
@@ -93,5 +93,26 @@ test "a member can't give a role, remove someone or rename the group" with scena
       and e.message == "Only a host can remove someone."
     expect bo.send(Server.groups.rename(id, Edit.of("Friday Games", "Bo's Club"))) fails e
       and e.message == "Only a host can rename the group."
+  })
+}
+
+test "someone who becomes the last member while they're confirming is warned before the group closes"
+    with scenarios, test_tabs {
+  play(() => {
+    club = club_with_two_hosts()
+    club.cy.send(Server.memberships.leave(club.id))
+    tab = club.ann.open_tab("/groups/{club.id}/members")
+    tab.click("Leave the group")
+    expect tab.has_text(css("dialog"), "Your past rounds stay in the group's history.")
+    club.bo.send(Server.memberships.leave(club.id))
+    wait(2s)
+    tab.click("Leave")
+    expect club.ann.send(Server.groups.mine()).size == 1
+
+    wait(2s)
+    tab.click("Leave the group")
+    expect tab.has_text(css("dialog"), "nobody will be able to open it again")
+    tab.click("Leave")
+    expect club.ann.send(Server.groups.mine()).is_empty()
   })
 }
