@@ -1,0 +1,83 @@
+// Each step that ends a round or a group for good is tried with someone else's change arriving
+// while it's being confirmed. Add a row for each new one.
+import test_tabs { BrowserTab, css }
+import server/scenarios { wait }
+import ./ballots
+import ./groups { Club, new_member }
+import ./main { play }
+import ./memberships { club_with_two_hosts }
+import ./options { round_of_games }
+import ./rounds
+
+table Ending | screen: Str | confirm: Str {
+  draw       | ""          | "Draw"
+  call_off   | ""          | "Call it off"
+  leave      | "/members"  | "Leave"
+}
+
+fn Ending.ask(self, tab: BrowserTab) {
+  match self {
+    :draw => tab.click("Draw a ballot")
+    :call_off => {
+      tab.click("Manage this round")
+      tab.click("Call off the round")
+    }
+    :leave => tab.click("Leave the group")
+  }
+}
+
+fn Ending.is_done(self, club: Club) -> Bool {
+  match self {
+    :draw | :call_off => club.ann.send(Server.rounds.current(club.id)) is none
+    :leave => club.ann.send(Server.groups.mine()).is_empty()
+  }
+}
+
+// The group has just Ann, who has voted, and Bo, who hasn't.
+type News = bo_votes | bo_suggests | bo_leaves | di_joins
+
+fn News.happen(self, club: Club, round_id: Str) {
+  match self {
+    :bo_votes => club.bo.send(Server.ballots.cast(club.id, round_id, "Azul"))
+    :bo_suggests => club.bo.send(Server.options.suggest(club.id, round_id, "Go"))
+    :bo_leaves => club.bo.send(Server.memberships.leave(club.id))
+    :di_joins => _ = new_member(club.bo, club.id, "Di")
+  }
+}
+
+// Whether Ann would now be ending more than she agreed to.
+table raises_the_stakes(news: News, ending: Ending) -> Bool {
+  :bo_votes  | :draw or :call_off => true
+  :bo_leaves | :leave             => true
+  _          | _                  => false
+}
+
+test "what can't be undone is stopped once just if more is at stake than was confirmed"
+    with scenarios, test_tabs {
+  set_time_limit(3m)
+  (ending, news, is_request_late) = (each(Ending.all), each(News.all), each(true, false))
+  play(() => {
+    club = club_with_two_hosts()
+    club.cy.send(Server.memberships.leave(club.id))
+    round_id = round_of_games(club)
+    club.ann.send(Server.ballots.cast(club.id, round_id, "Catan"))
+    tab = club.ann.open_tab("/groups/{club.id}{ending.screen}")
+    ending.ask(tab)
+    if is_request_late {
+      tab.set_network(:late_request(1500ms))
+      tab.click(ending.confirm)
+    }
+
+    news.happen(club, round_id)
+    wait(3s)
+    if not is_request_late { tab.click(ending.confirm) }
+    expect ending.is_done(club) == not raises_the_stakes(news, ending)
+    if ending.is_done(club) { return }
+
+    expect tab.has_text(css("body"), "changed")
+    wait(2s)
+    if not tab.is_visible(ending.confirm) { ending.ask(tab) }
+    tab.click(ending.confirm)
+    expect ending.is_done(club)
+  })
+}
