@@ -50,10 +50,10 @@ The brief is silent on these. Each has the answer that the app gives today.
 - A round counts toward the day's 100 of whoever opened it, even if it's called off. Someone who has reached that can still suggest, vote and draw.
 - An option can't be renamed. It can be withdrawn by a host or by whoever suggested it, but only while it has no ballots.
 - A new round can start with the last round's options, with or without the winner. Ballots are never carried over.
-- A host needn't wait for everyone. If the number of ballots changes while they're confirming the draw, they're told, and can press again.
+- A host needn't wait for everyone. If the number of ballots changes while they're confirming a draw or calling a round off, they're told, and can press again.
 - Someone who leaves or is removed loses their ballot in the open round and their view of the group. Their drawn rounds stay in its history.
 - Removing someone replaces the invitation link, so that they can't come back by it.
-- The last member may leave, which closes the group for good.
+- The last member may leave, which closes the group for good. They're always warned first, even if they became the last while confirming.
 - The history lists everyone who has voted in a drawn round, under their current name. It calls them lucky or unlucky only if chance would do that well, or that badly, at most one time in twenty.
 - Odds are shown as whole percentages, and as 0% or 100% only when that's exact.
 - Past luck never changes the odds of a later round.

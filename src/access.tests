@@ -10,7 +10,8 @@ import ./main { play }
 import ./memberships { own_id }
 import ./options { round_of_games }
 import ./people { invited }
-import ./rounds
+import ./rounds { calling_off }
+import ./tally { HatCount }
 
 // This fails if a user can see or change what's another's, or use what's only for staff. It finds
 // each export by itself. If the app is meant to share something, list that here.
@@ -127,7 +128,8 @@ fn set_up_group(name: Str) -> Customer {
 fn run_a_group(host: TestClient, name: Str) -> Text {
   id = host.send(Server.groups.start("{name}'s group"))
   round_id = open_and_vote(host, name, id)
-  host.send(Server.draws.draw(id, Seen.of(draws.HatCount { round_id, ballots: 1 })))
+  host.send(Server.draws.draw(id, Seen.of(HatCount { round_id, ballots: 1 })))
+  host.send(calling_off(id, open_and_vote(host, name, id), 1))
   _ = open_and_vote(host, name, id)
   id
 }

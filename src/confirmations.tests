@@ -5,7 +5,7 @@ import server/scenarios { wait }
 import ./ballots
 import ./groups { Club, new_member }
 import ./main { play }
-import ./memberships { club_with_two_hosts }
+import ./memberships { club_with_two_hosts, leaving }
 import ./options { round_of_games }
 import ./rounds
 
@@ -40,7 +40,7 @@ fn News.happen(self, club: Club, round_id: Str) {
   match self {
     :bo_votes => club.bo.send(Server.ballots.cast(club.id, round_id, "Azul"))
     :bo_suggests => club.bo.send(Server.options.suggest(club.id, round_id, "Go"))
-    :bo_leaves => club.bo.send(Server.memberships.leave(club.id))
+    :bo_leaves => club.bo.send(leaving(club.id))
     :di_joins => _ = new_member(club.bo, club.id, "Di")
   }
 }
@@ -58,7 +58,7 @@ test "what can't be undone is stopped once just if more is at stake than was con
   (ending, news, is_request_late) = (each(Ending.all), each(News.all), each(true, false))
   play(() => {
     club = club_with_two_hosts()
-    club.cy.send(Server.memberships.leave(club.id))
+    club.cy.send(leaving(club.id))
     round_id = round_of_games(club)
     club.ann.send(Server.ballots.cast(club.id, round_id, "Catan"))
     tab = club.ann.open_tab("/groups/{club.id}{ending.screen}")
@@ -76,7 +76,7 @@ test "what can't be undone is stopped once just if more is at stake than was con
 
     expect tab.has_text(css("body"), "changed")
     wait(2s)
-    if not tab.is_visible(ending.confirm) { ending.ask(tab) }
+    if tab.count(css("dialog")) == 0 { ending.ask(tab) }
     tab.click(ending.confirm)
     expect ending.is_done(club)
   })

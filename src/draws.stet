@@ -8,10 +8,7 @@ import ./access { Viewer }
 import ./account
 import ./round { Draw, Round }
 import ./state { State }
-import ./tally { Tally, Voter }
-
-// The hat as a host saw it when they chose to draw.
-pub data HatCount { round_id: Text, ballots: Int }
+import ./tally { HatCount, Tally, Voter }
 
 // A transaction can't make a random number, so the ticket is picked first, from as many as the host
 // saw ballots. `save` refuses it unless the hat holds just that many, so none is left out.

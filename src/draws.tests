@@ -7,7 +7,7 @@ import ./groups { Club, fill_club, new_club }
 import ./main { next_day, play }
 import ./memberships { club_with_two_hosts }
 import ./options { round_of_games }
-import ./rounds { current_round }
+import ./rounds { calling_off, current_round }
 
 pub fn drawing(club: Club, round_id: Str, ballots: Int) -> ExportCall<()> {
   Server.draws.draw(club.id, Seen.of(HatCount { round_id, ballots }))
@@ -121,7 +121,7 @@ test "a result stands, whatever is tried on its round, even after a restart" wit
 
     for call in [
       drawing(club, round_id, 3),
-      Server.rounds.call_off(id, round_id),
+      calling_off(id, round_id, 3),
       Server.ballots.cast(id, round_id, "Risk"),
       Server.ballots.take_back(id, round_id),
       Server.options.suggest(id, round_id, "Go"),

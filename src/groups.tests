@@ -5,7 +5,7 @@ import ./ballots
 import ./draws { drawing }
 import ./invitations
 import ./main { play }
-import ./memberships
+import ./memberships { leaving }
 import ./options { round_of_games }
 
 // The group that most scenes use. Ann is its host.
@@ -90,7 +90,7 @@ test "someone is stopped after 100 groups in a day, even if they leave each one"
   play(() => {
     mal = joined("Mal")
     for _ in 0..100 {
-      mal.send(Server.memberships.leave(mal.send(Server.groups.start("Spam"))))
+      mal.send(leaving(mal.send(Server.groups.start("Spam")), closes_group: true))
     }
 
     expect mal.send(Server.groups.start("Spam")) fails e

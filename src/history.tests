@@ -5,7 +5,7 @@ import ./draws { drawing, latest_outcome }
 import ./groups { Club, invitation_code, new_club }
 import ./invitations
 import ./main { next_day, play }
-import ./memberships
+import ./memberships { leaving }
 import ./options { round_of_games }
 
 // Plays a round that Ann and Cy are sure to win, without Bo, and then one in which they have two
@@ -31,7 +31,7 @@ test "the history sets each member's and each option's wins beside the odds"
   play(() => {
     club = new_club()
     has_bo_won = play_two_rounds(club)
-    club.cy.send(Server.memberships.leave(club.id))
+    club.cy.send(leaving(club.id))
     tab = club.bo.open_tab("/groups/{club.id}/history")
     (majority, minority) = if has_bo_won {
       ("2 | 1 | 1.7 | −0.7", "1 | 1 | 0.3 | +0.7")

@@ -1,5 +1,6 @@
 // Who is in a group, in what role, and how they leave it.
 import calls
+import calls { Seen }
 import server/backend { Tx, User }
 import ./access
 import ./access { Viewer }
@@ -46,11 +47,19 @@ export mutation remove(user: User, edit db: State, edit tx: Tx, group_id: Text, 
   take_out(edit db, host, person_id)
 }
 
-export mutation leave(user: User, edit db: State, group_id: Text) {
+// What someone was told when they chose to leave.
+pub data Departure { closes_group: Bool }
+
+export mutation leave(user: User, edit db: State, group_id: Text, seen: Seen<Departure>) {
   claim if succeeds { not db.is_member(group_id, user.id) }
+  claim if succeeds { seen.value.closes_group == (db.member_count(group_id) == 0) }
 
   viewer = access.viewer(db, user, group_id)
   take_out(edit db, viewer, user.id)
+  seen.check_unchanged(
+    Departure { closes_group: db.member_count(group_id) == 0 },
+    message: "The group's members have just changed, so you haven't left. Check them, and try again.",
+  )
 }
 
 // Ends someone's membership, and takes their ballot out of the open round.

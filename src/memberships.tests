@@ -1,4 +1,4 @@
-import calls { Edit }
+import calls { Edit, ExportCall }
 import tasks
 import test_tabs { css }
 import server/scenarios { TestClient, becomes_true, wait }
@@ -10,6 +10,10 @@ import ./rounds { current_round }
 pub fn own_id(member: TestClient, group_id: Str) -> Text {
   everyone = member.send(Server.memberships.list(group_id))
   everyone.first_where(it => it.is_me)?.id else panic("they aren't listed")
+}
+
+pub fn leaving(group_id: Str, closes_group: Bool = false) -> ExportCall<()> {
+  Server.memberships.leave(group_id, Seen.of(Departure { closes_group }))
 }
 
 // Ann and Bo are its hosts.
@@ -65,10 +69,7 @@ test "of two hosts who leave at once, one has to stay" with scenarios {
   play(() => {
     club = club_with_two_hosts()
     hosts = [copy club.ann, copy club.bo]
-    _ = simulate(
-      only: [],
-      () => tasks.map_index(2, i => hosts[i].post_call(Server.memberships.leave(club.id))),
-    )
+    _ = simulate(only: [], () => tasks.map_index(2, i => hosts[i].post_call(leaving(club.id))))
     expect club.cy.send(Server.memberships.list(club.id)).count(member => member.is_host) == 1
   })
 }
@@ -77,7 +78,8 @@ test "a group that everyone has left can't be joined" with scenarios {
   play(() => {
     Club { id, ann, bo, cy } = new_club()
     code = invitation_code(ann, id)
-    for member in [copy cy, copy bo, copy ann] { member.send(Server.memberships.leave(id)) }
+    for member in [copy cy, copy bo] { member.send(leaving(id)) }
+    ann.send(leaving(id, closes_group: true))
     expect bo.send(Server.invitations.accept(id, code)) fails e and e.kind is :not_found
   })
 }
@@ -100,11 +102,11 @@ test "someone who becomes the last member while they're confirming is warned bef
     with scenarios, test_tabs {
   play(() => {
     club = club_with_two_hosts()
-    club.cy.send(Server.memberships.leave(club.id))
+    club.cy.send(leaving(club.id))
     tab = club.ann.open_tab("/groups/{club.id}/members")
     tab.click("Leave the group")
     expect tab.has_text(css("dialog"), "Your past rounds stay in the group's history.")
-    club.bo.send(Server.memberships.leave(club.id))
+    club.bo.send(leaving(club.id))
     wait(2s)
     tab.click("Leave")
     expect club.ann.send(Server.groups.mine()).size == 1

@@ -4,14 +4,15 @@ import calls { Seen }
 import random
 import server/scenarios { TestClient, kill, start }
 import ./ballots
-import ./draws { HatCount }
+import ./draws
 import ./groups { fill_club, invitation_code, new_club }
 import ./history
 import ./invitations
 import ./main { play }
-import ./memberships { own_id }
+import ./memberships { leaving, own_id }
 import ./options
-import ./rounds { CarryOver }
+import ./rounds { CarryOver, calling_off }
+import ./tally { HatCount }
 
 // A person is their place in `Crowd.clients`.
 type Step =
@@ -116,17 +117,18 @@ data Crowd {
   round_id: Text = "",
 }
 
-fn Crowd.is_accepted(self, actor: Int, step: Step, ballots: Int) -> Bool {
+fn Crowd.is_accepted(self, actor: Int, step: Step, model: Model) -> Bool {
   Crowd { group_id, round_id, .. } = self
+  ballots = model.hat?.choices.size else 1
   call = match step {
     :join(true) => Server.invitations.accept(group_id, @code)
     :join(false) => Server.invitations.accept(group_id, @replaced_code)
-    :leave => Server.memberships.leave(group_id)
+    :leave => leaving(group_id, closes_group: model.members.size == 1)
     :remove(person) => Server.memberships.remove(group_id, @ids[person])
     :set_role(person, true) => Server.memberships.set_role(group_id, @ids[person], :host)
     :set_role(person, false) => Server.memberships.set_role(group_id, @ids[person], :member)
     :open(carry_over) => Server.rounds.open(group_id, "What next?", carry_over)
-    :call_off => Server.rounds.call_off(group_id, round_id)
+    :call_off => calling_off(group_id, round_id, ballots)
     :suggest(name) => Server.options.suggest(group_id, round_id, name)
     :withdraw(name) => Server.options.withdraw(group_id, round_id, name)
     :cast(name) => Server.ballots.cast(group_id, round_id, name)
@@ -209,7 +211,7 @@ test "the server accepts and shows just what the model does" (seed: u32) with sc
 
       (actor, step) = random_turn(edit rng, host)
       next = model.after(actor, step)
-      expect crowd.is_accepted(actor, step, model.hat?.choices.size else 1) == (next is not none)
+      expect crowd.is_accepted(actor, step, model) == (next is not none)
       if next is some(changed) {
         model = copy changed
         host = model.members.keys().first_where(person => model.members[person]) else return

@@ -1,12 +1,12 @@
 // A group's open round, and what hosts do to it short of drawing it.
 import calls
-import calls { Edit }
+import calls { Edit, Seen }
 import server/backend { Tx, User }
 import ./access
 import ./allowance
 import ./round { Draw, Question, Round, Suggestion }
 import ./state { State }
-import ./tally { Tally }
+import ./tally { HatCount, Tally }
 
 export query current(user: User, db: State, group_id: Text) -> Tally? {
   claim succeeds == db.is_member(group_id, user.id)
@@ -76,9 +76,20 @@ export mutation reword(
   round.question
 }
 
-export mutation call_off(user: User, edit db: State, group_id: Text, round_id: Text) {
+export mutation call_off(user: User, edit db: State, group_id: Text, seen: Seen<HatCount>) {
+  claim succeeds
+    == ((old db).is_host(group_id, user.id)
+      and (old db).round_in(group_id) is some(was)
+      and was.id == seen.value.round_id
+      and was.ballots.size == seen.value.ballots)
+
   host = access.viewer(db, user, group_id)
   host.permit(:call_off_round)
-  _ = access.round_to_change(db, host, round_id)
+  round = access.round_to_change(db, host, seen.value.round_id)
+  seen.check_unchanged(
+    HatCount { round_id: round.id, ballots: round.ballots.size },
+    message: "The number of ballots has just changed, so the round wasn't called off.",
+  )
+
   db.open_rounds.remove(group_id)
 }

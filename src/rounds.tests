@@ -1,3 +1,4 @@
+import calls { ExportCall }
 import test_tabs { css }
 import server/scenarios { becomes_true, kill, start }
 import ./ballots { split_vote }
@@ -15,6 +16,10 @@ pub fn current_round(club: Club) -> Tally {
 pub fn new_round(club: Club) -> Text {
   club.ann.send(Server.rounds.open(club.id, "What shall we play?"))
   current_round(club).id
+}
+
+pub fn calling_off(group_id: Str, round_id: Str, ballots: Int) -> ExportCall<()> {
+  Server.rounds.call_off(group_id, Seen.of(HatCount { round_id, ballots }))
 }
 
 test "a host opens, rewords and calls off a round, while a member watches"
@@ -49,7 +54,7 @@ test "a member can't open, reword or call off a round" with scenarios {
     round_id = new_round(club)
     rewording = Server.rounds.reword(club.id, round_id, Edit.of("What shall we play?", "Pub?"))
     expect club.bo.send(rewording) fails e and e.message == "Only a host can change the question."
-    expect club.bo.send(Server.rounds.call_off(club.id, round_id)) fails e
+    expect club.bo.send(calling_off(club.id, round_id, 0)) fails e
       and e.message == "Only a host can call off a round."
   })
 }
@@ -58,11 +63,11 @@ test "a screen that's out of date can't replace or call off a later round" with 
   play(() => {
     club = new_club()
     first = new_round(club)
-    club.ann.send(Server.rounds.call_off(club.id, first))
+    club.ann.send(calling_off(club.id, first, 0))
     second = new_round(club)
     expect club.ann.send(Server.rounds.open(club.id, "Pub?")) fails e
       and e.message.starts_with("A round is already open.")
-    expect club.ann.send(Server.rounds.call_off(club.id, first)) fails e
+    expect club.ann.send(calling_off(club.id, first, 0)) fails e
       and e.message == "That round has been called off."
     expect current_round(club).id == second
   })

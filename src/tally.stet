@@ -18,6 +18,9 @@ pub data Contender {
 // The options stay in the order that they were suggested, so none moves as someone reaches for it.
 pub data Tally { id: Text, question: Question, options: List<Contender>, ballot_count: Int }
 
+// The hat as a host saw it when they chose to draw, or to call the round off.
+pub data HatCount { round_id: Text, ballots: Int }
+
 // Whether it has each of the round's options, with just the voters whose ballots are for that one.
 pub spec fn Tally.shows(self, round: Round, viewer_id: Str) -> Bool {
   @id == round.id

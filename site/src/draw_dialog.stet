@@ -1,8 +1,8 @@
 // Asks a host to confirm a draw, since it can't be undone.
 import calls
 import widgets/dialog
-import ../../src/draws { HatCount }
-import ../../src/tally { Tally }
+import ../../src/draws
+import ../../src/tally { HatCount, Tally }
 
 // `waiting` is a sentence about who hasn't voted.
 pub view DrawDialog(group_id: Text, round: Tally, waiting: Str, on.close) {

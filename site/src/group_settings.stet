@@ -1,15 +1,17 @@
 // Renaming a group, and leaving it.
+import calls { Seen }
 import editing { Draft }
 import router
 import widgets/dialog
 import widgets/toasts
 import ../../src/groups { GroupSummary }
-import ../../src/memberships
+import ../../src/memberships { Departure }
 import ./layout { Field }
 
 pub view GroupSettings(group: GroupSummary) {
   fn leave() {
-    detail = if group.member_count == 1 {
+    departure = Departure { closes_group: group.member_count == 1 }
+    detail = if departure.closes_group {
       "You're its last member, so nobody will be able to open it again."
     } else {
       "Your ballot will leave the hat. Your past rounds stay in the group's history."
@@ -21,7 +23,8 @@ pub view GroupSettings(group: GroupSummary) {
       accept: "Leave",
       is_destructive: true,
     ) {
-      await Server.memberships.leave(group.id)
+      // allow(unchecked-edit): this is what the dialog said, which a refresh doesn't change.
+      await Server.memberships.leave(group.id, Seen.of(departure))
       router.push("/")
     }
   }

@@ -1,4 +1,5 @@
 // A round that's taking ballots.
+import calls { Seen }
 import icons { Icon }
 import widgets/dialog
 import widgets/menus
@@ -7,7 +8,7 @@ import ../../src/groups { GroupSummary }
 import ../../src/memberships { Member }
 import ../../src/options
 import ../../src/rounds
-import ../../src/tally { Contender, Tally }
+import ../../src/tally { Contender, HatCount, Tally }
 import ./hat_panel { HatPanel }
 import ./option_card { OptionCard }
 import ./round_forms { RewordDialog }
@@ -83,13 +84,17 @@ view HostMenu(group_id: Text, round: Tally) {
   var is_rewording = false
 
   fn call_off() {
+    hat = HatCount { round_id: round.id, ballots: round.ballot_count }
+    ballots_lost = hat.ballots.with_noun("ballot", "ballots")
     is_sure = await dialog.confirm(
       "Call off this round?",
-      detail: "Its options and ballots will be thrown away, and it won't be in the history.",
+      detail: "Its options and {ballots_lost} will be thrown away, and it won't be in the history.",
       accept: "Call it off",
       is_destructive: true,
     )
-    if is_sure { await Server.rounds.call_off(group_id, round.id) }
+
+    // allow(unchecked-edit): this is what the dialog said, which a refresh doesn't change.
+    if is_sure { await Server.rounds.call_off(group_id, Seen.of(hat)) }
   }
 
   <menus.Menu class="ghost icon" aria-label="Manage this round">
