@@ -119,3 +119,18 @@ test "a host is stopped after 100 rounds in a day, and the group carries on with
     _ = new_round(club)
   })
 }
+
+test "an earlier result isn't passed off as that of a round that was called off"
+    with scenarios, test_tabs {
+  play(() => {
+    club = new_club()
+    club.ann.send(drawing(club, split_vote(club), 3))
+    next_day()
+    round_id = split_vote(club)
+    tab = club.bo.open_tab("/groups/{club.id}")
+    club.ann.send(calling_off(club.id, round_id, 3))
+    expect becomes_true(2s, () => tab.is_visible("Winner"))
+    expect tab.texts(css(".alert")) == ["A host called off the round, so nothing was drawn."]
+    expect tab.texts(css(".eyebrow")) == ["The result from Mar 1, 2027"]
+  })
+}
