@@ -1,6 +1,6 @@
 import calls { ExportCall }
 import test_tabs { css }
-import server/scenarios { becomes_true, kill, start }
+import server/scenarios { becomes_true, kill, start, wait }
 import ./ballots { split_vote }
 import ./draws { drawing }
 import ./groups { Club, new_club }
@@ -132,5 +132,42 @@ test "an earlier result isn't passed off as that of a round that was called off"
     expect becomes_true(2s, () => tab.is_visible("Winner"))
     expect tab.texts(css(".alert")) == ["A host called off the round, so nothing was drawn."]
     expect tab.texts(css(".eyebrow")) == ["The result from Mar 1, 2027"]
+  })
+}
+
+// What a member's screen does while a round is played.
+type Attention = watches | reloads_after | looks_away
+
+test "however rounds end, a screen dates the result and says if the round it showed was called off"
+    with scenarios, test_tabs {
+  set_time_limit(3m)
+  days = List.filled_by(2, _ => (each(true, false), each(Attention.all)))
+  play(() => {
+    club = new_club()
+    tab = club.bo.open_tab("/groups/{club.id}")
+    var headings = List<Text>(), was_called_off = false
+    for day, (is_drawn, attention) in days {
+      if attention is :looks_away { tab.hide() }
+      round_id = split_vote(club)
+      wait(2s)
+      if is_drawn {
+        club.ann.send(drawing(club, round_id, 3))
+        headings = ["The result from Mar {day + 1}, 2027"]
+      } else {
+        club.ann.send(calling_off(club.id, round_id, 3))
+      }
+
+      if attention is :looks_away { tab.show() }
+      if attention is :reloads_after { tab.reload() }
+      wait(5s)
+      was_called_off =
+        not is_drawn and (attention is :watches or (attention is :looks_away and was_called_off))
+      expect tab.texts(css(".eyebrow")) == headings
+      expect tab.has_text(css("main"), "called off") == was_called_off
+
+      tab.hide()
+      next_day()
+      tab.show()
+    }
   })
 }
