@@ -51,6 +51,7 @@ The brief is silent on these. Each has the answer that the app gives today.
 - An option can't be renamed. It can be withdrawn by a host or by whoever suggested it, but only while it has no ballots.
 - A new round can start with the last round's options, with or without the winner. Ballots are never carried over.
 - A host needn't wait for everyone. If the number of ballots changes while they're confirming a draw or calling a round off, they're told, and can press again.
+- Between rounds, a group sees its latest result, headed by its date. Those who were watching a round are told if it's called off.
 - Someone who leaves or is removed loses their ballot in the open round and their view of the group. Their drawn rounds stay in its history.
 - Removing someone replaces the invitation link, so that they can't come back by it.
 - The last member may leave, which closes the group for good. They're always warned first, even if they became the last while confirming.

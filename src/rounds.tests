@@ -143,6 +143,11 @@ test "however rounds end, a screen dates the result and says if the round it sho
   set_time_limit(3m)
   days = List.filled_by(2, _ => (each(true, false), each(Attention.all)))
   play(() => {
+    // This skips to 23:59, so that the rounds are on different days but only a minute apart.
+    kill()
+    wait(14h + 59m)
+    start([])
+
     club = new_club()
     tab = club.bo.open_tab("/groups/{club.id}")
     var headings = List<Text>(), was_called_off = false
@@ -164,10 +169,7 @@ test "however rounds end, a screen dates the result and says if the round it sho
         not is_drawn and (attention is :watches or (attention is :looks_away and was_called_off))
       expect tab.texts(css(".eyebrow")) == headings
       expect tab.has_text(css("main"), "called off") == was_called_off
-
-      tab.hide()
-      next_day()
-      tab.show()
+      wait(1m)
     }
   })
 }

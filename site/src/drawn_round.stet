@@ -19,7 +19,7 @@ pub view DrawnRound(outcome: Outcome, is_fresh: Bool = false, children: view()) 
 
   <header>
     <hgroup>
-      <p class="eyebrow">"The result"</p>
+      <p class="eyebrow">"The result from {locale.moment_date(outcome.drawn_at)}"</p>
       <h1>{@round.question}</h1>
     </hgroup>
     if @is_revealed { children() }

@@ -16,6 +16,9 @@ view HatScreen(group_id: Text) at "/groups/{group_id}" in GroupLayout {
   live latest = await Server.draws.latest(group_id)
   var watched_id = ""  // the last round that this screen showed while it was open
 
+  // Ids sort by age, so a round that's newer than the latest result wasn't drawn.
+  live was_called_off = @current is none and @watched_id > (@latest?.round.id else "")
+
   task note_watched_round {
     restart on @current
 
@@ -27,6 +30,11 @@ view HatScreen(group_id: Text) at "/groups/{group_id}" in GroupLayout {
       <span>
         "It's just you so far. " <a href="/groups/{group_id}/members">"Invite the others"</a> "."
       </span>
+    </div>
+  }
+  if @was_called_off {
+    <div class="alert warning" role="alert">
+      "A host called off the round, so nothing was drawn."
     </div>
   }
   if @current is some(round) {
