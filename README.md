@@ -11,12 +11,12 @@ It needs no settings to try. Create an account, with the code that `stet run` pr
 The site's admins and staff look after accounts, and can't see into a group that they aren't in. Staff can invite and disable members. Admins also give those roles, and can demote or disable each other.
 
 ## What's proved
-**The draw** (src/round.stet, src/draws.stet)
+**The draw** (src/ticket.stet, src/round.stet, src/draws.stet)
 - A draw takes one random number, from as many as there are ballots, and each ballot is drawn by exactly one of them. An option wins on as many numbers as it has ballots, so one without ballots never wins.
 - The result that's saved is the ballot that this number picked.
 - A host who saw how many ballots are in the hat isn't refused, whichever number came up, unless the hat is empty.
 
-That the numbers are equally likely rests on Stet's `Random.below`. The compiler keeps all other files from making a result or choosing its number, but nothing stops a second way being added to these two.
+That the numbers are equally likely rests on Stet's `Random.below`. The compiler lets only one route get a number, and no route choose one. Only ticket.stet can make a number and only round.stet a result, so a new function in either needs a reader's care.
 
 **Every change that the server can make** (`State.rules`, which also checks each one as it's saved)
 - A round has at most one result, which is never changed or deleted.

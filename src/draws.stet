@@ -9,35 +9,36 @@ import ./account
 import ./round { Draw, Round }
 import ./state { State }
 import ./tally { HatCount, Tally, Voter }
+import ./ticket { Ticket }
 
 // A transaction can't make a random number, so the ticket is picked first, from as many as the host
 // saw ballots. `save` refuses it unless the hat holds just that many, so none is left out.
 export mutation draw(_user: User, group_id: Text, seen: Seen<HatCount>) -> After<Drawing, ()> {
-  claim Random.below.calls.size == 1
+  claim Ticket.pick.calls.size == 1 and Random.below.calls.size == 1
   claim before Random.below(tickets) { tickets == seen.value.ballots }
-  claim after Random.below(_) returned ticket {
+  claim after Ticket.pick(_) returned ticket {
     succeeds and identical(result, After<Drawing, ()>(Drawing { group_id, seen, ticket }))
   }
 
-  After(Drawing { group_id, seen, ticket: Random.below(seen.value.ballots) })
+  After(Drawing { group_id, seen, ticket: Ticket.pick(seen.value.ballots) })
 }
 
-data Drawing { group_id: Text, seen: Seen<HatCount>, ticket: Int }
+data Drawing { group_id: Text, seen: Seen<HatCount>, ticket: Ticket }
 
 Drawing is backend.Change {
   fn save(self, user: User, edit db: State, edit tx: Tx) {
     // The ticket is used as it was picked, on a hat of the size that it was picked for.
     claim before Round.draw(hat, ticket, _, _) {
-      ticket == @ticket and hat.ballots.size == @seen.value.ballots
+      ticket == @ticket.number and hat.ballots.size == @seen.value.ballots
     }
 
     // What's saved is the hat as it stood, and the ballot that the ticket picks from it.
     spec hat = (old db).round_in(@group_id)
     claim if succeeds {
       hat is some(was)
-        and 0 <= @ticket < was.ballots.size
+        and 0 <= @ticket.number < was.ballots.size
         and db.draw_in(@group_id, was.id) is some(saved)
-        and identical(saved, was.draw(@ticket, user.id, old tx.now))
+        and identical(saved, was.draw(@ticket.number, user.id, old tx.now))
     }
 
     // A host who saw the hat as it is can draw, whatever the ticket. So a result that's unwelcome
@@ -61,7 +62,7 @@ Drawing is backend.Change {
       message: "The number of ballots has just changed, so nothing was drawn. Press again to draw.",
     )
 
-    drawn = round.draw(@ticket, host.id, tx.now)
+    drawn = round.draw(@ticket.number, host.id, tx.now)
     db.draws.insert((@group_id, round.id), Private(@group_id, drawn))
     db.open_rounds.remove(@group_id)
   }

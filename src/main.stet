@@ -19,6 +19,7 @@ import ./privacy
 import ./round
 import ./routes
 import ./state { database }
+import ./ticket
 
 // A group's private rows are only opened for one of its members, to check an invitation, or
 // by the rules.
@@ -32,8 +33,9 @@ claim never uses private_rows.read_as except [
 // only for hosts.
 claim never uses access.group except [access.group_name, access.whole_group]
 
-// A route in any other file can't draw, and so can't choose its own ticket.
+// A draw takes a Ticket, and only one route can get one, so no other can choose the result.
 claim never uses round.Round.draw except [draws.Drawing.save]
+claim never uses ticket.Ticket.pick except [draws.draw]
 
 fn main() {
   system.private_file_modes()  // so that this machine's other users can't read what it saves
