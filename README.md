@@ -43,6 +43,7 @@ These stop at the server's reply and at that count. They know people by id and n
 - A group's name, code, options, ballots and results are private rows. Outside the rules, they can only be opened by a function that refuses anyone but a member, or by one that needs the invitation code.
 - Someone who isn't in a group gets the same answer to each query about it, whatever is saved and whether or not the group exists. So does someone who previews an invitation with a wrong code.
 - A member who asks for the code gets it only if they're a host.
+- A new group's code, and each one that replaces it, is one of Stet's unguessable ids. That it isn't also an id that members see is only tested.
 
 The second of these covers the queries that privacy.stet lists, and says nothing of mutations or timing. Every proof trusts Stet's sign-in to say who is calling, and none rules out a panic, which would fail that one request.
 

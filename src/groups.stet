@@ -50,6 +50,10 @@ fn summarize(db: State, viewer: Viewer) -> GroupSummary {
 
 // Returns the new group's id.
 export mutation start(user: User, edit db: State, edit tx: Tx, name: GroupName) -> Text {
+  claim if succeeds {
+    any Tx.new_id(_) returned code { db.code_of(result) == code }
+  }
+
   allowance.count_start(edit db, tx)
   id = tx.new_id()
   db.groups.insert(id, Private(id, Group { name, invitation_code: tx.new_id() }))

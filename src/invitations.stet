@@ -25,6 +25,10 @@ export mutation replace_code(user: User, edit db: State, edit tx: Tx, group_id: 
 
 // Gives the group a new code, which ends every link that has the old one.
 pub fn renew(edit db: State, edit tx: Tx, host: access.Viewer) {
+  claim if succeeds {
+    any Tx.new_id(_) returned code { db.code_of(host.group_id) == code }
+  }
+
   group = access.whole_group(db, host, :invite)
   db.put_group(host.group_id, Group { ..group, invitation_code: tx.new_id() })
 }

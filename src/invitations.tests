@@ -3,6 +3,7 @@ import server/scenarios { becomes_true }
 import ./account { join_by_form, joined }
 import ./groups { Club, invitation_code, new_club }
 import ./main { play }
+import ./memberships { own_id }
 
 test "a visitor opens a host's link, creates an account and joins" with scenarios, test_tabs {
   play(() => {
@@ -51,5 +52,28 @@ test "a host who accepts their own link is still a host" with scenarios {
     Club { id, ann, .. } = new_club()
     ann.send(Server.invitations.accept(id, invitation_code(ann, id)))
     expect ann.send(Server.groups.one(id)).is_host
+  })
+}
+
+// Someone who was removed knows the group's id, its members' ids and its old codes.
+test "a code can't be worked out from any id or earlier code" with scenarios {
+  play(() => {
+    Club { id, ann, bo, .. } = new_club()
+    walks = ann.send(Server.groups.start("Sunday Walks"))
+    var codes: List<Text> = [invitation_code(ann, id), invitation_code(ann, walks)]
+    var known = "{id} {walks} {own_id(ann, id)} {own_id(bo, id)}"
+    for renewal in [
+      Server.invitations.replace_code(id),
+      Server.memberships.remove(id, own_id(bo, id)),
+    ] {
+      ann.send(renewal)
+      codes.push(invitation_code(ann, id))
+    }
+
+    // The first 14 digits only say when it was made.
+    for code in codes {
+      expect code.size == 32 and not known.contains(code[14..])
+      known.add(" {code}")
+    }
   })
 }
