@@ -7,8 +7,12 @@ The brief is silent on these. Each has the answer that the app gives today.
 - **What is "getting your choice"?** The option that you voted for won, whoever's ballot was drawn. A round that you didn't vote in doesn't count for you or against you.
 - **Who is the host?** Each group has its own. Whoever starts a group is its first host, and can make others hosts.
 - **May a round be called off?** Yes, by a host, until it's drawn. It leaves nothing in the history.
-- **What stops someone from voting with two accounts?** Only the hosts, who hold the invitation link and see who has joined.
-- **What if a group's only host disappears, or their account is disabled?** Nobody else can draw or take over, so a group should have two hosts.
+- **Should the history show what a host threw out?** It doesn't. A host sees the ballots, and can call off a round or remove a voter just before drawing. A minority that's shut out that way still has a history that looks fair. Both could be recorded.
+- **What stops someone from voting with two accounts?** Only that the group sees who is in it. Whoever joined by the link can use it again until a host replaces it, for a second account or to come back after leaving. Links could be for one use, or hosts could approve each newcomer.
+- **What if a group's only host disappears, or their account is disabled?** Nobody else can draw or take over, so a group should have two hosts. A disabled account still counts as a host, so the other host is allowed to leave, and its ballot stays in the hat and can win. Disabling could take it out of its groups instead.
+- **Does closing a group count as deleting its results?** No. They stay saved, but once a host has removed everyone and left, nobody can see them. Former members could be allowed to read the history.
+- **Must names be easy to tell apart?** No. Two members can both be "Bo", and a new name shows on old results. Options can differ by only a doubled space or an invisible character, and the history then counts them apart. Such names could be refused.
+- **How much may one account save?** It may start 100 groups and rounds a day, which is at worst about 3 MB. There's no limit in all, and anyone can create more accounts, so a determined person could still fill the server. Joining by invitation only (share/joining.stet) would keep strangers from that.
 
 ## Rules that always hold
 ### The draw

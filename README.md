@@ -23,15 +23,16 @@ That the numbers are equally likely rests on Stet's `Random.below`. The compiler
 - Only a host draws. The result holds the round just as it stood, and closes it.
 - Only members cast ballots, and only their own. While a round is open, nobody takes out another member's. Someone who leaves takes theirs with them. Ballots are kept by voter, so nobody can have two.
 - Once a round is open, nobody suggests an option in someone else's name or rewrites someone else's, and only a host withdraws someone else's.
-- Only a host opens, rewords or calls off a round, changes the group's name or link, gives a role in it or removes someone else. A group that has members keeps a host.
+- Only a host opens, rewords or calls off a round, changes the group's name or link, gives a role in it or removes someone else. A group that has members keeps a host, though that host's account may be disabled.
 - People only join a group themselves, by founding it or by giving its current code.
 - Each group or round that's added is counted against whoever added it, up to 100 in a day.
 
 These take the word of Stet's store that changes are saved whole, and one at a time. They're about this build's changes, and not about rows that another build saved.
 
-**What's accepted** (src/ballots.stet, src/invitations.stet)
+**What's accepted** (src/ballots.stet, src/invitations.stet, src/rounds.stet, src/memberships.stet)
 - A member's vote for an option of the open round is accepted, and puts that ballot in the hat. They can take it back for as long as the round is open.
 - The current code lets anyone who is signed in join a group that still has a host.
+- A host can call off a round just if the request says how many ballots it has. Leaving closes a group only if the request says that it will. That the page sends what its dialog said is only tested.
 
 **What the page is sent** (src/tally.stet, src/rounds.stet, src/draws.stet, src/history.stet, src/standings.stet)
 - A round, open or drawn, comes with all of its options, and each has just the voters whose ballots are for it. A result comes with the ballot and the winner that were saved.
@@ -45,7 +46,7 @@ These stop at the server's reply and at that count. They know people by id and n
 - A member who asks for the code gets it only if they're a host.
 - A new group's code, and each one that replaces it, is one of Stet's unguessable ids. That it isn't also an id that members see is only tested.
 
-The second of these covers the queries that privacy.stet lists, and says nothing of mutations or timing. Every proof trusts Stet's sign-in to say who is calling, and none rules out a panic, which would fail that one request.
+Who is in a group isn't a private row, so only tests would notice a new query that gave that away. The second of these claims covers the queries that privacy.stet lists, and says nothing of mutations or timing. Every proof trusts Stet's sign-in to say who is calling, and none rules out a panic, which would fail that one request.
 
 ## What's checked at run time
 A change that breaks one of these is refused, but it isn't proved that no route could try.
@@ -63,7 +64,7 @@ A change that breaks one of these is refused, but it isn't proved that no route 
 - Accounts, the names beside the ballots, and what the page shows. Only its rounding of odds to a percentage is proved.
 
 ## Where things are
-- src/round.stet is a round and its draw. src/state.stet has the tables and names the rules, which are in group_rules.stet and round_rules.stet. src/access.stet says who may see and do what. Most other files in src/ export what the page calls.
+- src/round.stet is a round and its draw. src/state.stet has the tables and names the rules, which are in group_rules.stet, round_rules.stet and allowance_rules.stet. src/access.stet says who may see and do what. Most other files in src/ export what the page calls.
 - share/fairness.stet works out the expected wins, and the range of ordinary luck.
 - site/ is the page, which starts in site/src/app.stet.
 - Run `stet accept` after changing a saved type.
