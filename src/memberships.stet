@@ -72,6 +72,8 @@ fn take_out(edit db: State, viewer: Viewer, person_id: Str) {
   claim if succeeds {
     match (old db).round_in(viewer.group_id) {
       some(was) => db.round_in(viewer.group_id) is some(now)
+        and now.id == was.id
+        and now.question == was.question
         and not now.ballots.has(person_id)
         and identical(now.options, was.options)
         and round_rules.casts_only_own_ballot(was, now, db, viewer.group_id, viewer.id)
