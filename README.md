@@ -25,7 +25,7 @@ That the numbers are equally likely rests on Stet's `Random.below`. The compiler
 - Once a round is open, nobody suggests an option in someone else's name or rewrites someone else's, and only a host withdraws someone else's.
 - Only a host opens, rewords or calls off a round, changes the group's name or link, gives a role in it or removes someone else. A group that has members keeps a host, though that host's account may be disabled.
 - People only join a group themselves, by founding it or by giving its current code.
-- Each group or round that's added is counted against whoever added it, up to 100 in a day.
+- Whatever a change adds to the number of groups and rounds is counted against whoever made it, and nobody's count passes 100 in a day.
 
 These take the word of Stet's store that changes are saved whole, and one at a time. They're about this build's changes, and not about rows that another build saved.
 
