@@ -1,18 +1,7 @@
 # Notes
 
 ## Open questions
-The brief is silent on these. Each has the answer that the app gives today.
-
-- **Are ballots secret?** No. The history says who got their choice, which would give them away, so a group sees its members' ballots from the start.
-- **What is "getting your choice"?** The option that you voted for won, whoever's ballot was drawn. A round that you didn't vote in doesn't count for you or against you.
-- **Who is the host?** Each group has its own. Whoever starts a group is its first host, and can make others hosts.
-- **May a round be called off?** Yes, by a host, until it's drawn. It leaves nothing in the history.
-- **Should the history show what a host threw out?** It doesn't. A host sees the ballots, and can call off a round or remove a voter just before drawing. A minority that's shut out that way still has a history that looks fair. Both could be recorded.
-- **What stops someone from voting with two accounts?** Only that the group sees who is in it. Whoever joined by the link can use it again until a host replaces it, for a second account or to come back after leaving. Links could be for one use, or hosts could approve each newcomer.
-- **What if a group's only host disappears, or their account is disabled?** Nobody else can draw or take over, so a group should have two hosts. A disabled account still counts as a host, so the other host is allowed to leave, and its ballot stays in the hat and can win. Disabling could take it out of its groups instead.
-- **Does closing a group count as deleting its results?** No. They stay saved, but once a host has removed everyone and left, nobody can see them. Former members could be allowed to read the history.
-- **Must names be easy to tell apart?** No. Two members can both be "Bo", and a new name shows on old results. Options can differ by only a doubled space or an invisible character, and the history then counts them apart. Such names could be refused.
-- **How much may one account save?** It may start 100 groups and rounds a day, which is at worst about 3 MB. There's no limit in all, and anyone can create more accounts, so a determined person could still fill the server. Joining by invitation only (share/joining.stet) would keep strangers from that.
+There are none.
 
 ## Rules that always hold
 ### The draw
@@ -48,7 +37,11 @@ The brief is silent on these. Each has the answer that the app gives today.
 | The site's staff and admins | Each account's name and email address, and nothing of a group that they aren't in | Invite and disable accounts |
 
 ## Other rules that a user would notice
-- A group has one round open at a time.
+- Each group has its own hosts. Whoever starts it is the first, and can make others hosts.
+- Nobody takes over from a sole host who disappears or is disabled.
+- An invitation link can be used any number of times until it's replaced, even for a second account or to come back after leaving.
+- Members may share a name.
+- A group has one round open at a time, and sees its members' ballots from the start.
 - Two options in a round can't have the same name, ignoring case and any spaces around it. The history matches options across rounds in the same way.
 - A round has at most 30 options.
 - A round counts toward the day's 100 of whoever opened it, even if it's called off. Someone who has reached that can still suggest, vote and draw.
@@ -56,9 +49,10 @@ The brief is silent on these. Each has the answer that the app gives today.
 - A new round can start with the last round's options, with or without the winner. Ballots are never carried over.
 - A host needn't wait for everyone. If the number of ballots changes while they're confirming a draw or calling a round off, they're told, and can press again.
 - Between rounds, a group sees its latest result, headed by its date. Those who were watching a round are told if it's called off.
-- Someone who leaves or is removed loses their ballot in the open round and their view of the group. Their drawn rounds stay in its history.
+- Someone who leaves or is removed loses their ballot in the open round, and sees nothing more of the group. Their drawn rounds stay in its history.
 - Removing someone replaces the invitation link, so that they can't come back by it.
-- The last member may leave, which closes the group for good. They're always warned first, even if they became the last while confirming.
+- The last member may leave, which closes the group for good. They're always warned first, even if they became the last while confirming. Closing isn't deleting: its results stay saved, though nobody can see them.
+- You got your choice if the option that you voted for won, whoever's ballot was drawn. A round that you didn't vote in doesn't count for you or against you.
 - The history lists everyone who has voted in a drawn round, under their current name. It calls them lucky or unlucky only if chance would do that well, or that badly, at most one time in twenty.
 - Odds are shown as whole percentages, and as 0% or 100% only when that's exact.
 - Past luck never changes the odds of a later round.

@@ -8,6 +8,10 @@ A picker for a group that keeps having to choose a game, a walk or a film. Membe
 
 It needs no settings to try. Create an account, with the code that `stet run` prints in place of an email. Then start a group, and send the others the link on its Members screen. NOTES.md has the rules, and who may do what.
 
+Before your group relies on it:
+- **One person can join with two accounts,** and so cast two ballots, since a link works until a host replaces it. Keep an eye on the Members screen.
+- **A group should have two hosts.** If its only host disappears or is disabled, nobody can draw or take over.
+
 The site's admins and staff look after accounts, and can't see into a group that they aren't in. Staff can invite and disable members. Admins also give those roles, and can demote or disable each other.
 
 ## What's proved
