@@ -5,8 +5,9 @@ import ./draws { drawing, latest_outcome }
 import ./groups { Club, invitation_code, new_club }
 import ./invitations
 import ./main { next_day, play }
-import ./memberships { leaving }
+import ./memberships { leaving, own_id }
 import ./options { round_of_games }
+import ./rounds { calling_off }
 
 // Plays a round that Ann and Cy are sure to win, without Bo, and then one in which they have two
 // ballots to his one. Returns whether Bo won that.
@@ -197,5 +198,30 @@ test "three wins out of three at 1 in 3 is called lucky, and losing them unlucky
       "Cy | 3 | 0 | 2.0 | Unlucky −2.0",
     ]
     expect tab.has_text(css(".summary"), "That's unusually lucky.")
+  })
+}
+
+test "a minority whose ballot a host throws out before each draw is still in the history"
+    with scenarios, test_tabs {
+  is_removed = each(true, false)
+  play(() => {
+    club = new_club()
+    for _ in 0..12 {
+      var round_id = split_vote(club)
+      if is_removed {
+        club.ann.send(Server.memberships.remove(club.id, own_id(club.bo, club.id)))
+      } else {
+        club.ann.send(calling_off(club.id, round_id, 3))
+        round_id = round_of_games(club)
+        club.ann.send(Server.ballots.cast(club.id, round_id, "Catan"))
+        club.cy.send(Server.ballots.cast(club.id, round_id, "Catan"))
+      }
+
+      club.ann.send(drawing(club, round_id, 2))
+      club.bo.send(Server.invitations.accept(club.id, invitation_code(club.ann, club.id)))
+    }
+
+    tab = club.cy.open_tab("/groups/{club.id}/history")
+    expect tab.has_text(css("tbody"), "Bo")
   })
 }
