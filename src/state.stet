@@ -10,6 +10,7 @@ import ./group_rules
 import ./roles { Role }
 import ./round { Draw, Round }
 import ./round_rules
+import ./thrown_out_rules
 
 // A form shows the message that follows each `where`.
 pub type UserName = Text
@@ -37,6 +38,20 @@ pub MembershipIndexes is store.Indexes<(Text, Text), GroupRole> {
 // How many groups and rounds someone started on one day, in UTC.
 pub data Starts { day: time.Date, count: Int }
 
+// Why a ballot was thrown out: its round was called off, or its voter was removed.
+pub type Reason = called_off | removed
+
+// A ballot that a host threw out. `place` counts the group's earlier ones, since times can tie.
+pub data ThrownOut {
+  place: Int,
+  question: Text,
+  voter: Text,
+  choice: Text,
+  host: Text,
+  reason: Reason,
+  thrown_at: Moment,
+}
+
 // Each private row's owner is its group.
 pub type State {
   // By user id. Show these to others, and not email addresses.
@@ -56,6 +71,9 @@ pub type State {
 
   // By group and round, so a round has at most one. Ids sort by age, so the oldest comes first.
   pub draws: store.Table<(Text, Text), Private<Draw>> = store.Table(),
+
+  // By group, round and voter, so a person has at most one for each round.
+  pub thrown_out: store.Table<(Text, Text, Text), Private<ThrownOut>> = store.Table(),
 
   // By user id, for the last day on which they started anything.
   pub starts: store.Table<Text, Starts> = store.Table(),
@@ -85,7 +103,7 @@ pub State is saved_state.Stored {
   // also has `stet prove` show that no mutation can break that rule.
   fn rules(before: State, after: State, edit tx: saved_state.Tx) {
     // A new table won't compile until it's listed here.
-    State { names, groups: _, memberships: _, codes_given: _, open_rounds: _, draws, starts: _ } =
+    State { names, groups: _, memberships: _, codes_given: _, open_rounds: _, draws, thrown_out, starts: _ } =
       after
 
     only_own_name = names.all_changes(before.names, (member_id, _, _) => member_id == tx.user_id)
@@ -171,6 +189,24 @@ pub State is saved_state.Stored {
       draws.all_old_rows(before.draws, _ => false),
     )
     proved require kept_results
+
+    kept_traces = tx.keeps_rule(
+      "a ballot that leaves the hat is recorded as thrown out, unless it's drawn or its voter took it",
+      thrown_out_rules.no_ballot_vanishes(before, after, tx.user_id),
+    )
+    proved require kept_traces
+
+    kept_truth = tx.keeps_rule(
+      "a ballot is only recorded as thrown out when it is, and just as it happened",
+      thrown_out_rules.entries_are_true(before, after, tx.user_id, tx.now),
+    )
+    proved require kept_truth
+
+    kept_entries = tx.keeps_rule(
+      "the record of a thrown-out ballot is never changed or deleted",
+      thrown_out.all_old_rows(before.thrown_out, _ => false),
+    )
+    proved require kept_entries
 
     kept_allowance = tx.keeps_rule(
       "nobody adds more than 100 groups and rounds in a day",

@@ -1,0 +1,46 @@
+// The rules about ballots that hosts throw out, which `State.rules` holds every change to. `actor`
+// is whoever made the change.
+import ./group_rules { inside }
+import ./state { State }
+
+// This names the ways that a ballot may go unrecorded, so any new way to lose one needs an entry.
+pub fn no_ballot_vanishes(before: State, after: State, actor: Str) -> Bool {
+  after.open_rounds.all_changes(before.open_rounds, (group_id, old_row, new_row) => {
+    was = inside(old_row, group_id) else return true
+    if is_newly_drawn(before, after, group_id, was.id) { return true }
+    hat = inside(new_row, group_id)
+    was.ballots.all((voter, _) => {
+      (hat is some(now) and now.id == was.id and (now.ballots.has(voter) or voter == actor))
+        or after.thrown_out.has((group_id, was.id, voter))
+    })
+  })
+}
+
+pub fn entries_are_true(before: State, after: State, actor: Str, time: Moment) -> Bool {
+  after.thrown_out.all_changes(before.thrown_out, (key, _, new_row) => {
+    (group_id, round_id, voter) = key
+    entry = inside(new_row, group_id) else return false
+    was = inside(before.open_rounds.get(group_id), group_id) else return false
+    hat = inside(after.open_rounds.get(group_id), group_id)
+    has_happened = match entry.reason {
+      :called_off => hat is none and not is_newly_drawn(before, after, group_id, round_id)
+      :removed => voter != actor
+        and not after.is_member(group_id, voter)
+        and hat is some(now)
+        and not now.ballots.has(voter)
+    }
+
+    has_happened
+      and was.id == round_id
+      and entry.question == was.question
+      and entry.voter == voter
+      and was.ballots.get(voter) == entry.choice
+      and entry.host == actor
+      and before.is_host(group_id, actor)
+      and entry.thrown_at == time
+  })
+}
+
+fn is_newly_drawn(before: State, after: State, group_id: Str, round_id: Str) -> Bool {
+  after.draws.has((group_id, round_id)) and not before.draws.has((group_id, round_id))
+}
