@@ -16,6 +16,13 @@ There are none.
 - Only members have ballots in the hat.
 - Nobody casts or moves someone else's ballot, or takes it out while they're in the group, short of calling off the whole round.
 
+### Thrown-out ballots
+A ballot is thrown out when a host calls off its round, even if it's their own, or removes its voter while it's in the hat.
+- No host throws out a person's ballot without the history showing that person and that round.
+- The history shows no ballot as thrown out that wasn't. Moving your ballot, taking it back or leaving throws out nothing.
+- A person has at most one thrown-out ballot for each round: the first.
+- Nobody changes or deletes such an entry.
+
 ### Options
 - Nobody suggests an option in someone else's name, or rewrites someone else's. Only a host withdraws someone else's.
 
@@ -32,7 +39,7 @@ There are none.
 |-|-|-|
 | A visitor | The sign-in screen | Creates an account, or signs in |
 | Anyone signed in | Their own groups, and the name and size of a group whose link they hold | Starts a group, or joins one by its link |
-| A member | The group's members, options, ballots, odds, results and history | Suggests options, withdraws their own, casts, moves or takes back their ballot, and leaves |
+| A member | The group's members, options, ballots, odds, results and history, with its thrown-out ballots | Suggests options, withdraws their own, casts, moves or takes back their ballot, and leaves |
 | A host | The same, and the invitation link | The same, and runs the rounds and the group |
 | The site's staff and admins | Each account's name and email address, and nothing of a group that they aren't in | Invite and disable accounts |
 
@@ -50,6 +57,7 @@ There are none.
 - A host needn't wait for everyone. If the number of ballots changes while they're confirming a draw or calling a round off, they're told, and can press again.
 - Between rounds, a group sees its latest result, headed by its date. Those who were watching a round are told if it's called off.
 - Someone who leaves or is removed loses their ballot in the open round, and sees nothing more of the group. Their drawn rounds stay in its history.
+- A host who removes themselves, which the page doesn't offer, is treated as leaving.
 - Removing someone replaces the invitation link, so that they can't come back by it.
 - The last member may leave, which closes the group for good. They're always warned first, even if they became the last while confirming. Closing isn't deleting: its results stay saved, though nobody can see them.
 - You got your choice if the option that you voted for won, whoever's ballot was drawn. A round that you didn't vote in doesn't count for you or against you.

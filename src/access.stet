@@ -4,7 +4,7 @@ import calls
 import server/backend { User }
 import server/private_rows { Reader }
 import ./round { Draw, Round, Suggestion }
-import ./state { Group, State }
+import ./state { Group, State, ThrownOut }
 
 // A member who is looking at one of their groups. Only this module can make one.
 pub check Viewer {
@@ -132,4 +132,13 @@ pub fn draws(db: State, member: Viewer) -> List<Draw> {
 
   rows = db.draws.all().under(member.group_id).values()
   rows.map(stored => stored.read(member.reader) else panic("a group owns its draws"))
+}
+
+// ## Thrown-out ballots
+
+pub fn thrown_out(db: State, member: Viewer) -> List<ThrownOut> {
+  claim db.has_just_these_thrown_out(member.group_id, result)
+
+  rows = db.thrown_out.all().under(member.group_id).values()
+  rows.map(stored => stored.read(member.reader) else panic("a group owns its thrown-out ballots"))
 }

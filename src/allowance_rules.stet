@@ -3,7 +3,8 @@
 import time
 import ./state { State }
 
-// A draw turns an open round into a result, so it adds nothing.
+// A draw turns an open round into a result, so it adds nothing. Nor do thrown-out ballots, since a
+// round that has been counted leaves at most one for each voter.
 pub fn growth_is_counted(before: State, after: State, actor: Str, today: time.Date) -> Bool {
   added = groups_and_rounds(after) - groups_and_rounds(before)
   added <= 0 or before.starts_on(actor, today) + added <= after.starts_on(actor, today) <= 100

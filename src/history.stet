@@ -87,3 +87,48 @@ export query rounds(user: User, db: State, group_id: Text) -> List<PastRound> {
     drawn_at: drawn.drawn_at,
   })
 }
+
+pub type Reason = state.Reason
+
+// The newest has the highest `place`. The voter and the host are given by name.
+pub data ThrownOutBallot {
+  place: Int,
+  question: Text,
+  voter: Text,
+  choice: Text,
+  host: Text,
+  reason: Reason,
+  thrown_at: Moment,
+}
+
+pub ThrownOutBallot is fields.Fields
+
+export query thrown_out(user: User, db: State, group_id: Text) -> List<ThrownOutBallot> {
+  claim succeeds == db.is_member(group_id, user.id)
+
+  // Every thrown-out ballot is listed as it was recorded, and nothing else is.
+  claim if succeeds {
+    any access.thrown_out(_, _) returned entries {
+      db.has_just_these_thrown_out(group_id, entries)
+        and result.size == entries.size
+        and every i, entry in entries {
+          result[i].question == entry.question
+            and result[i].voter == account.name_of(db, entry.voter)
+            and result[i].choice == entry.choice
+            and result[i].host == account.name_of(db, entry.host)
+            and result[i].reason == entry.reason
+            and result[i].thrown_at == entry.thrown_at
+        }
+    }
+  }
+
+  access.thrown_out(db, access.viewer(db, user, group_id)).map(entry => ThrownOutBallot {
+    place: entry.place,
+    question: entry.question,
+    voter: account.name_of(db, entry.voter),
+    choice: entry.choice,
+    host: account.name_of(db, entry.host),
+    reason: entry.reason,
+    thrown_at: entry.thrown_at,
+  })
+}

@@ -8,6 +8,7 @@ import ./account
 import ./invitations
 import ./round_rules
 import ./state { State }
+import ./thrown_out
 
 pub type GroupRole = state.GroupRole
 
@@ -44,6 +45,12 @@ export mutation remove(user: User, edit db: State, edit tx: Tx, group_id: Text, 
 
   // Otherwise they could come straight back. That goes for someone who has only just left, too.
   invitations.renew(edit db, edit tx, host)
+
+  // A host who removes themselves is only leaving.
+  if person_id != host.id and access.open_round(db, host) is some(round) {
+    thrown_out.record(edit db, host, round, person_id, :removed, tx.now)
+  }
+
   take_out(edit db, host, person_id)
 }
 

@@ -6,7 +6,7 @@ import server/scenarios { TestClient, kill, start }
 import ./ballots
 import ./draws
 import ./groups { fill_club, invitation_code, new_club }
-import ./history
+import ./history { Reason }
 import ./invitations
 import ./main { play }
 import ./memberships { leaving, own_id }
@@ -32,11 +32,14 @@ type Step =
 
 data Hat { suggesters: Map<Text, Int> = Map(), choices: Map<Int, Text> = Map() }
 data Result { hat: Hat, winner: Text }
+data Lost { round: Int, voter: Int, choice: Text, host: Int, reason: Reason }
 
 data Model {
   members: Map<Int, Bool>,  // whether each is a host
   hat: Hat? = none,
   results: List<Result> = [],
+  rounds_opened: Int = 0,
+  thrown_out: List<Lost> = [],
 }
 
 // Returns none if the step should be refused. The winner of a draw is left for the server to say.
@@ -51,10 +54,19 @@ fn Model.after(self, actor: Int, step: Step) -> Model? {
   is_host = try @members.get(actor)
   match step {
     :leave => next.lose(actor)
-    :remove(person) if is_host => next.lose(person)
+    :remove(person) if is_host => {
+      if person != actor { next.throw_out(person, actor, :removed) }
+      next.lose(person)
+    }
     :set_role(person, role) if is_host and @members.has(person) => next.members[person] = role
-    :open(carry_over) if is_host and @hat is none => next.hat = @new_hat(carry_over)
-    :call_off if is_host and @hat is not none => next.hat = none
+    :open(carry_over) if is_host and @hat is none => {
+      next.hat = @new_hat(carry_over)
+      next.rounds_opened += 1
+    }
+    :call_off if is_host and @hat is some(hat) => {
+      for voter in hat.choices.keys() { next.throw_out(voter, actor, :called_off) }
+      next.hat = none
+    }
     :draw if is_host and @hat is some(hat) and hat.choices.size > 0 => {
       next.results.push(Result { hat, winner: "" })
       next.hat = none
@@ -85,6 +97,12 @@ fn Hat.after(self, actor: Int, is_host: Bool, step: Step) -> Hat? {
 fn Model.lose(edit self, person: Int) {
   @members.retain((member, _) => member != person)
   if edit @hat is some(hat) { hat.choices.retain((voter, _) => voter != person) }
+}
+
+fn Model.throw_out(edit self, voter: Int, host: Int, reason: Reason) {
+  choice = @hat?.choices.get(voter) else return
+  if @thrown_out.any(lost => lost.round == @rounds_opened and lost.voter == voter) { return }
+  @thrown_out.push(Lost { round: @rounds_opened, voter, choice, host, reason })
 }
 
 fn Model.new_hat(self, carry_over: CarryOver) -> Hat {
@@ -127,7 +145,8 @@ fn Crowd.is_accepted(self, actor: Int, step: Step, model: Model) -> Bool {
     :remove(person) => Server.memberships.remove(group_id, @ids[person])
     :set_role(person, true) => Server.memberships.set_role(group_id, @ids[person], :host)
     :set_role(person, false) => Server.memberships.set_role(group_id, @ids[person], :member)
-    :open(carry_over) => Server.rounds.open(group_id, "What next?", carry_over)
+    :open(carry_over) =>
+      Server.rounds.open(group_id, "Round {model.rounds_opened + 1}?", carry_over)
     :call_off => calling_off(group_id, round_id, ballots)
     :suggest(name) => Server.options.suggest(group_id, round_id, name)
     :withdraw(name) => Server.options.withdraw(group_id, round_id, name)
@@ -168,6 +187,16 @@ fn Crowd.check_history(self, model: Model, member: Int) {
     chances = standings.first_where(it => it.id == id)?.chances else []
     expect chances.map(it => (it.ballots, it.total, it.has_won)) == model.record_of(person)
   }
+}
+
+const names: List<Text> = ["Ann", "Bo", "Cy", "Di", "Ed", "Flo", "Gus"]
+
+fn Crowd.check_thrown_out(self, model: Model, member: Int) {
+  listed = @clients[member].send(Server.history.thrown_out(@group_id)).sorted_by(it => it.place)
+  expect listed.map(it => (it.question, it.voter, it.choice, it.host, it.reason))
+    == model.thrown_out.map(it => {
+      (Text("Round {it.round}?"), names[it.voter], it.choice, names[it.host], it.reason)
+    })
 }
 
 // ## Both together
@@ -221,6 +250,7 @@ test "the server accepts and shows just what the model does" (seed: u32) with sc
       watcher = model.members.keys()[rng.below(model.members.size)]
       crowd.check_hat(model, watcher)
       crowd.check_history(model, watcher)
+      crowd.check_thrown_out(model, watcher)
     }
   })
 }

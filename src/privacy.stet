@@ -3,7 +3,7 @@
 import server/backend { User }
 import ./draws { Outcome }
 import ./groups { GroupSummary }
-import ./history { PastRound, Standing }
+import ./history { PastRound, Standing, ThrownOutBallot }
 import ./invitations
 import ./memberships { Member }
 import ./rounds
@@ -21,6 +21,7 @@ pub type Query =
   | voters_history
   | options_history
   | past_rounds
+  | thrown_out
 
 type Reply =
   | summary(GroupSummary)
@@ -30,6 +31,7 @@ type Reply =
   | outcome(Outcome?)
   | standings(List<Standing>)
   | past_rounds(List<PastRound>)
+  | thrown_out(List<ThrownOutBallot>)
 
 // A refusal can give something away too, so it's kept to be compared.
 type Answer<T, E> = given(T) | refused(E)
@@ -50,6 +52,7 @@ fn ask(user: User, db: State, group_id: Text, query: Query) -> Reply {
     :voters_history => :standings(history.voters(user, db, group_id))
     :options_history => :standings(history.options(user, db, group_id))
     :past_rounds => :past_rounds(history.rounds(user, db, group_id))
+    :thrown_out => :thrown_out(history.thrown_out(user, db, group_id))
   }
 }
 

@@ -3,19 +3,21 @@ import ./allowance_rules { today_with }
 import ./group_rules { expel }
 import ./round { Round, Suggestion }
 import ./state { State, is_allowed, sample_round, sample_state }
+import ./thrown_out_rules { state_with_entry }
 
+// Bo starts with an entry, so that the lack of one is never what refuses the change.
 fn may_change_round(user_id: Str, change: fn(edit Round)) -> Bool {
   var round = sample_round()
   change(edit round)
-  is_allowed(user_id, db => db.put_round("games", round))
+  is_allowed(user_id, start: state_with_entry(), db => db.put_round("games", round))
 }
 
 test "only a member changes a round, and only a host opens, rewords or ends one" {
   expect may_change_round("ann", round => { round.question = "Pub?" })
   expect not may_change_round("bo", round => { round.question = "Pub?" })
   expect not may_change_round("bo", round => { round.id = "next" })
-  expect is_allowed("ann", db => db.open_rounds.remove("games"))
-  expect not is_allowed("bo", db => db.open_rounds.remove("games"))
+  expect is_allowed("ann", start: state_with_entry(), db => db.open_rounds.remove("games"))
+  expect not is_allowed("bo", start: state_with_entry(), db => db.open_rounds.remove("games"))
   expect not is_allowed("ann", db => {
     db.put_round("walks", Round { id: "new", question: "Pub?" })
     db.starts.put("ann", today_with(1))

@@ -7,6 +7,7 @@ import ./allowance
 import ./round { Draw, Question, Round, Suggestion }
 import ./state { State }
 import ./tally { HatCount, Tally }
+import ./thrown_out
 
 export query current(user: User, db: State, group_id: Text) -> Tally? {
   claim succeeds == db.is_member(group_id, user.id)
@@ -76,7 +77,13 @@ export mutation reword(
   round.question
 }
 
-export mutation call_off(user: User, edit db: State, group_id: Text, seen: Seen<HatCount>) {
+export mutation call_off(
+  user: User,
+  edit db: State,
+  edit tx: Tx,
+  group_id: Text,
+  seen: Seen<HatCount>,
+) {
   claim succeeds
     == ((old db).is_host(group_id, user.id)
       and (old db).round_in(group_id) is some(was)
@@ -90,6 +97,10 @@ export mutation call_off(user: User, edit db: State, group_id: Text, seen: Seen<
     HatCount { round_id: round.id, ballots: round.ballots.size },
     message: "The number of ballots has just changed, so the round wasn't called off.",
   )
+
+  for voter, _ in round.ballots {
+    thrown_out.record(edit db, host, round, voter, :called_off, tx.now)
+  }
 
   db.open_rounds.remove(group_id)
 }

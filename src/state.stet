@@ -103,8 +103,16 @@ pub State is saved_state.Stored {
   // also has `stet prove` show that no mutation can break that rule.
   fn rules(before: State, after: State, edit tx: saved_state.Tx) {
     // A new table won't compile until it's listed here.
-    State { names, groups: _, memberships: _, codes_given: _, open_rounds: _, draws, thrown_out, starts: _ } =
-      after
+    State {
+      names,
+      groups: _,
+      memberships: _,
+      codes_given: _,
+      open_rounds: _,
+      draws,
+      thrown_out,
+      starts: _,
+    } = after
 
     only_own_name = names.all_changes(before.names, (member_id, _, _) => member_id == tx.user_id)
     tx.guard_rule(
@@ -276,6 +284,21 @@ pub spec fn State.has_just_these_draws(self, group_id: Str, draws: [Draw]) -> Bo
   draws.size == @draws.count_in(:under(group_id)) and every round_id: Text {
     if @draw_in(group_id, round_id) is some(saved) {
       any drawn in draws { identical(drawn, saved) }
+    }
+  }
+}
+
+spec fn State.thrown_out_in(self, group_id: Str, round_id: Str, voter: Str) -> ThrownOut? {
+  (try @thrown_out.row((group_id, round_id, voter))).read(private_rows.read_as(group_id))
+}
+
+// Whether `entries` has each of the group's thrown-out ballots, and has no room for anything else.
+pub spec fn State.has_just_these_thrown_out(self, group_id: Str, entries: [ThrownOut]) -> Bool {
+  entries.size == @thrown_out.count_in(:under(group_id)) and every round_id: Text {
+    every voter: Text {
+      if @thrown_out_in(group_id, round_id, voter) is some(saved) {
+        any entry in entries { identical(entry, saved) }
+      }
     }
   }
 }

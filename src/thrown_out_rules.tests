@@ -38,6 +38,13 @@ fn lose_bos_ballot(edit db: State, reason: Reason) {
   }
 }
 
+// The sample, as if Bo had been removed and had come back. His ballot then needs no other entry.
+pub fn state_with_entry() -> State {
+  var db = sample_state()
+  save(edit db, true_entry(:removed))
+  db
+}
+
 test "a host can't throw out a ballot without an entry for that voter and that round" {
   (reason, round_id) = (each(Reason.all), each("round", "another"))
   expect not is_allowed("ann", db => lose_bos_ballot(edit db, reason))
@@ -89,8 +96,7 @@ test "a ballot that's still in the hat, was drawn or left with its voter isn't t
 }
 
 test "an entry is never deleted, or replaced by a later ballot's" {
-  var rejoined = sample_state()
-  save(edit rejoined, true_entry(:removed))
+  rejoined = state_with_entry()
   expect is_allowed("ann", start: copy rejoined, db => lose_bos_ballot(edit db, :called_off))
   expect not is_allowed("ann", start: copy rejoined, db => {
     lose_bos_ballot(edit db, :called_off)
