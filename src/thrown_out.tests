@@ -1,14 +1,144 @@
+import calls { Edit }
 import tasks
-import server/scenarios
+import test_tabs { BrowserTab, css }
+import server/scenarios { becomes_true, kill, start, wait }
 import ./account { joined, signed_in }
 import ./ballots { split_vote }
 import ./draws { drawing }
-import ./groups { new_club }
+import ./groups { Club, invitation_code, new_club }
 import ./history
-import ./main { play }
+import ./invitations
+import ./main { next_day, play }
 import ./memberships { club_with_two_hosts, leaving, own_id }
 import ./options { round_of_games }
-import ./rounds { calling_off }
+import ./rounds { calling_off, current_round }
+
+// Opens "Which game?", in which Ann and Bo vote for Catan and Cy for Azul, and returns its id.
+fn which_game(club: Club) -> Text {
+  round_id = round_of_games(club)
+  reword(club, "Which game?")
+  club.ann.send(Server.ballots.cast(club.id, round_id, "Catan"))
+  club.bo.send(Server.ballots.cast(club.id, round_id, "Catan"))
+  club.cy.send(Server.ballots.cast(club.id, round_id, "Azul"))
+  round_id
+}
+
+fn reword(club: Club, question: round.Question) {
+  open = current_round(club)
+  _ = club.ann.send(Server.rounds.reword(club.id, open.id, Edit.of(open.question, question)))
+}
+
+// Opens the section "Thrown out", and returns its rows in order.
+fn entries(tab: BrowserTab) -> List<Text> {
+  tab.click(css("[role=tab]", text: "Thrown out"))
+  cells = tab.texts(css("tbody td, tbody th"))
+  List.filled_by(cells.size / 6, row => cells[6 * row..6 * row + 6].join(" | "))
+}
+
+test "a removed voter's ballot is shown at once, and stays the same after a rewording and a draw"
+    with scenarios, test_tabs {
+  play(() => {
+    club = new_club()
+    round_id = which_game(club)
+    bo = club.bo.open_tab("/groups/{club.id}/history")
+    ann = club.ann.open_tab("/groups/{club.id}/members")
+    ann.click("Manage Cy")
+    ann.click("Remove from the group")
+    expect ann.has_text(css("dialog"), "The history will show any ballot thrown out.")
+    ann.click("Remove")
+    expect becomes_true(1s, () => bo.is_visible("By member"))
+    wait(1s)
+    expected: List<Text> = ["Cy | Azul | Which game? | Voter removed | Ann | Mar 1, 2027"]
+    expect entries(bo) == expected
+
+    reword(club, "Which one?")
+    club.ann.send(drawing(club, round_id, 2))
+    bo.reload()
+    expect entries(bo) == expected
+  })
+}
+
+test "calling off a round throws out every ballot, the host's too, and a restart keeps them"
+    with scenarios, test_tabs {
+  is_restarted = each(false, true)
+  play(() => {
+    club = new_club()
+    _ = which_game(club)
+    ann = club.ann.open_tab("/groups/{club.id}")
+    ann.click("Manage this round")
+    ann.click("Call off the round")
+    expect ann.has_text(css("dialog"), "The history will show any ballot thrown out.")
+    ann.click("Call it off")
+    if is_restarted {
+      kill()
+      start([])
+    }
+
+    tab = club.bo.open_tab("/groups/{club.id}/history")
+    expect entries(tab) == [
+      "Cy | Azul | Which game? | Round called off | Ann | Mar 1, 2027",
+      "Bo | Catan | Which game? | Round called off | Ann | Mar 1, 2027",
+      "Ann | Catan | Which game? | Round called off | Ann | Mar 1, 2027",
+    ]
+    for section in ["Past rounds", "By option"] {
+      tab.click(section)
+      expect tab.count(css("tbody tr")) == 0 and tab.is_visible("Nothing has been drawn yet.")
+    }
+  })
+}
+
+test "moving a ballot, taking it back or leaving throws out nothing" with scenarios, test_tabs {
+  play(() => {
+    club = new_club()
+    round_id = round_of_games(club)
+    club.bo.send(Server.ballots.cast(club.id, round_id, "Catan"))
+    club.bo.send(Server.ballots.cast(club.id, round_id, "Azul"))
+    club.bo.send(Server.ballots.take_back(club.id, round_id))
+    club.cy.send(Server.ballots.cast(club.id, round_id, "Azul"))
+    club.cy.send(leaving(club.id))
+    club.ann.send(Server.memberships.remove(club.id, own_id(club.bo, club.id)))
+    club.ann.send(calling_off(club.id, round_id, 0))
+    tab = club.ann.open_tab("/groups/{club.id}/history")
+    expect tab.is_visible("Nothing has been drawn or thrown out yet.")
+  })
+}
+
+test "someone who comes back has only their first ballot thrown out of a round"
+    with scenarios, test_tabs {
+  play(() => {
+    club = new_club()
+    first = round_of_games(club)
+    club.cy.send(Server.ballots.cast(club.id, first, "Azul"))
+    club.ann.send(Server.memberships.remove(club.id, own_id(club.cy, club.id)))
+    club.cy.send(Server.invitations.accept(club.id, invitation_code(club.ann, club.id)))
+    club.cy.send(Server.ballots.cast(club.id, first, "Catan"))
+    club.bo.send(Server.ballots.cast(club.id, first, "Catan"))
+    club.ann.send(calling_off(club.id, first, 2))
+
+    next_day()
+    second = round_of_games(club)
+    club.cy.send(Server.ballots.cast(club.id, second, "Risk"))
+    club.ann.send(calling_off(club.id, second, 1))
+    tab = club.bo.open_tab("/groups/{club.id}/history")
+    expect entries(tab) == [
+      "Cy | Risk | What shall we play? | Round called off | Ann | Mar 2, 2027",
+      "Bo | Catan | What shall we play? | Round called off | Ann | Mar 1, 2027",
+      "Cy | Azul | What shall we play? | Voter removed | Ann | Mar 1, 2027",
+    ]
+  })
+}
+
+test "a host who removes themselves has only left, but one who's removed loses a ballot"
+    with scenarios {
+  is_by_himself = each(true, false)
+  play(() => {
+    club = club_with_two_hosts()
+    _ = split_vote(club)
+    host = if is_by_himself { club.bo } else { club.ann }
+    host.send(Server.memberships.remove(club.id, own_id(club.bo, club.id)))
+    expect club.cy.send(Server.history.thrown_out(club.id)).is_empty() == is_by_himself
+  })
+}
 
 test "an outsider, an admin or a former member is answered as if there were no such group"
     with scenarios {
@@ -35,8 +165,8 @@ test "a vote that races its voter's removal is either refused or recorded" with 
     }))
 
     expect replies[1].status() == 200
-    entries = club.bo.send(Server.history.thrown_out(club.id))
-    expect (replies[0].status(), entries.size) is (200, 1) | (404, 0)
+    listed = club.bo.send(Server.history.thrown_out(club.id))
+    expect (replies[0].status(), listed.size) is (200, 1) | (404, 0)
   })
 }
 
@@ -51,7 +181,7 @@ test "if one host draws as another calls off, the ballots are drawn or thrown ou
     }))
 
     results = club.cy.send(Server.history.rounds(club.id))
-    entries = club.cy.send(Server.history.thrown_out(club.id))
-    expect (results.size, entries.size) is (1, 0) | (0, 3)
+    listed = club.cy.send(Server.history.thrown_out(club.id))
+    expect (results.size, listed.size) is (1, 0) | (0, 3)
   })
 }

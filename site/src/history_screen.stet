@@ -5,11 +5,13 @@ import ./group_layout { GroupLayout }
 import ./luck_chart { LuckChart }
 import ./past_rounds { PastRounds }
 import ./standings_table { StandingsTable }
+import ./thrown_out_table { ThrownOutTable }
 
 table Section | title: Str {
   members     | "By member"
   options     | "By option"
   rounds      | "Past rounds"
+  thrown_out  | "Thrown out"
 }
 
 view HistoryScreen(
@@ -19,6 +21,7 @@ view HistoryScreen(
   live voters = await Server.history.voters(group_id)
   live options = await Server.history.options(group_id)
   live rounds = await Server.history.rounds(group_id)
+  live thrown_out = await Server.history.thrown_out(group_id)
 
   <title>"History"</title>
   <hgroup>
@@ -27,8 +30,8 @@ view HistoryScreen(
       "Each round adds its odds to what's expected, so three rounds at 1 in 3 should bring one win."
     </p>
   </hgroup>
-  if @voters.is_empty() {
-    <p class="empty">"Nothing has been drawn yet. The history begins with the first result."</p>
+  if @rounds.is_empty() and @thrown_out.is_empty() {
+    <p class="empty">"Nothing has been drawn or thrown out yet."</p>
   } else {
     <tabs.Tabs
       id="history"
@@ -48,8 +51,9 @@ view HistoryScreen(
         />
         :options => <StandingsTable standings={@options} subject="Option" wins_label="Won"/>
         :rounds => <PastRounds group_id={group_id} rounds={@rounds}/>
+        :thrown_out => <ThrownOutTable ballots={@thrown_out}/>
       }
-      if @by is :members { <LuckChart voters={@voters}/> }
+      if @by is :members and not @rounds.is_empty() { <LuckChart voters={@voters}/> }
     </tabs.Panel>
   }
 }

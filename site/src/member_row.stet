@@ -22,7 +22,7 @@ view MemberMenu(group_id: Text, member: Member) {
   fn remove() {
     is_sure = await dialog.confirm(
       "Remove {member.name}?",
-      detail: "Their ballot will leave the hat, and the invitation link will be replaced. Past results stay.",
+      detail: "Their ballot will leave the hat, and the invitation link will be replaced. Past results stay. The history will show any ballot thrown out.",
       accept: "Remove",
       is_destructive: true,
     )

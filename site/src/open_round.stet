@@ -88,7 +88,7 @@ view HostMenu(group_id: Text, round: Tally) {
     ballots_lost = hat.ballots.with_noun("ballot", "ballots")
     is_sure = await dialog.confirm(
       "Call off this round?",
-      detail: "Its options and {ballots_lost} will be thrown away, and it won't be in the history.",
+      detail: "Its options and {ballots_lost} will be thrown away. The history will show any ballot thrown out.",
       accept: "Call it off",
       is_destructive: true,
     )

@@ -18,7 +18,7 @@ pub view PastRounds(group_id: Text, rounds: List<PastRound>) {
   live table = data_table.table(rounds, round => round.id, @columns, default_sort: "-drawn_at")
 
   <data_table.Search table={@table} label="Search the rounds"/>
-  <data_table.Table table={@table} label="Past rounds">
+  <data_table.Table table={@table} label="Past rounds" empty="Nothing has been drawn yet.">
     view cell(round, field) {
       match field {
         "winner" => <a class="row-link" href="/groups/{group_id}/history/{round.id}">

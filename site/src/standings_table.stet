@@ -22,7 +22,7 @@ pub view StandingsTable(standings: List<Standing>, subject: Str, wins_label: Str
   ]
   live table = data_table.table(@lines, line => line.id, @columns, default_sort: "-score.wins")
 
-  <data_table.Table table={@table} label="Wins and odds">
+  <data_table.Table table={@table} label="Wins and odds" empty="Nothing has been drawn yet.">
     view cell(line, field) {
       match field {
         "score.expected" => "{locale.number(line.score.rounded_expected(), decimals: 1)}"
