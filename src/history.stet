@@ -8,22 +8,50 @@ import ./standings
 import ./state { State }
 
 // A voter or an option, with its chance in each of its rounds, oldest first.
-pub data Standing { key id: Text, name: Text, chances: List<Chance>, is_me: Bool = false }
+pub data Standing {
+  key id: Text,
+  name: Text,
+  chances: List<Chance>,
+  thrown_out: Int = 0,
+  is_me: Bool = false,
+}
 
 spec fn lists(rows: [Standing], chances: Map<Text, List<Chance>>) -> Bool {
   rows.map(row => row.id) == chances.keys() and rows.map(row => row.chances) == chances.values()
 }
 
-// Everyone who has had a ballot in a drawn round, including those who have since left.
+// Whether everyone in either Map has one row, with just their own figures.
+spec fn lists_voters(
+  rows: [Standing],
+  chances: Map<Text, List<Chance>>,
+  counts: Map<Text, Int>,
+) -> Bool {
+  rows.map(row => row.id) == chances.keys() + counts.keys().filter(id => not chances.has(id))
+    and every row in rows {
+      row.chances == (chances.get(row.id) else []) and row.thrown_out == (counts.get(row.id) else 0)
+    }
+}
+
+// Everyone who has had a ballot in a drawn round, or one thrown out, including those who have since
+// left.
 export query voters(user: User, db: State, group_id: Text) -> List<Standing> {
   claim succeeds == db.is_member(group_id, user.id)
   claim before standings.by_voter(draws) { db.has_just_these_draws(group_id, draws) }
+  claim before standings.thrown_out_by_voter(entries) {
+    db.has_just_these_thrown_out(group_id, entries)
+  }
+
   claim if succeeds {
-    any standings.by_voter(_) returned chances { lists(result, chances) }
+    any standings.by_voter(_) returned chances {
+      any standings.thrown_out_by_voter(_) returned counts { lists_voters(result, chances, counts) }
+    }
   }
 
   viewer = access.viewer(db, user, group_id)
-  standings.by_voter(access.draws(db, viewer)).map((id, chances) => {
+  chances = standings.by_voter(access.draws(db, viewer))
+  counts = standings.thrown_out_by_voter(access.thrown_out(db, viewer))
+  ids = chances.keys() + counts.keys().filter(id => not chances.has(id))
+  ids.map(id => {
     suffix = if id == viewer.id {
       " (you)"
     } else if db.is_member(group_id, id) {
@@ -32,7 +60,13 @@ export query voters(user: User, db: State, group_id: Text) -> List<Standing> {
       " (left)"
     }
 
-    Standing { id, name: account.name_of(db, id) + suffix, chances, is_me: id == viewer.id }
+    Standing {
+      id,
+      name: account.name_of(db, id) + suffix,
+      chances: chances.get(id) else [],
+      thrown_out: counts.get(id) else 0,
+      is_me: id == viewer.id,
+    }
   })
 }
 

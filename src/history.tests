@@ -22,9 +22,12 @@ fn play_two_rounds(club: Club) -> Bool {
 }
 
 // The table's rows in alphabetical order, without their gauges.
-fn figures(tab: BrowserTab) -> List<Text> {
+pub fn figures(tab: BrowserTab) -> List<Text> {
+  width = tab.count(css("thead th")) - 1
   cells = tab.texts(css("tbody td, tbody th")).filter(cell => not cell.is_blank())
-  List.filled_by(cells.size / 5, row => cells[5 * row..5 * row + 5].join(" | ")).sorted()
+  List
+    .filled_by(cells.size / width, row => cells[width * row..width * (row + 1)].join(" | "))
+    .sorted()
 }
 
 test "the history sets each member's and each option's wins beside the odds"
@@ -35,9 +38,9 @@ test "the history sets each member's and each option's wins beside the odds"
     club.cy.send(leaving(club.id))
     tab = club.bo.open_tab("/groups/{club.id}/history")
     (majority, minority) = if has_bo_won {
-      ("2 | 1 | 1.7 | −0.7", "1 | 1 | 0.3 | +0.7")
+      ("2 | 1 | 1.7 | −0.7 | 0", "1 | 1 | 0.3 | +0.7 | 0")
     } else {
-      ("2 | 2 | 1.7 | +0.3", "1 | 0 | 0.3 | −0.3")
+      ("2 | 2 | 1.7 | +0.3 | 0", "1 | 0 | 0.3 | −0.3 | 0")
     }
 
     expect figures(tab) == ["Ann | {majority}", "Bo (you) | {minority}", "Cy (left) | {majority}"]
@@ -79,9 +82,9 @@ test "three years of weekly rounds are all in the history, in order, across a re
     expect club.bo.send(Server.history.rounds(club.id)).map(round => round.id) == played
     tab = club.bo.open_tab("/groups/{club.id}/history")
     expect figures(tab) == [
-      "Ann | 104 | 104 | 104.0 | 0.0",
-      "Bo (you) | 52 | 52 | 52.0 | 0.0",
-      "Cy | 104 | 104 | 104.0 | 0.0",
+      "Ann | 104 | 104 | 104.0 | 0.0 | 0",
+      "Bo (you) | 52 | 52 | 52.0 | 0.0 | 0",
+      "Cy | 104 | 104 | 104.0 | 0.0 | 0",
     ]
     expect tab.has_text(css(".summary"), "Won 52 of 52 rounds")
 
@@ -193,9 +196,9 @@ test "three wins out of three at 1 in 3 is called lucky, and losing them unlucky
     club = club_with_a_streak()
     tab = club.bo.open_tab("/groups/{club.id}/history")
     expect figures(tab) == [
-      "Ann | 3 | 0 | 2.0 | Unlucky −2.0",
-      "Bo (you) | 3 | 3 | 1.0 | Lucky +2.0",
-      "Cy | 3 | 0 | 2.0 | Unlucky −2.0",
+      "Ann | 3 | 0 | 2.0 | Unlucky −2.0 | 0",
+      "Bo (you) | 3 | 3 | 1.0 | Lucky +2.0 | 0",
+      "Cy | 3 | 0 | 2.0 | Unlucky −2.0 | 0",
     ]
     expect tab.has_text(css(".summary"), "That's unusually lucky.")
   })
@@ -222,6 +225,8 @@ test "a minority whose ballot a host throws out before each draw is still in the
     }
 
     tab = club.cy.open_tab("/groups/{club.id}/history")
-    expect tab.has_text(css("tbody"), "Bo")
+    majority = "12 | 12 | 12.0 | 0.0 | {if is_removed { 0 } else { 12 }}"
+    expect figures(tab)
+      == ["Ann | {majority}", "Bo | 0 | 0 | 0.0 | 0.0 | 12", "Cy (you) | {majority}"]
   })
 }

@@ -184,7 +184,10 @@ fn Crowd.check_history(self, model: Model, member: Int) {
   expect listed.map(it => it.winner) == model.results.map(it => it.winner)
   standings = @clients[member].send(Server.history.voters(@group_id))
   for person, id in @ids {
-    chances = standings.first_where(it => it.id == id)?.chances else []
+    standing = standings.first_where(it => it.id == id)
+    (chances, thrown_out) = (standing?.chances else [], standing?.thrown_out else 0)
+    expect thrown_out == model.thrown_out.count(lost => lost.voter == person)
+    expect (standing is none) == (chances.is_empty() and thrown_out == 0)
     expect chances.map(it => (it.ballots, it.total, it.has_won)) == model.record_of(person)
   }
 }

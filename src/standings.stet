@@ -2,6 +2,7 @@
 import unicode
 import ../share/fairness { Chance }
 import ./round { Draw }
+import ./state { ThrownOut }
 
 pub fn chance_of(drawn: Draw, option: Str) -> Chance {
   spec hat = drawn.round.ballots
@@ -32,6 +33,16 @@ pub fn by_voter(draws: [Draw]) -> Map<Text, List<Chance>> {
   }
 
   chances
+}
+
+pub fn thrown_out_by_voter(entries: [ThrownOut]) -> Map<Text, Int> {
+  claim every voter: Text {
+    (result.get(voter) else 0) == entries.count(entry => entry.voter == voter)
+  }
+
+  var counts = Map<Text, Int>()
+  for entry in entries { counts.get_or_insert(entry.voter, 0) += 1 }
+  counts
 }
 
 // An option goes by the spelling that it was first suggested with.

@@ -6,7 +6,7 @@ import ./account { joined, signed_in }
 import ./ballots { split_vote }
 import ./draws { drawing }
 import ./groups { Club, invitation_code, new_club }
-import ./history
+import ./history { figures }
 import ./invitations
 import ./main { next_day, play }
 import ./memberships { club_with_two_hosts, leaving, own_id }
@@ -55,6 +55,17 @@ test "a removed voter's ballot is shown at once, and stays the same after a rewo
     club.ann.send(drawing(club, round_id, 2))
     bo.reload()
     expect entries(bo) == expected
+    bo.click("By member")
+    expect figures(bo) == [
+      "Ann | 1 | 1 | 1.0 | 0.0 | 0",
+      "Bo (you) | 1 | 1 | 1.0 | 0.0 | 0",
+      "Cy (left) | 0 | 0 | 0.0 | 0.0 | 1",
+    ]
+    expect bo.texts(css("select option")) == ["Ann", "Bo (you)"]  // Cy has no rounds to chart.
+
+    bo.click("By option")
+    expect figures(bo)
+      == ["Azul | 1 | 0 | 0.0 | 0.0", "Catan | 1 | 1 | 1.0 | 0.0", "Risk | 1 | 0 | 0.0 | 0.0"]
   })
 }
 
@@ -75,6 +86,9 @@ test "calling off a round throws out every ballot, the host's too, and a restart
     }
 
     tab = club.bo.open_tab("/groups/{club.id}/history")
+    expect figures(tab)
+      == ["Ann", "Bo (you)", "Cy"].map(name => Text("{name} | 0 | 0 | 0.0 | 0.0 | 1"))
+    expect not tab.is_visible("Round by round")
     expect entries(tab) == [
       "Cy | Azul | Which game? | Round called off | Ann | Mar 1, 2027",
       "Bo | Catan | Which game? | Round called off | Ann | Mar 1, 2027",
@@ -120,6 +134,7 @@ test "someone who comes back has only their first ballot thrown out of a round"
     club.cy.send(Server.ballots.cast(club.id, second, "Risk"))
     club.ann.send(calling_off(club.id, second, 1))
     tab = club.bo.open_tab("/groups/{club.id}/history")
+    expect figures(tab) == ["Bo (you) | 0 | 0 | 0.0 | 0.0 | 1", "Cy | 0 | 0 | 0.0 | 0.0 | 2"]
     expect entries(tab) == [
       "Cy | Risk | What shall we play? | Round called off | Ann | Mar 2, 2027",
       "Bo | Catan | What shall we play? | Round called off | Ann | Mar 1, 2027",

@@ -48,12 +48,15 @@ view HistoryScreen(
           standings={@voters}
           subject="Member"
           wins_label="Got their choice"
+          shows_thrown_out={true}
         />
         :options => <StandingsTable standings={@options} subject="Option" wins_label="Won"/>
         :rounds => <PastRounds group_id={group_id} rounds={@rounds}/>
         :thrown_out => <ThrownOutTable ballots={@thrown_out}/>
       }
-      if @by is :members and not @rounds.is_empty() { <LuckChart voters={@voters}/> }
+      if @by is :members and not @rounds.is_empty() {
+        <LuckChart voters={@voters.filter(voter => not voter.chances.is_empty())}/>
+      }
     </tabs.Panel>
   }
 }

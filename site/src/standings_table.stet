@@ -5,11 +5,16 @@ import extra/data_table
 import ../../share/fairness { Score }
 import ../../src/history { Standing }
 
-data Line { id: Text, name: Text, score: Score, difference: F64 }
+data Line { id: Text, name: Text, score: Score, difference: F64, thrown_out: Int }
 
 Line is fields.Fields
 
-pub view StandingsTable(standings: List<Standing>, subject: Str, wins_label: Str) {
+pub view StandingsTable(
+  standings: List<Standing>,
+  subject: Str,
+  wins_label: Str,
+  shows_thrown_out: Bool = false,
+) {
   live lines = standings.map(to_line)
   live scale = @lines.map(line => max(line.score.wins, line.score.most_usual)).max() else 0
   live columns = [
@@ -19,6 +24,7 @@ pub view StandingsTable(standings: List<Standing>, subject: Str, wins_label: Str
     data_table.column("score.expected", "The odds said", numeric: true),
     data_table.column("gauge", "Compared", sortable: false, has_data: false),
     data_table.column("difference", "Luck", numeric: true),
+    data_table.column("thrown_out", "Thrown out", hidden: not shows_thrown_out, numeric: true),
   ]
   live table = data_table.table(@lines, line => line.id, @columns, default_sort: "-score.wins")
 
@@ -42,7 +48,13 @@ pub view StandingsTable(standings: List<Standing>, subject: Str, wins_label: Str
 
 fn to_line(standing: Standing) -> Line {
   score = fairness.final_score(standing.chances)
-  Line { id: standing.id, name: standing.name, score, difference: score.difference() }
+  Line {
+    id: standing.id,
+    name: standing.name,
+    score,
+    difference: score.difference(),
+    thrown_out: standing.thrown_out,
+  }
 }
 
 // `scale` is the number of wins that fills it.
