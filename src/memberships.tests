@@ -2,9 +2,11 @@ import calls { Edit, ExportCall }
 import tasks
 import test_tabs { css }
 import server/scenarios { TestClient, becomes_true, wait }
+import ./account { signed_in }
 import ./ballots { split_vote }
 import ./groups { Club, invitation_code, new_club }
 import ./main { play }
+import ./people
 import ./rounds { current_round }
 
 pub fn own_id(member: TestClient, group_id: Str) -> Text {
@@ -116,5 +118,16 @@ test "someone who becomes the last member while they're confirming is warned bef
     expect tab.has_text(css("dialog"), "nobody will be able to open it again")
     tab.click("Leave")
     expect club.ann.send(Server.groups.mine()).is_empty()
+  })
+}
+
+test "a host can't leave or step down while the only other host is disabled" with scenarios {
+  play(() => {
+    club = club_with_two_hosts()
+    signed_in("admin").send(Server.people.set_disabled(own_id(club.bo, club.id), true))
+    stepping_down = Server.memberships.set_role(club.id, own_id(club.ann, club.id), :member)
+    for call in [leaving(club.id), stepping_down] {
+      expect club.ann.send(call) fails e and e.message.ends_with("Make someone else a host first.")
+    }
   })
 }
