@@ -1,5 +1,6 @@
 // The rules about groups and their members, which `State.rules` holds every change to. Each
 // compares the State before a change with the State after it. `actor` is whoever made the change.
+import server/members { Members }
 import server/private_rows { Private }
 import ./state { State }
 
@@ -50,5 +51,14 @@ pub fn groups_keep_a_host(before: State, after: State) -> Bool {
   after.memberships.all_changes(before.memberships, (key, _, _) => {
     (group_id, _) = key
     after.host_count(group_id) > 0 or after.member_count(group_id) == 0
+  })
+}
+
+// Staff may disable a group's last host, so this asks nothing of a change that keeps every host.
+pub fn lost_hosts_leave_a_working_one(before: State, after: State, accounts: Members) -> Bool {
+  after.memberships.all_changes(before.memberships, (key, old_role, new_role) => {
+    (group_id, _) = key
+    if old_role != some(:host) or new_role == some(:host) { return true }
+    after.has_working_host(group_id, accounts) or after.member_count(group_id) == 0
   })
 }

@@ -1,7 +1,8 @@
 import server/private_rows { Private }
+import server/saved_state
 import ./allowance_rules { today_with }
 import ./roles { Role }
-import ./state { Group, is_allowed, sample_state }
+import ./state { Group, database, is_allowed, sample_state }
 
 // These two change "games" as the mutations do, but with none of their checks.
 fn join(edit db: State, person_id: Str, code: Text, role: state.GroupRole = :member) {
@@ -76,4 +77,27 @@ test "removing someone replaces the invitation code" {
 test "a group that has members has a host" {
   expect not is_allowed("ann", db => db.memberships.put(("games", "ann"), :member))
   expect not is_allowed("ann", db => db.memberships.remove(("games", "ann")))
+}
+
+type Account = working | disabled | missing
+
+test "a host only goes, or steps down, if another can sign in" {
+  (account, is_leaving) = (each(Account.all), each(true, false))
+  var tx = saved_state.fake_tx("ann", Moment.epoch()), before = sample_state()
+  id = members.add_account(edit tx, "dinah", members.no_password(), database).id
+  if account is :disabled {
+    members.disable(edit tx, id, members.allowed_by_app(), database)
+  }
+
+  before.memberships.put(("games", if account is :missing { "bo" } else { id }), :host)
+
+  var after = copy before
+  if is_leaving {
+    after.memberships.remove(("games", "ann"))
+  } else {
+    after.memberships.put(("games", "ann"), :member)
+  }
+
+  saved_state.run_rules(before, after, edit tx)
+  expect (tx.broken_rule is none) == (account is :working)
 }

@@ -150,6 +150,12 @@ pub State is saved_state.Stored {
     )
     proved require kept_a_host
 
+    kept_a_working_host = tx.keeps_rule(
+      "a group that loses a host, and still has members, has a host who can sign in",
+      group_rules.lost_hosts_leave_a_working_one(before, after, tx.members),
+    )
+    proved require kept_a_working_host
+
     kept_rounds = tx.keeps_rule(
       "only a member changes a round, and only a host opens, rewords or ends one",
       round_rules.only_hosts_run_rounds(before, after, tx.user_id),
@@ -242,6 +248,16 @@ pub fn State.member_count(self, group_id: Str) -> Int { @memberships.count_under
 
 pub fn State.host_count(self, group_id: Str) -> Int {
   @memberships.count_by(it => it.hosted_group, group_id)
+}
+
+// Whether one of the group's hosts can sign in.
+pub fn State.has_working_host(self, group_id: Str, accounts: members.Members) -> Bool {
+  claim result == any person_id: Text {
+    @is_host(group_id, person_id) and accounts.get(person_id) is some(found) and not found.disabled
+  }
+
+  hosts = @memberships.all_with_key(it => it.hosted_group, group_id).keys()
+  hosts.any(((_, person_id)) => accounts.get(person_id)?.disabled == false)
 }
 
 pub fn State.starts_on(self, person_id: Str, day: time.Date) -> Int {

@@ -87,11 +87,13 @@ test "a ballot that's still in the hat, was drawn or left with its voter isn't t
   })
 
   var start = sample_state()
+  for other in ["ann", "cy"] { start.memberships.remove(("games", other)) }
   start.memberships.put(("games", "bo"), :host)
-  expect not is_allowed("bo", start: start, db => {
+  is_recorded = each(true, false)
+  expect is_recorded != is_allowed("bo", start: start, db => {
     db.memberships.remove(("games", "bo"))
     take_back_bos_ballot(edit db)
-    save(edit db, ThrownOut { ..entry, host: "bo" })
+    if is_recorded { save(edit db, ThrownOut { ..entry, host: "bo" }) }
   })
 }
 
