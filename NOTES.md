@@ -29,6 +29,8 @@ A ballot is thrown out when a host calls off its round, even if it's their own, 
 ### Groups
 - Only a host opens, rewords or calls off a round, renames the group, replaces its link, gives a role or removes someone.
 - A group that has members always has a host.
+- No host, by leaving or stepping down, leaves members without a host who can sign in. They're told to make someone else a host first.
+- Disabling an account is never refused because of a group. The person keeps their place, role and ballot, since the site's staff must not sway a draw.
 - People only join a group themselves, by founding it or by giving its current invitation code.
 
 ### Room on the server
@@ -45,7 +47,8 @@ A ballot is thrown out when a host calls off its round, even if it's their own, 
 
 ## Other rules that a user would notice
 - Each group has its own hosts. Whoever starts it is the first, and can make others hosts.
-- Nobody takes over from a sole host who disappears or is disabled.
+- Nobody takes over from a sole host who disappears or is disabled. Members can still join and leave that group.
+- A disabled person still counts as a member, so a host who is left with only such members has to remove them before leaving.
 - An invitation link can be used any number of times until it's replaced, even for a second account or to come back after leaving.
 - Members may share a name.
 - A group has one round open at a time, and sees its members' ballots from the start.

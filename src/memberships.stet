@@ -2,6 +2,7 @@
 import calls
 import calls { Seen }
 import server/backend { Tx, User }
+import server/members { Members }
 import ./access
 import ./access { Viewer }
 import ./account
@@ -27,14 +28,16 @@ export query list(user: User, db: State, group_id: Text) -> List<Member> {
 export mutation set_role(
   user: User,
   edit db: State,
+  edit tx: Tx,
   group_id: Text,
   person_id: Text,
   role: GroupRole,
 ) {
   access.viewer(db, user, group_id).permit(:give_roles)
   if not db.is_member(group_id, person_id) { fail calls.not_found("They aren't in the group.") }
+  was_host = db.is_host(group_id, person_id)
   db.memberships.put((group_id, person_id), role)
-  check_has_host(db, group_id)
+  check_has_host(db, tx.members, group_id, was_host)
 }
 
 export mutation remove(user: User, edit db: State, edit tx: Tx, group_id: Text, person_id: Text) {
@@ -51,18 +54,24 @@ export mutation remove(user: User, edit db: State, edit tx: Tx, group_id: Text, 
     thrown_out.record(edit db, host, round, person_id, :removed, tx.now)
   }
 
-  take_out(edit db, host, person_id)
+  take_out(edit db, tx.members, host, person_id)
 }
 
 // What someone was told when they chose to leave.
 pub data Departure { closes_group: Bool }
 
-export mutation leave(user: User, edit db: State, group_id: Text, seen: Seen<Departure>) {
+export mutation leave(
+  user: User,
+  edit db: State,
+  edit tx: Tx,
+  group_id: Text,
+  seen: Seen<Departure>,
+) {
   claim if succeeds { not db.is_member(group_id, user.id) }
   claim if succeeds { seen.value.closes_group == (db.member_count(group_id) == 0) }
 
   viewer = access.viewer(db, user, group_id)
-  take_out(edit db, viewer, user.id)
+  take_out(edit db, tx.members, viewer, user.id)
   seen.check_unchanged(
     Departure { closes_group: db.member_count(group_id) == 0 },
     message: "The group's members have just changed, so you haven't left. Check them, and try again.",
@@ -70,7 +79,7 @@ export mutation leave(user: User, edit db: State, group_id: Text, seen: Seen<Dep
 }
 
 // Ends someone's membership, and takes their ballot out of the open round.
-fn take_out(edit db: State, viewer: Viewer, person_id: Str) {
+fn take_out(edit db: State, accounts: Members, viewer: Viewer, person_id: Str) {
   claim not db.is_member(viewer.group_id, person_id)
 
   // The proofs of `State.rules` go by these claims, so a new rule about rounds may need one more.
@@ -89,9 +98,10 @@ fn take_out(edit db: State, viewer: Viewer, person_id: Str) {
     }
   }
 
+  was_host = db.is_host(viewer.group_id, person_id)
   db.memberships.remove((viewer.group_id, person_id))
   db.codes_given.remove((viewer.group_id, person_id))
-  check_has_host(db, viewer.group_id)
+  check_has_host(db, accounts, viewer.group_id, was_host)
   var round = access.open_round(db, viewer) else return
   spec was = round
   round.take_back(person_id)
@@ -100,9 +110,12 @@ fn take_out(edit db: State, viewer: Viewer, person_id: Str) {
   db.put_round(viewer.group_id, round)
 }
 
-// Call this after the change, which is undone if it fails.
-fn check_has_host(db: State, group_id: Str) {
-  if db.host_count(group_id) == 0 and db.member_count(group_id) > 0 {
-    fail calls.invalid("The group needs a host. Make someone else a host first.")
+// Call this after changing someone's membership, which is undone if it fails. An ordinary member
+// may leave even though every host is disabled.
+fn check_has_host(db: State, accounts: Members, group_id: Str, was_host: Bool) {
+  lacks_host =
+    db.host_count(group_id) == 0 or (was_host and not db.has_working_host(group_id, accounts))
+  if lacks_host and db.member_count(group_id) > 0 {
+    fail calls.invalid("The group needs a host who can sign in. Make someone else a host first.")
   }
 }

@@ -126,8 +126,41 @@ test "a host can't leave or step down while the only other host is disabled" wit
     club = club_with_two_hosts()
     signed_in("admin").send(Server.people.set_disabled(own_id(club.bo, club.id), true))
     stepping_down = Server.memberships.set_role(club.id, own_id(club.ann, club.id), :member)
-    for call in [leaving(club.id), stepping_down] {
+    removing_herself = Server.memberships.remove(club.id, own_id(club.ann, club.id))
+    for call in [leaving(club.id), stepping_down, removing_herself] {
       expect club.ann.send(call) fails e and e.message.ends_with("Make someone else a host first.")
     }
+  })
+}
+
+test "a member may leave though the only host is disabled, but a host can't leave just a disabled one"
+    with scenarios {
+  play(() => {
+    (club, admin) = (club_with_two_hosts(), signed_in("admin"))
+    ann_id = own_id(club.ann, club.id)
+    for id in [copy ann_id, own_id(club.bo, club.id)] {
+      admin.send(Server.people.set_disabled(id, true))
+    }
+
+    club.cy.send(leaving(club.id))
+    admin.send(Server.people.set_disabled(ann_id, false))
+    expect signed_in("Ann").send(leaving(club.id)) fails e and e.message.contains("needs a host")
+  })
+}
+
+test "of two working hosts who go at once, one has to stay, though there's a disabled third"
+    with scenarios {
+  play(() => {
+    club = club_with_two_hosts()
+    cy_id = own_id(club.cy, club.id)
+    club.ann.send(Server.memberships.set_role(club.id, cy_id, :host))
+    signed_in("admin").send(Server.people.set_disabled(cy_id, true))
+    stepping_down = Server.memberships.set_role(club.id, own_id(club.bo, club.id), :member)
+    _ = simulate(only: [], () => tasks.map_index(2, i => {
+      if i == 0 { club.ann.post_call(leaving(club.id)) } else { club.bo.post_call(stepping_down) }
+    }))
+
+    everyone = club.bo.send(Server.memberships.list(club.id))
+    expect everyone.count(member => member.is_host and member.id != cy_id) == 1
   })
 }

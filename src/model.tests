@@ -3,6 +3,7 @@
 import calls { Seen }
 import random
 import server/scenarios { TestClient, kill, start }
+import ./account { signed_in }
 import ./ballots
 import ./draws
 import ./groups { fill_club, invitation_code, new_club }
@@ -11,6 +12,7 @@ import ./invitations
 import ./main { play }
 import ./memberships { leaving, own_id }
 import ./options
+import ./people
 import ./rounds { CarryOver, calling_off }
 import ./tally { HatCount }
 
@@ -27,6 +29,7 @@ type Step =
   | cast(Text)
   | take_back
   | draw
+  | set_disabled(Bool)  // An admin does this to the actor.
 
 // ## The model
 
@@ -36,6 +39,7 @@ data Lost { round: Int, voter: Int, choice: Text, host: Int, reason: Reason }
 
 data Model {
   members: Map<Int, Bool>,  // whether each is a host
+  disabled: Set<Int> = Set(),
   hat: Hat? = none,
   results: List<Result> = [],
   rounds_opened: Int = 0,
@@ -45,6 +49,12 @@ data Model {
 // Returns none if the step should be refused. The winner of a draw is left for the server to say.
 fn Model.after(self, actor: Int, step: Step) -> Model? {
   var next = copy self
+  if step is :set_disabled(is_disabled) {
+    _ = if is_disabled { next.disabled.add(actor) } else { next.disabled.swap_remove(actor) }
+    return next
+  }
+
+  if @disabled.has(actor) { return none }
   if step is :join(has_current_code) {
     if not has_current_code or @members.is_empty() { return none }
     if not @members.has(actor) { next.members[actor] = false }
@@ -74,8 +84,14 @@ fn Model.after(self, actor: Int, step: Step) -> Model? {
     else => next.hat = try (try @hat).after(actor, is_host, step)
   }
 
-  if next.members.is_empty() or next.members.values().has(true) { next } else { none }
+  if is_host and not next.members.is_empty() and next.working_host() is none { none } else { next }
 }
+
+fn Model.working_members(self) -> List<Int> {
+  @members.keys().filter(person => not @disabled.has(person))
+}
+
+fn Model.working_host(self) -> Int? { @working_members().first_where(person => @members[person]) }
 
 fn Hat.after(self, actor: Int, is_host: Bool, step: Step) -> Hat? {
   var next = copy self
@@ -128,6 +144,7 @@ fn Model.record_of(self, person: Int) -> List<(Int, Int, Bool)> {
 // `round_id` is the last round that was opened, even if it's over.
 data Crowd {
   group_id: Text,
+  admin: TestClient,
   clients: List<TestClient>,
   ids: List<Text>,
   code: Text,
@@ -153,9 +170,11 @@ fn Crowd.is_accepted(self, actor: Int, step: Step, model: Model) -> Bool {
     :cast(name) => Server.ballots.cast(group_id, round_id, name)
     :take_back => Server.ballots.take_back(group_id, round_id)
     :draw => Server.draws.draw(group_id, Seen.of(HatCount { round_id, ballots }))
+    :set_disabled(is_disabled) => Server.people.set_disabled(@ids[actor], is_disabled)
   }
 
-  status = @clients[actor].post_call(call).status()
+  sender = if step is :set_disabled(_) { @admin } else { @clients[actor] }
+  status = sender.post_call(call).status()
   expect status < 500  // which a broken rule would give
   status == 200
 }
@@ -210,7 +229,7 @@ fn random_turn(edit rng: random.Rng, host: Int) -> (Int, Step) {
   (anyone, person) = (rng.below(7), rng.below(7))
   likely_host = if rng.below(3) > 0 { host } else { anyone }
   game = Text(["Catan", "Azul", "Risk"][rng.below(3)])
-  match rng.below(40) {
+  match rng.below(44) {
     0..=4 => (anyone, :join(rng.below(4) > 0))
     5 => (anyone, :leave)
     6 => (likely_host, :remove(person))
@@ -221,6 +240,8 @@ fn random_turn(edit rng: random.Rng, host: Int) -> (Int, Step) {
     20 | 21 => (anyone, :withdraw(game))
     22 => (anyone, :take_back)
     23 | 24 => (likely_host, :draw)
+    25 => (anyone, :set_disabled(true))
+    26..=28 => (likely_host, :set_disabled(false))
     else => (anyone, :cast(game))
   }
 }
@@ -231,7 +252,14 @@ test "the server accepts and shows just what the model does" (seed: u32) with sc
     club = new_club()
     clients = fill_club(club)
     ids = clients.map(client => own_id(client, club.id))
-    var crowd = Crowd { group_id: club.id, clients, ids, code: invitation_code(club.ann, club.id) }
+    var crowd = Crowd {
+      group_id: club.id,
+      admin: signed_in("admin"),
+      clients,
+      ids,
+      code: invitation_code(club.ann, club.id),
+    }
+
     var model = Model { members: Map() }, rng = random.new(seed), host = 0
     for person in 0..7 { model.members[person] = person == host }
 
@@ -246,11 +274,15 @@ test "the server accepts and shows just what the model does" (seed: u32) with sc
       expect crowd.is_accepted(actor, step, model) == (next is not none)
       if next is some(changed) {
         model = copy changed
-        host = model.members.keys().first_where(person => model.members[person]) else return
+        if model.members.is_empty() { return }
+        host = model.working_host() else host
+        if step is :set_disabled(false) { crowd.clients[actor] = signed_in(names[actor]) }
         crowd.catch_up(edit model, host, step)
       }
 
-      watcher = model.members.keys()[rng.below(model.members.size)]
+      watchers = model.working_members()
+      if watchers.is_empty() { continue }
+      watcher = watchers[rng.below(watchers.size)]
       crowd.check_hat(model, watcher)
       crowd.check_history(model, watcher)
       crowd.check_thrown_out(model, watcher)
