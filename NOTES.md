@@ -41,7 +41,7 @@ A ballot is thrown out when a host calls off its round, even if it's their own, 
 |-|-|-|
 | A visitor | The sign-in screen | Creates an account, or signs in |
 | Anyone signed in | Their own groups, and the name and size of a group whose link they hold | Starts a group, or joins one by its link |
-| A member | The group's members, options, ballots, odds, results and history, with its thrown-out ballots | Suggests options, withdraws their own, casts, moves or takes back their ballot, and leaves |
+| A member | The group's members, and which are disabled, and its options, ballots, odds, results and history, with its thrown-out ballots | Suggests options, withdraws their own, casts, moves or takes back their ballot, and leaves |
 | A host | The same, and the invitation link | The same, and runs the rounds and the group |
 | The site's staff and admins | Each account's name and email address, and nothing of a group that they aren't in | Invite and disable accounts |
 

@@ -131,6 +131,8 @@ fn run_a_group(host: TestClient, name: Str) -> Text {
   host.send(Server.draws.draw(id, Seen.of(HatCount { round_id, ballots: 1 })))
   host.send(calling_off(id, open_and_vote(host, name, id), 1))
   _ = open_and_vote(host, name, id)
+  absent_id = own_id(new_member(host, id, "absent-{name}"), id)
+  signed_in("admin").send(Server.people.set_disabled(absent_id, true))
   id
 }
 

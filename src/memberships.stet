@@ -1,14 +1,14 @@
 // Who is in a group, in what role, and how they leave it.
 import calls
 import calls { Seen }
-import server/backend { Tx, User }
+import server/backend { Request, Tx, User }
 import server/members { Members }
 import ./access
 import ./access { Viewer }
 import ./account
 import ./invitations
 import ./round_rules
-import ./state { State }
+import ./state { database, State }
 import ./thrown_out
 
 pub type GroupRole = state.GroupRole
@@ -23,6 +23,18 @@ export query list(user: User, db: State, group_id: Text) -> List<Member> {
     is_host: db.is_host(group_id, id),
     is_me: id == viewer.id,
   })
+}
+
+// Returns the ids of the members whose accounts are disabled. A query that reads accounts can't
+// take `db`, so pages follow it only every 2 seconds. That's why it isn't part of `list`.
+export query disabled(user: User, request: Request, group_id: Text) -> List<Text> {
+  accounts = database.members()
+  database.read(request, db => disabled_in(user, db, accounts, group_id))
+}
+
+pub fn disabled_in(user: User, db: State, accounts: Members, group_id: Str) -> List<Text> {
+  ids = access.member_ids(db, access.viewer(db, user, group_id))
+  ids.filter(id => accounts.get(id)?.disabled == true)
 }
 
 export mutation set_role(

@@ -4,8 +4,10 @@ import test_tabs { css }
 import server/scenarios { TestClient, becomes_true, wait }
 import ./account { signed_in }
 import ./ballots { split_vote }
+import ./draws { drawing }
 import ./groups { Club, invitation_code, new_club }
 import ./main { play }
+import ./options { round_of_games }
 import ./people
 import ./rounds { current_round }
 
@@ -162,5 +164,49 @@ test "of two working hosts who go at once, one has to stay, though there's a dis
 
     everyone = club.bo.send(Server.memberships.list(club.id))
     expect everyone.count(member => member.is_host and member.id != cy_id) == 1
+  })
+}
+
+test "a disabled host is marked, isn't someone to hand over to, and keeps a ballot that can win"
+    with scenarios, test_tabs {
+  play(() => {
+    club = club_with_two_hosts()
+    round_id = round_of_games(club)
+    club.bo.send(Server.ballots.cast(club.id, round_id, "Azul"))
+    signed_in("admin").send(Server.people.set_disabled(own_id(club.bo, club.id), true))
+    cy = club.cy.open_tab("/groups/{club.id}/members")
+    expect cy.texts(css(".member")) == ["Ann Host", "Bo Host Disabled", "Cy (you)"]
+
+    ann = club.ann.open_tab("/groups/{club.id}/members")
+    for clicks in [["Leave the group", "Leave"], ["Manage Ann", "Make an ordinary member"]] {
+      for label in clicks { ann.click(label) }
+      expect ann.has_text(css("body"), "Make someone else a host first.")
+      ann.reload()
+    }
+
+    for label in ["Manage Cy", "Make a host", "Leave the group", "Leave"] { ann.click(label) }
+    expect ann.address() == "/"
+    club.cy.send(drawing(club, round_id, 1))
+    expect club.cy.send(Server.draws.latest(club.id))?.winner == "Azul"
+  })
+}
+
+test "an account that's enabled counts again, and even a group's only host can be disabled"
+    with scenarios, test_tabs {
+  play(() => {
+    (club, admin) = (club_with_two_hosts(), signed_in("admin"))
+    bo_id = own_id(club.bo, club.id)
+    admin.send(Server.people.set_disabled(bo_id, true))
+    cy = club.cy.open_tab("/groups/{club.id}/members")
+    admin.send(Server.people.set_disabled(bo_id, false))
+    expect becomes_true(3s, () => cy.texts(css(".member")) == ["Ann Host", "Bo Host", "Cy (you)"])
+
+    club.ann.send(Server.memberships.set_role(club.id, own_id(club.ann, club.id), :member))
+    admin.send(Server.people.set_disabled(bo_id, true))
+    expect becomes_true(
+      3s,
+      () => cy.texts(css(".member")) == ["Ann", "Bo Host Disabled", "Cy (you)"],
+    )
+    expect admin.send(Server.memberships.disabled(club.id)) fails e and e.kind is :not_found
   })
 }

@@ -1,6 +1,7 @@
 // Proves what the queries about a group keep from those who may not know it. Nothing calls this
 // code, but main.stet imports it, so `stet prove` proves it.
 import server/backend { User }
+import server/members { Members }
 import ./draws { Outcome }
 import ./groups { GroupSummary }
 import ./history { PastRound, Standing, ThrownOutBallot }
@@ -14,6 +15,7 @@ import ./tally { Tally }
 pub type Query =
   | summary
   | members
+  | disabled_members(accounts: Members)
   | invitation_code
   | open_round
   | latest_result
@@ -26,6 +28,7 @@ pub type Query =
 type Reply =
   | summary(GroupSummary)
   | members(List<Member>)
+  | ids(List<Text>)
   | code(Text?)
   | tally(Tally?)
   | outcome(Outcome?)
@@ -45,6 +48,7 @@ fn ask(user: User, db: State, group_id: Text, query: Query) -> Reply {
   match query {
     :summary => :summary(groups.one(user, db, group_id))
     :members => :members(memberships.list(user, db, group_id))
+    :disabled_members(accounts) => :ids(memberships.disabled_in(user, db, accounts, group_id))
     :invitation_code => :code(invitations.current_code(user, db, group_id))
     :open_round => :tally(rounds.current(user, db, group_id))
     :latest_result => :outcome(draws.latest(user, db, group_id))

@@ -6,13 +6,14 @@ import widgets/menus
 import ../../src/groups { GroupSummary }
 import ../../src/memberships { Member }
 
-pub view MemberRow(group: GroupSummary, member: Member) {
+pub view MemberRow(group: GroupSummary, member: Member, is_disabled: Bool) {
   <li>
     <Avatar name={member.name}/>
     <p class="member">
       {member.name}
       if member.is_me { <span class="muted">" (you)"</span> }
       if member.is_host { " " <span class="badge primary">"Host"</span> }
+      if is_disabled { " " <span class="badge warning">"Disabled"</span> }
     </p>
     if group.is_host { <MemberMenu group_id={group.id} member={member}/> }
   </li>

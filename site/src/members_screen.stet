@@ -11,6 +11,7 @@ import ./member_row { MemberRow }
 view MembersScreen(group_id: Text) at "/groups/{group_id}/members" in GroupLayout {
   live group = await Server.groups.one(group_id)
   live members = await Server.memberships.list(group_id)
+  live disabled_ids = await Server.memberships.disabled(group_id)
   live code = await Server.invitations.current_code(group_id)
 
   <title>"Members"</title>
@@ -18,7 +19,7 @@ view MembersScreen(group_id: Text) at "/groups/{group_id}/members" in GroupLayou
   <div class="columns">
     <ul class="list">
       for member in @members.sorted_by(it => unicode.lower(it.name)) {
-        <MemberRow group={@group} member={member}/>
+        <MemberRow group={@group} member={member} is_disabled={@disabled_ids.has(member.id)}/>
       }
     </ul>
     <div class="stack">
