@@ -47,3 +47,20 @@ test "only a host can withdraw someone else's option" with scenarios {
     expect current_round(club).options.is_empty()
   })
 }
+
+test "an option isn't new for having other white space between its words" with scenarios {
+  play(() => {
+    club = new_club()
+    round_id = new_round(club)
+    club.ann.send(Server.options.suggest(club.id, round_id, "Ticket to Ride"))
+    for gap in ["  ", "\t", "\u{a0}"] {
+      expect club.bo.send(Server.options.suggest(club.id, round_id, "Ticket{gap}to Ride")) fails e
+        and e.message == "“Ticket to Ride” has already been suggested."
+    }
+
+    club.bo.send(Server.options.suggest(club.id, round_id, "Lost   Cities"))
+    club.bo.send(Server.options.suggest(club.id, round_id, "LostCities"))
+    expect current_round(club).options.map(option => option.name)
+      == ["Ticket to Ride", "Lost Cities", "LostCities"]
+  })
+}
