@@ -1,7 +1,9 @@
+import random
 import test_tabs { css }
 import server/scenarios { becomes_true }
 import ./groups { Club, new_club }
 import ./main { play }
+import ./round { Round }
 import ./rounds { current_round, new_round }
 
 // Opens a round in which Ann has suggested Catan, Azul and Risk, and returns its id.
@@ -63,4 +65,44 @@ test "an option isn't new for having other white space between its words" with s
     expect current_round(club).options.map(option => option.name)
       == ["Ticket to Ride", "Lost Cities", "LostCities"]
   })
+}
+
+// Each of Unicode's White_Space characters.
+const spaces: List<Text> = [
+  "\t", "\n", "\u{b}", "\u{c}", "\r", " ", "\u{85}", "\u{a0}", "\u{1680}", "\u{2000}", "\u{2001}",
+  "\u{2002}", "\u{2003}", "\u{2004}", "\u{2005}", "\u{2006}", "\u{2007}", "\u{2008}", "\u{2009}",
+  "\u{200a}", "\u{2028}", "\u{2029}", "\u{202f}", "\u{205f}", "\u{3000}",
+]
+
+// "Ticket to Ride", with any white space between its words, and sometimes around them.
+fn typed_somehow(edit rng: random.Rng) -> Text {
+  gaps = [0, 1, 1, 0].map(fewest => {
+    List.filled_by(fewest + rng.below(3), _ => spaces[rng.below(spaces.size)]).join("")
+  })
+
+  "{gaps[0]}Ticket{gaps[1]}to{gaps[2]}Ride{gaps[3]}"
+}
+
+test "however a name is spaced, it's saved once, with single spaces" (seed: u32) with scenarios {
+  play(() => {
+    club = new_club()
+    round_id = new_round(club)
+    var rng = random.new(seed)
+    for attempt in 0..10 {
+      reply = club.bo.post_call(Server.options.suggest(club.id, round_id, typed_somehow(edit rng)))
+      expect reply.status() == if attempt == 0 { 200 } else { 400 }
+      expect current_round(club).options.map(option => option.name) == ["Ticket to Ride"]
+    }
+  })
+}
+
+test "a name that an earlier build saved with odd spacing stays, and can't be suggested again" (
+  seed: u32,
+) {
+  var rng = random.new(seed), saved = Round { id: "round", question: "Which game?" }
+  (old_name, suggestion) = (typed_somehow(edit rng), Suggestion { suggested_by: "ann", note: "" })
+  saved.options[old_name] = suggestion
+  expect saved.suggest("Ticket to Ride", suggestion) fails e and e.message.contains("already been")
+  saved.suggest("Azul", suggestion)
+  expect saved.options.keys() == [old_name, "Azul"]
 }
