@@ -52,7 +52,9 @@ A ballot is thrown out when a host calls off its round, even if it's their own, 
 - An invitation link can be used any number of times until it's replaced, even for a second account or to come back after leaving.
 - Members may share a name.
 - A group has one round open at a time, and sees its members' ballots from the start.
-- Two options in a round can't have the same name, ignoring case and any spaces around it. The history matches options across rounds in the same way.
+- A suggested name is trimmed, and each run of white space inside it becomes one ordinary space. It's refused if the round has that name, in any case or spacing.
+- Names that were saved with other spacing stay as they are, even when they're carried over.
+- The history matches options across rounds by name, ignoring case and any spaces around it.
 - A round has at most 30 options.
 - A round counts toward the day's 100 of whoever opened it, even if it's called off. Someone who has reached that can still suggest, vote and draw.
 - An option can't be renamed. It can be withdrawn by a host or by whoever suggested it, but only while it has no ballots.

@@ -11,6 +11,7 @@ It needs no settings to try. Create an account, with the code that `stet run` pr
 Before your group relies on it:
 - **One person can join with two accounts,** and so cast two ballots, since a link works until a host replaces it. Keep an eye on the Members screen.
 - **A group should have two hosts.** If its only host disappears or is disabled, nobody can draw or take over.
+- **Options can still look alike.** A name that differs only in case or white space is refused. Other look-alikes aren't caught, such as one with an invisible character or a letter from another alphabet.
 
 The site's admins and staff look after accounts, and can't see into a group that they aren't in. Staff can invite and disable members. Admins also give those roles, and can demote or disable each other.
 

@@ -1,9 +1,8 @@
 // Suggesting options in the open round, and withdrawing them.
 import calls
-import unicode
 import server/backend { User }
 import ./access
-import ./round { Note, OptionName, Suggestion }
+import ./round { Note, OptionName, Suggestion, single_spaced }
 import ./state { State }
 
 export mutation suggest(
@@ -15,7 +14,7 @@ export mutation suggest(
   note: Note = "",
 ) {
   var round = access.round_to_change(db, access.viewer(db, user, group_id), round_id)
-  round.suggest(unicode.trim(name), Suggestion { suggested_by: user.id, note })
+  round.suggest(single_spaced(name), Suggestion { suggested_by: user.id, note })
   db.put_round(group_id, round)
 }
 

@@ -46,10 +46,16 @@ pub fn Round.ballots_for(self, option: Str) -> Int {
 
 // ## Options
 
+// Trims a name, and turns each run of white space inside it into one ordinary space.
+pub fn single_spaced(name: Str) -> Text { unicode.words(name).join(" ") }
+
+// A name that an earlier build saved may not be single-spaced.
+fn option_key(name: Str) -> Text { unicode.name_key(single_spaced(name)) }
+
 // allow(slow-guard): a round has few ballots to check.
 pub fn Round.suggest(edit self, name: Str, suggestion: Suggestion) {
   claim identical(@ballots, old @ballots)
-  spec is_new = every other, _ in old @options { unicode.name_key(other) != unicode.name_key(name) }
+  spec is_new = every other, _ in old @options { option_key(other) != option_key(name) }
   claim succeeds == (is_new and (old @options).size < 30)
   claim if succeeds {
     not (old @options).has(name) and @options.get(name) == suggestion
@@ -59,8 +65,8 @@ pub fn Round.suggest(edit self, name: Str, suggestion: Suggestion) {
     other == name or @options.get(other) == (old @options).get(other)
   }
 
-  key = unicode.name_key(name)
-  if @options.keys().first_where(other => unicode.name_key(other) == key) is some(twin) {
+  key = option_key(name)
+  if @options.keys().first_where(other => option_key(other) == key) is some(twin) {
     fail calls.invalid("“{twin}” has already been suggested.", field: "name")
   }
 

@@ -32,6 +32,7 @@ pub fn only_own_options_change(before: State, after: State, actor: Str) -> Bool 
   })
 }
 
+// An earlier build may have saved names that differ only in their spacing, so this allows those.
 pub fn options_are_few_and_distinct(before: State, after: State) -> Bool {
   after.open_rounds.all_changes(before.open_rounds, (group_id, old_row, new_row) => {
     names = inside(new_row, group_id)?.options.keys() else return true

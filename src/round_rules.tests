@@ -61,6 +61,16 @@ test "a round has at most 30 options, and no two with the same name" {
   expect not may_change_round("bo", round => { round.options[" RISK"] = suggestion_by("bo") })
 }
 
+test "options that an earlier build saved with different spacing can still be carried over" {
+  var start = sample_state(), carried = Round { id: "next", question: "Which game?" }
+  start.open_rounds.remove("games")
+  for name in ["Lost Cities", "Lost  Cities"] { carried.options[name] = suggestion_by("bo") }
+  expect is_allowed("ann", start: start, db => {
+    db.put_round("games", carried)
+    db.starts.put("ann", today_with(1))
+  })
+}
+
 test "only a member casts a ballot, and only their own" {
   voter = each("bo", "cy")
   expect may_change_round(voter, round => round.cast(voter, "Risk"))
