@@ -74,3 +74,9 @@ fieldset[name=code] { display: contents }
   --expected: light-dark(#c27c00, #f4c24d);
   --usual-luck: color-mix(in srgb, var(--primary-text) 16%, transparent);
 }
+
+/* So that the history's four tabs fit on a phone. */
+@media (max-width: 28rem) {
+  [role=tablist] { gap: 0.75rem }
+  [role=tab] { font-size: 0.875rem }
+}

@@ -22,6 +22,7 @@ view HistoryScreen(
   live options = await Server.history.options(group_id)
   live rounds = await Server.history.rounds(group_id)
   live thrown_out = await Server.history.thrown_out(group_id)
+  live charted = @voters.filter(voter => not voter.chances.is_empty())
 
   <title>"History"</title>
   <hgroup>
@@ -30,7 +31,7 @@ view HistoryScreen(
       "Each round adds its odds to what's expected, so three rounds at 1 in 3 should bring one win."
     </p>
   </hgroup>
-  if @rounds.is_empty() and @thrown_out.is_empty() {
+  if @voters.is_empty() {
     <p class="empty">"Nothing has been drawn or thrown out yet."</p>
   } else {
     <tabs.Tabs
@@ -54,9 +55,7 @@ view HistoryScreen(
         :rounds => <PastRounds group_id={group_id} rounds={@rounds}/>
         :thrown_out => <ThrownOutTable ballots={@thrown_out}/>
       }
-      if @by is :members and not @rounds.is_empty() {
-        <LuckChart voters={@voters.filter(voter => not voter.chances.is_empty())}/>
-      }
+      if @by is :members and not @charted.is_empty() { <LuckChart voters={@charted}/> }
     </tabs.Panel>
   }
 }
