@@ -146,7 +146,8 @@ export query thrown_out(user: User, db: State, group_id: Text) -> List<ThrownOut
       db.has_just_these_thrown_out(group_id, entries)
         and result.size == entries.size
         and every i, entry in entries {
-          result[i].question == entry.question
+          result[i].place == entry.place
+            and result[i].question == entry.question
             and result[i].voter == account.name_of(db, entry.voter)
             and result[i].choice == entry.choice
             and result[i].host == account.name_of(db, entry.host)

@@ -82,6 +82,15 @@ export mutation leave(
   claim if succeeds { not db.is_member(group_id, user.id) }
   claim if succeeds { seen.value.closes_group == (db.member_count(group_id) == 0) }
 
+  // Disabled hosts don't trap an ordinary member in the group.
+  spec is_ordinary =
+    (old db).is_member(group_id, user.id) and not (old db).is_host(group_id, user.id)
+  claim if is_ordinary
+      and (old db).host_count(group_id) > 0
+      and (old db).member_count(group_id) > 1 {
+    succeeds != seen.value.closes_group
+  }
+
   viewer = access.viewer(db, user, group_id)
   take_out(edit db, tx.members, viewer, user.id)
   seen.check_unchanged(
@@ -103,6 +112,7 @@ fn take_out(edit db: State, accounts: Members, viewer: Viewer, person_id: Str) {
         and now.id == was.id
         and now.question == was.question
         and not now.ballots.has(person_id)
+        and (every voter, _ in was.ballots { voter == person_id or now.ballots.has(voter) })
         and identical(now.options, was.options)
         and round_rules.casts_only_own_ballot(was, now, db, viewer.group_id, viewer.id)
         and round_rules.keeps_members_ballots(was, now, db, viewer.group_id, viewer.id)

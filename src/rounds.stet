@@ -98,9 +98,6 @@ export mutation call_off(
     message: "The number of ballots has just changed, so the round wasn't called off.",
   )
 
-  for voter, _ in round.ballots {
-    thrown_out.record(edit db, host, round, voter, :called_off, tx.now)
-  }
-
+  thrown_out.record_called_off(edit db, host, round, tx.now)
   db.open_rounds.remove(group_id)
 }

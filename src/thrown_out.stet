@@ -1,8 +1,10 @@
 // Records the ballots that hosts throw out, for the history.
 import server/private_rows { Private }
 import ./access { Viewer }
+import ./group_rules { inside }
 import ./round { Round }
 import ./state { Reason, State, ThrownOut }
+import ./thrown_out_rules { describes }
 
 // Does nothing if the voter has no ballot in the round, or has already had one thrown out of it.
 pub fn record(edit db: State, host: Viewer, round: Round, voter: Str, reason: Reason, now: Moment) {
@@ -19,4 +21,24 @@ pub fn record(edit db: State, host: Viewer, round: Round, voter: Str, reason: Re
   }
 
   db.thrown_out.insert((host.group_id, round.id, voter), Private(host.group_id, entry))
+}
+
+pub fn record_called_off(edit db: State, host: Viewer, round: Round, now: Moment) {
+  spec earlier = db.thrown_out
+  for voter, _ in round.ballots {
+    // Each voter so far has an entry, and each new entry is true.
+    invariant every other, _ in round.ballots {
+      _rest.has(other) or db.thrown_out.has((host.group_id, round.id, other))
+    }
+
+    invariant every key: (Text, Text, Text) {
+      identical(db.thrown_out.row(key), earlier.row(key))
+        or (inside(db.thrown_out.row(key), host.group_id) is some(entry)
+          and key == (host.group_id, round.id, entry.voter)
+          and entry.reason is :called_off
+          and describes(entry, round, host.id, now))
+    }
+
+    record(edit db, host, round, voter, :called_off, now)
+  }
 }

@@ -1,7 +1,8 @@
 // The rules about ballots that hosts throw out, which `State.rules` holds every change to. `actor`
 // is whoever made the change.
 import ./group_rules { inside }
-import ./state { State }
+import ./round { Round }
+import ./state { State, ThrownOut }
 
 // This names the ways that a ballot may go unrecorded, so any new way to lose one needs an entry.
 pub fn no_ballot_vanishes(before: State, after: State, actor: Str) -> Bool {
@@ -32,13 +33,18 @@ pub fn entries_are_true(before: State, after: State, actor: Str, time: Moment) -
 
     has_happened
       and was.id == round_id
-      and entry.question == was.question
       and entry.voter == voter
-      and was.ballots.get(voter) == entry.choice
-      and entry.host == actor
       and before.is_host(group_id, actor)
-      and entry.thrown_at == time
+      and describes(entry, was, actor, time)
   })
+}
+
+// Whether the entry is for a ballot that's in the round, and has that host and time.
+pub fn describes(entry: ThrownOut, round: Round, host: Str, time: Moment) -> Bool {
+  entry.question == round.question
+    and round.ballots.get(entry.voter) == entry.choice
+    and entry.host == host
+    and entry.thrown_at == time
 }
 
 fn is_newly_drawn(before: State, after: State, group_id: Str, round_id: Str) -> Bool {
