@@ -1,7 +1,10 @@
 # Notes
 
 ## Open questions
-There are none.
+Each has the answer that the app gives today.
+
+- **Should the history show someone who was kept from voting at all?** It doesn't. A host who removes them, or draws, before they've voted throws out no ballot, and so leaves no entry. Every removal could be recorded.
+- **Should a thrown-out entry keep the names as they then stood?** It shows the voter and the host by their current names, as results do. So a host who takes another member's name can blur who did it. The entry could save the names too.
 
 ## Rules that always hold
 ### The draw
@@ -67,7 +70,7 @@ A ballot is thrown out when a host calls off its round, even if it's their own, 
 - The last member may leave, which closes the group for good. They're always warned first, even if they became the last while confirming. Closing isn't deleting: its results stay saved, though nobody can see them.
 - You got your choice if the option that you voted for won, whoever's ballot was drawn. A round that you didn't vote in doesn't count for you or against you.
 - The history lists everyone who has voted in a drawn round or had a ballot thrown out, under their current name. It calls them lucky or unlucky only if chance would do that well, or that badly, at most one time in twenty.
-- The history's "Thrown out" lists such ballots at once, newest first, even if nothing has been drawn. Each has the date, the question as it then stood, the voter, their choice, the host, and whether the round was called off or the voter removed. People go by their current names there too.
+- The history's "Thrown out" lists such ballots at once, newest first, even if nothing has been drawn. Each has the date, the question as it then stood, the voter, their choice, the host, and whether the round was called off or the voter removed.
 - "By member" counts each person's thrown-out ballots. They add nothing to anyone's rounds, wins, expected wins or luck, nor to "By option". The chart leaves out people who have no drawn rounds.
 - The confirmations for calling off a round and for removing someone say that the history will show any ballot thrown out.
 - Odds are shown as whole percentages, and as 0% or 100% only when that's exact.

@@ -1,6 +1,6 @@
 # Every Vote a Chance
 
-A picker for a group that keeps having to choose a game, a walk or a film. Members suggest options and each put one ballot in the hat, watching the odds change as the others vote. A host draws one ballot at random, and it decides, so a minority gets its way about as often as its numbers deserve. The history sets how often each member got their choice beside how often the odds said they should have.
+A picker for a group that keeps having to choose a game, a walk or a film. Members suggest options and each put one ballot in the hat, watching the odds change as the others vote. A host draws one ballot at random, and it decides, so a minority gets its way about as often as its numbers deserve. The history sets how often each member got their choice beside how often the odds said they should have, and lists the ballots that hosts have thrown out by calling off a round or removing a voter.
 
     stet run --watch    # serves it at http://127.0.0.1:8081, and needs Node 22.15 or later
     stet test           # runs the tests
@@ -28,7 +28,10 @@ That the numbers are equally likely rests on Stet's `Random.below`. The compiler
 - Only a host draws. The result holds the round just as it stood, and closes it.
 - Only members cast ballots, and only their own. While a round is open, nobody takes out another member's. Someone who leaves takes theirs with them. Ballots are kept by voter, so nobody can have two.
 - Once a round is open, nobody suggests an option in someone else's name or rewrites someone else's, and only a host withdraws someone else's.
-- Only a host opens, rewords or calls off a round, changes the group's name or link, gives a role in it or removes someone else. A group that has members keeps a host, though that host's account may be disabled.
+- Only a host opens, rewords or calls off a round, changes the group's name or link, gives a role in it or removes someone else.
+- A group that has members keeps a host. When a host leaves, steps down or is removed, any members who remain have a host who can sign in. Staff may still disable that host afterward.
+- A ballot only leaves the hat unrecorded if its round is drawn, or if its voter takes it back or leaves. Otherwise there's a thrown-out entry for that voter and that round.
+- An entry is only saved as a host calls off that ballot's round or removes its voter, and has the true time, question, choice, host and reason. It's never changed or deleted, and a person has at most one for each round.
 - People only join a group themselves, by founding it or by giving its current code.
 - Whatever a change adds to the number of groups and rounds is counted against whoever made it, and nobody's count passes 100 in a day.
 
@@ -38,38 +41,41 @@ These take the word of Stet's store that changes are saved whole, and one at a t
 - A member's vote for an option of the open round is accepted, and puts that ballot in the hat. They can take it back for as long as the round is open.
 - The current code lets anyone who is signed in join a group that still has a host.
 - A host can call off a round just if the request says how many ballots it has. Leaving closes a group only if the request says that it will. That the page sends what its dialog said is only tested.
+- An ordinary member can leave a group that has a host, even if every host is disabled.
 
 **What the page is sent** (src/tally.stet, src/rounds.stet, src/draws.stet, src/history.stet, src/standings.stet)
 - A round, open or drawn, comes with all of its options, and each has just the voters whose ballots are for it. A result comes with the ballot and the winner that were saved.
 - The history has every round that the group has drawn. Each member has one entry for each round that they voted in, and each option for each round that offered it, with its true share of the ballots and whether it won. A score counts all of those rounds and wins.
+- The history has each of the group's thrown-out entries as it was saved, and no others. Everyone who has any is listed with the true count, and their rounds and wins come from the drawn rounds alone.
 
 These stop at the server's reply and at that count. They know people by id and not by name, and take Stet's word for when two options' names are the same.
 
 **What's kept private** (src/privacy.stet, src/access.stet, src/main.stet)
-- A group's name, code, options, ballots and results are private rows. Outside the rules, they can only be opened by a function that refuses anyone but a member, or by one that needs the invitation code.
+- A group's name, code, options, ballots, results and thrown-out entries are private rows. Outside the rules, they can only be opened by a function that refuses anyone but a member, or by one that needs the invitation code.
 - Someone who isn't in a group gets the same answer to each query about it, whatever is saved and whether or not the group exists. So does someone who previews an invitation with a wrong code.
 - A member who asks for the code gets it only if they're a host.
 - A new group's code, and each one that replaces it, is one of Stet's unguessable ids. That it isn't also an id that members see is only tested.
 
-Who is in a group isn't a private row, so only tests would notice a new query that gave that away. The second of these claims covers the queries that privacy.stet lists, and says nothing of mutations or timing. Every proof trusts Stet's sign-in to say who is calling, and none rules out a panic, which would fail that one request.
+Who is in a group isn't a private row, so only tests would notice a new query that gave that away. The second of these claims covers the queries that privacy.stet lists, and says nothing of mutations or timing. For the query that marks disabled members, it covers the function that works out the reply, given the same accounts. Every proof trusts Stet's sign-in to say who is calling, and none rules out a panic, which would fail that one request.
 
 ## What's checked at run time
 A change that breaks one of these is refused, but it isn't proved that no route could try.
 - Removing someone replaces the invitation code.
-- A round has at most 30 options, and no two with the same name.
+- A round has at most 30 options, and no two with the same name, ignoring case.
 - Each ballot is for one of its round's options, and each text fits its limit.
 - Only staff set someone else's name.
 
 ## What's only tested
-- That the other valid requests are accepted, and what each refusal says. src/model.tests plays random steps by seven people on the server and on a plain model.
+- That the other valid requests are accepted, and what each refusal says. src/model.tests plays random steps by seven people and an admin on the server and on a plain model.
 - Two hosts pressing together, late votes, lost replies, crashes and restarts, and that draws through the server come out about even, from hats of three and of seven.
 - That mutations and the list of one's own groups tell outsiders, former members and admins nothing of a group.
-- The order of the history, and which result is the latest, whose options a new round may take.
+- That a suggested name is saved with single spaces, and is refused if the round has it with any other spacing.
+- The order of the history and of its thrown-out entries, and which result is the latest, whose options a new round may take.
 - The expected wins, and who is called lucky or unlucky. They're compared with a model that counts every outcome, including those at exactly one in twenty.
-- Accounts, the names beside the ballots, and what the page shows. Only its rounding of odds to a percentage is proved.
+- Accounts, which members are marked as disabled, the names beside the ballots, and what the page shows. Only its rounding of odds to a percentage is proved.
 
 ## Where things are
-- src/round.stet is a round and its draw. src/state.stet has the tables and names the rules, which are in group_rules.stet, round_rules.stet and allowance_rules.stet. src/access.stet says who may see and do what. Most other files in src/ export what the page calls.
+- src/round.stet is a round and its draw. src/state.stet has the tables and names the rules, which are in group_rules.stet, round_rules.stet, thrown_out_rules.stet and allowance_rules.stet. src/access.stet says who may see and do what. Most other files in src/ export what the page calls.
 - share/fairness.stet works out the expected wins, and the range of ordinary luck.
 - site/ is the page, which starts in site/src/app.stet.
 - Run `stet accept` after changing a saved type.
