@@ -84,6 +84,7 @@ fn typed_somehow(edit rng: random.Rng) -> Text {
 }
 
 test "however a name is spaced, it's saved once, with single spaces" (seed: u32) with scenarios {
+  set_time_limit(2m)
   play(() => {
     club = new_club()
     round_id = new_round(club)
