@@ -1,0 +1,43 @@
+// Turns the time that a host chose into an instant, this week or in a later one.
+import calls
+import time
+import tzdata
+import zone { LocalTime, Zone }
+
+pub type ClockTime = time.TimeOfDay
+  where it.second == 0 and it.ms == 0, "Give a time to the minute."
+
+// What the calendar and the clock show in a named time zone, such as "America/New_York".
+pub data WallTime { date: time.Date, time: ClockTime, zone: Text }
+
+// Returns the instant of a deadline that a host is setting or postponing at `now`.
+pub fn WallTime.as_deadline(self, now: Moment) -> Moment {
+  claim if succeeds { now < result <= now + 24h * 31 }
+
+  clocks = tzdata.load(@zone) else fail calls.invalid("That time zone isn't known.")
+  at = instant(clocks, @date, @time)
+  if at <= now { fail calls.invalid("The deadline has to be in the future.") }
+  if at > now + 24h * 31 { fail calls.invalid("The deadline has to be within 31 days.") }
+  at
+}
+
+// Returns the first instant, from `earliest` on, that's a whole number of weeks after this by the
+// zone's clocks.
+pub fn WallTime.next_weekly(self, earliest: Moment) -> Moment {
+  claim result >= earliest
+
+  clocks = tzdata.load(@zone) else panic("a zone is checked before it's saved")
+  var date = @date
+  loop {
+    date = date.plus_days(7) else panic("the calendar goes up to the year 9999")
+    at = instant(clocks, date, @time)
+    if at >= earliest { return at }
+  }
+}
+
+// A time that the clocks repeat means the first, and one that they skip moves on by the jump.
+fn instant(clocks: Zone, date: time.Date, of_day: time.TimeOfDay) -> Moment {
+  match clocks.to_moment(LocalTime { date, time: of_day }) {
+    :unique(at) | :ambiguous(at, _) | :skipped(_, at) => at
+  }
+}

@@ -1,0 +1,68 @@
+// `shown` is written as "2027-03-05 18:00".
+pub fn wall_time(shown: Str, zone_name: Str = "UTC") -> WallTime {
+  date = time.Date.parse(shown[..10]) else panic("that isn't a date")
+  of_day = time.TimeOfDay.parse(shown[11..]) else panic("that isn't a time")
+  WallTime { date, time: of_day, zone: zone_name }
+}
+
+pub fn utc(shown: Str) -> Moment {
+  time.parse("{shown[..10]}T{shown[11..]}:00Z") else panic("that isn't a date and a time")
+}
+
+// This is 23:00 in UTC, on the first Friday of a scene.
+pub fn friday() -> WallTime { wall_time("2027-03-05 18:00", "America/New_York") }
+
+test "a skipped time moves on by the length of the jump, and a repeated one means the first" {
+  (shown, zone_name, expected) = each(
+    ("2027-03-05 18:00", "America/New_York", "2027-03-05 23:00"),
+    ("2027-03-14 02:00", "America/New_York", "2027-03-14 07:00"),
+    ("2027-03-14 02:30", "America/New_York", "2027-03-14 07:30"),
+    ("2027-03-14 03:00", "America/New_York", "2027-03-14 07:00"),
+    ("2027-11-07 01:30", "America/New_York", "2027-11-07 05:30"),
+    ("2027-10-31 02:30", "Europe/Berlin", "2027-10-31 00:30"),
+    ("2027-10-03 02:15", "Australia/Lord_Howe", "2027-10-02 15:45"),  // a jump of half an hour
+    ("2027-03-05 18:00", "Asia/Calcutta", "2027-03-05 12:30"),  // an old name, which browsers give
+  )
+  expect wall_time(shown, zone_name).as_deadline(utc(expected) - 1h) == utc(expected)
+}
+
+test "a deadline is in the future, and at most 31 days away" {
+  at = utc("2027-03-05 23:00")
+  expect friday().as_deadline(each(at - 1ms, at - 24h * 31)) == at
+  expect friday().as_deadline(each(at, at + 1ms)) fails e and e.message.contains("in the future")
+  expect friday().as_deadline(at - 24h * 31 - 1ms) fails e and e.message.contains("within 31 days")
+}
+
+test "a date at either end of the calendar is refused, as is a zone that isn't known" {
+  now = utc("2027-03-01 09:00")
+  far = wall_time(each("0000-01-01 00:00", "9999-12-31 23:59"), each("Etc/GMT-14", "Etc/GMT+12"))
+  expect far.as_deadline(now) fails e and e.message.starts_with("The deadline has to be")
+  unknown = wall_time("2027-03-05 18:00", each("", "Mars/Olympus", "../UTC", "+05:00"))
+  expect unknown.as_deadline(now) fails e and e.message == "That time zone isn't known."
+}
+
+test "a weekly time keeps to the zone's clocks, even after a week in which they skip it" {
+  sunday = wall_time("2027-03-07 02:30", "America/New_York")
+  expect sunday.next_weekly(utc("2027-03-08 07:30")) == utc("2027-03-14 07:30")
+  expect sunday.next_weekly(utc("2027-03-15 07:30")) == utc("2027-03-21 06:30")
+  expect friday().next_weekly(utc("2027-03-12 23:00")) == utc("2027-03-12 23:00")
+  expect friday().next_weekly(utc("2027-03-12 23:00") + 1ms) == utc("2027-03-19 22:00")
+  expect friday().next_weekly(utc("2127-01-01 00:00")) == utc("2127-01-03 23:00")
+}
+
+// No zone changes its clocks at noon, so that's never skipped.
+test "in any zone, the next weekly time has the same weekday and clock time, and misses none" (
+  pick: u16,
+  hours_later: u16,
+) {
+  names = tzdata.names()
+  first = wall_time("2027-03-05 12:00", names[Int(pick) % names.size])
+  clocks = tzdata.load(first.zone) else panic("it's listed")
+  earliest = first.as_deadline(utc("2027-03-01 09:00")) + 1h * (Int(hours_later) + 1)
+  shown = clocks.to_local(first.next_weekly(earliest))
+  expect shown.date.weekday() == 5 and shown.time == first.time
+
+  from = clocks.to_local(earliest)
+  days = time.days_between(from.date, shown.date)
+  expect if from.time <= first.time { 0 <= days < 7 } else { 0 < days <= 7 }
+}
