@@ -37,6 +37,7 @@ pub table HostAction | words: Str {
   rename_group       | "rename the group"
   open_round         | "open a round"
   reword_round       | "change the question"
+  postpone           | "postpone a deadline"
   call_off_round     | "call off a round"
   draw               | "draw"
 }

@@ -4,6 +4,7 @@ import server/scenarios { TestClient, anonymous }
 import server/two_worlds
 import ./account { joined, signed_in }
 import ./ballots
+import ./deadlines
 import ./draws { drawing }
 import ./groups { new_club, new_member }
 import ./main { play }
@@ -11,6 +12,7 @@ import ./memberships { own_id }
 import ./options { round_of_games }
 import ./people { invited }
 import ./rounds { calling_off }
+import ./schedule { WallTime, friday, wall_time }
 import ./tally { HatCount }
 
 // This fails if a user can see or change what's another's, or use what's only for staff. It finds
@@ -52,10 +54,13 @@ test "only staff can tell what a member's email address is" with scenarios {
     (admin, (bo, _)) = (signed_in("admin"), invited("bo"))
     _ = worlds.secretly_either(
       owner: admin,
-      outsiders: [bo, anonymous()],
+      outsiders: [copy bo, anonymous()],
       () => admin.post_call(Server.people.invite("Ann", "ann@example.com", :member)),
       () => admin.post_call(Server.people.invite("Ann", "amy@example.com", :member)),
     )
+    for outsider in [bo, anonymous()] {
+      _ = outsider.post_call(Server.deadlines.postpone("group", "round", friday()))
+    }
   })
 }
 
@@ -69,12 +74,17 @@ test "nobody outside a group can tell how a member voted, not even the site's ad
     worlds => {
       club = new_club()
       round_id = round_of_games(club)
+      outsiders = [joined("Mal"), signed_in("admin")]
       _ = worlds.secretly_either(
         owner: club.bo,
-        outsiders: [joined("Mal"), signed_in("admin")],
+        outsiders: outsiders,
         () => club.bo.post_call(Server.ballots.cast(club.id, round_id, "Azul")),
         () => club.bo.post_call(Server.ballots.cast(club.id, round_id, "Risk")),
       )
+      for outsider in outsiders {
+        _ = outsider.post_call(Server.deadlines.postpone(club.id, round_id, friday()))
+      }
+
       club.ann.send(drawing(club, round_id, 1))
     },
     except: ["POST /_calls/invitations/accept"],
@@ -90,7 +100,7 @@ const only_for_admins = """
 const only_for_hosts = """
   /_calls/rounds/open /_calls/rounds/reword /_calls/rounds/call_off /_calls/draws/draw
   /_calls/groups/rename /_calls/invitations/replace_code /_calls/memberships/set_role
-  /_calls/memberships/remove
+  /_calls/memberships/remove /_calls/deadlines/postpone
   """
 
 // This is called for each of two users, on one server. If the test can't make an export work, it
@@ -100,7 +110,7 @@ fn set_up_users(name: Str) -> Customer {
   expect signed_out.post("/_calls/sign_out", "").status() == 204
   ((clerk, _), (leaver, leaver_id)) =
     (invited("clerk-{name}", :staff), invited("left-{name}", :staff))
-  _ = run_a_group(user, name)
+  put_off_the_deadline(user, run_a_group(user, name))
   Customer {
     people: [user],
     staff: [copy admin, copy clerk],  // They may see every user's account.
@@ -116,6 +126,7 @@ fn set_up_group(name: Str) -> Customer {
   (member, cohost) = (new_member(host, id, "pal-{name}"), new_member(host, id, "ex-{name}"))
   cohost_id = own_id(cohost, id)
   host.send(Server.memberships.set_role(id, cohost_id, :host))
+  put_off_the_deadline(host, id)
   Customer {
     people: [copy host, copy member],
     refused: [(member, only_for_hosts)],
@@ -130,15 +141,21 @@ fn run_a_group(host: TestClient, name: Str) -> Text {
   round_id = open_and_vote(host, name, id)
   host.send(Server.draws.draw(id, Seen.of(HatCount { round_id, ballots: 1 })))
   host.send(calling_off(id, open_and_vote(host, name, id), 1))
-  _ = open_and_vote(host, name, id)
+  _ = open_and_vote(host, name, id, deadline: friday())
   absent_id = own_id(new_member(host, id, "absent-{name}"), id)
   signed_in("admin").send(Server.people.set_disabled(absent_id, true))
   id
 }
 
+// This only works once, so it has to come last, for the test to try it as each of the others.
+fn put_off_the_deadline(host: TestClient, id: Str) {
+  round_id = host.send(Server.rounds.current(id))?.id else panic("no round is open")
+  host.send(Server.deadlines.postpone(id, round_id, wall_time("2027-03-20 18:00")))
+}
+
 // Returns the round's id.
-fn open_and_vote(host: TestClient, name: Str, id: Str) -> Text {
-  host.send(Server.rounds.open(id, "What next?"))
+fn open_and_vote(host: TestClient, name: Str, id: Str, deadline: WallTime? = none) -> Text {
+  host.send(Server.rounds.open(id, "What next?", :no_options, deadline))
   round_id = host.send(Server.rounds.current(id))?.id else panic("no round is open")
   _ = host.send(Server.rounds.reword(id, round_id, Edit.of("What next?", "{name}'s question")))
   host.send(Server.options.suggest(id, round_id, "{name}'s option"))

@@ -1,6 +1,7 @@
 // Scenes run the real main on a simulated network, disk and clock. items.tests has examples.
 import server/scenarios
 import ./account { joined }  // so that stet eval has it
+import ./schedule { utc }
 
 // Starts the server and runs a scene. Put any settings that the server needs here, as in "LIMIT=5".
 pub fn play(scene: fn()) {
@@ -21,4 +22,11 @@ pub fn next_day() {
   scenarios.kill()
   scenarios.wait(24h)
   scenarios.start([])
+}
+
+// Moves the running server's clock to a time in UTC, such as "2027-03-05 23:00", and then gives it
+// 3 seconds to do what's due.
+pub fn skip_to(shown: Str) {
+  scenarios.move_clock(Duration.from_ms(utc(shown).ms() - scenarios.checkpoint().at))
+  scenarios.wait(3s)
 }

@@ -16,6 +16,8 @@ pub type Note = Text where it.char_count() <= 140, "Keep the note to 140 charact
 
 pub data Suggestion { suggested_by: Text, note: Note }
 
+pub data Deadline { at: Moment }
+
 pub data Round {
   id: Text,
   question: Question,
@@ -25,6 +27,7 @@ pub data Round {
 
   // The option that each voter chose. It's keyed by voter, so nobody can have two ballots.
   ballots: Map<Text, Text> = Map(),
+  deadline: Deadline? = none,
 } where ballots.all((_, choice) => options.has(choice))
 
 // A round that has been drawn. The result is a ballot, so an option without any can't be saved as

@@ -4,7 +4,8 @@ import calls { Edit, Seen }
 import server/backend { Tx, User }
 import ./access
 import ./allowance
-import ./round { Draw, Question, Round, Suggestion }
+import ./round { Deadline, Draw, Question, Round, Suggestion }
+import ./schedule { WallTime }
 import ./state { State }
 import ./tally { HatCount, Tally }
 import ./thrown_out
@@ -32,6 +33,7 @@ export mutation open(
   group_id: Text,
   question: Question,
   carry_over: CarryOver = :no_options,
+  deadline: WallTime? = none,
 ) {
   host = access.viewer(db, user, group_id)
   host.permit(:open_round)
@@ -41,7 +43,9 @@ export mutation open(
 
   allowance.count_start(edit db, tx)
   options = options_to_carry(access.latest_draw(db, host), carry_over)
-  db.put_round(group_id, Round { id: tx.new_id(), question, options })
+  var round = Round { id: tx.new_id(), question, options }
+  if deadline is some(chosen) { round.deadline = Deadline { at: chosen.as_deadline(tx.now) } }
+  db.put_round(group_id, round)
 }
 
 fn options_to_carry(latest: Draw?, carry_over: CarryOver) -> Map<Text, Suggestion> {

@@ -4,6 +4,7 @@ import server/http
 import ./account
 import ./account_mail
 import ./ballots
+import ./deadlines
 import ./draws
 import ./groups
 import ./history
@@ -26,6 +27,7 @@ pub fn config() -> http.Config {
 pub fn add(edit router: backend.Router) {
   account.add_routes(edit router)
   ballots.add_routes(edit router)
+  deadlines.add_routes(edit router)
   draws.add_routes(edit router)
   groups.add_routes(edit router)
   history.add_routes(edit router)

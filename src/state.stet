@@ -6,6 +6,7 @@ import server/private_rows { Private }
 import server/saved_state
 import server/store
 import ./allowance_rules
+import ./deadline_rules
 import ./group_rules
 import ./roles { Role }
 import ./round { Draw, Round }
@@ -197,6 +198,12 @@ pub State is saved_state.Stored {
       round_rules.draws_close_the_open_round(before, after, tx.user_id),
     )
     proved require kept_draws
+
+    kept_deadlines = tx.keeps_rule(
+      "only a host sets or postpones a deadline, within 31 days, and nobody brings one forward",
+      deadline_rules.only_hosts_set_deadlines(before, after, tx.user_id, tx.now),
+    )
+    proved require kept_deadlines
 
     kept_results = tx.keeps_rule(
       "a drawn result is never changed or deleted",

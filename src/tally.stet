@@ -16,7 +16,13 @@ pub data Contender {
 }
 
 // The options stay in the order that they were suggested, so none moves as someone reaches for it.
-pub data Tally { id: Text, question: Question, options: List<Contender>, ballot_count: Int }
+pub data Tally {
+  id: Text,
+  question: Question,
+  options: List<Contender>,
+  ballot_count: Int,
+  deadline: Moment?,
+}
 
 // The hat as a host saw it when they chose to draw, or to call the round off.
 pub data HatCount { round_id: Text, ballots: Int }
@@ -26,6 +32,7 @@ pub spec fn Tally.shows(self, round: Round, viewer_id: Str) -> Bool {
   @id == round.id
     and @question == round.question
     and @ballot_count == round.ballots.size
+    and @deadline == round.deadline?.at
     and @options.map(option => option.name) == round.options.keys()
     and every option in @options {
       option.is_my_choice == (round.ballots.get(viewer_id) == option.name)
@@ -55,7 +62,7 @@ pub fn Tally.new(db: State, viewer: Viewer, round: Round) -> Tally {
     may_withdraw: viewer.may_withdraw(suggestion) and round.ballots_for(name) == 0,
   })
 
-  Tally { id: round.id, question: round.question, options, ballot_count: round.ballots.size }
+  Tally { id: round.id, question: round.question, options, ballot_count: round.ballots.size, deadline: round.deadline?.at }
 }
 
 fn voters_for(db: State, round: Round, option: Str) -> List<Voter> {

@@ -1,0 +1,18 @@
+// The rules about deadlines, which `State.rules` holds every change to. `actor` is whoever made the
+// change, and `time` is when.
+import ./group_rules { inside }
+import ./state { State }
+
+pub fn only_hosts_set_deadlines(before: State, after: State, actor: Str, time: Moment) -> Bool {
+  after.open_rounds.all_changes(before.open_rounds, (group_id, old_row, new_row) => {
+    now = inside(new_row, group_id) else return true
+    if inside(old_row, group_id) is some(was) and was.id == now.id {
+      if now.deadline == was.deadline { return true }
+      (some(earlier), some(later)) = (was.deadline, now.deadline) else return false
+      if later.at < earlier.at { return false }
+    }
+
+    deadline = now.deadline else return true
+    before.is_host(group_id, actor) and time < deadline.at <= time + 24h * 31
+  })
+}
