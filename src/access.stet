@@ -105,13 +105,25 @@ pub fn open_round(db: State, member: Viewer) -> Round? {
 }
 
 // A screen may be out of date, so each change names its round, and can't land in a later one.
-pub fn round_to_change(db: State, member: Viewer, round_id: Str) -> Round {
-  if open_round(db, member) is some(round) and round.id == round_id { return round }
+pub fn round_to_change(db: State, member: Viewer, round_id: Str, now: Moment) -> Round {
+  if open_round(db, member) is some(round) and round.id == round_id {
+    round.check_not_due(now)
+    return round
+  }
+
   if db.draws.has((member.group_id, round_id)) {
     fail calls.invalid("That round has already been drawn, and its result stands.")
   }
 
   fail calls.not_found("That round has been called off.")
+}
+
+// This is for the app's own draw, which has no user. It gives nothing until the deadline.
+pub fn due_round(db: State, group_id: Str, now: Moment) -> Round? {
+  claim if result is some(round) { round.is_due(now) }
+
+  round = try (try db.open_rounds.get(group_id)).read(private_rows.read_as(group_id))
+  if round.is_due(now) { round } else { none }
 }
 
 // ## Draws

@@ -2,6 +2,7 @@
 // change, and `time` is when.
 import ./group_rules { inside }
 import ./state { State }
+import ./thrown_out_rules { is_newly_drawn }
 
 pub fn only_hosts_set_deadlines(before: State, after: State, actor: Str, time: Moment) -> Bool {
   after.open_rounds.all_changes(before.open_rounds, (group_id, old_row, new_row) => {
@@ -14,5 +15,15 @@ pub fn only_hosts_set_deadlines(before: State, after: State, actor: Str, time: M
 
     deadline = now.deadline else return true
     before.is_host(group_id, actor) and time < deadline.at <= time + 24h * 31
+  })
+}
+
+// Another rule holds a result to the round as it stood.
+pub fn due_rounds_only_end(before: State, after: State, time: Moment) -> Bool {
+  after.open_rounds.all_changes(before.open_rounds, (group_id, old_row, new_row) => {
+    was = inside(old_row, group_id) else return true
+    deadline = was.deadline else return true
+    if time < deadline.at { return true }
+    new_row is none and (was.ballots.size == 0 or is_newly_drawn(before, after, group_id, was.id))
   })
 }

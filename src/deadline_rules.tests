@@ -1,6 +1,8 @@
 import ./allowance_rules { today_with }
 import ./round { Deadline, Round }
+import ./round_rules { force_draw }
 import ./state { is_allowed, sample_round, sample_state }
+import ./thrown_out_rules { state_with_entry }
 
 // `is_allowed` makes its changes at the epoch.
 fn due_in(time_left: Duration) -> Deadline { Deadline { at: Moment.epoch() + time_left } }
@@ -36,4 +38,37 @@ test "a new round's deadline is in the future, and within 31 days" {
     db.put_round("games", Round { id: "next", question: "Pub?", deadline: due_in(time_left) })
     db.starts.put("ann", today_with(1))
   })
+}
+
+test "a round is drawn with no host just from its deadline on, and then by no host" {
+  (deadline, is_due) =
+    each<(Deadline?, Bool)>((due_in(0s), true), (due_in(1ms), false), (none, false))
+  round = sample_with(deadline)
+  expect is_due == is_allowed(each("", "ann"), start: state_with(round), db => {
+    force_draw(edit db, round.id, round, none)
+  })
+
+  expect not is_allowed(
+    "ann",
+    start: state_with(sample_with(due_in(0s))),
+    db => force_draw(edit db, round.id, sample_with(due_in(0s)), "ann"),
+  )
+}
+
+test "from its deadline on, nobody changes a round or calls it off" {
+  (time_left, is_open) = each((1ms, true), (0s, false))
+  round = sample_with(due_in(time_left))
+  var start = state_with_entry(), moved = copy round
+  start.put_round("games", round)
+  moved.cast("bo", "Risk")
+  expect is_open == is_allowed("bo", start: copy start, db => db.put_round("games", moved))
+  expect is_open == is_allowed("ann", start: copy start, db => db.open_rounds.remove("games"))
+  expect is_open == may_move("ann", due_in(time_left), due_in(1h))
+  expect not is_allowed("", start: start, db => force_draw(edit db, round.id, moved, none))
+}
+
+test "an empty round only ends by itself at its deadline" {
+  (time_left, is_due) = each((1ms, false), (0s, true))
+  empty = Round { id: "round", question: "Pub?", deadline: due_in(time_left) }
+  expect is_due == is_allowed("", start: state_with(empty), db => db.open_rounds.remove("games"))
 }

@@ -1,10 +1,13 @@
-// What a host may do to a round's deadline.
+// What a host may do to a round's deadline, and what the app does when it comes.
 import calls
 import server/backend { Tx, User }
+import server/jobs
+import server/private_rows { Private }
 import ./access
 import ./round { Deadline }
 import ./schedule { WallTime }
-import ./state { State }
+import ./state { State, database }
+import ./ticket { Ticket }
 
 export mutation postpone(
   user: User,
@@ -16,7 +19,7 @@ export mutation postpone(
 ) {
   host = access.viewer(db, user, group_id)
   host.permit(:postpone)
-  var round = access.round_to_change(db, host, round_id)
+  var round = access.round_to_change(db, host, round_id, tx.now)
   was = round.deadline else fail calls.invalid("This round has no deadline.")
   at = deadline.as_deadline(tx.now)
   if at <= was.at {
@@ -25,4 +28,20 @@ export mutation postpone(
 
   round.deadline = Deadline { ..was, at }
   db.put_round(group_id, round)
+}
+
+// Ends each round as it reaches its deadline, until the server stops. It begins with any that
+// passed theirs while the server was down.
+pub fn end_due_rounds() {
+  jobs.when_due(database, db => db.open_rounds.times(it => it.deadline), end_round)
+}
+
+fn end_round(edit db: State, edit tx: Tx, group_id: Str) {
+  // If the clock has just been set back, this is tried again later.
+  round = access.due_round(db, group_id, tx.now) else return
+  db.open_rounds.remove(group_id)
+  if round.ballots.size > 0 {
+    drawn = round.draw(Ticket.pick(round.ballots.size).number, none, tx.now)
+    db.draws.insert((group_id, round.id), Private(group_id, drawn))
+  }
 }

@@ -11,8 +11,8 @@ import ./state { State }
 import ./tally { HatCount, Tally, Voter }
 import ./ticket { Ticket }
 
-// A transaction can't make a random number, so the ticket is picked first, from as many as the host
-// saw ballots. `save` refuses it unless the hat holds just that many, so none is left out.
+// The ticket is picked first, from as many as the host saw ballots. `save` refuses it unless the
+// hat holds just that many, so none is left out.
 export mutation draw(_user: User, group_id: Text, seen: Seen<HatCount>) -> After<Drawing, ()> {
   claim Ticket.pick.calls.size == 1 and Random.below.calls.size == 1
   claim before Random.below(tickets) { tickets == seen.value.ballots }
@@ -47,12 +47,13 @@ Drawing is backend.Change {
       == ((old db).is_host(@group_id, user.id)
         and hat is some(was)
         and was.id == @seen.value.round_id
+        and not was.is_due(old tx.now)
         and was.ballots.size == @seen.value.ballots
         and was.ballots.size > 0)
 
     host = access.viewer(db, user, @group_id)
     host.permit(:draw)
-    round = access.round_to_change(db, host, @seen.value.round_id)
+    round = access.round_to_change(db, host, @seen.value.round_id, tx.now)
     if round.ballots.size == 0 {
       fail calls.invalid("The hat is empty. Someone has to vote first.")
     }
@@ -72,7 +73,7 @@ pub data Outcome {
   round: Tally,
   winner: Text,
   drawn_voter: Voter,
-  drawn_by: Text,
+  drawn_by: Text?,  // the host, or none if it was drawn at its deadline
   drawn_at: Moment,
 }
 
@@ -80,6 +81,7 @@ spec fn Outcome.shows(self, drawn: Draw, viewer_id: Str) -> Bool {
   @round.shows(drawn.round, viewer_id)
     and @drawn_voter.id == drawn.drawn_voter
     and drawn.round.ballots.get(drawn.drawn_voter) == @winner
+    and (@drawn_by is none) == (drawn.drawn_by is none)
 }
 
 export query latest(user: User, db: State, group_id: Text) -> Outcome? {
@@ -108,7 +110,7 @@ fn describe(db: State, viewer: Viewer, drawn: Draw) -> Outcome {
     round: Tally(db, viewer, drawn.round),
     winner: drawn.winner(),
     drawn_voter: Voter { id: drawn.drawn_voter, name: account.name_of(db, drawn.drawn_voter) },
-    drawn_by: account.name_of(db, drawn.drawn_by),
+    drawn_by: drawn.drawn_by.map(host => account.name_of(db, host)),
     drawn_at: drawn.drawn_at,
   }
 }

@@ -13,6 +13,7 @@ import server/http
 import server/private_rows
 import server/saved_state
 import ./access
+import ./deadlines
 import ./draws
 import ./people
 import ./privacy
@@ -21,21 +22,27 @@ import ./routes
 import ./state { database }
 import ./ticket
 
-// A group's private rows are only opened for one of its members, to check an invitation, or
-// by the rules.
+// A group's private rows are only opened for one of its members, to check an invitation, to end
+// a round at its deadline, or by the rules.
 claim never uses private_rows.read_as except [
   access.viewer,
   access.invited_group_name,
+  access.due_round,
   state.State.rules,
 ]
+
+// No route can use the deadline's way in, to read a round or to draw it until it likes the result.
+claim never uses access.due_round except [deadlines.end_round]
+claim never uses deadlines.end_round except [deadlines.end_due_rounds]
 
 // A group's own row has its invitation code. One of these gives just the name, and the other is
 // only for hosts.
 claim never uses access.group except [access.group_name, access.whole_group]
 
-// A draw takes a Ticket, and only one route can get one, so no other can choose the result.
-claim never uses round.Round.draw except [draws.Drawing.save]
-claim never uses ticket.Ticket.pick except [draws.draw]
+// A draw takes a Ticket, and only one route and the deadline can get one, so nothing else can
+// choose the result.
+claim never uses round.Round.draw except [draws.Drawing.save, deadlines.end_round]
+claim never uses ticket.Ticket.pick except [draws.draw, deadlines.end_round]
 
 fn main() {
   system.private_file_modes()  // so that this machine's other users can't read what it saves

@@ -24,9 +24,14 @@ pub fn next_day() {
   scenarios.start([])
 }
 
-// Moves the running server's clock to a time in UTC, such as "2027-03-05 23:00", and then gives it
-// 3 seconds to do what's due.
-pub fn skip_to(shown: Str) {
+// Moves the running server's clock to a time in UTC, such as "2027-03-05 23:00". It takes up to 2
+// seconds to notice what's then due.
+pub fn set_clock(shown: Str) {
   scenarios.move_clock(Duration.from_ms(utc(shown).ms() - scenarios.checkpoint().at))
+}
+
+// The same, but it waits for the server to notice.
+pub fn skip_to(shown: Str) {
+  set_clock(shown)
   scenarios.wait(3s)
 }

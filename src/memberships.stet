@@ -66,7 +66,7 @@ export mutation remove(user: User, edit db: State, edit tx: Tx, group_id: Text, 
     thrown_out.record(edit db, host, round, person_id, :removed, tx.now)
   }
 
-  take_out(edit db, tx.members, host, person_id)
+  take_out(edit db, tx.members, host, person_id, tx.now)
 }
 
 // What someone was told when they chose to leave.
@@ -82,17 +82,21 @@ export mutation leave(
   claim if succeeds { not db.is_member(group_id, user.id) }
   claim if succeeds { seen.value.closes_group == (db.member_count(group_id) == 0) }
 
-  // Disabled hosts don't trap an ordinary member in the group.
+  // Disabled hosts don't trap an ordinary member in the group. They only have to wait while their
+  // ballot is being drawn.
+  spec is_being_drawn =
+    (old db).round_in(group_id) is some(hat) and hat.is_due(old tx.now) and hat.ballots.has(user.id)
   spec is_ordinary =
     (old db).is_member(group_id, user.id) and not (old db).is_host(group_id, user.id)
   claim if is_ordinary
+      and not is_being_drawn
       and (old db).host_count(group_id) > 0
       and (old db).member_count(group_id) > 1 {
     succeeds != seen.value.closes_group
   }
 
   viewer = access.viewer(db, user, group_id)
-  take_out(edit db, tx.members, viewer, user.id)
+  take_out(edit db, tx.members, viewer, user.id, tx.now)
   seen.check_unchanged(
     Departure { closes_group: db.member_count(group_id) == 0 },
     message: "The group's members have just changed, so you haven't left. Check them, and try again.",
@@ -100,17 +104,22 @@ export mutation leave(
 }
 
 // Ends someone's membership, and takes their ballot out of the open round.
-fn take_out(edit db: State, accounts: Members, viewer: Viewer, person_id: Str) {
+fn take_out(edit db: State, accounts: Members, viewer: Viewer, person_id: Str, time: Moment) {
   claim not db.is_member(viewer.group_id, person_id)
 
   // The proofs of `State.rules` go by these claims, so a new rule about rounds may need one more.
   claim db.memberships.differs_only_at(old db.memberships, (viewer.group_id, person_id))
   claim db.open_rounds.differs_only_at(old db.open_rounds, viewer.group_id)
+  claim if succeeds and (old db).round_in(viewer.group_id)?.is_due(time) == true {
+    identical(db.open_rounds, old db.open_rounds)
+  }
+
   claim if succeeds {
     match (old db).round_in(viewer.group_id) {
       some(was) => db.round_in(viewer.group_id) is some(now)
         and now.id == was.id
         and now.question == was.question
+        and now.deadline == was.deadline
         and not now.ballots.has(person_id)
         and (every voter, _ in was.ballots { voter == person_id or now.ballots.has(voter) })
         and identical(now.options, was.options)
@@ -125,6 +134,8 @@ fn take_out(edit db: State, accounts: Members, viewer: Viewer, person_id: Str) {
   db.codes_given.remove((viewer.group_id, person_id))
   check_has_host(db, accounts, viewer.group_id, was_host)
   var round = access.open_round(db, viewer) else return
+  if not round.ballots.has(person_id) { return }
+  round.check_not_due(time)
   spec was = round
   round.take_back(person_id)
   prove round_rules.casts_only_own_ballot(was, round, db, viewer.group_id, viewer.id)

@@ -35,11 +35,23 @@ pub data Round {
 pub type Draw {
   pub readonly round: Round,
   pub readonly drawn_voter: Text,
-  pub readonly drawn_by: Text,
+  pub readonly drawn_by: Text?,  // the host, or none if it was drawn at its deadline
   pub readonly drawn_at: Moment,
 } where round.ballots.has(drawn_voter)
 
 pub Draw is store.Row
+
+// Whether it has reached its deadline.
+pub fn Round.is_due(self, now: Moment) -> Bool {
+  @deadline is some(deadline) and deadline.at <= now
+}
+
+// The draw may come a little after the deadline, so each change has to look at the clock itself.
+pub fn Round.check_not_due(self, now: Moment) {
+  if @is_due(now) {
+    fail calls.invalid("The round has reached its deadline, and its ballots are being drawn.")
+  }
+}
 
 pub fn Round.ballots_for(self, option: Str) -> Int {
   claim result == @ballots.keys().count(voter => @ballots.get(voter) == option)
@@ -132,7 +144,7 @@ pub fn Round.take_back(edit self, voter: Str) {
 // ## The draw
 // The ballots are numbered from 0, and a ticket is one of those numbers, picked at random.
 
-pub fn Round.draw(self, ticket: Int, host: Str, now: Moment) -> Draw {
+pub fn Round.draw(self, ticket: Int, host: Text?, now: Moment) -> Draw {
   require 0 <= ticket < @ballots.size
   claim identical(result.round, self)
 
@@ -148,7 +160,7 @@ pub fn Draw.winner(self) -> Text {
 }
 
 // Each ballot is drawn by exactly one ticket, whoever draws and whenever they do.
-pub proof fn every_ballot_has_one_ticket(round: Round, voter: Text, host: Text, now: Moment) {
+pub proof fn every_ballot_has_one_ticket(round: Round, voter: Text, host: Text?, now: Moment) {
   require round.ballots.has(voter)
   claim any own_ticket in 0..round.ballots.size {
     every ticket in 0..round.ballots.size {
@@ -159,7 +171,7 @@ pub proof fn every_ballot_has_one_ticket(round: Round, voter: Text, host: Text, 
 
 // A minority is never shut out or shortchanged: an option wins on as many tickets as it has
 // ballots.
-pub proof fn odds_match_ballots(round: Round, option: Text, host: Text, now: Moment) {
+pub proof fn odds_match_ballots(round: Round, option: Text, host: Text?, now: Moment) {
   claim range_list(0, round.ballots.size).count(ticket => {
     0 <= ticket < round.ballots.size and round.draw(ticket, host, now).winner() == option
   }) == round.ballots_for(option)

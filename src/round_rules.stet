@@ -5,11 +5,13 @@ import ./group_rules { inside }
 import ./round { Round, max_options }
 import ./state { State }
 
-pub fn only_hosts_run_rounds(before: State, after: State, actor: Str) -> Bool {
+// deadline_rules.stet says what may become of a round that has reached its deadline.
+pub fn only_hosts_run_rounds(before: State, after: State, actor: Str, time: Moment) -> Bool {
   after.open_rounds.all_changes(before.open_rounds, (group_id, old_row, new_row) => {
     if new_row is some(row) and row.owner != group_id { return false }
     if before.is_host(group_id, actor) { return true }
     was = inside(old_row, group_id) else return false
+    if was.is_due(time) { return true }
     now = inside(new_row, group_id) else return false
     before.is_member(group_id, actor) and now.id == was.id and now.question == was.question
   })
@@ -83,12 +85,17 @@ pub fn ballots_leave_with_their_voters(before: State, after: State) -> Bool {
 
 // A result is saved under its round's id, where another rule keeps it from being replaced. Together
 // they let a round be drawn only once.
-pub fn draws_close_the_open_round(before: State, after: State, actor: Str) -> Bool {
+pub fn draws_close_the_open_round(before: State, after: State, actor: Str, time: Moment) -> Bool {
   after.draws.all_changes(before.draws, (key, _, new_row) => {
     (group_id, round_id) = key
     drawn = inside(new_row, group_id) else return false
-    before.is_host(group_id, actor)
-      and drawn.drawn_by == actor
+    has_the_right = match drawn.drawn_by {
+      some(host) =>
+        host == actor and before.is_host(group_id, actor) and not drawn.round.is_due(time)
+      none => drawn.round.is_due(time)
+    }
+
+    has_the_right
       and drawn.round.id == round_id
       and inside(before.open_rounds.get(group_id), group_id) == drawn.round
       and not after.open_rounds.has(group_id)

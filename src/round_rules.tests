@@ -94,7 +94,7 @@ test "someone who has left has no ballot in the hat" {
 }
 
 // Saves a result under `round_id`, with none of the mutation's checks.
-pub fn force_draw(edit db: State, round_id: Str, round: Round, host: Str) {
+pub fn force_draw(edit db: State, round_id: Str, round: Round, host: Text?) {
   db.draws.put(("games", round_id), Private("games", round.draw(0, host, Moment.epoch())))
   db.open_rounds.remove("games")
 }

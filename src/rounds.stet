@@ -69,13 +69,14 @@ fn options_to_carry(latest: Draw?, carry_over: CarryOver) -> Map<Text, Suggestio
 export mutation reword(
   user: User,
   edit db: State,
+  edit tx: Tx,
   group_id: Text,
   round_id: Text,
   question: Edit<Question>,
 ) -> Question {
   host = access.viewer(db, user, group_id)
   host.permit(:reword_round)
-  var round = access.round_to_change(db, host, round_id)
+  var round = access.round_to_change(db, host, round_id, tx.now)
   round.question = question.over(round.question)
   db.put_round(group_id, round)
   round.question
@@ -92,11 +93,12 @@ export mutation call_off(
     == ((old db).is_host(group_id, user.id)
       and (old db).round_in(group_id) is some(was)
       and was.id == seen.value.round_id
+      and not was.is_due(old tx.now)
       and was.ballots.size == seen.value.ballots)
 
   host = access.viewer(db, user, group_id)
   host.permit(:call_off_round)
-  round = access.round_to_change(db, host, seen.value.round_id)
+  round = access.round_to_change(db, host, seen.value.round_id, tx.now)
   seen.check_unchanged(
     HatCount { round_id: round.id, ballots: round.ballots.size },
     message: "The number of ballots has just changed, so the round wasn't called off.",

@@ -36,6 +36,15 @@ pub MembershipIndexes is store.Indexes<(Text, Text), GroupRole> {
   }
 }
 
+pub data RoundIndexes { deadline: store.Due }
+
+pub RoundIndexes is store.Indexes<Text, Private<Round>> {
+  fn add_keys(edit self, _group_id: Text, round: Private<Round>) {
+    at = round.read_for_index(@deadline).deadline?.at
+    @deadline.add(at)
+  }
+}
+
 // How many groups and rounds someone started on one day, in UTC.
 pub data Starts { day: time.Date, count: Int }
 
@@ -68,7 +77,7 @@ pub type State {
   pub codes_given: store.Table<(Text, Text), Private<Text>> = store.Table(),
 
   // By group, which therefore has at most one.
-  pub open_rounds: store.Table<Text, Private<Round>> = store.Table(),
+  pub open_rounds: store.Table<Text, Private<Round>, store.InMemory, RoundIndexes> = store.Table(),
 
   // By group and round, so a round has at most one. Ids sort by age, so the oldest comes first.
   pub draws: store.Table<(Text, Text), Private<Draw>> = store.Table(),
@@ -158,8 +167,8 @@ pub State is saved_state.Stored {
     proved require kept_a_working_host
 
     kept_rounds = tx.keeps_rule(
-      "only a member changes a round, and only a host opens, rewords or ends one",
-      round_rules.only_hosts_run_rounds(before, after, tx.user_id),
+      "only a member changes a round, and only a host opens, rewords or ends one, until its deadline",
+      round_rules.only_hosts_run_rounds(before, after, tx.user_id, tx.now),
     )
     proved require kept_rounds
 
@@ -194,8 +203,8 @@ pub State is saved_state.Stored {
     proved require kept_leavers
 
     kept_draws = tx.keeps_rule(
-      "a host draws the open round as it stands, which closes it",
-      round_rules.draws_close_the_open_round(before, after, tx.user_id),
+      "a host, or else its deadline, draws the open round as it stands, which closes it",
+      round_rules.draws_close_the_open_round(before, after, tx.user_id, tx.now),
     )
     proved require kept_draws
 
@@ -204,6 +213,12 @@ pub State is saved_state.Stored {
       deadline_rules.only_hosts_set_deadlines(before, after, tx.user_id, tx.now),
     )
     proved require kept_deadlines
+
+    kept_hats = tx.keeps_rule(
+      "a round that has reached its deadline can only end, and is drawn if it has ballots",
+      deadline_rules.due_rounds_only_end(before, after, tx.now),
+    )
+    proved require kept_hats
 
     kept_results = tx.keeps_rule(
       "a drawn result is never changed or deleted",
@@ -292,9 +307,17 @@ pub spec fn State.round_in(self, group_id: Str) -> Round? {
   (try @open_rounds.row(group_id)).read(private_rows.read_as(group_id))
 }
 
-// Returns none unless that round is the open one, and the person is in its group.
-pub spec fn State.round_open_to(self, person_id: Str, group_id: Str, round_id: Str) -> Round? {
+// Returns none unless that round is the open one, any deadline is still to come, and the person is
+// in its group.
+pub spec fn State.round_open_to(
+  self,
+  person_id: Str,
+  group_id: Str,
+  round_id: Str,
+  now: Moment,
+) -> Round? {
   round = try @round_in(group_id)
+  if round.deadline is some(deadline) and now >= deadline.at { return none }
   if round.id == round_id and @is_member(group_id, person_id) { round } else { none }
 }
 

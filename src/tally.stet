@@ -62,7 +62,13 @@ pub fn Tally.new(db: State, viewer: Viewer, round: Round) -> Tally {
     may_withdraw: viewer.may_withdraw(suggestion) and round.ballots_for(name) == 0,
   })
 
-  Tally { id: round.id, question: round.question, options, ballot_count: round.ballots.size, deadline: round.deadline?.at }
+  Tally {
+    id: round.id,
+    question: round.question,
+    options,
+    ballot_count: round.ballots.size,
+    deadline: round.deadline?.at,
+  }
 }
 
 fn voters_for(db: State, round: Round, option: Str) -> List<Voter> {

@@ -47,6 +47,6 @@ pub fn describes(entry: ThrownOut, round: Round, host: Str, time: Moment) -> Boo
     and entry.thrown_at == time
 }
 
-fn is_newly_drawn(before: State, after: State, group_id: Str, round_id: Str) -> Bool {
+pub fn is_newly_drawn(before: State, after: State, group_id: Str, round_id: Str) -> Bool {
   after.draws.has((group_id, round_id)) and not before.draws.has((group_id, round_id))
 }

@@ -45,7 +45,9 @@ pub view DrawnRound(outcome: Outcome, is_fresh: Bool = false, children: view()) 
         <Announcement outcome={outcome}/>
       } else {
         <Hat options={@round.options} is_shaking={true}/>
-        <h2>"{outcome.drawn_by} is drawing…"</h2>
+        <h2>
+          if outcome.drawn_by is some(host) { "{host} is drawing…" } else { "Time's up. Drawing…" }
+        </h2>
       }
     </aside>
   </div>
@@ -65,5 +67,8 @@ view Announcement(outcome: Outcome) {
       if option.is_my_choice { " " <strong>"You got your choice!"</strong> }
     </p>
   }
-  <small class="muted">"Drawn by {outcome.drawn_by} on {locale.date_time(outcome.drawn_at)}"</small>
+  <small class="muted">
+    if outcome.drawn_by is some(host) { "Drawn by {host}" } else { "Drawn at the deadline" }
+    " on {locale.date_time(outcome.drawn_at)}"
+  </small>
 }
