@@ -27,3 +27,12 @@ pub fn due_rounds_only_end(before: State, after: State, time: Moment) -> Bool {
     new_row is none and (was.ballots.size == 0 or is_newly_drawn(before, after, group_id, was.id))
   })
 }
+
+pub fn early_draws_leave_nobody_out(before: State, after: State, time: Moment) -> Bool {
+  after.draws.all_changes(before.draws, (key, _, new_row) => {
+    (group_id, _) = key
+    drawn = inside(new_row, group_id) else return true
+    deadline = drawn.round.deadline else return true
+    time >= deadline.at or before.has_everyone_voted(group_id, drawn.round)
+  })
+}

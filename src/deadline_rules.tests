@@ -72,3 +72,13 @@ test "an empty round only ends by itself at its deadline" {
   empty = Round { id: "round", question: "Pub?", deadline: due_in(time_left) }
   expect is_due == is_allowed("", start: state_with(empty), db => db.open_rounds.remove("games"))
 }
+
+test "a host draws before the deadline only if every member has a ballot" {
+  absent = each("ann", "bo", "cy", "nobody")
+  var round = sample_with(due_in(1ms))
+  for voter in ["ann", "bo", "cy"] { round.cast(voter, "Azul") }
+  round.take_back(absent)
+  expect (absent == "nobody") == is_allowed("ann", start: state_with(round), db => {
+    force_draw(edit db, round.id, round, "ann")
+  })
+}

@@ -5,7 +5,7 @@ import server/scenarios { becomes_true, kill, set_disk_fault, start, wait }
 import ./account { signed_in }
 import ./ballots
 import ./draws { drawing, latest_outcome }
-import ./groups { Club, fill_club, new_club }
+import ./groups { Club, fill_club, new_club, new_member }
 import ./history { figures }
 import ./main { play, set_clock, skip_to }
 import ./memberships { club_with_two_hosts, leaving, own_id }
@@ -70,6 +70,47 @@ test "a round that has no deadline can't be given one" with scenarios {
     club = new_club()
     expect club.ann.send(Server.deadlines.postpone(club.id, round_of_games(club), friday())) fails e
       and e.message == "This round has no deadline."
+  })
+}
+
+// ## Drawing early
+
+test "a host draws early only once everyone has voted, and the deadline then draws nothing"
+    with scenarios {
+  play(() => {
+    club = new_club()
+    round_id = round_until(club, friday())
+    club.ann.send(Server.ballots.cast(club.id, round_id, "Catan"))
+    club.bo.send(Server.ballots.cast(club.id, round_id, "Catan"))
+    expect club.ann.send(drawing(club, round_id, 2)) fails e
+      and e.message.starts_with("Not everyone has voted")
+
+    club.cy.send(Server.ballots.cast(club.id, round_id, "Azul"))
+    club.ann.send(drawing(club, round_id, 3))
+    outcome = latest_outcome(club)
+    expect outcome.drawn_by == "Ann"
+    skip_to("2027-03-06 12:00")
+    expect latest_outcome(club) == outcome
+    expect club.bo.send(Server.history.rounds(club.id)).size == 1
+  })
+}
+
+test "a disabled member or a newcomer who hasn't voted holds up an early draw" with scenarios {
+  is_disabled = each(true, false)
+  play(() => {
+    club = new_club()
+    round_id = round_until(club, friday())
+    for voter in [copy club.ann, copy club.bo, copy club.cy] {
+      voter.send(Server.ballots.cast(club.id, round_id, "Catan"))
+    }
+
+    di_id = own_id(new_member(club.ann, club.id, "Di"), club.id)
+    if is_disabled {
+      signed_in("admin").send(Server.people.set_disabled(di_id, true))
+    }
+
+    expect club.ann.send(drawing(club, round_id, 3)) fails e
+      and e.message.starts_with("Not everyone has voted")
   })
 }
 

@@ -41,19 +41,24 @@ Drawing is backend.Change {
         and identical(saved, was.draw(@ticket.number, user.id, old tx.now))
     }
 
-    // A host who saw the hat as it is can draw, whatever the ticket. So a result that's unwelcome
-    // can't be turned into a refusal, for another try.
+    // Whether a host can draw doesn't depend on the ticket. So a result that's unwelcome can't be
+    // turned into a refusal, for another try.
     claim succeeds
       == ((old db).is_host(@group_id, user.id)
         and hat is some(was)
         and was.id == @seen.value.round_id
         and not was.is_due(old tx.now)
         and was.ballots.size == @seen.value.ballots
-        and was.ballots.size > 0)
+        and was.ballots.size > 0
+        and (was.deadline is none or (old db).has_everyone_voted(@group_id, was)))
 
     host = access.viewer(db, user, @group_id)
     host.permit(:draw)
     round = access.round_to_change(db, host, @seen.value.round_id, tx.now)
+    if round.deadline is not none and not db.has_everyone_voted(@group_id, round) {
+      fail calls.invalid("Not everyone has voted, so this round can't be drawn before its deadline.")
+    }
+
     if round.ballots.size == 0 {
       fail calls.invalid("The hat is empty. Someone has to vote first.")
     }

@@ -220,6 +220,12 @@ pub State is saved_state.Stored {
     )
     proved require kept_hats
 
+    kept_waiting = tx.keeps_rule(
+      "no round is drawn before its deadline unless every member has a ballot in it",
+      deadline_rules.early_draws_leave_nobody_out(before, after, tx.now),
+    )
+    proved require kept_waiting
+
     kept_results = tx.keeps_rule(
       "a drawn result is never changed or deleted",
       draws.all_old_rows(before.draws, _ => false),
@@ -280,6 +286,15 @@ pub fn State.has_working_host(self, group_id: Str, accounts: members.Members) ->
 
   hosts = @memberships.all_with_key(it => it.hosted_group, group_id).keys()
   hosts.any(((_, person_id)) => accounts.get(person_id)?.disabled == false)
+}
+
+// Whether each of the group's members, disabled or not, has a ballot in the round.
+pub fn State.has_everyone_voted(self, group_id: Str, round: Round) -> Bool {
+  claim result == every person_id: Text {
+    if @is_member(group_id, person_id) { round.ballots.has(person_id) }
+  }
+
+  @memberships.all().under(group_id).keys().all(((_, person_id)) => round.ballots.has(person_id))
 }
 
 pub fn State.starts_on(self, person_id: Str, day: time.Date) -> Int {
