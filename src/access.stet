@@ -4,7 +4,7 @@ import calls
 import server/backend { User }
 import server/private_rows { Reader }
 import ./round { Draw, Round, Suggestion }
-import ./state { Group, State, ThrownOut }
+import ./state { Group, State, ThrownOut, Unvoted }
 
 // A member who is looking at one of their groups. Only this module can make one.
 pub check Viewer {
@@ -115,7 +115,17 @@ pub fn round_to_change(db: State, member: Viewer, round_id: Str, now: Moment) ->
     fail calls.invalid("That round has already been drawn, and its result stands.")
   }
 
+  // Ids sort by age, so a later round than this can't have ended empty.
+  if latest_unvoted(db, member) is some(empty) and round_id <= empty.round_id {
+    fail calls.not_found("That round has ended, and nothing was drawn.")
+  }
+
   fail calls.not_found("That round has been called off.")
+}
+
+pub fn latest_unvoted(db: State, member: Viewer) -> Unvoted? {
+  stored = try db.unvoted.get(member.group_id)
+  stored.read(member.reader)
 }
 
 // This is for the app's own draw, which has no user. It gives nothing until the deadline.

@@ -36,3 +36,14 @@ pub fn early_draws_leave_nobody_out(before: State, after: State, time: Moment) -
     time >= deadline.at or before.has_everyone_voted(group_id, drawn.round)
   })
 }
+
+pub fn unvoted_rounds_were_empty(before: State, after: State, time: Moment) -> Bool {
+  after.unvoted.all_changes(before.unvoted, (group_id, _, new_row) => {
+    notice = inside(new_row, group_id) else return false
+    was = inside(before.open_rounds.get(group_id), group_id) else return false
+    was.id == notice.round_id
+      and was.ballots.size == 0
+      and was.deadline?.at == notice.deadline
+      and notice.deadline <= time
+  })
+}

@@ -1,7 +1,8 @@
+import server/private_rows { Private }
 import ./allowance_rules { today_with }
 import ./round { Deadline, Round }
 import ./round_rules { force_draw }
-import ./state { is_allowed, sample_round, sample_state }
+import ./state { Unvoted, is_allowed, sample_round, sample_state }
 import ./thrown_out_rules { state_with_entry }
 
 // `is_allowed` makes its changes at the epoch.
@@ -80,5 +81,20 @@ test "a host draws before the deadline only if every member has a ballot" {
   round.take_back(absent)
   expect (absent == "nobody") == is_allowed("ann", start: state_with(round), db => {
     force_draw(edit db, round.id, round, "ann")
+  })
+}
+
+test "a group is only told that nobody voted if that's so" {
+  empty = Round { id: "round", question: "Pub?", deadline: due_in(0s) }
+  truth = Unvoted { round_id: "round", deadline: Moment.epoch() }
+  (round, notice, is_true) = each(
+    (empty, truth, true),
+    (empty, Unvoted { ..truth, round_id: "another" }, false),
+    (empty, Unvoted { ..truth, deadline: due_in(-1h).at }, false),
+    (Round { ..empty, deadline: due_in(1h) }, Unvoted { ..truth, deadline: due_in(1h).at }, false),
+    (sample_with(due_in(0s)), truth, false),
+  )
+  expect is_true == is_allowed("", start: state_with(round), db => {
+    db.unvoted.put("games", Private("games", notice))
   })
 }

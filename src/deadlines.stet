@@ -6,7 +6,7 @@ import server/private_rows { Private }
 import ./access
 import ./round { Deadline }
 import ./schedule { WallTime }
-import ./state { State, database }
+import ./state { State, Unvoted, database }
 import ./ticket { Ticket }
 
 export mutation postpone(
@@ -30,6 +30,16 @@ export mutation postpone(
   db.put_round(group_id, round)
 }
 
+// A round in which nobody had voted by its deadline.
+pub data EmptyRound { id: Text, deadline: Moment }
+
+export query latest_empty(user: User, db: State, group_id: Text) -> EmptyRound? {
+  claim succeeds == db.is_member(group_id, user.id)
+
+  saved = try access.latest_unvoted(db, access.viewer(db, user, group_id))
+  EmptyRound { id: saved.round_id, deadline: saved.deadline }
+}
+
 // Ends each round as it reaches its deadline, until the server stops. It begins with any that
 // passed theirs while the server was down.
 pub fn end_due_rounds() {
@@ -39,9 +49,15 @@ pub fn end_due_rounds() {
 fn end_round(edit db: State, edit tx: Tx, group_id: Str) {
   // If the clock has just been set back, this is tried again later.
   round = access.due_round(db, group_id, tx.now) else return
+  deadline = round.deadline else panic("a round that's due has a deadline")
   db.open_rounds.remove(group_id)
   if round.ballots.size > 0 {
     drawn = round.draw(Ticket.pick(round.ballots.size).number, none, tx.now)
     db.draws.insert((group_id, round.id), Private(group_id, drawn))
+  } else {
+    db.unvoted.put(group_id, Private(group_id, Unvoted {
+      round_id: round.id,
+      deadline: deadline.at,
+    }))
   }
 }

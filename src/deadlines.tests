@@ -2,8 +2,8 @@ import calls { Edit }
 import tasks
 import test_tabs { css }
 import server/scenarios { becomes_true, kill, set_disk_fault, start, wait }
-import ./account { signed_in }
-import ./ballots
+import ./account { joined, signed_in }
+import ./ballots { split_vote }
 import ./draws { drawing, latest_outcome }
 import ./groups { Club, fill_club, new_club, new_member }
 import ./history { figures }
@@ -238,5 +238,57 @@ test "over 210 deadlines, each of seven ballots is drawn about a seventh of the 
 
     // The standard deviation is about 5, and this allows five of those.
     expect times_drawn.size == 7 and times_drawn.all((_, times) => 5 <= times <= 55)
+  })
+}
+
+// ## An empty hat
+
+const nobody_voted = "Nobody voted by the deadline on Mar 5, 2027, so nothing was drawn."
+
+test "an empty hat leaves no result or history, and the screen says that nobody voted"
+    with scenarios, test_tabs {
+  play(() => {
+    club = new_club()
+    round_id = round_until(club, friday())
+    watcher = club.cy.open_tab("/groups/{club.id}")
+    skip_to("2027-03-05 23:00")
+    tab = club.bo.open_tab("/groups/{club.id}")
+    expect tab.texts(css(".alert")) == [nobody_voted]
+    expect watcher.texts(css(".alert")) == [nobody_voted]
+    expect club.bo.send(Server.ballots.cast(club.id, round_id, "Azul")) fails e
+      and e.message == "That round has ended, and nothing was drawn."
+    tab.click("History")
+    expect tab.is_visible("Nothing has been drawn or thrown out yet.")
+
+    next_id = round_of_games(club)
+    expect becomes_true(2s, () => watcher.count(css(".alert")) == 0)
+    club.ann.send(calling_off(club.id, next_id, 0))
+    wait(2s)
+    expect watcher.texts(css(".alert")) == ["A host called off the round, so nothing was drawn."]
+    club.ann.send(drawing(club, split_vote(club), 3))
+    wait(5s)
+    expect watcher.is_visible("Winner") and watcher.count(css(".alert")) == 0
+  })
+}
+
+test "an outsider who asks about a deadline is answered as for a group that doesn't exist"
+    with scenarios {
+  play(() => {
+    club = new_club()
+    _ = round_until(club, friday())
+    skip_to("2027-03-05 23:00")
+    later = wall_time("2027-03-20 18:00")
+    round_id = round_until(club, wall_time("2027-03-12 18:00"))
+    for outsider in [joined("Mal"), signed_in("admin")] {
+      answers = [copy club.id, "no-such-group"].map(
+        id => [
+          outsider.post_call(Server.rounds.current(id)),
+          outsider.post_call(Server.deadlines.latest_empty(id)),
+          outsider.post_call(Server.deadlines.postpone(id, round_id, later)),
+        ].map(reply => (reply.status(), reply.body))
+      )
+
+      expect answers[0] == answers[1] and answers[0].all(((status, _)) => status == 404)
+    }
   })
 }

@@ -2,6 +2,7 @@
 // code, but main.stet imports it, so `stet prove` proves it.
 import server/backend { User }
 import server/members { Members }
+import ./deadlines { EmptyRound }
 import ./draws { Outcome }
 import ./groups { GroupSummary }
 import ./history { PastRound, Standing, ThrownOutBallot }
@@ -18,6 +19,7 @@ pub type Query =
   | disabled_members(accounts: Members)
   | invitation_code
   | open_round
+  | latest_empty_round
   | latest_result
   | one_result(round_id: Text)
   | voters_history
@@ -31,6 +33,7 @@ type Reply =
   | ids(List<Text>)
   | code(Text?)
   | tally(Tally?)
+  | empty_round(EmptyRound?)
   | outcome(Outcome?)
   | standings(List<Standing>)
   | past_rounds(List<PastRound>)
@@ -51,6 +54,7 @@ fn ask(user: User, db: State, group_id: Text, query: Query) -> Reply {
     :disabled_members(accounts) => :ids(memberships.disabled_in(user, db, accounts, group_id))
     :invitation_code => :code(invitations.current_code(user, db, group_id))
     :open_round => :tally(rounds.current(user, db, group_id))
+    :latest_empty_round => :empty_round(deadlines.latest_empty(user, db, group_id))
     :latest_result => :outcome(draws.latest(user, db, group_id))
     :one_result(round_id) => :outcome(draws.one(user, db, group_id, round_id))
     :voters_history => :standings(history.voters(user, db, group_id))

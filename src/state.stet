@@ -45,6 +45,9 @@ pub RoundIndexes is store.Indexes<Text, Private<Round>> {
   }
 }
 
+// A round that reached its deadline with an empty hat.
+pub data Unvoted { round_id: Text, deadline: Moment }
+
 // How many groups and rounds someone started on one day, in UTC.
 pub data Starts { day: time.Date, count: Int }
 
@@ -81,6 +84,9 @@ pub type State {
 
   // By group and round, so a round has at most one. Ids sort by age, so the oldest comes first.
   pub draws: store.Table<(Text, Text), Private<Draw>> = store.Table(),
+
+  // By group. Only the latest is kept, for the group's screen, since it's no part of the history.
+  pub unvoted: store.Table<Text, Private<Unvoted>> = store.Table(),
 
   // By group, round and voter, so a person has at most one for each round.
   pub thrown_out: store.Table<(Text, Text, Text), Private<ThrownOut>> = store.Table(),
@@ -120,6 +126,7 @@ pub State is saved_state.Stored {
       codes_given: _,
       open_rounds: _,
       draws,
+      unvoted: _,
       thrown_out,
       starts: _,
     } = after
@@ -225,6 +232,12 @@ pub State is saved_state.Stored {
       deadline_rules.early_draws_leave_nobody_out(before, after, tx.now),
     )
     proved require kept_waiting
+
+    kept_notices = tx.keeps_rule(
+      "a group is only told that nobody voted when its round ends empty at the deadline",
+      deadline_rules.unvoted_rounds_were_empty(before, after, tx.now),
+    )
+    proved require kept_notices
 
     kept_results = tx.keeps_rule(
       "a drawn result is never changed or deleted",

@@ -1,4 +1,6 @@
 // A group's main screen, which shows its open round, or else its latest result.
+import locale
+import ../../src/deadlines
 import ../../src/draws
 import ../../src/groups { GroupSummary }
 import ../../src/memberships
@@ -14,10 +16,14 @@ view HatScreen(group_id: Text) at "/groups/{group_id}" in GroupLayout {
   live members = await Server.memberships.list(group_id)
   live current = await Server.rounds.current(group_id)
   live latest = await Server.draws.latest(group_id)
+  live empty_round = await Server.deadlines.latest_empty(group_id)
   var watched_id = ""  // the last round that this screen showed while it was open
 
   // Ids sort by age, so a round that's newer than the latest result wasn't drawn.
-  live was_called_off = @current is none and @watched_id > (@latest?.round.id else "")
+  live drawn_id = @latest?.round.id else ""
+  live was_called_off =
+    @current is none and @watched_id > @drawn_id and @watched_id > (@empty_round?.id else "")
+  live is_untimed = @current is some(round) and round.deadline is none
 
   task note_watched_round {
     restart on @current
@@ -35,6 +41,10 @@ view HatScreen(group_id: Text) at "/groups/{group_id}" in GroupLayout {
   if @was_called_off {
     <div class="alert warning" role="alert">
       "A host called off the round, so nothing was drawn."
+    </div>
+  } else if @empty_round is some(ended) and ended.id > @drawn_id and not @is_untimed {
+    <div class="alert warning" role="alert">
+      "Nobody voted by the deadline on {locale.moment_date(ended.deadline)}, so nothing was drawn."
     </div>
   }
   if @current is some(round) {
