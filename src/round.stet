@@ -3,6 +3,7 @@
 import calls
 import unicode
 import server/store
+import ./schedule { WallTime }
 
 pub const max_options = 30
 
@@ -16,7 +17,21 @@ pub type Note = Text where it.char_count() <= 140, "Keep the note to 140 charact
 
 pub data Suggestion { suggested_by: Text, note: Note }
 
-pub data Deadline { at: Moment }
+// A winner that's sitting out a round.
+pub data Resting { name: Text, suggestion: Suggestion }
+
+// What a round that repeats every week hands on to the next.
+pub data Repeat {
+  // The deadline that the host first chose, which postponing doesn't move.
+  first: WallTime,
+  winners_rest: Bool,
+  resting: Resting? = none,
+
+  // How many rounds in a row ended empty just before this one.
+  empty_rounds: Int = 0,
+}
+
+pub data Deadline { at: Moment, repeat: Repeat? = none }
 
 pub data Round {
   id: Text,
@@ -46,6 +61,8 @@ pub fn Round.is_due(self, now: Moment) -> Bool {
   @deadline is some(deadline) and deadline.at <= now
 }
 
+pub fn Round.repeats(self) -> Bool { @deadline?.repeat is not none }
+
 // The draw may come a little after the deadline, so each change has to look at the clock itself.
 pub fn Round.check_not_due(self, now: Moment) {
   if @is_due(now) {
@@ -65,7 +82,7 @@ pub fn Round.ballots_for(self, option: Str) -> Int {
 pub fn single_spaced(name: Str) -> Text { unicode.words(name).join(" ") }
 
 // A name that an earlier build saved may not be single-spaced.
-fn option_key(name: Str) -> Text { unicode.name_key(single_spaced(name)) }
+pub fn option_key(name: Str) -> Text { unicode.name_key(single_spaced(name)) }
 
 // allow(slow-guard): a round has few ballots to check.
 pub fn Round.suggest(edit self, name: Str, suggestion: Suggestion) {
