@@ -1,16 +1,18 @@
 // The rules about deadlines, which `State.rules` holds every change to. `actor` is whoever made the
 // change, and `time` is when.
 import ./group_rules { inside }
+import ./round { Round }
 import ./state { State }
 import ./thrown_out_rules { is_newly_drawn }
 
 pub fn only_hosts_set_deadlines(before: State, after: State, actor: Str, time: Moment) -> Bool {
   after.open_rounds.all_changes(before.open_rounds, (group_id, old_row, new_row) => {
     now = inside(new_row, group_id) else return true
+    if inside(old_row, group_id)?.is_due(time) == true { return true }
     if inside(old_row, group_id) is some(was) and was.id == now.id {
       if now.deadline == was.deadline { return true }
       (some(earlier), some(later)) = (was.deadline, now.deadline) else return false
-      if later.at < earlier.at { return false }
+      if later.at < earlier.at or later.repeat != earlier.repeat { return false }
     }
 
     deadline = now.deadline else return true
@@ -24,8 +26,39 @@ pub fn due_rounds_only_end(before: State, after: State, time: Moment) -> Bool {
     was = inside(old_row, group_id) else return true
     deadline = was.deadline else return true
     if time < deadline.at { return true }
-    new_row is none and (was.ballots.size == 0 or is_newly_drawn(before, after, group_id, was.id))
+    if was.ballots.size > 0 and not is_newly_drawn(before, after, group_id, was.id) { return false }
+    next = inside(new_row, group_id) else return new_row is none
+    after.member_count(group_id) > 0 and may_follow(was, next, time)
   })
+}
+
+// Whether `next` carries on the repeat that a host set for `was`, and adds nothing of its own.
+pub fn may_follow(was: Round, next: Round, time: Moment) -> Bool {
+  (some(deadline), some(repeat)) = (was.deadline, was.deadline?.repeat) else return false
+  (some(next_deadline), some(next_repeat)) =
+    (next.deadline, next.deadline?.repeat) else return false
+  has_known_options = next.options.all((name, suggestion) => {
+    was.options.get(name) == suggestion
+      or (repeat.resting is some(rested)
+        and rested.name == name
+        and rested.suggestion == suggestion)
+  })
+
+  rests_a_known_option = match next_repeat.resting {
+    some(resting) => was.options.get(resting.name) == resting.suggestion
+    none => true
+  }
+
+  has_known_options
+    and next.id != was.id
+    and next.question == was.question
+    and next.ballots.size == 0
+    and next_deadline.at >= deadline.at + 24h
+    and next_deadline.at > time
+    and next_repeat.first == repeat.first
+    and next_repeat.winners_rest == repeat.winners_rest
+    and rests_a_known_option
+    and (was.ballots.size > 0 or repeat.empty_rounds < next_repeat.empty_rounds < 3)
 }
 
 pub fn early_draws_leave_nobody_out(before: State, after: State, time: Moment) -> Bool {
@@ -33,7 +66,8 @@ pub fn early_draws_leave_nobody_out(before: State, after: State, time: Moment) -
     (group_id, _) = key
     drawn = inside(new_row, group_id) else return true
     deadline = drawn.round.deadline else return true
-    time >= deadline.at or before.has_everyone_voted(group_id, drawn.round)
+    time >= deadline.at
+      or (deadline.repeat is none and before.has_everyone_voted(group_id, drawn.round))
   })
 }
 

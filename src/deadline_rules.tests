@@ -1,7 +1,8 @@
 import server/private_rows { Private }
 import ./allowance_rules { today_with }
-import ./round { Deadline, Round }
+import ./round { Deadline, Repeat, Resting, Round, Suggestion }
 import ./round_rules { force_draw }
+import ./schedule { friday, wall_time }
 import ./state { Unvoted, is_allowed, sample_round, sample_state }
 import ./thrown_out_rules { state_with_entry }
 
@@ -97,4 +98,89 @@ test "a group is only told that nobody voted if that's so" {
   expect is_true == is_allowed("", start: state_with(round), db => {
     db.unvoted.put("games", Private("games", notice))
   })
+}
+
+// ## Repeats
+
+fn weekly(time_left: Duration, empty_rounds: Int = 0) -> Deadline {
+  Deadline {
+    ..due_in(time_left),
+    repeat: Repeat { first: friday(), winners_rest: true, empty_rounds },
+  }
+}
+
+fn true_next() -> Round {
+  Round { ..sample_with(weekly(168h)), id: "next", ballots: Map() }
+}
+
+// Whether `next` may open as `was` is drawn with no host.
+fn may_open_after(was: Round, next: Round) -> Bool {
+  is_allowed("", start: state_with(was), db => {
+    if was.ballots.size > 0 { force_draw(edit db, was.id, was, none) }
+    db.put_round("games", next)
+  })
+}
+
+test "a round only opens by itself as a repeating one reaches its deadline, in a group that's open" {
+  was = sample_with(weekly(0s))
+  expect may_open_after(was, true_next())
+  expect not may_open_after(sample_with(each(due_in(0s), weekly(1ms))), true_next())
+  expect not may_open_after(Round { ..sample_with(weekly(1ms)), ballots: Map() }, true_next())
+
+  var closed = state_with(Round { ..was, ballots: Map() })
+  for person in ["ann", "bo", "cy"] { closed.memberships.remove(("games", person)) }
+  expect not is_allowed("", start: closed, db => {
+    db.put_round("games", Round { ..true_next(), deadline: weekly(168h, empty_rounds: 1) })
+  })
+}
+
+test "a repeat's next round has no ballots, and nothing that the last one didn't" {
+  uno = Resting { name: "Uno", suggestion: Suggestion { suggested_by: "bo", note: "" } }
+  usual = Repeat { first: friday(), winners_rest: true }
+  var next = true_next()
+  match each(0..9) {
+    0 => next.id = "round"
+    1 => next.question = "Pub?"
+    2 => next.cast("bo", "Azul")
+    3 => next.suggest(uno.name, uno.suggestion)
+    4 => next.deadline = weekly(23h)
+    5 => next.deadline = due_in(168h)
+    6 => next.deadline = Deadline { ..due_in(168h), repeat: Repeat { ..usual, resting: uno } }
+    7 => next.deadline = Deadline {
+      ..due_in(168h),
+      repeat: Repeat { ..usual, winners_rest: false },
+    }
+    else => {
+      repeat = Repeat { ..usual, first: wall_time("2027-03-06 18:00") }
+      next.deadline = Deadline { ..due_in(168h), repeat }
+    }
+  }
+
+  expect not may_open_after(sample_with(weekly(0s)), next)
+}
+
+test "a repeat counts its empty rounds, and doesn't outlast the third" {
+  (earlier, counted, is_right) = each((0, 1, true), (1, 2, true), (1, 1, false), (2, 3, false))
+  was = Round { ..sample_with(weekly(0s, empty_rounds: earlier)), ballots: Map() }
+  expect is_right
+    == may_open_after(was, Round { ..true_next(), deadline: weekly(168h, empty_rounds: counted) })
+}
+
+test "a repeat's round is the only one that isn't counted" {
+  was = sample_with(weekly(0s))
+  expect not is_allowed("ann", start: state_with(was), db => {
+    force_draw(edit db, was.id, was, none)
+    db.put_round("games", true_next())
+    db.put_group("walks", state.Group { name: "Walks", invitation_code: "walk" })
+  })
+}
+
+test "nobody draws a repeating round early, or makes an open one repeat" {
+  var round = sample_with(weekly(1h))
+  for voter in ["ann", "cy"] { round.cast(voter, "Azul") }
+  expect not is_allowed("ann", start: state_with(round), db => {
+    force_draw(edit db, round.id, round, "ann")
+  })
+
+  expect not may_move("ann", due_in(1h), weekly(1h))
 }

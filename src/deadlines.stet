@@ -4,6 +4,7 @@ import server/backend { Tx, User }
 import server/jobs
 import server/private_rows { Private }
 import ./access
+import ./repeats
 import ./round { Deadline }
 import ./schedule { WallTime }
 import ./state { State, Unvoted, database }
@@ -50,14 +51,22 @@ fn end_round(edit db: State, edit tx: Tx, group_id: Str) {
   // If the clock has just been set back, this is tried again later.
   round = access.due_round(db, group_id, tx.now) else return
   deadline = round.deadline else panic("a round that's due has a deadline")
-  db.open_rounds.remove(group_id)
+  var winner: Text? = none
   if round.ballots.size > 0 {
     drawn = round.draw(Ticket.pick(round.ballots.size).number, none, tx.now)
+    winner = drawn.winner()
     db.draws.insert((group_id, round.id), Private(group_id, drawn))
   } else {
-    db.unvoted.put(group_id, Private(group_id, Unvoted {
-      round_id: round.id,
-      deadline: deadline.at,
-    }))
+    notice = Unvoted { round_id: round.id, deadline: deadline.at }
+    db.unvoted.put(group_id, Private(group_id, notice))
+  }
+
+  next_id = tx.new_id()
+  if next_id == round.id { panic("a new id differs from every earlier one") }
+
+  // A group that has closed has no members, and its repeat ends here.
+  match repeats.next_round(round, winner, next_id, tx.now) {
+    some(next) if db.member_count(group_id) > 0 => db.put_round(group_id, next)
+    else => db.open_rounds.remove(group_id)
   }
 }

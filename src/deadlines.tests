@@ -7,7 +7,7 @@ import ./ballots { split_vote }
 import ./draws { drawing, latest_outcome }
 import ./groups { Club, fill_club, new_club, new_member }
 import ./history { figures }
-import ./main { play, set_clock, skip_to }
+import ./main { play, set_clock, skip_to, time_until }
 import ./memberships { club_with_two_hosts, leaving, own_id }
 import ./options { round_of_games }
 import ./people
@@ -15,8 +15,15 @@ import ./rounds { calling_off, current_round }
 import ./schedule { friday, utc, wall_time }
 
 // Opens a round in which Ann has suggested Catan, Azul and Risk, and returns its id.
-pub fn round_until(club: Club, deadline: WallTime) -> Text {
-  club.ann.send(Server.rounds.open(club.id, "What shall we play?", :no_options, deadline))
+pub fn round_until(
+  club: Club,
+  deadline: WallTime,
+  repeats: Bool = false,
+  winners_rest: Bool = false,
+) -> Text {
+  club.ann.send(
+    Server.rounds.open(club.id, "What shall we play?", :no_options, deadline, repeats, winners_rest)
+  )
   round_id = current_round(club).id
   for name in ["Catan", "Azul", "Risk"] {
     club.ann.send(Server.options.suggest(club.id, round_id, name))
@@ -25,7 +32,8 @@ pub fn round_until(club: Club, deadline: WallTime) -> Text {
   round_id
 }
 
-test "a deadline that's past, too far off or in an unknown zone opens no round" with scenarios {
+test "a deadline that's past, too far off, in an unknown zone or missing from a repeat opens no round"
+    with scenarios {
   play(() => {
     club = new_club()
     for (deadline, refusal) in [
@@ -37,6 +45,8 @@ test "a deadline that's past, too far off or in an unknown zone opens no round" 
         and e.message == refusal
     }
 
+    expect club.ann.send(Server.rounds.open(club.id, "Pub?", :no_options, none, true)) fails e
+      and e.message == "A round needs a deadline to repeat."
     expect club.ann.send(Server.rounds.current(club.id)) is none
   })
 }
@@ -192,7 +202,7 @@ test "of those who act as the deadline passes, each is in the result just if the
     round_id = round_until(club, friday())
     club.cy.send(Server.ballots.cast(club.id, round_id, "Azul"))
     skip_to("2027-03-05 22:59")
-    wait(Duration.from_ms(utc("2027-03-05 23:00").ms() - scenarios.checkpoint().at) - lead)
+    wait(time_until("2027-03-05 23:00") - lead)
     replies = simulate(only: [], () => tasks.map_index(3, i => match i {
       0 => club.ann.post_call(Server.ballots.cast(club.id, round_id, "Catan"))
       1 => club.bo.post_call(Server.ballots.cast(club.id, round_id, "Risk"))
@@ -278,7 +288,7 @@ test "an outsider who asks about a deadline is answered as for a group that does
     _ = round_until(club, friday())
     skip_to("2027-03-05 23:00")
     later = wall_time("2027-03-20 18:00")
-    round_id = round_until(club, wall_time("2027-03-12 18:00"))
+    round_id = round_until(club, wall_time("2027-03-12 18:00"), repeats: true)
     for outsider in [joined("Mal"), signed_in("admin")] {
       answers = [copy club.id, "no-such-group"].map(
         id => [

@@ -50,11 +50,16 @@ Drawing is backend.Change {
         and not was.is_due(old tx.now)
         and was.ballots.size == @seen.value.ballots
         and was.ballots.size > 0
+        and not was.repeats()
         and (was.deadline is none or (old db).has_everyone_voted(@group_id, was)))
 
     host = access.viewer(db, user, @group_id)
     host.permit(:draw)
     round = access.round_to_change(db, host, @seen.value.round_id, tx.now)
+    if round.repeats() {
+      fail calls.invalid("A round that repeats is only drawn at its deadline. Stop the repeat first.")
+    }
+
     if round.deadline is not none and not db.has_everyone_voted(@group_id, round) {
       fail calls.invalid("Not everyone has voted, so this round can't be drawn before its deadline.")
     }

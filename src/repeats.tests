@@ -1,5 +1,19 @@
+import calls { Edit }
+import time
+import zone
+import server/scenarios { TestClient, kill, start, stored_rows, wait }
+import ./account { signed_in }
+import ./ballots
+import ./deadlines { round_until }
+import ./draws { drawing, latest_outcome }
+import ./groups { Club, new_club }
+import ./history
+import ./main { play, skip_to, time_until }
+import ./memberships { leaving }
+import ./options
 import ./round { round_with }
-import ./schedule { friday, utc }
+import ./rounds { calling_off, current_round }
+import ./schedule { friday, utc, wall_time }
 
 const cys_azul = Resting {
   name: "Azul",
@@ -78,4 +92,148 @@ test "the next deadline is the first usual one that's at least 24 hours away" {
   var round = while_azul_rests()
   if edit round.deadline is some(postponed) { postponed.at = utc(deadline) }
   expect next_round(round, "Risk", "next", utc(deadline) + lateness)?.deadline?.at == utc(expected)
+}
+
+// ## Through the server
+
+fn vote(club: Club, voter: TestClient, option: Str) {
+  voter.send(Server.ballots.cast(club.id, current_round(club).id, option))
+}
+
+// The open round's options and deadline, as in "Catan Risk, 2027-03-12 23:00".
+fn in_the_hat(club: Club) -> Text {
+  round = current_round(club)
+  expect round.ballot_count == 0
+  deadline = zone.format("%F %H:%M", round.deadline else panic("it has no deadline"))
+  "{round.options.map(option => option.name).join(" ")}, {deadline}"
+}
+
+// A session lasts 30 days, so this asks as someone who has just signed in.
+fn is_round_open(club: Club) -> Bool {
+  signed_in("Bo").send(Server.rounds.current(club.id)) is not none
+}
+
+test "winners take turns to rest, and three empty weeks end the repeat" with scenarios {
+  play(() => {
+    club = new_club()
+    _ = round_until(club, friday(), repeats: true, winners_rest: true)
+    vote(club, club.cy, "Azul")
+    skip_to("2027-03-05 23:00")
+    expect latest_outcome(club).winner == "Azul"
+    expect in_the_hat(club) == "Catan Risk, 2027-03-12 23:00"
+    vote(club, club.bo, "Risk")
+    skip_to("2027-03-12 23:00")
+    expect in_the_hat(club) == "Catan Azul, 2027-03-19 22:00"
+    skip_to("2027-03-19 22:00")
+    expect in_the_hat(club) == "Catan Azul Risk, 2027-03-26 22:00"
+    skip_to("2027-03-26 22:00")
+    expect in_the_hat(club) == "Catan Azul Risk, 2027-04-02 22:00"
+    skip_to("2027-04-02 22:00")
+    expect not is_round_open(club)
+    expect signed_in("Bo").send(Server.history.rounds(club.id)).map(it => it.winner)
+      == ["Azul", "Risk"]
+  })
+}
+
+test "a server that was down draws as it starts, and makes no rounds for the missed weeks"
+    with scenarios {
+  play(() => {
+    club = new_club()
+    round_id = round_until(club, friday(), repeats: true)
+    vote(club, club.cy, "Azul")
+    skip_to("2027-03-05 22:00")
+    kill()
+    wait(time_until("2027-03-19 12:00"))
+    start([])
+    expect club.ann.post_call(calling_off(club.id, round_id, 1)).status() == 400
+    expect club.cy.post_call(Server.ballots.cast(club.id, round_id, "Catan")).status() == 400
+
+    wait(1s)
+    (results, next) = (club.bo.send(Server.history.rounds(club.id)), current_round(club))
+    expect results.map(it => Text("{it.winner} {time.date(it.drawn_at)}")) == ["Azul 2027-03-19"]
+    expect in_the_hat(club) == "Catan Azul Risk, 2027-03-26 22:00"
+    kill()
+    start([])
+    wait(5s)
+    expect club.bo.send(Server.history.rounds(club.id)) == results and current_round(club) == next
+  })
+}
+
+test "a crash or a failed disk at the deadline leaves one result, and one next round"
+    with scenarios {
+  set_time_limit(3m)
+  play(() => {
+    club = new_club()
+    round_id = round_until(club, friday(), repeats: true)
+    vote(club, club.cy, "Azul")
+    vote(club, club.bo, "Risk")
+    skip_to("2027-03-05 22:59")
+    wait(time_until("2027-03-05 23:00") - 100ms)
+    simulate(() => wait(1s))
+    first_seen = club.bo.send(Server.draws.latest(club.id))
+    kill()
+    start([])
+    wait(1s)
+    expect first_seen is none or first_seen?.drawn_voter == latest_outcome(club).drawn_voter
+    expect club.bo.send(Server.history.rounds(club.id)).map(it => it.id) == [round_id]
+    expect in_the_hat(club) == "Catan Azul Risk, 2027-03-12 23:00"
+  })
+}
+
+test "a rewording lasts, postponing moves one round, and calling off ends the repeat"
+    with scenarios {
+  play(() => {
+    club = new_club()
+    first = round_until(club, friday(), repeats: true, winners_rest: true)
+    saturday = wall_time("2027-03-06 12:00", "America/New_York")
+    club.ann.send(Server.deadlines.postpone(club.id, first, saturday))
+    rewording = Edit<round.Question>.of("What shall we play?", "Which game?")
+    _ = club.ann.send(Server.rounds.reword(club.id, first, rewording))
+    vote(club, club.cy, "Azul")
+    skip_to("2027-03-06 16:59")
+    expect current_round(club).id == first
+    skip_to("2027-03-06 17:00")
+    expect current_round(club).question == "Which game?"
+    expect in_the_hat(club) == "Catan Risk, 2027-03-12 23:00"
+
+    club.bo.send(Server.options.suggest(club.id, current_round(club).id, "azul"))
+    vote(club, club.cy, "Risk")
+    skip_to("2027-03-12 23:00")
+    expect in_the_hat(club) == "Catan azul, 2027-03-19 22:00"
+
+    vote(club, club.cy, "Catan")
+    club.ann.send(calling_off(club.id, current_round(club).id, 1))
+    expect club.cy.send(Server.history.voters(club.id)).map(it => (it.name, it.thrown_out))
+      == [("Cy (you)", 1)]
+    skip_to("2027-04-13 00:00")
+    expect not is_round_open(club)
+  })
+}
+
+test "a repeat ends when its group closes" with scenarios {
+  play(() => {
+    club = new_club()
+    _ = round_until(club, friday(), repeats: true)
+    vote(club, club.ann, "Azul")
+    for member in [copy club.bo, copy club.cy] { member.send(leaving(club.id)) }
+    club.ann.send(leaving(club.id, closes_group: true))
+    skip_to("2027-03-05 23:00")
+    expect stored_rows("open_rounds").is_empty() and stored_rows("draws").is_empty()
+  })
+}
+
+test "a repeat's round opens for a host who has had their 100, and uses up nobody's"
+    with scenarios {
+  set_time_limit(2m)
+  play(() => {
+    club = new_club()
+    _ = round_until(club, friday(), repeats: true)
+    vote(club, club.ann, "Azul")
+    skip_to("2027-03-05 22:00")
+    for _ in 0..100 { _ = club.ann.send(Server.groups.start("Spam")) }
+    counts = stored_rows("starts")
+    skip_to("2027-03-05 23:00")
+    expect in_the_hat(club) == "Catan Azul Risk, 2027-03-12 23:00"
+    expect stored_rows("starts") == counts
+  })
 }

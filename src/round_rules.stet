@@ -1,11 +1,11 @@
 // The rules about rounds, which `State.rules` holds every change to. Each compares the State before
-// a change with the State after it. `actor` is whoever made the change.
+// a change with the State after it. `actor` is whoever made the change, and `time` is when.
+// Once a round has reached its deadline, deadline_rules.stet says what may become of it.
 import unicode
 import ./group_rules { inside }
 import ./round { Round, max_options }
 import ./state { State }
 
-// deadline_rules.stet says what may become of a round that has reached its deadline.
 pub fn only_hosts_run_rounds(before: State, after: State, actor: Str, time: Moment) -> Bool {
   after.open_rounds.all_changes(before.open_rounds, (group_id, old_row, new_row) => {
     if new_row is some(row) and row.owner != group_id { return false }
@@ -18,10 +18,11 @@ pub fn only_hosts_run_rounds(before: State, after: State, actor: Str, time: Mome
 }
 
 // The options that a round opens with may be anyone's, since they're carried over.
-pub fn only_own_options_change(before: State, after: State, actor: Str) -> Bool {
+pub fn only_own_options_change(before: State, after: State, actor: Str, time: Moment) -> Bool {
   after.open_rounds.all_changes(before.open_rounds, (group_id, old_row, new_row) => {
     now = inside(new_row, group_id) else return true
     was = inside(old_row, group_id) else return true
+    if was.is_due(time) { return true }
     adds_only_own = now.options.all((name, suggestion) => {
       was.options.get(name) == suggestion or suggestion.suggested_by == actor
     })
@@ -61,11 +62,16 @@ pub fn casts_only_own_ballot(was: Round, now: Round, db: State, group_id: Str, a
 }
 
 // While a round is open, a ballot is only taken out by its voter, or as they leave the group.
-pub fn only_own_ballots_are_taken_out(before: State, after: State, actor: Str) -> Bool {
+pub fn only_own_ballots_are_taken_out(
+  before: State,
+  after: State,
+  actor: Str,
+  time: Moment,
+) -> Bool {
   after.open_rounds.all_changes(before.open_rounds, (group_id, old_row, new_row) => {
     now = inside(new_row, group_id) else return true
     was = inside(old_row, group_id) else return true
-    keeps_members_ballots(was, now, after, group_id, actor)
+    was.is_due(time) or keeps_members_ballots(was, now, after, group_id, actor)
   })
 }
 
@@ -98,6 +104,9 @@ pub fn draws_close_the_open_round(before: State, after: State, actor: Str, time:
     has_the_right
       and drawn.round.id == round_id
       and inside(before.open_rounds.get(group_id), group_id) == drawn.round
-      and not after.open_rounds.has(group_id)
+      and (not after.open_rounds.has(group_id)
+        or (drawn.drawn_by is none
+          and inside(after.open_rounds.get(group_id), group_id) is some(next)
+          and next.id != round_id))
   })
 }

@@ -4,7 +4,7 @@ import calls { Edit, Seen }
 import server/backend { Tx, User }
 import ./access
 import ./allowance
-import ./round { Deadline, Draw, Question, Round, Suggestion }
+import ./round { Deadline, Draw, Question, Repeat, Round, Suggestion }
 import ./schedule { WallTime }
 import ./state { State }
 import ./tally { HatCount, Tally }
@@ -34,6 +34,8 @@ export mutation open(
   question: Question,
   carry_over: CarryOver = :no_options,
   deadline: WallTime? = none,
+  repeats: Bool = false,
+  winners_rest: Bool = false,
 ) {
   host = access.viewer(db, user, group_id)
   host.permit(:open_round)
@@ -44,7 +46,13 @@ export mutation open(
   allowance.count_start(edit db, tx)
   options = options_to_carry(access.latest_draw(db, host), carry_over)
   var round = Round { id: tx.new_id(), question, options }
-  if deadline is some(chosen) { round.deadline = Deadline { at: chosen.as_deadline(tx.now) } }
+  if deadline is some(chosen) {
+    repeat = if repeats { some(Repeat { first: chosen, winners_rest }) } else { none }
+    round.deadline = Deadline { at: chosen.as_deadline(tx.now), repeat }
+  } else if repeats {
+    fail calls.invalid("A round needs a deadline to repeat.")
+  }
+
   db.put_round(group_id, round)
 }
 

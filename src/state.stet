@@ -181,7 +181,7 @@ pub State is saved_state.Stored {
 
     kept_options = tx.keeps_rule(
       "members change only their own options, though a host may withdraw anyone's",
-      round_rules.only_own_options_change(before, after, tx.user_id),
+      round_rules.only_own_options_change(before, after, tx.user_id, tx.now),
     )
     proved require kept_options
 
@@ -199,7 +199,7 @@ pub State is saved_state.Stored {
 
     kept_ballots = tx.keeps_rule(
       "nobody takes out another member's ballot",
-      round_rules.only_own_ballots_are_taken_out(before, after, tx.user_id),
+      round_rules.only_own_ballots_are_taken_out(before, after, tx.user_id, tx.now),
     )
     proved require kept_ballots
 
@@ -222,13 +222,13 @@ pub State is saved_state.Stored {
     proved require kept_deadlines
 
     kept_hats = tx.keeps_rule(
-      "a round that has reached its deadline can only end, and is drawn if it has ballots",
+      "a round that has reached its deadline is drawn if it has ballots, and only its repeat follows it",
       deadline_rules.due_rounds_only_end(before, after, tx.now),
     )
     proved require kept_hats
 
     kept_waiting = tx.keeps_rule(
-      "no round is drawn before its deadline unless every member has a ballot in it",
+      "no round is drawn before its deadline if it repeats, or if a member has no ballot in it",
       deadline_rules.early_draws_leave_nobody_out(before, after, tx.now),
     )
     proved require kept_waiting
@@ -265,7 +265,7 @@ pub State is saved_state.Stored {
 
     kept_allowance = tx.keeps_rule(
       "nobody adds more than 100 groups and rounds in a day",
-      allowance_rules.growth_is_counted(before, after, tx.user_id, time.date(tx.now)),
+      allowance_rules.growth_is_counted(before, after, tx.user_id, tx.now),
     )
     proved require kept_allowance
 

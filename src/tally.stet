@@ -22,6 +22,8 @@ pub data Tally {
   options: List<Contender>,
   ballot_count: Int,
   deadline: Moment?,
+  repeats: Bool,
+  winners_rest: Bool,
 }
 
 // The hat as a host saw it when they chose to draw, or to call the round off.
@@ -33,6 +35,7 @@ pub spec fn Tally.shows(self, round: Round, viewer_id: Str) -> Bool {
     and @question == round.question
     and @ballot_count == round.ballots.size
     and @deadline == round.deadline?.at
+    and @repeats == (round.deadline?.repeat is not none)
     and @options.map(option => option.name) == round.options.keys()
     and every option in @options {
       option.is_my_choice == (round.ballots.get(viewer_id) == option.name)
@@ -68,6 +71,8 @@ pub fn Tally.new(db: State, viewer: Viewer, round: Round) -> Tally {
     options,
     ballot_count: round.ballots.size,
     deadline: round.deadline?.at,
+    repeats: round.repeats(),
+    winners_rest: round.deadline?.repeat?.winners_rest else false,
   }
 }
 
