@@ -1,13 +1,14 @@
 import calls { Edit, Seen }
+import zone
 import server/access_test { Customer }
-import server/scenarios { TestClient, anonymous }
+import server/scenarios { TestClient, anonymous, checkpoint }
 import server/two_worlds
 import ./account { joined, signed_in }
 import ./ballots
-import ./deadlines
+import ./deadlines { stopping }
 import ./draws { drawing }
 import ./groups { new_club, new_member }
-import ./main { play }
+import ./main { play, skip_to }
 import ./memberships { own_id }
 import ./options { round_of_games }
 import ./people { invited }
@@ -60,6 +61,7 @@ test "only staff can tell what a member's email address is" with scenarios {
     )
     for outsider in [bo, anonymous()] {
       _ = outsider.post_call(Server.deadlines.postpone("group", "round", friday()))
+      _ = outsider.post_call(stopping("group", "round"))
     }
   })
 }
@@ -83,6 +85,7 @@ test "nobody outside a group can tell how a member voted, not even the site's ad
       )
       for outsider in outsiders {
         _ = outsider.post_call(Server.deadlines.postpone(club.id, round_id, friday()))
+        _ = outsider.post_call(stopping(club.id, round_id))
       }
 
       club.ann.send(drawing(club, round_id, 1))
@@ -100,7 +103,7 @@ const only_for_admins = """
 const only_for_hosts = """
   /_calls/rounds/open /_calls/rounds/reword /_calls/rounds/call_off /_calls/draws/draw
   /_calls/groups/rename /_calls/invitations/replace_code /_calls/memberships/set_role
-  /_calls/memberships/remove /_calls/deadlines/postpone
+  /_calls/memberships/remove /_calls/deadlines/postpone /_calls/deadlines/stop_repeat
   """
 
 // This is called for each of two users, on one server. If the test can't make an export work, it
@@ -141,6 +144,9 @@ fn run_a_group(host: TestClient, name: Str) -> Text {
   round_id = open_and_vote(host, name, id)
   host.send(Server.draws.draw(id, Seen.of(HatCount { round_id, ballots: 1 })))
   host.send(calling_off(id, open_and_vote(host, name, id), 1))
+  soon = zone.format("%F %H:%M", Moment.epoch() + Duration.from_ms(checkpoint().at) + 2m)
+  host.send(Server.rounds.open(id, "Anyone?", :every_option, wall_time(soon)))
+  skip_to(soon)
   _ = open_and_vote(host, name, id, deadline: friday())
   absent_id = own_id(new_member(host, id, "absent-{name}"), id)
   signed_in("admin").send(Server.people.set_disabled(absent_id, true))
@@ -151,11 +157,12 @@ fn run_a_group(host: TestClient, name: Str) -> Text {
 fn put_off_the_deadline(host: TestClient, id: Str) {
   round_id = host.send(Server.rounds.current(id))?.id else panic("no round is open")
   host.send(Server.deadlines.postpone(id, round_id, wall_time("2027-03-20 18:00")))
+  host.send(stopping(id, round_id, deadline: "2027-03-20 18:00"))
 }
 
 // Returns the round's id.
 fn open_and_vote(host: TestClient, name: Str, id: Str, deadline: WallTime? = none) -> Text {
-  host.send(Server.rounds.open(id, "What next?", :no_options, deadline))
+  host.send(Server.rounds.open(id, "What next?", :no_options, deadline, deadline is not none))
   round_id = host.send(Server.rounds.current(id))?.id else panic("no round is open")
   _ = host.send(Server.rounds.reword(id, round_id, Edit.of("What next?", "{name}'s question")))
   host.send(Server.options.suggest(id, round_id, "{name}'s option"))

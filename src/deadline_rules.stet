@@ -12,7 +12,9 @@ pub fn only_hosts_set_deadlines(before: State, after: State, actor: Str, time: M
     if inside(old_row, group_id) is some(was) and was.id == now.id {
       if now.deadline == was.deadline { return true }
       (some(earlier), some(later)) = (was.deadline, now.deadline) else return false
-      if later.at < earlier.at or later.repeat != earlier.repeat { return false }
+      if later.at < earlier.at { return false }
+      if later.repeat is not none and later.repeat != earlier.repeat { return false }
+      if later.at == earlier.at { return before.is_host(group_id, actor) }
     }
 
     deadline = now.deadline else return true

@@ -184,3 +184,9 @@ test "nobody draws a repeating round early, or makes an open one repeat" {
 
   expect not may_move("ann", due_in(1h), weekly(1h))
 }
+
+test "only a host stops a repeat, and that keeps the deadline" {
+  expect may_move("ann", weekly(2h), due_in(2h))
+  expect not may_move(each("bo", ""), weekly(2h), due_in(2h))
+  expect not may_move("ann", weekly(2h), each<Deadline?>(due_in(1h), none))
+}

@@ -1,5 +1,6 @@
 // What a host may do to a round's deadline, and what the app does when it comes.
 import calls
+import calls { Seen }
 import server/backend { Tx, User }
 import server/jobs
 import server/private_rows { Private }
@@ -28,6 +29,30 @@ export mutation postpone(
   }
 
   round.deadline = Deadline { ..was, at }
+  db.put_round(group_id, round)
+}
+
+// The round that a host was told would be the repeat's last.
+pub data LastRound { id: Text, deadline: Moment }
+
+// If another host has just stopped it, there's nothing more to do.
+export mutation stop_repeat(
+  user: User,
+  edit db: State,
+  edit tx: Tx,
+  group_id: Text,
+  seen: Seen<LastRound>,
+) {
+  host = access.viewer(db, user, group_id)
+  host.permit(:stop_repeat)
+  var round = access.round_to_change(db, host, seen.value.id, tx.now)
+  was = round.deadline else fail calls.invalid("This round has no deadline.")
+  seen.check_unchanged(
+    LastRound { id: round.id, deadline: was.at },
+    message: "The deadline has just changed, so the repeat wasn't stopped.",
+  )
+
+  round.deadline = Deadline { ..was, repeat: none }
   db.put_round(group_id, round)
 }
 

@@ -1,4 +1,4 @@
-import calls { Edit }
+import calls { Edit, ExportCall }
 import tasks
 import test_tabs { css }
 import server/scenarios { becomes_true, kill, set_disk_fault, start, wait }
@@ -30,6 +30,18 @@ pub fn round_until(
   }
 
   round_id
+}
+
+// `deadline` is in UTC.
+pub fn stopping(
+  group_id: Str,
+  round_id: Str,
+  deadline: Str = "2027-03-05 23:00",
+) -> ExportCall<()> {
+  Server.deadlines.stop_repeat(group_id, Seen.of(LastRound {
+    id: round_id,
+    deadline: utc(deadline),
+  }))
 }
 
 test "a deadline that's past, too far off, in an unknown zone or missing from a repeat opens no round"
@@ -162,6 +174,7 @@ test "a round that's waiting for its draw refuses every change" with scenarios {
     (sender, call) = copy [
       (club.ann, drawing(club, round_id, 3)),
       (club.ann, calling_off(id, round_id, 3)),
+      (club.ann, stopping(id, round_id)),
       (club.ann, Server.deadlines.postpone(id, round_id, wall_time("2027-03-20 18:00"))),
       (club.ann, Server.memberships.remove(id, own_id(club.cy, id))),
       (club.ann, Server.options.withdraw(id, round_id, "Risk")),
@@ -169,7 +182,7 @@ test "a round that's waiting for its draw refuses every change" with scenarios {
       (club.cy, Server.ballots.cast(id, round_id, "Catan")),
       (club.cy, Server.ballots.take_back(id, round_id)),
       (club.cy, leaving(id)),
-    ][each(0..9)]
+    ][each(0..10)]
 
     // The app hasn't yet noticed that its clock has moved.
     set_clock("2027-03-05 23:00")
@@ -295,6 +308,7 @@ test "an outsider who asks about a deadline is answered as for a group that does
           outsider.post_call(Server.rounds.current(id)),
           outsider.post_call(Server.deadlines.latest_empty(id)),
           outsider.post_call(Server.deadlines.postpone(id, round_id, later)),
+          outsider.post_call(stopping(id, round_id, deadline: "2027-03-12 18:00")),
         ].map(reply => (reply.status(), reply.body))
       )
 

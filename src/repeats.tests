@@ -4,7 +4,7 @@ import zone
 import server/scenarios { TestClient, kill, start, stored_rows, wait }
 import ./account { signed_in }
 import ./ballots
-import ./deadlines { round_until }
+import ./deadlines { round_until, stopping }
 import ./draws { drawing, latest_outcome }
 import ./groups { Club, new_club }
 import ./history
@@ -235,5 +235,43 @@ test "a repeat's round opens for a host who has had their 100, and uses up nobod
     skip_to("2027-03-05 23:00")
     expect in_the_hat(club) == "Catan Azul Risk, 2027-03-12 23:00"
     expect stored_rows("starts") == counts
+  })
+}
+
+test "a host can't draw a repeating round early until they've stopped the repeat" with scenarios {
+  play(() => {
+    club = new_club()
+    round_id = round_until(club, friday(), repeats: true)
+    for voter in [copy club.ann, copy club.bo, copy club.cy] { vote(club, voter, "Azul") }
+    expect club.ann.send(drawing(club, round_id, 3)) fails e
+      and e.message.starts_with("A round that repeats is only drawn at its deadline.")
+    expect club.bo.send(stopping(club.id, round_id)) fails e
+      and e.message == "Only a host can stop a repeat."
+
+    club.ann.send(stopping(club.id, round_id))
+    club.ann.send(drawing(club, round_id, 3))
+    expect latest_outcome(club).drawn_by == "Ann" and not is_round_open(club)
+  })
+}
+
+test "a repeat keeps its clock time as the clocks change, and stopping it leaves its last round"
+    with scenarios {
+  play(() => {
+    club = new_club()
+    _ = round_until(club, wall_time("2027-03-07 02:30", "America/New_York"), repeats: true)
+    for deadline in ["2027-03-07 07:30", "2027-03-14 07:30"] {
+      expect in_the_hat(club) == "Catan Azul Risk, {deadline}"
+      vote(club, club.cy, "Azul")
+      skip_to(deadline)
+    }
+
+    skip_to("2027-03-15 12:00")
+    third = current_round(club).id
+    club.ann.send(stopping(club.id, third, deadline: "2027-03-21 06:30"))
+    expect in_the_hat(club) == "Catan Azul Risk, 2027-03-21 06:30"
+    vote(club, club.cy, "Azul")
+    skip_to("2027-03-21 06:30")
+    outcome = latest_outcome(club)
+    expect outcome.round.id == third and outcome.drawn_by is none and not is_round_open(club)
   })
 }

@@ -216,7 +216,7 @@ pub State is saved_state.Stored {
     proved require kept_draws
 
     kept_deadlines = tx.keeps_rule(
-      "only a host sets or postpones a deadline, within 31 days, and nobody brings one forward",
+      "only a host sets or postpones a deadline or stops a repeat, and no deadline comes forward",
       deadline_rules.only_hosts_set_deadlines(before, after, tx.user_id, tx.now),
     )
     proved require kept_deadlines
