@@ -113,7 +113,7 @@ fn set_up_users(name: Str) -> Customer {
   expect signed_out.post("/_calls/sign_out", "").status() == 204
   ((clerk, _), (leaver, leaver_id)) =
     (invited("clerk-{name}", :staff), invited("left-{name}", :staff))
-  put_off_the_deadline(user, run_a_group(user, name))
+  run_rounds(user, name, start_a_group(user, name))
   Customer {
     people: [user],
     staff: [copy admin, copy clerk],  // They may see every user's account.
@@ -125,11 +125,11 @@ fn set_up_users(name: Str) -> Customer {
 
 fn set_up_group(name: Str) -> Customer {
   host = joined(name)
-  id = run_a_group(host, name)
+  id = start_a_group(host, name)
   (member, cohost) = (new_member(host, id, "pal-{name}"), new_member(host, id, "ex-{name}"))
   cohost_id = own_id(cohost, id)
   host.send(Server.memberships.set_role(id, cohost_id, :host))
-  put_off_the_deadline(host, id)
+  run_rounds(host, name, id)
   Customer {
     people: [copy host, copy member],
     refused: [(member, only_for_hosts)],
@@ -137,27 +137,26 @@ fn set_up_group(name: Str) -> Customer {
   }
 }
 
-// Makes the calls that the test can't work out by itself, and leaves records for it to try.
 // Returns the group's id.
-fn run_a_group(host: TestClient, name: Str) -> Text {
+fn start_a_group(host: TestClient, name: Str) -> Text {
   id = host.send(Server.groups.start("{name}'s group"))
+  absent_id = own_id(new_member(host, id, "absent-{name}"), id)
+  signed_in("admin").send(Server.people.set_disabled(absent_id, true))
+  id
+}
+
+// Makes the calls that the test can't work out by itself, and leaves records for it to try. Some
+// only work once, so this has to come last, for the test to try them as each of the others.
+fn run_rounds(host: TestClient, name: Str, id: Str) {
   round_id = open_and_vote(host, name, id)
   host.send(Server.draws.draw(id, Seen.of(HatCount { round_id, ballots: 1 })))
   host.send(calling_off(id, open_and_vote(host, name, id), 1))
   soon = zone.format("%F %H:%M", Moment.epoch() + Duration.from_ms(checkpoint().at) + 2m)
   host.send(Server.rounds.open(id, "Anyone?", :every_option, wall_time(soon)))
   skip_to(soon)
-  _ = open_and_vote(host, name, id, deadline: friday())
-  absent_id = own_id(new_member(host, id, "absent-{name}"), id)
-  signed_in("admin").send(Server.people.set_disabled(absent_id, true))
-  id
-}
-
-// This only works once, so it has to come last, for the test to try it as each of the others.
-fn put_off_the_deadline(host: TestClient, id: Str) {
-  round_id = host.send(Server.rounds.current(id))?.id else panic("no round is open")
-  host.send(Server.deadlines.postpone(id, round_id, wall_time("2027-03-20 18:00")))
-  host.send(stopping(id, round_id, deadline: "2027-03-20 18:00"))
+  last_id = open_and_vote(host, name, id, deadline: friday())
+  host.send(Server.deadlines.postpone(id, last_id, wall_time("2027-03-20 18:00")))
+  host.send(stopping(id, last_id, deadline: "2027-03-20 18:00"))
 }
 
 // Returns the round's id.
