@@ -1,8 +1,8 @@
 import calls { Edit, ExportCall }
 import tasks
-import test_tabs { css }
+import test_tabs { BrowserTab, css, open_blank_tab, role }
 import server/scenarios { becomes_true, kill, set_disk_fault, start, wait }
-import ./account { joined, signed_in }
+import ./account { joined, sign_in_by_form, signed_in }
 import ./ballots { split_vote }
 import ./draws { drawing, latest_outcome }
 import ./groups { Club, fill_club, new_club, new_member }
@@ -314,5 +314,107 @@ test "an outsider who asks about a deadline is answered as for a group that does
 
       expect answers[0] == answers[1] and answers[0].all(((status, _)) => status == 404)
     }
+  })
+}
+
+// ## Through the page
+
+// Opens the group's screen on a device that's in this zone.
+fn tab_in(zone_name: Str, person: Str, club: Club) -> BrowserTab {
+  tab = open_blank_tab(browser: person)
+  tab.set_time_zone(zone_name)
+  tab.visit("/groups/{club.id}")
+  sign_in_by_form(tab, person, "a-password")
+  tab
+}
+
+fn fill_in_friday(tab: BrowserTab) {
+  tab.type("Question", "Which game?")
+  tab.click("Draw at a deadline")
+  tab.type("Date", "2027-03-05")
+  tab.type("Time", "18:00")
+}
+
+test "a deadline is given in the host's own zone by default" with scenarios, test_tabs {
+  play(() => {
+    club = new_club()
+    ann = tab_in("America/New_York", "Ann", club)
+    expect not ann.is_visible("Repeat every week")
+    fill_in_friday(ann)
+    expect ann.value("Time zone") == "America/New_York"
+    ann.click("Open the round")
+    expect current_round(club).deadline == utc("2027-03-05 23:00")
+    expect ann.texts(css(".timing"))
+      == ["Voting ends in 4 days, on Friday, March 5, 2027 at 6:00 PM (America/New York)"]
+  })
+}
+
+test "a member sees the deadline in their own time, and how long is left"
+    with scenarios, test_tabs {
+  play(() => {
+    club = new_club()
+    _ = round_until(club, friday())
+    bo = tab_in("Europe/Berlin", "Bo", club)
+    expect bo.texts(css(".timing"))
+      == ["Voting ends in 4 days, on Saturday, March 6, 2027 at 12:00 AM (Europe/Berlin)"]
+    skip_to("2027-03-05 22:48")
+    expect becomes_true(2m, () => bo.has_text(css(".deadline"), "in 10 minutes"))
+  })
+}
+
+test "a host picks another zone and a repeat, and members see that it repeats"
+    with scenarios, test_tabs {
+  winners_rest = each(true, false)
+  play(() => {
+    club = new_club()
+    ann = club.ann.open_tab("/groups/{club.id}")
+    fill_in_friday(ann)
+    ann.type("Time zone", "new york")
+    ann.click(role(:option, name: "America/New_York"))
+    ann.click("Repeat every week")
+    if winners_rest { ann.click("Winners rest for one round") }
+    ann.click("Open the round")
+    expect current_round(club).deadline == utc("2027-03-05 23:00")
+    rest = if winners_rest { ", and winners rest for one round" } else { "" }
+    expect club.bo.open_tab("/groups/{club.id}").texts(css(".repeat"))
+      == ["Repeats every week{rest}"]
+  })
+}
+
+test "a host who is refused a deadline can still open the round without one"
+    with scenarios, test_tabs {
+  play(() => {
+    club = new_club()
+    ann = club.ann.open_tab("/groups/{club.id}")
+    fill_in_friday(ann)
+    ann.click("Repeat every week")
+    ann.type("Date", "2027-02-28")
+    ann.click("Open the round")
+    expect ann.is_visible("The deadline has to be in the future.")
+    ann.click("Draw at a deadline")
+    ann.click("Draw at a deadline")
+    expect ann.is_checked("Repeat every week") == ann.is_visible("Winners rest for one round")
+    ann.click("Draw at a deadline")
+    ann.click("Open the round")
+    expect current_round(club).deadline is none and ann.count(css(".timing")) == 0
+  })
+}
+
+test "a host postpones a deadline, starting from it as their own clock shows it"
+    with scenarios, test_tabs {
+  play(() => {
+    club = new_club()
+    _ = round_until(club, friday())
+    ann = tab_in("Europe/Berlin", "Ann", club)
+    ann.click("Manage this round")
+    ann.click("Postpone the deadline")
+    expect (ann.value("Date"), ann.value("Time")) == ("2027-03-06", "00:00")
+    ann.click("Postpone")
+    expect ann.is_visible("A deadline can only be moved to a later time.")
+    ann.type("Time", "12:30")
+    ann.click("Postpone")
+    expect ann.count(css("dialog")) == 0
+    expect ann.has_text(css(".deadline"), "March 6, 2027 at 12:30 PM")
+    expect current_round(club).deadline == utc("2027-03-06 11:30")
   })
 }

@@ -9,6 +9,8 @@ import ../../src/memberships { Member }
 import ../../src/options
 import ../../src/rounds
 import ../../src/tally { Contender, HatCount, Tally }
+import ./deadline_forms { PostponeDialog }
+import ./deadline_line { DeadlineLine }
 import ./hat_panel { HatPanel }
 import ./option_card { OptionCard }
 import ./round_forms { RewordDialog }
@@ -19,6 +21,7 @@ pub view OpenRound(group: GroupSummary, round: Tally, members: List<Member>) {
     <hgroup>
       <p class="eyebrow">"Voting is open"</p>
       <h1>{round.question}</h1>
+      if round.deadline is some(deadline) { <DeadlineLine round={round} deadline={deadline}/> }
     </hgroup>
     if group.is_host { <HostMenu group_id={group.id} round={round}/> }
   </header>
@@ -82,6 +85,7 @@ view OptionButtons(group_id: Text, round_id: Text, option: Contender) {
 
 view HostMenu(group_id: Text, round: Tally) {
   var is_rewording = false
+  var is_postponing = false
 
   fn call_off() {
     hat = HatCount { round_id: round.id, ballots: round.ballot_count }
@@ -100,9 +104,21 @@ view HostMenu(group_id: Text, round: Tally) {
   <menus.Menu class="ghost icon" aria-label="Manage this round">
     view label() { <Icon name={icons.ellipsis}/> }
     <menus.MenuItem on.click={@is_rewording = true}>"Reword the question"</menus.MenuItem>
+    if round.deadline is not none {
+      <menus.MenuItem on.click={@is_postponing = true}>"Postpone the deadline"</menus.MenuItem>
+    }
     <menus.MenuItem on.click={await call_off()}>"Call off the round"</menus.MenuItem>
   </menus.Menu>
   if @is_rewording {
     <RewordDialog group_id={group_id} round={round} on.close={@is_rewording = false}/>
+  }
+  if @is_postponing and round.deadline is some(deadline) {
+    <PostponeDialog
+      group_id={group_id}
+      round_id={round.id}
+      deadline={deadline}
+      repeats={round.repeats}
+      on.close={@is_postponing = false}
+    />
   }
 }
