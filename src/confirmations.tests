@@ -1,18 +1,21 @@
-// Each step that ends a round or a group for good is tried with someone else's change arriving
-// while it's being confirmed. Add a row for each new one.
+// Each step that ends a round, a repeat or a group for good is tried with someone else's change
+// arriving while it's being confirmed. Add a row for each new one.
 import test_tabs { BrowserTab, css }
 import server/scenarios { wait }
 import ./ballots
+import ./deadlines { round_until }
 import ./groups { Club, new_member }
 import ./main { play }
 import ./memberships { club_with_two_hosts, leaving }
 import ./options { round_of_games }
-import ./rounds
+import ./rounds { current_round }
+import ./schedule { friday, wall_time }
 
-table Ending | screen: Str | confirm: Str {
-  draw       | ""          | "Draw"
-  call_off   | ""          | "Call it off"
-  leave      | "/members"  | "Leave"
+table Ending  | screen: Str | confirm: Str {
+  draw        | ""          | "Draw"
+  call_off    | ""          | "Call it off"
+  leave       | "/members"  | "Leave"
+  stop_repeat | ""          | "Stop it"
 }
 
 fn Ending.ask(self, tab: BrowserTab) {
@@ -23,6 +26,10 @@ fn Ending.ask(self, tab: BrowserTab) {
       tab.click("Call off the round")
     }
     :leave => tab.click("Leave the group")
+    :stop_repeat => {
+      tab.click("Manage this round")
+      tab.click("Stop the repeat")
+    }
   }
 }
 
@@ -30,11 +37,12 @@ fn Ending.is_done(self, club: Club) -> Bool {
   match self {
     :draw | :call_off => club.ann.send(Server.rounds.current(club.id)) is none
     :leave => club.ann.send(Server.groups.mine()).is_empty()
+    :stop_repeat => not current_round(club).repeats
   }
 }
 
 // The group has just Ann, who has voted, and Bo, who hasn't.
-type News = bo_votes | bo_suggests | bo_leaves | di_joins
+type News = bo_votes | bo_suggests | bo_leaves | di_joins | bo_postpones
 
 fn News.happen(self, club: Club, round_id: Str) {
   match self {
@@ -42,14 +50,18 @@ fn News.happen(self, club: Club, round_id: Str) {
     :bo_suggests => club.bo.send(Server.options.suggest(club.id, round_id, "Go"))
     :bo_leaves => club.bo.send(leaving(club.id))
     :di_joins => _ = new_member(club.bo, club.id, "Di")
+    :bo_postpones => if current_round(club).deadline is not none {
+      club.bo.send(Server.deadlines.postpone(club.id, round_id, wall_time("2027-03-20 18:00")))
+    }
   }
 }
 
 // Whether Ann would now be ending more than she agreed to.
 table raises_the_stakes(news: News, ending: Ending) -> Bool {
-  :bo_votes  | :draw or :call_off => true
-  :bo_leaves | :leave             => true
-  _          | _                  => false
+  :bo_votes     | :draw or :call_off => true
+  :bo_leaves    | :leave             => true
+  :bo_postpones | :stop_repeat       => true
+  _             | _                  => false
 }
 
 test "what can't be undone is stopped once just if more is at stake than was confirmed"
@@ -59,7 +71,12 @@ test "what can't be undone is stopped once just if more is at stake than was con
   play(() => {
     club = club_with_two_hosts()
     club.cy.send(leaving(club.id))
-    round_id = round_of_games(club)
+    round_id = if ending is :stop_repeat {
+      round_until(club, friday(), repeats: true)
+    } else {
+      round_of_games(club)
+    }
+
     club.ann.send(Server.ballots.cast(club.id, round_id, "Catan"))
     tab = club.ann.open_tab("/groups/{club.id}{ending.screen}")
     ending.ask(tab)

@@ -418,3 +418,43 @@ test "a host postpones a deadline, starting from it as their own clock shows it"
     expect current_round(club).deadline == utc("2027-03-06 11:30")
   })
 }
+
+test "a host is told why they can't draw early, until they can" with scenarios, test_tabs {
+  play(() => {
+    club = new_club()
+    round_id = round_until(club, friday(), repeats: true)
+    club.ann.send(Server.ballots.cast(club.id, round_id, "Catan"))
+    club.bo.send(Server.ballots.cast(club.id, round_id, "Catan"))
+    (ann, cy) = (club.ann.open_tab("/groups/{club.id}"), club.cy.open_tab("/groups/{club.id}"))
+    expect cy.is_visible("One will be drawn at random at the deadline.")
+    expect ann.is_disabled("Draw a ballot")
+    expect ann.is_visible("A round that repeats is only drawn at its deadline.")
+
+    ann.click("Manage this round")
+    ann.click("Stop the repeat")
+    expect ann.has_text(css("dialog"), "stays open until Friday, March 5, 2027 at 11:00 PM (UTC)")
+    ann.click("Stop it")
+    expect ann.is_disabled("Draw a ballot")
+      and ann.has_text(css(".stage"), "Not everyone has voted")
+    expect becomes_true(2s, () => cy.count(css(".repeat")) == 0) and cy.count(css(".deadline")) == 1
+
+    cy.click("Vote for Azul")
+    wait(2s)
+    ann.click("Draw a ballot")
+    ann.click("Draw")
+    expect becomes_true(4s, () => cy.has_text(css(".stage"), "Drawn by Ann"))
+  })
+}
+
+test "calling off warns that it ends the repeat, just if there's one" with scenarios, test_tabs {
+  repeats = each(true, false)
+  play(() => {
+    club = new_club()
+    _ = round_until(club, friday(), repeats: repeats)
+    ann = club.ann.open_tab("/groups/{club.id}")
+    ann.click("Manage this round")
+    expect ann.is_visible("Stop the repeat") == repeats
+    ann.click("Call off the round")
+    expect ann.has_text(css("dialog"), "This also ends the weekly repeat.") == repeats
+  })
+}

@@ -4,13 +4,14 @@ import icons { Icon }
 import widgets/dialog
 import widgets/menus
 import ../../src/ballots
+import ../../src/deadlines { LastRound }
 import ../../src/groups { GroupSummary }
 import ../../src/memberships { Member }
 import ../../src/options
 import ../../src/rounds
 import ../../src/tally { Contender, HatCount, Tally }
 import ./deadline_forms { PostponeDialog }
-import ./deadline_line { DeadlineLine }
+import ./deadline_line { DeadlineLine, in_full }
 import ./hat_panel { HatPanel }
 import ./option_card { OptionCard }
 import ./round_forms { RewordDialog }
@@ -90,9 +91,10 @@ view HostMenu(group_id: Text, round: Tally) {
   fn call_off() {
     hat = HatCount { round_id: round.id, ballots: round.ballot_count }
     ballots_lost = hat.ballots.with_noun("ballot", "ballots")
+    warning = if round.repeats { " This also ends the weekly repeat." } else { "" }
     is_sure = await dialog.confirm(
       "Call off this round?",
-      detail: "Its options and {ballots_lost} will be thrown away. The history will show any ballot thrown out.",
+      detail: "Its options and {ballots_lost} will be thrown away. The history will show any ballot thrown out.{warning}",
       accept: "Call it off",
       is_destructive: true,
     )
@@ -101,11 +103,27 @@ view HostMenu(group_id: Text, round: Tally) {
     if is_sure { await Server.rounds.call_off(group_id, Seen.of(hat)) }
   }
 
+  fn stop_repeat(deadline: Moment) {
+    last = LastRound { id: round.id, deadline }
+    is_sure = await dialog.confirm(
+      "Stop the weekly repeat?",
+      detail: "This round stays open until {in_full(last.deadline)}, and no other will follow it.",
+      accept: "Stop it",
+      is_destructive: true,
+    )
+
+    // allow(unchecked-edit): this is what the dialog said, which a refresh doesn't change.
+    if is_sure { await Server.deadlines.stop_repeat(group_id, Seen.of(last)) }
+  }
+
   <menus.Menu class="ghost icon" aria-label="Manage this round">
     view label() { <Icon name={icons.ellipsis}/> }
     <menus.MenuItem on.click={@is_rewording = true}>"Reword the question"</menus.MenuItem>
-    if round.deadline is not none {
+    if round.deadline is some(deadline) {
       <menus.MenuItem on.click={@is_postponing = true}>"Postpone the deadline"</menus.MenuItem>
+      if round.repeats {
+        <menus.MenuItem on.click={await stop_repeat(deadline)}>"Stop the repeat"</menus.MenuItem>
+      }
     }
     <menus.MenuItem on.click={await call_off()}>"Call off the round"</menus.MenuItem>
   </menus.Menu>
