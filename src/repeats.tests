@@ -1,7 +1,8 @@
 import calls { Edit }
+import test_tabs { css }
 import time
 import zone
-import server/scenarios { TestClient, kill, start, stored_rows, wait }
+import server/scenarios { TestClient, becomes_true, kill, start, stored_rows, wait }
 import ./account { signed_in }
 import ./ballots
 import ./deadlines { round_until, stopping }
@@ -273,5 +274,81 @@ test "a repeat keeps its clock time as the clocks change, and stopping it leaves
     skip_to("2027-03-21 06:30")
     outcome = latest_outcome(club)
     expect outcome.round.id == third and outcome.drawn_by is none and not is_round_open(club)
+  })
+}
+
+// ## Through the page
+
+test "someone who is watching sees the draw revealed, and then has the result above the next round"
+    with scenarios, test_tabs {
+  play(() => {
+    club = new_club()
+    _ = round_until(club, friday(), repeats: true, winners_rest: true)
+    vote(club, club.cy, "Azul")
+    skip_to("2027-03-05 22:59")
+    (ann, bo) = (club.ann.open_tab("/groups/{club.id}"), club.bo.open_tab("/groups/{club.id}"))
+    wait(time_until("2027-03-05 23:00"))
+    expect becomes_true(1s, () => bo.is_visible("Time's up. Drawing…"))
+    expect not bo.is_visible("Winner") and bo.texts(css(".option h3")) == ["Catan", "Azul", "Risk"]
+
+    // A vote in the next round doesn't cut the reveal short, or start it again.
+    vote(club, club.cy, "Risk")
+    wait(3s)
+    expect bo.texts(css(".drawn-slip > *")) == ["Azul", "Cy's ballot"]
+    expect not ann.is_visible("Next round")
+    vote(club, club.cy, "Catan")
+    wait(4s)
+    for _ in 0..2 {
+      expect bo.texts(css("main h1, main h2"))[..2] == ["Azul", "What shall we play?"]
+      expect bo.has_text(css(".latest-result"), "Drawn at the deadline on Mar 5, 2027")
+      expect bo.texts(css(".option h3")) == ["Catan", "Risk"]
+      expect bo.has_text(css(".deadline"), "March 12, 2027 at 11:00 PM")
+      expect bo.count(css(".alert")) == 0
+      bo.reload()
+    }
+
+    bo.click("Azul")
+    expect bo.is_visible("Cy's ballot")
+  })
+}
+
+test "after an empty week the screen says so, above the last result and the next round"
+    with scenarios, test_tabs {
+  play(() => {
+    club = new_club()
+    _ = round_until(club, friday(), repeats: true)
+    vote(club, club.cy, "Azul")
+    skip_to("2027-03-05 23:00")
+    cy = club.cy.open_tab("/groups/{club.id}")
+    skip_to("2027-03-12 23:00")
+    expect cy.texts(css(".alert"))
+      == ["Nobody voted by the deadline on Mar 12, 2027, so nothing was drawn."]
+    expect cy.texts(css(".latest-result > *"))[1..3] == ["Azul", "You got your choice!"]
+    expect cy.has_text(css(".latest-result"), "Mar 5, 2027")
+    expect cy.has_text(css(".deadline"), "March 19, 2027")
+
+    club.ann.send(calling_off(club.id, current_round(club).id, 0))
+    wait(2s)
+    expect cy.texts(css(".alert")) == ["A host called off the round, so nothing was drawn."]
+  })
+}
+
+test "on a phone, the result is in view without scrolling, even for someone who had scrolled down"
+    with scenarios, test_tabs {
+  play(() => {
+    club = new_club()
+    round_id = round_until(club, friday(), repeats: true)
+    longest = "Ticket to Ride: Rails and Sails, with the Great Lakes boards"
+    club.cy.send(Server.options.suggest(club.id, round_id, longest))
+    vote(club, club.bo, longest)
+    skip_to("2027-03-05 22:59")
+    bo = club.bo.open_tab("/groups/{club.id}")
+    bo.resize(360, 640)
+    bo.focus("Suggest")
+    expect bo.bounding_box(css("h1")).y < 0.0
+    wait(time_until("2027-03-05 23:00") + 8s)
+    result = bo.bounding_box(css(".latest-result"))
+    expect result.y > 0.0 and result.y + result.height < bo.bounding_box(css("nav")).y
+    expect result.y < bo.bounding_box(css("h1")).y and not bo.overflows_horizontally(css("html"))
   })
 }

@@ -81,6 +81,7 @@ view DeadlineFields(initial: Moment? = none) {
       name="deadline.zone"
       options={@matches.map(as_option)}
       initial={as_option(locale.zone_name() else "UTC")}
+      style.width="100%"
       on.search={@search = value}
       required
     />

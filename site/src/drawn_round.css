@@ -14,6 +14,9 @@
 .drawn-slip p { margin: 0.3rem 0 0 }
 strong { display: block; color: var(--primary-text) }
 
+.latest-result { display: grid; gap: 0.15rem; padding: 0.75rem 1rem; border-inline-start: 0.5rem solid var(--paper) }
+.latest-result > * { margin: 0 }
+
 @media (prefers-reduced-motion: no-preference) {
   .drawn-slip { animation: rise 0.7s cubic-bezier(0.2, 0.9, 0.3, 1.2) }
 }

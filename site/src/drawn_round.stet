@@ -67,6 +67,22 @@ view Announcement(outcome: Outcome) {
       if option.is_my_choice { " " <strong>"You got your choice!"</strong> }
     </p>
   }
+  <Provenance outcome={outcome}/>
+}
+
+// The result in brief, to go above an open round.
+pub view LatestResult(group_id: Text, outcome: Outcome) {
+  for position, option in outcome.round.options if option.name == outcome.winner {
+    <div class="card latest-result color-{odds.color(position)}">
+      <p class="eyebrow">"The latest result"</p>
+      <h2><a href="/groups/{group_id}/history/{outcome.round.id}">{option.name}</a></h2>
+      if option.is_my_choice { <strong>"You got your choice!"</strong> }
+      <Provenance outcome={outcome}/>
+    </div>
+  }
+}
+
+view Provenance(outcome: Outcome) {
   <small class="muted">
     if outcome.drawn_by is some(host) { "Drawn by {host}" } else { "Drawn at the deadline" }
     " on {locale.date_time(outcome.drawn_at)}"

@@ -1,11 +1,11 @@
-// A group's main screen, which shows its open round, or else its latest result.
+// A group's main screen, which shows its open round, its latest result, or both.
 import locale
 import ../../src/deadlines
 import ../../src/draws
 import ../../src/groups { GroupSummary }
 import ../../src/memberships
 import ../../src/rounds
-import ./drawn_round { DrawnRound }
+import ./drawn_round { DrawnRound, LatestResult }
 import ./group_layout { GroupLayout }
 import ./hat { Hat }
 import ./open_round { OpenRound }
@@ -25,10 +25,20 @@ view HatScreen(group_id: Text) at "/groups/{group_id}" in GroupLayout {
     @current is none and @watched_id > @drawn_id and @watched_id > (@empty_round?.id else "")
   live is_untimed = @current is some(round) and round.deadline is none
 
-  task note_watched_round {
-    restart on @current
+  // A repeat's next round opens as the last is drawn, so it's held back until they've seen that.
+  live is_revealing = @latest is some(last) and last.round.id == @watched_id and last.round.repeats
+  live open_id = @current?.id
 
-    if @current is some(round) { @watched_id = round.id }
+  task note_watched_round {
+    restart on @open_id
+
+    id = copy (@open_id else return)
+    if @is_revealing {
+      Window.scroll("html", 0, 0)
+      await sleep(6s)
+    }
+
+    @watched_id = id
   }
 
   if @group.member_count == 1 {
@@ -47,9 +57,12 @@ view HatScreen(group_id: Text) at "/groups/{group_id}" in GroupLayout {
       "Nobody voted by the deadline on {locale.moment_date(ended.deadline)}, so nothing was drawn."
     </div>
   }
-  if @current is some(round) {
+  if @current is some(round) and not @is_revealing {
+    if @latest is some(last) and not @is_untimed {
+      <LatestResult group_id={group_id} outcome={last}/>
+    }
     <OpenRound key={round.id} group={@group} round={round} members={@members}/>
-    if @latest is some(last) {
+    if @latest is some(last) and @is_untimed {
       <p class="muted">
         "Last time, the hat chose "
         <a href="/groups/{group_id}/history/{last.round.id}">{last.winner}</a>
@@ -58,7 +71,7 @@ view HatScreen(group_id: Text) at "/groups/{group_id}" in GroupLayout {
     }
   } else if @latest is some(outcome) {
     <DrawnRound key={outcome.round.id} outcome={outcome} is_fresh={outcome.round.id == @watched_id}>
-      if @group.is_host { <NextRoundButton group_id={group_id} last={outcome}/> }
+      if @group.is_host and @current is none { <NextRoundButton group_id={group_id} last={outcome}/> }
     </DrawnRound>
   } else {
     <FirstRound group={@group}/>
