@@ -75,6 +75,10 @@ fieldset[name=code] { display: contents }
   --usual-luck: color-mix(in srgb, var(--primary-text) 16%, transparent);
 }
 
+.legend { gap: 0.25rem 1.5rem; font-size: 0.85rem }
+.legend span { display: inline-flex; align-items: center; gap: 0.5rem }
+.legend i { flex: none }
+
 /* So that the history's four tabs fit on a phone. */
 @media (max-width: 28rem) {
   [role=tablist] { gap: 0.75rem }

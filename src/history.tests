@@ -157,6 +157,9 @@ test "the chart and the gauges draw the same figures" with scenarios, test_tabs 
     expect tab.attribute(css("polyline.wins"), "points") == "0,3.00 1,2.00 2,{1 + bos_wins}.00"
     expect tab.attribute(css("polygon"), "points") == "0,3.00 1,2.00 2,1.00 2,2.00 1,2.00 0,3.00"
 
+    expect tab.texts(css(".card .legend span"))
+      == ["Wins so far", "What the odds said", "Where luck lands at least nine times in ten"]
+
     // A gauge is two wins wide. Sorting by name puts Ann's first.
     tab.click("Member")
     expect tab.attribute(css("tr:first-child .wins"), "width") == "{100 - 50 * bos_wins}.0%"

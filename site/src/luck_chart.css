@@ -19,3 +19,7 @@ line { stroke: var(--border) }
 polygon { fill: var(--usual-luck) }
 .expected { stroke: var(--expected); stroke-width: 2.5; stroke-dasharray: 7 5 }
 .wins { stroke: var(--primary-text); stroke-width: 3.5; stroke-linecap: round }
+
+.solid { width: 26px; border-top: 3.5px solid var(--primary-text) }
+.dashed { width: 26px; border-top: 2.5px dashed var(--expected) }
+.band { width: 26px; height: 18px; background: var(--usual-luck) }

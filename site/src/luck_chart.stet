@@ -20,6 +20,11 @@ pub view LuckChart(voters: List<Standing>) {
     if @scores.last() is some(last) {
       <p class="summary">{summarize(last)}</p>
       <Plot scores={@scores} last={last}/>
+      <p class="row legend muted">
+        <span><i class="solid"></i>"Wins so far"</span>
+        <span><i class="dashed"></i>"What the odds said"</span>
+        <span><i class="band"></i>"Where luck lands at least nine times in ten"</span>
+      </p>
     }
   </div>
 }

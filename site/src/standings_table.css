@@ -5,9 +5,7 @@
 .gauge { display: block; width: clamp(8rem, 24vw, 20rem); height: 24px; overflow: visible; fill: currentColor }
 .gauge .expected { translate: -1.5px }
 
-.legend { gap: 0.25rem 1.5rem; font-size: 0.85rem }
-.legend span { display: inline-flex; align-items: center; gap: 0.5rem }
-.legend i { flex: none; border-radius: 2px; background: currentColor }
+.legend i { border-radius: 2px; background: currentColor }
 .legend .usual { width: 22px; height: 18px }
 .legend .wins { width: 22px; height: 8px }
 .legend .expected { width: 3px; height: 20px }
