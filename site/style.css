@@ -84,3 +84,34 @@ fieldset[name=code] { display: contents }
   [role=tablist] { gap: 0.75rem }
   [role=tab] { font-size: 0.875rem }
 }
+
+/* Where the table's rows become cards, each person takes three lines. */
+@media (max-width: 48rem) {
+  .by-member tbody tr {
+    display: grid;
+    grid-template-columns: auto auto minmax(0, 1fr) auto;
+    grid-template-areas:
+      "name name name luck"
+      "won rounds odds odds"
+      "compared compared compared thrown-out";
+    align-items: center;
+    gap: 0.15rem 0.3em;
+  }
+
+  .by-member tbody td { display: block; width: auto; min-width: 0; padding: 0; white-space: nowrap }
+  .by-member td::before { all: unset; color: var(--muted-foreground) }
+  .by-member td.name { grid-area: name; overflow: hidden; text-overflow: ellipsis }
+  .by-member td.luck { grid-area: luck; text-align: end }
+  .by-member td.won { grid-area: won }
+  .by-member td.rounds { grid-area: rounds }
+  .by-member td.odds { grid-area: odds; text-align: start }
+  .by-member td.compared { grid-area: compared }
+  .by-member td.thrown-out { grid-area: thrown-out; text-align: end }
+
+  .by-member td.luck::before { content: "Luck " }
+  .by-member td.luck:has(.badge)::before { content: none }
+  .by-member td.won::before { content: "Won " }
+  .by-member td.rounds::before { content: "of " }
+  .by-member td.odds::before { content: "· the odds said " }
+  .by-member td.thrown-out::before { content: "Thrown out " }
+}

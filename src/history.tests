@@ -1,5 +1,7 @@
+import calls { Edit }
 import test_tabs { BrowserTab, css }
 import server/scenarios { wait }
+import ./account
 import ./ballots { split_vote }
 import ./draws { drawing, latest_outcome }
 import ./groups { Club, invitation_code, new_club }
@@ -231,5 +233,25 @@ test "a minority whose ballot a host throws out before each draw is still in the
     majority = "12 | 12 | 12.0 | 0.0 | {if is_removed { 0 } else { 12 }}"
     expect figures(tab)
       == ["Ann | {majority}", "Bo | 0 | 0 | 0.0 | 0.0 | 12", "Cy (you) | {majority}"]
+  })
+}
+
+test "on a phone, each person takes three lines, however long their name"
+    with scenarios, test_tabs {
+  play(() => {
+    club = club_with_a_streak()
+    _ = club.bo.send(Server.account.rename(Edit.of("Bo", "Bartholomew ".repeat(8))))
+    tab = club.ann.open_tab("/groups/{club.id}/history")
+    for width in [320, 390, 768] {
+      tab.resize(width, 800)
+      expect not tab.overflows_horizontally(css("html"))
+      expect tab.bounding_boxes(css("td.odds")).all(cell => cell.width > 100.0)  // with its words
+      for row in 1..=3 {
+        cells = tab.bounding_boxes(css("tbody tr:nth-child({row}) td"))
+        middles = cells.map(cell => (cell.y + cell.height / 2.0).to_int_clamped(0, 10_000)).sorted()
+        expect cells.size == 7 and cells.all(cell => cell.height < 30.0)
+        expect List.filled_by(6, i => middles[i + 1] - middles[i]).count(gap => gap > 5) == 2
+      }
+    }
   })
 }

@@ -49,7 +49,7 @@ view HistoryScreen(
           standings={@voters}
           subject="Member"
           wins_label="Got their choice"
-          shows_thrown_out={true}
+          is_by_member={true}
         />
         :options => <StandingsTable standings={@options} subject="Option" wins_label="Won"/>
         :rounds => <PastRounds group_id={group_id} rounds={@rounds}/>

@@ -13,22 +13,39 @@ pub view StandingsTable(
   standings: List<Standing>,
   subject: Str,
   wins_label: Str,
-  shows_thrown_out: Bool = false,
+  is_by_member: Bool = false,
 ) {
   live lines = standings.map(to_line)
   live scale = @lines.map(line => max(line.score.wins, line.score.most_usual)).max() else 0
   live columns = [
-    data_table.column("name", subject),
-    data_table.column("score.rounds", "Rounds", numeric: true),
-    data_table.column("score.wins", wins_label, numeric: true),
-    data_table.column("score.expected", "The odds said", numeric: true),
-    data_table.column("gauge", "Compared", sortable: false, has_data: false),
-    data_table.column("difference", "Luck", numeric: true),
-    data_table.column("thrown_out", "Thrown out", hidden: not shows_thrown_out, numeric: true),
+    data_table.column("name", subject, cell_class: "name"),
+    data_table.column("score.rounds", "Rounds", numeric: true, cell_class: "rounds"),
+    data_table.column("score.wins", wins_label, numeric: true, cell_class: "won"),
+    data_table.column("score.expected", "The odds said", numeric: true, cell_class: "odds"),
+    data_table.column(
+      "gauge",
+      "Compared",
+      sortable: false,
+      cell_class: "compared",
+      has_data: false,
+    ),
+    data_table.column("difference", "Luck", numeric: true, cell_class: "luck"),
+    data_table.column(
+      "thrown_out",
+      "Thrown out",
+      hidden: not is_by_member,
+      numeric: true,
+      cell_class: "thrown-out",
+    ),
   ]
   live table = data_table.table(@lines, line => line.id, @columns, default_sort: "-score.wins")
 
-  <data_table.Table table={@table} label="Wins and odds" empty="Nothing has been drawn yet.">
+  <data_table.Table
+    table={@table}
+    label="Wins and odds"
+    empty="Nothing has been drawn yet."
+    class={if is_by_member { "by-member" }}
+  >
     view cell(line, field) {
       match field {
         "score.expected" => "{locale.number(line.score.rounded_expected(), decimals: 1)}"
