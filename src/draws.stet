@@ -57,11 +57,15 @@ Drawing is backend.Change {
     host.permit(:draw)
     round = access.round_to_change(db, host, @seen.value.round_id, tx.now)
     if round.repeats() {
-      fail calls.invalid("A round that repeats is only drawn at its deadline. Stop the repeat first.")
+      fail calls.invalid(
+        "A round that repeats is only drawn at its deadline. Stop the repeat first."
+      )
     }
 
     if round.deadline is not none and not db.has_everyone_voted(@group_id, round) {
-      fail calls.invalid("Not everyone has voted, so this round can't be drawn before its deadline.")
+      fail calls.invalid(
+        "Not everyone has voted, so this round can't be drawn before its deadline."
+      )
     }
 
     if round.ballots.size == 0 {

@@ -26,9 +26,7 @@ pub fn next_day() {
 
 // Moves the running server's clock to a time in UTC, such as "2027-03-05 23:00". It takes up to 2
 // seconds to notice what's then due.
-pub fn set_clock(shown: Str) {
-  scenarios.move_clock(time_until(shown))
-}
+pub fn set_clock(shown: Str) { scenarios.move_clock(time_until(shown)) }
 
 pub fn time_until(shown: Str) -> Duration {
   Duration.from_ms(utc(shown).ms() - scenarios.checkpoint().at)

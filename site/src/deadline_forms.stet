@@ -27,6 +27,7 @@ pub view ScheduleFields() {
 
 pub view PostponeDialog(group_id: Text, round_id: Text, deadline: Moment, repeats: Bool, on.close) {
   <dialog.Dialog aria-label="Postpone the deadline" on.close={on.close()}>
+    // allow(unchecked-edit): a deadline only moves later, so this can't undo another host's change.
     <form
       on.submit={
         await Server.deadlines.postpone(group_id, round_id, form)

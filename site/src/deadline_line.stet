@@ -7,18 +7,27 @@ import ../../src/tally { Tally }
 pub view DeadlineLine(round: Tally, deadline: Moment) {
   <p class="timing deadline">
     <Icon name={icons.alarm_clock}/>
-    <span>"Voting ends " <strong><RelativeTime at={deadline}/></strong> ", on {in_full(deadline)}"</span>
+    <span>
+      "Voting ends " <strong><RelativeTime at={deadline}/></strong> ", on {in_full(deadline)}"
+    </span>
   </p>
   if round.repeats {
     <p class="timing repeat">
       <Icon name={icons.repeat}/>
-      <span>"Repeats every week" if round.winners_rest { ", and winners rest for one round" }</span>
+      <span>
+        "Repeats every week" if round.winners_rest { ", and winners rest for one round" }
+      </span>
     </p>
   }
 }
 
 // This names the weekday, and the reader's zone.
 pub fn in_full(deadline: Moment) -> Text {
-  zone = if locale.zone_name() is some(name) { Text(" ({name.replace("_", " ")})") } else { Text("") }
+  zone = if locale.zone_name() is some(name) {
+    Text(" ({name.replace("_", " ")})")
+  } else {
+    Text("")
+  }
+
   "{locale.date_time(deadline, date_style: :full)}{zone}"
 }

@@ -18,7 +18,11 @@ pub view HatPanel(group: GroupSummary, round: Tally, members: List<Member>) {
     <h2 aria-live="polite">"{round.ballot_count.with_noun("ballot", "ballots")} in the hat"</h2>
     <p class="muted">{@waiting}</p>
     if group.is_host {
-      <button class="primary" disabled={round.ballot_count == 0 or @reason_to_wait is not none} on.click={@is_confirming = true}>
+      <button
+        class="primary"
+        disabled={round.ballot_count == 0 or @reason_to_wait is not none}
+        on.click={@is_confirming = true}
+      >
         <Icon name={icons.sparkles}/>
         "Draw a ballot"
       </button>

@@ -71,7 +71,9 @@ view HatScreen(group_id: Text) at "/groups/{group_id}" in GroupLayout {
     }
   } else if @latest is some(outcome) {
     <DrawnRound key={outcome.round.id} outcome={outcome} is_fresh={outcome.round.id == @watched_id}>
-      if @group.is_host and @current is none { <NextRoundButton group_id={group_id} last={outcome}/> }
+      if @group.is_host and @current is none {
+        <NextRoundButton group_id={group_id} last={outcome}/>
+      }
     </DrawnRound>
   } else {
     <FirstRound group={@group}/>
