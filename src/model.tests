@@ -2,27 +2,33 @@
 // compares what each accepts and what everyone is then shown.
 import calls { Seen }
 import random
+import zone
 import server/scenarios { TestClient, kill, start }
 import ./account { signed_in }
 import ./ballots
+import ./deadlines { stopping }
 import ./draws
 import ./groups { fill_club, invitation_code, new_club }
 import ./history { Reason }
 import ./invitations
-import ./main { play }
+import ./main { play, skip_to }
 import ./memberships { leaving, own_id }
 import ./options
 import ./people
 import ./rounds { CarryOver, calling_off }
+import ./schedule { utc, wall_time }
 import ./tally { HatCount }
 
-// A person is their place in `Crowd.clients`.
+// A person is their place in `Crowd.clients`. A time is in hours since the scene began. Deadlines
+// are on the hour, and the clock is a little past it.
 type Step =
   | join(has_current_code: Bool)
   | leave
   | remove(person: Int)
   | set_role(person: Int, is_host: Bool)
-  | open(CarryOver)
+  | open(carry_over: CarryOver, deadline: Int?, plan: Plan)
+  | postpone(deadline: Int)
+  | stop_repeat
   | call_off
   | suggest(Text)
   | withdraw(Text)
@@ -31,11 +37,22 @@ type Step =
   | draw
   | set_disabled(Bool)  // An admin does this to the actor.
 
+type Plan = once | weekly | weekly_with_rest
+
 // ## The model
 
-data Hat { suggesters: Map<Text, Int> = Map(), choices: Map<Int, Text> = Map() }
+data Weekly { first: Int, winners_rest: Bool, resting: (Text, Int)? = none, empty_weeks: Int = 0 }
+
+data Hat {
+  question: Text,
+  suggesters: Map<Text, Int> = Map(),
+  choices: Map<Int, Text> = Map(),
+  deadline: Int? = none,
+  weekly: Weekly? = none,
+}
+
 data Result { hat: Hat, winner: Text }
-data Lost { round: Int, voter: Int, choice: Text, host: Int, reason: Reason }
+data Lost { round: Int, question: Text, voter: Int, choice: Text, host: Int, reason: Reason }
 
 data Model {
   members: Map<Int, Bool>,  // whether each is a host
@@ -43,6 +60,7 @@ data Model {
   hat: Hat? = none,
   results: List<Result> = [],
   rounds_opened: Int = 0,
+  now: Int = 0,
   thrown_out: List<Lost> = [],
 }
 
@@ -69,15 +87,34 @@ fn Model.after(self, actor: Int, step: Step) -> Model? {
       next.lose(person)
     }
     :set_role(person, role) if is_host and @members.has(person) => next.members[person] = role
-    :open(carry_over) if is_host and @hat is none => {
-      next.hat = @new_hat(carry_over)
+    :open(carry_over, deadline, plan) if is_host and @hat is none => {
+      var hat = Hat { ..@new_hat(carry_over), deadline }
+      if deadline is some(hour) and not @is_in_reach(hour) { return none }
+      if plan is not :once {
+        hat.weekly = Weekly { first: try deadline, winners_rest: plan is :weekly_with_rest }
+      }
+
+      next.hat = hat
       next.rounds_opened += 1
+    }
+    :postpone(hour) if is_host and @hat is some(hat) => {
+      if hour <= (try hat.deadline) or not @is_in_reach(hour) { return none }
+      next.hat = Hat { ..hat, deadline: hour }
+    }
+    :stop_repeat if is_host and @hat is some(hat) and hat.deadline is not none => next.hat = Hat {
+      ..hat,
+      weekly: none,
     }
     :call_off if is_host and @hat is some(hat) => {
       for voter in hat.choices.keys() { next.throw_out(voter, actor, :called_off) }
       next.hat = none
     }
     :draw if is_host and @hat is some(hat) and hat.choices.size > 0 => {
+      has_everyone_voted = @members.all((person, _) => hat.choices.has(person))
+      if hat.weekly is not none or (hat.deadline is not none and not has_everyone_voted) {
+        return none
+      }
+
       next.results.push(Result { hat, winner: "" })
       next.hat = none
     }
@@ -85,6 +122,33 @@ fn Model.after(self, actor: Int, step: Step) -> Model? {
   }
 
   if is_host and not next.members.is_empty() and next.working_host() is none { none } else { next }
+}
+
+fn Model.is_in_reach(self, hour: Int) -> Bool { @now < hour <= @now + 31 * 24 }
+
+// `winner` is none if the hat is empty.
+fn Model.reach_deadline(edit self, winner: Text?) {
+  hat = replace(edit @hat, none) else return
+  if winner is some(name) { @results.push(Result { hat, winner: name }) }
+  var weekly = copy (hat.weekly else return)
+  weekly.empty_weeks = if winner is none { weekly.empty_weeks + 1 } else { 0 }
+  if weekly.empty_weeks == 3 { return }
+
+  var suggesters = copy hat.suggesters
+  returning = replace(edit weekly.resting, none)
+  if weekly.winners_rest and winner is some(name) {
+    weekly.resting = (name, suggesters[name])
+    suggesters.retain((other, _) => other != name)
+  }
+
+  if returning is some((name, suggester)) and name != winner and not suggesters.has(name) {
+    suggesters[name] = suggester
+  }
+
+  var deadline = weekly.first
+  while deadline <= @now + 24 { deadline += 7 * 24 }
+  @hat = Hat { question: hat.question, suggesters, deadline, weekly }
+  @rounds_opened += 1
 }
 
 fn Model.working_members(self) -> List<Int> {
@@ -116,15 +180,16 @@ fn Model.lose(edit self, person: Int) {
 }
 
 fn Model.throw_out(edit self, voter: Int, host: Int, reason: Reason) {
-  choice = @hat?.choices.get(voter) else return
+  (some(question), some(choice)) = (@hat?.question, @hat?.choices.get(voter)) else return
   if @thrown_out.any(lost => lost.round == @rounds_opened and lost.voter == voter) { return }
-  @thrown_out.push(Lost { round: @rounds_opened, voter, choice, host, reason })
+  @thrown_out.push(Lost { round: @rounds_opened, question, voter, choice, host, reason })
 }
 
 fn Model.new_hat(self, carry_over: CarryOver) -> Hat {
-  last = @results.last() else return Hat {}
-  if carry_over is :no_options { return Hat {} }
-  var hat = Hat { suggesters: last.hat.suggesters }
+  var hat = Hat { question: "Round {@rounds_opened + 1}?" }
+  last = @results.last() else return hat
+  if carry_over is :no_options { return hat }
+  hat.suggesters = last.hat.suggesters
   if carry_over is :all_but_the_winner { hat.suggesters.retain((name, _) => name != last.winner) }
   hat
 }
@@ -152,6 +217,10 @@ data Crowd {
   round_id: Text = "",
 }
 
+fn shown(hour: Int, minute: Int = 0) -> Text {
+  zone.format("%F %H:%M", utc("2027-03-01 09:00") + 1h * hour + 1m * minute)
+}
+
 fn Crowd.is_accepted(self, actor: Int, step: Step, model: Model) -> Bool {
   Crowd { group_id, round_id, .. } = self
   ballots = model.hat?.choices.size else 1
@@ -162,8 +231,16 @@ fn Crowd.is_accepted(self, actor: Int, step: Step, model: Model) -> Bool {
     :remove(person) => Server.memberships.remove(group_id, @ids[person])
     :set_role(person, true) => Server.memberships.set_role(group_id, @ids[person], :host)
     :set_role(person, false) => Server.memberships.set_role(group_id, @ids[person], :member)
-    :open(carry_over) =>
-      Server.rounds.open(group_id, "Round {model.rounds_opened + 1}?", carry_over)
+    :open(carry_over, deadline, plan) => Server.rounds.open(
+      group_id,
+      "Round {model.rounds_opened + 1}?",
+      carry_over,
+      deadline.map(hour => wall_time(shown(hour))),
+      plan is not :once,
+      plan is :weekly_with_rest,
+    )
+    :postpone(hour) => Server.deadlines.postpone(group_id, round_id, wall_time(shown(hour)))
+    :stop_repeat => stopping(group_id, round_id, deadline: shown(model.hat?.deadline else 0))
     :call_off => calling_off(group_id, round_id, ballots)
     :suggest(name) => Server.options.suggest(group_id, round_id, name)
     :withdraw(name) => Server.options.withdraw(group_id, round_id, name)
@@ -184,14 +261,18 @@ fn Crowd.check_hat(self, model: Model, member: Int) {
   expect listed.map(it => (it.id, it.is_host)).sorted()
     == model.members.map((person, is_host) => (@ids[person], is_host)).sorted()
 
-  shown = @clients[member].send(Server.rounds.current(@group_id))
-  expect (shown is none) == (model.hat is none)
-  (some(tally), some(hat)) = (shown, model.hat) else return
-  expect tally.ballot_count == hat.choices.size
+  current = @clients[member].send(Server.rounds.current(@group_id))
+  expect (current is none) == (model.hat is none)
+  (some(tally), some(hat)) = (current, model.hat) else return
+  expect tally.question == hat.question and tally.ballot_count == hat.choices.size
+  expect tally.deadline == hat.deadline.map(hour => utc(shown(hour)))
+  expect tally.repeats == (hat.weekly is not none)
+  expect tally.winners_rest == (hat.weekly?.winners_rest == true)
   expect tally.options.map(option => option.name) == hat.suggesters.keys()
   for option in tally.options {
     voters = hat.choices.keys().filter(voter => hat.choices[voter] == option.name)
     expect option.voters.map(it => it.id).sorted() == voters.map(voter => @ids[voter]).sorted()
+    expect option.suggested_by == names[hat.suggesters[option.name]]
     expect option.is_my_choice == voters.has(member)
     expect option.may_withdraw
       == (voters.is_empty() and (model.members[member] or hat.suggesters[option.name] == member))
@@ -217,7 +298,7 @@ fn Crowd.check_thrown_out(self, model: Model, member: Int) {
   listed = @clients[member].send(Server.history.thrown_out(@group_id)).sorted_by(it => it.place)
   expect listed.map(it => (it.question, it.voter, it.choice, it.host, it.reason))
     == model.thrown_out.map(it => {
-      (Text("Round {it.round}?"), names[it.voter], it.choice, names[it.host], it.reason)
+      (it.question, names[it.voter], it.choice, names[it.host], it.reason)
     })
 }
 
@@ -225,16 +306,18 @@ fn Crowd.check_thrown_out(self, model: Model, member: Int) {
 
 // Votes are likeliest, and a host often takes the steps that need one, so that hats fill and are
 // drawn.
-fn random_turn(edit rng: random.Rng, host: Int) -> (Int, Step) {
+fn random_turn(edit rng: random.Rng, host: Int, now: Int) -> (Int, Step) {
   (anyone, person) = (rng.below(7), rng.below(7))
   likely_host = if rng.below(3) > 0 { host } else { anyone }
   game = Text(["Catan", "Azul", "Risk"][rng.below(3)])
-  match rng.below(44) {
+  hour = now + if rng.below(4) > 0 { rng.below(24 * 9) } else { [0, 1, 744, 745][rng.below(4)] }
+  match rng.below(47) {
     0..=4 => (anyone, :join(rng.below(4) > 0))
     5 => (anyone, :leave)
     6 => (likely_host, :remove(person))
     7 | 8 => (likely_host, :set_role(person, rng.below(3) == 0))
-    9..=13 => (likely_host, :open(CarryOver.all[rng.below(3)]))
+    9..=10 => (likely_host, :open(CarryOver.all[rng.below(3)], none, :once))
+    11..=13 => (likely_host, :open(CarryOver.all[rng.below(3)], hour, Plan.all[rng.below(3)]))
     14 => (anyone, :call_off)
     15..=19 => (anyone, :suggest(game))
     20 | 21 => (anyone, :withdraw(game))
@@ -242,6 +325,9 @@ fn random_turn(edit rng: random.Rng, host: Int) -> (Int, Step) {
     23 | 24 => (likely_host, :draw)
     25 => (anyone, :set_disabled(true))
     26..=28 => (likely_host, :set_disabled(false))
+    29 => (likely_host, :postpone(hour))
+    30 => (likely_host, :stop_repeat)
+    31 => (likely_host, :open(:no_options, none, Plan.all[rng.below(3)]))
     else => (anyone, :cast(game))
   }
 }
@@ -269,7 +355,11 @@ test "the server accepts and shows just what the model does" (seed: u32) with sc
         start([])
       }
 
-      (actor, step) = random_turn(edit rng, host)
+      if model.hat?.deadline is not none and rng.below(12) == 0 {
+        crowd.pass_time(edit model, 1 + rng.below(24 * 12))
+      }
+
+      (actor, step) = random_turn(edit rng, host, model.now)
       next = model.after(actor, step)
       expect crowd.is_accepted(actor, step, model) == (next is not none)
       if next is some(changed) {
@@ -290,12 +380,40 @@ test "the server accepts and shows just what the model does" (seed: u32) with sc
   })
 }
 
+// Time only passes while someone can be asked who won.
+fn Crowd.pass_time(edit self, edit model: Model, hours: Int) {
+  watcher = copy (model.working_members().first() else return)
+  model.now += hours
+  skip_to(shown(model.now, minute: 30))
+
+  // Their sessions may have run out.
+  @admin = signed_in("admin")
+  for person, name in names {
+    if not model.disabled.has(person) { @clients[person] = signed_in(name) }
+  }
+
+  hat = copy (model.hat else return)
+  if (hat.deadline else return) > model.now { return }
+  var winner: Text? = none
+  if hat.choices.size > 0 {
+    outcome = @clients[watcher].send(Server.draws.one(@group_id, @round_id))
+    voter = @ids.find(outcome.drawn_voter.id) else panic("a stranger's ballot was drawn")
+    expect outcome.drawn_by is none
+    winner = hat.choices[voter]
+  } else {
+    expect @clients[watcher].send(Server.deadlines.latest_empty(@group_id))?.id == @round_id
+  }
+
+  model.reach_deadline(winner)
+  if @clients[watcher].send(Server.rounds.current(@group_id)) is some(next) { @round_id = next.id }
+}
+
 // Asks a host for what the server chose at random in that step.
 fn Crowd.catch_up(edit self, edit model: Model, host: Int, step: Step) {
   client = copy @clients[host]
   match step {
     :remove(_) => @replaced_code = replace(edit @code, invitation_code(client, @group_id))
-    :open(_) =>
+    :open(_, _, _) =>
       @round_id = client.send(Server.rounds.current(@group_id))?.id else panic("no round is open")
     :draw => {
       outcome = client.send(Server.draws.one(@group_id, @round_id))
