@@ -131,7 +131,10 @@ pub fn latest_unvoted(db: State, member: Viewer) -> Unvoted? {
 
 // This is for the app's own draw, which has no user. It gives nothing until the deadline.
 pub fn due_round(db: State, group_id: Str, now: Moment) -> Round? {
-  claim if result is some(round) { round.is_due(now) }
+  claim identical(
+    result,
+    if db.round_in(group_id)?.is_due(now) == true { db.round_in(group_id) } else { none },
+  )
 
   round = try (try db.open_rounds.get(group_id)).read(private_rows.read_as(group_id))
   if round.is_due(now) { round } else { none }

@@ -6,20 +6,20 @@ import ./state { State }
 
 // A draw turns an open round into a result, so it adds nothing. Nor do thrown-out ballots, since a
 // round that has been counted leaves at most one for each voter.
-pub fn growth_is_counted(before: State, after: State, actor: Str, now: Moment) -> Bool {
-  today = time.date(now)
-  uncounted = if draws_and_repeats(before, after, now) { 1 } else { 0 }
+pub fn growth_is_counted(before: State, after: State, actor: Str, today: time.Date) -> Bool {
+  uncounted = if draws_and_repeats(before, after) { 1 } else { 0 }
   added = groups_and_rounds(after) - groups_and_rounds(before) - uncounted
   added <= 0 or before.starts_on(actor, today) + added <= after.starts_on(actor, today) <= 100
 }
 
 // A repeat's next round counts toward nobody's day. It comes once a week, and only while people
 // vote.
-fn draws_and_repeats(before: State, after: State, now: Moment) -> Bool {
-  not after.open_rounds.all_changes(before.open_rounds, (group_id, old_row, new_row) => {
-    was = inside(old_row, group_id) else return true
-    new_row is none or not was.is_due(now) or was.ballots.size == 0
-  })
+fn draws_and_repeats(before: State, after: State) -> Bool {
+  after.draws.size() > before.draws.size()
+    and after.draws.all_changes(before.draws, (key, _, new_row) => {
+      (group_id, _) = key
+      inside(new_row, group_id)?.round.repeats() == true and after.open_rounds.has(group_id)
+    })
 }
 
 fn groups_and_rounds(db: State) -> Int {

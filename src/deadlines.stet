@@ -73,6 +73,42 @@ pub fn end_due_rounds() {
 }
 
 fn end_round(edit db: State, edit tx: Tx, group_id: Str) {
+  spec hat = (old db).round_in(group_id)
+  spec is_due = hat?.deadline is some(due) and due.at <= old tx.now
+
+  // It never refuses, so a result that's unwelcome can't be turned down for another try.
+  claim succeeds
+
+  // One ticket is picked, from as many as there are ballots, and the ballot that it picks is saved.
+  claim Random.below.calls.size <= 1
+  claim before Random.below(tickets) { hat?.ballots.size == tickets }
+  claim if is_due and hat is some(was) and was.ballots.size > 0 {
+    any Ticket.pick(_) returned ticket {
+      0 <= ticket.number < was.ballots.size
+        and db.draw_in(group_id, was.id) is some(saved)
+        and identical(saved, was.draw(ticket.number, none, old tx.now))
+    }
+  }
+
+  // A repeat carries on, unless its group has closed or this is its third empty round in a row.
+  claim if is_due and hat is some(was) {
+    db.open_rounds.has(group_id)
+      == (was.deadline?.repeat is some(repeat)
+        and (was.ballots.size > 0 or repeat.empty_rounds < 2)
+        and db.member_count(group_id) > 0)
+  }
+
+  // The proofs of `State.rules` go by this claim.
+  claim if is_due and hat is some(was) and was.ballots.size > 0 {
+    db.draws.differs_only_at(old db.draws, (group_id, was.id))
+      and db.draw_in(group_id, was.id) is some(saved)
+      and identical(saved.round, was)
+      and saved.drawn_by is none
+      and db.round_in(group_id)?.id != was.id
+  } else {
+    identical(db.draws, old db.draws)
+  }
+
   // If the clock has just been set back, this is tried again later.
   round = access.due_round(db, group_id, tx.now) else return
   deadline = round.deadline else panic("a round that's due has a deadline")

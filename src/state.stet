@@ -265,7 +265,7 @@ pub State is saved_state.Stored {
 
     kept_allowance = tx.keeps_rule(
       "nobody adds more than 100 groups and rounds in a day",
-      allowance_rules.growth_is_counted(before, after, tx.user_id, tx.now),
+      allowance_rules.growth_is_counted(before, after, tx.user_id, time.date(tx.now)),
     )
     proved require kept_allowance
 

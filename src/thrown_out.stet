@@ -8,6 +8,17 @@ import ./thrown_out_rules { describes }
 
 // Does nothing if the voter has no ballot in the round, or has already had one thrown out of it.
 pub fn record(edit db: State, host: Viewer, round: Round, voter: Str, reason: Reason, now: Moment) {
+  spec key = (host.group_id, round.id, voter)
+  claim db.thrown_out.differs_only_at(old db.thrown_out, key)
+  claim if round.ballots.has(voter) and not (old db).thrown_out.has(key) {
+    inside(db.thrown_out.row(key), host.group_id) is some(entry)
+      and entry.voter == voter
+      and entry.reason == reason
+      and describes(entry, round, host.id, now)
+  } else {
+    identical(db.thrown_out, old db.thrown_out)
+  }
+
   choice = round.ballots.get(voter) else return
   if db.thrown_out.has((host.group_id, round.id, voter)) { return }
   entry = ThrownOut {
