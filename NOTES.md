@@ -83,7 +83,7 @@ A ballot is thrown out when a host calls off its round, even if it's their own, 
 - Those entries show the voter and the host by their current names, as results do.
 - "By member" counts each person's thrown-out ballots. They add nothing to anyone's rounds, wins, expected wins or luck, nor to "By option". The chart leaves out people who have no drawn rounds.
 - The confirmations for calling off a round and for removing someone say that the history will show any ballot thrown out.
-- The chart has a legend of its own. On a phone, each person in "By member" takes three lines.
+- The chart has a legend of its own. On a phone, each person in "By member" takes three lines, and a name that doesn't fit is cut short.
 - Odds are shown as whole percentages, and as 0% or 100% only when that's exact.
 - Past luck never changes the odds of a later round.
 
@@ -96,10 +96,11 @@ A ballot is thrown out when a host calls off its round, even if it's their own, 
 - Between the deadline and the draw, someone whose ballot is in the hat can't leave or be removed.
 - An empty hat ends the round with no result or history. Until a later round is drawn, the group's screen says that nobody voted, with the date, except above a round that has no deadline.
 - The latest result is shown above a round that has a deadline, with its date.
+- Postponing has to give a later time, and may give it in any zone.
 
 ### Repeats
 - A host who gives a deadline may have the round repeat every week, and choose whether winners rest. Members see both.
-- When a repeating round is drawn or ends empty, the next opens at once, with the question as it last stood, the same options and no ballots. Those who are watching see the draw revealed first.
+- When a repeating round is drawn or ends empty, the next opens at once, with the question as it last stood, the same options and no ballots. Those who are watching see the draw revealed first, at the top of the screen, for six seconds.
 - Its deadline is the first that's at least 24 hours away and has the original weekday and clock time, in the original zone. Postponing moves only one round, and missed weeks make no rounds.
 - A resting winner sits out one round, even an empty one, though anyone may suggest it afresh. It then returns at the end of the list, with its note and suggester. That copy is dropped if its name has just won again, if the round has its name in any case or spacing, or if it would be a 31st option.
 - A repeat ends after three empty rounds in a row, when its round is called off, or when the group closes. Calling off warns of that.

@@ -1,6 +1,6 @@
 # Every Vote a Chance
 
-A picker for a group that keeps having to choose a game, a walk or a film. Members suggest options and each put one ballot in the hat, watching the odds change as the others vote. A host draws one ballot at random, and it decides, so a minority gets its way about as often as its numbers deserve. The history sets how often each member got their choice beside how often the odds said they should have, and lists the ballots that hosts have thrown out by calling off a round or removing a voter.
+A picker for a group that keeps having to choose a game, a walk or a film. Members suggest options and each put one ballot in the hat, watching the odds change as the others vote. A host draws one ballot at random, and it decides, so a minority gets its way about as often as its numbers deserve. A host can instead give the round a deadline, at which the app draws by itself, and have it repeat every week. The history sets how often each member got their choice beside how often the odds said they should have, and lists the ballots that hosts have thrown out by calling off a round or removing a voter.
 
     stet run --watch    # serves it at http://127.0.0.1:8081, and needs Node 22.15 or later
     stet test           # runs the tests
@@ -10,53 +10,65 @@ It needs no settings to try. Create an account, with the code that `stet run` pr
 
 Before your group relies on it:
 - **One person can join with two accounts,** and so cast two ballots, since a link works until a host replaces it. Keep an eye on the Members screen.
-- **A group should have two hosts.** If its only host disappears or is disabled, nobody can draw or take over.
+- **A group should have two hosts.** If its only host disappears or is disabled, nobody can take over. A deadline or a repeat that they've set still runs.
+- **Deadlines go by the server's clock, and by the time zones built into it.** If a country changes its clock rules, rebuild with a newer Stet. A deadline that's already set keeps its instant.
 - **Options can still look alike.** A name that differs only in case or white space is refused. Other look-alikes aren't caught, such as one with an invisible character or a letter from another alphabet.
 
 The site's admins and staff look after accounts, and can't see into a group that they aren't in. Staff can invite and disable members. Admins also give those roles, and can demote or disable each other.
 
 ## What's proved
-**The draw** (src/ticket.stet, src/round.stet, src/draws.stet)
+**The draw** (src/ticket.stet, src/round.stet, src/draws.stet, src/deadlines.stet)
 - A draw takes one random number, from as many as there are ballots, and each ballot is drawn by exactly one of them. An option wins on as many numbers as it has ballots, so one without ballots never wins.
-- The result that's saved is the ballot that this number picked.
-- A host who saw how many ballots are in the hat isn't refused, whichever number came up, unless the hat is empty.
+- The result that's saved is the ballot that this number picked, whether a host or the deadline drew.
+- A host who saw how many ballots are in the hat isn't refused, whichever number came up, unless the hat is empty. With a deadline, they also need it to be still to come, every member to have voted, and the round not to repeat.
+- When the app takes up a round that has reached its deadline with ballots, it draws it, whoever is disabled and whichever number came up. That it takes the round up on time is only tested.
 
-That the numbers are equally likely rests on Stet's `Random.below`. The compiler lets only one route get a number, and no route choose one. Only ticket.stet can make a number and only round.stet a result, so a new function in either needs a reader's care.
+That the numbers are equally likely rests on Stet's `Random.below`. The compiler lets only one route and the deadline's step get a number, and neither choose one. Only ticket.stet can make a number and only round.stet a result, so a new function in either needs a reader's care.
 
 **Every change that the server can make** (`State.rules`, which also checks each one as it's saved)
 - A round has at most one result, which is never changed or deleted.
-- Only a host draws. The result holds the round just as it stood, and closes it.
+- Only a host draws, until a round's deadline, and from then on the result names no host. It holds the round just as it stood, and closes it.
+- No round is drawn before its deadline if it repeats, or if a member has no ballot in it.
+- From its deadline on, a round can't be changed. It can only end, and if it has ballots, only by being drawn.
+- Only a host sets or postpones a deadline, to a time that's in the future and within 31 days, or stops a repeat. Nobody brings a round's deadline forward or removes it.
+- A round only opens without a host as a repeating one reaches its deadline, in a group that has members. It has the same question and weekly setting, no ballots, and no options but that round's and the one that was resting.
+- A group is only recorded as not having voted when its round has reached its deadline empty.
 - Only members cast ballots, and only their own. While a round is open, nobody takes out another member's. Someone who leaves takes theirs with them. Ballots are kept by voter, so nobody can have two.
 - Once a round is open, nobody suggests an option in someone else's name or rewrites someone else's, and only a host withdraws someone else's.
-- Only a host opens, rewords or calls off a round, changes the group's name or link, gives a role in it or removes someone else.
+- Apart from deadlines and repeats, only a host opens, rewords or calls off a round, changes the group's name or link, gives a role in it or removes someone else.
 - A group that has members keeps a host. When a host leaves, steps down or is removed, any members who remain have a host who can sign in. Staff may still disable that host afterward.
 - A ballot only leaves the hat unrecorded if its round is drawn, or if its voter takes it back or leaves. Otherwise there's a thrown-out entry for that voter and that round.
 - An entry is only saved as a host calls off that ballot's round or removes its voter, and has the true time, question, choice, host and reason. It's never changed or deleted, and a person has at most one for each round.
 - People only join a group themselves, by founding it or by giving its current code.
-- Whatever a change adds to the number of groups and rounds is counted against whoever made it, and nobody's count passes 100 in a day.
+- Whatever a change adds to the number of groups and rounds is counted against whoever made it, and nobody's count passes 100 in a day. The one exception is the round that opens as a repeating one is drawn.
 
 These take the word of Stet's store that changes are saved whole, and one at a time. They're about this build's changes, and not about rows that another build saved.
 
 **What's accepted** (src/ballots.stet, src/invitations.stet, src/rounds.stet, src/memberships.stet)
-- A member's vote for an option of the open round is accepted, and puts that ballot in the hat. They can take it back for as long as the round is open.
+- A member's vote for an option of the open round is accepted, and puts that ballot in the hat. They can take it back for as long as the round is open. Both are refused from its deadline on.
 - The current code lets anyone who is signed in join a group that still has a host.
-- A host can call off a round just if the request says how many ballots it has. Leaving closes a group only if the request says that it will. That the page sends what its dialog said is only tested.
-- An ordinary member can leave a group that has a host, even if every host is disabled.
+- A host can call off a round just if the request says how many ballots it has, and any deadline is still to come. Leaving closes a group only if the request says that it will. That the page sends what its dialog said is only tested.
+- An ordinary member can leave a group that has a host, even if every host is disabled, unless their ballot is in a hat that's waiting for its deadline's draw.
+
+**Repeats** (src/deadlines.stet, src/repeats.stet)
+- When a repeating round ends at its deadline, the next opens in the same change, unless the group has closed or the round is empty and its count says that the two before it were.
+- The next round has every option of the last, with its note and suggester, except the winner if winners rest. That the winner which rests is the one that was drawn is only tested.
+- Its deadline is more than 23 hours and 59 minutes away. NOTES.md explains the odd minute.
 
 **What the page is sent** (src/tally.stet, src/rounds.stet, src/draws.stet, src/history.stet, src/standings.stet)
-- A round, open or drawn, comes with all of its options, and each has just the voters whose ballots are for it. A result comes with the ballot and the winner that were saved.
+- A round, open or drawn, comes with all of its options, and each has just the voters whose ballots are for it. It has its true deadline, and says whether it repeats. A result comes with the ballot and the winner that were saved, and names a host just if one drew it.
 - The history has every round that the group has drawn. Each member has one entry for each round that they voted in, and each option for each round that offered it, with its true share of the ballots and whether it won. A score counts all of those rounds and wins.
 - The history has each of the group's thrown-out entries as it was saved, and no others. Everyone who has any is listed with the true count, and their rounds and wins come from the drawn rounds alone.
 
 These stop at the server's reply and at that count. They know people by id and not by name, and take Stet's word for when two options' names are the same.
 
 **What's kept private** (src/privacy.stet, src/access.stet, src/main.stet)
-- A group's name, code, options, ballots, results and thrown-out entries are private rows. Outside the rules, they can only be opened by a function that refuses anyone but a member, or by one that needs the invitation code.
+- A group's name, code, options, ballots, deadline, repeat, results and thrown-out entries are private rows. Outside the rules, they can only be opened by a function that refuses anyone but a member, by one that needs the invitation code, or by the deadline's step, which no route can call.
 - Someone who isn't in a group gets the same answer to each query about it, whatever is saved and whether or not the group exists. So does someone who previews an invitation with a wrong code.
 - A member who asks for the code gets it only if they're a host.
 - A new group's code, and each one that replaces it, is one of Stet's unguessable ids. That it isn't also an id that members see is only tested.
 
-Who is in a group isn't a private row, so only tests would notice a new query that gave that away. The second of these claims covers the queries that privacy.stet lists, and says nothing of mutations or timing. For the query that marks disabled members, it covers the function that works out the reply, given the same accounts. Every proof trusts Stet's sign-in to say who is calling, and none rules out a panic, which would fail that one request.
+Who is in a group isn't a private row, and nor is the index that finds deadlines as they come, so only tests would notice a new query that gave those away. The second of these claims covers the queries that privacy.stet lists, and says nothing of mutations or timing. For the query that marks disabled members, it covers the function that works out the reply, given the same accounts. Every proof trusts Stet's sign-in to say who is calling, and none rules out a panic, which would fail that one request. One in the deadline's step would be logged and tried again, and its round would stay shut meanwhile.
 
 ## What's checked at run time
 A change that breaks one of these is refused, but it isn't proved that no route could try.
@@ -64,10 +76,13 @@ A change that breaks one of these is refused, but it isn't proved that no route 
 - A round has at most 30 options, and no two with the same name, ignoring case.
 - Each ballot is for one of its round's options, and each text fits its limit.
 - Only staff set someone else's name.
+- A repeat's next round has a new id.
 
 ## What's only tested
 - That the other valid requests are accepted, and what each refusal says. src/model.tests plays random steps by seven people and an admin on the server and on a plain model.
 - Two hosts pressing together, late votes, lost replies, crashes and restarts, and that draws through the server come out about even, from hats of three and of seven.
+- That a round is drawn as its deadline comes, or as the server starts, even after a crash or a full disk, and that those draws come out about even.
+- Which instant a date, a time and a zone stand for, which week's deadline comes next, when a resting winner returns, and that a drawn round starts the count of empty ones again.
 - That mutations and the list of one's own groups tell outsiders, former members and admins nothing of a group.
 - That a suggested name is saved with single spaces, and is refused if the round has it with any other spacing.
 - The order of the history and of its thrown-out entries, and which result is the latest, whose options a new round may take.
@@ -75,12 +90,13 @@ A change that breaks one of these is refused, but it isn't proved that no route 
 - Accounts, which members are marked as disabled, the names beside the ballots, and what the page shows. Only its rounding of odds to a percentage is proved.
 
 ## Where things are
-- src/round.stet is a round and its draw. src/state.stet has the tables and names the rules, which are in group_rules.stet, round_rules.stet, thrown_out_rules.stet and allowance_rules.stet. src/access.stet says who may see and do what. Most other files in src/ export what the page calls.
+- src/round.stet is a round and its draw. src/state.stet has the tables and names the rules, which are in group_rules.stet, round_rules.stet, deadline_rules.stet, thrown_out_rules.stet and allowance_rules.stet. src/access.stet says who may see and do what. Most other files in src/ export what the page calls.
+- src/deadlines.stet ends a round at its deadline. repeats.stet works out the round that follows, and schedule.stet the times.
 - share/fairness.stet works out the expected wins, and the range of ordinary luck.
 - site/ is the page, which starts in site/src/app.stet.
 - Run `stet accept` after changing a saved type.
 
-The page uses Stet's look, icons, avatars, data tables, dialogs, menus, tabs, toasts and relative times. Stet has no charts, so the hat, the gauges and the chart are SVG of our own.
+The page uses Stet's look, icons, avatars, data tables, dialogs, menus, tabs, toasts, searchable select and relative times. Stet has no charts, so the hat, the gauges and the chart are SVG of our own. Dates and times are typed in the browser's own fields.
 
 ## Putting it online
 Stet's pages are experimental.
