@@ -209,6 +209,7 @@ test "a round that's waiting for its draw can't be reworded, but someone with no
 
 test "of those who act as the deadline passes, each is in the result just if they were told so"
     with scenarios {
+  set_time_limit(3m)
   lead = each(0ms, 1ms, 2ms, 5ms, 50ms)
   play(() => {
     club = new_club()

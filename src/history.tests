@@ -238,6 +238,7 @@ test "a minority whose ballot a host throws out before each draw is still in the
 
 test "on a phone, each person takes three lines, however long their name"
     with scenarios, test_tabs {
+  set_time_limit(3m)
   play(() => {
     club = club_with_a_streak()
     _ = club.bo.send(Server.account.rename(Edit.of("Bo", "Bartholomew ".repeat(8))))

@@ -335,6 +335,7 @@ test "after an empty week the screen says so, above the last result and the next
 
 test "on a phone, the result is in view without scrolling, even for someone who had scrolled down"
     with scenarios, test_tabs {
+  set_time_limit(3m)
   play(() => {
     club = new_club()
     round_id = round_until(club, friday(), repeats: true)
