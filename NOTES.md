@@ -3,8 +3,7 @@
 ## Open questions
 Each has the answer that the app gives today.
 
-- **Is a deadline that's postponed to exactly a day before the usual time "24 hours away" from it?** Yes. The draw comes a moment after the deadline, which would otherwise cost the group a week. So the 24 hours count from the deadline if the round ends within a minute of it, and otherwise from when it ends.
-- **Should a round that nobody voted in lend its options to one that a host opens?** It doesn't, just as one that's called off doesn't. The host is offered the last drawn round's options, which leave out a winner that was resting then.
+- **What if the next time on a new schedule is before the open round's deadline,** as when Friday becomes Wednesday on a Monday? Nobody may bring a deadline forward, so that round keeps its Friday, and the new schedule takes over with the next round. The other way to keep the rule would be to put the open round off until the Wednesday after, which would cost the group a draw.
 
 ## Rules that always hold
 ### The draw
@@ -20,6 +19,7 @@ Each has the answer that the app gives today.
 - From its deadline on, nothing changes a round or calls it off, and no host draws it.
 - No round is drawn before its deadline unless every member, disabled or not, has a ballot in it, and it doesn't repeat.
 - Only a host sets or postpones a deadline, to a time that's in the future and within 31 days. Nobody brings one forward or removes it.
+- Only a host changes a repeat's schedule. That leaves the question, the options and every ballot as they were, and itself draws or opens no round.
 - A round only opens by itself as a repeating one reaches its deadline. It has that round's question, and no ballots.
 
 ### Ballots
@@ -71,6 +71,7 @@ A ballot is thrown out when a host calls off its round, even if it's their own, 
 - A round counts toward the day's 100 of the host who opened it, even if it's called off. Someone who has reached that can still suggest, vote and draw.
 - An option can't be renamed. It can be withdrawn by a host or by whoever suggested it, but only while it has no ballots.
 - A new round can start with the last round's options, with or without the winner. Ballots are never carried over.
+- A round that ended empty or was called off lends no options to one that a host opens. The host is offered the last drawn round's, which leave out a winner that was resting then.
 - Without a deadline, a host needn't wait for everyone. If the number of ballots changes while they're confirming a draw or calling a round off, they're told, and can press again.
 - Between rounds, a group sees its latest result, headed by its date. Those who were watching a round are told if it's called off.
 - Someone who leaves or is removed loses their ballot in the open round, and sees nothing more of the group. Their drawn rounds stay in its history.
@@ -99,9 +100,12 @@ A ballot is thrown out when a host calls off its round, even if it's their own, 
 - Postponing has to give a later time, and may give it in any zone.
 
 ### Repeats
-- A host who gives a deadline may have the round repeat every week, and choose whether winners rest. Members see both.
+- A host who gives a deadline may have the round repeat every week, and choose whether winners rest. Members see both, with the schedule's weekday, clock time and zone. That time is written in their usual way, but isn't converted to their own zone.
 - When a repeating round is drawn or ends empty, the next opens at once, with the question as it last stood, the same options and no ballots. Those who are watching see the draw revealed first, at the top of the screen, for six seconds.
-- Its deadline is the first that's at least 24 hours away and has the original weekday and clock time, in the original zone. Postponing moves only one round, and missed weeks make no rounds.
+- Its deadline is the first that's at least 24 hours away and has the schedule's weekday and clock time, in the schedule's zone. The schedule is that of the first deadline, until a host changes it. Postponing moves only one round, and missed weeks make no rounds.
+- Those 24 hours count from the deadline if the round ends within a minute of it, and otherwise from when it ends. So a draw that comes a moment late doesn't cost the group a week.
+- Any host may change the schedule of a round that repeats, to a weekday, a time to the minute and a known time zone. The open round's deadline moves to the next such time, even if that's less than 24 hours away. If that would bring it forward, it stays, and the new schedule takes over with the next round.
+- Changing the schedule leaves whether winners rest, the resting winner and the count of empty rounds as they were, and counts toward nobody's 100. If another host has changed the schedule since the form was opened, they're told, and can press again.
 - A resting winner sits out one round, even an empty one, though anyone may suggest it afresh. It then returns at the end of the list, with its note and suggester. That copy is dropped if its name has just won again, if the round has its name in any case or spacing, or if it would be a 31st option.
 - A repeat ends after three empty rounds in a row, when its round is called off, or when the group closes. Calling off warns of that.
-- Any host may stop a repeat, which leaves the open round and its deadline. It can't be started again in that round. If the deadline is postponed while they're confirming, they're told, and can press again.
+- Any host may stop a repeat, which leaves the open round and its deadline. It can't be started again in that round. If the deadline moves while they're confirming, they're told, and can press again.
