@@ -321,9 +321,10 @@ test "an outsider who asks about a deadline is answered as for a group that does
 // ## Through the page
 
 // Opens the group's screen on a device that's in this zone.
-fn tab_in(zone_name: Str, person: Str, club: Club) -> BrowserTab {
+fn tab_in(zone_name: Str, person: Str, club: Club, language: Str = "en-US") -> BrowserTab {
   tab = open_blank_tab(browser: person)
   tab.set_time_zone(zone_name)
+  tab.set_language(language)
   tab.visit("/groups/{club.id}")
   sign_in_by_form(tab, person, "a-password")
   tab
@@ -363,6 +364,18 @@ test "a member sees the deadline in their own time, and how long is left"
   })
 }
 
+test "a member reads the schedule in its own zone, with the time written in their usual way"
+    with scenarios, test_tabs {
+  (language, shown) = each(("en-US", "6:00 PM"), ("en-GB", "18:00"))
+  play(() => {
+    club = new_club()
+    _ = round_until(club, friday(), repeats: true)
+    bo = tab_in("Europe/Berlin", "Bo", club, language: language)
+    expect bo.has_text(css(".deadline"), "Saturday")
+    expect bo.texts(css(".repeat")) == ["Repeats every Friday at {shown} (America/New_York)"]
+  })
+}
+
 test "a host picks another zone and a repeat, and members see that it repeats"
     with scenarios, test_tabs {
   winners_rest = each(true, false)
@@ -378,7 +391,7 @@ test "a host picks another zone and a repeat, and members see that it repeats"
     expect current_round(club).deadline == utc("2027-03-05 23:00")
     rest = if winners_rest { ", and winners rest for one round" } else { "" }
     expect club.bo.open_tab("/groups/{club.id}").texts(css(".repeat"))
-      == ["Repeats every week{rest}"]
+      == ["Repeats every Friday at 6:00 PM (America/New_York){rest}"]
   })
 }
 

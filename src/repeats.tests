@@ -211,6 +211,21 @@ test "a rewording lasts, postponing moves one round, and calling off ends the re
   })
 }
 
+test "a round that ended empty lends no options to one that a host opens" with scenarios {
+  play(() => {
+    club = new_club()
+    _ = round_until(club, friday(), repeats: true)
+    vote(club, club.cy, "Azul")
+    skip_to("2027-03-05 23:00")
+    second = current_round(club).id
+    club.bo.send(Server.options.suggest(club.id, second, "Go"))
+    club.ann.send(stopping(club.id, second, deadline: "2027-03-12 23:00"))
+    skip_to("2027-03-12 23:00")
+    club.ann.send(Server.rounds.open(club.id, "Which game?", :every_option))
+    expect current_round(club).options.map(option => option.name) == ["Catan", "Azul", "Risk"]
+  })
+}
+
 test "a repeat ends when its group closes" with scenarios {
   play(() => {
     club = new_club()

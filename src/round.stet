@@ -3,7 +3,7 @@
 import calls
 import unicode
 import server/store
-import ./schedule { WallTime }
+import ./schedule { Schedule, WallTime }
 
 pub const max_options = 30
 
@@ -62,6 +62,8 @@ pub fn Round.is_due(self, now: Moment) -> Bool {
 }
 
 pub fn Round.repeats(self) -> Bool { @deadline?.repeat is not none }
+
+pub fn Round.schedule(self) -> Schedule? { @deadline?.repeat?.first.schedule() }
 
 // The draw may come a little after the deadline, so each change has to look at the clock itself.
 pub fn Round.check_not_due(self, now: Moment) {

@@ -10,6 +10,17 @@ pub type ClockTime = time.TimeOfDay
 // What the calendar and the clock show in a named time zone, such as "America/New_York".
 pub data WallTime { date: time.Date, time: ClockTime, zone: Text }
 
+// From 1 for Monday to 7 for Sunday.
+pub type Weekday = Int where 1 <= it <= 7, "Choose a day of the week."
+
+// When a repeat's deadlines come, by the clocks of a named time zone.
+pub data Schedule { weekday: Weekday, time: ClockTime, zone: Text }
+
+// Returns the schedule that has this time, and the same one in every other week.
+pub fn WallTime.schedule(self) -> Schedule {
+  Schedule { weekday: @date.weekday(), time: @time, zone: @zone }
+}
+
 // Returns the instant of a deadline that a host is setting or postponing at `now`.
 pub fn WallTime.as_deadline(self, now: Moment) -> Moment {
   claim if succeeds { now < result <= now + 24h * 31 }

@@ -2,6 +2,7 @@
 import ./access { Viewer }
 import ./account
 import ./round { Question, Round }
+import ./schedule { Schedule }
 import ./state { State }
 
 pub data Voter { key id: Text, name: Text }
@@ -23,6 +24,7 @@ pub data Tally {
   ballot_count: Int,
   deadline: Moment?,
   repeats: Bool,
+  schedule: Schedule?,
   winners_rest: Bool,
 }
 
@@ -36,6 +38,7 @@ pub spec fn Tally.shows(self, round: Round, viewer_id: Str) -> Bool {
     and @ballot_count == round.ballots.size
     and @deadline == round.deadline?.at
     and @repeats == (round.deadline?.repeat is not none)
+    and @schedule == round.schedule()
     and @options.map(option => option.name) == round.options.keys()
     and every option in @options {
       option.is_my_choice == (round.ballots.get(viewer_id) == option.name)
@@ -72,6 +75,7 @@ pub fn Tally.new(db: State, viewer: Viewer, round: Round) -> Tally {
     ballot_count: round.ballots.size,
     deadline: round.deadline?.at,
     repeats: round.repeats(),
+    schedule: round.schedule(),
     winners_rest: round.deadline?.repeat?.winners_rest else false,
   }
 }

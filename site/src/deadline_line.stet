@@ -1,4 +1,4 @@
-// When a round will be drawn, in the reader's own time, and whether it repeats.
+// When a round will be drawn, in the reader's own time, and when it repeats.
 import icons { Icon }
 import locale
 import widgets/relative_time { RelativeTime }
@@ -11,11 +11,13 @@ pub view DeadlineLine(round: Tally, deadline: Moment) {
       "Voting ends " <strong><RelativeTime at={deadline}/></strong> ", on {in_full(deadline)}"
     </span>
   </p>
-  if round.repeats {
+  if round.schedule is some(schedule) {
     <p class="timing repeat">
       <Icon name={icons.repeat}/>
       <span>
-        "Repeats every week" if round.winners_rest { ", and winners rest for one round" }
+        "Repeats every {locale.weekday_name(schedule.weekday)}"
+        " at {locale.time(schedule.time)} ({schedule.zone})"
+        if round.winners_rest { ", and winners rest for one round" }
       </span>
     </p>
   }
