@@ -25,8 +25,7 @@ pub fn WallTime.schedule(self) -> Schedule {
 pub fn WallTime.as_deadline(self, now: Moment) -> Moment {
   claim if succeeds { now < result <= now + 24h * 31 }
 
-  clocks = tzdata.load(@zone) else fail calls.invalid("That time zone isn't known.")
-  at = instant(clocks, @date, @time)
+  at = instant(clocks_in(@zone), @date, @time)
   if at <= now { fail calls.invalid("The deadline has to be in the future.") }
   if at > now + 24h * 31 { fail calls.invalid("The deadline has to be within 31 days.") }
   at
@@ -44,6 +43,27 @@ pub fn WallTime.next_weekly(self, earliest: Moment) -> Moment {
     at = instant(clocks, date, @time)
     if at >= earliest { return at }
   }
+}
+
+// Returns the schedule's first time that's later than `now`.
+pub fn Schedule.next_after(self, now: Moment) -> WallTime {
+  claim if succeeds { result.schedule() == self }
+
+  clocks = clocks_in(@zone)
+
+  // The zone's date may be a day behind UTC's, and a skipped time may move on past midnight.
+  var date = time.date(now - 48h)
+  loop {
+    if date.weekday() == @weekday and instant(clocks, date, @time) > now {
+      return WallTime { date, time: @time, zone: @zone }
+    }
+
+    date = date.plus_days(1) else panic("the calendar goes up to the year 9999")
+  }
+}
+
+fn clocks_in(zone_name: Str) -> Zone {
+  tzdata.load(zone_name) else fail calls.invalid("That time zone isn't known.")
 }
 
 // A time that the clocks repeat means the first, and one that they skip moves on by the jump.

@@ -12,6 +12,17 @@ pub fn utc(shown: Str) -> Moment {
 // This is 23:00 in UTC, on the first Friday of a scene.
 pub fn friday() -> WallTime { wall_time("2027-03-05 18:00", "America/New_York") }
 
+// `shown` is written as "Sunday 12:00".
+pub fn every_week(shown: Str, zone_name: Str = "America/New_York") -> Schedule {
+  days: [Str] = ["Monday", "Tuesday", "Wednesday", "Thursday", "Friday", "Saturday", "Sunday"]
+  (day, some(clock)) = shown.cut(' ') else panic("that isn't a day and a time")
+  Schedule {
+    weekday: 1 + (days.find(day) else panic("that isn't a day")),
+    time: time.TimeOfDay.parse(clock) else panic("that isn't a time"),
+    zone: zone_name,
+  }
+}
+
 test "a skipped time moves on by the length of the jump, and a repeated one means the first" {
   (shown, zone_name, expected) = each(
     ("2027-03-05 18:00", "America/New_York", "2027-03-05 23:00"),
@@ -65,4 +76,40 @@ test "in any zone, the next weekly time has the same weekday and clock time, and
   from = clocks.to_local(earliest)
   days = time.days_between(from.date, shown.date)
   expect if from.time <= first.time { 0 <= days < 7 } else { 0 < days <= 7 }
+}
+
+test "a schedule's next time is the first that's still to come, by its zone's clocks" {
+  (shown, zone_name, now, expected) = each(
+    ("Friday 18:00", "America/New_York", "2027-03-05 22:59", "2027-03-05 23:00"),
+    ("Friday 18:00", "America/New_York", "2027-03-05 23:00", "2027-03-12 23:00"),
+    ("Friday 23:00", "Etc/GMT+12", "2027-03-06 10:59", "2027-03-06 11:00"),
+    ("Saturday 00:30", "Etc/GMT-14", "2027-03-05 10:30", "2027-03-12 10:30"),
+
+    // The clocks skip these times, and the second moves on into Sunday.
+    ("Sunday 02:30", "America/New_York", "2027-03-14 07:10", "2027-03-14 07:30"),
+    ("Saturday 23:30", "America/Nuuk", "2027-03-28 01:10", "2027-03-28 01:30"),
+
+    // The clocks are about to show this for a second time, which doesn't count.
+    ("Sunday 01:30", "America/New_York", "2027-11-07 06:10", "2027-11-14 06:30"),
+  )
+  next = every_week(shown, zone_name).next_after(utc(now))
+  expect next.as_deadline(utc(now)) == utc(expected)
+  expect next.schedule() == every_week(shown, zone_name)
+}
+
+test "in any zone, any schedule's next time can be a deadline, and the one before it has passed" (
+  pick: u16,
+  weekday: Weekday,
+  minutes: u16,
+  hours_later: u16,
+) {
+  names = tzdata.names()
+  of_day = time.TimeOfDay.from_ms_since_midnight(Int(minutes) % 1440 * 60_000)
+  schedule = Schedule { weekday, time: of_day, zone: names[Int(pick) % names.size] }
+  now = utc("2027-03-01 09:00") + 1h * Int(hours_later)
+  next = schedule.next_after(now)
+  expect next.date.weekday() == weekday and next.as_deadline(now) > now
+
+  week_before = WallTime { ..next, date: next.date.plus_days(-7) else panic("it's in range") }
+  expect week_before.as_deadline(now) fails e and e.message.contains("in the future")
 }
