@@ -38,6 +38,7 @@ pub table HostAction | words: Str {
   open_round         | "open a round"
   reword_round       | "change the question"
   postpone           | "postpone a deadline"
+  change_schedule    | "change the schedule"
   stop_repeat        | "stop a repeat"
   call_off_round     | "call off a round"
   draw               | "draw"

@@ -1,7 +1,7 @@
 // The rules about deadlines, which `State.rules` holds every change to. `actor` is whoever made the
 // change, and `time` is when.
 import ./group_rules { inside }
-import ./round { Round }
+import ./round { Repeat, Round }
 import ./state { State }
 import ./thrown_out_rules { is_newly_drawn }
 
@@ -13,12 +13,37 @@ pub fn only_hosts_set_deadlines(before: State, after: State, actor: Str, time: M
       if now.deadline == was.deadline { return true }
       (some(earlier), some(later)) = (was.deadline, now.deadline) else return false
       if later.at < earlier.at { return false }
-      if later.repeat is not none and later.repeat != earlier.repeat { return false }
+      if later.repeat is some(repeat) and not is_same_repeat(earlier.repeat, repeat) {
+        return false
+      }
+
       if later.at == earlier.at { return before.is_host(group_id, actor) }
     }
 
     deadline = now.deadline else return true
     before.is_host(group_id, actor) and time < deadline.at <= time + 24h * 31
+  })
+}
+
+// Whether they differ in nothing but their schedules.
+fn is_same_repeat(earlier: Repeat?, later: Repeat) -> Bool {
+  earlier is some(repeat) and later == Repeat { ..repeat, first: later.first }
+}
+
+// The rule above says how the deadline may move with it.
+pub fn only_hosts_change_schedules(before: State, after: State, actor: Str) -> Bool {
+  after.open_rounds.all_changes(before.open_rounds, (group_id, old_row, new_row) => {
+    was = inside(old_row, group_id) else return true
+    now = inside(new_row, group_id) else return true
+    (some(earlier), some(later)) = (was.deadline?.repeat, now.deadline?.repeat) else return true
+    if later.first == earlier.first { return true }
+    before.is_host(group_id, actor)
+      and now.id == was.id
+      and now.question == was.question
+      and now.options == was.options
+      and now.ballots == was.ballots
+      and after.draws.size() == before.draws.size()
+      and after.open_rounds.size() == before.open_rounds.size()
   })
 }
 

@@ -190,3 +190,57 @@ test "only a host stops a repeat, and that keeps the deadline" {
   expect not may_move(each("bo", ""), weekly(2h), due_in(2h))
   expect not may_move("ann", weekly(2h), each<Deadline?>(due_in(1h), none))
 }
+
+// ## Changing the schedule
+
+fn on_sundays(time_left: Duration, winners_rest: Bool = true, empty_rounds: Int = 0) -> Deadline {
+  first = wall_time("2027-03-07 12:00")
+  Deadline { ..due_in(time_left), repeat: Repeat { first, winners_rest, empty_rounds } }
+}
+
+test "only a host changes a schedule, before the deadline, and without bringing that forward" {
+  expect may_move("ann", weekly(2h), on_sundays(each(2h, 3h)))
+  expect not may_move(each("bo", ""), weekly(2h), on_sundays(each(2h, 3h)))
+  expect not may_move("ann", weekly(2h), on_sundays(1h))
+  expect not may_move("ann", weekly(0s), on_sundays(3h))
+}
+
+test "changing a schedule keeps the rest of the repeat" {
+  var with_resting = on_sundays(3h)
+  if edit with_resting.repeat is some(repeat) {
+    repeat.resting = Resting {
+      name: "Uno",
+      suggestion: Suggestion { suggested_by: "bo", note: "" },
+    }
+  }
+
+  changed = each(with_resting, on_sundays(3h, winners_rest: false), on_sundays(3h, empty_rounds: 1))
+  expect not may_move("ann", weekly(2h), changed)
+}
+
+test "what a host could do by itself is refused as part of changing a schedule" {
+  (deadline, is_alone) = each((weekly(2h), true), (on_sundays(3h), false))
+  extra = each(0..5)
+  var start = state_with(sample_with(weekly(2h)))
+  start.memberships.insert(("walks", "ann"), :host)
+  if extra == 4 { start.put_round("walks", sample_round()) }
+  expect is_alone == is_allowed("ann", start: start, db => {
+    var round = sample_with(deadline)
+    match extra {
+      0 => round.question = "Pub?"
+      1 => round.withdraw("Risk")
+      2 => round.cast("ann", "Risk")
+      3 => {
+        db.put_round("walks", Round { id: "walk", question: "Where?" })
+        db.starts.put("ann", today_with(1))
+      }
+      else => {
+        drawn = sample_round().draw(0, "ann", Moment.epoch())
+        db.draws.insert(("walks", drawn.round.id), Private("walks", drawn))
+        db.open_rounds.remove("walks")
+      }
+    }
+
+    db.put_round("games", round)
+  })
+}

@@ -1,13 +1,13 @@
 // What a host may do to a round's deadline, and what the app does when it comes.
 import calls
-import calls { Seen }
+import calls { Edit, Seen }
 import server/backend { Tx, User }
 import server/jobs
 import server/private_rows { Private }
 import ./access
 import ./repeats
-import ./round { Deadline }
-import ./schedule { WallTime }
+import ./round { Deadline, Repeat }
+import ./schedule { Schedule, WallTime }
 import ./state { State, Unvoted, database }
 import ./ticket { Ticket }
 
@@ -30,6 +30,29 @@ export mutation postpone(
 
   round.deadline = Deadline { ..was, at }
   db.put_round(group_id, round)
+}
+
+export mutation change_schedule(
+  user: User,
+  edit db: State,
+  edit tx: Tx,
+  group_id: Text,
+  round_id: Text,
+  change: Edit<Schedule>,
+) -> Schedule {
+  host = access.viewer(db, user, group_id)
+  host.permit(:change_schedule)
+  var round = access.round_to_change(db, host, round_id, tx.now)
+  (some(was), some(repeat)) = copy (round.deadline, round.deadline?.repeat)
+    else fail calls.invalid("This round doesn't repeat, so it has no schedule to change.")
+  schedule = change.over(repeat.first.schedule())
+  first = schedule.next_after(tx.now)
+
+  // Nobody brings a deadline forward, so a time that's sooner has to wait for the next round.
+  at = max(was.at, first.as_deadline(tx.now))
+  round.deadline = Deadline { at, repeat: Repeat { ..repeat, first } }
+  db.put_round(group_id, round)
+  schedule
 }
 
 // The round that a host was told would be the repeat's last.

@@ -12,7 +12,7 @@ import ./memberships { club_with_two_hosts, leaving, own_id }
 import ./options { round_of_games }
 import ./people
 import ./rounds { calling_off, current_round }
-import ./schedule { friday, utc, wall_time }
+import ./schedule { every_week, friday, utc, wall_time }
 
 // Opens a round in which Ann has suggested Catan, Azul and Risk, and returns its id.
 pub fn round_until(
@@ -42,6 +42,15 @@ pub fn stopping(
     id: round_id,
     deadline: utc(deadline),
   }))
+}
+
+pub fn rescheduling(
+  group_id: Str,
+  round_id: Str,
+  to: Schedule,
+  from: Schedule = friday().schedule(),
+) -> ExportCall<Schedule> {
+  Server.deadlines.change_schedule(group_id, round_id, Edit.of(from, to))
 }
 
 test "a deadline that's past, too far off, in an unknown zone or missing from a repeat opens no round"
@@ -309,6 +318,7 @@ test "an outsider who asks about a deadline is answered as for a group that does
           outsider.post_call(Server.rounds.current(id)),
           outsider.post_call(Server.deadlines.latest_empty(id)),
           outsider.post_call(Server.deadlines.postpone(id, round_id, later)),
+          outsider.post_call(rescheduling(id, round_id, every_week("Sunday 12:00"))),
           outsider.post_call(stopping(id, round_id, deadline: "2027-03-12 18:00")),
         ].map(reply => (reply.status(), reply.body))
       )

@@ -97,12 +97,12 @@ test "the next deadline is the first usual one that's at least 24 hours away" {
 
 // ## Through the server
 
-fn vote(club: Club, voter: TestClient, option: Str) {
+pub fn vote(club: Club, voter: TestClient, option: Str) {
   voter.send(Server.ballots.cast(club.id, current_round(club).id, option))
 }
 
 // The open round's options and deadline, as in "Catan Risk, 2027-03-12 23:00".
-fn in_the_hat(club: Club) -> Text {
+pub fn in_the_hat(club: Club) -> Text {
   round = current_round(club)
   expect round.ballot_count == 0
   deadline = zone.format("%F %H:%M", round.deadline else panic("it has no deadline"))
@@ -110,7 +110,7 @@ fn in_the_hat(club: Club) -> Text {
 }
 
 // A session lasts 30 days, so this asks as someone who has just signed in.
-fn is_round_open(club: Club) -> Bool {
+pub fn is_round_open(club: Club) -> Bool {
   signed_in("Bo").send(Server.rounds.current(club.id)) is not none
 }
 

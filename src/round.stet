@@ -22,7 +22,7 @@ pub data Resting { name: Text, suggestion: Suggestion }
 
 // What a round that repeats every week hands on to the next.
 pub data Repeat {
-  // The deadline that the host first chose, which postponing doesn't move.
+  // The first time on the schedule that a host last chose. Postponing doesn't move it.
   first: WallTime,
   winners_rest: Bool,
   resting: Resting? = none,

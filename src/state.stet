@@ -221,6 +221,12 @@ pub State is saved_state.Stored {
     )
     proved require kept_deadlines
 
+    kept_schedules = tx.keeps_rule(
+      "only a host changes a schedule, which keeps the round's contents, and draws or opens none",
+      deadline_rules.only_hosts_change_schedules(before, after, tx.user_id),
+    )
+    proved require kept_schedules
+
     kept_hats = tx.keeps_rule(
       "a round that has reached its deadline is drawn if it has ballots, and only its repeat follows it",
       deadline_rules.due_rounds_only_end(before, after, tx.now),
