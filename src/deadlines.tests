@@ -331,7 +331,7 @@ test "an outsider who asks about a deadline is answered as for a group that does
 // ## Through the page
 
 // Opens the group's screen on a device that's in this zone.
-fn tab_in(zone_name: Str, person: Str, club: Club, language: Str = "en-US") -> BrowserTab {
+pub fn tab_in(zone_name: Str, person: Str, club: Club, language: Str = "en-US") -> BrowserTab {
   tab = open_blank_tab(browser: person)
   tab.set_time_zone(zone_name)
   tab.set_language(language)

@@ -1,9 +1,11 @@
 // Changing a repeat's schedule, through the server and through the page.
-import server/scenarios { kill, start }
-import ./deadlines { rescheduling, round_until, stopping }
+import test_tabs { BrowserTab, css, role }
+import server/scenarios { becomes_true, kill, start, wait }
+import ./deadlines { rescheduling, round_until, stopping, tab_in }
 import ./draws { latest_outcome }
 import ./groups { Club, new_club }
 import ./main { play, set_clock, skip_to }
+import ./memberships { club_with_two_hosts }
 import ./repeats { in_the_hat, vote }
 import ./rounds { current_round }
 import ./schedule { Schedule, every_week, friday, utc, wall_time }
@@ -121,5 +123,107 @@ test "a change that comes after the deadline holds up no draw, and doesn't land 
     expect club.ann.send(sunday) fails e and e.message.contains("already been drawn")
     expect latest_outcome(club).winner == "Azul"
     expect in_the_hat(club) == "Catan Risk, 2027-03-12 23:00"
+  })
+}
+
+// ## Through the page
+
+fn open_the_form(tab: BrowserTab) {
+  tab.click("Manage this round")
+  tab.click("Change the schedule")
+}
+
+fn reads(tab: BrowserTab, schedule: Str) -> Bool {
+  tab.texts(css(".repeat")) == ["Repeats every {schedule}, and winners rest for one round"]
+}
+
+test "a host moves game night to Sunday, and a member who is watching sees that"
+    with scenarios, test_tabs {
+  play(() => {
+    club = club_on_fridays()
+    (ann, bo) = (club.ann.open_tab("/groups/{club.id}"), club.bo.open_tab("/groups/{club.id}"))
+    bo.click("Vote for Azul")
+    open_the_form(ann)
+    ann.type("Weekday", "Sunday")
+    ann.type("Time", "12:00")
+    ann.click("Save")
+    expect ann.count(css("dialog")) == 0
+    expect becomes_true(2s, () => reads(bo, "Sunday at 12:00 PM (America/New_York)"))
+    expect bo.has_text(css(".deadline"), "Sunday, March 7, 2027 at 5:00 PM (UTC)")
+
+    skip_to("2027-03-06 12:00")
+    expect bo.is_visible("Voted for Azul") and bo.is_visible("1 ballot in the hat")
+    expect club.bo.send(Server.draws.latest(club.id)) is none
+    skip_to("2027-03-07 17:00")
+    expect latest_outcome(club).winner == "Azul"
+    expect in_the_hat(club) == "Catan Risk, 2027-03-14 16:00"
+  })
+}
+
+test "the form starts with the repeat's own day, time and zone, and takes another zone"
+    with scenarios, test_tabs {
+  set_time_limit(3m)
+  play(() => {
+    club = club_on_fridays()
+    postponed = wall_time("2027-03-06 07:00", "Europe/London")
+    club.ann.send(Server.deadlines.postpone(club.id, current_round(club).id, postponed))
+    ann = tab_in("Asia/Tokyo", "Ann", club)
+    open_the_form(ann)
+    expect (ann.value("Weekday"), ann.value("Time"), ann.value("Time zone"))
+      == ("5", "18:00", "America/New_York")
+
+    ann.type("Time zone", "Mars/Olympus")
+    ann.click("Save")
+    expect ann.is_visible("Choose one of the options.")
+    expect current_round(club).schedule == friday().schedule()
+
+    ann.type("Weekday", "Saturday")
+    ann.type("Time", "09:30")
+    ann.type("Time zone", "berl")
+    ann.click(role(:option, name: "Europe/Berlin"))
+    ann.click("Save")
+    expect reads(ann, "Saturday at 9:30 AM (Europe/Berlin)")
+    expect current_round(club).deadline == utc("2027-03-06 08:30")
+    open_the_form(ann)
+    expect (ann.value("Weekday"), ann.value("Time"), ann.value("Time zone"))
+      == ("6", "09:30", "Europe/Berlin")
+  })
+}
+
+test "the page only offers the change while the round repeats" with scenarios, test_tabs {
+  play(() => {
+    club = club_on_fridays()
+    ann = club.ann.open_tab("/groups/{club.id}")
+    ann.click("Manage this round")
+    expect ann.is_visible("Change the schedule")
+    ann.click("Stop the repeat")
+    ann.click("Stop it")
+    ann.click("Manage this round")
+    expect ann.is_visible("Postpone the deadline") and not ann.is_visible("Change the schedule")
+  })
+}
+
+test "a host whose form is out of date is stopped once, and doesn't undo another host's change"
+    with scenarios, test_tabs {
+  is_request_late = each(true, false)
+  play(() => {
+    club = club_with_two_hosts()
+    round_id = round_until(club, friday(), repeats: true, winners_rest: true)
+    ann = club.ann.open_tab("/groups/{club.id}")
+    open_the_form(ann)
+    ann.type("Time", "20:00")
+    if is_request_late {
+      ann.set_network(:late_request(1500ms))
+      ann.click("Save")
+    }
+
+    _ = club.bo.send(rescheduling(club.id, round_id, every_week("Sunday 18:00")))
+    wait(3s)
+    if not is_request_late { ann.click("Save") }
+    expect current_round(club).schedule == every_week("Sunday 18:00")
+    expect ann.has_text(css("dialog"), "changed")
+    wait(2s)
+    ann.click("Save")
+    expect reads(ann, "Sunday at 8:00 PM (America/New_York)")
   })
 }

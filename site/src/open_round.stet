@@ -10,7 +10,7 @@ import ../../src/memberships { Member }
 import ../../src/options
 import ../../src/rounds
 import ../../src/tally { Contender, HatCount, Tally }
-import ./deadline_forms { PostponeDialog }
+import ./deadline_forms { PostponeDialog, ScheduleDialog }
 import ./deadline_line { DeadlineLine, in_full }
 import ./hat_panel { HatPanel }
 import ./option_card { OptionCard }
@@ -87,6 +87,7 @@ view OptionButtons(group_id: Text, round_id: Text, option: Contender) {
 view HostMenu(group_id: Text, round: Tally) {
   var is_rewording = false
   var is_postponing = false
+  var is_rescheduling = false
 
   fn call_off() {
     hat = HatCount { round_id: round.id, ballots: round.ballot_count }
@@ -122,6 +123,7 @@ view HostMenu(group_id: Text, round: Tally) {
     if round.deadline is some(deadline) {
       <menus.MenuItem on.click={@is_postponing = true}>"Postpone the deadline"</menus.MenuItem>
       if round.repeats {
+        <menus.MenuItem on.click={@is_rescheduling = true}>"Change the schedule"</menus.MenuItem>
         <menus.MenuItem on.click={await stop_repeat(deadline)}>"Stop the repeat"</menus.MenuItem>
       }
     }
@@ -137,6 +139,14 @@ view HostMenu(group_id: Text, round: Tally) {
       deadline={deadline}
       repeats={round.repeats}
       on.close={@is_postponing = false}
+    />
+  }
+  if @is_rescheduling and round.schedule is some(schedule) {
+    <ScheduleDialog
+      group_id={group_id}
+      round_id={round.id}
+      schedule={schedule}
+      on.close={@is_rescheduling = false}
     />
   }
 }
