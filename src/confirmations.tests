@@ -3,13 +3,13 @@
 import test_tabs { BrowserTab, css }
 import server/scenarios { wait }
 import ./ballots
-import ./deadlines { round_until }
+import ./deadlines { rescheduling, round_until }
 import ./groups { Club, new_member }
 import ./main { play }
 import ./memberships { club_with_two_hosts, leaving }
 import ./options { round_of_games }
 import ./rounds { current_round }
-import ./schedule { friday, wall_time }
+import ./schedule { every_week, friday, wall_time }
 
 table Ending  | screen: Str | confirm: Str {
   draw        | ""          | "Draw"
@@ -42,7 +42,7 @@ fn Ending.is_done(self, club: Club) -> Bool {
 }
 
 // The group has just Ann, who has voted, and Bo, who hasn't.
-type News = bo_votes | bo_suggests | bo_leaves | di_joins | bo_postpones
+type News = bo_votes | bo_suggests | bo_leaves | di_joins | bo_postpones | bo_reschedules
 
 fn News.happen(self, club: Club, round_id: Str) {
   match self {
@@ -53,15 +53,18 @@ fn News.happen(self, club: Club, round_id: Str) {
     :bo_postpones => if current_round(club).deadline is not none {
       club.bo.send(Server.deadlines.postpone(club.id, round_id, wall_time("2027-03-20 18:00")))
     }
+    :bo_reschedules => if current_round(club).repeats {
+      _ = club.bo.send(rescheduling(club.id, round_id, every_week("Sunday 12:00")))
+    }
   }
 }
 
 // Whether Ann would now be ending more than she agreed to.
 table raises_the_stakes(news: News, ending: Ending) -> Bool {
-  :bo_votes     | :draw or :call_off => true
-  :bo_leaves    | :leave             => true
-  :bo_postpones | :stop_repeat       => true
-  _             | _                  => false
+  :bo_votes                        | :draw or :call_off => true
+  :bo_leaves                       | :leave             => true
+  :bo_postpones or :bo_reschedules | :stop_repeat       => true
+  _                                | _                  => false
 }
 
 test "what can't be undone is stopped once just if more is at stake than was confirmed"

@@ -1,14 +1,17 @@
 // Changing a repeat's schedule, through the server and through the page.
+import tasks
 import test_tabs { BrowserTab, css, role }
-import server/scenarios { becomes_true, kill, start, wait }
+import server/scenarios { becomes_true, kill, start, stored_rows, wait }
 import ./deadlines { rescheduling, round_until, stopping, tab_in }
 import ./draws { latest_outcome }
-import ./groups { Club, new_club }
-import ./main { play, set_clock, skip_to }
+import ./groups { Club, invitation_code, new_club }
+import ./invitations
+import ./main { play, set_clock, skip_to, time_until }
 import ./memberships { club_with_two_hosts }
-import ./repeats { in_the_hat, vote }
+import ./repeats { in_the_hat, is_round_open, vote }
 import ./rounds { current_round }
 import ./schedule { Schedule, every_week, friday, utc, wall_time }
+import ./ballots
 
 // The round is due on Friday 5 March at 23:00 in UTC, and winners rest.
 fn club_on_fridays() -> Club {
@@ -126,6 +129,130 @@ test "a change that comes after the deadline holds up no draw, and doesn't land 
   })
 }
 
+// ## What carries on
+
+test "every ballot stays for the draw, and just the option that wins rests, whichever it is"
+    with scenarios {
+  set_time_limit(3m)
+  play(() => {
+    founders = new_club()
+    var clubs = List<Club>()
+
+    // With this many groups, the chance that some ballot is never drawn is under one in a million.
+    for _ in 0..40 {
+      club = Club { ..founders, id: founders.ann.send(Server.groups.start("Games")) }
+      joining = Server.invitations.accept(club.id, invitation_code(club.ann, club.id))
+      club.bo.send(joining)
+      club.cy.send(joining)
+      _ = round_until(club, friday(), repeats: true, winners_rest: true)
+      vote(club, club.ann, "Catan")
+      vote(club, club.bo, "Azul")
+      vote(club, club.cy, "Risk")
+      change_to(club, every_week("Sunday 12:00"))
+      clubs.push(club)
+    }
+
+    skip_to("2027-03-07 17:00")
+    var drawn = Set<Text>()
+    for club in clubs {
+      outcome = latest_outcome(club)
+      expect outcome.round.options.flat_map(it => it.voters.map(by => Text("{by.name} {it.name}")))
+        == ["Ann Catan", "Bo Azul", "Cy Risk"]
+      others = outcome.round.options.map(it => it.name).filter(name => name != outcome.winner)
+      expect others.size == 2 and in_the_hat(club) == "{others.join(" ")}, 2027-03-14 16:00"
+      _ = drawn.add("{outcome.drawn_voter.name} {outcome.winner}")
+    }
+
+    expect drawn.size == 3
+  })
+}
+
+// It's then Monday 8 March, and Azul is resting.
+fn club_after_azul_wins() -> Club {
+  club = club_on_fridays()
+  vote(club, club.cy, "Azul")
+  skip_to("2027-03-05 23:00")
+  skip_to("2027-03-08 12:00")
+  club
+}
+
+test "the resting winner and the count of empty rounds carry on through changes" with scenarios {
+  play(() => {
+    club = club_after_azul_wins()
+    change_to(club, every_week("Saturday 18:00"))
+    expect in_the_hat(club) == "Catan Risk, 2027-03-13 23:00"
+    skip_to("2027-03-13 23:00")
+    expect in_the_hat(club) == "Catan Risk Azul, 2027-03-20 22:00"
+    skip_to("2027-03-15 12:00")
+    change_to(club, every_week("Sunday 18:00"))
+    expect in_the_hat(club) == "Catan Risk Azul, 2027-03-21 22:00"
+    skip_to("2027-03-21 22:00")
+    expect in_the_hat(club) == "Catan Risk Azul, 2027-03-28 22:00"
+    skip_to("2027-03-28 22:00")
+    expect not is_round_open(club)
+  })
+}
+
+test "a host who has had their 100 can change a schedule, which uses up nobody's" with scenarios {
+  set_time_limit(2m)
+  play(() => {
+    club = club_on_fridays()
+    for _ in 2..100 { _ = club.ann.send(Server.groups.start("Spam")) }
+    expect club.ann.post_call(Server.groups.start("One too many")).status() >= 400
+    counts = stored_rows("starts")
+    change_to(club, every_week("Sunday 12:00"))
+    expect stored_rows("starts") == counts
+  })
+}
+
+// ## At the same time
+
+test "of two hosts who change it together just one succeeds, and a vote beside them is kept"
+    with scenarios {
+  set_time_limit(3m)
+  play(() => {
+    club = club_with_two_hosts()
+    round_id = round_until(club, friday(), repeats: true)
+    (saturday, sunday) = (every_week("Saturday 12:00"), every_week("Sunday 12:00"))
+    replies = simulate(only: [], () => tasks.map_index(3, i => match i {
+      0 => club.ann.post_call(rescheduling(club.id, round_id, saturday))
+      1 => club.bo.post_call(rescheduling(club.id, round_id, sunday))
+      else => club.cy.post_call(Server.ballots.cast(club.id, round_id, "Risk"))
+    }))
+
+    expect replies[..2].map(reply => Int(reply.status())).sorted() == [200, 400]
+    expect replies.count(reply => reply.body.contains("changed_elsewhere")) == 1
+    round = current_round(club)
+    expect round.ballot_count == 1
+    expect if replies[0].status() == 200 {
+      round.schedule == saturday and round.deadline == utc("2027-03-06 17:00")
+    } else {
+      round.schedule == sunday and round.deadline == utc("2027-03-07 17:00")
+    }
+  })
+}
+
+test "a change that's sent as the deadline passes either moves it, or is refused and has no effect"
+    with scenarios {
+  set_time_limit(3m)
+  lead = each(0ms, 1ms, 2ms, 5ms, 50ms)
+  play(() => {
+    club = club_on_fridays()
+    vote(club, club.cy, "Azul")
+    skip_to("2027-03-05 22:59")
+    sunday = rescheduling(club.id, current_round(club).id, every_week("Sunday 12:00"))
+    wait(time_until("2027-03-05 23:00") - lead)
+    status = simulate(only: [], () => club.ann.post_call(sunday)).status()
+    wait(3s)
+    if status == 200 {
+      expect club.bo.send(Server.draws.latest(club.id)) is none
+      expect current_round(club).deadline == utc("2027-03-07 17:00")
+    } else {
+      expect status == 400 and in_the_hat(club) == "Catan Risk, 2027-03-12 23:00"
+    }
+  })
+}
+
 // ## Through the page
 
 fn open_the_form(tab: BrowserTab) {
@@ -157,6 +284,22 @@ test "a host moves game night to Sunday, and a member who is watching sees that"
     skip_to("2027-03-07 17:00")
     expect latest_outcome(club).winner == "Azul"
     expect in_the_hat(club) == "Catan Risk, 2027-03-14 16:00"
+  })
+}
+
+test "a schedule that starts on a time which the clocks skip still reads as it was given"
+    with scenarios, test_tabs {
+  play(() => {
+    club = club_after_azul_wins()
+    change_to(club, every_week("Sunday 02:30"))
+    bo = tab_in("America/New_York", "Bo", club)
+    expect in_the_hat(club) == "Catan Risk, 2027-03-14 07:30"
+    expect bo.has_text(css(".deadline"), "March 14, 2027 at 3:30 AM")
+    expect reads(bo, "Sunday at 2:30 AM (America/New_York)")
+    skip_to("2027-03-14 07:30")
+    expect in_the_hat(club) == "Catan Risk Azul, 2027-03-21 06:30"
+    expect bo.has_text(css(".deadline"), "March 21, 2027 at 2:30 AM")
+    expect reads(bo, "Sunday at 2:30 AM (America/New_York)")
   })
 }
 
