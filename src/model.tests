@@ -1,12 +1,13 @@
 // Plays random steps on the server and on a plain model of one group, written from NOTES.md, and
 // compares what each accepts and what everyone is then shown.
-import calls { Seen }
+import calls { ExportCall, Seen }
 import random
+import time
 import zone
 import server/scenarios { TestClient, kill, start }
 import ./account { signed_in }
 import ./ballots
-import ./deadlines { stopping }
+import ./deadlines { rescheduling, stopping }
 import ./draws
 import ./groups { fill_club, invitation_code, new_club }
 import ./history { Reason }
@@ -16,7 +17,7 @@ import ./memberships { leaving, own_id }
 import ./options
 import ./people
 import ./rounds { CarryOver, calling_off }
-import ./schedule { utc, wall_time }
+import ./schedule { Schedule, utc, wall_time }
 import ./tally { HatCount }
 
 // A person is their place in `Crowd.clients`. A time is in hours since the scene began. Deadlines
@@ -28,6 +29,7 @@ type Step =
   | set_role(person: Int, is_host: Bool)
   | open(carry_over: CarryOver, deadline: Int?, plan: Plan)
   | postpone(deadline: Int)
+  | change_schedule(hour_of_week: Int)
   | stop_repeat
   | call_off
   | suggest(Text)
@@ -100,6 +102,15 @@ fn Model.after(self, actor: Int, step: Step) -> Model? {
     :postpone(hour) if is_host and @hat is some(hat) => {
       if hour <= (try hat.deadline) or not @is_in_reach(hour) { return none }
       next.hat = Hat { ..hat, deadline: hour }
+    }
+    :change_schedule(hour_of_week) if is_host and @hat is some(hat) => {
+      var hour = @now + 1
+      while hour % (7 * 24) != hour_of_week { hour += 1 }
+      next.hat = Hat {
+        ..hat,
+        deadline: if hour < (try hat.deadline) { hat.deadline } else { some(hour) },
+        weekly: Weekly { ..try hat.weekly, first: hour },
+      }
     }
     :stop_repeat if is_host and @hat is some(hat) and hat.deadline is not none => next.hat = Hat {
       ..hat,
@@ -221,10 +232,23 @@ fn shown(hour: Int, minute: Int = 0) -> Text {
   zone.format("%F %H:%M", utc("2027-03-01 09:00") + 1h * hour + 1m * minute)
 }
 
+// The scene begins nine hours into a Monday.
+fn every_week_at(hour: Int) -> Schedule {
+  of_day = time.TimeOfDay.from_ms_since_midnight((hour + 9) % 24 * 3_600_000)
+  Schedule { weekday: 1 + (hour + 9) / 24 % 7, time: of_day, zone: "UTC" }
+}
+
 fn Crowd.is_accepted(self, actor: Int, step: Step, model: Model) -> Bool {
   Crowd { group_id, round_id, .. } = self
   ballots = model.hat?.choices.size else 1
   call = match step {
+    :change_schedule(hour) => {
+      was = every_week_at(model.hat?.weekly?.first else 0)
+      return is_accepted_from(
+        @clients[actor],
+        rescheduling(group_id, round_id, every_week_at(hour), from: was),
+      )
+    }
     :join(true) => Server.invitations.accept(group_id, @code)
     :join(false) => Server.invitations.accept(group_id, @replaced_code)
     :leave => leaving(group_id, closes_group: model.members.size == 1)
@@ -250,7 +274,10 @@ fn Crowd.is_accepted(self, actor: Int, step: Step, model: Model) -> Bool {
     :set_disabled(is_disabled) => Server.people.set_disabled(@ids[actor], is_disabled)
   }
 
-  sender = if step is :set_disabled(_) { @admin } else { @clients[actor] }
+  is_accepted_from(if step is :set_disabled(_) { @admin } else { @clients[actor] }, call)
+}
+
+fn is_accepted_from<T: Owned>(sender: TestClient, call: ExportCall<T>) -> Bool {
   status = sender.post_call(call).status()
   expect status < 500  // which a broken rule would give
   status == 200
@@ -267,6 +294,7 @@ fn Crowd.check_hat(self, model: Model, member: Int) {
   expect tally.question == hat.question and tally.ballot_count == hat.choices.size
   expect tally.deadline == hat.deadline.map(hour => utc(shown(hour)))
   expect tally.repeats == (hat.weekly is not none)
+  expect tally.schedule == hat.weekly.map(weekly => every_week_at(weekly.first))
   expect tally.winners_rest == (hat.weekly?.winners_rest == true)
   expect tally.options.map(option => option.name) == hat.suggesters.keys()
   for option in tally.options {
@@ -311,7 +339,7 @@ fn random_turn(edit rng: random.Rng, host: Int, now: Int) -> (Int, Step) {
   likely_host = if rng.below(3) > 0 { host } else { anyone }
   game = Text(["Catan", "Azul", "Risk"][rng.below(3)])
   hour = now + if rng.below(4) > 0 { rng.below(24 * 9) } else { [0, 1, 744, 745][rng.below(4)] }
-  match rng.below(47) {
+  match rng.below(50) {
     0..=4 => (anyone, :join(rng.below(4) > 0))
     5 => (anyone, :leave)
     6 => (likely_host, :remove(person))
@@ -328,6 +356,7 @@ fn random_turn(edit rng: random.Rng, host: Int, now: Int) -> (Int, Step) {
     29 => (likely_host, :postpone(hour))
     30 => (likely_host, :stop_repeat)
     31 => (likely_host, :open(:no_options, none, Plan.all[rng.below(3)]))
+    32..=34 => (likely_host, :change_schedule(rng.below(7 * 24)))
     else => (anyone, :cast(game))
   }
 }
