@@ -6,7 +6,7 @@ import server/jobs
 import server/private_rows { Private }
 import ./access
 import ./repeats
-import ./round { Deadline, Repeat }
+import ./round { Deadline, Repeat, Round }
 import ./schedule { Schedule, WallTime }
 import ./state { State, Unvoted, database }
 import ./ticket { Ticket }
@@ -40,10 +40,45 @@ export mutation change_schedule(
   round_id: Text,
   change: Edit<Schedule>,
 ) -> Schedule {
+  spec hat = (old db).round_open_to(user.id, group_id, round_id, old tx.now)
+  claim if succeeds {
+    (old db).is_host(group_id, user.id) and hat?.deadline?.repeat is not none
+  }
+
+  claim if fails { identical(db, old db) }
+
+  // The schedule is saved, and nothing else changes but the round's deadline.
+  claim if succeeds {
+    hat is some(was)
+      and db.round_in(group_id) is some(now)
+      and now.schedule() == result
+      and identical(now, Round { ..was, deadline: now.deadline })
+      and db.open_rounds.differs_only_at(old db.open_rounds, group_id)
+      and identical(db, State { ..old db, open_rounds: db.open_rounds })
+  }
+
+  // Nobody loses time in which to vote, and a host who likes the odds can't set off the draw.
+  claim if succeeds {
+    hat?.deadline is some(earlier)
+      and db.round_in(group_id)?.deadline is some(later)
+      and later.at >= earlier.at
+      and later.at > old tx.now
+      and (later.at == earlier.at or later.at <= old tx.now + 24h * 31)
+  }
+
+  // Whether winners rest, the one that's resting and the count of empty rounds all carry on.
+  claim if succeeds {
+    hat?.deadline?.repeat is some(earlier)
+      and db.round_in(group_id)?.deadline?.repeat is some(later)
+      and identical(later, Repeat { ..earlier, first: later.first })
+  }
+
   host = access.viewer(db, user, group_id)
   host.permit(:change_schedule)
   var round = access.round_to_change(db, host, round_id, tx.now)
-  (some(was), some(repeat)) = copy (round.deadline, round.deadline?.repeat)
+  prove hat is some(open) and identical(open, round)
+  was = round.deadline else fail calls.invalid("This round has no deadline.")
+  repeat = was.repeat
     else fail calls.invalid("This round doesn't repeat, so it has no schedule to change.")
   schedule = change.over(repeat.first.schedule())
   first = schedule.next_after(tx.now)
