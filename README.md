@@ -1,6 +1,6 @@
 # Every Vote a Chance
 
-A picker for a group that keeps having to choose a game, a walk or a film. Members suggest options and each put one ballot in the hat, watching the odds change as the others vote. A host draws one ballot at random, and it decides, so a minority gets its way about as often as its numbers deserve. A host can instead give the round a deadline, at which the app draws by itself, and have it repeat every week. The history sets how often each member got their choice beside how often the odds said they should have, and lists the ballots that hosts have thrown out by calling off a round or removing a voter.
+A picker for a group that keeps having to choose a game, a walk or a film. Members suggest options and each put one ballot in the hat, watching the odds change as the others vote. A host draws one ballot at random, and it decides, so a minority gets its way about as often as its numbers deserve. A host can instead give the round a deadline, at which the app draws by itself, and have it repeat every week, on a schedule that any host can change. The history sets how often each member got their choice beside how often the odds said they should have, and lists the ballots that hosts have thrown out by calling off a round or removing a voter.
 
     stet run --watch    # serves it at http://127.0.0.1:8081, and needs Node 22.15 or later
     stet test           # runs the tests
@@ -11,6 +11,7 @@ It needs no settings to try. Create an account, with the code that `stet run` pr
 Before your group relies on it:
 - **One person can join with two accounts,** and so cast two ballots, since a link works until a host replaces it. Keep an eye on the Members screen.
 - **A group should have two hosts.** If its only host disappears or is disabled, nobody can take over. A deadline or a repeat that they've set still runs.
+- **A new schedule never brings a deadline forward.** If its next time is sooner, the open round keeps its deadline, and the schedule starts with the next round. So changing a schedule back doesn't move that round back.
 - **Deadlines go by the server's clock, and by the time zones built into it.** If a country changes its clock rules, rebuild with a newer Stet. A deadline that's already set keeps its instant.
 - **Options can still look alike.** A name that differs only in case or white space is refused. Other look-alikes aren't caught, such as one with an invisible character or a letter from another alphabet.
 
@@ -31,6 +32,7 @@ That the numbers are equally likely rests on Stet's `Random.below`. The compiler
 - No round is drawn before its deadline if it repeats, or if a member has no ballot in it.
 - From its deadline on, a round can't be changed. It can only end, and if it has ballots, only by being drawn.
 - Only a host sets or postpones a deadline, to a time that's in the future and within 31 days, or stops a repeat. Nobody brings a round's deadline forward or removes it.
+- Only a host changes a repeat's schedule. That leaves the round's question, options and ballots as they were, and draws or opens no round. Whether winners rest, the one that's resting and the count of empty rounds stay too.
 - A round only opens without a host as a repeating one reaches its deadline, in a group that has members. It has the same question and weekly setting, no ballots, and no options but that round's and the one that was resting.
 - A group is only recorded as not having voted when its round has reached its deadline empty.
 - Only members cast ballots, and only their own. While a round is open, nobody takes out another member's. Someone who leaves takes theirs with them. Ballots are kept by voter, so nobody can have two.
@@ -54,9 +56,10 @@ These take the word of Stet's store that changes are saved whole, and one at a t
 - When a repeating round ends at its deadline, the next opens in the same change, unless the group has closed or the round is empty and its count says that the two before it were.
 - The next round has every option of the last, with its note and suggester, except the winner if winners rest. That the winner which rests is the one that was drawn is only tested.
 - Its deadline is more than 23 hours and 59 minutes away. NOTES.md explains the odd minute.
+- A change of schedule alters nothing that's saved but the open round's schedule and deadline, so it counts toward nobody's 100. The deadline is then no earlier than it was, and still to come. That a host's change is accepted, and gives the schedule and the deadline that they asked for, is only tested.
 
 **What the page is sent** (src/tally.stet, src/rounds.stet, src/draws.stet, src/history.stet, src/standings.stet)
-- A round, open or drawn, comes with all of its options, and each has just the voters whose ballots are for it. It has its true deadline, and says whether it repeats. A result comes with the ballot and the winner that were saved, and names a host just if one drew it.
+- A round, open or drawn, comes with all of its options, and each has just the voters whose ballots are for it. It has its true deadline, and says whether it repeats, and on what weekday, at what time and in which zone. A result comes with the ballot and the winner that were saved, and names a host just if one drew it.
 - The history has every round that the group has drawn. Each member has one entry for each round that they voted in, and each option for each round that offered it, with its true share of the ballots and whether it won. A score counts all of those rounds and wins.
 - The history has each of the group's thrown-out entries as it was saved, and no others. Everyone who has any is listed with the true count, and their rounds and wins come from the drawn rounds alone.
 
@@ -80,7 +83,7 @@ A change that breaks one of these is refused, but it isn't proved that no route 
 
 ## What's only tested
 - That the other valid requests are accepted, and what each refusal says. src/model.tests plays random steps by seven people and an admin on the server and on a plain model.
-- Two hosts pressing together, late votes, lost replies, crashes and restarts, and that draws through the server come out about even, from hats of three and of seven.
+- Two hosts pressing together or changing a schedule together, late votes, lost replies, crashes and restarts, and that draws through the server come out about even, from hats of three and of seven.
 - That a round is drawn as its deadline comes, or as the server starts, even after a crash or a full disk, and that those draws come out about even.
 - Which instant a date, a time and a zone stand for, which week's deadline comes next, when a resting winner returns, and that a drawn round starts the count of empty ones again.
 - That mutations and the list of one's own groups tell outsiders, former members and admins nothing of a group.
@@ -91,7 +94,7 @@ A change that breaks one of these is refused, but it isn't proved that no route 
 
 ## Where things are
 - src/round.stet is a round and its draw. src/state.stet has the tables and names the rules, which are in group_rules.stet, round_rules.stet, deadline_rules.stet, thrown_out_rules.stet and allowance_rules.stet. src/access.stet says who may see and do what. Most other files in src/ export what the page calls.
-- src/deadlines.stet ends a round at its deadline. repeats.stet works out the round that follows, and schedule.stet the times.
+- src/deadlines.stet moves a deadline or a schedule, and ends a round at its deadline. repeats.stet works out the round that follows, and schedule.stet the times.
 - share/fairness.stet works out the expected wins, and the range of ordinary luck.
 - site/ is the page, which starts in site/src/app.stet.
 - Run `stet accept` after changing a saved type.
