@@ -18,60 +18,61 @@ Before your group relies on it:
 The site's admins and staff look after accounts, and can't see into a group that they aren't in. Staff can invite and disable members. Admins also give those roles, and can demote or disable each other.
 
 ## What's proved
+Three limits hold throughout. The proofs trust Stet's sign-in to say who is calling. Where they say that something is accepted or drawn, it still has to pass the checks under "What's checked at run time". And none rules out a panic. A failed check or a panic fails that one request. At a deadline it's logged and the draw is tried again, while the round stays shut.
+
 **The draw** (src/ticket.stet, src/round.stet, src/draws.stet, src/deadlines.stet)
 - A draw takes one random number, from as many as there are ballots, and each ballot is drawn by exactly one of them. An option wins on as many numbers as it has ballots, so one without ballots never wins.
 - The result that's saved is the ballot that this number picked, whether a host or the deadline drew.
-- A host who saw how many ballots are in the hat isn't refused, whichever number came up, unless the hat is empty. With a deadline, they also need it to be still to come, every member to have voted, and the round not to repeat.
-- When the app takes up a round that has reached its deadline with ballots, it draws it, whoever is disabled and whichever number came up. That it takes the round up on time is only tested.
+- Whether a host's draw is accepted never depends on which number came up. It's accepted if the hat has ballots, and as many as the host saw. If there's a deadline, it also has to be still to come, every member has to have voted, and the round mustn't repeat.
+- A round that has ballots at its deadline is drawn when the app gets to it, whoever is disabled and whichever number came up. That the app gets to it on time is only tested.
 
-That the numbers are equally likely rests on Stet's `Random.below`. The compiler lets only one route and the deadline's step get a number, and neither choose one. Only ticket.stet can make a number and only round.stet a result, so a new function in either needs a reader's care.
+That the numbers are equally likely rests on Stet's `Random.below`. The compiler lets only a host's draw and the deadline's draw get a number, and neither can choose it. Only ticket.stet can make a number and only round.stet a result, so a new function in either needs a reader's care.
 
 **Every change that the server can make** (`State.rules`, which also checks each one as it's saved)
 - A round has at most one result, which is never changed or deleted.
-- Only a host draws, until a round's deadline, and from then on the result names no host. It holds the round just as it stood, and closes it.
-- No round is drawn before its deadline if it repeats, or if a member has no ballot in it.
+- Before a round's deadline, or if it has none, only a host draws it. From the deadline on, no host does. A result keeps the round just as it stood, and closes it.
+- No round is drawn before its deadline if it repeats, or if a member has no ballot in it. A host can first stop the repeat or remove that member, which the history doesn't show.
 - From its deadline on, a round can't be changed. It can only end, and if it has ballots, only by being drawn.
 - Only a host sets or postpones a deadline, to a time that's in the future and within 31 days, or stops a repeat. Nobody brings a round's deadline forward or removes it.
 - Only a host changes a repeat's schedule. That leaves the round's question, options and ballots as they were, and draws or opens no round. Whether winners rest, the one that's resting and the count of empty rounds stay too.
-- A round only opens without a host as a repeating one reaches its deadline, in a group that has members. It has the same question and weekly setting, no ballots, and no options but that round's and the one that was resting.
+- A round only opens without a host as a repeating one reaches its deadline, in a group that has members. It has the same question, schedule and choice of whether winners rest. It has no ballots, and no options but that round's and the one that was resting.
 - A group is only recorded as not having voted when its round has reached its deadline empty.
-- Only members cast ballots, and only their own. While a round is open, nobody takes out another member's. Someone who leaves takes theirs with them. Ballots are kept by voter, so nobody can have two.
+- Only members cast ballots, and only their own. Nobody takes out someone else's, except a host who removes them or calls off the round. Someone who leaves takes theirs with them. Ballots are kept by voter, so nobody can have two.
 - Once a round is open, nobody suggests an option in someone else's name or rewrites someone else's, and only a host withdraws someone else's.
 - Apart from deadlines and repeats, only a host opens, rewords or calls off a round, changes the group's name or link, gives a role in it or removes someone else.
 - A group that has members keeps a host. When a host leaves, steps down or is removed, any members who remain have a host who can sign in. Staff may still disable that host afterward.
 - A ballot only leaves the hat unrecorded if its round is drawn, or if its voter takes it back or leaves. Otherwise there's a thrown-out entry for that voter and that round.
-- An entry is only saved as a host calls off that ballot's round or removes its voter, and has the true time, question, choice, host and reason. It's never changed or deleted, and a person has at most one for each round.
+- An entry is only saved as a host calls off that ballot's round or removes its voter, and has the true time, question, choice, host and reason. It's never changed or deleted, and a person has at most one for each round. The history shows people by their current names, which they can change.
 - People only join a group themselves, by founding it or by giving its current code.
-- Whatever a change adds to the number of groups and rounds is counted against whoever made it, and nobody's count passes 100 in a day. The one exception is the round that opens as a repeating one is drawn.
+- Nobody adds more than 100 groups and rounds in a day. A round that a repeat opens isn't counted.
 
 These take the word of Stet's store that changes are saved whole, and one at a time. They're about this build's changes, and not about rows that another build saved.
 
 **What's accepted** (src/ballots.stet, src/invitations.stet, src/rounds.stet, src/memberships.stet)
 - A member's vote for an option of the open round is accepted, and puts that ballot in the hat. They can take it back for as long as the round is open. Both are refused from its deadline on.
 - The current code lets anyone who is signed in join a group that still has a host.
-- A host can call off a round just if the request says how many ballots it has, and any deadline is still to come. Leaving closes a group only if the request says that it will. That the page sends what its dialog said is only tested.
+- A host can call off a round if they confirmed the right number of ballots and any deadline is still to come, and not otherwise. Leaving closes a group only if the person confirmed that it would. That the page sends what they confirmed is only tested.
 - An ordinary member can leave a group that has a host, even if every host is disabled, unless their ballot is in a hat that's waiting for its deadline's draw.
 
 **Repeats** (src/deadlines.stet, src/repeats.stet)
-- When a repeating round ends at its deadline, the next opens in the same change, unless the group has closed or the round is empty and its count says that the two before it were.
-- The next round has every option of the last, with its note and suggester, except the winner if winners rest. That the winner which rests is the one that was drawn is only tested.
-- Its deadline is more than 23 hours and 59 minutes away. NOTES.md explains the odd minute.
+- When a repeating round ends at its deadline, the next opens at once, unless the group has closed or the app has counted three empty rounds in a row. That a drawn round starts that count again is only tested.
+- The next round is worked out with every option of the last, with its note and suggester, except the winner if winners rest. Its deadline is more than 23 hours and 59 minutes away, and NOTES.md explains the odd minute. It's only tested that this round is then saved unchanged, and that the winner which rests is the one that was drawn.
 - A change of schedule alters nothing that's saved but the open round's schedule and deadline, so it counts toward nobody's 100. The deadline is then no earlier than it was, and still to come. That a host's change is accepted, and gives the schedule and the deadline that they asked for, is only tested.
 
 **What the page is sent** (src/tally.stet, src/rounds.stet, src/draws.stet, src/history.stet, src/standings.stet)
 - A round, open or drawn, comes with all of its options, and each has just the voters whose ballots are for it. It has its true deadline, and says whether it repeats, and on what weekday, at what time and in which zone. A result comes with the ballot and the winner that were saved, and names a host just if one drew it.
-- The history has every round that the group has drawn. Each member has one entry for each round that they voted in, and each option for each round that offered it, with its true share of the ballots and whether it won. A score counts all of those rounds and wins.
+- The history has every round that the group has drawn. Each member has one entry for each round that they voted in, and each option for each round that offered it, with its true share of the ballots and whether it won. Their totals of rounds and wins count all of those.
 - The history has each of the group's thrown-out entries as it was saved, and no others. Everyone who has any is listed with the true count, and their rounds and wins come from the drawn rounds alone.
 
-These stop at the server's reply and at that count. They know people by id and not by name, and take Stet's word for when two options' names are the same.
+That the page shows these as they were sent, and with the right people's names, is only tested. The proofs take Stet's word for when two options' names are the same.
 
 **What's kept private** (src/privacy.stet, src/access.stet, src/main.stet)
-- A group's name, code, options, ballots, deadline, repeat, results and thrown-out entries are private rows. Outside the rules, they can only be opened by a function that refuses anyone but a member, by one that needs the invitation code, or by the deadline's step, which no route can call.
+- A group's name, code, options, ballots, deadline, repeat, results and thrown-out entries are private rows. Outside the rules, they can only be opened by a function that refuses anyone but a member, by one that needs the invitation code, or by the deadline's draw, which no request can call.
 - Someone who isn't in a group gets the same answer to each query about it, whatever is saved and whether or not the group exists. So does someone who previews an invitation with a wrong code.
 - A member who asks for the code gets it only if they're a host.
 - A new group's code, and each one that replaces it, is one of Stet's unguessable ids. That it isn't also an id that members see is only tested.
 
-Who is in a group isn't a private row, and nor is the index that finds deadlines as they come, so only tests would notice a new query that gave those away. The second of these claims covers the queries that privacy.stet lists, and says nothing of mutations or timing. For the query that marks disabled members, it covers the function that works out the reply, given the same accounts. Every proof trusts Stet's sign-in to say who is calling, and none rules out a panic, which would fail that one request. One in the deadline's step would be logged and tried again, and its round would stay shut meanwhile.
+Who is in a group isn't a private row, and nor is the index that finds deadlines as they come, so only tests would notice a new query that gave those away. The proof about outsiders covers the queries that privacy.stet lists. It says nothing of requests that change something, or of how long a reply takes. For the query that marks disabled members, it covers only the function that works out the reply.
 
 ## What's checked at run time
 A change that breaks one of these is refused, but it isn't proved that no route could try.
@@ -85,7 +86,7 @@ A change that breaks one of these is refused, but it isn't proved that no route 
 - That the other valid requests are accepted, and what each refusal says. src/model.tests plays random steps by seven people and an admin on the server and on a plain model.
 - Two hosts pressing together or changing a schedule together, late votes, lost replies, crashes and restarts, and that draws through the server come out about even, from hats of three and of seven.
 - That a round is drawn as its deadline comes, or as the server starts, even after a crash or a full disk, and that those draws come out about even.
-- Which instant a date, a time and a zone stand for, which week's deadline comes next, when a resting winner returns, and that a drawn round starts the count of empty ones again.
+- Which instant a date, a time and a zone stand for, which week's deadline comes next, and when a resting winner returns.
 - That mutations and the list of one's own groups tell outsiders, former members and admins nothing of a group.
 - That a suggested name is saved with single spaces, and is refused if the round has it with any other spacing.
 - The order of the history and of its thrown-out entries, and which result is the latest, whose options a new round may take.
