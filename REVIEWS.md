@@ -37,3 +37,31 @@ I saw each of these. They follow the rules as they're written, but could hurt so
 - **The page in Chromium:** the three deadline forms by keyboard, with half-typed times and zones, and the largest group at a phone's width.
 - **Scenes:** dialogs left open across a deadline or another host's change, lost replies, reloading a filled form, a clock set back, odd zones, languages, names and ballot counts, and signing up with an invited address.
 - **The proofs:** in a copy, I made the deadline's step save a repeat's next round with no options, and `stet prove` still passed. The real code keeps them, but README.md called that proved.
+
+## 2027-01-08, a second review, of f4e990c
+One very small bug, in the history's rounding. I saw no wrong draw, lost data, leak or panic. The code hasn't changed since the review above, so its bug is still open.
+
+### Bug: two members with the same odds and wins are shown different luck
+- **Input.** A group of six draws four rounds, of 4, 3, 6 and 4 ballots. Ann votes in the first three and Bo in the last three, each alone for their option. So each has had 1 in 3, 1 in 4 and 1 in 6, in a different order. Each won once.
+- **The right answer.** The same figures for both, since the odds said exactly 0.75 for each. The app shows 0.25 as 0.3, so that's 0.8, with luck of +0.2.
+- **What it did.** "By member" gave Bo 0.8 and +0.2, but Ann 0.7 and +0.3. In another history, an option's 5.75 was shown as 5.7. I saw no wrong "Lucky" or "Unlucky".
+
+### For the owner to decide
+I saw each of these. They could hurt someone, but an owner could fairly have wanted them.
+
+- **A host who dislikes a result can bury it.** Catan was drawn. The host at once opened the same question, voted alone for Risk and drew. The group's screen and its card then showed only Risk. Catan stands, but only in the history.
+- **A host can keep an option out unseen.** Cy suggested Horror, and a host withdrew it before anyone had voted for it. It left Cy's screen with no notice, and the history has no entry.
+- **Staff can sway a draw after all.** A member who is also staff disabled someone who hadn't voted, won at the deadline with the only ballot, and enabled them again. Nothing in the group then showed it.
+- **Any host can take the group.** A newly made host removed its founder, which also replaces the link.
+- **A host who is made an ordinary member still holds a working link,** and can let people in with it until it's replaced.
+- **A wrong clock can stall a repeat for a year.** The server started once with its clock a year ahead, and drew the open round. With the clock put right, the next deadline was still March 2028, and saving the schedule didn't bring it back.
+- **The server and a browser can disagree about a zone.** With a deadline of 18:00 in America/Havana on 15 January, a host there read "Voting ends … at 5:00 PM" above "Repeats every Friday at 6:00 PM". The server's zones (2026f) have Havana at UTC−4 then, and Chromium 156 at UTC−5. README.md warns only of the server's being out of date.
+- **If winners rest and there's just one option, the next round has none.** Nothing says that it's resting.
+- **The last member can close a group with no warning, by removing themselves.** NOTES.md says that they're always warned, but the page doesn't offer this.
+
+### What I tried
+- **Many deadlines at once,** on the built server: 2,000 repeating groups due in the same minute, with a `kill -9` partway and a restart through a link to the data. Each had one result and the right next round within two seconds, and no result that I'd read had changed. The five ballots won from 378 to 424 times each. A second server on the same data waited, and `DATA_THERE=1` refused a missing folder.
+- **The history in Chromium,** for 260 random rounds, against exact fractions: every member's and option's figures, and the tables' sorting, search and pages.
+- **Accounts:** staff re-inviting or deleting an invited admin or a member, used links, links of disabled accounts, an old session after enabling, and another person's cookie under an open tab.
+- **The page in Chromium:** all 418 of its zones, of which only Havana differed; names such as `__proto__` and `</script>`, with NUL or right-to-left text; double clicks; reopening a canceled form; and 80 watched draws. A host's name of 50 letters with no break makes a phone's screen scroll sideways.
+- **Scenes:** votes that were late or offline, Back with a confirmation open, being removed while confirming, typing as a round is drawn, a tab hidden for weeks, and the hat emptied during a host's confirmation.
