@@ -1,9 +1,7 @@
 # Notes
 
 ## Open questions
-Each has the answer that the app gives today.
-
-- **What if the next time on a new schedule is before the open round's deadline,** as when Friday becomes Wednesday on a Monday? Nobody may bring a deadline forward, so that round keeps its Friday, and the new schedule takes over with the next round. The other way to keep the rule would be to put the open round off until the Wednesday after, which would cost the group a draw.
+There are none.
 
 ## Rules that always hold
 ### The draw
@@ -104,7 +102,8 @@ A ballot is thrown out when a host calls off its round, even if it's their own, 
 - When a repeating round is drawn or ends empty, the next opens at once, with the question as it last stood, the same options and no ballots. Those who are watching see the draw revealed first, at the top of the screen, for six seconds.
 - Its deadline is the first that's at least 24 hours away and has the schedule's weekday and clock time, in the schedule's zone. The schedule is that of the first deadline, until a host changes it. Postponing moves only one round, and missed weeks make no rounds.
 - Those 24 hours count from the deadline if the round ends within a minute of it, and otherwise from when it ends. So a draw that comes a moment late doesn't cost the group a week.
-- Any host may change the schedule of a round that repeats, to a weekday, a time to the minute and a known time zone. The open round's deadline moves to the next such time, even if that's less than 24 hours away. If that would bring it forward, it stays, and the new schedule takes over with the next round.
+- Any host may change the schedule of a round that repeats, to a weekday, a time to the minute and a known time zone. The open round's deadline moves to the next such time, even if that's less than 24 hours away.
+- If a new schedule's next time is sooner than the open round's deadline, that round keeps its deadline, and the schedule starts with the next round.
 - Changing the schedule leaves whether winners rest, the resting winner and the count of empty rounds as they were, and counts toward nobody's 100. If another host has changed the schedule since the form was opened, they're told, and can press again.
 - A resting winner sits out one round, even an empty one, though anyone may suggest it afresh. It then returns at the end of the list, with its note and suggester. That copy is dropped if its name has just won again, if the round has its name in any case or spacing, or if it would be a 31st option.
 - A repeat ends after three empty rounds in a row, when its round is called off, or when the group closes. Calling off warns of that.
