@@ -370,3 +370,35 @@ test "a host whose form is out of date is stopped once, and doesn't undo another
     expect reads(ann, "Sunday at 8:00 PM (America/New_York)")
   })
 }
+
+// ## Saving the same schedule
+
+test "saving an untouched form leaves a round that was postponed" with scenarios, test_tabs {
+  play(() => {
+    club = club_on_fridays()
+    vote(club, club.cy, "Azul")
+    sunday = wall_time("2027-03-07 12:00")
+    club.ann.send(Server.deadlines.postpone(club.id, current_round(club).id, sunday))
+    skip_to("2027-03-06 12:00")
+    ann = club.ann.open_tab("/groups/{club.id}")
+    open_the_form(ann)
+    ann.click("Save")
+    expect ann.count(css("dialog")) == 0
+    expect_deadlines(club, ["2027-03-07 12:00", "2027-03-12 23:00"])
+    expect 0s <= latest_outcome(club).drawn_at - utc("2027-03-07 12:00") < 3s
+  })
+}
+
+test "saving an untouched form leaves a round that its schedule hasn't yet taken over"
+    with scenarios, test_tabs {
+  play(() => {
+    club = club_on_fridays()
+    change_to(club, every_week("Wednesday 18:00"))
+    skip_to("2027-03-04 12:00")
+    ann = club.ann.open_tab("/groups/{club.id}")
+    open_the_form(ann)
+    ann.click("Save")
+    expect ann.count(css("dialog")) == 0
+    expect_deadlines(club, ["2027-03-05 23:00", "2027-03-10 23:00"])
+  })
+}
