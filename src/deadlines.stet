@@ -45,7 +45,9 @@ export mutation change_schedule(
     (old db).is_host(group_id, user.id) and hat?.deadline?.repeat is not none
   }
 
+  // Nothing changes if it's refused, or if the repeat already has this schedule.
   claim if fails { identical(db, old db) }
+  claim if succeeds and hat?.schedule() == result { identical(db, old db) }
 
   // The schedule is saved, and nothing else changes but the round's deadline.
   claim if succeeds {

@@ -104,6 +104,7 @@ fn Model.after(self, actor: Int, step: Step) -> Model? {
       next.hat = Hat { ..hat, deadline: hour }
     }
     :change_schedule(hour_of_week) if is_host and @hat is some(hat) => {
+      if hour_of_week == (try hat.weekly).first % (7 * 24) { return next }
       var hour = @now + 1
       while hour % (7 * 24) != hour_of_week { hour += 1 }
       next.hat = Hat {
@@ -334,12 +335,13 @@ fn Crowd.check_thrown_out(self, model: Model, member: Int) {
 
 // Votes are likeliest, and a host often takes the steps that need one, so that hats fill and are
 // drawn.
-fn random_turn(edit rng: random.Rng, host: Int, now: Int) -> (Int, Step) {
+fn random_turn(edit rng: random.Rng, host: Int, model: Model) -> (Int, Step) {
+  (now, usual_hour) = (model.now, (model.hat?.weekly?.first else 0) % (7 * 24))
   (anyone, person) = (rng.below(7), rng.below(7))
   likely_host = if rng.below(3) > 0 { host } else { anyone }
   game = Text(["Catan", "Azul", "Risk"][rng.below(3)])
   hour = now + if rng.below(4) > 0 { rng.below(24 * 9) } else { [0, 1, 744, 745][rng.below(4)] }
-  match rng.below(50) {
+  match rng.below(53) {
     0..=4 => (anyone, :join(rng.below(4) > 0))
     5 => (anyone, :leave)
     6 => (likely_host, :remove(person))
@@ -357,6 +359,7 @@ fn random_turn(edit rng: random.Rng, host: Int, now: Int) -> (Int, Step) {
     30 => (likely_host, :stop_repeat)
     31 => (likely_host, :open(:no_options, none, Plan.all[rng.below(3)]))
     32..=34 => (likely_host, :change_schedule(rng.below(7 * 24)))
+    35..=37 => (likely_host, :change_schedule(usual_hour))
     else => (anyone, :cast(game))
   }
 }
@@ -388,7 +391,7 @@ test "the server accepts and shows just what the model does" (seed: u32) with sc
         crowd.pass_time(edit model, 1 + rng.below(24 * 12))
       }
 
-      (actor, step) = random_turn(edit rng, host, model.now)
+      (actor, step) = random_turn(edit rng, host, model)
       next = model.after(actor, step)
       expect crowd.is_accepted(actor, step, model) == (next is not none)
       if next is some(changed) {
