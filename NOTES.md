@@ -18,6 +18,7 @@ There are none.
 - No round is drawn before its deadline unless every member, disabled or not, has a ballot in it, and it doesn't repeat.
 - Only a host sets or postpones a deadline, to a time that's in the future and within 31 days. Nobody brings one forward or removes it.
 - Only a host changes a repeat's schedule. That leaves the question, the options and every ballot as they were, and itself draws or opens no round.
+- Saving the schedule that a repeat already has changes nothing.
 - A round only opens by itself as a repeating one reaches its deadline. It has that round's question, and no ballots.
 
 ### Ballots

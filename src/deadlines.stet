@@ -83,6 +83,7 @@ export mutation change_schedule(
   repeat = was.repeat
     else fail calls.invalid("This round doesn't repeat, so it has no schedule to change.")
   schedule = change.over(repeat.first.schedule())
+  if schedule == repeat.first.schedule() { return schedule }
   first = schedule.next_after(tx.now)
 
   // Nobody brings a deadline forward, so a time that's sooner has to wait for the next round.
