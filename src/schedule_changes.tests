@@ -382,6 +382,7 @@ test "saving an untouched form leaves a round that was postponed" with scenarios
     skip_to("2027-03-06 12:00")
     ann = club.ann.open_tab("/groups/{club.id}")
     open_the_form(ann)
+    expect foretells(ann, "stays on Sunday, March 7, 2027 at 12:00 PM (UTC)")
     ann.click("Save")
     expect ann.count(css("dialog")) == 0
     expect_deadlines(club, ["2027-03-07 12:00", "2027-03-12 23:00"])
@@ -400,5 +401,92 @@ test "saving an untouched form leaves a round that its schedule hasn't yet taken
     ann.click("Save")
     expect ann.count(css("dialog")) == 0
     expect_deadlines(club, ["2027-03-05 23:00", "2027-03-10 23:00"])
+  })
+}
+
+// ## Showing the deadline first
+
+fn foretells(tab: BrowserTab, deadline: Str) -> Bool {
+  tab.texts(css(".new-deadline p")) == ["This round's deadline {deadline}."]
+}
+
+test "the form shows where the deadline would go, in the host's own time, and saves none of it"
+    with scenarios, test_tabs {
+  (device, next_week, same, later) = each(
+    (
+      "UTC",
+      "Friday, March 12, 2027 at 10:00 PM",
+      "Friday, March 5, 2027 at 11:00 PM",
+      "Saturday, March 6, 2027 at 1:00 AM",
+    ),
+    (
+      "Asia/Tokyo",
+      "Saturday, March 13, 2027 at 7:00 AM",
+      "Saturday, March 6, 2027 at 8:00 AM",
+      "Saturday, March 6, 2027 at 10:00 AM",
+    ),
+  )
+  play(() => {
+    club = club_on_fridays()
+    skip_to("2027-03-05 22:50")
+    (ann, before) = (tab_in(device, "Ann", club), stored_rows("open_rounds"))
+    open_the_form(ann)
+    ann.type("Time", "17:00")
+    expect foretells(ann, "moves to {next_week} ({device})")
+    ann.type("Time", "17:55")
+    expect foretells(ann, "stays on {same} ({device})")
+    ann.type("Time", "20:00")
+    expect foretells(ann, "moves to {later} ({device})")
+    ann.click("Cancel")
+    expect stored_rows("open_rounds") == before
+  })
+}
+
+test "the form shows no deadline, and saves none, while a field is incomplete"
+    with scenarios, test_tabs {
+  set_time_limit(3m)
+  play(() => {
+    club = club_on_fridays()
+    ann = club.ann.open_tab("/groups/{club.id}")
+    open_the_form(ann)
+    ann.type("Weekday", "Sunday")
+    for (field, partial, whole, problem) in [
+      ("Time", "", "18:00", "This is required."),
+      ("Time zone", "", "America/New_York", "This is required."),
+      ("Time zone", "Europe/Ber", "america/new_york", "Choose one of the options."),
+    ] {
+      ann.type(field, partial)
+      expect ann.count(css(".new-deadline p")) == 0
+      ann.press_in("Time", "enter")
+      expect ann.is_visible(problem) and ann.count(css(".new-deadline p")) == 0
+      ann.type(field, whole)
+      expect foretells(ann, "moves to Sunday, March 7, 2027 at 11:00 PM (UTC)")
+    }
+
+    expect current_round(club).schedule == friday().schedule()
+  })
+}
+
+test "a save that arrives after its time has passed is stopped, and shows the new deadline"
+    with scenarios, test_tabs {
+  play(() => {
+    club = club_on_fridays()
+    skip_to("2027-03-05 22:54")
+    ann = club.ann.open_tab("/groups/{club.id}")
+    open_the_form(ann)
+    ann.type("Time", "17:55")
+    wait(time_until("2027-03-05 22:55") - 500ms)
+    ann.set_network(:late_request(1s))
+    ann.click("Save")
+    wait(3s)
+    expect current_round(club).schedule == friday().schedule()
+    expect current_round(club).deadline == utc("2027-03-05 23:00")
+    expect ann.has_text(css("dialog"), "a deadline that you hadn't been shown")
+    expect foretells(ann, "moves to Friday, March 12, 2027 at 10:55 PM (UTC)")
+
+    wait(time_until("2027-03-05 22:56"))
+    ann.click("Save")
+    expect reads(ann, "Friday at 5:55 PM (America/New_York)")
+    expect current_round(club).deadline == utc("2027-03-12 22:55")
   })
 }
