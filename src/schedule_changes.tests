@@ -1,6 +1,7 @@
 // Changing a repeat's schedule, through the server and through the page.
 import tasks
 import test_tabs { BrowserTab, css, role }
+import zone
 import server/scenarios { becomes_true, kill, start, stored_rows, wait }
 import ./deadlines { rescheduling, round_until, stopping, tab_in }
 import ./draws { latest_outcome }
@@ -488,5 +489,52 @@ test "a save that arrives after its time has passed is stopped, and shows the ne
     ann.click("Save")
     expect reads(ann, "Friday at 5:55 PM (America/New_York)")
     expect current_round(club).deadline == utc("2027-03-12 22:55")
+  })
+}
+
+// Presses Save, which has to give the deadline that's showing, or else change nothing and return
+// false. `meanwhile` happens while the request is on its way.
+fn saves_as_shown(club: Club, tab: BrowserTab, meanwhile: fn()) -> Bool {
+  shown = tab.texts(css(".new-deadline p"))
+  tab.set_network(:late_request(1s))
+  tab.click("Save")
+  meanwhile()
+  before = current_round(club)
+  wait(3s)
+  after = current_round(club)
+  if tab.count(css("dialog")) > 0 {
+    expect after == before
+    return false
+  }
+
+  change = if after.deadline == before.deadline { "stays on" } else { "moves to" }
+  deadline = zone.format("%A, %B %-d, %Y at %-I:%M %p", after.deadline else panic("it has one"))
+  expect shown == ["This round's deadline {change} {deadline} (UTC)."]
+  true
+}
+
+// The schedule's time comes `minutes_ahead` after Ann fills in the form.
+test "whatever happens before Save, the round only gets a deadline that the form was showing" (
+  hours_in: u8,
+  minutes_ahead: u8,
+  minutes_waited: u8,
+  is_postponed: Bool,
+) with scenarios, test_tabs {
+  set_time_limit(3m)
+  play(() => {
+    club = club_with_two_hosts()
+    round_id = round_until(club, friday(), repeats: true)
+    opened_at = utc("2027-03-01 10:00") + 1h * (Int(hours_in) % 100)
+    skip_to(zone.format("%F %H:%M", opened_at))
+    ann = club.ann.open_tab("/groups/{club.id}")
+    open_the_form(ann)
+    in_new_york = opened_at + 1m * Int(minutes_ahead) - 5h
+    ann.type("Weekday", zone.format("%A", in_new_york))
+    ann.type("Time", zone.format("%H:%M", in_new_york))
+    skip_to(zone.format("%F %H:%M", opened_at + 1m * (1 + Int(minutes_waited))))
+
+    postponing = Server.deadlines.postpone(club.id, round_id, wall_time("2027-03-20 12:00"))
+    expect saves_as_shown(club, ann, () => if is_postponed { club.bo.send(postponing) })
+      or saves_as_shown(club, ann, () => {})
   })
 }
