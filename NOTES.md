@@ -19,6 +19,7 @@ There are none.
 - Only a host sets or postpones a deadline, to a time that's in the future and within 31 days. Nobody brings one forward or removes it.
 - Only a host changes a repeat's schedule. That leaves the question, the options and every ballot as they were, and itself draws or opens no round.
 - Saving the schedule that a repeat already has changes nothing.
+- Changing a schedule never gives the open round a deadline that the host wasn't shown.
 - A round only opens by itself as a repeating one reaches its deadline. It has that round's question, and no ballots.
 
 ### Ballots
@@ -105,6 +106,8 @@ A ballot is thrown out when a host calls off its round, even if it's their own, 
 - Those 24 hours count from the deadline if the round ends within a minute of it, and otherwise from when it ends. So a draw that comes a moment late doesn't cost the group a week.
 - Any host may change the schedule of a round that repeats, to a weekday, a time to the minute and a known time zone. The open round's deadline moves to the next such time, even if that's less than 24 hours away.
 - If a new schedule's next time is sooner than the open round's deadline, that round keeps its deadline, and the schedule starts with the next round.
+- As its fields change, the schedule form shows the deadline that the open round would have, in the host's own time, and whether it moves or stays. It shows none while a field is incomplete. That figure doesn't move on with the clock: if Save would give any other, or none is showing yet, nothing is saved, and the host is told, sees the new one and can press again.
+- Saving the weekday, time and zone that the repeat already has just closes the form, whichever deadline it was showing.
 - Changing the schedule leaves whether winners rest, the resting winner and the count of empty rounds as they were, and counts toward nobody's 100. If another host has changed the schedule since the form was opened, they're told, and can press again.
 - A resting winner sits out one round, even an empty one, though anyone may suggest it afresh. It then returns at the end of the list, with its note and suggester. That copy is dropped if its name has just won again, if the round has its name in any case or spacing, or if it would be a 31st option.
 - A repeat ends after three empty rounds in a row, when its round is called off, or when the group closes. Calling off warns of that.

@@ -61,6 +61,9 @@ test "only staff can tell what a member's email address is" with scenarios {
     )
     for outsider in [bo, anonymous()] {
       _ = outsider.post_call(Server.deadlines.postpone("group", "round", friday()))
+      _ = outsider.post_call(
+        Server.deadlines.preview_schedule("group", "round", friday().schedule())
+      )
       _ = outsider.post_call(rescheduling("group", "round", every_week("Sunday 12:00")))
       _ = outsider.post_call(stopping("group", "round"))
     }
@@ -86,6 +89,9 @@ test "nobody outside a group can tell how a member voted, not even the site's ad
       )
       for outsider in outsiders {
         _ = outsider.post_call(Server.deadlines.postpone(club.id, round_id, friday()))
+        _ = outsider.post_call(
+          Server.deadlines.preview_schedule(club.id, round_id, friday().schedule())
+        )
         _ = outsider.post_call(rescheduling(club.id, round_id, every_week("Sunday 12:00")))
         _ = outsider.post_call(stopping(club.id, round_id))
       }
@@ -106,7 +112,7 @@ const only_for_hosts = """
   /_calls/rounds/open /_calls/rounds/reword /_calls/rounds/call_off /_calls/draws/draw
   /_calls/groups/rename /_calls/invitations/replace_code /_calls/memberships/set_role
   /_calls/memberships/remove /_calls/deadlines/postpone /_calls/deadlines/stop_repeat
-  /_calls/deadlines/change_schedule
+  /_calls/deadlines/preview_schedule /_calls/deadlines/change_schedule
   """
 
 // This is called for each of two users, on one server. If the test can't make an export work, it
@@ -158,6 +164,7 @@ fn run_rounds(host: TestClient, name: Str, id: Str) {
   host.send(Server.rounds.open(id, "Anyone?", :every_option, wall_time(soon)))
   skip_to(soon)
   last_id = open_and_vote(host, name, id, deadline: friday())
+  _ = host.send(Server.deadlines.preview_schedule(id, last_id, every_week("Sunday 12:00")))
   _ = host.send(rescheduling(id, last_id, every_week("Sunday 12:00")))
   host.send(Server.deadlines.postpone(id, last_id, wall_time("2027-03-20 18:00")))
   host.send(stopping(id, last_id, deadline: "2027-03-20 18:00"))

@@ -1,7 +1,7 @@
 // What a host may do to a round's deadline, and what the app does when it comes.
 import calls
 import calls { Edit, Seen }
-import server/backend { Tx, User }
+import server/backend { Now, Tx, User }
 import server/jobs
 import server/private_rows { Private }
 import ./access
@@ -32,12 +32,33 @@ export mutation postpone(
   db.put_round(group_id, round)
 }
 
+// The deadline that the open round would have, if a schedule were saved now.
+pub data Preview { deadline: Moment, moves: Bool }
+
+// The server works this out, since a device's clock and time zones may differ from its own.
+export query preview_schedule(
+  user: User,
+  db: State,
+  now: Now,
+  group_id: Text,
+  round_id: Text,
+  schedule: Schedule,
+) -> Preview {
+  host = access.viewer(db, user, group_id)
+  host.permit(:change_schedule)
+  (at, repeat) = repeat_of(access.round_to_change(db, host, round_id, now))
+  deadline = rescheduled(at, repeat, schedule, now).at
+  Preview { deadline, moves: deadline != at }
+}
+
+// `shown` is the deadline that the host's form was showing, if any.
 export mutation change_schedule(
   user: User,
   edit db: State,
   edit tx: Tx,
   group_id: Text,
   round_id: Text,
+  shown: Moment?,
   change: Edit<Schedule>,
 ) -> Schedule {
   spec hat = (old db).round_open_to(user.id, group_id, round_id, old tx.now)
@@ -68,6 +89,11 @@ export mutation change_schedule(
       and (later.at == earlier.at or later.at <= old tx.now + 24h * 31)
   }
 
+  // A new schedule only gives the round a deadline that the host was shown.
+  claim if succeeds and hat?.schedule() != result {
+    db.round_in(group_id)?.deadline is some(later) and later.at == shown
+  }
+
   // Whether winners rest, the one that's resting and the count of empty rounds all carry on.
   claim if succeeds {
     hat?.deadline?.repeat is some(earlier)
@@ -79,18 +105,36 @@ export mutation change_schedule(
   host.permit(:change_schedule)
   var round = access.round_to_change(db, host, round_id, tx.now)
   prove hat is some(open) and identical(open, round)
-  was = round.deadline else fail calls.invalid("This round has no deadline.")
-  repeat = was.repeat
-    else fail calls.invalid("This round doesn't repeat, so it has no schedule to change.")
+  (at, repeat) = repeat_of(round)
   schedule = change.over(repeat.first.schedule())
   if schedule == repeat.first.schedule() { return schedule }
-  first = schedule.next_after(tx.now)
+  deadline = rescheduled(at, repeat, schedule, tx.now)
+  if deadline.at != shown {
+    fail calls.invalid(
+      "That would give a deadline that you hadn't been shown, so nothing was saved. Check it, and press again."
+    )
+  }
 
-  // Nobody brings a deadline forward, so a time that's sooner has to wait for the next round.
-  at = max(was.at, first.as_deadline(tx.now))
-  round.deadline = Deadline { at, repeat: Repeat { ..repeat, first } }
+  round.deadline = deadline
   db.put_round(group_id, round)
   schedule
+}
+
+// Returns when the round is due, and its repeat.
+fn repeat_of(round: Round) -> (Moment, Repeat) {
+  deadline = round.deadline else fail calls.invalid("This round has no deadline.")
+  repeat = deadline.repeat
+    else fail calls.invalid("This round doesn't repeat, so it has no schedule to change.")
+  (deadline.at, repeat)
+}
+
+// What saving `schedule` makes of a repeating deadline that's due `at`.
+fn rescheduled(at: Moment, repeat: Repeat, schedule: Schedule, now: Moment) -> Deadline {
+  if schedule == repeat.first.schedule() { return Deadline { at, repeat } }
+  first = schedule.next_after(now)
+
+  // Nobody brings a deadline forward, so a time that's sooner has to wait for the next round.
+  Deadline { at: max(at, first.as_deadline(now)), repeat: Repeat { ..repeat, first } }
 }
 
 // The round that a host was told would be the repeat's last.

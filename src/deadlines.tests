@@ -44,13 +44,15 @@ pub fn stopping(
   }))
 }
 
+// The default for `shown` suits Sunday at 12:00, in a scene's first week.
 pub fn rescheduling(
   group_id: Str,
   round_id: Str,
   to: Schedule,
   from: Schedule = friday().schedule(),
+  shown: Moment? = utc("2027-03-07 17:00"),
 ) -> ExportCall<Schedule> {
-  Server.deadlines.change_schedule(group_id, round_id, Edit.of(from, to))
+  Server.deadlines.change_schedule(group_id, round_id, shown, Edit.of(from, to))
 }
 
 test "a deadline that's past, too far off, in an unknown zone or missing from a repeat opens no round"
@@ -318,6 +320,7 @@ test "an outsider who asks about a deadline is answered as for a group that does
           outsider.post_call(Server.rounds.current(id)),
           outsider.post_call(Server.deadlines.latest_empty(id)),
           outsider.post_call(Server.deadlines.postpone(id, round_id, later)),
+          outsider.post_call(Server.deadlines.preview_schedule(id, round_id, friday().schedule())),
           outsider.post_call(rescheduling(id, round_id, every_week("Sunday 12:00"))),
           outsider.post_call(stopping(id, round_id, deadline: "2027-03-12 18:00")),
         ].map(reply => (reply.status(), reply.body))

@@ -7,7 +7,7 @@ import zone
 import server/scenarios { TestClient, kill, start }
 import ./account { signed_in }
 import ./ballots
-import ./deadlines { rescheduling, stopping }
+import ./deadlines { Preview, rescheduling, stopping }
 import ./draws
 import ./groups { fill_club, invitation_code, new_club }
 import ./history { Reason }
@@ -29,7 +29,7 @@ type Step =
   | set_role(person: Int, is_host: Bool)
   | open(carry_over: CarryOver, deadline: Int?, plan: Plan)
   | postpone(deadline: Int)
-  | change_schedule(hour_of_week: Int)
+  | change_schedule(hour_of_week: Int, was_deadline_shown: Bool)
   | stop_repeat
   | call_off
   | suggest(Text)
@@ -103,8 +103,9 @@ fn Model.after(self, actor: Int, step: Step) -> Model? {
       if hour <= (try hat.deadline) or not @is_in_reach(hour) { return none }
       next.hat = Hat { ..hat, deadline: hour }
     }
-    :change_schedule(hour_of_week) if is_host and @hat is some(hat) => {
+    :change_schedule(hour_of_week, was_deadline_shown) if is_host and @hat is some(hat) => {
       if hour_of_week == (try hat.weekly).first % (7 * 24) { return next }
+      if not was_deadline_shown { return none }
       var hour = @now + 1
       while hour % (7 * 24) != hour_of_week { hour += 1 }
       next.hat = Hat {
@@ -243,11 +244,17 @@ fn Crowd.is_accepted(self, actor: Int, step: Step, model: Model) -> Bool {
   Crowd { group_id, round_id, .. } = self
   ballots = model.hat?.choices.size else 1
   call = match step {
-    :change_schedule(hour) => {
-      was = every_week_at(model.hat?.weekly?.first else 0)
+    :change_schedule(hour, was_deadline_shown) => {
+      (was, schedule) = (every_week_at(model.hat?.weekly?.first else 0), every_week_at(hour))
+      due = model.after(actor, :change_schedule(hour, true))?.hat?.deadline
+      asking = Server.deadlines.preview_schedule(group_id, round_id, schedule)
+      preview = some(@clients[actor].send(asking)) catch _ { none }
+      expect preview
+        == due.map(at => Preview { deadline: utc(shown(at)), moves: at != model.hat?.deadline })
+      seen = due.map(at => utc(shown(at, minute: if was_deadline_shown { 0 } else { 1 })))
       return is_accepted_from(
         @clients[actor],
-        rescheduling(group_id, round_id, every_week_at(hour), from: was),
+        rescheduling(group_id, round_id, schedule, was, seen),
       )
     }
     :join(true) => Server.invitations.accept(group_id, @code)
@@ -358,8 +365,8 @@ fn random_turn(edit rng: random.Rng, host: Int, model: Model) -> (Int, Step) {
     29 => (likely_host, :postpone(hour))
     30 => (likely_host, :stop_repeat)
     31 => (likely_host, :open(:no_options, none, Plan.all[rng.below(3)]))
-    32..=34 => (likely_host, :change_schedule(rng.below(7 * 24)))
-    35..=37 => (likely_host, :change_schedule(usual_hour))
+    32..=34 => (likely_host, :change_schedule(rng.below(7 * 24), rng.below(5) > 0))
+    35..=37 => (likely_host, :change_schedule(usual_hour, rng.below(5) > 0))
     else => (anyone, :cast(game))
   }
 }

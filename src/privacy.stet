@@ -1,14 +1,15 @@
 // Proves what the queries about a group keep from those who may not know it. Nothing calls this
 // code, but main.stet imports it, so `stet prove` proves it.
-import server/backend { User }
+import server/backend { Now, User }
 import server/members { Members }
-import ./deadlines { EmptyRound }
+import ./deadlines { EmptyRound, Preview }
 import ./draws { Outcome }
 import ./groups { GroupSummary }
 import ./history { PastRound, Standing, ThrownOutBallot }
 import ./invitations
 import ./memberships { Member }
 import ./rounds
+import ./schedule { Schedule }
 import ./state { State }
 import ./tally { Tally }
 
@@ -19,6 +20,7 @@ pub type Query =
   | disabled_members(accounts: Members)
   | invitation_code
   | open_round
+  | schedule_preview(now: Now, round_id: Text, schedule: Schedule)
   | latest_empty_round
   | latest_result
   | one_result(round_id: Text)
@@ -33,6 +35,7 @@ type Reply =
   | ids(List<Text>)
   | code(Text?)
   | tally(Tally?)
+  | preview(Preview)
   | empty_round(EmptyRound?)
   | outcome(Outcome?)
   | standings(List<Standing>)
@@ -54,6 +57,8 @@ fn ask(user: User, db: State, group_id: Text, query: Query) -> Reply {
     :disabled_members(accounts) => :ids(memberships.disabled_in(user, db, accounts, group_id))
     :invitation_code => :code(invitations.current_code(user, db, group_id))
     :open_round => :tally(rounds.current(user, db, group_id))
+    :schedule_preview(now, round_id, schedule) =>
+      :preview(deadlines.preview_schedule(user, db, now, group_id, round_id, schedule))
     :latest_empty_round => :empty_round(deadlines.latest_empty(user, db, group_id))
     :latest_result => :outcome(draws.latest(user, db, group_id))
     :one_result(round_id) => :outcome(draws.one(user, db, group_id, round_id))

@@ -25,7 +25,8 @@ fn club_on_fridays() -> Club {
 fn change_to(club: Club, schedule: Schedule) {
   round = current_round(club)
   was = round.schedule else panic("it doesn't repeat")
-  expect club.ann.send(rescheduling(club.id, round.id, schedule, from: was)) == schedule
+  shown = club.ann.send(Server.deadlines.preview_schedule(club.id, round.id, schedule)).deadline
+  expect club.ann.send(rescheduling(club.id, round.id, schedule, was, shown)) == schedule
   expect current_round(club).schedule == schedule
 }
 
@@ -216,7 +217,9 @@ test "of two hosts who change it together just one succeeds, and a vote beside t
     round_id = round_until(club, friday(), repeats: true)
     (saturday, sunday) = (every_week("Saturday 12:00"), every_week("Sunday 12:00"))
     replies = simulate(only: [], () => tasks.map_index(3, i => match i {
-      0 => club.ann.post_call(rescheduling(club.id, round_id, saturday))
+      0 => club.ann.post_call(
+        rescheduling(club.id, round_id, saturday, shown: utc("2027-03-06 17:00"))
+      )
       1 => club.bo.post_call(rescheduling(club.id, round_id, sunday))
       else => club.cy.post_call(Server.ballots.cast(club.id, round_id, "Risk"))
     }))
@@ -361,10 +364,11 @@ test "a host whose form is out of date is stopped once, and doesn't undo another
       ann.click("Save")
     }
 
-    _ = club.bo.send(rescheduling(club.id, round_id, every_week("Sunday 18:00")))
+    sunday = every_week("Sunday 18:00")
+    _ = club.bo.send(rescheduling(club.id, round_id, sunday, shown: utc("2027-03-07 23:00")))
     wait(3s)
     if not is_request_late { ann.click("Save") }
-    expect current_round(club).schedule == every_week("Sunday 18:00")
+    expect current_round(club).schedule == sunday
     expect ann.has_text(css("dialog"), "changed")
     wait(2s)
     ann.click("Save")
@@ -465,6 +469,18 @@ test "the form shows no deadline, and saves none, while a field is incomplete"
     }
 
     expect current_round(club).schedule == friday().schedule()
+  })
+}
+
+test "a form that has shown no deadline yet only saves the schedule that's already there"
+    with scenarios {
+  play(() => {
+    club = club_on_fridays()
+    (round_id, before) = (current_round(club).id, stored_rows("open_rounds"))
+    _ = club.ann.send(rescheduling(club.id, round_id, friday().schedule(), shown: none))
+    sunday = rescheduling(club.id, round_id, every_week("Sunday 12:00"), shown: none)
+    expect club.ann.send(sunday) fails e and e.message.contains("hadn't been shown")
+    expect stored_rows("open_rounds") == before
   })
 }
 

@@ -7,8 +7,9 @@ import time
 import tzdata
 import widgets/combobox
 import widgets/dialog
-import ../../src/deadlines
+import ../../src/deadlines { Preview }
 import ../../src/schedule { Schedule }
+import ./deadline_line { in_full }
 import ./layout { Field }
 
 // These go in the form that opens a round. A field that isn't drawn isn't sent.
@@ -51,23 +52,52 @@ pub view PostponeDialog(group_id: Text, round_id: Text, deadline: Moment, repeat
   </dialog.Dialog>
 }
 
-pub view ScheduleDialog(group_id: Text, round_id: Text, schedule: Schedule, on.close) {
+pub view ScheduleDialog(
+  group_id: Text,
+  round_id: Text,
+  schedule: Schedule,
+  deadline: Moment,
+  on.close,
+) {
   var draft = Draft.of(schedule)
   var search = ""
+  var preview: Preview? = none
+  var refusals = 0
+
+  // The draft keeps its last zone while the field has words that aren't one.
+  live zone = @draft.zone.text()
+  live has_zone = @zone != "" and (@search == "" or @search.equals_no_case_ascii(@zone))
+  live chosen = if @has_zone { @draft.value() } else { none }
+
+  // This doesn't follow the clock, or the deadline could jump by a week just as Save is pressed.
+  task show_deadline {
+    restart on @chosen, deadline, @refusals
+
+    @preview = none
+    @preview = await Server.deadlines.preview_schedule(group_id, round_id, @chosen else return)
+  }
 
   <dialog.Dialog aria-label="Change the schedule" on.close={on.close()}>
     <form
       edits={edit @draft}
       key={round_id}
       on.submit={
-        await Server.deadlines.change_schedule(group_id, round_id, form)
+        await Server.deadlines.change_schedule(
+          group_id,
+          round_id,
+          @preview?.deadline,
+          form,
+        ) catch e {
+          @refusals += 1
+          fail e
+        }
         on.close()
       }
     >
       <h2>"Change the schedule"</h2>
       <p>
-        "This round's deadline moves to the next such time. Nobody can bring a deadline forward, so"
-        " if that time is sooner, the new schedule starts with the next round."
+        "A new schedule moves this round to its next time. Nobody can bring a deadline forward, so"
+        " if that time is sooner, it starts with the next round."
       </p>
       <div class="inline-form">
         <label>
@@ -91,6 +121,17 @@ pub view ScheduleDialog(group_id: Text, round_id: Text, schedule: Schedule, on.c
           required
         />
       </label>
+      <div class="new-deadline" role="status">
+        if @preview is some(shown) {
+          <p>
+            "This round's deadline "
+            <strong>
+              if shown.moves { "moves to" } else { "stays on" }
+            </strong>
+            " {in_full(shown.deadline)}."
+          </p>
+        }
+      </div>
       <footer>
         <button type="button" on.click={on.close()}>"Cancel"</button>
         <button class="primary">"Save"</button>

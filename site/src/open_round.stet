@@ -141,11 +141,12 @@ view HostMenu(group_id: Text, round: Tally) {
       on.close={@is_postponing = false}
     />
   }
-  if @is_rescheduling and round.schedule is some(schedule) {
+  if @is_rescheduling and round.schedule is some(schedule) and round.deadline is some(deadline) {
     <ScheduleDialog
       group_id={group_id}
       round_id={round.id}
       schedule={schedule}
+      deadline={deadline}
       on.close={@is_rescheduling = false}
     />
   }
