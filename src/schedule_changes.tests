@@ -259,7 +259,7 @@ test "a change that's sent as the deadline passes either moves it, or is refused
 
 // ## Through the page
 
-fn open_the_form(tab: BrowserTab) {
+pub fn open_the_form(tab: BrowserTab) {
   tab.click("Manage this round")
   tab.click("Change the schedule")
 }
@@ -411,7 +411,7 @@ test "saving an untouched form leaves a round that its schedule hasn't yet taken
 
 // ## Showing the deadline first
 
-fn foretells(tab: BrowserTab, deadline: Str) -> Bool {
+pub fn foretells(tab: BrowserTab, deadline: Str) -> Bool {
   tab.texts(css(".new-deadline p")) == ["This round's deadline {deadline}."]
 }
 
