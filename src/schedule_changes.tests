@@ -22,7 +22,7 @@ fn club_on_fridays() -> Club {
 }
 
 // Ann changes the schedule of the round that's open.
-fn change_to(club: Club, schedule: Schedule) {
+pub fn change_to(club: Club, schedule: Schedule) {
   round = current_round(club)
   was = round.schedule else panic("it doesn't repeat")
   shown = club.ann.send(Server.deadlines.preview_schedule(club.id, round.id, schedule)).deadline

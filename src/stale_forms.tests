@@ -1,12 +1,16 @@
 // The forms that move a deadline, with another host's change arriving while they're open.
+// Add a row to `Form` for each new one.
 import test_tabs { BrowserTab, css }
+import zone
 import server/scenarios { wait }
+import ./ballots
 import ./deadlines { rescheduling, round_until }
+import ./groups { Club }
 import ./main { play }
 import ./memberships { club_with_two_hosts }
 import ./rounds { current_round }
 import ./schedule { every_week, friday, utc, wall_time }
-import ./schedule_changes { foretells, open_the_form }
+import ./schedule_changes { change_to, foretells, open_the_form }
 
 test "a host who hadn't touched the schedule form is told of another host's zone"
     with scenarios, test_tabs {
@@ -55,5 +59,120 @@ test "a host who is postponing is told that another has, and keeps their own tim
     wait(1s)
     ann.click("Postpone")
     expect current_round(club).deadline == utc("2027-03-09 23:00")
+  })
+}
+
+// ## Every form, with every change
+
+// Bo's changes alter the day, so `day` is a field that both hosts change.
+table Form   | opener: Str             | button: Str | day: Str  | new_day: Str {
+  schedule   | "Change the schedule"   | "Save"      | "Weekday" | "Sunday"
+  postponing | "Postpone the deadline" | "Postpone"  | "Date"    | "2027-03-09"
+}
+
+type News = bo_votes | bo_postpones | bo_picks_a_later_day | bo_picks_a_sooner_day
+
+fn News.happen(self, club: Club, round_id: Str) {
+  by_bo = Club { ..club, ann: club.bo }
+  match self {
+    :bo_votes => club.bo.send(Server.ballots.cast(club.id, round_id, "Azul"))
+    :bo_postpones =>
+      club.bo.send(Server.deadlines.postpone(club.id, round_id, wall_time("2027-03-06 09:00")))
+    :bo_picks_a_later_day => change_to(by_bo, every_week("Saturday 09:00", "Europe/Berlin"))
+    :bo_picks_a_sooner_day => change_to(by_bo, every_week("Wednesday 18:00"))
+  }
+}
+
+table has_to_be_told(form: Form, news: News) -> Bool {
+  :schedule   | :bo_picks_a_later_day or :bo_picks_a_sooner_day => true
+  :postponing | :bo_picks_a_later_day or :bo_postpones => true
+  _           | _                                      => false
+}
+
+// When the news comes, among Ann's steps.
+type Timing = before_she_types | between_fields | before_she_presses | after_she_presses
+
+// Presses the form's button, which has to save just what its fields show.
+fn Form.expect_to_save(self, club: Club, tab: BrowserTab) {
+  (day, clock, zone_name) = (tab.value(@day), tab.value("Time"), tab.value("Time zone"))
+  foretold = tab.texts(css(".new-deadline p")).join("")
+  tab.click(@button)
+  expect tab.count(css("dialog")) == 0
+  round = current_round(club)
+  deadline = round.deadline else panic("it has one")
+  match self {
+    :schedule => {
+      expect round.schedule.map(it => Text("{it.weekday} {it.time} {it.zone}"))
+        == "{day} {clock}:00 {zone_name}"
+      expect foretold.contains(zone.format("%B %-d, %Y at %-I:%M %p", deadline))
+    }
+    :postponing => {
+      expect zone_name == "UTC" and deadline == utc("{day} {clock}")
+    }
+  }
+}
+
+test "a form is stopped once just if another host has changed its subject, and then saves what it shows"
+    with scenarios, test_tabs {
+  set_time_limit(3m)
+  (form, news, timing) = (each(Form.all), each(News.all), each(Timing.all))
+  play(() => {
+    club = club_with_two_hosts()
+    round_id = round_until(club, friday(), repeats: true)
+    ann = club.ann.open_tab("/groups/{club.id}")
+    ann.click("Manage this round")
+    ann.click(form.opener)
+    for step in Timing.all {
+      if step == timing {
+        news.happen(club, round_id)
+        if step is not :after_she_presses { wait(3s) }
+      }
+
+      match step {
+        :before_she_types => ann.type(form.day, form.new_day)
+        :between_fields => ann.type("Time", "20:00")
+        :before_she_presses if timing is :after_she_presses => {
+          ann.set_network(:late_request(1500ms))
+          ann.click(form.button)
+        }
+        else => {}
+      }
+    }
+
+    before = current_round(club)
+    wait(3s)
+    if has_to_be_told(form, news) {
+      if timing is not :after_she_presses { ann.click(form.button) }
+      expect current_round(club) == before
+      expect ann.has_text(css("dialog"), "Another host has changed")
+      wait(1s)
+    } else if timing is :after_she_presses {
+      expect ann.count(css("dialog")) == 0 and current_round(club).deadline != before.deadline
+      return
+    }
+
+    form.expect_to_save(club, ann)
+  })
+}
+
+test "a host is told of another's change even if their form is untouched, or it was changed back"
+    with scenarios, test_tabs {
+  (form, is_changed_back) = (each(Form.all), each(true, false))
+  play(() => {
+    club = club_with_two_hosts()
+    round_id = round_until(club, friday(), repeats: true)
+    ann = club.ann.open_tab("/groups/{club.id}")
+    ann.click("Manage this round")
+    ann.click(form.opener)
+    News.bo_picks_a_later_day.happen(club, round_id)
+    wait(3s)
+    if is_changed_back {
+      change_to(Club { ..club, ann: club.bo }, friday().schedule())
+    }
+
+    wait(3s)
+    before = current_round(club)
+    ann.click(form.button)
+    expect current_round(club) == before and ann.has_text(css("dialog"), "Another host has changed")
   })
 }
