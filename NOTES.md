@@ -98,6 +98,7 @@ A ballot is thrown out when a host calls off its round, even if it's their own, 
 - An empty hat ends the round with no result or history. Until a later round is drawn, the group's screen says that nobody voted, with the date, except above a round that has no deadline.
 - The latest result is shown above a round that has a deadline, with its date.
 - Postponing has to give a later time, and may give it in any zone.
+- If the deadline has moved since the postponing form was opened, the first press saves nothing and says so. The form gives the new deadline in words, and its fields stay as they were, for a second press to save.
 
 ### Repeats
 - A host who gives a deadline may have the round repeat every week, and choose whether winners rest. Members see both, with the schedule's weekday, clock time and zone. That time is written in their usual way, but isn't converted to their own zone.
@@ -108,7 +109,8 @@ A ballot is thrown out when a host calls off its round, even if it's their own, 
 - If a new schedule's next time is sooner than the open round's deadline, that round keeps its deadline, and the schedule starts with the next round.
 - As its fields change, the schedule form shows the deadline that the open round would have, in the host's own time, and whether it moves or stays. It shows none while a field is incomplete. That figure doesn't move on with the clock: if Save would give any other, or none is showing yet, nothing is saved, and the host is told, sees the new one and can press again.
 - Saving the weekday, time and zone that the repeat already has just closes the form, whichever deadline it was showing.
-- Changing the schedule leaves whether winners rest, the resting winner and the count of empty rounds as they were, and counts toward nobody's 100. If another host has changed the schedule since the form was opened, they're told, and can press again.
+- Changing the schedule leaves whether winners rest, the resting winner and the count of empty rounds as they were, and counts toward nobody's 100.
+- If another host has changed the schedule since its form was opened, the first press saves nothing and says so, whether or not the form was touched. Fields that this host hasn't changed take the other's values, and a second press saves what the form then shows. A change that's undone before the page hears of it stops nothing.
 - A resting winner sits out one round, even an empty one, though anyone may suggest it afresh. It then returns at the end of the list, with its note and suggester. That copy is dropped if its name has just won again, if the round has its name in any case or spacing, or if it would be a 31st option.
 - A repeat ends after three empty rounds in a row, when its round is called off, or when the group closes. Calling off warns of that.
 - Any host may stop a repeat, which leaves the open round and its deadline. It can't be started again in that round. If the deadline moves while they're confirming, they're told, and can press again.

@@ -5,7 +5,7 @@ import server/scenarios { TestClient, anonymous, checkpoint }
 import server/two_worlds
 import ./account { joined, signed_in }
 import ./ballots
-import ./deadlines { rescheduling, stopping }
+import ./deadlines { postponing, rescheduling, stopping }
 import ./draws { drawing }
 import ./groups { new_club, new_member }
 import ./main { play, skip_to }
@@ -13,7 +13,7 @@ import ./memberships { own_id }
 import ./options { round_of_games }
 import ./people { invited }
 import ./rounds { calling_off }
-import ./schedule { WallTime, every_week, friday, wall_time }
+import ./schedule { WallTime, every_week, friday, utc, wall_time }
 import ./tally { HatCount }
 
 // This fails if a user can see or change what's another's, or use what's only for staff. It finds
@@ -60,7 +60,7 @@ test "only staff can tell what a member's email address is" with scenarios {
       () => admin.post_call(Server.people.invite("Ann", "amy@example.com", :member)),
     )
     for outsider in [bo, anonymous()] {
-      _ = outsider.post_call(Server.deadlines.postpone("group", "round", friday()))
+      _ = outsider.post_call(postponing("group", "round", friday()))
       _ = outsider.post_call(
         Server.deadlines.preview_schedule("group", "round", friday().schedule())
       )
@@ -88,7 +88,7 @@ test "nobody outside a group can tell how a member voted, not even the site's ad
         () => club.bo.post_call(Server.ballots.cast(club.id, round_id, "Risk")),
       )
       for outsider in outsiders {
-        _ = outsider.post_call(Server.deadlines.postpone(club.id, round_id, friday()))
+        _ = outsider.post_call(postponing(club.id, round_id, friday()))
         _ = outsider.post_call(
           Server.deadlines.preview_schedule(club.id, round_id, friday().schedule())
         )
@@ -165,8 +165,8 @@ fn run_rounds(host: TestClient, name: Str, id: Str) {
   skip_to(soon)
   last_id = open_and_vote(host, name, id, deadline: friday())
   _ = host.send(Server.deadlines.preview_schedule(id, last_id, every_week("Sunday 12:00")))
-  _ = host.send(rescheduling(id, last_id, every_week("Sunday 12:00")))
-  host.send(Server.deadlines.postpone(id, last_id, wall_time("2027-03-20 18:00")))
+  host.send(rescheduling(id, last_id, every_week("Sunday 12:00")))
+  host.send(postponing(id, last_id, wall_time("2027-03-20 18:00"), from: utc("2027-03-07 17:00")))
   host.send(stopping(id, last_id, deadline: "2027-03-20 18:00"))
 }
 

@@ -3,7 +3,7 @@
 import test_tabs { BrowserTab, css }
 import server/scenarios { wait }
 import ./ballots
-import ./deadlines { rescheduling, round_until }
+import ./deadlines { postponing, rescheduling, round_until }
 import ./groups { Club, new_member }
 import ./main { play }
 import ./memberships { club_with_two_hosts, leaving }
@@ -51,10 +51,10 @@ fn News.happen(self, club: Club, round_id: Str) {
     :bo_leaves => club.bo.send(leaving(club.id))
     :di_joins => _ = new_member(club.bo, club.id, "Di")
     :bo_postpones => if current_round(club).deadline is not none {
-      club.bo.send(Server.deadlines.postpone(club.id, round_id, wall_time("2027-03-20 18:00")))
+      club.bo.send(postponing(club.id, round_id, wall_time("2027-03-20 18:00")))
     }
     :bo_reschedules => if current_round(club).repeats {
-      _ = club.bo.send(rescheduling(club.id, round_id, every_week("Sunday 12:00")))
+      club.bo.send(rescheduling(club.id, round_id, every_week("Sunday 12:00")))
     }
   }
 }

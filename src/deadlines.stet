@@ -1,6 +1,6 @@
 // What a host may do to a round's deadline, and what the app does when it comes.
 import calls
-import calls { Edit, Seen }
+import calls { Seen }
 import server/backend { Now, Tx, User }
 import server/jobs
 import server/private_rows { Private }
@@ -11,18 +11,23 @@ import ./schedule { Schedule, WallTime }
 import ./state { State, Unvoted, database }
 import ./ticket { Ticket }
 
+// `seen` is the deadline that the host knew of.
 export mutation postpone(
   user: User,
   edit db: State,
   edit tx: Tx,
   group_id: Text,
   round_id: Text,
+  seen: Seen<Moment>,
   deadline: WallTime,
 ) {
+  claim if succeeds { (old db).round_in(group_id)?.deadline?.at == seen.value }
+
   host = access.viewer(db, user, group_id)
   host.permit(:postpone)
   var round = access.round_to_change(db, host, round_id, tx.now)
   was = round.deadline else fail calls.invalid("This round has no deadline.")
+  seen.check_unchanged(was.at)
   at = deadline.as_deadline(tx.now)
   if at <= was.at {
     fail calls.invalid("A deadline can only be moved to a later time.")
@@ -51,30 +56,31 @@ export query preview_schedule(
   Preview { deadline, moves: deadline != at }
 }
 
-// `shown` is the deadline that the host's form was showing, if any.
+// `seen` is the schedule that the host knew of, and `shown` the deadline in their form, if any.
 export mutation change_schedule(
   user: User,
   edit db: State,
   edit tx: Tx,
   group_id: Text,
   round_id: Text,
+  seen: Seen<Schedule>,
+  schedule: Schedule,
   shown: Moment?,
-  change: Edit<Schedule>,
-) -> Schedule {
+) {
   spec hat = (old db).round_open_to(user.id, group_id, round_id, old tx.now)
   claim if succeeds {
-    (old db).is_host(group_id, user.id) and hat?.deadline?.repeat is not none
+    (old db).is_host(group_id, user.id) and hat?.schedule() == seen.value
   }
 
   // Nothing changes if it's refused, or if the repeat already has this schedule.
   claim if fails { identical(db, old db) }
-  claim if succeeds and hat?.schedule() == result { identical(db, old db) }
+  claim if succeeds and hat?.schedule() == schedule { identical(db, old db) }
 
   // The schedule is saved, and nothing else changes but the round's deadline.
   claim if succeeds {
     hat is some(was)
       and db.round_in(group_id) is some(now)
-      and now.schedule() == result
+      and now.schedule() == schedule
       and identical(now, Round { ..was, deadline: now.deadline })
       and db.open_rounds.differs_only_at(old db.open_rounds, group_id)
       and identical(db, State { ..old db, open_rounds: db.open_rounds })
@@ -90,7 +96,7 @@ export mutation change_schedule(
   }
 
   // A new schedule only gives the round a deadline that the host was shown.
-  claim if succeeds and hat?.schedule() != result {
+  claim if succeeds and hat?.schedule() != schedule {
     db.round_in(group_id)?.deadline is some(later) and later.at == shown
   }
 
@@ -106,8 +112,8 @@ export mutation change_schedule(
   var round = access.round_to_change(db, host, round_id, tx.now)
   prove hat is some(open) and identical(open, round)
   (at, repeat) = repeat_of(round)
-  schedule = change.over(repeat.first.schedule())
-  if schedule == repeat.first.schedule() { return schedule }
+  seen.check_unchanged(repeat.first.schedule())
+  if schedule == repeat.first.schedule() { return }
   deadline = rescheduled(at, repeat, schedule, tx.now)
   if deadline.at != shown {
     fail calls.invalid(
@@ -117,7 +123,6 @@ export mutation change_schedule(
 
   round.deadline = deadline
   db.put_round(group_id, round)
-  schedule
 }
 
 // Returns when the round is due, and its repeat.

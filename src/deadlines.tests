@@ -44,6 +44,15 @@ pub fn stopping(
   }))
 }
 
+pub fn postponing(
+  group_id: Str,
+  round_id: Str,
+  to: WallTime,
+  from: Moment = utc("2027-03-05 23:00"),
+) -> ExportCall<()> {
+  Server.deadlines.postpone(group_id, round_id, Seen.of(from), to)
+}
+
 // The default for `shown` suits Sunday at 12:00, in a scene's first week.
 pub fn rescheduling(
   group_id: Str,
@@ -51,8 +60,8 @@ pub fn rescheduling(
   to: Schedule,
   from: Schedule = friday().schedule(),
   shown: Moment? = utc("2027-03-07 17:00"),
-) -> ExportCall<Schedule> {
-  Server.deadlines.change_schedule(group_id, round_id, shown, Edit.of(from, to))
+) -> ExportCall<()> {
+  Server.deadlines.change_schedule(group_id, round_id, Seen.of(from), to, shown)
 }
 
 test "a deadline that's past, too far off, in an unknown zone or missing from a repeat opens no round"
@@ -78,14 +87,14 @@ test "only a host postpones a deadline, and only to a later time within 31 days"
   play(() => {
     club = new_club()
     round_id = round_until(club, friday())
-    april = Server.deadlines.postpone(club.id, round_id, wall_time("2027-04-01 08:00"))
+    april = postponing(club.id, round_id, wall_time("2027-04-01 08:00"))
     expect club.bo.send(april) fails e and e.message == "Only a host can postpone a deadline."
     for (shown, refusal) in [
       ("2027-03-04 23:00", "A deadline can only be moved to a later time."),
       ("2027-03-05 23:00", "A deadline can only be moved to a later time."),
       ("2027-04-01 10:00", "The deadline has to be within 31 days."),
     ] {
-      expect club.ann.send(Server.deadlines.postpone(club.id, round_id, wall_time(shown))) fails e
+      expect club.ann.send(postponing(club.id, round_id, wall_time(shown))) fails e
         and e.message == refusal
     }
 
@@ -101,7 +110,7 @@ test "only a host postpones a deadline, and only to a later time within 31 days"
 test "a round that has no deadline can't be given one" with scenarios {
   play(() => {
     club = new_club()
-    expect club.ann.send(Server.deadlines.postpone(club.id, round_of_games(club), friday())) fails e
+    expect club.ann.send(postponing(club.id, round_of_games(club), friday())) fails e
       and e.message == "This round has no deadline."
   })
 }
@@ -186,7 +195,7 @@ test "a round that's waiting for its draw refuses every change" with scenarios {
       (club.ann, drawing(club, round_id, 3)),
       (club.ann, calling_off(id, round_id, 3)),
       (club.ann, stopping(id, round_id)),
-      (club.ann, Server.deadlines.postpone(id, round_id, wall_time("2027-03-20 18:00"))),
+      (club.ann, postponing(id, round_id, wall_time("2027-03-20 18:00"))),
       (club.ann, Server.memberships.remove(id, own_id(club.cy, id))),
       (club.ann, Server.options.withdraw(id, round_id, "Risk")),
       (club.bo, Server.options.suggest(id, round_id, "Go")),
@@ -319,7 +328,7 @@ test "an outsider who asks about a deadline is answered as for a group that does
         id => [
           outsider.post_call(Server.rounds.current(id)),
           outsider.post_call(Server.deadlines.latest_empty(id)),
-          outsider.post_call(Server.deadlines.postpone(id, round_id, later)),
+          outsider.post_call(postponing(id, round_id, later)),
           outsider.post_call(Server.deadlines.preview_schedule(id, round_id, friday().schedule())),
           outsider.post_call(rescheduling(id, round_id, every_week("Sunday 12:00"))),
           outsider.post_call(stopping(id, round_id, deadline: "2027-03-12 18:00")),

@@ -7,7 +7,7 @@ import zone
 import server/scenarios { TestClient, kill, start }
 import ./account { signed_in }
 import ./ballots
-import ./deadlines { Preview, rescheduling, stopping }
+import ./deadlines { Preview, postponing, rescheduling, stopping }
 import ./draws
 import ./groups { fill_club, invitation_code, new_club }
 import ./history { Reason }
@@ -28,7 +28,7 @@ type Step =
   | remove(person: Int)
   | set_role(person: Int, is_host: Bool)
   | open(carry_over: CarryOver, deadline: Int?, plan: Plan)
-  | postpone(deadline: Int)
+  | postpone(deadline: Int, knows_old_deadline: Bool)
   | change_schedule(hour_of_week: Int, was_deadline_shown: Bool)
   | stop_repeat
   | call_off
@@ -99,7 +99,7 @@ fn Model.after(self, actor: Int, step: Step) -> Model? {
       next.hat = hat
       next.rounds_opened += 1
     }
-    :postpone(hour) if is_host and @hat is some(hat) => {
+    :postpone(hour, true) if is_host and @hat is some(hat) => {
       if hour <= (try hat.deadline) or not @is_in_reach(hour) { return none }
       next.hat = Hat { ..hat, deadline: hour }
     }
@@ -271,7 +271,10 @@ fn Crowd.is_accepted(self, actor: Int, step: Step, model: Model) -> Bool {
       plan is not :once,
       plan is :weekly_with_rest,
     )
-    :postpone(hour) => Server.deadlines.postpone(group_id, round_id, wall_time(shown(hour)))
+    :postpone(hour, knows_deadline) => {
+      from = utc(shown(model.hat?.deadline else 0, minute: if knows_deadline { 0 } else { -1 }))
+      postponing(group_id, round_id, wall_time(shown(hour)), from)
+    }
     :stop_repeat => stopping(group_id, round_id, deadline: shown(model.hat?.deadline else 0))
     :call_off => calling_off(group_id, round_id, ballots)
     :suggest(name) => Server.options.suggest(group_id, round_id, name)
@@ -362,7 +365,7 @@ fn random_turn(edit rng: random.Rng, host: Int, model: Model) -> (Int, Step) {
     23 | 24 => (likely_host, :draw)
     25 => (anyone, :set_disabled(true))
     26..=28 => (likely_host, :set_disabled(false))
-    29 => (likely_host, :postpone(hour))
+    29 => (likely_host, :postpone(hour, rng.below(5) > 0))
     30 => (likely_host, :stop_repeat)
     31 => (likely_host, :open(:no_options, none, Plan.all[rng.below(3)]))
     32..=34 => (likely_host, :change_schedule(rng.below(7 * 24), rng.below(5) > 0))

@@ -5,7 +5,7 @@ import zone
 import server/scenarios { TestClient, becomes_true, kill, start, stored_rows, wait }
 import ./account { signed_in }
 import ./ballots
-import ./deadlines { round_until, stopping }
+import ./deadlines { postponing, round_until, stopping }
 import ./draws { drawing, latest_outcome }
 import ./groups { Club, new_club }
 import ./history
@@ -187,7 +187,7 @@ test "a rewording lasts, postponing moves one round, and calling off ends the re
     club = new_club()
     first = round_until(club, friday(), repeats: true, winners_rest: true)
     saturday = wall_time("2027-03-06 12:00", "America/New_York")
-    club.ann.send(Server.deadlines.postpone(club.id, first, saturday))
+    club.ann.send(postponing(club.id, first, saturday))
     rewording = Edit<round.Question>.of("What shall we play?", "Which game?")
     _ = club.ann.send(Server.rounds.reword(club.id, first, rewording))
     vote(club, club.cy, "Azul")

@@ -3,7 +3,7 @@ import tasks
 import test_tabs { BrowserTab, css, role }
 import zone
 import server/scenarios { becomes_true, kill, start, stored_rows, wait }
-import ./deadlines { rescheduling, round_until, stopping, tab_in }
+import ./deadlines { postponing, rescheduling, round_until, stopping, tab_in }
 import ./draws { latest_outcome }
 import ./groups { Club, invitation_code, new_club }
 import ./invitations
@@ -26,7 +26,7 @@ pub fn change_to(club: Club, schedule: Schedule) {
   round = current_round(club)
   was = round.schedule else panic("it doesn't repeat")
   shown = club.ann.send(Server.deadlines.preview_schedule(club.id, round.id, schedule)).deadline
-  expect club.ann.send(rescheduling(club.id, round.id, schedule, was, shown)) == schedule
+  club.ann.send(rescheduling(club.id, round.id, schedule, was, shown))
   expect current_round(club).schedule == schedule
 }
 
@@ -63,7 +63,9 @@ test "a new schedule may start within 24 hours, and postponing doesn't change it
     change_to(club, every_week("Friday 20:00"))
     round = current_round(club)
     expect round.deadline == utc("2027-03-06 01:00")
-    club.ann.send(Server.deadlines.postpone(club.id, round.id, wall_time("2027-03-07 12:00")))
+    club.ann.send(
+      postponing(club.id, round.id, wall_time("2027-03-07 12:00"), from: utc("2027-03-06 01:00"))
+    )
     expect club.bo.send(Server.rounds.current(club.id))?.schedule == every_week("Friday 20:00")
     expect_deadlines(club, ["2027-03-07 12:00", "2027-03-13 01:00", "2027-03-20 00:00"])
   })
@@ -92,7 +94,7 @@ test "a new schedule doesn't undo a postponement, and the round after it still h
     each(("2027-03-13 16:00", "2027-03-14 16:00"), ("2027-03-13 16:01", "2027-03-21 16:00"))
   play(() => {
     club = club_on_fridays()
-    club.ann.send(Server.deadlines.postpone(club.id, current_round(club).id, wall_time(postponed)))
+    club.ann.send(postponing(club.id, current_round(club).id, wall_time(postponed)))
     change_to(club, every_week("Sunday 12:00"))
     expect_deadlines(club, [postponed, second])
   })
@@ -313,7 +315,7 @@ test "the form starts with the repeat's own day, time and zone, and takes anothe
   play(() => {
     club = club_on_fridays()
     postponed = wall_time("2027-03-06 07:00", "Europe/London")
-    club.ann.send(Server.deadlines.postpone(club.id, current_round(club).id, postponed))
+    club.ann.send(postponing(club.id, current_round(club).id, postponed))
     ann = tab_in("Asia/Tokyo", "Ann", club)
     open_the_form(ann)
     expect (ann.value("Weekday"), ann.value("Time"), ann.value("Time zone"))
@@ -365,7 +367,7 @@ test "a host whose form is out of date is stopped once, and doesn't undo another
     }
 
     sunday = every_week("Sunday 18:00")
-    _ = club.bo.send(rescheduling(club.id, round_id, sunday, shown: utc("2027-03-07 23:00")))
+    club.bo.send(rescheduling(club.id, round_id, sunday, shown: utc("2027-03-07 23:00")))
     wait(3s)
     if not is_request_late { ann.click("Save") }
     expect current_round(club).schedule == sunday
@@ -383,7 +385,7 @@ test "saving an untouched form leaves a round that was postponed" with scenarios
     club = club_on_fridays()
     vote(club, club.cy, "Azul")
     sunday = wall_time("2027-03-07 12:00")
-    club.ann.send(Server.deadlines.postpone(club.id, current_round(club).id, sunday))
+    club.ann.send(postponing(club.id, current_round(club).id, sunday))
     skip_to("2027-03-06 12:00")
     ann = club.ann.open_tab("/groups/{club.id}")
     open_the_form(ann)
@@ -477,7 +479,7 @@ test "a form that has shown no deadline yet only saves the schedule that's alrea
   play(() => {
     club = club_on_fridays()
     (round_id, before) = (current_round(club).id, stored_rows("open_rounds"))
-    _ = club.ann.send(rescheduling(club.id, round_id, friday().schedule(), shown: none))
+    club.ann.send(rescheduling(club.id, round_id, friday().schedule(), shown: none))
     sunday = rescheduling(club.id, round_id, every_week("Sunday 12:00"), shown: none)
     expect club.ann.send(sunday) fails e and e.message.contains("hadn't been shown")
     expect stored_rows("open_rounds") == before
@@ -549,8 +551,8 @@ test "whatever happens before Save, the round only gets a deadline that the form
     ann.type("Time", zone.format("%H:%M", in_new_york))
     skip_to(zone.format("%F %H:%M", opened_at + 1m * (1 + Int(minutes_waited))))
 
-    postponing = Server.deadlines.postpone(club.id, round_id, wall_time("2027-03-20 12:00"))
-    expect saves_as_shown(club, ann, () => if is_postponed { club.bo.send(postponing) })
+    later = postponing(club.id, round_id, wall_time("2027-03-20 12:00"))
+    expect saves_as_shown(club, ann, () => if is_postponed { club.bo.send(later) })
       or saves_as_shown(club, ann, () => {})
   })
 }

@@ -4,7 +4,7 @@ import test_tabs { BrowserTab, css }
 import zone
 import server/scenarios { wait }
 import ./ballots
-import ./deadlines { rescheduling, round_until }
+import ./deadlines { postponing, rescheduling, round_until }
 import ./groups { Club }
 import ./main { play }
 import ./memberships { club_with_two_hosts }
@@ -20,7 +20,7 @@ test "a host who hadn't touched the schedule form is told of another host's zone
     ann = club.ann.open_tab("/groups/{club.id}")
     open_the_form(ann)
     bos = every_week("Saturday 18:00", "Europe/Berlin")
-    _ = club.bo.send(rescheduling(club.id, round_id, bos, shown: utc("2027-03-06 17:00")))
+    club.bo.send(rescheduling(club.id, round_id, bos, shown: utc("2027-03-06 17:00")))
     wait(3s)
     ann.type("Weekday", "Sunday")
     ann.click("Save")
@@ -48,7 +48,7 @@ test "a host who is postponing is told that another has, and keeps their own tim
     ann.click("Manage this round")
     ann.click("Postpone the deadline")
     ann.type("Date", "2027-03-09")
-    club.bo.send(Server.deadlines.postpone(club.id, round_id, wall_time("2027-03-06 09:00")))
+    club.bo.send(postponing(club.id, round_id, wall_time("2027-03-06 09:00")))
     wait(3s)
     ann.click("Postpone")
     expect current_round(club).deadline == utc("2027-03-06 09:00")
@@ -76,8 +76,7 @@ fn News.happen(self, club: Club, round_id: Str) {
   by_bo = Club { ..club, ann: club.bo }
   match self {
     :bo_votes => club.bo.send(Server.ballots.cast(club.id, round_id, "Azul"))
-    :bo_postpones =>
-      club.bo.send(Server.deadlines.postpone(club.id, round_id, wall_time("2027-03-06 09:00")))
+    :bo_postpones => club.bo.send(postponing(club.id, round_id, wall_time("2027-03-06 09:00")))
     :bo_picks_a_later_day => change_to(by_bo, every_week("Saturday 09:00", "Europe/Berlin"))
     :bo_picks_a_sooner_day => change_to(by_bo, every_week("Wednesday 18:00"))
   }

@@ -1,5 +1,7 @@
 // The fields with which a host sets a deadline, and the dialogs that postpone one and change a
 // repeat's schedule.
+import calls
+import calls { CallError }
 import editing { Draft }
 import locale
 import text_search
@@ -9,7 +11,7 @@ import widgets/combobox
 import widgets/dialog
 import ../../src/deadlines { Preview }
 import ../../src/schedule { Schedule }
-import ./deadline_line { in_full }
+import ./deadline_line { in_full, in_words }
 import ./layout { Field }
 
 // These go in the form that opens a round. A field that isn't drawn isn't sent.
@@ -30,20 +32,24 @@ pub view ScheduleFields() {
 }
 
 pub view PostponeDialog(group_id: Text, round_id: Text, deadline: Moment, repeats: Bool, on.close) {
+  var initial = deadline  // so that another host's time doesn't slip in beside this one's date
+  live decision = calls.deciding_on(deadline)
+
   <dialog.Dialog aria-label="Postpone the deadline" on.close={on.close()}>
-    // allow(unchecked-edit): a deadline only moves later, so this can't undo another host's change.
     <form
       on.submit={
-        await Server.deadlines.postpone(group_id, round_id, form)
+        await Server.deadlines.postpone(group_id, round_id, @decision.seen, form) catch e {
+          fail explained(e, "deadline")
+        }
         on.close()
       }
     >
       <h2>"Postpone the deadline"</h2>
       <p>
-        "Nobody can bring it forward again."
+        "Voting now ends on {in_full(deadline)}. Nobody can bring a deadline forward again."
         if repeats { " Later rounds keep their usual time." }
       </p>
-      <DeadlineFields initial={deadline}/>
+      <DeadlineFields initial={@initial}/>
       <footer>
         <button type="button" on.click={on.close()}>"Cancel"</button>
         <button class="primary">"Postpone"</button>
@@ -59,10 +65,12 @@ pub view ScheduleDialog(
   deadline: Moment,
   on.close,
 ) {
+  // allow(unchecked-edit): the Seen checks this, and unlike an Edit it covers an untouched form.
   var draft = Draft.of(schedule)
   var search = ""
   var preview: Preview? = none
   var refusals = 0
+  live decision = calls.deciding_on(schedule)
 
   // The draft keeps its last zone while the field has words that aren't one.
   live zone = @draft.zone.text()
@@ -77,27 +85,33 @@ pub view ScheduleDialog(
     @preview = await Server.deadlines.preview_schedule(group_id, round_id, @chosen else return)
   }
 
+  fn save(typed: Schedule) {
+    await Server.deadlines.change_schedule(
+      group_id,
+      round_id,
+      @decision.seen,
+      typed,
+      @preview?.deadline,
+    ) catch e {
+      @refusals += 1
+      fail explained(e, "schedule")
+    }
+
+    await on.close()
+  }
+
   <dialog.Dialog aria-label="Change the schedule" on.close={on.close()}>
+    // `form` is only read to point out a field that's incomplete. If both hosts had changed one
+    // field, it would stop the second press too.
     <form
       edits={edit @draft}
       key={round_id}
-      on.submit={
-        await Server.deadlines.change_schedule(
-          group_id,
-          round_id,
-          @preview?.deadline,
-          form,
-        ) catch e {
-          @refusals += 1
-          fail e
-        }
-        on.close()
-      }
+      on.submit={if @chosen is some(chosen) { await save(chosen) } else { await save(form) }}
     >
       <h2>"Change the schedule"</h2>
       <p>
-        "A new schedule moves this round to its next time. Nobody can bring a deadline forward, so"
-        " if that time is sooner, it starts with the next round."
+        "The round now repeats {in_words(schedule)}. Nobody can bring a deadline forward, so if a new"
+        " schedule's next time is sooner, it starts with the next round."
       </p>
       <div class="inline-form">
         <label>
@@ -138,6 +152,13 @@ pub view ScheduleDialog(
       </footer>
     </form>
   </dialog.Dialog>
+}
+
+fn explained(refusal: CallError, subject: Str) -> CallError {
+  if refusal.code != "changed_elsewhere" { return refusal }
+  calls.invalid(
+    "Another host has changed the {subject}, so nothing was saved. Check the form, and press again."
+  )
 }
 
 // This is worked out as the page is built, so the zones' rules aren't sent to the browser.

@@ -2,6 +2,7 @@
 import icons { Icon }
 import locale
 import widgets/relative_time { RelativeTime }
+import ../../src/schedule { Schedule }
 import ../../src/tally { Tally }
 
 pub view DeadlineLine(round: Tally, deadline: Moment) {
@@ -15,8 +16,7 @@ pub view DeadlineLine(round: Tally, deadline: Moment) {
     <p class="timing repeat">
       <Icon name={icons.repeat}/>
       <span>
-        "Repeats every {locale.weekday_name(schedule.weekday)}"
-        " at {locale.time(schedule.time)} ({schedule.zone})"
+        "Repeats {in_words(schedule)}"
         if round.winners_rest { ", and winners rest for one round" }
       </span>
     </p>
@@ -32,4 +32,8 @@ pub fn in_full(deadline: Moment) -> Text {
   }
 
   "{locale.date_time(deadline, date_style: :full)}{zone}"
+}
+
+pub fn in_words(schedule: Schedule) -> Text {
+  "every {locale.weekday_name(schedule.weekday)} at {locale.time(schedule.time)} ({schedule.zone})"
 }
