@@ -556,3 +556,19 @@ test "whatever happens before Save, the round only gets a deadline that the form
       or saves_as_shown(club, ann, () => {})
   })
 }
+
+test "Save keeps its place as the deadline comes and goes" with scenarios, test_tabs {
+  set_time_limit(3m)
+  play(() => {
+    club = club_on_fridays()
+    ann = tab_in("America/Los_Angeles", "Ann", club)
+    open_the_form(ann)
+    for width in [360, 1000] {
+      ann.resize(width, 800)
+      ann.type("Time", "")
+      without = ann.bounding_box("Save").y
+      ann.type("Time", "20:00")
+      expect ann.count(css(".new-deadline p")) == 1 and ann.bounding_box("Save").y == without
+    }
+  })
+}

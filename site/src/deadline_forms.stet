@@ -135,7 +135,7 @@ pub view ScheduleDialog(
           required
         />
       </label>
-      <div class="new-deadline" role="status">
+      <div class="new-deadline" aria-live="polite">
         if @preview is some(shown) {
           <p>
             "This round's deadline "
