@@ -368,3 +368,43 @@ test "on a phone, the result is in view without scrolling, even for someone who 
     expect result.y < bo.bounding_box(css("h1")).y and not bo.overflows_horizontally(css("html"))
   })
 }
+
+// ## A repeat that ends
+
+fn nobody_voted_on(day: Str) -> Text {
+  "Nobody voted by the deadline on {day}, 2027, so nothing was drawn."
+}
+
+const repeat_has_ended = "That was the third empty round in a row, so the weekly repeat has ended. A host can open a new round."
+
+test "the third empty round's notice says that the repeat has ended, unless a host had stopped it"
+    with scenarios, test_tabs {
+  is_stopped = each(false, true)
+  play(() => {
+    club = new_club()
+    _ = round_until(club, friday(), repeats: true)
+    watcher = club.bo.open_tab("/groups/{club.id}")
+    for (deadline, day) in [("2027-03-05 23:00", "Mar 5"), ("2027-03-12 23:00", "Mar 12")] {
+      skip_to(deadline)
+      expect watcher.texts(css(".alert")) == [nobody_voted_on(day)]
+    }
+
+    skip_to("2027-03-15 12:00")
+    if is_stopped {
+      club.ann.send(stopping(club.id, current_round(club).id, deadline: "2027-03-19 22:00"))
+    }
+
+    skip_to("2027-03-19 22:00")
+    plain = nobody_voted_on("Mar 19")
+    notice = if is_stopped { copy plain } else { Text("{plain} {repeat_has_ended}") }
+    expect watcher.texts(css(".alert")) == [notice]
+    kill()
+    start([])
+    cy = club.cy.open_tab("/groups/{club.id}")
+    expect cy.texts(css(".alert")) == [notice]
+
+    _ = round_until(club, wall_time("2027-03-26 18:00"))
+    wait(2s)
+    expect cy.texts(css(".alert")) == [plain]
+  })
+}
