@@ -108,3 +108,21 @@ pub fn unvoted_rounds_were_empty(before: State, after: State, time: Moment) -> B
       and notice.deadline <= time
   })
 }
+
+pub fn ended_repeats_are_told(before: State, after: State, time: Moment) -> Bool {
+  are_notices_true = after.unvoted.all_changes(before.unvoted, (group_id, _, new_row) => {
+    if inside(new_row, group_id)?.ended_repeat != true { return true }
+    repeat = inside(before.open_rounds.get(group_id), group_id)?.deadline?.repeat else return false
+    repeat.empty_rounds >= 2
+  })
+
+  // A host who stops a repeat or calls it off does so before the deadline.
+  are_notices_true
+    and after.open_rounds.all_changes(before.open_rounds, (group_id, old_row, new_row) => {
+      was = inside(old_row, group_id) else return true
+      has_run_out = was.repeats() and was.is_due(time) and new_row is none
+      if not has_run_out or after.member_count(group_id) == 0 { return true }
+      notice = inside(after.unvoted.get(group_id), group_id) else return false
+      notice.round_id == was.id and notice.ended_repeat
+    })
+}

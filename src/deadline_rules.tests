@@ -166,6 +166,23 @@ test "a repeat counts its empty rounds, and doesn't outlast the third" {
     == may_open_after(was, Round { ..true_next(), deadline: weekly(168h, empty_rounds: counted) })
 }
 
+test "a repeat doesn't run out unsaid, and a group isn't told that it has when it hasn't" {
+  (deadline, is_told, is_right) = each(
+    (weekly(0s, empty_rounds: 2), true, true),
+    (weekly(0s, empty_rounds: 2), false, false),
+    (weekly(0s, empty_rounds: 1), true, false),
+    (weekly(0s, empty_rounds: 1), false, false),
+    (due_in(0s), true, false),
+    (due_in(0s), false, true),
+  )
+  notice = Unvoted { round_id: "round", deadline: Moment.epoch(), ended_repeat: is_told }
+  empty = Round { id: "round", question: "Pub?", deadline }
+  expect is_right == is_allowed("", start: state_with(empty), db => {
+    db.unvoted.put("games", Private("games", notice))
+    db.open_rounds.remove("games")
+  })
+}
+
 test "a repeat's round is the only one that isn't counted" {
   was = sample_with(weekly(0s))
   expect not is_allowed("ann", start: state_with(was), db => {

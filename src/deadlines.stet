@@ -167,13 +167,16 @@ export mutation stop_repeat(
 }
 
 // A round in which nobody had voted by its deadline.
-pub data EmptyRound { id: Text, deadline: Moment }
+pub data EmptyRound { id: Text, deadline: Moment, ended_repeat: Bool }
 
 export query latest_empty(user: User, db: State, group_id: Text) -> EmptyRound? {
   claim succeeds == db.is_member(group_id, user.id)
+  claim if succeeds {
+    result?.ended_repeat == db.unvoted_in(group_id)?.ended_repeat
+  }
 
   saved = try access.latest_unvoted(db, access.viewer(db, user, group_id))
-  EmptyRound { id: saved.round_id, deadline: saved.deadline }
+  EmptyRound { id: saved.round_id, deadline: saved.deadline, ended_repeat: saved.ended_repeat }
 }
 
 // Ends each round as it reaches its deadline, until the server stops. It begins with any that

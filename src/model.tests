@@ -443,7 +443,8 @@ fn Crowd.pass_time(edit self, edit model: Model, hours: Int) {
     expect outcome.drawn_by is none
     winner = hat.choices[voter]
   } else {
-    expect @clients[watcher].send(Server.deadlines.latest_empty(@group_id))?.id == @round_id
+    notice = @clients[watcher].send(Server.deadlines.latest_empty(@group_id))
+    expect notice?.id == @round_id and notice?.ended_repeat == (hat.weekly?.empty_weeks == 2)
   }
 
   model.reach_deadline(winner)

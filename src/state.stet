@@ -45,8 +45,8 @@ pub RoundIndexes is store.Indexes<Text, Private<Round>> {
   }
 }
 
-// A round that reached its deadline with an empty hat.
-pub data Unvoted { round_id: Text, deadline: Moment }
+// A round that reached its deadline with an empty hat. The third in a row ends a repeat.
+pub data Unvoted { round_id: Text, deadline: Moment, ended_repeat: Bool = false }
 
 // How many groups and rounds someone started on one day, in UTC.
 pub data Starts { day: time.Date, count: Int }
@@ -245,6 +245,12 @@ pub State is saved_state.Stored {
     )
     proved require kept_notices
 
+    kept_endings = tx.keeps_rule(
+      "a group is told that its repeat has ended just when its third empty round ends it",
+      deadline_rules.ended_repeats_are_told(before, after, tx.now),
+    )
+    proved require kept_endings
+
     kept_results = tx.keeps_rule(
       "a drawn result is never changed or deleted",
       draws.all_old_rows(before.draws, _ => false),
@@ -353,6 +359,10 @@ pub spec fn State.round_open_to(
   round = try @round_in(group_id)
   if round.deadline is some(deadline) and now >= deadline.at { return none }
   if round.id == round_id and @is_member(group_id, person_id) { round } else { none }
+}
+
+pub spec fn State.unvoted_in(self, group_id: Str) -> Unvoted? {
+  (try @unvoted.row(group_id)).read(private_rows.read_as(group_id))
 }
 
 pub spec fn State.draw_in(self, group_id: Str, round_id: Str) -> Draw? {
