@@ -113,4 +113,5 @@ A ballot is thrown out when a host calls off its round, even if it's their own, 
 - If another host has changed the schedule since its form was opened, the first press saves nothing and says so, whether or not the form was touched. Fields that this host hasn't changed take the other's values, and a second press saves what the form then shows. A change that's undone before the page hears of it stops nothing.
 - A resting winner sits out one round, even an empty one, though anyone may suggest it afresh. It then returns at the end of the list, with its note and suggester. That copy is dropped if its name has just won again, if the round has its name in any case or spacing, or if it would be a 31st option.
 - A repeat ends after three empty rounds in a row, when its round is called off, or when the group closes. Calling off warns of that.
+- When a third empty round ends a repeat, the notice that nobody voted also tells every member that the repeat has ended for that reason, and that a host can open a new round. That part is never shown above an open round, or for a repeat that a host had stopped or that an earlier build ended. If the next round is called off, the notice comes back whole.
 - Any host may stop a repeat, which leaves the open round and its deadline. It can't be started again in that round. If the deadline moves while they're confirming, they're told, and can press again.

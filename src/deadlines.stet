@@ -230,16 +230,20 @@ fn end_round(edit db: State, edit tx: Tx, group_id: Str) {
     drawn = round.draw(Ticket.pick(round.ballots.size).number, none, tx.now)
     winner = drawn.winner()
     db.draws.insert((group_id, round.id), Private(group_id, drawn))
-  } else {
-    notice = Unvoted { round_id: round.id, deadline: deadline.at }
-    db.unvoted.put(group_id, Private(group_id, notice))
   }
 
   next_id = tx.new_id()
   if next_id == round.id { panic("a new id differs from every earlier one") }
 
+  following = repeats.next_round(round, winner, next_id, tx.now)
+  if winner is none {
+    ended_repeat = round.repeats() and following is none
+    notice = Unvoted { round_id: round.id, deadline: deadline.at, ended_repeat }
+    db.unvoted.put(group_id, Private(group_id, notice))
+  }
+
   // A group that has closed has no members, and its repeat ends here.
-  match repeats.next_round(round, winner, next_id, tx.now) {
+  match following {
     some(next) if db.member_count(group_id) > 0 => db.put_round(group_id, next)
     else => db.open_rounds.remove(group_id)
   }

@@ -55,6 +55,10 @@ view HatScreen(group_id: Text) at "/groups/{group_id}" in GroupLayout {
   } else if @empty_round is some(ended) and ended.id > @drawn_id and not @is_untimed {
     <div class="alert warning" role="alert">
       "Nobody voted by the deadline on {locale.moment_date(ended.deadline)}, so nothing was drawn."
+      if ended.ended_repeat and @current is none {
+        " That was the third empty round in a row, so the weekly repeat has ended."
+        " A host can open a new round."
+      }
     </div>
   }
   if @current is some(round) and not @is_revealing {
