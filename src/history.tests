@@ -1,10 +1,10 @@
 import calls { Edit }
 import test_tabs { BrowserTab, css }
-import server/scenarios { wait }
+import server/scenarios { TestClient, wait }
 import ./account
 import ./ballots { split_vote }
 import ./draws { drawing, latest_outcome }
-import ./groups { Club, invitation_code, new_club }
+import ./groups { Club, fill_club, invitation_code, new_club }
 import ./invitations
 import ./main { next_day, play }
 import ./memberships { leaving, own_id }
@@ -206,6 +206,49 @@ test "three wins out of three at 1 in 3 is called lucky, and losing them unlucky
       "Cy | 3 | 0 | 2.0 | Unlucky −2.0 | 0",
     ]
     expect tab.has_text(css(".summary"), "That's unusually lucky.")
+  })
+}
+
+// Draws a round in which Ann is alone for Azul, Bo for Risk and anyone else for Catan.
+fn winner_among(club: Club, everyone: [TestClient], voters: [Int]) -> Text {
+  round_id = round_of_games(club)
+  for voter in voters {
+    choice = ["Azul", "Risk", "Catan"][min(voter, 2)]
+    everyone[voter].send(Server.ballots.cast(club.id, round_id, choice))
+  }
+
+  club.ann.send(drawing(club, round_id, voters.size))
+  latest_outcome(club).winner
+}
+
+test "1 in 4, 1 in 3 and 1 in 6 are 0.8 of a win, in either order" with scenarios, test_tabs {
+  set_time_limit(3m)
+  play(() => {
+    var club = new_club(), tries = 0
+    everyone = fill_club(club)[..6].map(person => copy person)
+
+    // They start again in new groups until the draws go this way, as one try in 72 does.
+    loop {
+      tries += 1
+      if tries % 20 == 19 { next_day() }
+      club.id = club.ann.send(Server.groups.start("Another try"))
+      joining = Server.invitations.accept(club.id, invitation_code(club.ann, club.id))
+      for member in everyone[1..] { member.send(joining) }
+      if winner_among(club, everyone, [0, 2, 3, 4]) == "Azul"
+          and winner_among(club, everyone, [0, 1, 2]) == "Catan"
+          and winner_among(club, everyone, [0, 1, 2, 3, 4, 5]) == "Catan"
+          and winner_among(club, everyone, [1, 2, 3, 4]) == "Risk" {
+        break
+      }
+    }
+
+    tab = club.ann.open_tab("/groups/{club.id}/history")
+    expect figures(tab)[..2]
+      == ["Ann (you) | 3 | 1 | 0.8 | +0.2 | 0", "Bo | 3 | 1 | 0.8 | +0.2 | 0"]
+    expect tab.has_text(css(".summary"), "Won 1 of 3 rounds, where the odds said 0.8.")
+    tab.click("By option")
+    expect figures(tab)
+      == ["Azul | 4 | 1 | 0.8 | +0.2", "Catan | 4 | 2 | 2.5 | −0.5", "Risk | 4 | 1 | 0.8 | +0.2"]
   })
 }
 
