@@ -1,3 +1,5 @@
+import random
+
 fn ten_coin_tosses(wins: Int) -> Score {
   final_score(List.filled_by(10, i => Chance { ballots: 1, total: 2, has_won: i < wins }))
 }
@@ -91,7 +93,17 @@ fn check_against_model(chances: [Chance], score: Score) {
     weighted_wins += other * tickets_for(chances, count => count == other)
   }
 
-  expect (score.expected - F64(weighted_wins) / F64(tickets_for(chances, _ => true))).abs() < 1e-12
+  tickets = tickets_for(chances, _ => true)
+  expect (score.expected - F64(weighted_wins) / F64(tickets)).abs() < 1e-12
+  check_written(score, weighted_wins, tickets)
+}
+
+// The odds add up to exactly `parts` out of `whole`.
+fn check_written(score: Score, parts: Int, whole: Int) {
+  (below, rest) = (10 * parts / whole, 10 * parts % whole)
+  tenths = if 2 * rest >= whole { below + 1 } else { below }
+  expect score.rounded_expected().to_fixed(3) == (F64(tenths) / 10.0).to_fixed(3)
+  expect (score.difference() * 10.0).round() == F64(10 * score.wins - tenths)
 }
 
 test "every two rounds of up to 20 ballots are scored as the model says" {
@@ -127,4 +139,42 @@ test "a longer history is scored as the model says, after each round" (rounds: S
   })
 
   for done, score in running_scores(chances) { check_against_model(chances[..done], score) }
+}
+
+// ## Rounding
+
+// Each hat's size divides 60, so about one sum in six is exactly halfway between two tenths.
+test "the odds are summed exactly, and give the same score in any order" (seed: u32) {
+  var rng = random.new(seed), chances = List<Chance>()
+  for _ in 0..1 + rng.below(60) {
+    total = [1, 2, 3, 4, 5, 6, 10, 12, 15, 20, 30, 60][rng.below(12)]
+    ballots = rng.below(total + 1)
+    chances.push(Chance { ballots, total, has_won: rng.below(total) < ballots })
+  }
+
+  for done, score in running_scores(chances) {
+    check_written(score, chances[..done].sum(chance => 60 * chance.ballots / chance.total), 60)
+  }
+
+  in_order = final_score(chances)
+  rng.shuffle(edit chances)
+  expect final_score(chances) == in_order
+}
+
+test "a half goes up, and anything less goes down, however slightly" {
+  ballots = each(1, 1_000, 1_000_000_000, 100_000_000_000_000_000)
+  (extra, written) = each((-1, 0.1), (0, 0.1), (1, 0.0))
+  chance = Chance { ballots, total: 20 * ballots + extra, has_won: false }
+  expect final_score([chance]).rounded_expected() == written
+}
+
+// The odds in each size of hat add up to one win. Their common denominator has 51 digits.
+test "a half is still exact after hats of every size up to 120" {
+  var chances: List<Chance> = [Chance { ballots: 1, total: 4, has_won: false }]
+  for total in 1..=120 { chances.push(Chance { ballots: 1, total, has_won: true }) }
+  for total in 1..=120 {
+    chances.push(Chance { ballots: total - 1, total, has_won: false })
+  }
+
+  check_written(final_score(chances), 481, 4)
 }
