@@ -45,6 +45,9 @@ A ballot is thrown out when a host calls off its round, even if it's their own, 
 - Disabling an account is never refused because of a group. The person keeps their place, role and ballot, since the site's staff must not sway a draw.
 - People only join a group themselves, by founding it or by giving its current invitation code.
 
+### The history
+- The same odds and wins give the same expected wins and luck, in whatever order they came.
+
 ### Room on the server
 - Nobody starts more than 100 groups and rounds, taken together, in a day (UTC). A round that a repeat opens counts toward nobody's.
 
@@ -80,6 +83,7 @@ A ballot is thrown out when a host calls off its round, even if it's their own, 
 - The last member may leave, which closes the group for good. They're always warned first, even if they became the last while confirming. Closing isn't deleting: its results stay saved, though nobody can see them.
 - You got your choice if the option that you voted for won, whoever's ballot was drawn. A round that you didn't vote in doesn't count for you or against you.
 - The history lists everyone who has voted in a drawn round or had a ballot thrown out, under their current name. It calls them lucky or unlucky only if chance would do that well, or that badly, at most one time in twenty.
+- Wherever expected wins are written, for a member or an option, they're the exact sum of the odds, rounded to the nearest tenth, with a half going up. Luck is the wins less that figure.
 - The history's "Thrown out" lists such ballots at once, newest first, even if nothing has been drawn. Each has the date, the question as it then stood, the voter, their choice, the host, and whether the round was called off or the voter removed.
 - Those entries show the voter and the host by their current names, as results do.
 - "By member" counts each person's thrown-out ballots. They add nothing to anyone's rounds, wins, expected wins or luck, nor to "By option". The chart leaves out people who have no drawn rounds.

@@ -10,7 +10,8 @@ pub data Chance { ballots: Int, total: Int, has_won: Bool }
 pub data Score {
   rounds: Int = 0,
   wins: Int = 0,
-  expected: F64 = 0.0,
+  expected: F64 = 0.0,       // for drawing and sorting, since a float can't settle a half
+  expected_tenths: Int = 0,  // for writing
   fewest_usual: Int = 0,
   most_usual: Int = 0,
 }
@@ -27,21 +28,10 @@ pub fn running_scores(chances: [Chance]) -> List<Score> {
   claim result[chances.size].rounds == chances.size
   claim result[chances.size].wins == chances.count(chance => chance.has_won)
 
-  var scores: List<Score> = [Score {}], current = Score {}
-  var likelihoods: List<F64> = [1.0]  // by number of wins
+  var scores: List<Score> = [Score {}], outlook = Outlook {}
   for position, chance in chances {
-    so_far = chances[..position + 1]
-    probability = F64(chance.ballots) / F64(chance.total)
-    add_round(edit likelihoods, probability)
-    current.rounds += 1
-    if chance.has_won { current.wins += 1 }
-    current.expected += probability
-    current.fewest_usual = unusual_count(likelihoods, wins => is_unusually_few(so_far, wins))
-    current.most_usual = current.rounds - unusual_count(
-      likelihoods.reversed(),
-      losses => is_unusually_few(so_far.map(other_side), losses),
-    )
-    scores.push(current)
+    outlook.add(chance)
+    scores.push(outlook.score(chances[..position + 1]))
   }
 
   scores
@@ -50,7 +40,58 @@ pub fn running_scores(chances: [Chance]) -> List<Score> {
 pub fn final_score(chances: [Chance]) -> Score {
   claim result.rounds == chances.size and result.wins == chances.count(chance => chance.has_won)
 
-  running_scores(chances)[chances.size]
+  var outlook = Outlook {}
+  for chance in chances { outlook.add(chance) }
+  outlook.score(chances)
+}
+
+// What the odds say of the rounds that have been added.
+data Outlook {
+  likelihoods: List<F64> = [1.0],  // by number of wins
+  expected: Fraction = Fraction { parts: Integer.from_int(0), whole: Integer.from_int(1) },
+}
+
+fn Outlook.add(edit self, chance: Chance) {
+  add_round(edit @likelihoods, F64(chance.ballots) / F64(chance.total))
+  @expected.add(chance)
+}
+
+// `chances` are the rounds that have been added.
+fn Outlook.score(self, chances: [Chance]) -> Score {
+  Score {
+    rounds: chances.size,
+    wins: chances.count(chance => chance.has_won),
+    expected: @expected.to_float(),
+    expected_tenths: @expected.to_tenths(),
+    fewest_usual: unusual_count(@likelihoods, wins => is_unusually_few(chances, wins)),
+    most_usual: chances.size - unusual_count(
+      @likelihoods.reversed(),
+      losses => is_unusually_few(chances.map(other_side), losses),
+    ),
+  }
+}
+
+// An exact sum of odds. Floats would give a sum that depends on the order of the rounds.
+data Fraction { parts: Integer, whole: Integer }
+
+// `whole` only grows for a new size of hat.
+fn Fraction.add(edit self, chance: Chance) {
+  split = @whole.div_rem_floor(Integer.from_int(chance.total)) else panic("a hat has ballots")
+  if split.remainder.is_zero() {
+    @parts = @parts.add(split.quotient.mul_int(chance.ballots))
+  } else {
+    @parts = @parts.mul_int(chance.total).add(@whole.mul_int(chance.ballots))
+    @whole = @whole.mul_int(chance.total)
+  }
+}
+
+fn Fraction.to_float(self) -> F64 {
+  @parts.divide_to_float(@whole) else panic("it's at most the number of rounds")
+}
+
+fn Fraction.to_tenths(self) -> Int {
+  @parts.mul_int(10).div_rounded(@whole, :half_up)?.to_int()
+    else panic("it's at most the number of rounds")
 }
 
 // A number of wins is reached by losing this round with that many, or winning it with one fewer.
@@ -116,7 +157,7 @@ pub fn Score.luck(self) -> Luck {
   if @wins < @fewest_usual { :unlucky } else if @wins > @most_usual { :lucky } else { :ordinary }
 }
 
-pub fn Score.rounded_expected(self) -> F64 { (@expected * 10.0).round() / 10.0 }
+pub fn Score.rounded_expected(self) -> F64 { F64(@expected_tenths) / 10.0 }
 
 // This starts from the rounded figure, so that the numbers on the screen add up.
-pub fn Score.difference(self) -> F64 { F64(@wins) - @rounded_expected() }
+pub fn Score.difference(self) -> F64 { F64(10 * @wins - @expected_tenths) / 10.0 }

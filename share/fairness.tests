@@ -156,7 +156,7 @@ test "the odds are summed exactly, and give the same score in any order" (seed: 
     check_written(score, chances[..done].sum(chance => 60 * chance.ballots / chance.total), 60)
   }
 
-  in_order = final_score(chances)
+  in_order = running_scores(chances)[chances.size]
   rng.shuffle(edit chances)
   expect final_score(chances) == in_order
 }
