@@ -248,7 +248,11 @@ fn Crowd.is_accepted(self, actor: Int, step: Step, model: Model) -> Bool {
       (was, schedule) = (every_week_at(model.hat?.weekly?.first else 0), every_week_at(hour))
       due = model.after(actor, :change_schedule(hour, true))?.hat?.deadline
       asking = Server.deadlines.preview_schedule(group_id, round_id, schedule)
-      preview = some(@clients[actor].send(asking)) catch _ { none }
+      preview = some(@clients[actor].send(asking)) catch e {
+        expect e.kind is not :failed
+        none
+      }
+
       expect preview
         == due.map(at => Preview { deadline: utc(shown(at)), moves: at != model.hat?.deadline })
       seen = due.map(at => utc(shown(at, minute: if was_deadline_shown { 0 } else { 1 })))
