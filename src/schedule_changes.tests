@@ -494,6 +494,7 @@ test "a save that arrives after its time has passed is stopped, and shows the ne
     ann = club.ann.open_tab("/groups/{club.id}")
     open_the_form(ann)
     ann.type("Time", "17:55")
+    expect foretells(ann, "stays on Friday, March 5, 2027 at 11:00 PM (UTC)")
     wait(time_until("2027-03-05 22:55") - 500ms)
     ann.set_network(:late_request(1s))
     ann.click("Save")
@@ -570,5 +571,28 @@ test "Save keeps its place as the deadline comes and goes" with scenarios, test_
       ann.type("Time", "20:00")
       expect ann.count(css(".new-deadline p")) == 1 and ann.bounding_box("Save").y == without
     }
+  })
+}
+
+test "a form that was offline as it changed shows no old deadline, and a lost reply saves once"
+    with scenarios, test_tabs {
+  play(() => {
+    club = club_on_fridays()
+    ann = club.ann.open_tab("/groups/{club.id}")
+    open_the_form(ann)
+    ann.set_network(:offline)
+    ann.type("Weekday", "Sunday")
+    wait(1m)
+    expect ann.count(css(".new-deadline p")) == 0
+    ann.set_network(:ok)
+    wait(10s)
+    expect not saves_as_shown(club, ann, () => {})
+    expect foretells(ann, "moves to Sunday, March 7, 2027 at 11:00 PM (UTC)")
+
+    ann.set_network(:lost_reply(1))
+    ann.click("Save")
+    wait(10s)
+    expect ann.count(css("dialog")) == 0 and not ann.has_text(css("body"), "nothing was saved")
+    expect current_round(club).deadline == utc("2027-03-07 23:00")
   })
 }
