@@ -11,7 +11,7 @@ It needs no settings to try. Create an account, with the code that `stet run` pr
 Before your group relies on it:
 - **One person can join with two accounts,** and so cast two ballots, since a link works until a host replaces it. Keep an eye on the Members screen.
 - **A group should have two hosts.** If its only host disappears or is disabled, nobody can take over. A deadline or a repeat that they've set still runs.
-- **A new schedule never brings a deadline forward.** If its next time is sooner, the open round keeps its deadline, and the schedule starts with the next round. So changing a schedule back doesn't move that round back.
+- **A new schedule never brings a deadline forward.** If its next time is sooner, the open round keeps its deadline, and the schedule starts with the next round. So changing a schedule back doesn't move that round back. The form shows where the deadline will go before you save.
 - **Deadlines go by the server's clock, and by the time zones built into it.** If a country changes its clock rules, rebuild with a newer Stet. A deadline that's already set keeps its instant.
 - **Options can still look alike.** A name that differs only in case or white space is refused. Other look-alikes aren't caught, such as one with an invisible character or a letter from another alphabet.
 
@@ -37,6 +37,7 @@ That the numbers are equally likely rests on Stet's `Random.below`. The compiler
 - Only a host changes a repeat's schedule. That leaves the round's question, options and ballots as they were, and draws or opens no round. Whether winners rest, the one that's resting and the count of empty rounds stay too.
 - A round only opens without a host as a repeating one reaches its deadline, in a group that has members. It has the same question, schedule and choice of whether winners rest. It has no ballots, and no options but that round's and the one that was resting.
 - A group is only recorded as not having voted when its round has reached its deadline empty.
+- A repeat that ends at a deadline, in a group that has members, is recorded as having ended. That's only ever recorded for a round that still repeated, and that the app had counted as the third empty one in a row.
 - Only members cast ballots, and only their own. Nobody takes out someone else's, except a host who removes them or calls off the round. Someone who leaves takes theirs with them. Ballots are kept by voter, so nobody can have two.
 - Once a round is open, nobody suggests an option in someone else's name or rewrites someone else's, and only a host withdraws someone else's.
 - Apart from deadlines and repeats, only a host opens, rewords or calls off a round, changes the group's name or link, gives a role in it or removes someone else.
@@ -57,10 +58,14 @@ These take the word of Stet's store that changes are saved whole, and one at a t
 **Repeats** (src/deadlines.stet, src/repeats.stet)
 - When a repeating round ends at its deadline, the next opens at once, unless the group has closed or the app has counted three empty rounds in a row. That a drawn round starts that count again is only tested.
 - The next round is worked out with every option of the last, with its note and suggester, except the winner if winners rest. Its deadline is more than 23 hours and 59 minutes away, and NOTES.md explains the odd minute. It's only tested that this round is then saved unchanged, and that the winner which rests is the one that was drawn.
-- A change of schedule alters nothing that's saved but the open round's schedule and deadline, so it counts toward nobody's 100. The deadline is then no earlier than it was, and still to come. That a host's change is accepted, and gives the schedule and the deadline that they asked for, is only tested.
+- A change of schedule alters nothing that's saved but the open round's schedule and deadline, so it counts toward nobody's 100. The deadline is then no earlier than it was, and still to come. That a host's change is accepted, and that the deadline is the schedule's next time, is only tested.
+- Saving the schedule that a repeat already has changes nothing.
+- Any other schedule is only saved if the round then has the very deadline that the request says the host was shown.
+- A schedule is only changed, or a deadline postponed, if it's still the one that the request says the host saw. That the forms send what they showed, and stop a first press after another host's change, is only tested.
 
 **What the page is sent** (src/tally.stet, src/rounds.stet, src/draws.stet, src/history.stet, src/standings.stet)
 - A round, open or drawn, comes with all of its options, and each has just the voters whose ballots are for it. It has its true deadline, and says whether it repeats, and on what weekday, at what time and in which zone. A result comes with the ballot and the winner that were saved, and names a host just if one drew it.
+- The notice that nobody voted says that it ended a repeat just if that was recorded.
 - The history has every round that the group has drawn. Each member has one entry for each round that they voted in, and each option for each round that offered it, with its true share of the ballots and whether it won. Their totals of rounds and wins count all of those.
 - The history has each of the group's thrown-out entries as it was saved, and no others. Everyone who has any is listed with the true count, and their rounds and wins come from the drawn rounds alone.
 
@@ -85,17 +90,18 @@ A change that breaks one of these is refused, but it isn't proved that no route 
 ## What's only tested
 - That the other valid requests are accepted, and what each refusal says. src/model.tests plays random steps by seven people and an admin on the server and on a plain model.
 - Two hosts pressing together or changing a schedule together, late votes, lost replies, crashes and restarts, and that draws through the server come out about even, from hats of three and of seven.
+- That the schedule form shows the deadline that Save would give, and that both forms which move a deadline save just what they show.
 - That a round is drawn as its deadline comes, or as the server starts, even after a crash or a full disk, and that those draws come out about even.
 - Which instant a date, a time and a zone stand for, which week's deadline comes next, and when a resting winner returns.
 - That mutations and the list of one's own groups tell outsiders, former members and admins nothing of a group.
 - That a suggested name is saved with single spaces, and is refused if the round has it with any other spacing.
 - The order of the history and of its thrown-out entries, and which result is the latest, whose options a new round may take.
-- The expected wins, and who is called lucky or unlucky. They're compared with a model that counts every outcome, including those at exactly one in twenty.
+- The expected wins, their rounding, and who is called lucky or unlucky. They're compared with a model that counts every outcome, including those at exactly one in twenty and sums that end in exactly half a tenth. Shuffled histories have to give the same figures.
 - Accounts, which members are marked as disabled, the names beside the ballots, and what the page shows. Only its rounding of odds to a percentage is proved.
 
 ## Where things are
 - src/round.stet is a round and its draw. src/state.stet has the tables and names the rules, which are in group_rules.stet, round_rules.stet, deadline_rules.stet, thrown_out_rules.stet and allowance_rules.stet. src/access.stet says who may see and do what. Most other files in src/ export what the page calls.
-- src/deadlines.stet moves a deadline or a schedule, and ends a round at its deadline. repeats.stet works out the round that follows, and schedule.stet the times.
+- src/deadlines.stet moves a deadline or a schedule, previews where a schedule would put the deadline, and ends a round at its deadline. repeats.stet works out the round that follows, and schedule.stet the times.
 - share/fairness.stet works out the expected wins, and the range of ordinary luck.
 - site/ is the page, which starts in site/src/app.stet.
 - Run `stet accept` after changing a saved type.
