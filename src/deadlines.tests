@@ -386,9 +386,10 @@ test "a member sees the deadline in their own time, and how long is left"
   })
 }
 
-test "a member reads the schedule in its own zone, with the time written in their usual way"
+test "a member reads the schedule in its own zone, in their kind of English or else the US's"
     with scenarios, test_tabs {
-  (language, shown) = each(("en-US", "6:00 PM"), ("en-GB", "18:00"))
+  (language, shown) =
+    each(("en-US", "6:00 PM"), ("en-GB", "18:00"), ("de-DE", "6:00 PM"), ("ja-JP", "6:00 PM"))
   play(() => {
     club = new_club()
     _ = round_until(club, friday(), repeats: true)

@@ -123,6 +123,15 @@ test "someone who becomes the last member while they're confirming is warned bef
   })
 }
 
+test "the last member closes the group unwarned if they remove themselves" with scenarios {
+  play(() => {
+    Club { id, ann, bo, cy } = new_club()
+    for member in [bo, cy] { member.send(leaving(id)) }
+    ann.send(Server.memberships.remove(id, own_id(ann, id)))
+    expect ann.send(Server.groups.mine()).is_empty()
+  })
+}
+
 test "a host can't leave or step down while the only other host is disabled" with scenarios {
   play(() => {
     club = club_with_two_hosts()
