@@ -5,15 +5,19 @@ import server/scenarios { TestClient, anonymous, checkpoint }
 import server/two_worlds
 import ./account { joined, signed_in }
 import ./ballots
-import ./deadlines { postponing, rescheduling, stopping }
-import ./draws { drawing }
-import ./groups { new_club, new_member }
-import ./main { play, skip_to }
-import ./memberships { own_id }
-import ./options { round_of_games }
+import ./deadlines
+import ./draws
+import ./groups
+import ./main { play }
+import ./memberships
+import ./options
 import ./people { invited }
-import ./rounds { calling_off }
-import ./schedule { WallTime, every_week, friday, utc, wall_time }
+import ./rounds
+import ./scenes {
+  calling_off, drawing, every_week, friday, new_club, new_member, own_id, postponing, rescheduling,
+  round_of_games, skip_to, stopping, utc, wall_time,
+}
+import ./schedule { WallTime }
 import ./tally { HatCount }
 
 // This fails if a user can see or change what's another's, or use what's only for staff. It finds

@@ -2,31 +2,10 @@ import tasks
 import test_tabs { css }
 import server/scenarios { TestClient, becomes_true }
 import ./account { joined }
-import ./draws { drawing }
-import ./groups { Club, fill_club, new_club }
 import ./main { play }
-import ./options { round_of_games }
-import ./rounds { current_round }
-
-// Opens a round in which Ann and Cy have voted for Catan and Bo for Azul, and returns its id.
-pub fn split_vote(club: Club) -> Text {
-  round_id = round_of_games(club)
-  club.ann.send(Server.ballots.cast(club.id, round_id, "Catan"))
-  club.bo.send(Server.ballots.cast(club.id, round_id, "Azul"))
-  club.cy.send(Server.ballots.cast(club.id, round_id, "Catan"))
-  round_id
-}
-
-// The same, but all of `fill_club`'s members have voted, and only Bo and Gus for Azul.
-pub fn crowded_vote(club: Club, everyone: [TestClient]) -> Text {
-  round_id = round_of_games(club)
-  for place, voter in everyone {
-    voter.send(
-      Server.ballots.cast(club.id, round_id, if place is 1 | 6 { "Azul" } else { "Catan" })
-    )
-  }
-
-  round_id
+import ./options
+import ./scenes {
+  crowded_vote, current_round, drawing, fill_club, new_club, round_of_games, split_vote,
 }
 
 test "a member sees the odds change as the others vote" with scenarios, test_tabs {

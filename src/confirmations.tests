@@ -3,13 +3,14 @@
 import test_tabs { BrowserTab, css }
 import server/scenarios { wait }
 import ./ballots
-import ./deadlines { postponing, rescheduling, round_until }
-import ./groups { Club, new_member }
+import ./groups
 import ./main { play }
-import ./memberships { club_with_two_hosts, leaving }
-import ./options { round_of_games }
-import ./rounds { current_round }
-import ./schedule { every_week, friday, wall_time }
+import ./options
+import ./rounds
+import ./scenes {
+  Club, club_with_two_hosts, current_round, every_week, friday, leaving, new_member, postponing,
+  rescheduling, round_of_games, round_until, wall_time,
+}
 
 table Ending  | screen: Str | confirm: Str {
   draw        | ""          | "Draw"

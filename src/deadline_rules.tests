@@ -2,7 +2,7 @@ import server/private_rows { Private }
 import ./allowance_rules { today_with }
 import ./round { Deadline, Repeat, Resting, Round, Suggestion }
 import ./round_rules { force_draw }
-import ./schedule { friday, wall_time }
+import ./scenes { friday, wall_time }
 import ./state { Unvoted, is_allowed, sample_round, sample_state }
 import ./thrown_out_rules { state_with_entry }
 

@@ -3,65 +3,18 @@ import tasks
 import test_tabs { BrowserTab, css, open_blank_tab, role }
 import server/scenarios { becomes_true, kill, set_disk_fault, start, wait }
 import ./account { joined, sign_in_by_form, signed_in }
-import ./ballots { split_vote }
-import ./draws { drawing, latest_outcome }
-import ./groups { Club, fill_club, new_club, new_member }
-import ./history { figures }
-import ./main { play, set_clock, skip_to, time_until }
-import ./memberships { club_with_two_hosts, leaving, own_id }
-import ./options { round_of_games }
+import ./ballots
+import ./draws
+import ./history
+import ./main { play }
+import ./memberships
+import ./options
 import ./people
-import ./rounds { calling_off, current_round }
-import ./schedule { every_week, friday, utc, wall_time }
-
-// Opens a round in which Ann has suggested Catan, Azul and Risk, and returns its id.
-pub fn round_until(
-  club: Club,
-  deadline: WallTime,
-  repeats: Bool = false,
-  winners_rest: Bool = false,
-) -> Text {
-  club.ann.send(
-    Server.rounds.open(club.id, "What shall we play?", :no_options, deadline, repeats, winners_rest)
-  )
-  round_id = current_round(club).id
-  for name in ["Catan", "Azul", "Risk"] {
-    club.ann.send(Server.options.suggest(club.id, round_id, name))
-  }
-
-  round_id
-}
-
-// `deadline` is in UTC.
-pub fn stopping(
-  group_id: Str,
-  round_id: Str,
-  deadline: Str = "2027-03-05 23:00",
-) -> ExportCall<()> {
-  Server.deadlines.stop_repeat(group_id, Seen.of(LastRound {
-    id: round_id,
-    deadline: utc(deadline),
-  }))
-}
-
-pub fn postponing(
-  group_id: Str,
-  round_id: Str,
-  to: WallTime,
-  from: Moment = utc("2027-03-05 23:00"),
-) -> ExportCall<()> {
-  Server.deadlines.postpone(group_id, round_id, Seen.of(from), to)
-}
-
-// The default for `shown` suits Sunday at 12:00, in a scene's first week.
-pub fn rescheduling(
-  group_id: Str,
-  round_id: Str,
-  to: Schedule,
-  from: Schedule = friday().schedule(),
-  shown: Moment? = utc("2027-03-07 17:00"),
-) -> ExportCall<()> {
-  Server.deadlines.change_schedule(group_id, round_id, Seen.of(from), to, shown)
+import ./rounds
+import ./scenes {
+  calling_off, current_round, drawing, every_week, figures, fill_club, friday, latest_outcome,
+  leaving, new_club, new_member, own_id, postponing, rescheduling, round_of_games, round_until,
+  set_clock, skip_to, split_vote, stopping, tab_in, time_until, utc, wall_time,
 }
 
 test "a deadline that's past, too far off, in an unknown zone or missing from a repeat opens no round"
@@ -341,16 +294,6 @@ test "an outsider who asks about a deadline is answered as for a group that does
 }
 
 // ## Through the page
-
-// Opens the group's screen on a device that's in this zone.
-pub fn tab_in(zone_name: Str, person: Str, club: Club, language: Str = "en-US") -> BrowserTab {
-  tab = open_blank_tab(browser: person)
-  tab.set_time_zone(zone_name)
-  tab.set_language(language)
-  tab.visit("/groups/{club.id}")
-  sign_in_by_form(tab, person, "a-password")
-  tab
-}
 
 fn fill_in_friday(tab: BrowserTab) {
   tab.type("Question", "Which game?")

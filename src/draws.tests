@@ -2,19 +2,13 @@ import calls { Edit, ExportCall }
 import tasks
 import test_tabs { css }
 import server/scenarios { becomes_true, kill, start, wait }
-import ./ballots { crowded_vote, split_vote }
-import ./groups { Club, fill_club, new_club }
-import ./main { next_day, play }
-import ./memberships { club_with_two_hosts }
-import ./options { round_of_games }
-import ./rounds { calling_off, current_round }
-
-pub fn drawing(club: Club, round_id: Str, ballots: Int) -> ExportCall<()> {
-  Server.draws.draw(club.id, Seen.of(HatCount { round_id, ballots }))
-}
-
-pub fn latest_outcome(club: Club) -> Outcome {
-  club.ann.send(Server.draws.latest(club.id)) else panic("nothing has been drawn")
+import ./ballots
+import ./main { play }
+import ./options
+import ./rounds
+import ./scenes {
+  calling_off, club_with_two_hosts, crowded_vote, current_round, drawing, fill_club, latest_outcome,
+  new_club, next_day, round_of_games, split_vote,
 }
 
 test "over 300 rounds, each of three ballots is drawn about a third of the time" with scenarios {

@@ -2,38 +2,8 @@ import test_tabs { css, open_tab }
 import server/scenarios { TestClient, anonymous, becomes_true }
 import ./account { join_by_form, joined }
 import ./ballots
-import ./draws { drawing }
-import ./invitations
 import ./main { play }
-import ./memberships { leaving }
-import ./options { round_of_games }
-
-// The group that most scenes use. Ann is its host.
-pub data Club { id: Text, ann: TestClient, bo: TestClient, cy: TestClient }
-
-pub fn new_club() -> Club {
-  ann = joined("Ann")
-  id = ann.send(Server.groups.start("Friday Games"))
-  (bo, cy) = (new_member(ann, id, "Bo"), new_member(ann, id, "Cy"))
-  Club { id, ann, bo, cy }
-}
-
-pub fn new_member(host: TestClient, group_id: Str, name: Str) -> TestClient {
-  newcomer = joined(name)
-  newcomer.send(Server.invitations.accept(group_id, invitation_code(host, group_id)))
-  newcomer
-}
-
-// Brings the club up to seven, for what a hat of three can't show. Returns everyone, Ann first.
-pub fn fill_club(club: Club) -> List<TestClient> {
-  var everyone: List<TestClient> = [copy club.ann, copy club.bo, copy club.cy]
-  for name in ["Di", "Ed", "Flo", "Gus"] { everyone.push(new_member(club.ann, club.id, name)) }
-  everyone
-}
-
-pub fn invitation_code(host: TestClient, group_id: Str) -> Text {
-  host.send(Server.invitations.current_code(group_id)) else panic("they aren't a host")
-}
+import ./scenes { drawing, leaving, new_club, round_of_games }
 
 test "a newcomer starts a group, and is its host" with scenarios, test_tabs {
   play(() => {

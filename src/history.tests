@@ -2,14 +2,16 @@ import calls { Edit }
 import test_tabs { BrowserTab, css }
 import server/scenarios { TestClient, wait }
 import ./account
-import ./ballots { split_vote }
-import ./draws { drawing, latest_outcome }
-import ./groups { Club, fill_club, invitation_code, new_club }
+import ./ballots
+import ./draws
+import ./groups
 import ./invitations
-import ./main { next_day, play }
-import ./memberships { leaving, own_id }
-import ./options { round_of_games }
-import ./rounds { calling_off }
+import ./main { play }
+import ./memberships
+import ./scenes {
+  Club, calling_off, drawing, figures, fill_club, invitation_code, latest_outcome, leaving,
+  new_club, next_day, own_id, round_of_games, split_vote,
+}
 
 // Plays a round that Ann and Cy are sure to win, without Bo, and then one in which they have two
 // ballots to his one. Returns whether Bo won that.
@@ -21,15 +23,6 @@ fn play_two_rounds(club: Club) -> Bool {
   wait(24h)
   club.ann.send(drawing(club, split_vote(club), 3))
   latest_outcome(club).winner == "Azul"
-}
-
-// The table's rows in alphabetical order, without their gauges.
-pub fn figures(tab: BrowserTab) -> List<Text> {
-  width = tab.count(css("thead th")) - 1
-  cells = tab.texts(css("tbody td, tbody th")).filter(cell => not cell.is_blank())
-  List
-    .filled_by(cells.size / width, row => cells[width * row..width * (row + 1)].join(" | "))
-    .sorted()
 }
 
 test "the history sets each member's and each option's wins beside the odds"

@@ -1,9 +1,10 @@
 import test_tabs { css, open_tab }
 import server/scenarios { becomes_true }
 import ./account { join_by_form, joined }
-import ./groups { Club, invitation_code, new_club }
+import ./groups
 import ./main { play }
-import ./memberships { own_id }
+import ./memberships
+import ./scenes { Club, invitation_code, new_club, own_id }
 
 test "a visitor opens a host's link, creates an account and joins" with scenarios, test_tabs {
   play(() => {

@@ -3,28 +3,15 @@ import tasks
 import test_tabs { css }
 import server/scenarios { TestClient, becomes_true, wait }
 import ./account { signed_in }
-import ./ballots { split_vote }
-import ./draws { drawing }
-import ./groups { Club, invitation_code, new_club }
+import ./ballots
+import ./draws
+import ./groups
 import ./main { play }
-import ./options { round_of_games }
 import ./people
-import ./rounds { current_round }
-
-pub fn own_id(member: TestClient, group_id: Str) -> Text {
-  everyone = member.send(Server.memberships.list(group_id))
-  everyone.first_where(it => it.is_me)?.id else panic("they aren't listed")
-}
-
-pub fn leaving(group_id: Str, closes_group: Bool = false) -> ExportCall<()> {
-  Server.memberships.leave(group_id, Seen.of(Departure { closes_group }))
-}
-
-// Ann and Bo are its hosts.
-pub fn club_with_two_hosts() -> Club {
-  club = new_club()
-  club.ann.send(Server.memberships.set_role(club.id, own_id(club.bo, club.id), :host))
-  club
+import ./rounds
+import ./scenes {
+  Club, club_with_two_hosts, current_round, drawing, invitation_code, leaving, new_club, own_id,
+  round_of_games, split_vote,
 }
 
 test "the only host has to hand over before leaving, and their ballot leaves too"

@@ -7,17 +7,20 @@ import zone
 import server/scenarios { TestClient, kill, start }
 import ./account { signed_in }
 import ./ballots
-import ./deadlines { Preview, postponing, rescheduling, stopping }
+import ./deadlines { Preview }
 import ./draws
-import ./groups { fill_club, invitation_code, new_club }
 import ./history { Reason }
 import ./invitations
-import ./main { play, skip_to }
-import ./memberships { leaving, own_id }
+import ./main { play }
+import ./memberships
 import ./options
 import ./people
-import ./rounds { CarryOver, calling_off }
-import ./schedule { Schedule, utc, wall_time }
+import ./rounds { CarryOver }
+import ./scenes {
+  calling_off, fill_club, invitation_code, leaving, new_club, own_id, postponing, rescheduling,
+  skip_to, stopping, utc, wall_time,
+}
+import ./schedule { Schedule }
 import ./tally { HatCount }
 
 // A person is their place in `Crowd.clients`. A time is in hours since the scene began. Deadlines

@@ -1,20 +1,9 @@
 import random
 import test_tabs { css }
 import server/scenarios { becomes_true }
-import ./groups { Club, new_club }
 import ./main { play }
 import ./round { Round }
-import ./rounds { current_round, new_round }
-
-// Opens a round in which Ann has suggested Catan, Azul and Risk, and returns its id.
-pub fn round_of_games(club: Club) -> Text {
-  round_id = new_round(club)
-  for name in ["Catan", "Azul", "Risk"] {
-    club.ann.send(Server.options.suggest(club.id, round_id, name))
-  }
-
-  round_id
-}
+import ./scenes { current_round, new_club, new_round, round_of_games }
 
 test "a member suggests an option, everyone sees it, and they withdraw it"
     with scenarios, test_tabs {

@@ -1,20 +1,20 @@
 import calls { Edit }
 import test_tabs { css }
 import time
-import zone
 import server/scenarios { TestClient, becomes_true, kill, start, stored_rows, wait }
 import ./account { signed_in }
 import ./ballots
-import ./deadlines { postponing, round_until, stopping }
-import ./draws { drawing, latest_outcome }
-import ./groups { Club, new_club }
+import ./draws
+import ./groups
 import ./history
-import ./main { play, skip_to, time_until }
-import ./memberships { leaving }
+import ./main { play }
 import ./options
 import ./round { round_with }
-import ./rounds { calling_off, current_round }
-import ./schedule { friday, utc, wall_time }
+import ./rounds
+import ./scenes {
+  calling_off, current_round, drawing, friday, in_the_hat, is_round_open, latest_outcome, leaving,
+  new_club, postponing, round_until, skip_to, stopping, time_until, utc, vote, wall_time,
+}
 
 const cys_azul = Resting {
   name: "Azul",
@@ -96,23 +96,6 @@ test "the next deadline is the first usual one that's at least 24 hours away" {
 }
 
 // ## Through the server
-
-pub fn vote(club: Club, voter: TestClient, option: Str) {
-  voter.send(Server.ballots.cast(club.id, current_round(club).id, option))
-}
-
-// The open round's options and deadline, as in "Catan Risk, 2027-03-12 23:00".
-pub fn in_the_hat(club: Club) -> Text {
-  round = current_round(club)
-  expect round.ballot_count == 0
-  deadline = zone.format("%F %H:%M", round.deadline else panic("it has no deadline"))
-  "{round.options.map(option => option.name).join(" ")}, {deadline}"
-}
-
-// A session lasts 30 days, so this asks as someone who has just signed in.
-pub fn is_round_open(club: Club) -> Bool {
-  signed_in("Bo").send(Server.rounds.current(club.id)) is not none
-}
 
 test "winners take turns to rest, and three empty weeks end the repeat" with scenarios {
   play(() => {

@@ -1,25 +1,12 @@
 import calls { ExportCall }
 import test_tabs { css }
 import server/scenarios { becomes_true, kill, start, wait }
-import ./ballots { split_vote }
-import ./draws { drawing }
-import ./groups { Club, new_club }
-import ./main { next_day, play }
-import ./memberships { club_with_two_hosts }
-import ./options { round_of_games }
-
-pub fn current_round(club: Club) -> Tally {
-  club.ann.send(Server.rounds.current(club.id)) else panic("no round is open")
-}
-
-// Returns the round's id.
-pub fn new_round(club: Club) -> Text {
-  club.ann.send(Server.rounds.open(club.id, "What shall we play?"))
-  current_round(club).id
-}
-
-pub fn calling_off(group_id: Str, round_id: Str, ballots: Int) -> ExportCall<()> {
-  Server.rounds.call_off(group_id, Seen.of(HatCount { round_id, ballots }))
+import ./ballots
+import ./main { play }
+import ./options
+import ./scenes {
+  Club, calling_off, club_with_two_hosts, current_round, drawing, new_club, new_round, next_day,
+  round_of_games, split_vote,
 }
 
 test "a host opens, rewords and calls off a round, while a member watches"

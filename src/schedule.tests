@@ -1,27 +1,4 @@
-// `shown` is written as "2027-03-05 18:00".
-pub fn wall_time(shown: Str, zone_name: Str = "UTC") -> WallTime {
-  date = time.Date.parse(shown[..10]) else panic("that isn't a date")
-  of_day = time.TimeOfDay.parse(shown[11..]) else panic("that isn't a time")
-  WallTime { date, time: of_day, zone: zone_name }
-}
-
-pub fn utc(shown: Str) -> Moment {
-  time.parse("{shown[..10]}T{shown[11..]}:00Z") else panic("that isn't a date and a time")
-}
-
-// This is 23:00 in UTC, on the first Friday of a scene.
-pub fn friday() -> WallTime { wall_time("2027-03-05 18:00", "America/New_York") }
-
-// `shown` is written as "Sunday 12:00".
-pub fn every_week(shown: Str, zone_name: Str = "America/New_York") -> Schedule {
-  days: [Str] = ["Monday", "Tuesday", "Wednesday", "Thursday", "Friday", "Saturday", "Sunday"]
-  (day, some(clock)) = shown.cut(' ') else panic("that isn't a day and a time")
-  Schedule {
-    weekday: 1 + (days.find(day) else panic("that isn't a day")),
-    time: time.TimeOfDay.parse(clock) else panic("that isn't a time"),
-    zone: zone_name,
-  }
-}
+import ./scenes { every_week, friday, utc, wall_time }
 
 test "a skipped time moves on by the length of the jump, and a repeated one means the first" {
   (shown, zone_name, expected) = each(

@@ -3,31 +3,23 @@ import tasks
 import test_tabs { BrowserTab, css, role }
 import zone
 import server/scenarios { becomes_true, kill, start, stored_rows, wait }
-import ./deadlines { postponing, rescheduling, round_until, stopping, tab_in }
-import ./draws { latest_outcome }
-import ./groups { Club, invitation_code, new_club }
-import ./invitations
-import ./main { play, set_clock, skip_to, time_until }
-import ./memberships { club_with_two_hosts }
-import ./repeats { in_the_hat, is_round_open, vote }
-import ./rounds { current_round }
-import ./schedule { Schedule, every_week, friday, utc, wall_time }
 import ./ballots
+import ./draws
+import ./groups
+import ./invitations
+import ./main { play }
+import ./rounds
+import ./scenes {
+  Club, change_to, club_with_two_hosts, current_round, every_week, foretells, friday, in_the_hat,
+  invitation_code, is_round_open, latest_outcome, new_club, open_the_form, postponing, rescheduling,
+  round_until, set_clock, skip_to, stopping, tab_in, time_until, utc, vote, wall_time,
+}
 
 // The round is due on Friday 5 March at 23:00 in UTC, and winners rest.
 fn club_on_fridays() -> Club {
   club = new_club()
   _ = round_until(club, friday(), repeats: true, winners_rest: true)
   club
-}
-
-// Ann changes the schedule of the round that's open.
-pub fn change_to(club: Club, schedule: Schedule) {
-  round = current_round(club)
-  was = round.schedule else panic("it doesn't repeat")
-  shown = club.ann.send(Server.deadlines.preview_schedule(club.id, round.id, schedule)).deadline
-  club.ann.send(rescheduling(club.id, round.id, schedule, was, shown))
-  expect current_round(club).schedule == schedule
 }
 
 // Cy votes in each round, and they have to be due at these times. The last is left open.
@@ -261,11 +253,6 @@ test "a change that's sent as the deadline passes either moves it, or is refused
 
 // ## Through the page
 
-pub fn open_the_form(tab: BrowserTab) {
-  tab.click("Manage this round")
-  tab.click("Change the schedule")
-}
-
 fn reads(tab: BrowserTab, schedule: Str) -> Bool {
   tab.texts(css(".repeat")) == ["Repeats every {schedule}, and winners rest for one round"]
 }
@@ -412,10 +399,6 @@ test "saving an untouched form leaves a round that its schedule hasn't yet taken
 }
 
 // ## Showing the deadline first
-
-pub fn foretells(tab: BrowserTab, deadline: Str) -> Bool {
-  tab.texts(css(".new-deadline p")) == ["This round's deadline {deadline}."]
-}
 
 test "the form shows where the deadline would go, in the host's own time, and saves none of it"
     with scenarios, test_tabs {

@@ -4,13 +4,11 @@ import test_tabs { BrowserTab, css }
 import zone
 import server/scenarios { wait }
 import ./ballots
-import ./deadlines { postponing, rescheduling, round_until }
-import ./groups { Club }
 import ./main { play }
-import ./memberships { club_with_two_hosts }
-import ./rounds { current_round }
-import ./schedule { every_week, friday, utc, wall_time }
-import ./schedule_changes { change_to, foretells, open_the_form }
+import ./scenes {
+  Club, change_to, club_with_two_hosts, current_round, every_week, foretells, friday, open_the_form,
+  postponing, rescheduling, round_until, utc, wall_time,
+}
 
 test "a host who hadn't touched the schedule form is told of another host's zone"
     with scenarios, test_tabs {

@@ -3,15 +3,16 @@ import tasks
 import test_tabs { BrowserTab, css }
 import server/scenarios { becomes_true, kill, start, wait }
 import ./account { joined, signed_in }
-import ./ballots { split_vote }
-import ./draws { drawing }
-import ./groups { Club, invitation_code, new_club }
-import ./history { figures }
+import ./ballots
+import ./history
 import ./invitations
-import ./main { next_day, play }
-import ./memberships { club_with_two_hosts, leaving, own_id }
-import ./options { round_of_games }
-import ./rounds { calling_off, current_round }
+import ./main { play }
+import ./memberships
+import ./rounds
+import ./scenes {
+  Club, calling_off, club_with_two_hosts, current_round, drawing, figures, invitation_code, leaving,
+  new_club, next_day, own_id, round_of_games, split_vote,
+}
 
 // Opens "Which game?", in which Ann and Bo vote for Catan and Cy for Azul, and returns its id.
 fn which_game(club: Club) -> Text {
