@@ -5,13 +5,13 @@ import ./account { joined }
 import ./main { play }
 import ./options
 import ./scenes {
-  crowded_vote, current_round, drawing, fill_club, new_club, round_of_games, split_vote,
+  crowded_vote, current_round, drawing, fill_club, new_club, round_of_games, split_vote, vote,
 }
 
 test "a member sees the odds change as the others vote" with scenarios, test_tabs {
   play(() => {
     club = new_club()
-    round_id = round_of_games(club)
+    _ = round_of_games(club)
     tab = club.bo.open_tab("/groups/{club.id}")
     expect tab.texts(css(".chance strong")) == ["0%", "0%", "0%"]
     expect tab.is_visible("Still to vote: Ann, you, and Cy.")
@@ -20,8 +20,8 @@ test "a member sees the odds change as the others vote" with scenarios, test_tab
     expect tab.texts(css(".chance strong")) == ["0%", "100%", "0%"]
     expect tab.is_visible("1 ballot in the hat") and tab.is_visible("Still to vote: Ann and Cy.")
 
-    club.ann.send(Server.ballots.cast(club.id, round_id, "Catan"))
-    club.cy.send(Server.ballots.cast(club.id, round_id, "Catan"))
+    vote(club, club.ann, "Catan")
+    vote(club, club.cy, "Catan")
     expect becomes_true(2s, () => tab.is_visible("Everyone has voted."))
     expect tab.texts(css(".chance")) == ["67% 2 in 3", "33% 1 in 3", "0% no ballots"]
     expect tab.texts(css(".voter")) == ["Ann", "Cy", "Bo"]

@@ -2,14 +2,13 @@
 // arriving while it's being confirmed. Add a row for each new one.
 import test_tabs { BrowserTab, css }
 import server/scenarios { wait }
-import ./ballots
 import ./groups
 import ./main { play }
 import ./options
 import ./rounds
 import ./scenes {
   Club, club_with_two_hosts, current_round, every_week, friday, leaving, new_member, postponing,
-  rescheduling, round_of_games, round_until, wall_time,
+  rescheduling, round_of_games, vote, wall_time,
 }
 
 table Ending  | screen: Str | confirm: Str {
@@ -47,7 +46,7 @@ type News = bo_votes | bo_suggests | bo_leaves | di_joins | bo_postpones | bo_re
 
 fn News.happen(self, club: Club, round_id: Str) {
   match self {
-    :bo_votes => club.bo.send(Server.ballots.cast(club.id, round_id, "Azul"))
+    :bo_votes => vote(club, club.bo, "Azul")
     :bo_suggests => club.bo.send(Server.options.suggest(club.id, round_id, "Go"))
     :bo_leaves => club.bo.send(leaving(club.id))
     :di_joins => _ = new_member(club.bo, club.id, "Di")
@@ -76,12 +75,12 @@ test "what can't be undone is stopped once just if more is at stake than was con
     club = club_with_two_hosts()
     club.cy.send(leaving(club.id))
     round_id = if ending is :stop_repeat {
-      round_until(club, friday(), repeats: true)
+      round_of_games(club, until: friday(), repeats: true)
     } else {
       round_of_games(club)
     }
 
-    club.ann.send(Server.ballots.cast(club.id, round_id, "Catan"))
+    vote(club, club.ann, "Catan")
     tab = club.ann.open_tab("/groups/{club.id}{ending.screen}")
     ending.ask(tab)
     if is_request_late {

@@ -13,8 +13,8 @@ import ./people
 import ./rounds
 import ./scenes {
   calling_off, current_round, drawing, every_week, figures, fill_club, friday, latest_outcome,
-  leaving, new_club, new_member, own_id, postponing, rescheduling, round_of_games, round_until,
-  set_clock, skip_to, split_vote, stopping, tab_in, time_until, utc, wall_time,
+  leaving, new_club, new_member, nobody_voted_on, own_id, postponing, rescheduling, round_of_games,
+  set_clock, skip_to, split_vote, stopping, tab_in, time_until, utc, vote, wall_time,
 }
 
 test "a deadline that's past, too far off, in an unknown zone or missing from a repeat opens no round"
@@ -39,7 +39,7 @@ test "a deadline that's past, too far off, in an unknown zone or missing from a 
 test "only a host postpones a deadline, and only to a later time within 31 days" with scenarios {
   play(() => {
     club = new_club()
-    round_id = round_until(club, friday())
+    round_id = round_of_games(club, until: friday())
     april = postponing(club.id, round_id, wall_time("2027-04-01 08:00"))
     expect club.bo.send(april) fails e and e.message == "Only a host can postpone a deadline."
     for (shown, refusal) in [
@@ -53,7 +53,7 @@ test "only a host postpones a deadline, and only to a later time within 31 days"
 
     expect current_round(club).deadline == utc("2027-03-05 23:00")
     club.ann.send(april)
-    club.cy.send(Server.ballots.cast(club.id, round_id, "Azul"))
+    vote(club, club.cy, "Azul")
     skip_to("2027-03-06 12:00")
     expect current_round(club).id == round_id
     expect current_round(club).deadline == utc("2027-04-01 08:00")
@@ -74,13 +74,13 @@ test "a host draws early only once everyone has voted, and the deadline then dra
     with scenarios {
   play(() => {
     club = new_club()
-    round_id = round_until(club, friday())
-    club.ann.send(Server.ballots.cast(club.id, round_id, "Catan"))
-    club.bo.send(Server.ballots.cast(club.id, round_id, "Catan"))
+    round_id = round_of_games(club, until: friday())
+    vote(club, club.ann, "Catan")
+    vote(club, club.bo, "Catan")
     expect club.ann.send(drawing(club, round_id, 2)) fails e
       and e.message.starts_with("Not everyone has voted")
 
-    club.cy.send(Server.ballots.cast(club.id, round_id, "Azul"))
+    vote(club, club.cy, "Azul")
     club.ann.send(drawing(club, round_id, 3))
     outcome = latest_outcome(club)
     expect outcome.drawn_by == "Ann"
@@ -94,10 +94,8 @@ test "a disabled member or a newcomer who hasn't voted holds up an early draw" w
   is_disabled = each(true, false)
   play(() => {
     club = new_club()
-    round_id = round_until(club, friday())
-    for voter in [copy club.ann, copy club.bo, copy club.cy] {
-      voter.send(Server.ballots.cast(club.id, round_id, "Catan"))
-    }
+    round_id = round_of_games(club, until: friday())
+    for voter in [copy club.ann, copy club.bo, copy club.cy] { vote(club, voter, "Catan") }
 
     di_id = own_id(new_member(club.ann, club.id, "Di"), club.id)
     if is_disabled {
@@ -115,9 +113,9 @@ test "the app draws at the deadline, with no page open and the only host disable
     with scenarios, test_tabs {
   play(() => {
     club = new_club()
-    round_id = round_until(club, friday())
+    round_id = round_of_games(club, until: friday())
     skip_to("2027-03-05 22:59")
-    club.cy.send(Server.ballots.cast(club.id, round_id, "Azul"))
+    vote(club, club.cy, "Azul")
     signed_in("admin").send(Server.people.set_disabled(own_id(club.ann, club.id), true))
     wait(2m)
 
@@ -139,10 +137,8 @@ test "the app draws at the deadline, with no page open and the only host disable
 test "a round that's waiting for its draw refuses every change" with scenarios {
   play(() => {
     club = new_club()
-    (id, round_id) = (copy club.id, round_until(club, friday()))
-    for voter in [copy club.ann, copy club.bo, copy club.cy] {
-      voter.send(Server.ballots.cast(id, round_id, "Azul"))
-    }
+    (id, round_id) = (copy club.id, round_of_games(club, until: friday()))
+    for voter in [copy club.ann, copy club.bo, copy club.cy] { vote(club, voter, "Azul") }
 
     (sender, call) = copy [
       (club.ann, drawing(club, round_id, 3)),
@@ -171,8 +167,8 @@ test "a round that's waiting for its draw can't be reworded, but someone with no
     with scenarios {
   play(() => {
     club = new_club()
-    round_id = round_until(club, friday())
-    club.cy.send(Server.ballots.cast(club.id, round_id, "Azul"))
+    round_id = round_of_games(club, until: friday())
+    vote(club, club.cy, "Azul")
     set_clock("2027-03-05 23:00")
     club.bo.send(leaving(club.id))
     rewording = Server.rounds.reword(club.id, round_id, Edit.of("What shall we play?", "Pub?"))
@@ -186,8 +182,8 @@ test "of those who act as the deadline passes, each is in the result just if the
   lead = each(0ms, 1ms, 2ms, 5ms, 50ms)
   play(() => {
     club = new_club()
-    round_id = round_until(club, friday())
-    club.cy.send(Server.ballots.cast(club.id, round_id, "Azul"))
+    round_id = round_of_games(club, until: friday())
+    vote(club, club.cy, "Azul")
     skip_to("2027-03-05 22:59")
     wait(time_until("2027-03-05 23:00") - lead)
     replies = simulate(only: [], () => tasks.map_index(3, i => match i {
@@ -207,8 +203,8 @@ test "of those who act as the deadline passes, each is in the result just if the
 test "a deadline that passes while the disk is full is drawn once there's room" with scenarios {
   play(() => {
     club = new_club()
-    round_id = round_until(club, friday())
-    club.cy.send(Server.ballots.cast(club.id, round_id, "Azul"))
+    _ = round_of_games(club, until: friday())
+    vote(club, club.cy, "Azul")
     set_disk_fault(:full)
     skip_to("2027-03-05 23:00")
     expect club.bo.send(Server.draws.latest(club.id)) is none
@@ -226,8 +222,8 @@ test "over 210 deadlines, each of seven ballots is drawn about a seventh of the 
     var times_drawn = Map<Text, Int>()
     for played in 0..210 {
       shown = "2027-03-{(2 + played / 10).zero_pad(2)} 1{played % 10}:00"
-      round_id = round_until(club, wall_time(shown))
-      for voter in everyone { voter.send(Server.ballots.cast(club.id, round_id, "Catan")) }
+      round_id = round_of_games(club, until: wall_time(shown))
+      for voter in everyone { vote(club, voter, "Catan") }
       skip_to(shown)
       drawn_voter = club.ann.send(Server.draws.one(club.id, round_id)).drawn_voter
       times_drawn.get_or_insert(drawn_voter.name, 0) += 1
@@ -240,18 +236,16 @@ test "over 210 deadlines, each of seven ballots is drawn about a seventh of the 
 
 // ## An empty hat
 
-const nobody_voted = "Nobody voted by the deadline on Mar 5, 2027, so nothing was drawn."
-
 test "an empty hat leaves no result or history, and the screen says that nobody voted"
     with scenarios, test_tabs {
   play(() => {
     club = new_club()
-    round_id = round_until(club, friday())
+    round_id = round_of_games(club, until: friday())
     watcher = club.cy.open_tab("/groups/{club.id}")
     skip_to("2027-03-05 23:00")
     tab = club.bo.open_tab("/groups/{club.id}")
-    expect tab.texts(css(".alert")) == [nobody_voted]
-    expect watcher.texts(css(".alert")) == [nobody_voted]
+    expect tab.texts(css(".alert")) == [nobody_voted_on("Mar 5")]
+    expect watcher.texts(css(".alert")) == [nobody_voted_on("Mar 5")]
     expect club.bo.send(Server.ballots.cast(club.id, round_id, "Azul")) fails e
       and e.message == "That round has ended, and nothing was drawn."
     tab.click("History")
@@ -272,10 +266,10 @@ test "an outsider who asks about a deadline is answered as for a group that does
     with scenarios {
   play(() => {
     club = new_club()
-    _ = round_until(club, friday())
+    _ = round_of_games(club, until: friday())
     skip_to("2027-03-05 23:00")
     later = wall_time("2027-03-20 18:00")
-    round_id = round_until(club, wall_time("2027-03-12 18:00"), repeats: true)
+    round_id = round_of_games(club, until: wall_time("2027-03-12 18:00"), repeats: true)
     for outsider in [joined("Mal"), signed_in("admin")] {
       answers = [copy club.id, "no-such-group"].map(
         id => [
@@ -320,7 +314,7 @@ test "a member sees the deadline in their own time, and how long is left"
     with scenarios, test_tabs {
   play(() => {
     club = new_club()
-    _ = round_until(club, friday())
+    _ = round_of_games(club, until: friday())
     bo = tab_in("Europe/Berlin", "Bo", club)
     expect bo.texts(css(".timing"))
       == ["Voting ends in 4 days, on Saturday, March 6, 2027 at 12:00 AM (Europe/Berlin)"]
@@ -335,7 +329,7 @@ test "a member reads the schedule in its own zone, in their kind of English or e
     each(("en-US", "6:00 PM"), ("en-GB", "18:00"), ("de-DE", "6:00 PM"), ("ja-JP", "6:00 PM"))
   play(() => {
     club = new_club()
-    _ = round_until(club, friday(), repeats: true)
+    _ = round_of_games(club, until: friday(), repeats: true)
     bo = tab_in("Europe/Berlin", "Bo", club, language: language)
     expect bo.has_text(css(".deadline"), "Saturday")
     expect bo.texts(css(".repeat")) == ["Repeats every Friday at {shown} (America/New_York)"]
@@ -384,7 +378,7 @@ test "a host postpones a deadline, starting from it as their own clock shows it"
     with scenarios, test_tabs {
   play(() => {
     club = new_club()
-    _ = round_until(club, friday())
+    _ = round_of_games(club, until: friday())
     ann = tab_in("Europe/Berlin", "Ann", club)
     ann.click("Manage this round")
     ann.click("Postpone the deadline")
@@ -402,9 +396,9 @@ test "a host postpones a deadline, starting from it as their own clock shows it"
 test "a host is told why they can't draw early, until they can" with scenarios, test_tabs {
   play(() => {
     club = new_club()
-    round_id = round_until(club, friday(), repeats: true)
-    club.ann.send(Server.ballots.cast(club.id, round_id, "Catan"))
-    club.bo.send(Server.ballots.cast(club.id, round_id, "Catan"))
+    _ = round_of_games(club, until: friday(), repeats: true)
+    vote(club, club.ann, "Catan")
+    vote(club, club.bo, "Catan")
     (ann, cy) = (club.ann.open_tab("/groups/{club.id}"), club.cy.open_tab("/groups/{club.id}"))
     expect cy.is_visible("One will be drawn at random at the deadline.")
     expect ann.is_disabled("Draw a ballot")
@@ -430,7 +424,7 @@ test "calling off warns that it ends the repeat, just if there's one" with scena
   repeats = each(true, false)
   play(() => {
     club = new_club()
-    _ = round_until(club, friday(), repeats: repeats)
+    _ = round_of_games(club, until: friday(), repeats: repeats)
     ann = club.ann.open_tab("/groups/{club.id}")
     ann.click("Manage this round")
     expect ann.is_visible("Stop the repeat") == repeats

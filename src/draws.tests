@@ -8,7 +8,7 @@ import ./options
 import ./rounds
 import ./scenes {
   calling_off, club_with_two_hosts, crowded_vote, current_round, drawing, fill_club, latest_outcome,
-  new_club, next_day, round_of_games, split_vote,
+  new_club, next_day, round_of_games, split_vote, vote,
 }
 
 test "over 300 rounds, each of three ballots is drawn about a third of the time" with scenarios {
@@ -86,7 +86,7 @@ test "only a host draws, and not from an empty hat" with scenarios {
     round_id = round_of_games(club)
     expect club.ann.send(drawing(club, round_id, each(0, 1))) fails e
       and e.message == "The hat is empty. Someone has to vote first."
-    club.bo.send(Server.ballots.cast(club.id, round_id, "Azul"))
+    vote(club, club.bo, "Azul")
     expect club.bo.send(drawing(club, round_id, 1)) fails e and e.message == "Only a host can draw."
   })
 }
@@ -175,14 +175,14 @@ test "a ballot that arrives while the host is confirming is pointed out, and the
     with scenarios, test_tabs {
   play(() => {
     club = new_club()
-    round_id = round_of_games(club)
+    _ = round_of_games(club)
     tab = club.ann.open_tab("/groups/{club.id}")
     expect tab.is_disabled("Draw a ballot")
     tab.click("Vote for Catan")
     tab.click("Draw a ballot")
     expect tab.has_text(css("dialog"), "Still to vote: Bo and Cy.")
 
-    club.bo.send(Server.ballots.cast(club.id, round_id, "Azul"))
+    vote(club, club.bo, "Azul")
     wait(2s)
     tab.click("Draw")
     expect tab.is_visible("Draw from 2 ballots?") and tab.has_text(css("dialog"), "changed")
@@ -245,7 +245,7 @@ test "a result counts the ballots that were cast, and names both the voter and t
   play(() => {
     club = new_club()
     round_id = round_of_games(club)
-    club.bo.send(Server.ballots.cast(club.id, round_id, "Azul"))
+    vote(club, club.bo, "Azul")
     club.ann.send(drawing(club, round_id, 1))
     tab = club.cy.open_tab("/groups/{club.id}")
     expect tab.texts(css(".chance")) == ["0% no ballots", "100% 1 in 1", "0% no ballots"]

@@ -1,9 +1,8 @@
 import test_tabs { css, open_tab }
 import server/scenarios { TestClient, anonymous, becomes_true }
 import ./account { join_by_form, joined }
-import ./ballots
 import ./main { play }
-import ./scenes { drawing, leaving, new_club, round_of_games }
+import ./scenes { drawing, leaving, new_club, round_of_games, vote }
 
 test "a newcomer starts a group, and is its host" with scenarios, test_tabs {
   play(() => {
@@ -46,10 +45,10 @@ test "a group's card follows its round from opening to the result" with scenario
     tab = club.bo.open_tab("/")
     expect tab.is_visible("No rounds yet.") and tab.is_visible("3 members")
     round_id = round_of_games(club)
-    club.ann.send(Server.ballots.cast(club.id, round_id, "Azul"))
+    vote(club, club.ann, "Azul")
     tab.reload()
     expect tab.is_visible("Needs your ballot") and tab.is_visible("What shall we play?")
-    club.bo.send(Server.ballots.cast(club.id, round_id, "Azul"))
+    vote(club, club.bo, "Azul")
     expect becomes_true(2s, () => tab.is_visible("You've voted"))
     club.ann.send(drawing(club, round_id, 2))
     expect becomes_true(2s, () => tab.has_text(css(".group-card"), "The hat chose Azul"))

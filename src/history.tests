@@ -2,7 +2,6 @@ import calls { Edit }
 import test_tabs { BrowserTab, css }
 import server/scenarios { TestClient, wait }
 import ./account
-import ./ballots
 import ./draws
 import ./groups
 import ./invitations
@@ -10,15 +9,15 @@ import ./main { play }
 import ./memberships
 import ./scenes {
   Club, calling_off, drawing, figures, fill_club, invitation_code, latest_outcome, leaving,
-  new_club, next_day, own_id, round_of_games, split_vote,
+  new_club, next_day, own_id, regrouped, round_of_games, split_vote, vote,
 }
 
 // Plays a round that Ann and Cy are sure to win, without Bo, and then one in which they have two
 // ballots to his one. Returns whether Bo won that.
 fn play_two_rounds(club: Club) -> Bool {
   first = round_of_games(club)
-  club.ann.send(Server.ballots.cast(club.id, first, "Risk"))
-  club.cy.send(Server.ballots.cast(club.id, first, "Risk"))
+  vote(club, club.ann, "Risk")
+  vote(club, club.cy, "Risk")
   club.ann.send(drawing(club, first, 2))
   wait(24h)
   club.ann.send(drawing(club, split_vote(club), 3))
@@ -62,11 +61,11 @@ test "three years of weekly rounds are all in the history, in order, across a re
       if week == 78 { next_day() }
       round_id = round_of_games(club)
       if week % 3 == 0 {
-        club.bo.send(Server.ballots.cast(club.id, round_id, "Azul"))
+        vote(club, club.bo, "Azul")
         club.ann.send(drawing(club, round_id, 1))
       } else {
-        club.ann.send(Server.ballots.cast(club.id, round_id, "Catan"))
-        club.cy.send(Server.ballots.cast(club.id, round_id, "Catan"))
+        vote(club, club.ann, "Catan")
+        vote(club, club.cy, "Catan")
         club.ann.send(drawing(club, round_id, 2))
       }
 
@@ -177,10 +176,7 @@ fn club_with_a_streak() -> Club {
 
     streak = 0
     next_day()
-    club.id = club.ann.send(Server.groups.start("Another try"))
-    joining = Server.invitations.accept(club.id, invitation_code(club.ann, club.id))
-    club.bo.send(joining)
-    club.cy.send(joining)
+    club = regrouped(club)
   }
 
   club
@@ -207,7 +203,7 @@ fn winner_among(club: Club, everyone: [TestClient], voters: [Int]) -> Text {
   round_id = round_of_games(club)
   for voter in voters {
     choice = ["Azul", "Risk", "Catan"][min(voter, 2)]
-    everyone[voter].send(Server.ballots.cast(club.id, round_id, choice))
+    vote(club, everyone[voter], choice)
   }
 
   club.ann.send(drawing(club, round_id, voters.size))
@@ -224,9 +220,7 @@ test "1 in 4, 1 in 3 and 1 in 6 are 0.8 of a win, in either order" with scenario
     loop {
       tries += 1
       if tries % 20 == 19 { next_day() }
-      club.id = club.ann.send(Server.groups.start("Another try"))
-      joining = Server.invitations.accept(club.id, invitation_code(club.ann, club.id))
-      for member in everyone[1..] { member.send(joining) }
+      club = regrouped(club, others: everyone[3..])
       if winner_among(club, everyone, [0, 2, 3, 4]) == "Azul"
           and winner_among(club, everyone, [0, 1, 2]) == "Catan"
           and winner_among(club, everyone, [0, 1, 2, 3, 4, 5]) == "Catan"
@@ -257,8 +251,8 @@ test "a minority whose ballot a host throws out before each draw is still in the
       } else {
         club.ann.send(calling_off(club.id, round_id, 3))
         round_id = round_of_games(club)
-        club.ann.send(Server.ballots.cast(club.id, round_id, "Catan"))
-        club.cy.send(Server.ballots.cast(club.id, round_id, "Catan"))
+        vote(club, club.ann, "Catan")
+        vote(club, club.cy, "Catan")
       }
 
       club.ann.send(drawing(club, round_id, 2))

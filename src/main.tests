@@ -1,7 +1,6 @@
 // Scenes run the real main on a simulated network, disk and clock. scenes.tests has their helpers.
 import server/scenarios
 import ./account { joined }  // so that stet eval has it
-import ./scenes              // and these
 
 // Starts the server and runs a scene. Put any settings that the server needs here, as in "LIMIT=5".
 pub fn play(scene: fn()) {

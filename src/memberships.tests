@@ -11,7 +11,7 @@ import ./people
 import ./rounds
 import ./scenes {
   Club, club_with_two_hosts, current_round, drawing, invitation_code, leaving, new_club, own_id,
-  round_of_games, split_vote,
+  round_of_games, split_vote, vote,
 }
 
 test "the only host has to hand over before leaving, and their ballot leaves too"
@@ -168,7 +168,7 @@ test "a disabled host is marked, isn't someone to hand over to, and keeps a ball
   play(() => {
     club = club_with_two_hosts()
     round_id = round_of_games(club)
-    club.bo.send(Server.ballots.cast(club.id, round_id, "Azul"))
+    vote(club, club.bo, "Azul")
     signed_in("admin").send(Server.people.set_disabled(own_id(club.bo, club.id), true))
     cy = club.cy.open_tab("/groups/{club.id}/members")
     expect cy.texts(css(".member")) == ["Ann Host", "Bo Host Disabled", "Cy (you)"]

@@ -13,7 +13,8 @@ import ./round { round_with }
 import ./rounds
 import ./scenes {
   calling_off, current_round, drawing, friday, in_the_hat, is_round_open, latest_outcome, leaving,
-  new_club, postponing, round_until, skip_to, stopping, time_until, utc, vote, wall_time,
+  new_club, nobody_voted_on, postponing, round_of_games, skip_to, stopping, time_until, utc, vote,
+  wall_time,
 }
 
 const cys_azul = Resting {
@@ -100,7 +101,7 @@ test "the next deadline is the first usual one that's at least 24 hours away" {
 test "winners take turns to rest, and three empty weeks end the repeat" with scenarios {
   play(() => {
     club = new_club()
-    _ = round_until(club, friday(), repeats: true, winners_rest: true)
+    _ = round_of_games(club, until: friday(), repeats: true, winners_rest: true)
     vote(club, club.cy, "Azul")
     skip_to("2027-03-05 23:00")
     expect latest_outcome(club).winner == "Azul"
@@ -123,7 +124,7 @@ test "a server that was down draws as it starts, and makes no rounds for the mis
     with scenarios {
   play(() => {
     club = new_club()
-    round_id = round_until(club, friday(), repeats: true)
+    round_id = round_of_games(club, until: friday(), repeats: true)
     vote(club, club.cy, "Azul")
     skip_to("2027-03-05 22:00")
     kill()
@@ -148,7 +149,7 @@ test "a crash or a failed disk at the deadline leaves one result, and one next r
   set_time_limit(3m)
   play(() => {
     club = new_club()
-    round_id = round_until(club, friday(), repeats: true)
+    round_id = round_of_games(club, until: friday(), repeats: true)
     vote(club, club.cy, "Azul")
     vote(club, club.bo, "Risk")
     skip_to("2027-03-05 22:59")
@@ -168,7 +169,7 @@ test "a rewording lasts, postponing moves one round, and calling off ends the re
     with scenarios {
   play(() => {
     club = new_club()
-    first = round_until(club, friday(), repeats: true, winners_rest: true)
+    first = round_of_games(club, until: friday(), repeats: true, winners_rest: true)
     saturday = wall_time("2027-03-06 12:00", "America/New_York")
     club.ann.send(postponing(club.id, first, saturday))
     rewording = Edit<round.Question>.of("What shall we play?", "Which game?")
@@ -197,7 +198,7 @@ test "a rewording lasts, postponing moves one round, and calling off ends the re
 test "a round that ended empty lends no options to one that a host opens" with scenarios {
   play(() => {
     club = new_club()
-    _ = round_until(club, friday(), repeats: true)
+    _ = round_of_games(club, until: friday(), repeats: true)
     vote(club, club.cy, "Azul")
     skip_to("2027-03-05 23:00")
     second = current_round(club).id
@@ -212,7 +213,7 @@ test "a round that ended empty lends no options to one that a host opens" with s
 test "a repeat ends when its group closes" with scenarios {
   play(() => {
     club = new_club()
-    _ = round_until(club, friday(), repeats: true)
+    _ = round_of_games(club, until: friday(), repeats: true)
     vote(club, club.ann, "Azul")
     for member in [copy club.bo, copy club.cy] { member.send(leaving(club.id)) }
     club.ann.send(leaving(club.id, closes_group: true))
@@ -226,7 +227,7 @@ test "a repeat's round opens for a host who has had their 100, and uses up nobod
   set_time_limit(2m)
   play(() => {
     club = new_club()
-    _ = round_until(club, friday(), repeats: true)
+    _ = round_of_games(club, until: friday(), repeats: true)
     vote(club, club.ann, "Azul")
     skip_to("2027-03-05 22:00")
     for _ in 0..100 { _ = club.ann.send(Server.groups.start("Spam")) }
@@ -240,7 +241,7 @@ test "a repeat's round opens for a host who has had their 100, and uses up nobod
 test "a host can't draw a repeating round early until they've stopped the repeat" with scenarios {
   play(() => {
     club = new_club()
-    round_id = round_until(club, friday(), repeats: true)
+    round_id = round_of_games(club, until: friday(), repeats: true)
     for voter in [copy club.ann, copy club.bo, copy club.cy] { vote(club, voter, "Azul") }
     expect club.ann.send(drawing(club, round_id, 3)) fails e
       and e.message.starts_with("A round that repeats is only drawn at its deadline.")
@@ -257,7 +258,11 @@ test "a repeat keeps its clock time as the clocks change, and stopping it leaves
     with scenarios {
   play(() => {
     club = new_club()
-    _ = round_until(club, wall_time("2027-03-07 02:30", "America/New_York"), repeats: true)
+    _ = round_of_games(
+      club,
+      until: wall_time("2027-03-07 02:30", "America/New_York"),
+      repeats: true,
+    )
     for deadline in ["2027-03-07 07:30", "2027-03-14 07:30"] {
       expect in_the_hat(club) == "Catan Azul Risk, {deadline}"
       vote(club, club.cy, "Azul")
@@ -281,7 +286,7 @@ test "someone who is watching sees the draw revealed, and then has the result ab
     with scenarios, test_tabs {
   play(() => {
     club = new_club()
-    _ = round_until(club, friday(), repeats: true, winners_rest: true)
+    _ = round_of_games(club, until: friday(), repeats: true, winners_rest: true)
     vote(club, club.cy, "Azul")
     skip_to("2027-03-05 22:59")
     (ann, bo) = (club.ann.open_tab("/groups/{club.id}"), club.bo.open_tab("/groups/{club.id}"))
@@ -314,13 +319,12 @@ test "after an empty week the screen says so, above the last result and the next
     with scenarios, test_tabs {
   play(() => {
     club = new_club()
-    _ = round_until(club, friday(), repeats: true)
+    _ = round_of_games(club, until: friday(), repeats: true)
     vote(club, club.cy, "Azul")
     skip_to("2027-03-05 23:00")
     cy = club.cy.open_tab("/groups/{club.id}")
     skip_to("2027-03-12 23:00")
-    expect cy.texts(css(".alert"))
-      == ["Nobody voted by the deadline on Mar 12, 2027, so nothing was drawn."]
+    expect cy.texts(css(".alert")) == [nobody_voted_on("Mar 12")]
     expect cy.texts(css(".latest-result > *"))[1..3] == ["Azul", "You got your choice!"]
     expect cy.has_text(css(".latest-result"), "Mar 5, 2027")
     expect cy.has_text(css(".deadline"), "March 19, 2027")
@@ -336,7 +340,7 @@ test "on a phone, the result is in view without scrolling, even for someone who 
   set_time_limit(3m)
   play(() => {
     club = new_club()
-    round_id = round_until(club, friday(), repeats: true)
+    round_id = round_of_games(club, until: friday(), repeats: true)
     longest = "Ticket to Ride: Rails and Sails, with the Great Lakes boards"
     club.cy.send(Server.options.suggest(club.id, round_id, longest))
     vote(club, club.bo, longest)
@@ -354,10 +358,6 @@ test "on a phone, the result is in view without scrolling, even for someone who 
 
 // ## A repeat that ends
 
-fn nobody_voted_on(day: Str) -> Text {
-  "Nobody voted by the deadline on {day}, 2027, so nothing was drawn."
-}
-
 const repeat_has_ended = "That was the third empty round in a row, so the weekly repeat has ended. A host can open a new round."
 
 test "the third empty round's notice says that the repeat has ended, unless a host had stopped it"
@@ -365,7 +365,7 @@ test "the third empty round's notice says that the repeat has ended, unless a ho
   is_stopped = each(false, true)
   play(() => {
     club = new_club()
-    _ = round_until(club, friday(), repeats: true)
+    _ = round_of_games(club, until: friday(), repeats: true)
     watcher = club.bo.open_tab("/groups/{club.id}")
     for (deadline, day) in [("2027-03-05 23:00", "Mar 5"), ("2027-03-12 23:00", "Mar 12")] {
       skip_to(deadline)
@@ -386,7 +386,7 @@ test "the third empty round's notice says that the repeat has ended, unless a ho
     cy = club.cy.open_tab("/groups/{club.id}")
     expect cy.texts(css(".alert")) == [notice]
 
-    _ = round_until(club, wall_time("2027-03-26 18:00"))
+    _ = round_of_games(club, until: wall_time("2027-03-26 18:00"))
     wait(2s)
     expect cy.texts(css(".alert")) == [plain]
   })

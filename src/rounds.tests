@@ -1,12 +1,11 @@
 import calls { ExportCall }
 import test_tabs { css }
 import server/scenarios { becomes_true, kill, start, wait }
-import ./ballots
 import ./main { play }
 import ./options
 import ./scenes {
   Club, calling_off, club_with_two_hosts, current_round, drawing, new_club, new_round, next_day,
-  round_of_games, split_vote,
+  round_of_games, split_vote, vote,
 }
 
 test "a host opens, rewords and calls off a round, while a member watches"
@@ -70,7 +69,7 @@ test "the next round can start with the last one's question and options, but nev
   play(() => {
     club = new_club()
     round_id = round_of_games(club)
-    club.bo.send(Server.ballots.cast(club.id, round_id, "Azul"))
+    vote(club, club.bo, "Azul")
     club.ann.send(drawing(club, round_id, 1))
 
     tab = club.ann.open_tab("/groups/{club.id}")
@@ -99,7 +98,7 @@ test "a host is stopped after 100 rounds in a day, and the group carries on with
     club.bo.send(Server.rounds.open(club.id, "One more?"))
     round_id = current_round(club).id
     club.ann.send(Server.options.suggest(club.id, round_id, "Go"))
-    club.ann.send(Server.ballots.cast(club.id, round_id, "Go"))
+    vote(club, club.ann, "Go")
     club.ann.send(drawing(club, round_id, 1))
 
     next_day()

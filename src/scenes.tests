@@ -95,6 +95,16 @@ pub fn fill_club(club: Club) -> List<TestClient> {
   everyone
 }
 
+// Ann starts another group, which Bo, Cy and any `others` join.
+pub fn regrouped(club: Club, others: [TestClient] = []) -> Club {
+  id = club.ann.send(Server.groups.start("Another try"))
+  joining = Server.invitations.accept(id, invitation_code(club.ann, id))
+  club.bo.send(joining)
+  club.cy.send(joining)
+  for member in others { member.send(joining) }
+  Club { ..club, id }
+}
+
 pub fn new_member(host: TestClient, group_id: Str, name: Str) -> TestClient {
   newcomer = joined(name)
   newcomer.send(Server.invitations.accept(group_id, invitation_code(host, group_id)))
@@ -112,33 +122,27 @@ pub fn own_id(member: TestClient, group_id: Str) -> Text {
 
 // ## Playing a round
 
-// Returns the round's id.
-pub fn new_round(club: Club) -> Text {
-  club.ann.send(Server.rounds.open(club.id, "What shall we play?"))
-  current_round(club).id
-}
-
-// Opens a round in which Ann has suggested Catan, Azul and Risk, and returns its id.
-pub fn round_of_games(club: Club) -> Text {
-  round_id = new_round(club)
-  for name in ["Catan", "Azul", "Risk"] {
-    club.ann.send(Server.options.suggest(club.id, round_id, name))
-  }
-
-  round_id
-}
-
-// Opens a round in which Ann has suggested Catan, Azul and Risk, and returns its id.
-pub fn round_until(
+// Ann opens a round with no options. Returns its id.
+pub fn new_round(
   club: Club,
-  deadline: WallTime,
+  until: WallTime? = none,
   repeats: Bool = false,
   winners_rest: Bool = false,
 ) -> Text {
   club.ann.send(
-    Server.rounds.open(club.id, "What shall we play?", :no_options, deadline, repeats, winners_rest)
+    Server.rounds.open(club.id, "What shall we play?", :no_options, until, repeats, winners_rest)
   )
-  round_id = current_round(club).id
+  current_round(club).id
+}
+
+// The same, but she then suggests Catan, Azul and Risk.
+pub fn round_of_games(
+  club: Club,
+  until: WallTime? = none,
+  repeats: Bool = false,
+  winners_rest: Bool = false,
+) -> Text {
+  round_id = new_round(club, until, repeats, winners_rest)
   for name in ["Catan", "Azul", "Risk"] {
     club.ann.send(Server.options.suggest(club.id, round_id, name))
   }
@@ -146,16 +150,18 @@ pub fn round_until(
   round_id
 }
 
+// Casts a ballot in the open round. To test a refusal or a race, call `Server.ballots.cast`.
 pub fn vote(club: Club, voter: TestClient, option: Str) {
-  voter.send(Server.ballots.cast(club.id, current_round(club).id, option))
+  round = voter.send(Server.rounds.current(club.id)) else panic("no round is open")
+  voter.send(Server.ballots.cast(club.id, round.id, option))
 }
 
 // Opens a round in which Ann and Cy have voted for Catan and Bo for Azul, and returns its id.
 pub fn split_vote(club: Club) -> Text {
   round_id = round_of_games(club)
-  club.ann.send(Server.ballots.cast(club.id, round_id, "Catan"))
-  club.bo.send(Server.ballots.cast(club.id, round_id, "Azul"))
-  club.cy.send(Server.ballots.cast(club.id, round_id, "Catan"))
+  vote(club, club.ann, "Catan")
+  vote(club, club.bo, "Azul")
+  vote(club, club.cy, "Catan")
   round_id
 }
 
@@ -163,9 +169,7 @@ pub fn split_vote(club: Club) -> Text {
 pub fn crowded_vote(club: Club, everyone: [TestClient]) -> Text {
   round_id = round_of_games(club)
   for place, voter in everyone {
-    voter.send(
-      Server.ballots.cast(club.id, round_id, if place is 1 | 6 { "Azul" } else { "Catan" })
-    )
+    vote(club, voter, if place is 1 | 6 { "Azul" } else { "Catan" })
   }
 
   round_id
@@ -268,6 +272,11 @@ pub fn open_the_form(tab: BrowserTab) {
 
 pub fn foretells(tab: BrowserTab, deadline: Str) -> Bool {
   tab.texts(css(".new-deadline p")) == ["This round's deadline {deadline}."]
+}
+
+// `day` is written as "Mar 5".
+pub fn nobody_voted_on(day: Str) -> Text {
+  "Nobody voted by the deadline on {day}, 2027, so nothing was drawn."
 }
 
 // The table's rows in alphabetical order, without their gauges.

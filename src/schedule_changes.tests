@@ -6,19 +6,18 @@ import server/scenarios { becomes_true, kill, start, stored_rows, wait }
 import ./ballots
 import ./draws
 import ./groups
-import ./invitations
 import ./main { play }
 import ./rounds
 import ./scenes {
   Club, change_to, club_with_two_hosts, current_round, every_week, foretells, friday, in_the_hat,
-  invitation_code, is_round_open, latest_outcome, new_club, open_the_form, postponing, rescheduling,
-  round_until, set_clock, skip_to, stopping, tab_in, time_until, utc, vote, wall_time,
+  is_round_open, latest_outcome, new_club, open_the_form, postponing, regrouped, rescheduling,
+  round_of_games, set_clock, skip_to, stopping, tab_in, time_until, utc, vote, wall_time,
 }
 
 // The round is due on Friday 5 March at 23:00 in UTC, and winners rest.
 fn club_on_fridays() -> Club {
   club = new_club()
-  _ = round_until(club, friday(), repeats: true, winners_rest: true)
+  _ = round_of_games(club, until: friday(), repeats: true, winners_rest: true)
   club
 }
 
@@ -136,11 +135,8 @@ test "every ballot stays for the draw, and just the option that wins rests, whic
 
     // With this many groups, the chance that some ballot is never drawn is under one in a million.
     for _ in 0..40 {
-      club = Club { ..founders, id: founders.ann.send(Server.groups.start("Games")) }
-      joining = Server.invitations.accept(club.id, invitation_code(club.ann, club.id))
-      club.bo.send(joining)
-      club.cy.send(joining)
-      _ = round_until(club, friday(), repeats: true, winners_rest: true)
+      club = regrouped(founders)
+      _ = round_of_games(club, until: friday(), repeats: true, winners_rest: true)
       vote(club, club.ann, "Catan")
       vote(club, club.bo, "Azul")
       vote(club, club.cy, "Risk")
@@ -208,7 +204,7 @@ test "of two hosts who change it together just one succeeds, and a vote beside t
   set_time_limit(3m)
   play(() => {
     club = club_with_two_hosts()
-    round_id = round_until(club, friday(), repeats: true)
+    round_id = round_of_games(club, until: friday(), repeats: true)
     (saturday, sunday) = (every_week("Saturday 12:00"), every_week("Sunday 12:00"))
     replies = simulate(only: [], () => tasks.map_index(3, i => match i {
       0 => club.ann.post_call(
@@ -344,7 +340,7 @@ test "a host whose form is out of date is stopped once, and doesn't undo another
   is_request_late = each(true, false)
   play(() => {
     club = club_with_two_hosts()
-    round_id = round_until(club, friday(), repeats: true, winners_rest: true)
+    round_id = round_of_games(club, until: friday(), repeats: true, winners_rest: true)
     ann = club.ann.open_tab("/groups/{club.id}")
     open_the_form(ann)
     ann.type("Time", "20:00")
@@ -525,7 +521,7 @@ test "whatever happens before Save, the round only gets a deadline that the form
   set_time_limit(3m)
   play(() => {
     club = club_with_two_hosts()
-    round_id = round_until(club, friday(), repeats: true)
+    round_id = round_of_games(club, until: friday(), repeats: true)
     opened_at = utc("2027-03-01 10:00") + 1h * (Int(hours_in) % 100)
     skip_to(zone.format("%F %H:%M", opened_at))
     ann = club.ann.open_tab("/groups/{club.id}")

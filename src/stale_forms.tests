@@ -3,18 +3,17 @@
 import test_tabs { BrowserTab, css }
 import zone
 import server/scenarios { wait }
-import ./ballots
 import ./main { play }
 import ./scenes {
   Club, change_to, club_with_two_hosts, current_round, every_week, foretells, friday, open_the_form,
-  postponing, rescheduling, round_until, utc, wall_time,
+  postponing, rescheduling, round_of_games, utc, vote, wall_time,
 }
 
 test "a host who hadn't touched the schedule form is told of another host's zone"
     with scenarios, test_tabs {
   play(() => {
     club = club_with_two_hosts()
-    round_id = round_until(club, friday(), repeats: true)
+    round_id = round_of_games(club, until: friday(), repeats: true)
     ann = club.ann.open_tab("/groups/{club.id}")
     open_the_form(ann)
     bos = every_week("Saturday 18:00", "Europe/Berlin")
@@ -41,7 +40,7 @@ test "a host who is postponing is told that another has, and keeps their own tim
     with scenarios, test_tabs {
   play(() => {
     club = club_with_two_hosts()
-    round_id = round_until(club, friday(), repeats: true)
+    round_id = round_of_games(club, until: friday(), repeats: true)
     ann = club.ann.open_tab("/groups/{club.id}")
     ann.click("Manage this round")
     ann.click("Postpone the deadline")
@@ -73,7 +72,7 @@ type News = bo_votes | bo_postpones | bo_picks_a_later_day | bo_picks_a_sooner_d
 fn News.happen(self, club: Club, round_id: Str) {
   by_bo = Club { ..club, ann: club.bo }
   match self {
-    :bo_votes => club.bo.send(Server.ballots.cast(club.id, round_id, "Azul"))
+    :bo_votes => vote(club, club.bo, "Azul")
     :bo_postpones => club.bo.send(postponing(club.id, round_id, wall_time("2027-03-06 09:00")))
     :bo_picks_a_later_day => change_to(by_bo, every_week("Saturday 09:00", "Europe/Berlin"))
     :bo_picks_a_sooner_day => change_to(by_bo, every_week("Wednesday 18:00"))
@@ -115,7 +114,7 @@ test "a form is stopped once just if another host has changed its subject, and t
   (form, news, timing) = (each(Form.all), each(News.all), each(Timing.all))
   play(() => {
     club = club_with_two_hosts()
-    round_id = round_until(club, friday(), repeats: true)
+    round_id = round_of_games(club, until: friday(), repeats: true)
     ann = club.ann.open_tab("/groups/{club.id}")
     ann.click("Manage this round")
     ann.click(form.opener)
@@ -157,7 +156,7 @@ test "a host is told of another's change even if their form is untouched, or it 
   (form, is_changed_back) = (each(Form.all), each(true, false))
   play(() => {
     club = club_with_two_hosts()
-    round_id = round_until(club, friday(), repeats: true)
+    round_id = round_of_games(club, until: friday(), repeats: true)
     ann = club.ann.open_tab("/groups/{club.id}")
     ann.click("Manage this round")
     ann.click(form.opener)

@@ -11,16 +11,16 @@ import ./memberships
 import ./rounds
 import ./scenes {
   Club, calling_off, club_with_two_hosts, current_round, drawing, figures, invitation_code, leaving,
-  new_club, next_day, own_id, round_of_games, split_vote,
+  new_club, next_day, own_id, round_of_games, split_vote, vote,
 }
 
 // Opens "Which game?", in which Ann and Bo vote for Catan and Cy for Azul, and returns its id.
 fn which_game(club: Club) -> Text {
   round_id = round_of_games(club)
   reword(club, "Which game?")
-  club.ann.send(Server.ballots.cast(club.id, round_id, "Catan"))
-  club.bo.send(Server.ballots.cast(club.id, round_id, "Catan"))
-  club.cy.send(Server.ballots.cast(club.id, round_id, "Azul"))
+  vote(club, club.ann, "Catan")
+  vote(club, club.bo, "Catan")
+  vote(club, club.cy, "Azul")
   round_id
 }
 
@@ -106,10 +106,10 @@ test "moving a ballot, taking it back or leaving throws out nothing" with scenar
   play(() => {
     club = new_club()
     round_id = round_of_games(club)
-    club.bo.send(Server.ballots.cast(club.id, round_id, "Catan"))
-    club.bo.send(Server.ballots.cast(club.id, round_id, "Azul"))
+    vote(club, club.bo, "Catan")
+    vote(club, club.bo, "Azul")
     club.bo.send(Server.ballots.take_back(club.id, round_id))
-    club.cy.send(Server.ballots.cast(club.id, round_id, "Azul"))
+    vote(club, club.cy, "Azul")
     club.cy.send(leaving(club.id))
     club.ann.send(Server.memberships.remove(club.id, own_id(club.bo, club.id)))
     club.ann.send(calling_off(club.id, round_id, 0))
@@ -123,16 +123,16 @@ test "someone who comes back has only their first ballot thrown out of a round"
   play(() => {
     club = new_club()
     first = round_of_games(club)
-    club.cy.send(Server.ballots.cast(club.id, first, "Azul"))
+    vote(club, club.cy, "Azul")
     club.ann.send(Server.memberships.remove(club.id, own_id(club.cy, club.id)))
     club.cy.send(Server.invitations.accept(club.id, invitation_code(club.ann, club.id)))
-    club.cy.send(Server.ballots.cast(club.id, first, "Catan"))
-    club.bo.send(Server.ballots.cast(club.id, first, "Catan"))
+    vote(club, club.cy, "Catan")
+    vote(club, club.bo, "Catan")
     club.ann.send(calling_off(club.id, first, 2))
 
     next_day()
     second = round_of_games(club)
-    club.cy.send(Server.ballots.cast(club.id, second, "Risk"))
+    vote(club, club.cy, "Risk")
     club.ann.send(calling_off(club.id, second, 1))
     tab = club.bo.open_tab("/groups/{club.id}/history")
     expect figures(tab) == ["Bo (you) | 0 | 0 | 0.0 | 0.0 | 1", "Cy | 0 | 0 | 0.0 | 0.0 | 2"]
