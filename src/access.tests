@@ -1,4 +1,4 @@
-import calls { Edit, Seen }
+import calls { Edit }
 import zone
 import server/access_test { Customer }
 import server/scenarios { TestClient, anonymous, checkpoint }
@@ -6,7 +6,6 @@ import server/two_worlds
 import ./account { joined, signed_in }
 import ./ballots
 import ./deadlines
-import ./draws
 import ./groups
 import ./main { play }
 import ./memberships
@@ -14,11 +13,10 @@ import ./options
 import ./people { invited }
 import ./rounds
 import ./scenes {
-  calling_off, drawing, every_week, friday, new_club, new_member, own_id, postponing, rescheduling,
-  round_of_games, skip_to, stopping, utc, wall_time,
+  calling_off, drawing, every_week, friday, moving_to_first_sunday, new_club, new_member, own_id,
+  postponing, round_of_games, skip_to, stopping, utc, wall_time,
 }
 import ./schedule { WallTime }
-import ./tally { HatCount }
 
 // This fails if a user can see or change what's another's, or use what's only for staff. It finds
 // each export by itself. If the app is meant to share something, list that here.
@@ -68,7 +66,7 @@ test "only staff can tell what a member's email address is" with scenarios {
       _ = outsider.post_call(
         Server.deadlines.preview_schedule("group", "round", friday().schedule())
       )
-      _ = outsider.post_call(rescheduling("group", "round", every_week("Sunday 12:00")))
+      _ = outsider.post_call(moving_to_first_sunday("group", "round"))
       _ = outsider.post_call(stopping("group", "round"))
     }
   })
@@ -96,11 +94,11 @@ test "nobody outside a group can tell how a member voted, not even the site's ad
         _ = outsider.post_call(
           Server.deadlines.preview_schedule(club.id, round_id, friday().schedule())
         )
-        _ = outsider.post_call(rescheduling(club.id, round_id, every_week("Sunday 12:00")))
+        _ = outsider.post_call(moving_to_first_sunday(club.id, round_id))
         _ = outsider.post_call(stopping(club.id, round_id))
       }
 
-      club.ann.send(drawing(club, round_id, 1))
+      club.ann.send(drawing(club.id, round_id, 1))
     },
     except: ["POST /_calls/invitations/accept"],
   )
@@ -162,14 +160,14 @@ fn start_a_group(host: TestClient, name: Str) -> Text {
 // only work once, so this has to come last, for the test to try them as each of the others.
 fn run_rounds(host: TestClient, name: Str, id: Str) {
   round_id = open_and_vote(host, name, id)
-  host.send(Server.draws.draw(id, Seen.of(HatCount { round_id, ballots: 1 })))
+  host.send(drawing(id, round_id, 1))
   host.send(calling_off(id, open_and_vote(host, name, id), 1))
   soon = zone.format("%F %H:%M", Moment.epoch() + Duration.from_ms(checkpoint().at) + 2m)
   host.send(Server.rounds.open(id, "Anyone?", :every_option, wall_time(soon)))
   skip_to(soon)
   last_id = open_and_vote(host, name, id, deadline: friday())
   _ = host.send(Server.deadlines.preview_schedule(id, last_id, every_week("Sunday 12:00")))
-  host.send(rescheduling(id, last_id, every_week("Sunday 12:00")))
+  host.send(moving_to_first_sunday(id, last_id))
   host.send(postponing(id, last_id, wall_time("2027-03-20 18:00"), from: utc("2027-03-07 17:00")))
   host.send(stopping(id, last_id, deadline: "2027-03-20 18:00"))
 }

@@ -1,6 +1,6 @@
 import tasks
 import test_tabs { css }
-import server/scenarios { TestClient, becomes_true }
+import server/scenarios { becomes_true }
 import ./account { joined }
 import ./main { play }
 import ./options
@@ -40,7 +40,7 @@ test "every ballot in a crowded hat is shown, before the draw and after" with sc
     expect tab.count(css(".slip.color-0")) == 5 and tab.count(css(".slip.color-1")) == 2
     expect tab.is_visible("7 ballots in the hat") and tab.is_visible("Everyone has voted.")
 
-    club.ann.send(drawing(club, round_id, 7))
+    club.ann.send(drawing(club.id, round_id, 7))
     tab.visit("/groups/{club.id}/history/{round_id}")
     expect tab.texts(css(".voter")) == voters and tab.texts(css(".chance")) == odds
     expect tab.count(css(".slip")) == 6 and tab.count(css(".drawn-slip")) == 1

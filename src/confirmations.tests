@@ -7,8 +7,8 @@ import ./main { play }
 import ./options
 import ./rounds
 import ./scenes {
-  Club, club_with_two_hosts, current_round, every_week, friday, leaving, new_member, postponing,
-  rescheduling, round_of_games, vote, wall_time,
+  Club, club_with_two_hosts, current_round, friday, leaving, moving_to_first_sunday, new_member,
+  postponing, round_of_games, vote, wall_time,
 }
 
 table Ending  | screen: Str | confirm: Str {
@@ -54,7 +54,7 @@ fn News.happen(self, club: Club, round_id: Str) {
       club.bo.send(postponing(club.id, round_id, wall_time("2027-03-20 18:00")))
     }
     :bo_reschedules => if current_round(club).repeats {
-      club.bo.send(rescheduling(club.id, round_id, every_week("Sunday 12:00")))
+      club.bo.send(moving_to_first_sunday(club.id, round_id))
     }
   }
 }

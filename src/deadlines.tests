@@ -1,4 +1,4 @@
-import calls { Edit, ExportCall }
+import calls { Edit }
 import tasks
 import test_tabs { BrowserTab, css, open_blank_tab, role }
 import server/scenarios { becomes_true, kill, set_disk_fault, start, wait }
@@ -12,9 +12,10 @@ import ./options
 import ./people
 import ./rounds
 import ./scenes {
-  calling_off, current_round, drawing, every_week, figures, fill_club, friday, latest_outcome,
-  leaving, new_club, new_member, nobody_voted_on, own_id, postponing, rescheduling, round_of_games,
-  set_clock, skip_to, split_vote, stopping, tab_in, time_until, utc, vote, wall_time,
+  calling_off, current_round, drawing, figures, fill_club, friday, latest_outcome, leaving,
+  moving_to_first_sunday, new_club, new_member, nobody_voted_on, open_postponing_form, own_id,
+  postponing, round_of_games, set_clock, skip_to, split_vote, stopping, tab_in, time_until, utc,
+  vote, wall_time,
 }
 
 test "a deadline that's past, too far off, in an unknown zone or missing from a repeat opens no round"
@@ -77,11 +78,11 @@ test "a host draws early only once everyone has voted, and the deadline then dra
     round_id = round_of_games(club, until: friday())
     vote(club, club.ann, "Catan")
     vote(club, club.bo, "Catan")
-    expect club.ann.send(drawing(club, round_id, 2)) fails e
+    expect club.ann.send(drawing(club.id, round_id, 2)) fails e
       and e.message.starts_with("Not everyone has voted")
 
     vote(club, club.cy, "Azul")
-    club.ann.send(drawing(club, round_id, 3))
+    club.ann.send(drawing(club.id, round_id, 3))
     outcome = latest_outcome(club)
     expect outcome.drawn_by == "Ann"
     skip_to("2027-03-06 12:00")
@@ -102,7 +103,7 @@ test "a disabled member or a newcomer who hasn't voted holds up an early draw" w
       signed_in("admin").send(Server.people.set_disabled(di_id, true))
     }
 
-    expect club.ann.send(drawing(club, round_id, 3)) fails e
+    expect club.ann.send(drawing(club.id, round_id, 3)) fails e
       and e.message.starts_with("Not everyone has voted")
   })
 }
@@ -141,7 +142,7 @@ test "a round that's waiting for its draw refuses every change" with scenarios {
     for voter in [copy club.ann, copy club.bo, copy club.cy] { vote(club, voter, "Azul") }
 
     (sender, call) = copy [
-      (club.ann, drawing(club, round_id, 3)),
+      (club.ann, drawing(club.id, round_id, 3)),
       (club.ann, calling_off(id, round_id, 3)),
       (club.ann, stopping(id, round_id)),
       (club.ann, postponing(id, round_id, wall_time("2027-03-20 18:00"))),
@@ -256,7 +257,7 @@ test "an empty hat leaves no result or history, and the screen says that nobody 
     club.ann.send(calling_off(club.id, next_id, 0))
     wait(2s)
     expect watcher.texts(css(".alert")) == ["A host called off the round, so nothing was drawn."]
-    club.ann.send(drawing(club, split_vote(club), 3))
+    club.ann.send(drawing(club.id, split_vote(club), 3))
     wait(5s)
     expect watcher.is_visible("Winner") and watcher.count(css(".alert")) == 0
   })
@@ -277,7 +278,7 @@ test "an outsider who asks about a deadline is answered as for a group that does
           outsider.post_call(Server.deadlines.latest_empty(id)),
           outsider.post_call(postponing(id, round_id, later)),
           outsider.post_call(Server.deadlines.preview_schedule(id, round_id, friday().schedule())),
-          outsider.post_call(rescheduling(id, round_id, every_week("Sunday 12:00"))),
+          outsider.post_call(moving_to_first_sunday(id, round_id)),
           outsider.post_call(stopping(id, round_id, deadline: "2027-03-12 18:00")),
         ].map(reply => (reply.status(), reply.body))
       )
@@ -380,8 +381,7 @@ test "a host postpones a deadline, starting from it as their own clock shows it"
     club = new_club()
     _ = round_of_games(club, until: friday())
     ann = tab_in("Europe/Berlin", "Ann", club)
-    ann.click("Manage this round")
-    ann.click("Postpone the deadline")
+    open_postponing_form(ann)
     expect (ann.value("Date"), ann.value("Time")) == ("2027-03-06", "00:00")
     ann.click("Postpone")
     expect ann.is_visible("A deadline can only be moved to a later time.")

@@ -1,4 +1,4 @@
-import calls { Edit, ExportCall }
+import calls { Edit }
 import tasks
 import test_tabs { css }
 import server/scenarios { becomes_true, kill, start, wait }
@@ -18,7 +18,7 @@ test "over 300 rounds, each of three ballots is drawn about a third of the time"
     var times_drawn = Map<Text, Int>()
     for played in 0..300 {
       if played % 100 == 0 { next_day() }
-      club.ann.send(drawing(club, split_vote(club), 3))
+      club.ann.send(drawing(club.id, split_vote(club), 3))
       Outcome { winner, drawn_voter, .. } = latest_outcome(club)
       expect winner == if drawn_voter.name == "Bo" { "Azul" } else { "Catan" }
       times_drawn.get_or_insert(drawn_voter.name, 0) += 1
@@ -37,7 +37,7 @@ test "over 210 rounds, each of seven ballots is drawn about a seventh of the tim
     var times_drawn = Map<Text, Int>()
     for played in 0..210 {
       if played % 100 == 0 { next_day() }
-      club.ann.send(drawing(club, crowded_vote(club, everyone), 7))
+      club.ann.send(drawing(club.id, crowded_vote(club, everyone), 7))
       Outcome { winner, drawn_voter, .. } = latest_outcome(club)
       expect winner == if drawn_voter.name is "Bo" | "Gus" { "Azul" } else { "Catan" }
       times_drawn.get_or_insert(drawn_voter.name, 0) += 1
@@ -54,7 +54,7 @@ test "of two hosts who press together, one draws and the other is told so" with 
     (round_id, hosts) = (split_vote(club), [copy club.ann, copy club.bo])
     replies = simulate(
       only: [],
-      () => tasks.map_index(2, i => hosts[i].post_call(drawing(club, round_id, 3))),
+      () => tasks.map_index(2, i => hosts[i].post_call(drawing(club.id, round_id, 3))),
     )
     expect replies.count(reply => reply.status() == 200) == 1
     expect replies.count(reply => reply.contains("already been drawn")) == 1
@@ -67,7 +67,7 @@ test "a ballot that's moved during the draw is in the result just if its voter w
     club = new_club()
     round_id = split_vote(club)
     replies = simulate(only: [], () => tasks.map_index(2, i => match i {
-      0 => club.ann.post_call(drawing(club, round_id, 3))
+      0 => club.ann.post_call(drawing(club.id, round_id, 3))
       else => club.bo.post_call(Server.ballots.cast(club.id, round_id, "Risk"))
     }))
 
@@ -84,10 +84,11 @@ test "only a host draws, and not from an empty hat" with scenarios {
   play(() => {
     club = new_club()
     round_id = round_of_games(club)
-    expect club.ann.send(drawing(club, round_id, each(0, 1))) fails e
+    expect club.ann.send(drawing(club.id, round_id, each(0, 1))) fails e
       and e.message == "The hat is empty. Someone has to vote first."
     vote(club, club.bo, "Azul")
-    expect club.bo.send(drawing(club, round_id, 1)) fails e and e.message == "Only a host can draw."
+    expect club.bo.send(drawing(club.id, round_id, 1)) fails e
+      and e.message == "Only a host can draw."
   })
 }
 
@@ -96,7 +97,7 @@ test "a host can't favor the first ballots by miscounting the hat" with scenario
     club = new_club()
     round_id = split_vote(club)
     for miscount in [-1, 0, 1, 2, 4, 1_000_000] {
-      expect club.ann.send(drawing(club, round_id, miscount)) fails e
+      expect club.ann.send(drawing(club.id, round_id, miscount)) fails e
         and e.message.contains("nothing was drawn")
     }
 
@@ -108,13 +109,13 @@ test "a result stands, whatever is tried on its round, even after a restart" wit
   play(() => {
     club = new_club()
     (id, round_id) = (copy club.id, split_vote(club))
-    club.ann.send(drawing(club, round_id, 3))
+    club.ann.send(drawing(club.id, round_id, 3))
     (outcome, next_id) = (latest_outcome(club), split_vote(club))
     kill()
     start([])
 
     for call in [
-      drawing(club, round_id, 3),
+      drawing(club.id, round_id, 3),
       calling_off(id, round_id, 3),
       Server.ballots.cast(id, round_id, "Risk"),
       Server.ballots.take_back(id, round_id),
@@ -134,9 +135,9 @@ test "a draw that's sent again after a crash or a failed disk is made once" with
   play(() => {
     club = new_club()
     (round_id, same_call) = (split_vote(club), club.ann.with_header("idempotency-key", "draw"))
-    _ = simulate(() => same_call.post_call(drawing(club, round_id, 3)))
+    _ = simulate(() => same_call.post_call(drawing(club.id, round_id, 3)))
     first_seen = club.ann.send(Server.draws.latest(club.id))
-    same_call.send(drawing(club, round_id, 3))
+    same_call.send(drawing(club.id, round_id, 3))
     expect first_seen is none or first_seen == latest_outcome(club)
     expect club.bo.send(Server.rounds.current(club.id)) is none
   })
@@ -213,7 +214,7 @@ test "a member whose vote arrives after the draw is told that it didn't count"
     tab = club.bo.open_tab("/groups/{club.id}")
     tab.set_network(:late_request(2s))
     tab.click("Vote for Risk")
-    club.ann.send(drawing(club, round_id, 3))
+    club.ann.send(drawing(club.id, round_id, 3))
     expect becomes_true(6s, () => tab.has_text(css("body"), "already been drawn"))
     expect becomes_true(6s, () => tab.is_visible("Winner"))
     expect tab.texts(css(".chance strong")) == ["67%", "33%", "0%"]
@@ -246,7 +247,7 @@ test "a result counts the ballots that were cast, and names both the voter and t
     club = new_club()
     round_id = round_of_games(club)
     vote(club, club.bo, "Azul")
-    club.ann.send(drawing(club, round_id, 1))
+    club.ann.send(drawing(club.id, round_id, 1))
     tab = club.cy.open_tab("/groups/{club.id}")
     expect tab.texts(css(".chance")) == ["0% no ballots", "100% 1 in 1", "0% no ballots"]
     expect tab.is_visible("Bo's ballot") and tab.is_visible("It had 1 of 1 ballot.")

@@ -1,5 +1,5 @@
 import test_tabs { css, open_tab }
-import server/scenarios { TestClient, anonymous, becomes_true }
+import server/scenarios { anonymous, becomes_true }
 import ./account { join_by_form, joined }
 import ./main { play }
 import ./scenes { drawing, leaving, new_club, round_of_games, vote }
@@ -50,7 +50,7 @@ test "a group's card follows its round from opening to the result" with scenario
     expect tab.is_visible("Needs your ballot") and tab.is_visible("What shall we play?")
     vote(club, club.bo, "Azul")
     expect becomes_true(2s, () => tab.is_visible("You've voted"))
-    club.ann.send(drawing(club, round_id, 2))
+    club.ann.send(drawing(club.id, round_id, 2))
     expect becomes_true(2s, () => tab.has_text(css(".group-card"), "The hat chose Azul"))
   })
 }

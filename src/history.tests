@@ -1,5 +1,5 @@
 import calls { Edit }
-import test_tabs { BrowserTab, css }
+import test_tabs { css }
 import server/scenarios { TestClient, wait }
 import ./account
 import ./draws
@@ -18,9 +18,9 @@ fn play_two_rounds(club: Club) -> Bool {
   first = round_of_games(club)
   vote(club, club.ann, "Risk")
   vote(club, club.cy, "Risk")
-  club.ann.send(drawing(club, first, 2))
+  club.ann.send(drawing(club.id, first, 2))
   wait(24h)
-  club.ann.send(drawing(club, split_vote(club), 3))
+  club.ann.send(drawing(club.id, split_vote(club), 3))
   latest_outcome(club).winner == "Azul"
 }
 
@@ -62,11 +62,11 @@ test "three years of weekly rounds are all in the history, in order, across a re
       round_id = round_of_games(club)
       if week % 3 == 0 {
         vote(club, club.bo, "Azul")
-        club.ann.send(drawing(club, round_id, 1))
+        club.ann.send(drawing(club.id, round_id, 1))
       } else {
         vote(club, club.ann, "Catan")
         vote(club, club.cy, "Catan")
-        club.ann.send(drawing(club, round_id, 2))
+        club.ann.send(drawing(club.id, round_id, 2))
       }
 
       expect latest_outcome(club).round.id == round_id
@@ -168,7 +168,7 @@ test "the chart and the gauges draw the same figures" with scenarios, test_tabs 
 fn club_with_a_streak() -> Club {
   var club = new_club(), streak = 0
   while streak < 3 {
-    club.ann.send(drawing(club, split_vote(club), 3))
+    club.ann.send(drawing(club.id, split_vote(club), 3))
     if latest_outcome(club).winner == "Azul" {
       streak += 1
       continue
@@ -206,7 +206,7 @@ fn winner_among(club: Club, everyone: [TestClient], voters: [Int]) -> Text {
     vote(club, everyone[voter], choice)
   }
 
-  club.ann.send(drawing(club, round_id, voters.size))
+  club.ann.send(drawing(club.id, round_id, voters.size))
   latest_outcome(club).winner
 }
 
@@ -255,7 +255,7 @@ test "a minority whose ballot a host throws out before each draw is still in the
         vote(club, club.cy, "Catan")
       }
 
-      club.ann.send(drawing(club, round_id, 2))
+      club.ann.send(drawing(club.id, round_id, 2))
       club.bo.send(Server.invitations.accept(club.id, invitation_code(club.ann, club.id)))
     }
 

@@ -1,7 +1,7 @@
-import calls { Edit, ExportCall }
+import calls { Edit }
 import tasks
 import test_tabs { css }
-import server/scenarios { TestClient, becomes_true, wait }
+import server/scenarios { becomes_true, wait }
 import ./account { signed_in }
 import ./ballots
 import ./draws
@@ -182,7 +182,7 @@ test "a disabled host is marked, isn't someone to hand over to, and keeps a ball
 
     for label in ["Manage Cy", "Make a host", "Leave the group", "Leave"] { ann.click(label) }
     expect ann.address() == "/"
-    club.cy.send(drawing(club, round_id, 1))
+    club.cy.send(drawing(club.id, round_id, 1))
     expect club.cy.send(Server.draws.latest(club.id))?.winner == "Azul"
   })
 }

@@ -1,6 +1,6 @@
 // Plays random steps on the server and on a plain model of one group, written from NOTES.md, and
 // compares what each accepts and what everyone is then shown.
-import calls { ExportCall, Seen }
+import calls { ExportCall }
 import random
 import time
 import zone
@@ -17,11 +17,10 @@ import ./options
 import ./people
 import ./rounds { CarryOver }
 import ./scenes {
-  calling_off, fill_club, invitation_code, leaving, new_club, own_id, postponing, rescheduling,
-  skip_to, stopping, utc, wall_time,
+  calling_off, drawing, fill_club, invitation_code, leaving, new_club, own_id, postponing,
+  rescheduling, skip_to, stopping, utc, wall_time,
 }
 import ./schedule { Schedule }
-import ./tally { HatCount }
 
 // A person is their place in `Crowd.clients`. A time is in hours since the scene began. Deadlines
 // are on the hour, and the clock is a little past it.
@@ -261,7 +260,7 @@ fn Crowd.is_accepted(self, actor: Int, step: Step, model: Model) -> Bool {
       seen = due.map(at => utc(shown(at, minute: if was_deadline_shown { 0 } else { 1 })))
       return is_accepted_from(
         @clients[actor],
-        rescheduling(group_id, round_id, schedule, was, seen),
+        rescheduling(group_id, round_id, schedule, seen, from: was),
       )
     }
     :join(true) => Server.invitations.accept(group_id, @code)
@@ -288,7 +287,7 @@ fn Crowd.is_accepted(self, actor: Int, step: Step, model: Model) -> Bool {
     :withdraw(name) => Server.options.withdraw(group_id, round_id, name)
     :cast(name) => Server.ballots.cast(group_id, round_id, name)
     :take_back => Server.ballots.take_back(group_id, round_id)
-    :draw => Server.draws.draw(group_id, Seen.of(HatCount { round_id, ballots }))
+    :draw => drawing(group_id, round_id, ballots)
     :set_disabled(is_disabled) => Server.people.set_disabled(@ids[actor], is_disabled)
   }
 

@@ -1,7 +1,7 @@
 import calls { Edit }
 import test_tabs { css }
 import time
-import server/scenarios { TestClient, becomes_true, kill, start, stored_rows, wait }
+import server/scenarios { becomes_true, kill, start, stored_rows, wait }
 import ./account { signed_in }
 import ./ballots
 import ./draws
@@ -12,9 +12,9 @@ import ./options
 import ./round { round_with }
 import ./rounds
 import ./scenes {
-  calling_off, current_round, drawing, friday, in_the_hat, is_round_open, latest_outcome, leaving,
-  new_club, nobody_voted_on, postponing, round_of_games, skip_to, stopping, time_until, utc, vote,
-  wall_time,
+  calling_off, current_round, drawing, friday, is_round_open, latest_outcome, leaving, new_club,
+  nobody_voted_on, postponing, round_of_games, round_summary, skip_to, stopping, time_until, utc,
+  vote, wall_time,
 }
 
 const cys_azul = Resting {
@@ -105,14 +105,14 @@ test "winners take turns to rest, and three empty weeks end the repeat" with sce
     vote(club, club.cy, "Azul")
     skip_to("2027-03-05 23:00")
     expect latest_outcome(club).winner == "Azul"
-    expect in_the_hat(club) == "Catan Risk, 2027-03-12 23:00"
+    expect round_summary(club) == "Catan Risk, 0 ballots, due 2027-03-12 23:00"
     vote(club, club.bo, "Risk")
     skip_to("2027-03-12 23:00")
-    expect in_the_hat(club) == "Catan Azul, 2027-03-19 22:00"
+    expect round_summary(club) == "Catan Azul, 0 ballots, due 2027-03-19 22:00"
     skip_to("2027-03-19 22:00")
-    expect in_the_hat(club) == "Catan Azul Risk, 2027-03-26 22:00"
+    expect round_summary(club) == "Catan Azul Risk, 0 ballots, due 2027-03-26 22:00"
     skip_to("2027-03-26 22:00")
-    expect in_the_hat(club) == "Catan Azul Risk, 2027-04-02 22:00"
+    expect round_summary(club) == "Catan Azul Risk, 0 ballots, due 2027-04-02 22:00"
     skip_to("2027-04-02 22:00")
     expect not is_round_open(club)
     expect signed_in("Bo").send(Server.history.rounds(club.id)).map(it => it.winner)
@@ -136,7 +136,7 @@ test "a server that was down draws as it starts, and makes no rounds for the mis
     wait(1s)
     (results, next) = (club.bo.send(Server.history.rounds(club.id)), current_round(club))
     expect results.map(it => Text("{it.winner} {time.date(it.drawn_at)}")) == ["Azul 2027-03-19"]
-    expect in_the_hat(club) == "Catan Azul Risk, 2027-03-26 22:00"
+    expect round_summary(club) == "Catan Azul Risk, 0 ballots, due 2027-03-26 22:00"
     kill()
     start([])
     wait(5s)
@@ -161,7 +161,7 @@ test "a crash or a failed disk at the deadline leaves one result, and one next r
     wait(1s)
     expect first_seen is none or first_seen?.drawn_voter == latest_outcome(club).drawn_voter
     expect club.bo.send(Server.history.rounds(club.id)).map(it => it.id) == [round_id]
-    expect in_the_hat(club) == "Catan Azul Risk, 2027-03-12 23:00"
+    expect round_summary(club) == "Catan Azul Risk, 0 ballots, due 2027-03-12 23:00"
   })
 }
 
@@ -179,12 +179,12 @@ test "a rewording lasts, postponing moves one round, and calling off ends the re
     expect current_round(club).id == first
     skip_to("2027-03-06 17:00")
     expect current_round(club).question == "Which game?"
-    expect in_the_hat(club) == "Catan Risk, 2027-03-12 23:00"
+    expect round_summary(club) == "Catan Risk, 0 ballots, due 2027-03-12 23:00"
 
     club.bo.send(Server.options.suggest(club.id, current_round(club).id, "azul"))
     vote(club, club.cy, "Risk")
     skip_to("2027-03-12 23:00")
-    expect in_the_hat(club) == "Catan azul, 2027-03-19 22:00"
+    expect round_summary(club) == "Catan azul, 0 ballots, due 2027-03-19 22:00"
 
     vote(club, club.cy, "Catan")
     club.ann.send(calling_off(club.id, current_round(club).id, 1))
@@ -233,7 +233,7 @@ test "a repeat's round opens for a host who has had their 100, and uses up nobod
     for _ in 0..100 { _ = club.ann.send(Server.groups.start("Spam")) }
     counts = stored_rows("starts")
     skip_to("2027-03-05 23:00")
-    expect in_the_hat(club) == "Catan Azul Risk, 2027-03-12 23:00"
+    expect round_summary(club) == "Catan Azul Risk, 0 ballots, due 2027-03-12 23:00"
     expect stored_rows("starts") == counts
   })
 }
@@ -243,13 +243,13 @@ test "a host can't draw a repeating round early until they've stopped the repeat
     club = new_club()
     round_id = round_of_games(club, until: friday(), repeats: true)
     for voter in [copy club.ann, copy club.bo, copy club.cy] { vote(club, voter, "Azul") }
-    expect club.ann.send(drawing(club, round_id, 3)) fails e
+    expect club.ann.send(drawing(club.id, round_id, 3)) fails e
       and e.message.starts_with("A round that repeats is only drawn at its deadline.")
     expect club.bo.send(stopping(club.id, round_id)) fails e
       and e.message == "Only a host can stop a repeat."
 
     club.ann.send(stopping(club.id, round_id))
-    club.ann.send(drawing(club, round_id, 3))
+    club.ann.send(drawing(club.id, round_id, 3))
     expect latest_outcome(club).drawn_by == "Ann" and not is_round_open(club)
   })
 }
@@ -264,7 +264,7 @@ test "a repeat keeps its clock time as the clocks change, and stopping it leaves
       repeats: true,
     )
     for deadline in ["2027-03-07 07:30", "2027-03-14 07:30"] {
-      expect in_the_hat(club) == "Catan Azul Risk, {deadline}"
+      expect round_summary(club) == "Catan Azul Risk, 0 ballots, due {deadline}"
       vote(club, club.cy, "Azul")
       skip_to(deadline)
     }
@@ -272,7 +272,7 @@ test "a repeat keeps its clock time as the clocks change, and stopping it leaves
     skip_to("2027-03-15 12:00")
     third = current_round(club).id
     club.ann.send(stopping(club.id, third, deadline: "2027-03-21 06:30"))
-    expect in_the_hat(club) == "Catan Azul Risk, 2027-03-21 06:30"
+    expect round_summary(club) == "Catan Azul Risk, 0 ballots, due 2027-03-21 06:30"
     vote(club, club.cy, "Azul")
     skip_to("2027-03-21 06:30")
     outcome = latest_outcome(club)

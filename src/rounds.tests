@@ -1,4 +1,3 @@
-import calls { ExportCall }
 import test_tabs { css }
 import server/scenarios { becomes_true, kill, start, wait }
 import ./main { play }
@@ -70,7 +69,7 @@ test "the next round can start with the last one's question and options, but nev
     club = new_club()
     round_id = round_of_games(club)
     vote(club, club.bo, "Azul")
-    club.ann.send(drawing(club, round_id, 1))
+    club.ann.send(drawing(club.id, round_id, 1))
 
     tab = club.ann.open_tab("/groups/{club.id}")
     tab.click("Next round")
@@ -88,7 +87,7 @@ test "a host is stopped after 100 rounds in a day, and the group carries on with
   play(() => {
     club = club_with_two_hosts()
     next_day()
-    for _ in 0..100 { club.ann.send(drawing(club, split_vote(club), 3)) }
+    for _ in 0..100 { club.ann.send(drawing(club.id, split_vote(club), 3)) }
     kill()
     start([])
     expect club.ann.send(Server.rounds.open(club.id, "One more?")) fails e
@@ -99,7 +98,7 @@ test "a host is stopped after 100 rounds in a day, and the group carries on with
     round_id = current_round(club).id
     club.ann.send(Server.options.suggest(club.id, round_id, "Go"))
     vote(club, club.ann, "Go")
-    club.ann.send(drawing(club, round_id, 1))
+    club.ann.send(drawing(club.id, round_id, 1))
 
     next_day()
     _ = new_round(club)
@@ -110,7 +109,7 @@ test "an earlier result isn't passed off as that of a round that was called off"
     with scenarios, test_tabs {
   play(() => {
     club = new_club()
-    club.ann.send(drawing(club, split_vote(club), 3))
+    club.ann.send(drawing(club.id, split_vote(club), 3))
     next_day()
     round_id = split_vote(club)
     tab = club.bo.open_tab("/groups/{club.id}")
@@ -142,7 +141,7 @@ test "however rounds end, a screen dates the result and says if the round it sho
       round_id = split_vote(club)
       wait(2s)
       if is_drawn {
-        club.ann.send(drawing(club, round_id, 3))
+        club.ann.send(drawing(club.id, round_id, 3))
         headings = ["The result from Mar {day + 1}, 2027"]
       } else {
         club.ann.send(calling_off(club.id, round_id, 3))

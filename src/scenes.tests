@@ -47,6 +47,7 @@ pub fn every_week(shown: Str, zone_name: Str = "America/New_York") -> Schedule {
 
 // ## The clock
 
+// How long it is until a time in UTC.
 pub fn time_until(shown: Str) -> Duration {
   Duration.from_ms(utc(shown).ms() - scenarios.checkpoint().at)
 }
@@ -175,12 +176,12 @@ pub fn crowded_vote(club: Club, everyone: [TestClient]) -> Text {
   round_id
 }
 
-// Ann changes the schedule of the round that's open.
-pub fn change_to(club: Club, schedule: Schedule) {
+// The host previews this schedule for the open round, and saves it.
+pub fn reschedule(club: Club, host: TestClient, schedule: Schedule) {
   round = current_round(club)
   was = round.schedule else panic("it doesn't repeat")
-  shown = club.ann.send(Server.deadlines.preview_schedule(club.id, round.id, schedule)).deadline
-  club.ann.send(rescheduling(club.id, round.id, schedule, was, shown))
+  shown = host.send(Server.deadlines.preview_schedule(club.id, round.id, schedule)).deadline
+  host.send(rescheduling(club.id, round.id, schedule, shown, from: was))
   expect current_round(club).schedule == schedule
 }
 
@@ -190,12 +191,12 @@ pub fn current_round(club: Club) -> Tally {
   club.ann.send(Server.rounds.current(club.id)) else panic("no round is open")
 }
 
-// The open round's options and deadline, as in "Catan Risk, 2027-03-12 23:00".
-pub fn in_the_hat(club: Club) -> Text {
+// The open round, as in "Catan Risk, 0 ballots, due 2027-03-12 23:00".
+pub fn round_summary(club: Club) -> Text {
   round = current_round(club)
-  expect round.ballot_count == 0
+  options = round.options.map(option => option.name).join(" ")
   deadline = zone.format("%F %H:%M", round.deadline else panic("it has no deadline"))
-  "{round.options.map(option => option.name).join(" ")}, {deadline}"
+  "{options}, {round.ballot_count.with_noun("ballot", "ballots")}, due {deadline}"
 }
 
 // A session lasts 30 days, so this asks as someone who has just signed in.
@@ -208,9 +209,11 @@ pub fn latest_outcome(club: Club) -> Outcome {
 }
 
 // ## Calls that say what their sender had seen
+// These only make the call, for a client to send. By default, the sender saw a round that's due on
+// `friday()`.
 
-pub fn drawing(club: Club, round_id: Str, ballots: Int) -> ExportCall<()> {
-  Server.draws.draw(club.id, Seen.of(HatCount { round_id, ballots }))
+pub fn drawing(group_id: Str, round_id: Str, ballots: Int) -> ExportCall<()> {
+  Server.draws.draw(group_id, Seen.of(HatCount { round_id, ballots }))
 }
 
 pub fn calling_off(group_id: Str, round_id: Str, ballots: Int) -> ExportCall<()> {
@@ -226,15 +229,20 @@ pub fn postponing(
   Server.deadlines.postpone(group_id, round_id, Seen.of(from), to)
 }
 
-// The default for `shown` suits Sunday at 12:00, in a scene's first week.
+// `shown` is the deadline that the form was showing.
 pub fn rescheduling(
   group_id: Str,
   round_id: Str,
   to: Schedule,
+  shown: Moment?,
   from: Schedule = friday().schedule(),
-  shown: Moment? = utc("2027-03-07 17:00"),
 ) -> ExportCall<()> {
   Server.deadlines.change_schedule(group_id, round_id, Seen.of(from), to, shown)
+}
+
+// Moves the first Friday's round to Sunday 7 March at 12:00 in New York, which is 17:00 in UTC.
+pub fn moving_to_first_sunday(group_id: Str, round_id: Str) -> ExportCall<()> {
+  rescheduling(group_id, round_id, every_week("Sunday 12:00"), utc("2027-03-07 17:00"))
 }
 
 // `deadline` is in UTC.
@@ -265,11 +273,17 @@ pub fn tab_in(zone_name: Str, person: Str, club: Club, language: Str = "en-US") 
   tab
 }
 
-pub fn open_the_form(tab: BrowserTab) {
+pub fn open_schedule_form(tab: BrowserTab) {
   tab.click("Manage this round")
   tab.click("Change the schedule")
 }
 
+pub fn open_postponing_form(tab: BrowserTab) {
+  tab.click("Manage this round")
+  tab.click("Postpone the deadline")
+}
+
+// Whether the schedule form says this of the deadline, as in "moves to Sunday, March 7, …".
 pub fn foretells(tab: BrowserTab, deadline: Str) -> Bool {
   tab.texts(css(".new-deadline p")) == ["This round's deadline {deadline}."]
 }

@@ -9,9 +9,10 @@ import ./groups
 import ./main { play }
 import ./rounds
 import ./scenes {
-  Club, change_to, club_with_two_hosts, current_round, every_week, foretells, friday, in_the_hat,
-  is_round_open, latest_outcome, new_club, open_the_form, postponing, regrouped, rescheduling,
-  round_of_games, set_clock, skip_to, stopping, tab_in, time_until, utc, vote, wall_time,
+  Club, club_with_two_hosts, current_round, every_week, foretells, friday, is_round_open,
+  latest_outcome, moving_to_first_sunday, new_club, open_schedule_form, postponing, regrouped,
+  reschedule, rescheduling, round_of_games, round_summary, set_clock, skip_to, stopping, tab_in,
+  time_until, utc, vote, wall_time,
 }
 
 // The round is due on Friday 5 March at 23:00 in UTC, and winners rest.
@@ -34,7 +35,7 @@ fn expect_deadlines(club: Club, deadlines: [Str]) {
 test "a new schedule outlasts a restart, and keeps to its own zone's clocks" with scenarios {
   play(() => {
     club = club_on_fridays()
-    change_to(club, every_week("Saturday 09:30", "Europe/Berlin"))
+    reschedule(club, club.ann, every_week("Saturday 09:30", "Europe/Berlin"))
     kill()
     start([])
     expect_deadlines(club, [
@@ -51,7 +52,7 @@ test "a new schedule may start within 24 hours, and postponing doesn't change it
   play(() => {
     club = club_on_fridays()
     skip_to("2027-03-05 12:00")
-    change_to(club, every_week("Friday 20:00"))
+    reschedule(club, club.ann, every_week("Friday 20:00"))
     round = current_round(club)
     expect round.deadline == utc("2027-03-06 01:00")
     club.ann.send(
@@ -72,7 +73,7 @@ test "a schedule whose next time is sooner leaves the deadline, and starts with 
   play(() => {
     club = club_on_fridays()
     vote(club, club.ann, "Catan")
-    change_to(club, every_week(shown))
+    reschedule(club, club.ann, every_week(shown))
     skip_to("2027-03-05 22:59")
     expect club.bo.send(Server.draws.latest(club.id)) is none
     expect_deadlines(club, ["2027-03-05 23:00", second, third])
@@ -86,7 +87,7 @@ test "a new schedule doesn't undo a postponement, and the round after it still h
   play(() => {
     club = club_on_fridays()
     club.ann.send(postponing(club.id, current_round(club).id, wall_time(postponed)))
-    change_to(club, every_week("Sunday 12:00"))
+    reschedule(club, club.ann, every_week("Sunday 12:00"))
     expect_deadlines(club, [postponed, second])
   })
 }
@@ -96,15 +97,16 @@ test "a change is refused, with its reason, for a member, an unknown zone or a s
   play(() => {
     club = club_on_fridays()
     before = current_round(club)
-    sunday = rescheduling(club.id, before.id, every_week("Sunday 12:00"))
-    on_mars = rescheduling(club.id, before.id, every_week("Sunday 12:00", "Mars/Olympus"))
+    sunday = moving_to_first_sunday(club.id, before.id)
+    martian = every_week("Sunday 12:00", "Mars/Olympus")
+    on_mars = rescheduling(club.id, before.id, martian, shown: utc("2027-03-07 17:00"))
     expect club.bo.send(sunday) fails e and e.message == "Only a host can change the schedule."
     expect club.ann.send(on_mars) fails e and e.message == "That time zone isn't known."
     expect current_round(club) == before
 
     club.ann.send(stopping(club.id, before.id))
     expect club.ann.send(sunday) fails e and e.message.starts_with("This round doesn't repeat")
-    expect in_the_hat(club) == "Catan Azul Risk, 2027-03-05 23:00"
+    expect round_summary(club) == "Catan Azul Risk, 0 ballots, due 2027-03-05 23:00"
     expect current_round(club).schedule is none
   })
 }
@@ -114,13 +116,13 @@ test "a change that comes after the deadline holds up no draw, and doesn't land 
   play(() => {
     club = club_on_fridays()
     vote(club, club.cy, "Azul")
-    sunday = rescheduling(club.id, current_round(club).id, every_week("Sunday 12:00"))
+    sunday = moving_to_first_sunday(club.id, current_round(club).id)
     set_clock("2027-03-05 23:00")
     expect club.ann.send(sunday) fails e and e.message.contains("has reached its deadline")
     skip_to("2027-03-05 23:01")
     expect club.ann.send(sunday) fails e and e.message.contains("already been drawn")
     expect latest_outcome(club).winner == "Azul"
-    expect in_the_hat(club) == "Catan Risk, 2027-03-12 23:00"
+    expect round_summary(club) == "Catan Risk, 0 ballots, due 2027-03-12 23:00"
   })
 }
 
@@ -140,7 +142,7 @@ test "every ballot stays for the draw, and just the option that wins rests, whic
       vote(club, club.ann, "Catan")
       vote(club, club.bo, "Azul")
       vote(club, club.cy, "Risk")
-      change_to(club, every_week("Sunday 12:00"))
+      reschedule(club, club.ann, every_week("Sunday 12:00"))
       clubs.push(club)
     }
 
@@ -151,7 +153,8 @@ test "every ballot stays for the draw, and just the option that wins rests, whic
       expect outcome.round.options.flat_map(it => it.voters.map(by => Text("{by.name} {it.name}")))
         == ["Ann Catan", "Bo Azul", "Cy Risk"]
       others = outcome.round.options.map(it => it.name).filter(name => name != outcome.winner)
-      expect others.size == 2 and in_the_hat(club) == "{others.join(" ")}, 2027-03-14 16:00"
+      expect others.size == 2
+        and round_summary(club) == "{others.join(" ")}, 0 ballots, due 2027-03-14 16:00"
       _ = drawn.add("{outcome.drawn_voter.name} {outcome.winner}")
     }
 
@@ -171,15 +174,15 @@ fn club_after_azul_wins() -> Club {
 test "the resting winner and the count of empty rounds carry on through changes" with scenarios {
   play(() => {
     club = club_after_azul_wins()
-    change_to(club, every_week("Saturday 18:00"))
-    expect in_the_hat(club) == "Catan Risk, 2027-03-13 23:00"
+    reschedule(club, club.ann, every_week("Saturday 18:00"))
+    expect round_summary(club) == "Catan Risk, 0 ballots, due 2027-03-13 23:00"
     skip_to("2027-03-13 23:00")
-    expect in_the_hat(club) == "Catan Risk Azul, 2027-03-20 22:00"
+    expect round_summary(club) == "Catan Risk Azul, 0 ballots, due 2027-03-20 22:00"
     skip_to("2027-03-15 12:00")
-    change_to(club, every_week("Sunday 18:00"))
-    expect in_the_hat(club) == "Catan Risk Azul, 2027-03-21 22:00"
+    reschedule(club, club.ann, every_week("Sunday 18:00"))
+    expect round_summary(club) == "Catan Risk Azul, 0 ballots, due 2027-03-21 22:00"
     skip_to("2027-03-21 22:00")
-    expect in_the_hat(club) == "Catan Risk Azul, 2027-03-28 22:00"
+    expect round_summary(club) == "Catan Risk Azul, 0 ballots, due 2027-03-28 22:00"
     skip_to("2027-03-28 22:00")
     expect not is_round_open(club)
   })
@@ -192,7 +195,7 @@ test "a host who has had their 100 can change a schedule, which uses up nobody's
     for _ in 2..100 { _ = club.ann.send(Server.groups.start("Spam")) }
     expect club.ann.post_call(Server.groups.start("One too many")).status() >= 400
     counts = stored_rows("starts")
-    change_to(club, every_week("Sunday 12:00"))
+    reschedule(club, club.ann, every_week("Sunday 12:00"))
     expect stored_rows("starts") == counts
   })
 }
@@ -210,7 +213,9 @@ test "of two hosts who change it together just one succeeds, and a vote beside t
       0 => club.ann.post_call(
         rescheduling(club.id, round_id, saturday, shown: utc("2027-03-06 17:00"))
       )
-      1 => club.bo.post_call(rescheduling(club.id, round_id, sunday))
+      1 => club.bo.post_call(
+        rescheduling(club.id, round_id, sunday, shown: utc("2027-03-07 17:00"))
+      )
       else => club.cy.post_call(Server.ballots.cast(club.id, round_id, "Risk"))
     }))
 
@@ -234,7 +239,7 @@ test "a change that's sent as the deadline passes either moves it, or is refused
     club = club_on_fridays()
     vote(club, club.cy, "Azul")
     skip_to("2027-03-05 22:59")
-    sunday = rescheduling(club.id, current_round(club).id, every_week("Sunday 12:00"))
+    sunday = moving_to_first_sunday(club.id, current_round(club).id)
     wait(time_until("2027-03-05 23:00") - lead)
     status = simulate(only: [], () => club.ann.post_call(sunday)).status()
     wait(3s)
@@ -242,7 +247,7 @@ test "a change that's sent as the deadline passes either moves it, or is refused
       expect club.bo.send(Server.draws.latest(club.id)) is none
       expect current_round(club).deadline == utc("2027-03-07 17:00")
     } else {
-      expect status == 400 and in_the_hat(club) == "Catan Risk, 2027-03-12 23:00"
+      expect status == 400 and round_summary(club) == "Catan Risk, 0 ballots, due 2027-03-12 23:00"
     }
   })
 }
@@ -259,7 +264,7 @@ test "a host moves game night to Sunday, and a member who is watching sees that"
     club = club_on_fridays()
     (ann, bo) = (club.ann.open_tab("/groups/{club.id}"), club.bo.open_tab("/groups/{club.id}"))
     bo.click("Vote for Azul")
-    open_the_form(ann)
+    open_schedule_form(ann)
     ann.type("Weekday", "Sunday")
     ann.type("Time", "12:00")
     ann.click("Save")
@@ -272,7 +277,7 @@ test "a host moves game night to Sunday, and a member who is watching sees that"
     expect club.bo.send(Server.draws.latest(club.id)) is none
     skip_to("2027-03-07 17:00")
     expect latest_outcome(club).winner == "Azul"
-    expect in_the_hat(club) == "Catan Risk, 2027-03-14 16:00"
+    expect round_summary(club) == "Catan Risk, 0 ballots, due 2027-03-14 16:00"
   })
 }
 
@@ -280,13 +285,13 @@ test "a schedule that starts on a time which the clocks skip still reads as it w
     with scenarios, test_tabs {
   play(() => {
     club = club_after_azul_wins()
-    change_to(club, every_week("Sunday 02:30"))
+    reschedule(club, club.ann, every_week("Sunday 02:30"))
     bo = tab_in("America/New_York", "Bo", club)
-    expect in_the_hat(club) == "Catan Risk, 2027-03-14 07:30"
+    expect round_summary(club) == "Catan Risk, 0 ballots, due 2027-03-14 07:30"
     expect bo.has_text(css(".deadline"), "March 14, 2027 at 3:30 AM")
     expect reads(bo, "Sunday at 2:30 AM (America/New_York)")
     skip_to("2027-03-14 07:30")
-    expect in_the_hat(club) == "Catan Risk Azul, 2027-03-21 06:30"
+    expect round_summary(club) == "Catan Risk Azul, 0 ballots, due 2027-03-21 06:30"
     expect bo.has_text(css(".deadline"), "March 21, 2027 at 2:30 AM")
     expect reads(bo, "Sunday at 2:30 AM (America/New_York)")
   })
@@ -300,7 +305,7 @@ test "the form starts with the repeat's own day, time and zone, and takes anothe
     postponed = wall_time("2027-03-06 07:00", "Europe/London")
     club.ann.send(postponing(club.id, current_round(club).id, postponed))
     ann = tab_in("Asia/Tokyo", "Ann", club)
-    open_the_form(ann)
+    open_schedule_form(ann)
     expect (ann.value("Weekday"), ann.value("Time"), ann.value("Time zone"))
       == ("5", "18:00", "America/New_York")
 
@@ -316,7 +321,7 @@ test "the form starts with the repeat's own day, time and zone, and takes anothe
     ann.click("Save")
     expect reads(ann, "Saturday at 9:30 AM (Europe/Berlin)")
     expect current_round(club).deadline == utc("2027-03-06 08:30")
-    open_the_form(ann)
+    open_schedule_form(ann)
     expect (ann.value("Weekday"), ann.value("Time"), ann.value("Time zone"))
       == ("6", "09:30", "Europe/Berlin")
   })
@@ -342,7 +347,7 @@ test "a host whose form is out of date is stopped once, and doesn't undo another
     club = club_with_two_hosts()
     round_id = round_of_games(club, until: friday(), repeats: true, winners_rest: true)
     ann = club.ann.open_tab("/groups/{club.id}")
-    open_the_form(ann)
+    open_schedule_form(ann)
     ann.type("Time", "20:00")
     if is_request_late {
       ann.set_network(:late_request(1500ms))
@@ -371,7 +376,7 @@ test "saving an untouched form leaves a round that was postponed" with scenarios
     club.ann.send(postponing(club.id, current_round(club).id, sunday))
     skip_to("2027-03-06 12:00")
     ann = club.ann.open_tab("/groups/{club.id}")
-    open_the_form(ann)
+    open_schedule_form(ann)
     expect foretells(ann, "stays on Sunday, March 7, 2027 at 12:00 PM (UTC)")
     ann.click("Save")
     expect ann.count(css("dialog")) == 0
@@ -384,10 +389,10 @@ test "saving an untouched form leaves a round that its schedule hasn't yet taken
     with scenarios, test_tabs {
   play(() => {
     club = club_on_fridays()
-    change_to(club, every_week("Wednesday 18:00"))
+    reschedule(club, club.ann, every_week("Wednesday 18:00"))
     skip_to("2027-03-04 12:00")
     ann = club.ann.open_tab("/groups/{club.id}")
-    open_the_form(ann)
+    open_schedule_form(ann)
     ann.click("Save")
     expect ann.count(css("dialog")) == 0
     expect_deadlines(club, ["2027-03-05 23:00", "2027-03-10 23:00"])
@@ -416,7 +421,7 @@ test "the form shows where the deadline would go, in the host's own time, and sa
     club = club_on_fridays()
     skip_to("2027-03-05 22:50")
     (ann, before) = (tab_in(device, "Ann", club), stored_rows("open_rounds"))
-    open_the_form(ann)
+    open_schedule_form(ann)
     ann.type("Time", "17:00")
     expect foretells(ann, "moves to {next_week} ({device})")
     ann.type("Time", "17:55")
@@ -434,7 +439,7 @@ test "the form shows no deadline, and saves none, while a field is incomplete"
   play(() => {
     club = club_on_fridays()
     ann = club.ann.open_tab("/groups/{club.id}")
-    open_the_form(ann)
+    open_schedule_form(ann)
     ann.type("Weekday", "Sunday")
     for (field, partial, whole, problem) in [
       ("Time", "", "18:00", "This is required."),
@@ -471,7 +476,7 @@ test "a save that arrives after its time has passed is stopped, and shows the ne
     club = club_on_fridays()
     skip_to("2027-03-05 22:54")
     ann = club.ann.open_tab("/groups/{club.id}")
-    open_the_form(ann)
+    open_schedule_form(ann)
     ann.type("Time", "17:55")
     expect foretells(ann, "stays on Friday, March 5, 2027 at 11:00 PM (UTC)")
     wait(time_until("2027-03-05 22:55") - 500ms)
@@ -525,7 +530,7 @@ test "whatever happens before Save, the round only gets a deadline that the form
     opened_at = utc("2027-03-01 10:00") + 1h * (Int(hours_in) % 100)
     skip_to(zone.format("%F %H:%M", opened_at))
     ann = club.ann.open_tab("/groups/{club.id}")
-    open_the_form(ann)
+    open_schedule_form(ann)
     in_new_york = opened_at + 1m * Int(minutes_ahead) - 5h
     ann.type("Weekday", zone.format("%A", in_new_york))
     ann.type("Time", zone.format("%H:%M", in_new_york))
@@ -542,7 +547,7 @@ test "Save keeps its place as the deadline comes and goes" with scenarios, test_
   play(() => {
     club = club_on_fridays()
     ann = tab_in("America/Los_Angeles", "Ann", club)
-    open_the_form(ann)
+    open_schedule_form(ann)
     for width in [360, 1000] {
       ann.resize(width, 800)
       ann.type("Time", "")
@@ -558,7 +563,7 @@ test "a form that was offline as it changed shows no old deadline, and a lost re
   play(() => {
     club = club_on_fridays()
     ann = club.ann.open_tab("/groups/{club.id}")
-    open_the_form(ann)
+    open_schedule_form(ann)
     ann.set_network(:offline)
     ann.type("Weekday", "Sunday")
     wait(1m)

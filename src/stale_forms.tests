@@ -5,8 +5,8 @@ import zone
 import server/scenarios { wait }
 import ./main { play }
 import ./scenes {
-  Club, change_to, club_with_two_hosts, current_round, every_week, foretells, friday, open_the_form,
-  postponing, rescheduling, round_of_games, utc, vote, wall_time,
+  Club, club_with_two_hosts, current_round, every_week, foretells, friday, open_postponing_form,
+  open_schedule_form, postponing, reschedule, rescheduling, round_of_games, utc, vote, wall_time,
 }
 
 test "a host who hadn't touched the schedule form is told of another host's zone"
@@ -15,7 +15,7 @@ test "a host who hadn't touched the schedule form is told of another host's zone
     club = club_with_two_hosts()
     round_id = round_of_games(club, until: friday(), repeats: true)
     ann = club.ann.open_tab("/groups/{club.id}")
-    open_the_form(ann)
+    open_schedule_form(ann)
     bos = every_week("Saturday 18:00", "Europe/Berlin")
     club.bo.send(rescheduling(club.id, round_id, bos, shown: utc("2027-03-06 17:00")))
     wait(3s)
@@ -42,8 +42,7 @@ test "a host who is postponing is told that another has, and keeps their own tim
     club = club_with_two_hosts()
     round_id = round_of_games(club, until: friday(), repeats: true)
     ann = club.ann.open_tab("/groups/{club.id}")
-    ann.click("Manage this round")
-    ann.click("Postpone the deadline")
+    open_postponing_form(ann)
     ann.type("Date", "2027-03-09")
     club.bo.send(postponing(club.id, round_id, wall_time("2027-03-06 09:00")))
     wait(3s)
@@ -70,12 +69,12 @@ table Form   | opener: Str             | button: Str | day: Str  | new_day: Str 
 type News = bo_votes | bo_postpones | bo_picks_a_later_day | bo_picks_a_sooner_day
 
 fn News.happen(self, club: Club, round_id: Str) {
-  by_bo = Club { ..club, ann: club.bo }
   match self {
     :bo_votes => vote(club, club.bo, "Azul")
     :bo_postpones => club.bo.send(postponing(club.id, round_id, wall_time("2027-03-06 09:00")))
-    :bo_picks_a_later_day => change_to(by_bo, every_week("Saturday 09:00", "Europe/Berlin"))
-    :bo_picks_a_sooner_day => change_to(by_bo, every_week("Wednesday 18:00"))
+    :bo_picks_a_later_day =>
+      reschedule(club, club.bo, every_week("Saturday 09:00", "Europe/Berlin"))
+    :bo_picks_a_sooner_day => reschedule(club, club.bo, every_week("Wednesday 18:00"))
   }
 }
 
@@ -162,9 +161,7 @@ test "a host is told of another's change even if their form is untouched, or it 
     ann.click(form.opener)
     News.bo_picks_a_later_day.happen(club, round_id)
     wait(3s)
-    if is_changed_back {
-      change_to(Club { ..club, ann: club.bo }, friday().schedule())
-    }
+    if is_changed_back { reschedule(club, club.bo, friday().schedule()) }
 
     wait(3s)
     before = current_round(club)

@@ -53,7 +53,7 @@ test "a removed voter's ballot is shown at once, and stays the same after a rewo
     expect entries(bo) == expected
 
     reword(club, "Which one?")
-    club.ann.send(drawing(club, round_id, 2))
+    club.ann.send(drawing(club.id, round_id, 2))
     bo.reload()
     expect entries(bo) == expected
     bo.click("By member")
@@ -191,7 +191,7 @@ test "if one host draws as another calls off, the ballots are drawn or thrown ou
   play(() => {
     club = club_with_two_hosts()
     round_id = split_vote(club)
-    (draw, call_off) = (drawing(club, round_id, 3), calling_off(club.id, round_id, 3))
+    (draw, call_off) = (drawing(club.id, round_id, 3), calling_off(club.id, round_id, 3))
     _ = simulate(only: [], () => tasks.map_index(2, i => {
       if i == 0 { club.ann.post_call(draw) } else { club.bo.post_call(call_off) }
     }))
