@@ -172,6 +172,23 @@ test "a host draws, and a member who is watching sees the hat shaken and then th
   })
 }
 
+test "a host who isn't ready to draw leaves the round as it was" with scenarios, test_tabs {
+  play(() => {
+    club = club_with_two_hosts()
+    round_id = round_of_games(club)
+    cy = club.cy.open_tab("/groups/{club.id}")
+    expect cy.is_visible("Ann or Bo will draw one at random.")
+    cy.click("Vote for Azul")
+    ann = club.ann.open_tab("/groups/{club.id}")
+    ann.click("Draw a ballot")
+    expect ann.is_visible("Draw from 1 ballot?")
+    expect ann.has_text(css("dialog"), "Still to vote: you and Bo.")
+    ann.click("Not yet")
+    expect ann.count(css("dialog")) == 0
+    expect current_round(club).id == round_id and current_round(club).ballot_count == 1
+  })
+}
+
 test "a ballot that arrives while the host is confirming is pointed out, and then counted"
     with scenarios, test_tabs {
   play(() => {

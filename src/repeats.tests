@@ -12,9 +12,9 @@ import ./options
 import ./round { round_with }
 import ./rounds
 import ./scenes {
-  calling_off, current_round, drawing, friday, is_round_open, latest_outcome, leaving, new_club,
-  nobody_voted_on, postponing, round_of_games, round_summary, skip_to, stopping, time_until, utc,
-  vote, wall_time,
+  calling_off, club_with_two_hosts, current_round, drawing, friday, is_round_open, latest_outcome,
+  leaving, new_club, new_round, nobody_voted_on, postponing, repeat_has_ended, round_of_games,
+  round_summary, skip_to, stopping, time_until, utc, vote, wall_time,
 }
 
 const cys_azul = Resting {
@@ -335,6 +335,27 @@ test "after an empty week the screen says so, above the last result and the next
   })
 }
 
+test "a round's only option rests for a week, and comes back as it was suggested"
+    with scenarios, test_tabs {
+  play(() => {
+    club = club_with_two_hosts()
+    round_id = new_round(club, until: friday(), repeats: true, winners_rest: true)
+    club.bo.send(Server.options.suggest(club.id, round_id, "Azul", "Tiles"))
+    vote(club, club.cy, "Azul")
+    skip_to("2027-03-05 23:00")
+    cy = club.cy.open_tab("/groups/{club.id}")
+    expect cy.texts(css(".latest-result h2")) == ["Azul"]
+    expect cy.is_visible("There's nothing to vote for yet. Suggest the first option.")
+
+    skip_to("2027-03-12 23:00")
+    expect cy.texts(css(".alert")) == [nobody_voted_on("Mar 12")]
+    expect cy.texts(css(".latest-result h2")) == ["Azul"]
+    expect cy.has_text(css(".latest-result"), "Mar 5, 2027")
+    expect cy.texts(css(".option h3")) == ["Azul"] and cy.is_visible("Tiles · Suggested by Bo")
+    expect round_summary(club) == "Azul, 0 ballots, due 2027-03-19 22:00"
+  })
+}
+
 test "on a phone, the result is in view without scrolling, even for someone who had scrolled down"
     with scenarios, test_tabs {
   set_time_limit(3m)
@@ -357,8 +378,6 @@ test "on a phone, the result is in view without scrolling, even for someone who 
 }
 
 // ## A repeat that ends
-
-const repeat_has_ended = "That was the third empty round in a row, so the weekly repeat has ended. A host can open a new round."
 
 test "the third empty round's notice says that the repeat has ended, unless a host had stopped it"
     with scenarios, test_tabs {

@@ -293,6 +293,8 @@ pub fn nobody_voted_on(day: Str) -> Text {
   "Nobody voted by the deadline on {day}, 2027, so nothing was drawn."
 }
 
+pub const repeat_has_ended = "That was the third empty round in a row, so the weekly repeat has ended. A host can open a new round."
+
 // The table's rows in alphabetical order, without their gauges.
 pub fn figures(tab: BrowserTab) -> List<Text> {
   width = tab.count(css("thead th")) - 1

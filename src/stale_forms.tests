@@ -6,7 +6,8 @@ import server/scenarios { wait }
 import ./main { play }
 import ./scenes {
   Club, club_with_two_hosts, current_round, every_week, foretells, friday, open_postponing_form,
-  open_schedule_form, postponing, reschedule, rescheduling, round_of_games, utc, vote, wall_time,
+  open_schedule_form, postponing, reschedule, rescheduling, round_of_games, skip_to, stopping,
+  time_until, utc, vote, wall_time,
 }
 
 test "a host who hadn't touched the schedule form is told of another host's zone"
@@ -167,5 +168,54 @@ test "a host is told of another's change even if their form is untouched, or it 
     before = current_round(club)
     ann.click(form.button)
     expect current_round(club) == before and ann.has_text(css("dialog"), "Another host has changed")
+  })
+}
+
+// ## A repeat or a round that ends under a form
+
+test "the postponing form stays open when the repeat is stopped, and its first press saves"
+    with scenarios, test_tabs {
+  play(() => {
+    club = club_with_two_hosts()
+    round_id = round_of_games(club, until: friday(), repeats: true)
+    ann = club.ann.open_tab("/groups/{club.id}")
+    open_postponing_form(ann)
+    expect ann.has_text(css("dialog"), "Later rounds keep their usual time.")
+    club.bo.send(stopping(club.id, round_id))
+    wait(3s)
+    expect ann.count(css("dialog")) == 1 and not ann.has_text(css("dialog"), "Later rounds")
+    ann.type("Date", "2027-03-09")
+    ann.click("Postpone")
+    expect current_round(club).deadline == utc("2027-03-09 23:00")
+  })
+}
+
+test "the schedule form closes unsaved when the repeat is stopped" with scenarios, test_tabs {
+  play(() => {
+    club = club_with_two_hosts()
+    round_id = round_of_games(club, until: friday(), repeats: true)
+    ann = club.ann.open_tab("/groups/{club.id}")
+    open_schedule_form(ann)
+    ann.type("Weekday", "Sunday")
+    club.bo.send(stopping(club.id, round_id))
+    wait(3s)
+    expect ann.count(css("dialog")) == 0
+    expect current_round(club).deadline == utc("2027-03-05 23:00")
+  })
+}
+
+test "the schedule form closes unsaved when its round is drawn" with scenarios, test_tabs {
+  play(() => {
+    club = club_with_two_hosts()
+    _ = round_of_games(club, until: friday(), repeats: true)
+    vote(club, club.cy, "Azul")
+    skip_to("2027-03-05 22:59")
+    ann = club.ann.open_tab("/groups/{club.id}")
+    open_schedule_form(ann)
+    ann.type("Weekday", "Sunday")
+    wait(time_until("2027-03-05 23:00") + 10s)
+    expect ann.count(css("dialog")) == 0 and ann.texts(css(".latest-result h2")) == ["Azul"]
+    expect current_round(club).schedule == every_week("Friday 18:00", "America/New_York")
+    expect current_round(club).deadline == utc("2027-03-12 23:00")
   })
 }
