@@ -6,6 +6,9 @@ import ./hat { Hat }
 import ./odds
 import ./option_card { OptionCard }
 
+// round_watch.stet counts this into how long it holds back a repeat's next round.
+pub const shaking_time = 2s
+
 // `is_fresh` is for someone who was watching the round. They see the hat shaken first, though the
 // server has already saved the result. `children` go beside the heading.
 pub view DrawnRound(outcome: Outcome, is_fresh: Bool = false, children: view()) {
@@ -13,7 +16,7 @@ pub view DrawnRound(outcome: Outcome, is_fresh: Bool = false, children: view()) 
   live round = outcome.round
 
   task suspense {
-    await sleep(2s)
+    await sleep(shaking_time)
     @is_revealed = true
   }
 

@@ -1,45 +1,26 @@
 // A group's main screen, which shows its open round, its latest result, or both.
-import locale
 import ../../src/deadlines
-import ../../src/draws
+import ../../src/draws { Outcome }
 import ../../src/groups { GroupSummary }
-import ../../src/memberships
+import ../../src/memberships { Member }
 import ../../src/rounds
+import ../../src/tally { Tally }
 import ./drawn_round { DrawnRound, LatestResult }
 import ./group_layout { GroupLayout }
 import ./hat { Hat }
+import ./hat_notice { HatNotice, choose_notice }
 import ./open_round { OpenRound }
 import ./round_forms { NewRoundForm, NextRoundButton }
+import ./round_watch { round_watch }
 
 view HatScreen(group_id: Text) at "/groups/{group_id}" in GroupLayout {
   live group = await Server.groups.one(group_id)
   live members = await Server.memberships.list(group_id)
   live current = await Server.rounds.current(group_id)
   live latest = await Server.draws.latest(group_id)
-  live empty_round = await Server.deadlines.latest_empty(group_id)
-  var watched_id = ""  // the last round that this screen showed while it was open
-
-  // Ids sort by age, so a round that's newer than the latest result wasn't drawn.
-  live drawn_id = @latest?.round.id else ""
-  live was_called_off =
-    @current is none and @watched_id > @drawn_id and @watched_id > (@empty_round?.id else "")
-  live is_untimed = @current is some(round) and round.deadline is none
-
-  // A repeat's next round opens as the last is drawn, so it's held back until they've seen that.
-  live is_revealing = @latest is some(last) and last.round.id == @watched_id and last.round.repeats
-  live open_id = @current?.id
-
-  task note_watched_round {
-    restart on @open_id
-
-    id = copy (@open_id else return)
-    if @is_revealing {
-      Window.scroll("html", 0, 0)
-      await sleep(6s)
-    }
-
-    @watched_id = id
-  }
+  live latest_empty = await Server.deadlines.latest_empty(group_id)
+  live watch = round_watch(@current?.id, @latest)
+  live notice = choose_notice(@current, @latest, @latest_empty, @watch.watched_id)
 
   if @group.member_count == 1 {
     <div class="alert primary">
@@ -48,43 +29,40 @@ view HatScreen(group_id: Text) at "/groups/{group_id}" in GroupLayout {
       </span>
     </div>
   }
-  if @was_called_off {
-    <div class="alert warning" role="alert">
-      "A host called off the round, so nothing was drawn."
-    </div>
-  } else if @empty_round is some(ended) and ended.id > @drawn_id and not @is_untimed {
-    <div class="alert warning" role="alert">
-      "Nobody voted by the deadline on {locale.moment_date(ended.deadline)}, so nothing was drawn."
-      if ended.ended_repeat and @current is none {
-        " That was the third empty round in a row, so the weekly repeat has ended."
-        " A host can open a new round."
-      }
-    </div>
-  }
-  if @current is some(round) and not @is_revealing {
-    if @latest is some(last) and not @is_untimed {
-      <LatestResult group_id={group_id} outcome={last}/>
-    }
-    <OpenRound key={round.id} group={@group} round={round} members={@members}/>
-    if @latest is some(last) and @is_untimed {
-      <p class="muted">
-        "Last time, the hat chose "
-        <a href="/groups/{group_id}/history/{last.round.id}">{last.winner}</a>
-        "."
-      </p>
-    }
+  if @notice is some(notice) { <HatNotice notice={notice}/> }
+  if @current is some(round) and not @watch.holds_back_next_round {
+    <Voting group={@group} round={round} members={@members} latest={@latest}/>
   } else if @latest is some(outcome) {
-    <DrawnRound key={outcome.round.id} outcome={outcome} is_fresh={outcome.round.id == @watched_id}>
+    <DrawnRound key={outcome.round.id} outcome={outcome} is_fresh={@watch.saw_latest_draw}>
       if @group.is_host and @current is none {
         <NextRoundButton group_id={group_id} last={outcome}/>
       }
     </DrawnRound>
   } else {
-    <FirstRound group={@group}/>
+    <EmptyHat group={@group}/>
   }
 }
 
-view FirstRound(group: GroupSummary) {
+// The open round, with the latest result. A round that has a deadline may have opened by itself,
+// before anyone saw that result, so the result goes first. Any other was opened by a host who had
+// it on their screen, so one line at the end is enough.
+view Voting(group: GroupSummary, round: Tally, members: List<Member>, latest: read Outcome?) {
+  if round.deadline is not none and latest is some(outcome) {
+    <LatestResult group_id={group.id} outcome={outcome}/>
+  }
+  <OpenRound key={round.id} group={group} round={round} members={members}/>
+  if round.deadline is none and latest is some(outcome) {
+    <p class="muted">
+      "Last time, the hat chose "
+      <a href="/groups/{group.id}/history/{outcome.round.id}">{outcome.winner}</a>
+      "."
+    </p>
+  }
+}
+
+// For a group that has no open round and no result, though it may have had rounds that weren't
+// drawn.
+view EmptyHat(group: GroupSummary) {
   <h1>"The hat is empty"</h1>
   <div class="round">
     if group.is_host {
