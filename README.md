@@ -101,7 +101,7 @@ A change that breaks one of these is refused, but it isn't proved that no route 
 
 ## Where things are
 - src/round.stet is a round and its draw. src/state.stet has the tables and names the rules, which are in group_rules.stet, round_rules.stet, deadline_rules.stet, thrown_out_rules.stet and allowance_rules.stet. src/access.stet says who may see and do what. Most other files in src/ export what the page calls.
-- src/deadlines.stet moves a deadline or a schedule, previews where a schedule would put the deadline, and ends a round at its deadline. repeats.stet works out the round that follows, and schedule.stet the times.
+- src/deadlines.stet moves a deadline or a schedule, previews where a schedule would put the deadline, and due_rounds.stet ends a round at its deadline. repeats.stet works out the round that follows, and schedule.stet the times.
 - share/fairness.stet works out the expected wins, and the range of ordinary luck.
 - site/ is the page, which starts in site/src/app.stet.
 - Run `stet accept` after changing a saved type.

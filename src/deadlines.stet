@@ -1,15 +1,12 @@
-// What a host may do to a round's deadline, and what the app does when it comes.
+// The requests about a round's deadline and its repeat. due_rounds.stet ends the round when that
+// deadline comes.
 import calls
 import calls { Seen }
 import server/backend { Now, Tx, User }
-import server/jobs
-import server/private_rows { Private }
 import ./access
-import ./repeats
 import ./round { Deadline, Repeat, Round }
 import ./schedule { Schedule, WallTime }
-import ./state { State, Unvoted, database }
-import ./ticket { Ticket }
+import ./state { State }
 
 // `seen` is the deadline that the host knew of.
 export mutation postpone(
@@ -26,7 +23,7 @@ export mutation postpone(
   host = access.viewer(db, user, group_id)
   host.permit(:postpone)
   var round = access.round_to_change(db, host, round_id, tx.now)
-  was = round.deadline else fail calls.invalid("This round has no deadline.")
+  was = deadline_of(round)
   seen.check_unchanged(was.at)
   at = deadline.as_deadline(tx.now)
   if at <= was.at {
@@ -125,9 +122,13 @@ export mutation change_schedule(
   db.put_round(group_id, round)
 }
 
+fn deadline_of(round: Round) -> Deadline {
+  round.deadline else fail calls.invalid("This round has no deadline.")
+}
+
 // Returns when the round is due, and its repeat.
 fn repeat_of(round: Round) -> (Moment, Repeat) {
-  deadline = round.deadline else fail calls.invalid("This round has no deadline.")
+  deadline = deadline_of(round)
   repeat = deadline.repeat
     else fail calls.invalid("This round doesn't repeat, so it has no schedule to change.")
   (deadline.at, repeat)
@@ -156,7 +157,7 @@ export mutation stop_repeat(
   host = access.viewer(db, user, group_id)
   host.permit(:stop_repeat)
   var round = access.round_to_change(db, host, seen.value.id, tx.now)
-  was = round.deadline else fail calls.invalid("This round has no deadline.")
+  was = deadline_of(round)
   seen.check_unchanged(
     LastRound { id: round.id, deadline: was.at },
     message: "The deadline has just changed, so the repeat wasn't stopped.",
@@ -177,74 +178,4 @@ export query latest_empty(user: User, db: State, group_id: Text) -> EmptyRound? 
 
   saved = try access.latest_unvoted(db, access.viewer(db, user, group_id))
   EmptyRound { id: saved.round_id, deadline: saved.deadline, ended_repeat: saved.ended_repeat }
-}
-
-// Ends each round as it reaches its deadline, until the server stops. It begins with any that
-// passed theirs while the server was down.
-pub fn end_due_rounds() {
-  jobs.when_due(database, db => db.open_rounds.times(it => it.deadline), end_round)
-}
-
-fn end_round(edit db: State, edit tx: Tx, group_id: Str) {
-  spec hat = (old db).round_in(group_id)
-  spec is_due = hat?.deadline is some(due) and due.at <= old tx.now
-
-  // It never refuses, so a result that's unwelcome can't be turned down for another try.
-  claim succeeds
-
-  // One ticket is picked, from as many as there are ballots, and the ballot that it picks is saved.
-  claim Random.below.calls.size <= 1
-  claim before Random.below(tickets) { hat?.ballots.size == tickets }
-  claim if is_due and hat is some(was) and was.ballots.size > 0 {
-    any Ticket.pick(_) returned ticket {
-      0 <= ticket.number < was.ballots.size
-        and db.draw_in(group_id, was.id) is some(saved)
-        and identical(saved, was.draw(ticket.number, none, old tx.now))
-    }
-  }
-
-  // A repeat carries on, unless its group has closed or this is its third empty round in a row.
-  claim if is_due and hat is some(was) {
-    db.open_rounds.has(group_id)
-      == (was.deadline?.repeat is some(repeat)
-        and (was.ballots.size > 0 or repeat.empty_rounds < 2)
-        and db.member_count(group_id) > 0)
-  }
-
-  // The proofs of `State.rules` go by this claim.
-  claim if is_due and hat is some(was) and was.ballots.size > 0 {
-    db.draws.differs_only_at(old db.draws, (group_id, was.id))
-      and db.draw_in(group_id, was.id) is some(saved)
-      and identical(saved.round, was)
-      and saved.drawn_by is none
-      and db.round_in(group_id)?.id != was.id
-  } else {
-    identical(db.draws, old db.draws)
-  }
-
-  // If the clock has just been set back, this is tried again later.
-  round = access.due_round(db, group_id, tx.now) else return
-  deadline = round.deadline else panic("a round that's due has a deadline")
-  var winner: Text? = none
-  if round.ballots.size > 0 {
-    drawn = round.draw(Ticket.pick(round.ballots.size).number, none, tx.now)
-    winner = drawn.winner()
-    db.draws.insert((group_id, round.id), Private(group_id, drawn))
-  }
-
-  next_id = tx.new_id()
-  if next_id == round.id { panic("a new id differs from every earlier one") }
-
-  following = repeats.next_round(round, winner, next_id, tx.now)
-  if winner is none {
-    ended_repeat = round.repeats() and following is none
-    notice = Unvoted { round_id: round.id, deadline: deadline.at, ended_repeat }
-    db.unvoted.put(group_id, Private(group_id, notice))
-  }
-
-  // A group that has closed has no members, and its repeat ends here.
-  match following {
-    some(next) if db.member_count(group_id) > 0 => db.put_round(group_id, next)
-    else => db.open_rounds.remove(group_id)
-  }
 }

@@ -13,8 +13,8 @@ import server/http
 import server/private_rows
 import server/saved_state
 import ./access
-import ./deadlines
 import ./draws
+import ./due_rounds
 import ./people
 import ./privacy
 import ./round
@@ -32,8 +32,8 @@ claim never uses private_rows.read_as except [
 ]
 
 // No route can use the deadline's way in, to read a round or to draw it until it likes the result.
-claim never uses access.due_round except [deadlines.end_round]
-claim never uses deadlines.end_round except [deadlines.end_due_rounds]
+claim never uses access.due_round except [due_rounds.end_round]
+claim never uses due_rounds.end_round except [due_rounds.end_due_rounds]
 
 // A group's own row has its invitation code. One of these gives just the name, and the other is
 // only for hosts.
@@ -41,8 +41,8 @@ claim never uses access.group except [access.group_name, access.whole_group]
 
 // A draw takes a Ticket, and only one route and the deadline can get one, so nothing else can
 // choose the result.
-claim never uses round.Round.draw except [draws.Drawing.save, deadlines.end_round]
-claim never uses ticket.Ticket.pick except [draws.draw, deadlines.end_round]
+claim never uses round.Round.draw except [draws.Drawing.save, due_rounds.end_round]
+claim never uses ticket.Ticket.pick except [draws.draw, due_rounds.end_round]
 
 fn main() {
   system.private_file_modes()  // so that this machine's other users can't read what it saves

@@ -6,6 +6,7 @@ import ./account_mail
 import ./ballots
 import ./deadlines
 import ./draws
+import ./due_rounds
 import ./groups
 import ./history
 import ./invitations
@@ -40,7 +41,7 @@ pub fn add(edit router: backend.Router) {
   backend.add_sign_out(edit router, database)
   router.background(() => account_mail.send_codes(database))
   router.background(() => account_mail.send_links(database))
-  router.background(() => deadlines.end_due_rounds())
+  router.background(() => due_rounds.end_due_rounds())
 }
 
 // Says who sent each request.
