@@ -4,7 +4,7 @@ import calls
 import server/backend { User }
 import server/private_rows { Reader }
 import ./round { Draw, Round, Suggestion }
-import ./state { Group, State, ThrownOut, Unvoted }
+import ./state { Group, SavedEmptyRound, State, ThrownOut }
 
 // A member who is looking at one of their groups. Only this module can make one.
 pub check Viewer {
@@ -118,15 +118,15 @@ pub fn round_to_change(db: State, member: Viewer, round_id: Str, now: Moment) ->
   }
 
   // Ids sort by age, so a later round than this can't have ended empty.
-  if latest_unvoted(db, member) is some(empty) and round_id <= empty.round_id {
+  if latest_empty(db, member) is some(empty) and round_id <= empty.round_id {
     fail calls.not_found("That round has ended, and nothing was drawn.")
   }
 
   fail calls.not_found("That round has been called off.")
 }
 
-pub fn latest_unvoted(db: State, member: Viewer) -> Unvoted? {
-  stored = try db.unvoted.get(member.group_id)
+pub fn latest_empty(db: State, member: Viewer) -> SavedEmptyRound? {
+  stored = try db.latest_empty.get(member.group_id)
   stored.read(member.reader)
 }
 

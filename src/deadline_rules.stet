@@ -98,8 +98,8 @@ pub fn early_draws_leave_nobody_out(before: State, after: State, time: Moment) -
   })
 }
 
-pub fn unvoted_rounds_were_empty(before: State, after: State, time: Moment) -> Bool {
-  after.unvoted.all_changes(before.unvoted, (group_id, _, new_row) => {
+pub fn empty_rounds_had_no_ballots(before: State, after: State, time: Moment) -> Bool {
+  after.latest_empty.all_changes(before.latest_empty, (group_id, _, new_row) => {
     notice = inside(new_row, group_id) else return false
     was = inside(before.open_rounds.get(group_id), group_id) else return false
     was.id == notice.round_id
@@ -110,7 +110,7 @@ pub fn unvoted_rounds_were_empty(before: State, after: State, time: Moment) -> B
 }
 
 pub fn ended_repeats_are_told(before: State, after: State, time: Moment) -> Bool {
-  are_notices_true = after.unvoted.all_changes(before.unvoted, (group_id, _, new_row) => {
+  are_notices_true = after.latest_empty.all_changes(before.latest_empty, (group_id, _, new_row) => {
     if inside(new_row, group_id)?.ended_repeat != true { return true }
     repeat = inside(before.open_rounds.get(group_id), group_id)?.deadline?.repeat else return false
     repeat.empty_rounds >= 2
@@ -122,7 +122,7 @@ pub fn ended_repeats_are_told(before: State, after: State, time: Moment) -> Bool
       was = inside(old_row, group_id) else return true
       has_run_out = was.repeats() and was.is_due(time) and new_row is none
       if not has_run_out or after.member_count(group_id) == 0 { return true }
-      notice = inside(after.unvoted.get(group_id), group_id) else return false
+      notice = inside(after.latest_empty.get(group_id), group_id) else return false
       notice.round_id == was.id and notice.ended_repeat
     })
 }

@@ -3,7 +3,7 @@ import ./allowance_rules { today_with }
 import ./round { Deadline, Repeat, Resting, Round, Suggestion }
 import ./round_rules { force_draw }
 import ./scenes { friday, wall_time }
-import ./state { Unvoted, is_allowed, sample_round, sample_state }
+import ./state { SavedEmptyRound, is_allowed, sample_round, sample_state }
 import ./thrown_out_rules { state_with_entry }
 
 // `is_allowed` makes its changes at the epoch.
@@ -87,16 +87,20 @@ test "a host draws before the deadline only if every member has a ballot" {
 
 test "a group is only told that nobody voted if that's so" {
   empty = Round { id: "round", question: "Pub?", deadline: due_in(0s) }
-  truth = Unvoted { round_id: "round", deadline: Moment.epoch() }
+  truth = SavedEmptyRound { round_id: "round", deadline: Moment.epoch() }
   (round, notice, is_true) = each(
     (empty, truth, true),
-    (empty, Unvoted { ..truth, round_id: "another" }, false),
-    (empty, Unvoted { ..truth, deadline: due_in(-1h).at }, false),
-    (Round { ..empty, deadline: due_in(1h) }, Unvoted { ..truth, deadline: due_in(1h).at }, false),
+    (empty, SavedEmptyRound { ..truth, round_id: "another" }, false),
+    (empty, SavedEmptyRound { ..truth, deadline: due_in(-1h).at }, false),
+    (
+      Round { ..empty, deadline: due_in(1h) },
+      SavedEmptyRound { ..truth, deadline: due_in(1h).at },
+      false,
+    ),
     (sample_with(due_in(0s)), truth, false),
   )
   expect is_true == is_allowed("", start: state_with(round), db => {
-    db.unvoted.put("games", Private("games", notice))
+    db.latest_empty.put("games", Private("games", notice))
   })
 }
 
@@ -175,10 +179,10 @@ test "a repeat doesn't run out unsaid, and a group isn't told that it has when i
     (due_in(0s), true, false),
     (due_in(0s), false, true),
   )
-  notice = Unvoted { round_id: "round", deadline: Moment.epoch(), ended_repeat: is_told }
+  notice = SavedEmptyRound { round_id: "round", deadline: Moment.epoch(), ended_repeat: is_told }
   empty = Round { id: "round", question: "Pub?", deadline }
   expect is_right == is_allowed("", start: state_with(empty), db => {
-    db.unvoted.put("games", Private("games", notice))
+    db.latest_empty.put("games", Private("games", notice))
     db.open_rounds.remove("games")
   })
 }

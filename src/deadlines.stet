@@ -167,15 +167,15 @@ export mutation stop_repeat(
   db.put_round(group_id, round)
 }
 
-// A round in which nobody had voted by its deadline.
+// A round in which nobody had voted by its deadline, as the page is sent it.
 pub data EmptyRound { id: Text, deadline: Moment, ended_repeat: Bool }
 
 export query latest_empty(user: User, db: State, group_id: Text) -> EmptyRound? {
   claim succeeds == db.is_member(group_id, user.id)
   claim if succeeds {
-    result?.ended_repeat == db.unvoted_in(group_id)?.ended_repeat
+    result?.ended_repeat == db.latest_empty_in(group_id)?.ended_repeat
   }
 
-  saved = try access.latest_unvoted(db, access.viewer(db, user, group_id))
+  saved = try access.latest_empty(db, access.viewer(db, user, group_id))
   EmptyRound { id: saved.round_id, deadline: saved.deadline, ended_repeat: saved.ended_repeat }
 }

@@ -6,7 +6,7 @@ import server/private_rows { Private }
 import ./access
 import ./repeats
 import ./round { Round }
-import ./state { State, Unvoted, database }
+import ./state { SavedEmptyRound, State, database }
 import ./ticket { Ticket }
 
 // Ends each round as it reaches its deadline, until the server stops. It begins with any that
@@ -82,8 +82,8 @@ fn id_to_follow(edit tx: Tx, ended: Round) -> Text {
 // The group's screen then says that nobody voted.
 fn record_empty(edit db: State, group_id: Str, round: Round, ended_repeat: Bool) {
   deadline = round.deadline else panic("a round that's due has a deadline")
-  empty = Unvoted { round_id: round.id, deadline: deadline.at, ended_repeat }
-  db.unvoted.put(group_id, Private(group_id, empty))
+  empty = SavedEmptyRound { round_id: round.id, deadline: deadline.at, ended_repeat }
+  db.latest_empty.put(group_id, Private(group_id, empty))
 }
 
 // A group that has closed has no members, and its repeat ends here.

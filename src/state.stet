@@ -46,7 +46,7 @@ pub RoundIndexes is store.Indexes<Text, Private<Round>> {
 }
 
 // A round that reached its deadline with an empty hat. The third in a row ends a repeat.
-pub data Unvoted { round_id: Text, deadline: Moment, ended_repeat: Bool = false }
+pub data SavedEmptyRound { round_id: Text, deadline: Moment, ended_repeat: Bool = false }
 
 // How many groups and rounds someone started on one day, in UTC.
 pub data Starts { day: time.Date, count: Int }
@@ -86,7 +86,7 @@ pub type State {
   pub draws: store.Table<(Text, Text), Private<Draw>> = store.Table(),
 
   // By group. Only the latest is kept, for the group's screen, since it's no part of the history.
-  pub unvoted: store.Table<Text, Private<Unvoted>> = store.Table(),
+  pub latest_empty: store.Table<Text, Private<SavedEmptyRound>> = store.Table(),
 
   // By group, round and voter, so a person has at most one for each round.
   pub thrown_out: store.Table<(Text, Text, Text), Private<ThrownOut>> = store.Table(),
@@ -95,7 +95,7 @@ pub type State {
   pub starts: store.Table<Text, Starts> = store.Table(),
 }
 
-pub State is store.Tables
+pub State is store.Tables { latest_empty as "unvoted" }
 
 pub const database = saved_state.Database<State>.new()
 
@@ -126,7 +126,7 @@ pub State is saved_state.Stored {
       codes_given: _,
       open_rounds: _,
       draws,
-      unvoted: _,
+      latest_empty: _,
       thrown_out,
       starts: _,
     } = after
@@ -241,7 +241,7 @@ pub State is saved_state.Stored {
 
     kept_notices = tx.keeps_rule(
       "a group is only told that nobody voted when its round ends empty at the deadline",
-      deadline_rules.unvoted_rounds_were_empty(before, after, tx.now),
+      deadline_rules.empty_rounds_had_no_ballots(before, after, tx.now),
     )
     proved require kept_notices
 
@@ -361,8 +361,8 @@ pub spec fn State.round_open_to(
   if round.id == round_id and @is_member(group_id, person_id) { round } else { none }
 }
 
-pub spec fn State.unvoted_in(self, group_id: Str) -> Unvoted? {
-  (try @unvoted.row(group_id)).read(private_rows.read_as(group_id))
+pub spec fn State.latest_empty_in(self, group_id: Str) -> SavedEmptyRound? {
+  (try @latest_empty.row(group_id)).read(private_rows.read_as(group_id))
 }
 
 pub spec fn State.draw_in(self, group_id: Str, round_id: Str) -> Draw? {
