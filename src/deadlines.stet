@@ -137,7 +137,9 @@ fn repeat_of(round: Round) -> (Moment, Repeat) {
 // What saving `schedule` makes of a repeating deadline that's due `at`.
 fn rescheduled(at: Moment, repeat: Repeat, schedule: Schedule, now: Moment) -> Deadline {
   if schedule == repeat.first.schedule() { return Deadline { at, repeat } }
-  first = schedule.next_after(now)
+
+  // A time that has come this very instant is too late to be a deadline.
+  first = schedule.next_from(now + 1us).wall_time
 
   // Nobody brings a deadline forward, so a time that's sooner has to wait for the next round.
   Deadline { at: max(at, first.as_deadline(now)), repeat: Repeat { ..repeat, first } }

@@ -6,9 +6,9 @@ import ./main { play }
 import ./people
 import ./rounds
 import ./scenes {
-  current_round, drawing, friday, latest_outcome, moving_to_first_sunday, new_club, new_member,
-  open_postponing_form, own_id, postponing, round_of_games, skip_to, stopping, tab_in, utc, vote,
-  wall_time,
+  current_round, drawing, every_week, friday, latest_outcome, moving_to_first_sunday, new_club,
+  new_member, open_postponing_form, own_id, postponing, round_of_games, skip_to, stopping, tab_in,
+  utc, vote, wall_time,
 }
 
 test "a deadline that's past, too far off, in an unknown zone or missing from a repeat opens no round"
@@ -85,6 +85,13 @@ test "an outsider who asks about a deadline is answered as for a group that does
       expect answers[0] == answers[1] and answers[0].all(((status, _)) => status == 404)
     }
   })
+}
+
+test "a new schedule whose time has come this very instant starts next week" {
+  repeat = Repeat { first: friday(), winners_rest: false }
+  (early, due, now) = (every_week("Friday 17:00"), utc("2027-03-05 23:00"), utc("2027-03-05 22:00"))
+  expect rescheduled(due, repeat, early, now - 1us).at == due
+  expect rescheduled(due, repeat, early, now).at == utc("2027-03-12 22:00")
 }
 
 // ## Drawing early

@@ -29,15 +29,16 @@ pub fn next_round(ended: Round, winner: Text?, id: Str, now: Moment) -> Round? {
 
   // A draw that's on time still comes a moment late, which mustn't cost the group a week.
   opened_at = if now < deadline.at + 1m { deadline.at } else { now }
+  upcoming = repeat.first.schedule().next_from(opened_at + 24h) catch _ {
+    panic("a zone is checked before it's saved")
+  }
+
   resting = if repeat.winners_rest { sent_to_rest(ended, winner) } else { none }
   Round {
     id,
     question: ended.question,
     options: next_options(ended.options, resting, repeat.resting),
-    deadline: Deadline {
-      at: repeat.first.next_weekly(opened_at + 24h),
-      repeat: Repeat { ..repeat, resting, empty_rounds },
-    },
+    deadline: Deadline { at: upcoming.at, repeat: Repeat { ..repeat, resting, empty_rounds } },
   }
 }
 

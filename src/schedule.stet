@@ -31,31 +31,24 @@ pub fn WallTime.as_deadline(self, now: Moment) -> Moment {
   at
 }
 
-// Returns the first instant, from `earliest` on, that's a whole number of weeks after this by the
-// zone's clocks.
-pub fn WallTime.next_weekly(self, earliest: Moment) -> Moment {
-  claim result >= earliest
+// One of a schedule's times, as its zone's clocks show it and as an instant.
+pub data Occurrence { wall_time: WallTime, at: Moment }
 
-  clocks = tzdata.load(@zone) else panic("a zone is checked before it's saved")
-  var date = @date
-  loop {
-    date = date.plus_days(7) else panic("the calendar goes up to the year 9999")
-    at = instant(clocks, date, @time)
-    if at >= earliest { return at }
-  }
-}
-
-// Returns the schedule's first time that's later than `now`.
-pub fn Schedule.next_after(self, now: Moment) -> WallTime {
-  claim if succeeds { result.schedule() == self }
+// Returns the schedule's first time from `earliest` on. Fails if its zone isn't known.
+pub fn Schedule.next_from(self, earliest: Moment) -> Occurrence {
+  claim if succeeds { result.at >= earliest }
+  claim if succeeds { result.wall_time.schedule() == self }
 
   clocks = clocks_in(@zone)
 
   // The zone's date may be a day behind UTC's, and a skipped time may move on past midnight.
-  var date = time.date(now - 48h)
+  var date = time.date(earliest - 48h)
   loop {
-    if date.weekday() == @weekday and instant(clocks, date, @time) > now {
-      return WallTime { date, time: @time, zone: @zone }
+    if date.weekday() == @weekday {
+      at = instant(clocks, date, @time)
+      if at >= earliest {
+        return Occurrence { wall_time: WallTime { date, time: @time, zone: @zone }, at }
+      }
     }
 
     date = date.plus_days(1) else panic("the calendar goes up to the year 9999")

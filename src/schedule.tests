@@ -30,12 +30,12 @@ test "a date at either end of the calendar is refused, as is a zone that isn't k
 }
 
 test "a weekly time keeps to the zone's clocks, even after a week in which they skip it" {
-  sunday = wall_time("2027-03-07 02:30", "America/New_York")
-  expect sunday.next_weekly(utc("2027-03-08 07:30")) == utc("2027-03-14 07:30")
-  expect sunday.next_weekly(utc("2027-03-15 07:30")) == utc("2027-03-21 06:30")
-  expect friday().next_weekly(utc("2027-03-12 23:00")) == utc("2027-03-12 23:00")
-  expect friday().next_weekly(utc("2027-03-12 23:00") + 1ms) == utc("2027-03-19 22:00")
-  expect friday().next_weekly(utc("2127-01-01 00:00")) == utc("2127-01-03 23:00")
+  (sundays, fridays) = (every_week("Sunday 02:30"), every_week("Friday 18:00"))
+  expect sundays.next_from(utc("2027-03-08 07:30")).at == utc("2027-03-14 07:30")
+  expect sundays.next_from(utc("2027-03-15 07:30")).at == utc("2027-03-21 06:30")
+  expect fridays.next_from(utc("2027-03-12 23:00")).at == utc("2027-03-12 23:00")
+  expect fridays.next_from(utc("2027-03-12 23:00") + 1ms).at == utc("2027-03-19 22:00")
+  expect fridays.next_from(utc("2127-01-01 00:00")).at == utc("2127-01-03 23:00")
 }
 
 // No zone changes its clocks at noon, so that's never skipped.
@@ -47,7 +47,7 @@ test "in any zone, the next weekly time has the same weekday and clock time, and
   first = wall_time("2027-03-05 12:00", names[Int(pick) % names.size])
   clocks = tzdata.load(first.zone) else panic("it's listed")
   earliest = first.as_deadline(utc("2027-03-01 09:00")) + 1h * (Int(hours_later) + 1)
-  shown = clocks.to_local(first.next_weekly(earliest))
+  shown = clocks.to_local(first.schedule().next_from(earliest).at)
   expect shown.date.weekday() == 5 and shown.time == first.time
 
   from = clocks.to_local(earliest)
@@ -69,9 +69,9 @@ test "a schedule's next time is the first that's still to come, by its zone's cl
     // The clocks are about to show this for a second time, which doesn't count.
     ("Sunday 01:30", "America/New_York", "2027-11-07 06:10", "2027-11-14 06:30"),
   )
-  next = every_week(shown, zone_name).next_after(utc(now))
-  expect next.as_deadline(utc(now)) == utc(expected)
-  expect next.schedule() == every_week(shown, zone_name)
+  next = every_week(shown, zone_name).next_from(utc(now) + 1us)
+  expect next.at == utc(expected) and next.wall_time.as_deadline(utc(now)) == next.at
+  expect next.wall_time.schedule() == every_week(shown, zone_name)
 }
 
 test "in any zone, any schedule's next time can be a deadline, and the one before it has passed" (
@@ -84,9 +84,36 @@ test "in any zone, any schedule's next time can be a deadline, and the one befor
   of_day = time.TimeOfDay.from_ms_since_midnight(Int(minutes) % 1440 * 60_000)
   schedule = Schedule { weekday, time: of_day, zone: names[Int(pick) % names.size] }
   now = utc("2027-03-01 09:00") + 1h * Int(hours_later)
-  next = schedule.next_after(now)
+  next = schedule.next_from(now + 1us).wall_time
   expect next.date.weekday() == weekday and next.as_deadline(now) > now
 
   week_before = WallTime { ..next, date: next.date.plus_days(-7) else panic("it's in range") }
   expect week_before.as_deadline(now) fails e and e.message.contains("in the future")
+}
+
+// The slow model goes through every week since the first.
+test "in any zone, a schedule's next time is a whole number of weeks after an earlier one" (
+  pick: u16,
+  day: Weekday,
+  minutes: u16,
+  weeks_later: u8,
+) {
+  names = tzdata.names()
+  first = WallTime {
+    ..wall_time("2027-03-0{day} 00:00", names[Int(pick) % names.size]),
+    time: time.TimeOfDay.from_ms_since_midnight(Int(minutes) % 1440 * 60_000),
+  }
+
+  clocks = tzdata.load(first.zone) else panic("it's listed")
+  times = List.filled_by(Int(weeks_later) + 2, week => {
+    date = first.date.plus_days(7 * week) else panic("it's in range")
+    match clocks.to_moment(LocalTime { date, time: first.time }) {
+      :unique(at) | :ambiguous(at, _) | :skipped(_, at) => at
+    }
+  })
+
+  (earlier, later) = (times[weeks_later], times[Int(weeks_later) + 1])
+  for earliest in [earlier + 1us, earlier + 24h, later] {
+    expect first.schedule().next_from(earliest).at == later
+  }
 }
