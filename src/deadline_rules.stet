@@ -27,7 +27,7 @@ pub fn only_hosts_set_deadlines(before: State, after: State, actor: Str, time: M
 
 // Whether they differ in nothing but their schedules.
 fn is_same_repeat(earlier: Repeat?, later: Repeat) -> Bool {
-  earlier is some(repeat) and later == Repeat { ..repeat, first: later.first }
+  earlier is some(repeat) and later == Repeat { ..repeat, saved_schedule: later.saved_schedule }
 }
 
 // The rule above says how the deadline may move with it.
@@ -36,7 +36,7 @@ pub fn only_hosts_change_schedules(before: State, after: State, actor: Str) -> B
     was = inside(old_row, group_id) else return true
     now = inside(new_row, group_id) else return true
     (some(earlier), some(later)) = (was.deadline?.repeat, now.deadline?.repeat) else return true
-    if later.first == earlier.first { return true }
+    if later.saved_schedule == earlier.saved_schedule { return true }
     before.is_host(group_id, actor)
       and now.id == was.id
       and now.question == was.question
@@ -82,7 +82,7 @@ pub fn may_follow(was: Round, next: Round, time: Moment) -> Bool {
     and next.ballots.size == 0
     and next_deadline.at >= deadline.at + 24h
     and next_deadline.at > time
-    and next_repeat.first == repeat.first
+    and next_repeat.saved_schedule == repeat.saved_schedule
     and next_repeat.winners_rest == repeat.winners_rest
     and rests_a_known_option
     and (was.ballots.size > 0 or repeat.empty_rounds < next_repeat.empty_rounds < 3)

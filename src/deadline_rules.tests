@@ -3,6 +3,7 @@ import ./allowance_rules { today_with }
 import ./round { Deadline, Repeat, Resting, Round, Suggestion }
 import ./round_rules { force_draw }
 import ./scenes { friday, wall_time }
+import ./schedule { SavedSchedule }
 import ./state { SavedEmptyRound, is_allowed, sample_round, sample_state }
 import ./thrown_out_rules { state_with_entry }
 
@@ -109,7 +110,7 @@ test "a group is only told that nobody voted if that's so" {
 fn weekly(time_left: Duration, empty_rounds: Int = 0) -> Deadline {
   Deadline {
     ..due_in(time_left),
-    repeat: Repeat { first: friday(), winners_rest: true, empty_rounds },
+    repeat: Repeat { saved_schedule: SavedSchedule(friday()), winners_rest: true, empty_rounds },
   }
 }
 
@@ -140,7 +141,7 @@ test "a round only opens by itself as a repeating one reaches its deadline, in a
 
 test "a repeat's next round has no ballots, and nothing that the last one didn't" {
   uno = Resting { name: "Uno", suggestion: Suggestion { suggested_by: "bo", note: "" } }
-  usual = Repeat { first: friday(), winners_rest: true }
+  usual = Repeat { saved_schedule: SavedSchedule(friday()), winners_rest: true }
   var next = true_next()
   match each(0..9) {
     0 => next.id = "round"
@@ -155,7 +156,7 @@ test "a repeat's next round has no ballots, and nothing that the last one didn't
       repeat: Repeat { ..usual, winners_rest: false },
     }
     else => {
-      repeat = Repeat { ..usual, first: wall_time("2027-03-06 18:00") }
+      repeat = Repeat { ..usual, saved_schedule: SavedSchedule(wall_time("2027-03-06 18:00")) }
       next.deadline = Deadline { ..due_in(168h), repeat }
     }
   }
@@ -215,8 +216,8 @@ test "only a host stops a repeat, and that keeps the deadline" {
 // ## Changing the schedule
 
 fn on_sundays(time_left: Duration, winners_rest: Bool = true, empty_rounds: Int = 0) -> Deadline {
-  first = wall_time("2027-03-07 12:00")
-  Deadline { ..due_in(time_left), repeat: Repeat { first, winners_rest, empty_rounds } }
+  saved_schedule = SavedSchedule(wall_time("2027-03-07 12:00"))
+  Deadline { ..due_in(time_left), repeat: Repeat { saved_schedule, winners_rest, empty_rounds } }
 }
 
 test "only a host changes a schedule, before the deadline, and without bringing that forward" {

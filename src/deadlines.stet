@@ -5,7 +5,7 @@ import calls { Seen }
 import server/backend { Now, Tx, User }
 import ./access
 import ./round { Deadline, Repeat, Round }
-import ./schedule { Schedule, WallTime }
+import ./schedule { SavedSchedule, Schedule, WallTime }
 import ./state { State }
 
 // `seen` is the deadline that the host knew of.
@@ -101,7 +101,7 @@ export mutation change_schedule(
   claim if succeeds {
     hat?.deadline?.repeat is some(earlier)
       and db.round_in(group_id)?.deadline?.repeat is some(later)
-      and identical(later, Repeat { ..earlier, first: later.first })
+      and identical(later, Repeat { ..earlier, saved_schedule: later.saved_schedule })
   }
 
   host = access.viewer(db, user, group_id)
@@ -109,8 +109,8 @@ export mutation change_schedule(
   var round = access.round_to_change(db, host, round_id, tx.now)
   prove hat is some(open) and identical(open, round)
   (at, repeat) = repeat_of(round)
-  seen.check_unchanged(repeat.first.schedule())
-  if schedule == repeat.first.schedule() { return }
+  seen.check_unchanged(repeat.schedule())
+  if schedule == repeat.schedule() { return }
   deadline = rescheduled(at, repeat, schedule, tx.now)
   if deadline.at != shown {
     fail calls.invalid(
@@ -136,13 +136,16 @@ fn repeat_of(round: Round) -> (Moment, Repeat) {
 
 // What saving `schedule` makes of a repeating deadline that's due `at`.
 fn rescheduled(at: Moment, repeat: Repeat, schedule: Schedule, now: Moment) -> Deadline {
-  if schedule == repeat.first.schedule() { return Deadline { at, repeat } }
+  if schedule == repeat.schedule() { return Deadline { at, repeat } }
 
   // A time that has come this very instant is too late to be a deadline.
-  first = schedule.next_from(now + 1us).wall_time
+  next = schedule.next_from(now + 1us).wall_time
 
   // Nobody brings a deadline forward, so a time that's sooner has to wait for the next round.
-  Deadline { at: max(at, first.as_deadline(now)), repeat: Repeat { ..repeat, first } }
+  Deadline {
+    at: max(at, next.as_deadline(now)),
+    repeat: Repeat { ..repeat, saved_schedule: SavedSchedule(next) },
+  }
 }
 
 // The round that a host was told would be the repeat's last.

@@ -88,7 +88,7 @@ test "an outsider who asks about a deadline is answered as for a group that does
 }
 
 test "a new schedule whose time has come this very instant starts next week" {
-  repeat = Repeat { first: friday(), winners_rest: false }
+  repeat = Repeat { saved_schedule: SavedSchedule(friday()), winners_rest: false }
   (early, due, now) = (every_week("Friday 17:00"), utc("2027-03-05 23:00"), utc("2027-03-05 22:00"))
   expect rescheduled(due, repeat, early, now - 1us).at == due
   expect rescheduled(due, repeat, early, now).at == utc("2027-03-12 22:00")

@@ -29,7 +29,7 @@ pub fn next_round(ended: Round, winner: Text?, id: Str, now: Moment) -> Round? {
 
   // A draw that's on time still comes a moment late, which mustn't cost the group a week.
   opened_at = if now < deadline.at + 1m { deadline.at } else { now }
-  upcoming = repeat.first.schedule().next_from(opened_at + 24h) catch _ {
+  upcoming = repeat.schedule().next_from(opened_at + 24h) catch _ {
     panic("a zone is checked before it's saved")
   }
 

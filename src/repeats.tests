@@ -16,6 +16,7 @@ import ./scenes {
   leaving, new_club, new_round, nobody_voted_on, postponing, repeat_has_ended, round_of_games,
   round_summary, skip_to, stopping, time_until, utc, vote, wall_time,
 }
+import ./schedule { SavedSchedule }
 
 const cys_azul = Resting {
   name: "Azul",
@@ -26,7 +27,7 @@ const bos = Suggestion { suggested_by: "bo", note: "" }
 
 // A round that's due on the first Friday, with Catan and Risk, while Cy's Azul rests.
 fn while_azul_rests() -> Round {
-  repeat = Repeat { first: friday(), winners_rest: true, resting: cys_azul }
+  repeat = Repeat { saved_schedule: SavedSchedule(friday()), winners_rest: true, resting: cys_azul }
   var round = Round { ..round_with([]), deadline: Deadline { at: utc("2027-03-05 23:00"), repeat } }
   round.withdraw("Azul")
   round

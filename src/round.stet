@@ -3,7 +3,7 @@
 import calls
 import unicode
 import server/store
-import ./schedule { Schedule, WallTime }
+import ./schedule { SavedSchedule, Schedule }
 
 pub const max_options = 30
 
@@ -22,14 +22,17 @@ pub data Resting { name: Text, suggestion: Suggestion }
 
 // What a round that repeats every week hands on to the next.
 pub data Repeat {
-  // The first time on the schedule that a host last chose. Postponing doesn't move it.
-  first: WallTime,
+  saved_schedule: SavedSchedule,  // Postponing a round doesn't change it.
   winners_rest: Bool,
   resting: Resting? = none,
 
   // How many rounds in a row ended empty just before this one.
   empty_rounds: Int = 0,
 }
+
+pub Repeat is store.Row { saved_schedule as "first" }
+
+pub fn Repeat.schedule(self) -> Schedule { @saved_schedule.schedule() }
 
 pub data Deadline { at: Moment, repeat: Repeat? = none }
 
@@ -63,7 +66,7 @@ pub fn Round.is_due(self, now: Moment) -> Bool {
 
 pub fn Round.repeats(self) -> Bool { @deadline?.repeat is not none }
 
-pub fn Round.schedule(self) -> Schedule? { @deadline?.repeat?.first.schedule() }
+pub fn Round.schedule(self) -> Schedule? { @deadline?.repeat?.schedule() }
 
 // The draw may come a little after the deadline, so each change has to look at the clock itself.
 pub fn Round.check_not_due(self, now: Moment) {

@@ -5,7 +5,7 @@ import server/backend { Tx, User }
 import ./access
 import ./allowance
 import ./round { Deadline, Draw, Question, Repeat, Round, Suggestion }
-import ./schedule { WallTime }
+import ./schedule { SavedSchedule, WallTime }
 import ./state { State }
 import ./tally { HatCount, Tally }
 import ./thrown_out
@@ -47,7 +47,8 @@ export mutation open(
   options = options_to_carry(access.latest_draw(db, host), carry_over)
   var round = Round { id: tx.new_id(), question, options }
   if deadline is some(chosen) {
-    repeat = if repeats { some(Repeat { first: chosen, winners_rest }) } else { none }
+    weekly = Repeat { saved_schedule: SavedSchedule(chosen), winners_rest }
+    repeat = if repeats { some(weekly) } else { none }
     round.deadline = Deadline { at: chosen.as_deadline(tx.now), repeat }
   } else if repeats {
     fail calls.invalid("A round needs a deadline to repeat.")

@@ -3,6 +3,7 @@ import calls
 import time
 import tzdata
 import zone { LocalTime, Zone }
+import server/store
 
 pub type ClockTime = time.TimeOfDay
   where it.second == 0 and it.ms == 0, "Give a time to the minute."
@@ -15,6 +16,25 @@ pub type Weekday = Int where 1 <= it <= 7, "Choose a day of the week."
 
 // When a repeat's deadlines come, by the clocks of a named time zone.
 pub data Schedule { weekday: Weekday, time: ClockTime, zone: Text }
+
+// A Schedule in the form that's on disk, which has a date in place of the weekday. Only the date's
+// weekday matters, so work with `schedule()`.
+pub type SavedSchedule {
+  pub readonly date: time.Date,
+  pub readonly time: ClockTime,
+  pub readonly zone: Text,
+}
+
+pub SavedSchedule is store.Row
+
+// `example` is any one of the schedule's times.
+pub fn SavedSchedule.new(example: WallTime) -> SavedSchedule {
+  SavedSchedule { date: example.date, time: example.time, zone: example.zone }
+}
+
+pub fn SavedSchedule.schedule(self) -> Schedule {
+  WallTime { date: @date, time: @time, zone: @zone }.schedule()
+}
 
 // Returns the schedule that has this time, and the same one in every other week.
 pub fn WallTime.schedule(self) -> Schedule {

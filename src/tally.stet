@@ -38,9 +38,9 @@ pub spec fn Tally.shows(self, round: Round, viewer_id: Str) -> Bool {
     and @ballot_count == round.ballots.size
     and @deadline == round.deadline?.at
     and @repeats == (round.deadline?.repeat is not none)
-    and @schedule?.weekday == round.deadline?.repeat?.first.date.weekday()
-    and @schedule?.time == round.deadline?.repeat?.first.time
-    and @schedule?.zone == round.deadline?.repeat?.first.zone
+    and @schedule?.weekday == round.deadline?.repeat?.saved_schedule.date.weekday()
+    and @schedule?.time == round.deadline?.repeat?.saved_schedule.time
+    and @schedule?.zone == round.deadline?.repeat?.saved_schedule.zone
     and @options.map(option => option.name) == round.options.keys()
     and every option in @options {
       option.is_my_choice == (round.ballots.get(viewer_id) == option.name)
