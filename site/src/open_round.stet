@@ -10,11 +10,12 @@ import ../../src/memberships { Member }
 import ../../src/options
 import ../../src/rounds
 import ../../src/tally { Contender, HatCount, Tally }
-import ./deadline_forms { PostponeDialog, ScheduleDialog }
-import ./deadline_line { DeadlineLine, in_full }
+import ./deadline_forms { PostponeDialog }
+import ./deadline_line { DeadlineLine, deadline_text }
 import ./hat_panel { HatPanel }
 import ./option_card { OptionCard }
 import ./round_forms { RewordDialog }
+import ./schedule_dialog { ScheduleDialog }
 import ./suggest_form { SuggestForm }
 
 pub view OpenRound(group: GroupSummary, round: Tally, members: List<Member>) {
@@ -108,7 +109,7 @@ view HostMenu(group_id: Text, round: Tally) {
     last = LastRound { id: round.id, deadline }
     is_sure = await dialog.confirm(
       "Stop the weekly repeat?",
-      detail: "This round stays open until {in_full(last.deadline)}, and no other will follow it.",
+      detail: "This round stays open until {deadline_text(last.deadline)}, and no other will follow it.",
       accept: "Stop it",
       is_destructive: true,
     )

@@ -4,7 +4,7 @@ import widgets/dialog
 import ../../src/draws { Outcome }
 import ../../src/rounds
 import ../../src/tally { Tally }
-import ./deadline_forms { ScheduleFields }
+import ./deadline_forms { DeadlineAndRepeatFields }
 import ./layout { Field }
 
 // `last` is the group's latest result, if it has one. `children` are any more buttons.
@@ -32,7 +32,7 @@ pub view NewRoundForm(group_id: Text, last: read Outcome? = none, children: view
         </select>
       </label>
     }
-    <ScheduleFields/>
+    <DeadlineAndRepeatFields/>
     <footer>children() <button class="primary">"Open the round"</button></footer>
   </form>
 }
