@@ -1,7 +1,7 @@
 // The rules about how fast one account may add to what's saved, which `State.rules` holds every
 // change to. `actor` is whoever made the change.
 import time
-import ./group_rules { inside }
+import ./rule_helpers { inside }
 import ./state { State }
 
 // A draw turns an open round into a result, so it adds nothing. Nor do thrown-out ballots, since a

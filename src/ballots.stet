@@ -26,9 +26,9 @@ export mutation take_back(user: User, edit db: State, edit tx: Tx, group_id: Tex
   claim succeeds == (open is not none)
   claim db.open_rounds.differs_only_at(old db.open_rounds, group_id)
   claim if open is some(was) {
-    db.round_in(group_id) is some(now)
-      and not now.ballots.has(user.id)
-      and identical(now.options, was.options)
+    db.round_in(group_id) is some(updated)
+      and not updated.ballots.has(user.id)
+      and identical(updated.options, was.options)
   }
 
   var round = access.round_to_change(db, access.viewer(db, user, group_id), round_id, tx.now)

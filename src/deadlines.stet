@@ -76,9 +76,9 @@ export mutation change_schedule(
   // The schedule is saved, and nothing else changes but the round's deadline.
   claim if succeeds {
     hat is some(was)
-      and db.round_in(group_id) is some(now)
-      and now.schedule() == schedule
-      and identical(now, Round { ..was, deadline: now.deadline })
+      and db.round_in(group_id) is some(updated)
+      and updated.schedule() == schedule
+      and identical(updated, Round { ..was, deadline: updated.deadline })
       and db.open_rounds.differs_only_at(old db.open_rounds, group_id)
       and identical(db, State { ..old db, open_rounds: db.open_rounds })
   }

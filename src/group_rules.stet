@@ -1,13 +1,8 @@
 // The rules about groups and their members, which `State.rules` holds every change to. Each
 // compares the State before a change with the State after it. `actor` is whoever made the change.
 import server/members { Members }
-import server/private_rows { Private }
+import ./rule_helpers { inside }
 import ./state { State }
-
-// Looks inside a group's row. The claim in main.stet keeps this from anything but the rules.
-pub fn inside<T: Copy + Owned>(stored: Private<T>?, group_id: Str) -> T? {
-  (try stored).read(private_rows.read_as(group_id))
-}
 
 pub fn only_hosts_change_groups(before: State, after: State, actor: Str) -> Bool {
   after.groups.all_changes(before.groups, (id, old_group, new_group) => {

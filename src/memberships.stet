@@ -104,27 +104,27 @@ export mutation leave(
 }
 
 // Ends someone's membership, and takes their ballot out of the open round.
-fn take_out(edit db: State, accounts: Members, viewer: Viewer, person_id: Str, time: Moment) {
+fn take_out(edit db: State, accounts: Members, viewer: Viewer, person_id: Str, now: Moment) {
   claim not db.is_member(viewer.group_id, person_id)
 
   // The proofs of `State.rules` go by these claims, so a new rule about rounds may need one more.
   claim db.memberships.differs_only_at(old db.memberships, (viewer.group_id, person_id))
   claim db.open_rounds.differs_only_at(old db.open_rounds, viewer.group_id)
-  claim if succeeds and (old db).round_in(viewer.group_id)?.is_due(time) == true {
+  claim if succeeds and (old db).round_in(viewer.group_id)?.is_due(now) == true {
     identical(db.open_rounds, old db.open_rounds)
   }
 
   claim if succeeds {
     match (old db).round_in(viewer.group_id) {
-      some(was) => db.round_in(viewer.group_id) is some(now)
-        and now.id == was.id
-        and now.question == was.question
-        and now.deadline == was.deadline
-        and not now.ballots.has(person_id)
-        and (every voter, _ in was.ballots { voter == person_id or now.ballots.has(voter) })
-        and identical(now.options, was.options)
-        and round_rules.casts_only_own_ballot(was, now, db, viewer.group_id, viewer.id)
-        and round_rules.keeps_members_ballots(was, now, db, viewer.group_id, viewer.id)
+      some(was) => db.round_in(viewer.group_id) is some(updated)
+        and updated.id == was.id
+        and updated.question == was.question
+        and updated.deadline == was.deadline
+        and not updated.ballots.has(person_id)
+        and (every voter, _ in was.ballots { voter == person_id or updated.ballots.has(voter) })
+        and identical(updated.options, was.options)
+        and round_rules.casts_only_own_ballot(was, updated, db, viewer.group_id, viewer.id)
+        and round_rules.keeps_members_ballots(was, updated, db, viewer.group_id, viewer.id)
       none => identical(db.open_rounds, old db.open_rounds)
     }
   }
@@ -135,7 +135,7 @@ fn take_out(edit db: State, accounts: Members, viewer: Viewer, person_id: Str, t
   check_has_host(db, accounts, viewer.group_id, was_host)
   var round = access.open_round(db, viewer) else return
   if not round.ballots.has(person_id) { return }
-  round.check_not_due(time)
+  round.check_not_due(now)
   spec was = round
   round.take_back(person_id)
   prove round_rules.casts_only_own_ballot(was, round, db, viewer.group_id, viewer.id)

@@ -28,7 +28,7 @@ export mutation withdraw(
   name: Text,
 ) {
   claim if succeeds {
-    db.round_in(group_id) is some(now) and not now.options.has(name)
+    db.round_in(group_id) is some(updated) and not updated.options.has(name)
   }
 
   viewer = access.viewer(db, user, group_id)

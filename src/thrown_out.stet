@@ -1,8 +1,8 @@
 // Records the ballots that hosts throw out, for the history.
 import server/private_rows { Private }
 import ./access { Viewer }
-import ./group_rules { inside }
 import ./round { Round }
+import ./rule_helpers { inside }
 import ./state { Reason, State, ThrownOut }
 import ./thrown_out_rules { describes }
 

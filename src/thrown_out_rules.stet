@@ -1,7 +1,7 @@
 // The rules about ballots that hosts throw out, which `State.rules` holds every change to. `actor`
 // is whoever made the change.
-import ./group_rules { inside }
 import ./round { Round }
+import ./rule_helpers { inside, is_newly_drawn }
 import ./state { State, ThrownOut }
 
 // This names the ways that a ballot may go unrecorded, so any new way to lose one needs an entry.
@@ -11,13 +11,13 @@ pub fn no_ballot_vanishes(before: State, after: State, actor: Str) -> Bool {
     if is_newly_drawn(before, after, group_id, was.id) { return true }
     hat = inside(new_row, group_id)
     was.ballots.all((voter, _) => {
-      (hat is some(now) and now.id == was.id and (now.ballots.has(voter) or voter == actor))
+      (hat is some(open) and open.id == was.id and (open.ballots.has(voter) or voter == actor))
         or after.thrown_out.has((group_id, was.id, voter))
     })
   })
 }
 
-pub fn entries_are_true(before: State, after: State, actor: Str, time: Moment) -> Bool {
+pub fn entries_are_true(before: State, after: State, actor: Str, now: Moment) -> Bool {
   after.thrown_out.all_changes(before.thrown_out, (key, _, new_row) => {
     (group_id, round_id, voter) = key
     entry = inside(new_row, group_id) else return false
@@ -27,26 +27,22 @@ pub fn entries_are_true(before: State, after: State, actor: Str, time: Moment) -
       :called_off => hat is none and not is_newly_drawn(before, after, group_id, round_id)
       :removed => voter != actor
         and not after.is_member(group_id, voter)
-        and hat is some(now)
-        and not now.ballots.has(voter)
+        and hat is some(open)
+        and not open.ballots.has(voter)
     }
 
     has_happened
       and was.id == round_id
       and entry.voter == voter
       and before.is_host(group_id, actor)
-      and describes(entry, was, actor, time)
+      and describes(entry, was, actor, now)
   })
 }
 
 // Whether the entry is for a ballot that's in the round, and has that host and time.
-pub fn describes(entry: ThrownOut, round: Round, host: Str, time: Moment) -> Bool {
+pub fn describes(entry: ThrownOut, round: Round, host: Str, now: Moment) -> Bool {
   entry.question == round.question
     and round.ballots.get(entry.voter) == entry.choice
     and entry.host == host
-    and entry.thrown_at == time
-}
-
-pub fn is_newly_drawn(before: State, after: State, group_id: Str, round_id: Str) -> Bool {
-  after.draws.has((group_id, round_id)) and not before.draws.has((group_id, round_id))
+    and entry.thrown_at == now
 }
