@@ -151,13 +151,14 @@ fn other_side(chance: Chance) -> Chance {
   }
 }
 
-pub type Luck = unlucky | ordinary | lucky
+pub type Verdict = unlucky | ordinary | lucky
 
-pub fn Score.luck(self) -> Luck {
+pub fn Score.verdict(self) -> Verdict {
   if @wins < @fewest_usual { :unlucky } else if @wins > @most_usual { :lucky } else { :ordinary }
 }
 
 pub fn Score.rounded_expected(self) -> F64 { F64(@expected_tenths) / 10.0 }
 
-// This starts from the rounded figure, so that the numbers on the screen add up.
-pub fn Score.difference(self) -> F64 { F64(10 * @wins - @expected_tenths) / 10.0 }
+// The wins less what the odds said. It starts from the rounded figure, so that the numbers on the
+// screen add up.
+pub fn Score.luck(self) -> F64 { F64(10 * @wins - @expected_tenths) / 10.0 }

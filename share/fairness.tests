@@ -4,7 +4,7 @@ fn ten_coin_tosses(wins: Int) -> Score {
   final_score(List.filled_by(10, i => Chance { ballots: 1, total: 2, has_won: i < wins }))
 }
 
-expect final_score([]) == Score {} and final_score([]).luck() is :ordinary
+expect final_score([]) == Score {} and final_score([]).verdict() is :ordinary
 
 test "each round adds its own odds to what's expected" {
   scores = running_scores([
@@ -18,23 +18,23 @@ test "each round adds its own odds to what's expected" {
 
 // Of the 1,024 outcomes, 11 have at most one win, which is under 5%, and 56 have at most two.
 test "from 2 to 8 wins in ten even rounds is ordinary luck" {
-  expect ten_coin_tosses(each(0, 1)).luck() is :unlucky
-  expect ten_coin_tosses(each(2..9)).luck() is :ordinary
-  expect ten_coin_tosses(each(9, 10)).luck() is :lucky
+  expect ten_coin_tosses(each(0, 1)).verdict() is :unlucky
+  expect ten_coin_tosses(each(2..9)).verdict() is :ordinary
+  expect ten_coin_tosses(each(9, 10)).verdict() is :lucky
 }
 
 test "a win at 1 in 4 is shown as 0.3 expected and 0.7 of luck, which add up" {
   score = final_score([Chance { ballots: 1, total: 4, has_won: true }])
-  expect score.rounded_expected().to_fixed(2) == "0.30" and score.difference().to_fixed(2) == "0.70"
+  expect score.rounded_expected().to_fixed(2) == "0.30" and score.luck().to_fixed(2) == "0.70"
 }
 
 // ## The edge of luck
 
 // The verdicts on winning all of these rounds, and on being on the other side in each.
-fn verdicts(odds: [(Int, Int)]) -> (Luck, Luck) {
+fn verdicts(odds: [(Int, Int)]) -> (Verdict, Verdict) {
   winner = odds.map(((ballots, total)) => Chance { ballots, total, has_won: true })
   loser = odds.map(((ballots, total)) => Chance { ballots: total - ballots, total, has_won: false })
-  (final_score(winner).luck(), final_score(loser).luck())
+  (final_score(winner).verdict(), final_score(loser).verdict())
 }
 
 test "exactly one time in twenty is unusual, for the winner and the losers alike" {
@@ -75,7 +75,7 @@ fn tickets_for(chances: [Chance], is_wanted: fn(Int) -> Bool) -> Int {
   count
 }
 
-fn model_luck(chances: [Chance], wins: Int) -> Luck {
+fn model_verdict(chances: [Chance], wins: Int) -> Verdict {
   all = tickets_for(chances, _ => true)
   if 20 * tickets_for(chances, other => other <= wins) <= all { return :unlucky }
   if 20 * tickets_for(chances, other => other >= wins) <= all { return :lucky }
@@ -85,11 +85,11 @@ fn model_luck(chances: [Chance], wins: Int) -> Luck {
 fn check_against_model(chances: [Chance], score: Score) {
   wins = chances.count(chance => chance.has_won)
   expect score.rounds == chances.size and score.wins == wins
-  expect score.luck() == model_luck(chances, wins)
+  expect score.verdict() == model_verdict(chances, wins)
   var weighted_wins = 0
   for other in 0..=chances.size {
     is_usual = score.fewest_usual <= other <= score.most_usual
-    expect is_usual == (model_luck(chances, other) is :ordinary)
+    expect is_usual == (model_verdict(chances, other) is :ordinary)
     weighted_wins += other * tickets_for(chances, count => count == other)
   }
 
@@ -103,7 +103,7 @@ fn check_written(score: Score, parts: Int, whole: Int) {
   (below, rest) = (10 * parts / whole, 10 * parts % whole)
   tenths = if 2 * rest >= whole { below + 1 } else { below }
   expect score.rounded_expected().to_fixed(3) == (F64(tenths) / 10.0).to_fixed(3)
-  expect (score.difference() * 10.0).round() == F64(10 * score.wins - tenths)
+  expect (score.luck() * 10.0).round() == F64(10 * score.wins - tenths)
 }
 
 test "every two rounds of up to 20 ballots are scored as the model says" {

@@ -31,7 +31,7 @@ pub view LuckChart(voters: List<Standing>) {
 
 fn summarize(score: Score) -> Text {
   expected = locale.number(score.rounded_expected(), decimals: 1)
-  verdict = match score.luck() {
+  verdict = match score.verdict() {
     :lucky => "That's unusually lucky."
     :unlucky => "That's unusually unlucky."
     :ordinary => "That's within ordinary luck."

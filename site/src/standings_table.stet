@@ -5,7 +5,7 @@ import extra/data_table
 import ../../share/fairness { Score }
 import ../../src/history { Standing }
 
-data Line { id: Text, name: Text, score: Score, difference: F64, thrown_out: Int }
+data Line { id: Text, name: Text, score: Score, luck: F64, thrown_out: Int }
 
 Line is fields.Fields
 
@@ -29,7 +29,7 @@ pub view StandingsTable(
       cell_class: "compared",
       has_data: false,
     ),
-    data_table.column("difference", "Luck", numeric: true, cell_class: "luck"),
+    data_table.column("luck", "Luck", numeric: true, cell_class: "luck"),
     data_table.column(
       "thrown_out",
       "Thrown out",
@@ -50,7 +50,7 @@ pub view StandingsTable(
       match field {
         "score.expected" => "{locale.number(line.score.rounded_expected(), decimals: 1)}"
         "gauge" => <Gauge score={line.score} scale={max(@scale, 1)}/>
-        "difference" => <LuckFigure score={line.score}/>
+        "luck" => <LuckFigure score={line.score}/>
         else => "{@table.cell_text(line, field)}"
       }
     }
@@ -69,7 +69,7 @@ fn to_line(standing: Standing) -> Line {
     id: standing.id,
     name: standing.name,
     score,
-    difference: score.difference(),
+    luck: score.luck(),
     thrown_out: standing.thrown_out,
   }
 }
@@ -98,16 +98,16 @@ view Gauge(score: Score, scale: Int) {
 
 view LuckFigure(score: Score) {
   <span>
-    match score.luck() {
+    match score.verdict() {
       :lucky => <span class="badge success">"Lucky"</span>
       :unlucky => <span class="badge warning">"Unlucky"</span>
       :ordinary => {}
     }
-    " {signed(score.difference())}"
+    " {signed(score.luck())}"
   </span>
 }
 
 fn signed(number: F64) -> Text {
   size = locale.number(number.abs(), decimals: 1)
-  if number.abs() < 0.05 { size } else if number > 0.0 { "+{size}" } else { "−{size}" }
+  if number > 0.0 { "+{size}" } else if number < 0.0 { "−{size}" } else { size }
 }
