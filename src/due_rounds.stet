@@ -4,6 +4,7 @@ import server/backend { Tx }
 import server/jobs
 import server/private_rows { Private }
 import ./access
+import ./deadline_rules { may_follow }
 import ./repeats
 import ./round { Round }
 import ./state { SavedEmptyRound, State, database }
@@ -41,7 +42,7 @@ fn end_round(edit db: State, edit tx: Tx, group_id: Str) {
         and db.member_count(group_id) > 0)
   }
 
-  // The proofs of `State.rules` go by this claim.
+  // The proofs of `State.rules` go by these claims.
   claim if is_due and hat is some(was) and was.ballots.size > 0 {
     db.draws.differs_only_at(old db.draws, (group_id, was.id))
       and db.draw_in(group_id, was.id) is some(saved)
@@ -50,6 +51,11 @@ fn end_round(edit db: State, edit tx: Tx, group_id: Str) {
       and db.round_in(group_id)?.id != was.id
   } else {
     identical(db.draws, old db.draws)
+  }
+
+  claim db.open_rounds.differs_only_at(old db.open_rounds, group_id)
+  claim if is_due and hat is some(was) and db.round_in(group_id) is some(next) {
+    may_follow(was, next, old tx.now)
   }
 
   // If the clock has just been set back, this is tried again later.
