@@ -67,7 +67,7 @@ There are none.
 - The latest result is shown with its date, in full between rounds and in brief above a round that has a deadline. Below a round that has none, one line names the last winner.
 - A result that no host drew says "Drawn at the deadline". It's dated when it was drawn, which is later than the deadline if the server was down.
 - Those who are watching a round see the hat shaken for two seconds before its result. If it repeats, that reveal has the top of their screen for six seconds in all, before the next round.
-- Those who were watching a round are told if it's called off, in place of any other notice, until they reload.
+- Those who were watching a round are told if it's called off, in place of any other notice, until another opens or they reload.
 - A hat that's empty at its deadline ends the round with no result or history. Until a later round is drawn, the screen says that nobody voted, with the date, except above a round that has no deadline.
 - If a third empty round ended a repeat, that notice also says so, and that a host can open a new round. That part is shown whenever no round is open, but not for a repeat that a host had stopped.
 - Members see a deadline in their own zone, with how long is left. They see a schedule in its own zone, and whether winners rest.
